@@ -1,0 +1,21 @@
+// The temperatures that were read during a batch.
+import time
+
+pub type Degrees = Decimal(3)
+
+// No cooker reaches 200 °C. The range keeps a failed sensor's 999, or a cook's temperature in
+// Fahrenheit, from passing as a very hot reading.
+pub type Celsius = Degrees where -50 <= it <= 200
+
+// Where a record is in the log, and when it was made. `offset` is the UTC offset that it was written
+// with, so that a sheet can show the plant's own time.
+pub data Stamp { line: Int, at: Moment, offset: time.Offset = 0 }
+
+// A reading from the cooker's recorder. `cook` is the line on which the cook phase that it was taken
+// in began, or none if it was taken in another phase.
+pub data Reading { stamp: Stamp, celsius: Celsius, cook: Int? }
+
+pub data ManualReading { stamp: Stamp, celsius: Celsius, operator: Text }
+
+// `recorded` is in the log's order.
+pub data Readings { recorded: List<Reading> = [], manual: List<ManualReading> = [] }
