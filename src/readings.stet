@@ -19,3 +19,6 @@ pub data ManualReading { stamp: Stamp, celsius: Celsius, operator: Text }
 
 // `recorded` is in the log's order.
 pub data Readings { recorded: List<Reading> = [], manual: List<ManualReading> = [] }
+
+// Never rounds, since a reading just short of a requirement could round up to it.
+pub fn parse_celsius(text: Str) -> Celsius? { Celsius.of(try Degrees.read(text)) }

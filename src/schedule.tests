@@ -1,0 +1,42 @@
+const header = "product,can_size,min_celsius,minutes\n"
+
+fn refusal(text: Str) -> Text {
+  _ = parse(text) catch InvalidSchedule(e) { return "{e.line}: {e.message}" }
+  "accepted"
+}
+
+test "each can size of a product has its own requirement" {
+  schedule = parse(header + "peas,small,121.1,12.5\npeas,large,118,40\n")
+  expect schedule.requirements.size == 2
+  expect schedule.requirements.get(Product { name: "peas", can_size: "small" })
+    == Requirement { minimum: 121.1, hold: 750s }
+  expect schedule.requirements.get(Product { name: "peas", can_size: "large" })
+    == Requirement { minimum: 118, hold: 40m }
+}
+
+test "a spreadsheet's export is read, whatever its other columns and blank rows" {
+  schedule = parse(
+    "\u{feff}minutes, product,note,can_size,min_celsius\r\n,,,,\r\n20,\"peas, minted\",new, A2 ,121\r\n"
+  )
+  expect schedule.requirements.get(Product { name: "peas, minted", can_size: "A2" })
+    == Requirement { minimum: 121, hold: 20m }
+}
+
+test "a missing column, a blank name and a repeated product are refused" {
+  expect refusal("") == "1: there's no column named product"
+  expect refusal("product,can_size,minutes\n") == "1: there's no column named min_celsius"
+  expect refusal(header + "peas, ,121,20\n") == "2: the product and the can size can't be blank"
+  expect refusal(header + "peas,A2,121,20\npeas ,A2,115,5\n")
+    == "3: this product and can size already have a row"
+  expect refusal(header + "peas,A2,121,1,20\n").starts_with("2: ")
+}
+
+test "a temperature that can't be in Celsius is refused" {
+  expect refusal(header + "peas,A2,{each("", "hot", "250", "121.0001")},20\n")
+    == "2: min_celsius has to be a number from -50 to 200, with up to 3 decimals"
+}
+
+test "a cook has to take some time" {
+  expect refusal(header + "peas,A2,121,{each("", "0", "-5", "0.001", "20 min")}\n")
+    == "2: minutes has to be a number above 0, with up to 2 decimals"
+}
