@@ -1,0 +1,71 @@
+// Reads one line of the cookers' log: TIME,COOKER,TYPE, and then the values for that type.
+import csv
+import time
+import ./readings { Celsius, Stamp }
+import ./schedule { Product }
+
+pub type Phase = heat | cook | cool | abort | done
+
+pub type Event =
+  | load(basket: Text, product: Product)
+  | phase(Phase)
+  | temperature(Celsius)
+  | manual(celsius: Celsius, operator: Text)
+
+pub data Record { stamp: Stamp, cooker: Text, event: Event }
+
+pub table Fault   | message: Str {
+  not_text        | "it isn't one row of comma-separated UTF-8 text"
+  bad_time        | "it doesn't start with a time and a UTC offset"
+  no_cooker       | "it names no cooker"
+  bad_shape       | "it isn't a LOAD, PHASE, TEMP or MANUAL record with the right number of values"
+  no_basket       | "it names no basket"
+  bad_phase       | "the phase isn't heat, cook, cool, abort or done"
+  bad_temperature | "the temperature isn't a number from -50 to 200, with up to 3 decimals"
+}
+
+// A line that can't be trusted. `cooker` and `at` are none where the line doesn't reliably say.
+pub data BadLine { line: Int, text: Text, fault: Fault, cooker: Text? = none, at: Moment? = none }
+
+pub fn parse(line: Int, bytes: [u8]) -> Record {
+  cells = split_cells(bytes) else fail BadLine { line, text: bytes.utf8_lossy(), fault: :not_text }
+  stamp = parse_stamp(line, cells[0])
+    else fail BadLine { line, text: bytes.utf8_lossy(), fault: :bad_time }
+  parse_cells(stamp, cells[1..]) catch Fault(fault) {
+    // A line of the wrong shape may be two that ran together, so it could be about any cooker.
+    cooker: Text? = if fault is :no_cooker | :bad_shape { none } else { cells[1] }
+    fail BadLine { line, text: bytes.utf8_lossy(), fault, cooker, at: stamp.at }
+  }
+}
+
+// Each line is read by itself, so that a stray quote can't swallow the lines after it.
+fn split_cells(bytes: [u8]) -> List<Text>? {
+  rows = csv.rows(try bytes.utf8(), ',') catch csv.ParseError(_) { return none }
+  [row] = rows else return none
+  row.map(cell => cell.trim())
+}
+
+fn parse_stamp(line: Int, text: Str) -> Stamp? {
+  (timestamp, offset) = time.Timestamp.parse_zoned(text) catch _ { return none }
+  Stamp { line, at: timestamp.moment(), offset }
+}
+
+fn parse_cells(stamp: Stamp, cells: [Text]) -> Record {
+  cooker = cells.first() else fail Fault.no_cooker
+  if cooker.is_empty() { fail Fault.no_cooker }
+  event: Event = match cells[1..] {
+    ["LOAD", "", _, _] => fail Fault.no_basket
+    // A blank product is still a loaded basket. It's in no schedule, so the basket will be listed.
+    ["LOAD", basket, name, can_size] => :load(basket, Product { name, can_size })
+    ["PHASE", name] => :phase(Phase.from_name(name) else fail Fault.bad_phase)
+    ["TEMP", value] => :temperature(parse_temperature(value))
+    ["MANUAL", value, operator] => :manual(parse_temperature(value), operator)
+    else => fail Fault.bad_shape
+  }
+
+  Record { stamp, cooker, event }
+}
+
+fn parse_temperature(text: Str) -> Celsius {
+  readings.parse_celsius(text) else fail Fault.bad_temperature
+}

@@ -1,0 +1,63 @@
+const noon = "2027-01-08T12:00:00Z"
+
+fn event_of(rest: Str) -> Event { parse(1, "{noon},R1,{rest}").event }
+
+test "each type of line is read" {
+  expect event_of("LOAD,B1,peas,A2") == :load("B1", Product { name: "peas", can_size: "A2" })
+  expect event_of(`LOAD, B1 ,"peas, minted",`)
+    == :load("B1", Product { name: "peas, minted", can_size: "" })
+  expect event_of("TEMP,121.1") == :temperature(121.1)
+  expect event_of("MANUAL,-0.5,Ann Lee") == :manual(-0.5, "Ann Lee")
+  phase = each(Phase.all)
+  expect event_of("PHASE,{phase.name}") == :phase(phase)
+}
+
+test "times are compared across a change of the clocks" {
+  before = parse(1, "2026-10-25T02:59:30+02:00,R1,TEMP,121").stamp
+  after = parse(2, "2026-10-25T02:00:00+01:00,R1,TEMP,121").stamp
+  expect after.at - before.at == 30s
+  expect (after.line, after.offset) == (2, 60)
+}
+
+test "a bad value is blamed on its own cooker" {
+  value = each("", "ERR", "NaN", "250", "-51", "121.0999", "1e99")
+  expect event_of("TEMP,{value}") fails BadLine { fault: :bad_temperature, cooker: some("R1"), .. }
+  expect event_of("MANUAL,{value},Ann") fails BadLine {
+    fault: :bad_temperature,
+    cooker: some("R1"),
+    at: some(_),
+    ..,
+  }
+
+  expect event_of("PHASE,boil") fails BadLine { fault: :bad_phase, cooker: some("R1"), .. }
+  expect event_of("LOAD,,peas,A2") fails BadLine { fault: :no_basket, cooker: some("R1"), .. }
+}
+
+test "a line of the wrong shape could be about any cooker" {
+  rest = each("", "TEMP", "TEMP,121,5", "LOAD,B1,pe", "DOOR,open", "TEMP,12{noon},R2,TEMP,99")
+  expect event_of(rest) fails BadLine { fault: :bad_shape, cooker: none, at: some(_), .. }
+  expect parse(1, "{noon},,TEMP,121") fails BadLine { fault: :no_cooker, cooker: none, .. }
+  expect parse(1, noon) fails BadLine { fault: :no_cooker, cooker: none, .. }
+}
+
+test "a line needs a whole time, and has to be text" {
+  start = each("", "2027-01-08T12:00:00", "2027-02-30T12:00:00Z", "2027-01-0{noon}")
+  expect parse(7, "{start},R1,TEMP,121") fails BadLine {
+    line: 7,
+    fault: :bad_time,
+    cooker: none,
+    at: none,
+    ..,
+  }
+
+  expect parse(1, [0xff, 'a']) fails BadLine { fault: :not_text, text: "\u{fffd}a", .. }
+  expect event_of(`LOAD,"B1,peas,A2`) fails BadLine { fault: :not_text, .. }
+  expect event_of("TEMP,121\r{noon},R1,TEMP,99") fails BadLine { fault: :not_text, .. }
+}
+
+test "any bytes are either a record or a bad line" (bytes: List<u8>) {
+  _ = parse(3, bytes) catch BadLine(bad) {
+    expect bad.line == 3
+    return
+  }
+}
