@@ -15,8 +15,8 @@ manager should confirm them.
 5. **Should a disagreement between an operator and the recorder list the batch by itself?** It
    doesn't, since SPEC.md gives no tolerance. A long enough stretch before or after a low manual
    reading still passes, and the sheet shows the two readings side by side.
-6. **When is a cook completed?** When the batch's last cook phase went straight on to cooling, and the
-   batch was never aborted.
+6. **When is a cook completed?** When a cook phase went straight on to cooling, and the batch was
+   never aborted, or heated again after cooling. Going back from `cook` to `heat` only ends a stretch.
 
 ## Rules that must always hold
 1. A gap in the readings never counts as cooking time.

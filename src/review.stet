@@ -1,0 +1,112 @@
+// Decides whether a batch had the cook that the schedule requires.
+import ./batches { Batch, PhaseChange }
+import ./readings { Readings }
+import ./schedule { Product, Requirement, Schedule }
+import ./stretch { Stretch }
+
+// What can be wrong with a batch, whatever its products are.
+pub table Finding | message: Str {
+  no_baskets      | "no baskets are recorded"
+  not_completed   | "no completed cook"
+  aborted         | "aborted"
+  reheated        | "heated again after cooling"
+  loaded_mid_cook | "loaded while the batch before was still heating or cooking"
+}
+
+pub type Check = unscheduled | measured(requirement: Requirement, longest: Stretch?)
+
+pub data Review { findings: List<Finding>, checks: Map<Product, Check> }
+
+// Whether a single unbroken stretch is as hot and as long as required.
+pub spec fn had_cook(readings: Readings, requirement: Requirement, max_gap: Duration) -> Bool {
+  any first in 0..readings.recorded.size {
+    any last in 0..readings.recorded.size {
+      stretch.is_unbroken(readings, requirement.minimum, max_gap, first, last)
+        and readings.recorded[last].stamp.at - readings.recorded[first].stamp.at >= requirement.hold
+    }
+  }
+}
+
+pub spec fn suits(batch: Batch, product: Product, plan: Schedule, max_gap: Duration) -> Bool {
+  plan.requirements.get(product) is some(requirement)
+    and had_cook(batch.readings, requirement, max_gap)
+}
+
+// Whether a cook went straight on to cooling, with no abort, and no heating after any cooling.
+pub spec fn is_completed(phases: [PhaseChange]) -> Bool {
+  (any at in 1..phases.size { phases[at - 1].phase == :cook and phases[at].phase == :cool })
+    and (every change in phases { change.phase != :abort })
+    and every earlier in 0..phases.size {
+      every later in earlier..phases.size {
+        if phases[earlier].phase == :cool { phases[later].phase is not :heat | :cook }
+      }
+    }
+}
+
+pub spec fn should_pass(batch: Batch, plan: Schedule, max_gap: Duration) -> Bool {
+  batch.baskets.size > 0
+    and is_completed(batch.phases)
+    and not batch.is_loaded_mid_cook
+    and every basket in batch.baskets { suits(batch, basket.product, plan, max_gap) }
+}
+
+pub fn Check.is_met(self) -> Bool {
+  self is :measured(requirement, some(longest)) and longest.length >= requirement.hold
+}
+
+pub fn Review.passes(self) -> Bool {
+  @findings.is_empty() and @checks.all((_, check) => check.is_met())
+}
+
+pub fn review(batch: Batch, plan: Schedule, max_gap: Duration) -> Review {
+  claim result.passes() == should_pass(batch, plan, max_gap)
+  claim every basket in batch.baskets { result.checks.has(basket.product) }
+
+  var checks = Map<Product, Check>()
+  for at, basket in batch.baskets {
+    invariant every done in batch.baskets[..at] { checks.has(done.product) }
+    invariant every product, check in checks {
+      check.is_met() == suits(batch, product, plan, max_gap)
+        and any loaded in batch.baskets { loaded.product == product }
+    }
+
+    if checks.has(basket.product) { continue }
+    checks[basket.product] = check_product(batch, basket.product, plan, max_gap)
+  }
+
+  Review { findings: findings(batch), checks }
+}
+
+fn check_product(batch: Batch, product: Product, plan: Schedule, max_gap: Duration) -> Check {
+  claim result.is_met() == suits(batch, product, plan, max_gap)
+
+  requirement = plan.requirements.get(product) else return :unscheduled
+  :measured(requirement, stretch.longest(batch.readings, requirement.minimum, max_gap))
+}
+
+fn findings(batch: Batch) -> List<Finding> {
+  claim result.is_empty()
+    == (batch.baskets.size > 0 and is_completed(batch.phases) and not batch.is_loaded_mid_cook)
+
+  var found = List<Finding>()
+  if batch.baskets.is_empty() { found.push(:no_baskets) }
+  if not cools_after_cook(batch.phases) { found.push(:not_completed) }
+  if batch.phases.any(change => change.phase == :abort) { found.push(:aborted) }
+  if is_reheated(batch.phases) { found.push(:reheated) }
+  if batch.is_loaded_mid_cook { found.push(:loaded_mid_cook) }
+  found
+}
+
+fn cools_after_cook(phases: [PhaseChange]) -> Bool {
+  for at in 1..phases.size {
+    if phases[at - 1].phase == :cook and phases[at].phase == :cool { return true }
+  }
+
+  false
+}
+
+// The second cook may be another batch's, whose loading never reached the log.
+fn is_reheated(phases: [PhaseChange]) -> Bool {
+  cooling = phases.find_where(change => change.phase == :cool) else return false
+  phases[cooling..].any(change => change.phase is :heat | :cook)
+}
