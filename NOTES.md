@@ -28,3 +28,19 @@ manager should confirm them.
 5. A loaded basket with no completed cook is always listed.
 6. A line of the log that can't be trusted is never passed over in silence.
 7. A review is saved whole or not at all, and never replaces an earlier one.
+
+## Other rules
+- A batch begins with a cooker's first basket, or with a phase other than `done` if no basket came
+  first. It ends with `done`, with a basket that's loaded after its first phase, or with the log.
+- A phase that repeats the current one is ignored, and so are an empty cooker's temperatures and
+  `done`.
+- If two readings have the same time, the colder one is believed.
+- Of two equally long stretches, the sheet shows the earlier.
+- A basket's name may be used again. Each LOAD line is a basket of its own, and a later good cook
+  doesn't take an earlier failure off the list.
+- A bad line counts against its cooker's current batch, or the next if the cooker is empty, and against
+  any batch that was running at the line's time. It counts against every cooker unless its time, its
+  type and its number of values are all right.
+- A cooker's record with a time before an earlier one's is a bad line, but is still used where it
+  stands. So one time far in the future puts the rest of that cooker's log in doubt.
+- A manual reading that falls in no batch is listed as a bad line, but counts against no batch.

@@ -14,6 +14,8 @@ pub data Batch {
   phases: List<PhaseChange> = [],
   readings: Readings = Readings {},
   is_loaded_mid_cook: Bool = false,  // The batch before it was still heating or cooking.
+  ended_on: Int? = none,  // The line of its `done`, or else of the next batch's first basket.
+  bad_lines: List<Int> = [],  // The lines that put it in doubt.
 }
 
 // Returns none while the batch is still being loaded.
@@ -52,6 +54,7 @@ pub fn Rebuilder.load(edit self, cooker: Str, take basket: Basket) {
   } else {
     is_loaded_mid_cook =
       current is some(earlier) and @batches[earlier].phase() is some(:heat | :cook)
+    if current is some(earlier) { @batches[earlier].ended_on = basket.loaded.line }
     @begin(cooker, basket.loaded, is_loaded_mid_cook)
   }
 
@@ -68,7 +71,10 @@ pub fn Rebuilder.change_phase(edit self, cooker: Str, change: PhaseChange) {
   at = @open.get(cooker) else @begin(cooker, change.stamp, is_loaded_mid_cook: false)
   @batches[at].cover(change.stamp.at)
   if @batches[at].phase() != change.phase { @batches[at].phases.push(change) }
-  if change.phase == :done { _ = @open.swap_remove(cooker) }
+  if change.phase == :done {
+    @batches[at].ended_on = change.stamp.line
+    _ = @open.swap_remove(cooker)
+  }
 }
 
 // An empty cooker's temperatures belong to no batch.

@@ -1,15 +1,20 @@
-// Turns the lines of the cookers' log into batches.
+// Turns the lines of the cookers' log into batches, and works out which batches a bad line puts in
+// doubt.
 import ./batches { Basket, Batch, PhaseChange, Rebuilder }
 import ./readings { ManualReading }
-import ./records { Record }
+import ./records { BadLine, Fault, Record }
 
-pub data CookLog { batches: List<Batch> }
+// `bad_lines` is in the log's order.
+pub data CookLog { batches: List<Batch>, bad_lines: List<BadLine> }
 
-// Operators may enter their readings late, so `manual` holds each cooker's until the log has ended.
+data ManualEntry { reading: ManualReading, text: Text, is_placed: Bool = false }
+
 pub type LogReader {
   lines_read: Int = 0,
   rebuilder: Rebuilder,
-  manual: Map<Text, List<ManualReading>> = Map(),
+  latest_times: Map<Text, Moment> = Map(),       // Of each cooker's own records.
+  manual: Map<Text, List<ManualEntry>> = Map(),  // Held until the end, as they may be entered late.
+  bad_lines: List<BadLine> = [],
 }
 
 pub fn LogReader.new() -> LogReader { LogReader { rebuilder: Rebuilder.new() } }
@@ -17,35 +22,114 @@ pub fn LogReader.new() -> LogReader { LogReader { rebuilder: Rebuilder.new() } }
 pub fn LogReader.add_line(edit self, bytes: [u8]) {
   @lines_read += 1
   if bytes.trim().is_empty() { return }
-  @add_record(records.parse(@lines_read, bytes))
-}
+  record = records.parse(@lines_read, bytes) catch BadLine(bad) {
+    @bad_lines.push(bad)
+    return
+  }
 
-fn LogReader.add_record(edit self, record: Record) {
+  if record.event is not :manual(_, _) { @check_order(record, bytes) }
   Record { stamp, cooker, event } = record
   match event {
     :load(id, product) => @rebuilder.load(cooker, Basket { id, product, loaded: stamp })
     :phase(phase) => @rebuilder.change_phase(cooker, PhaseChange { phase, stamp })
     :temperature(celsius) => @rebuilder.record_temperature(cooker, stamp, celsius)
     :manual(celsius, operator) => {
-      @manual.get_or_insert(cooker, []).push(ManualReading { stamp, celsius, operator })
+      reading = ManualReading { stamp, celsius, operator }
+      @manual.get_or_insert(cooker, []).push(ManualEntry { reading, text: bytes.utf8_lossy() })
     }
   }
 }
 
-pub fn LogReader.finish(take self) -> CookLog {
-  var all = (take @rebuilder).finish(), manual = take @manual
-  for _, edit taken in manual { taken.sort_by(reading => reading.stamp.at) }
-  for edit batch in all {
-    taken = manual.get(batch.cooker) else continue
-    batch.readings.manual = copy during(batch, taken, reading => reading.stamp.at)
+// Sorting a cooker's records would hide a clock that was set back, and could fill one batch's gap
+// with another's readings. So a late record is used where it stands, and reported.
+fn LogReader.check_order(edit self, record: Record, bytes: [u8]) {
+  Record { stamp, cooker, .. } = record
+  edit latest = @latest_times.get_or_insert(cooker, stamp.at)
+  if stamp.at >= latest {
+    latest = stamp.at
+    return
   }
 
-  CookLog { batches: all }
+  text = bytes.utf8_lossy()
+  @bad_lines.push(BadLine { line: stamp.line, text, fault: :out_of_order, cooker, at: stamp.at })
 }
 
-// Returns the items from the batch's start to its end inclusive. They have to be in order of time.
-fn during<T>(batch: Batch, items: [T], time_of: fn(T) -> Moment) -> [T] {
-  from = items.partition_point(item => time_of(item) < batch.start)
-  to = items.partition_point(item => time_of(item) <= batch.end)
-  items[from..to]
+pub fn LogReader.finish(take self) -> CookLog {
+  var all = (take @rebuilder).finish(), bad_lines = take @bad_lines
+  mark_doubtful(edit all, bad_lines)
+  bad_lines.append(place_manual_readings(edit all, take @manual))
+  bad_lines.sort_by(bad => bad.line)
+  CookLog { batches: all, bad_lines }
+}
+
+// A bad line may have been a low reading or a basket, so it counts against each batch that it could
+// belong to, by its place in the log or by its time.
+fn mark_doubtful(edit all: List<Batch>, bad_lines: [BadLine]) {
+  var by_time = List<(Moment, Size)>()
+  for position, bad in bad_lines {
+    if bad.at is some(at) { by_time.push((at, position)) }
+  }
+
+  by_time.sort()
+
+  // Any line after the cooker's previous batch last changed phase could have loaded this one.
+  var last_change = Map<Text, Int>()
+  for edit batch in all {
+    after = last_change.get(batch.cooker) else 0
+    from = bad_lines.partition_point(bad => bad.line <= after)
+    to = bad_lines.partition_point(bad => bad.line <= (batch.ended_on else bad.line))
+    var lines = List<Int>()
+    for bad in bad_lines[from..to] {
+      if could_be_about(bad, batch.cooker) { lines.push(bad.line) }
+    }
+
+    (first, end) = during(batch, by_time, pair => pair.0)
+    for (_, position) in by_time[first..end] {
+      if could_be_about(bad_lines[position], batch.cooker) { lines.push(bad_lines[position].line) }
+    }
+
+    lines.sort()
+    lines.dedup()
+    batch.bad_lines = lines
+    if batch.phases.last() is some(change) { last_change[batch.cooker] = change.stamp.line }
+  }
+}
+
+fn could_be_about(bad: BadLine, cooker: Str) -> Bool {
+  named = bad.cooker else return true
+  named == cooker
+}
+
+// Returns the readings that fall in no batch, since a mistyped cooker or date could hide a low one.
+fn place_manual_readings(
+  edit all: List<Batch>,
+  take manual: Map<Text, List<ManualEntry>>,
+) -> List<BadLine> {
+  for _, edit entries in manual { entries.sort_by(entry => entry.reading.stamp.at) }
+  for edit batch in all {
+    edit entries = manual.get(batch.cooker) else continue
+    (first, end) = during(batch, entries, entry => entry.reading.stamp.at)
+    for edit entry in entries[first..end] {
+      batch.readings.manual.push(entry.reading)
+      entry.is_placed = true
+    }
+  }
+
+  var strays = List<BadLine>()
+  for _, entries in manual {
+    for entry in entries {
+      if entry.is_placed { continue }
+      strays.push(BadLine { line: entry.reading.stamp.line, text: entry.text, fault: :in_no_batch })
+    }
+  }
+
+  strays
+}
+
+// Returns the range of the items from the batch's start to its end inclusive. They have to be in
+// order of time.
+fn during<T>(batch: Batch, items: [T], time_of: fn(T) -> Moment) -> (Int, Int) {
+  first = items.partition_point(item => time_of(item) < batch.start)
+  end = items.partition_point(item => time_of(item) <= batch.end)
+  (first, end)
 }

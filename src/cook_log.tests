@@ -44,3 +44,76 @@ test "a manual reading goes to the batch of its own time and cooker, wherever it
     """)
   expect manual_lines(log) == [[7, 6], [10], [1]]
 }
+
+fn doubts(log: CookLog) -> List<List<Int>> { log.batches.map(batch => batch.bad_lines) }
+fn faults(log: CookLog) -> List<(Int, Fault)> { log.bad_lines.map(bad => (bad.line, bad.fault)) }
+
+// R1 runs two batches and R2 one, with `extra` put in at the given line.
+fn log_with(line: Int, extra: Str) -> CookLog {
+  var lines: List<Str> = [
+    "06:00,R1,LOAD,B1,peas,A2",
+    "06:00,R2,LOAD,B2,peas,A2",
+    "06:30,R1,PHASE,done",
+    "07:00,R1,LOAD,B3,peas,A2",
+    "07:10,R2,PHASE,done",
+    "07:30,R1,PHASE,done",
+  ]
+  lines.insert(line - 1, extra)
+  read_log(lines.join("\n"))
+}
+
+test "a bad value puts only its own cooker's batch in doubt" {
+  log = log_with(3, "06:10,R1,TEMP,ERR")
+  expect doubts(log) == [[3], [], []]
+  expect faults(log) == [(3, :bad_temperature)]
+}
+
+test "a garbled line puts each cooker's current or next batch in doubt" {
+  expect doubts(log_with(1, "#!?")) == [[1], [1], []]
+  expect doubts(log_with(3, "#!?")) == [[3], [3], []]
+  expect doubts(log_with(4, "#!?")) == [[], [4], [4]]
+  expect doubts(log_with(7, "#!?")) == [[], [], []]
+  expect faults(log_with(7, "#!?")) == [(7, :bad_time)]
+}
+
+test "a late line also puts the batch of its own time in doubt" {
+  expect doubts(log_with(7, "06:10,R1,MANUAL,low,Ann")) == [[7], [], []]
+  expect doubts(log_with(7, "06:10,R1,MANUAL,110")) == [[7], [7], []]
+  expect doubts(log_with(7, "06:10,R1,TEMP,110")) == [[7], [], []]
+  expect faults(log_with(7, "06:10,R1,TEMP,110")) == [(7, :out_of_order)]
+}
+
+test "cookers needn't be in order with each other" {
+  expect faults(log_with(5, "06:05,R2,TEMP,110")) == []
+}
+
+test "after a clock is set back, every record is reported until it catches up" {
+  log = read_log("""
+    06:00,R1,LOAD,B1,peas,A2
+    06:30,R1,TEMP,121
+    06:10,R1,LOAD,B2,peas,A2
+    06:20,R1,TEMP,121
+    06:30,R1,TEMP,121
+    """)
+  expect faults(log) == [(3, :out_of_order), (4, :out_of_order)]
+  expect doubts(log) == [[3, 4]]
+  expect log.batches[0].baskets.size == 2
+}
+
+test "where a batch has no done, a garbled line could belong to it or to the next" {
+  log = read_log("""
+    06:00,R1,LOAD,B1,peas,A2
+    06:30,R1,PHASE,cool
+    #!?
+    06:50,R1,TEMP,40
+    07:00,R1,LOAD,B2,peas,A2
+    #!?
+    """)
+  expect doubts(log) == [[3], [3, 6]]
+}
+
+test "a manual reading that falls in no batch is reported" {
+  log = log_with(3, each("06:45,R1,MANUAL,110,Ann", "06:10,r1,MANUAL,110,Ann"))
+  expect faults(log) == [(3, :in_no_batch)]
+  expect doubts(log) == [[], [], []]
+}

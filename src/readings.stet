@@ -7,12 +7,12 @@ pub type Degrees = Decimal(3)
 // Fahrenheit, from passing as a very hot reading.
 pub type Celsius = Degrees where -50 <= it <= 200
 
-// Where a record is in the log, and when it was made. `offset` is the UTC offset that it was written
-// with, so that a sheet can show the plant's own time.
+// Where a record is in the log, and when it was made. `offset` is the UTC offset that it was
+// written with, so that a sheet can show the plant's own time.
 pub data Stamp { line: Int, at: Moment, offset: time.Offset = 0 }
 
-// A reading from the cooker's recorder. `cook` is the line on which the cook phase that it was taken
-// in began, or none if it was taken in another phase.
+// A reading from the cooker's recorder. `cook` is the line on which the cook phase that it was
+// taken in began, or none if it was taken in another phase.
 pub data Reading { stamp: Stamp, celsius: Celsius, cook: Int? }
 
 pub data ManualReading { stamp: Stamp, celsius: Celsius, operator: Text }

@@ -22,6 +22,8 @@ pub table Fault   | message: Str {
   no_basket       | "it names no basket"
   bad_phase       | "the phase isn't heat, cook, cool, abort or done"
   bad_temperature | "the temperature isn't a number from -50 to 200, with up to 3 decimals"
+  out_of_order    | "its time is before that of an earlier record from the same cooker"
+  in_no_batch     | "this manual reading falls in no batch"
 }
 
 // A line that can't be trusted. `cooker` and `at` are none where the line doesn't reliably say.

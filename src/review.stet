@@ -11,6 +11,7 @@ pub table Finding | message: Str {
   aborted         | "aborted"
   reheated        | "heated again after cooling"
   loaded_mid_cook | "loaded while the batch before was still heating or cooking"
+  bad_lines       | "the log has lines that can't be trusted"
 }
 
 pub type Check = unscheduled | measured(requirement: Requirement, longest: Stretch?)
@@ -43,10 +44,15 @@ pub spec fn is_completed(phases: [PhaseChange]) -> Bool {
     }
 }
 
-pub spec fn should_pass(batch: Batch, plan: Schedule, max_gap: Duration) -> Bool {
+pub spec fn is_in_order(batch: Batch) -> Bool {
   batch.baskets.size > 0
     and is_completed(batch.phases)
     and not batch.is_loaded_mid_cook
+    and batch.bad_lines.is_empty()
+}
+
+pub spec fn should_pass(batch: Batch, plan: Schedule, max_gap: Duration) -> Bool {
+  is_in_order(batch)
     and every basket in batch.baskets { suits(batch, basket.product, plan, max_gap) }
 }
 
@@ -85,8 +91,7 @@ fn check_product(batch: Batch, product: Product, plan: Schedule, max_gap: Durati
 }
 
 fn findings(batch: Batch) -> List<Finding> {
-  claim result.is_empty()
-    == (batch.baskets.size > 0 and is_completed(batch.phases) and not batch.is_loaded_mid_cook)
+  claim result.is_empty() == is_in_order(batch)
 
   var found = List<Finding>()
   if batch.baskets.is_empty() { found.push(:no_baskets) }
@@ -94,6 +99,7 @@ fn findings(batch: Batch) -> List<Finding> {
   if batch.phases.any(change => change.phase == :abort) { found.push(:aborted) }
   if is_reheated(batch.phases) { found.push(:reheated) }
   if batch.is_loaded_mid_cook { found.push(:loaded_mid_cook) }
+  if not batch.bad_lines.is_empty() { found.push(:bad_lines) }
   found
 }
 

@@ -82,3 +82,8 @@ test "a batch with no baskets, or one that was loaded in the middle of a cook, d
   late = Batch { ..batch_of([product("peas")], [121, 121, 121]), is_loaded_mid_cook: true }
   expect review(late, plan, 1m).findings == [:loaded_mid_cook]
 }
+
+test "a good cook doesn't pass if a bad line puts it in doubt" {
+  doubtful = Batch { ..batch_of([product("peas")], [121, 121, 121]), bad_lines: [4] }
+  expect review(doubtful, plan, 1m).findings == [:bad_lines]
+}
