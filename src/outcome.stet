@@ -1,0 +1,69 @@
+// Reviews every batch in a log, and lists the baskets that a qualified person must examine.
+import ./batches { Basket, Batch }
+import ./cook_log { CookLog }
+import ./review { Review }
+import ./schedule { Schedule }
+
+// `batch` is a position in the log's batches.
+pub data Listed { batch: Size, basket: Basket }
+
+// `reviews` has one review for each of the log's batches, in the same order.
+pub data Outcome { log: CookLog, max_gap: Duration, reviews: List<Review>, listed: List<Listed> }
+
+pub fn assess(take log: CookLog, plan: Schedule, max_gap: Duration) -> Outcome {
+  claim result.log == old log and result.reviews.size == result.log.batches.size
+  claim every at, batch in result.log.batches {
+    result.reviews[at].passes() == review.should_pass(batch, plan, max_gap)
+  }
+
+  // A basket is listed exactly if its batch doesn't pass.
+  claim every at, batch in result.log.batches {
+    every basket in batch.baskets {
+      result.listed.has(Listed { batch: at, basket })
+        == not review.should_pass(batch, plan, max_gap)
+    }
+  }
+
+  // No basket escapes examination unless its cook was finished, and was enough for its own product.
+  claim every at, batch in result.log.batches {
+    every basket in batch.baskets {
+      result.listed.has(Listed { batch: at, basket })
+        or (batch.phases.any(change => change.phase == :cook)
+          and batch.phases.any(change => change.phase == :cool)
+          and review.suits(batch, basket.product, plan, max_gap))
+    }
+  }
+
+  reviews = log.batches.map(batch => review.review(batch, plan, max_gap))
+  listed = list_baskets(log.batches, reviews)
+  Outcome { log, max_gap, reviews, listed }
+}
+
+fn list_baskets(all: [Batch], reviews: [Review]) -> List<Listed> {
+  proved require reviews.size == all.size
+  claim every at, batch in all {
+    every basket in batch.baskets {
+      result.has(Listed { batch: at, basket }) == not reviews[at].passes()
+    }
+  }
+
+  var listed = List<Listed>()
+  for at, batch in all {
+    invariant every entry in listed { entry.batch < at and not reviews[entry.batch].passes() }
+    invariant every done in 0..at {
+      every basket in all[done].baskets {
+        reviews[done].passes() or listed.has(Listed { batch: done, basket })
+      }
+    }
+
+    if reviews[at].passes() { continue }
+    listed.append(batch.baskets.map(basket => Listed { batch: at, basket }))
+  }
+
+  listed
+}
+
+// A batch with no baskets or a bad line needs a person too, though it puts no basket on the list.
+pub fn Outcome.is_all_clear(self) -> Bool {
+  @reviews.all(verdict => verdict.passes()) and @log.bad_lines.is_empty()
+}

@@ -1,0 +1,42 @@
+import ./cook_log { LogReader }
+
+const plan = schedule.parse("product,can_size,min_celsius,minutes\npeas,A2,121,1\ncorn,A2,121,2\n")
+
+const good_batch: List<Text> = [
+  "2027-01-08T06:00:00Z,R1,LOAD,B1,peas,A2",
+  "2027-01-08T06:00:00Z,R1,LOAD,B2,peas,A2",
+  "2027-01-08T06:01:00Z,R1,PHASE,cook",
+  "2027-01-08T06:01:00Z,R1,TEMP,121",
+  "2027-01-08T06:02:00Z,R1,TEMP,121",
+  "2027-01-08T06:02:00Z,R1,PHASE,cool",
+]
+
+fn outcome_of(lines: [Text]) -> Outcome {
+  var reader = LogReader.new()
+  for line in lines { reader.add_line(line) }
+  assess(reader.finish(), plan, 1m)
+}
+
+fn listed_names(lines: [Text]) -> List<Text> {
+  outcome_of(lines).listed.map(entry => entry.basket.id)
+}
+
+test "a completed cook lists nothing" {
+  expect listed_names(good_batch) == []
+  expect outcome_of(good_batch).is_all_clear()
+}
+
+test "wherever the log stops short of cooling, the baskets are listed" {
+  lines = good_batch[..each(2..good_batch.size)]
+  expect listed_names(lines) == ["B1", "B2"]
+  expect not outcome_of(lines).is_all_clear()
+}
+
+test "one product that falls short lists the whole batch" {
+  expect listed_names(good_batch.map(line => line.replace("B2,peas", "B2,corn"))) == ["B1", "B2"]
+}
+
+test "a batch with no baskets, or a bad line, isn't all clear" {
+  expect not outcome_of(good_batch[2..]).is_all_clear()
+  expect not outcome_of(["#!?"]).is_all_clear()
+}
