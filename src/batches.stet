@@ -21,6 +21,12 @@ pub data Batch {
 // Returns none while the batch is still being loaded.
 pub fn Batch.phase(self) -> Phase? { @phases.last()?.phase }
 
+pub fn Batch.began(self) -> Stamp {
+  @baskets.first()?.loaded
+    else @phases.first()?.stamp
+    else panic("a basket or a phase begins a batch")
+}
+
 fn Batch.cover(edit self, at: Moment) {
   @start = min(@start, at)
   @end = max(@end, at)

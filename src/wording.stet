@@ -1,0 +1,57 @@
+// How values and verdicts are put into words, on the sheets and in the lists alike.
+import time
+import unicode
+import ./readings { Celsius, Stamp }
+import ./review { Check, Review }
+import ./schedule { Product }
+
+type Seconds = Decimal(6)
+
+// Nothing is rounded, so a cook that fell short never reads as if it hadn't.
+pub fn duration(length: Duration) -> Text {
+  minutes = length / 1m
+  seconds = Seconds.units((length % 1m).micros()).text().without_trailing_zeros()
+  if seconds == "0" { return "{minutes} min" }
+  if minutes == 0 { "{seconds} s" } else { "{minutes} min {seconds} s" }
+}
+
+pub fn temperature(celsius: Celsius) -> Text { "{celsius.text().without_trailing_zeros()} C" }
+
+pub fn time_of(stamp: Stamp) -> Text {
+  time.Timestamp.of(stamp.at).format_with_offset(stamp.offset)
+}
+
+pub fn verdict(batch_review: Review) -> Str {
+  if batch_review.passes() { "passed" } else { "EXAMINE" }
+}
+
+// Returns none if the product had its cook.
+pub fn shortfall(check: Check) -> Text? {
+  if check.is_met() { return none }
+  :measured(requirement, longest) = check else return "not in the schedule"
+  held = duration(longest?.length else 0s)
+  "held {temperature(requirement.minimum)} for {held}, needs {duration(requirement.hold)}"
+}
+
+// Why the baskets of `product` are listed, in a batch that didn't pass.
+pub fn reason(batch_review: Review, product: Product) -> Text {
+  var reasons = batch_review.findings.map(finding => Text(finding.message))
+  check = batch_review.checks.get(product) else panic("every product in a batch is checked")
+  if shortfall(check) is some(own) { reasons.push(own) }
+  if reasons.is_empty() { "another product in the batch didn't pass" } else { reasons.join("; ") }
+}
+
+// Adds a heading and a table after a blank line, or "none" if there are no rows.
+pub fn add_section(edit page: Text, heading: Str, columns: [Str], take rows: List<List<Text>>) {
+  if rows.is_empty() { return page.add("\n{heading}: none\n") }
+  rows.insert(0, columns.map(name => Text(name)))
+  page.add("\n{heading}\n")
+  for line in unicode.format_table(rows, []).lines() { page.add("  {line.trim_end()}\n") }
+}
+
+expect duration(0s) == "0 min"
+expect duration(90m) == "90 min"
+expect duration(30s) == "30 s"
+expect duration(25m - 1us) == "24 min 59.999999 s"
+expect temperature(120) == "120 C"
+expect temperature(121.099) == "121.099 C"
