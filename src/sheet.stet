@@ -1,0 +1,121 @@
+// The review sheet for one batch, with the evidence for its result.
+import printf
+import ./batches { Batch }
+import ./readings { Stamp }
+import ./review { Check, Review }
+import ./wording { add_section, duration, temperature, time_of }
+
+pub fn text(number: Int, batch: Batch, verdict: Review, max_gap: Duration) -> Text {
+  var page = "Cook review: batch {number}\n\n"
+  page.add("Cooker: {printf.replace_control_chars(batch.cooker)}\n")
+  page.add("Began:  {time_of(batch.began())}\n")
+  page.add("Result: {wording.verdict(verdict)}\n")
+  for finding in verdict.findings { page.add("  - {finding.message}\n") }
+  if not batch.bad_lines.is_empty() {
+    page.add("Bad lines (see summary.txt): {line_ranges(batch.bad_lines)}\n")
+  }
+
+  for product, check in verdict.checks {
+    name = printf.replace_control_chars("{product.name}, can size {product.can_size}")
+    page.add("\nProduct: {name}\n{describe_check(batch, check)}")
+  }
+
+  baskets: List<List<Text>> = batch.baskets.map(basket => {
+    located(basket.loaded, [basket.id, basket.product.name, basket.product.can_size])
+  })
+
+  add_section(edit page, "Baskets", ["Line", "Time", "Basket", "Product", "Can size"], baskets)
+
+  phases = batch.phases.map(change => located(change.stamp, [change.phase.name]))
+  add_section(edit page, "Phases", ["Line", "Time", "Phase"], phases)
+
+  gaps_heading = "Gaps of more than {duration(max_gap)} in the cook"
+  add_section(edit page, gaps_heading, ["Line", "From", "To", "Length"], gap_rows(batch, max_gap))
+
+  manual_columns = ["Line", "Time", "Operator", "Reading", "Recorder"]
+  add_section(edit page, "Manual readings", manual_columns, manual_rows(batch, max_gap))
+
+  page.add("\nReviewed by: ______________________  Date: ______________\n")
+  page
+}
+
+fn describe_check(batch: Batch, check: Check) -> Text {
+  :measured(requirement, longest) = check else return "  NOT MET: it isn't in the schedule\n"
+  minimum = temperature(requirement.minimum)
+  var lines = "  Required:        {duration(requirement.hold)} at {minimum} or above\n"
+  if longest is some(stretch) {
+    lines.add("  Longest stretch: {duration(stretch.length)}\n")
+    lines.add("  From:            {time_and_line(batch.readings.recorded[stretch.first].stamp)}\n")
+    lines.add("  To:              {time_and_line(batch.readings.recorded[stretch.last].stamp)}\n")
+  } else {
+    lines.add("  Longest stretch: none\n")
+  }
+
+  low = batch.readings.recorded.filter(reading => {
+    reading.cook is not none and reading.celsius < requirement.minimum
+  })
+
+  if low.min_by(reading => reading.celsius) is some(lowest) {
+    lines.add("  Low in the cook: {low.size.with_noun("reading", "readings")}, down to ")
+    lines.add("{temperature(lowest.celsius)} at {time_and_line(lowest.stamp)}\n")
+  }
+
+  lines.add(if check.is_met() { "  Met\n" } else { "  NOT MET\n" })
+  lines
+}
+
+// A phase change counts as an edge, so that a recorder that started late or stopped early shows
+// too.
+fn gap_rows(batch: Batch, max_gap: Duration) -> List<List<Text>> {
+  var marks = batch.readings.recorded.map(reading => (reading.stamp, reading.cook is not none))
+  marks.append(batch.phases.map(change => (change.stamp, change.phase == :cook)))
+  marks.sort_by(mark => mark.0.line)
+
+  var rows = List<List<Text>>()
+  for at in 1..marks.size {
+    (from, is_in_cook) = marks[at - 1]
+    (to, _) = marks[at]
+    length = to.at - from.at
+    if is_in_cook and length > max_gap { rows.push(located(from, [time_of(to), duration(length)])) }
+  }
+
+  rows
+}
+
+// Sets each manual reading beside the recorder's latest, if that's recent enough to compare.
+fn manual_rows(batch: Batch, max_gap: Duration) -> List<List<Text>> {
+  recorded = batch.readings.recorded.sorted_by(reading => reading.stamp.at)
+  batch.readings.manual.map(manual => {
+    so_far = recorded[..recorded.partition_point(reading => reading.stamp.at <= manual.stamp.at)]
+    recorder: Text = if so_far.last() is some(latest)
+        and manual.stamp.at - latest.stamp.at <= max_gap {
+      temperature(latest.celsius)
+    } else {
+      "none"
+    }
+
+    located(manual.stamp, [manual.operator, temperature(manual.celsius), recorder])
+  })
+}
+
+fn located(stamp: Stamp, cells: [Text]) -> List<Text> {
+  var row: List<Text> = ["{stamp.line}", time_of(stamp)]
+  row.extend(cells)
+  row
+}
+
+fn time_and_line(stamp: Stamp) -> Text { "{time_of(stamp)} (line {stamp.line})" }
+
+// Writes rising line numbers as "3, 7-9".
+fn line_ranges(lines: [Int]) -> Text {
+  var ranges = List<(Int, Int)>()
+  for line in lines {
+    if edit ranges.last() is some(range) and range.1 + 1 == line {
+      range.1 = line
+    } else {
+      ranges.push((line, line))
+    }
+  }
+
+  ranges.map(((first, last)) => if first == last { "{first}" } else { "{first}-{last}" }).join(", ")
+}

@@ -1,0 +1,101 @@
+import ./cook_log { LogReader }
+import ./schedule
+
+const plan = schedule.parse("product,can_size,min_celsius,minutes\npeas,A2,121,2\ncorn,A2,118,3\n")
+
+// Each line starts with a time such as 06:30, and is about the cooker R1.
+fn sheet_for(lines: Str) -> Text {
+  var reader = LogReader.new()
+  for line in lines.lines() {
+    reader.add_line("2027-01-08T{line[..5]}:00-05:00,R1{line[5..]}")
+  }
+
+  batch = reader.finish().batches[0]
+  text(7, batch, review.review(batch, plan, 1m), 1m)
+}
+
+test "a sheet shows the evidence for each product" {
+  expect sheet_for("""
+    06:00,LOAD,B1,peas,A2
+    06:00,LOAD,B2,corn,A2
+    06:01,TEMP,40
+    06:05,PHASE,cook
+    06:07,TEMP,121
+    06:08,TEMP,121.5
+    06:09,TEMP,119.5
+    06:10,TEMP,121
+    06:15,PHASE,cool
+    06:20,PHASE,done
+    06:08,MANUAL,121.2,Ann
+    06:12,MANUAL,121,Bo
+    """)
+    == """
+      Cook review: batch 7
+
+      Cooker: R1
+      Began:  2027-01-08T06:00:00-05:00
+      Result: EXAMINE
+
+      Product: peas, can size A2
+        Required:        2 min at 121 C or above
+        Longest stretch: 1 min
+        From:            2027-01-08T06:07:00-05:00 (line 5)
+        To:              2027-01-08T06:08:00-05:00 (line 6)
+        Low in the cook: 1 reading, down to 119.5 C at 2027-01-08T06:09:00-05:00 (line 7)
+        NOT MET
+
+      Product: corn, can size A2
+        Required:        3 min at 118 C or above
+        Longest stretch: 3 min
+        From:            2027-01-08T06:07:00-05:00 (line 5)
+        To:              2027-01-08T06:10:00-05:00 (line 8)
+        Met
+
+      Baskets
+        Line  Time                       Basket  Product  Can size
+        1     2027-01-08T06:00:00-05:00  B1      peas     A2
+        2     2027-01-08T06:00:00-05:00  B2      corn     A2
+
+      Phases
+        Line  Time                       Phase
+        4     2027-01-08T06:05:00-05:00  cook
+        9     2027-01-08T06:15:00-05:00  cool
+        10    2027-01-08T06:20:00-05:00  done
+
+      Gaps of more than 1 min in the cook
+        Line  From                       To                         Length
+        4     2027-01-08T06:05:00-05:00  2027-01-08T06:07:00-05:00  2 min
+        8     2027-01-08T06:10:00-05:00  2027-01-08T06:15:00-05:00  5 min
+
+      Manual readings
+        Line  Time                       Operator  Reading  Recorder
+        11    2027-01-08T06:08:00-05:00  Ann       121.2 C  121.5 C
+        12    2027-01-08T06:12:00-05:00  Bo        121 C    none
+
+      Reviewed by: ______________________  Date: ______________
+
+      """
+}
+
+test "a sheet says what's wrong with the batch itself" {
+  page = sheet_for("06:00,LOAD,B1,ka\u{1b}le,A2\n06:01,?\n06:01,LOAD,B2,peas,A2\n06:02,?\n06:03,?")
+  expect page.contains("""
+    Result: EXAMINE
+      - no completed cook
+      - the log has lines that can't be trusted
+    Bad lines (see summary.txt): 2, 4-5
+
+    Product: ka\u{fffd}le, can size A2
+      NOT MET: it isn't in the schedule
+
+    Product: peas, can size A2
+      Required:        2 min at 121 C or above
+      Longest stretch: none
+      NOT MET
+    """)
+}
+
+test "a batch with no baskets has a sheet too" {
+  page = sheet_for("06:00,PHASE,cook")
+  expect page.contains("  - no baskets are recorded\n") and page.contains("Baskets: none\n")
+}
