@@ -1,10 +1,13 @@
-// The cookreview command: reads the schedule and the log, and reports the review.
+// The cookreview command: reads the schedule and the log, and saves the review.
 import cli
+import file_trees
 import io
 import system
 import ./cook_log { CookLog, LogReader }
+import ./examine_csv
 import ./outcome { Outcome }
 import ./schedule { InvalidSchedule, Schedule }
+import ./sheet
 import ./summary
 
 // Checks each batch in a cannery's cooker log against the schedule, and lists the baskets that a
@@ -13,12 +16,15 @@ import ./summary
 data Options {
   log: cli.FileOrDash,    // the cookers' log, or - for standard input
   schedule: cli.File,     // a CSV file with the columns product, can_size, min_celsius and minutes
+  out: cli.File,          // a new folder for the review sheets and the list
   max_gap: MaxGap = 60s,  // the longest time between two readings that isn't a gap
 }
 
 type MaxGap = Duration where it > 0s, "has to be more than 0s"
 
-Options is cli.Cli { log as "LOG", schedule as "--schedule FILE" }
+Options is cli.Cli {
+  log as "LOG", schedule as "--schedule FILE", out as "--out FOLDER"
+}
 
 // Each case holds the message for the user.
 type Failure = refused(Text) | not_written(Text)
@@ -45,11 +51,39 @@ fn read_log(file: cli.FileOrDash) -> CookLog {
   log
 }
 
+// The folder appears whole or not at all. It's never one that's in use, since an earlier review may
+// have been signed, and its leftover sheets would be taken for this one's.
+fn save_review(folder: cli.File, result: Outcome, summary_text: Str) {
+  options = system.TreeOptions {
+    max_total_bytes: Size.largest(),
+    max_entries: Size.largest(),
+    mode: 0o666,
+    allow_empty_target: true,
+  }
+
+  file_trees.save_tree_with(folder.path(), options, (edit tree) => {
+    tree.add_file("summary.txt", add => add(summary_text))
+    tree.add_file("examine.csv", add => add(examine_csv.text(result)))
+    for at, batch in result.log.batches {
+      page = sheet.text(at + 1, batch, result.reviews[at], result.max_gap)
+      tree.add_file("batch-{(at + 1).zero_pad(4)}.txt", add => add(page))
+    }
+  }) catch e {
+    if e.code == "exists" {
+      fail Failure.not_written("{folder.text()}: it's already there, so name a new folder")
+    }
+
+    fail Failure.not_written("the review couldn't be saved: {e.operator_message()}")
+  }
+}
+
 fn run(options: Options) -> Outcome {
   plan = read_schedule(options.schedule)
   result = outcome.assess(read_log(options.log), plan, options.max_gap)
-  io.write_stdout(summary.text(result)) catch e {
-    fail Failure.not_written("the summary wasn't printed in full: {e.unquoted()}")
+  summary_text = summary.text(result)
+  save_review(options.out, result, summary_text)
+  io.write_stdout(summary_text) catch e {
+    fail Failure.not_written("the review was saved, but not printed: {e.unquoted()}")
   }
 
   result

@@ -1,5 +1,9 @@
 // These tests run the real main on a simulated machine.
-import server/scenarios { CommandResult, run_command, start_command, write_file }
+import csv
+import server/scenarios {
+  CommandResult, check_all_or_nothing, check_concurrent, read_file, run_command, start_command,
+  write_file,
+}
 
 const plan = "product,can_size,min_celsius,minutes\npeas,A2,121,1.5\ncorn,A2,118,3\n"
 
@@ -16,7 +20,7 @@ const good_log = """
 const poor_log = "2027-01-08T06:00:00+01:00,R1,LOAD,B0,corn,A2\n{good_log}\n"
   + "2027-01-08T06:04:00+01:00,R2,LOAD,B2,kale,A2\n2027-01-08T06:05:00+01:00,R2,TEMP,ERR\n"
 
-const command = "--schedule plan log"
+const command = "--schedule plan --out review log"
 
 fn with_log(log: Str, scene: fn()) {
   scenarios.run(main, autostart: false, files: [("plan", plan), ("log", log)], scene)
@@ -88,6 +92,7 @@ test "input that can't be reviewed is refused" with scenarios {
     expect run_command(command)
       == refused("plan: line 4: this product and can size already have a row")
     expect run_command("log").exit_code == 2
+    expect read_file("review/summary.txt") is none
   })
 }
 
@@ -104,4 +109,53 @@ test "a summary that couldn't be printed doesn't count as a pass" with scenarios
     process.close_output()
     expect process.wait_for_exit(1m) == 3
   })
+}
+
+fn saved(name: Str) -> Text { read_file("review/{name}") else panic("{name} wasn't saved") }
+
+test "the folder has a sheet for each batch, the summary and the list" with scenarios {
+  with_log("{poor_log}2027-01-08T06:06:00+01:00,R3,PHASE,heat\n", () => {
+    result = run_command(command)
+    expect result.exit_code == 1 and saved("summary.txt") == result.stdout
+    number = each(1..=3)
+    expect saved("batch-000{number}.txt")
+      .starts_with("Cook review: batch {number}\n\nCooker: R{number}\n")
+    expect read_file("review/batch-0004.txt") is none
+    expect saved("examine.csv").starts_with("\u{feff}")
+    expected: List<Text> = [
+      "line,batch,cooker,basket,product,can_size,reason",
+      `1,1,R1,B0,corn,A2,"held 118 C for 1 min 30 s, needs 3 min"`,
+      "2,1,R1,B1,peas,A2,another product in the batch didn't pass",
+      "8,2,R2,B2,kale,A2,no completed cook; the log has lines that can't be trusted; not in the schedule",
+      "10,3,R3,,,,no baskets are recorded; no completed cook",
+      `9,,,,,,"bad line, as the temperature isn't a number from -50 to 200, with up to 3 decimals: `
+        + `2027-01-08T06:05:00+01:00,R2,TEMP,ERR"`,
+    ]
+    expect csv.rows(saved("examine.csv"), ',') == csv.rows(expected.join("\n"), ',')
+  })
+}
+
+test "a name in the log can't run as a formula in the list" with scenarios {
+  with_log(good_log.replace("B1,peas", "=1+1,kale"), () => {
+    expect run_command(command).exit_code == 1
+    expect saved("examine.csv").contains("'=1+1")
+  })
+}
+
+test "an earlier review is never replaced" with scenarios {
+  with_log(poor_log, () => {
+    first = run_command(command)
+    write_file("log", good_log)
+    stderr = "cookreview: review: it's already there, so name a new folder\n"
+    expect run_command(command) == CommandResult { exit_code: 3, stderr }
+    expect saved("summary.txt") == first.stdout
+  })
+}
+
+test "whatever fails, the review is saved whole or not at all" with scenarios {
+  with_log(good_log, () => check_all_or_nothing(command))
+}
+
+test "of two reviews into one folder at once, just one is saved" with scenarios {
+  with_log(good_log, () => check_concurrent(command, "{command} --max-gap 2m", busy: ["busy"]))
 }

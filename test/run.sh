@@ -27,14 +27,24 @@ cat > log <<END
 2027-01-08T06:02:00Z,R1,TEMP,121
 END
 
-expect_exit 1 "$PROGRAM" --schedule plan log
+expect_exit 1 "$PROGRAM" --schedule plan --out unfinished log
 expect_text out 'no completed cook'
+expect_text unfinished/examine.csv B1
 
 echo 2027-01-08T06:02:00Z,R1,PHASE,cool >> log
-cat log | expect_exit 0 "$PROGRAM" --schedule plan -
+cat log | expect_exit 0 "$PROGRAM" --schedule plan --out finished -
 expect_text out '1 batch, 1 passed.'
+expect_text finished/batch-0001.txt 'Result: passed'
+diff out finished/summary.txt
 
-expect_exit 2 "$PROGRAM" --schedule plan missing
+expect_exit 3 "$PROGRAM" --schedule plan --out unfinished log
+expect_text unfinished/batch-0001.txt 'Result: EXAMINE'
+
+mkdir empty
+expect_exit 0 "$PROGRAM" --schedule plan --out empty/ log
+diff -r empty finished
+
+expect_exit 2 "$PROGRAM" --schedule plan --out none missing
 expect_text err 'no such file or folder'
 
 expect_exit 0 "$PROGRAM" --help
