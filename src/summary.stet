@@ -5,7 +5,7 @@ import ./wording
 pub fn text(result: Outcome) -> Text {
   all = result.log.batches
   passed = result.reviews.count(verdict => verdict.passes())
-  var page = "{all.size.with_noun("batch", "batches")}, {passed} passed. "
+  var page = "{all.size.with_noun("batch", "batches")}, {passed.with_commas()} passed. "
   page.add("{result.listed.size.with_noun("basket", "baskets")} to examine. ")
   page.add("{result.log.bad_lines.size.with_noun("bad line", "bad lines")} in the log.\n")
 

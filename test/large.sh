@@ -1,0 +1,46 @@
+#!/bin/sh
+# Runs the built program, $PROGRAM, on a month of a busy plant's records, and on one endless batch.
+set -e
+
+printf 'product,can_size,min_celsius,minutes\npeas,A2,121,30\ncorn,A10,118,35\n' > plan
+
+# Eight cookers each run a batch an hour, with a reading every 10 seconds. Every tenth hour has a
+# gap in the middle of its cook.
+awk 'BEGIN {
+  for (hour = 0; hour < 720; hour++) for (second = 0; second < 3600; second += 10) {
+    time = sprintf("2027-01-%02dT%02d:%02d:%02dZ", 1 + hour / 24, hour % 24, second / 60, second % 60)
+    for (cooker = 1; cooker <= 8; cooker++) {
+      start = time ",R" cooker
+      if (second == 0) print start ",LOAD,P" cooker ",peas,A2\n" start ",LOAD,C" cooker ",corn,A10"
+      if (second == 60) print start ",PHASE,heat"
+      if (second == 600) print start ",PHASE,cook"
+      if (second == 1200) print start ",MANUAL,121.3,Ann"
+      if (second == 3000) print start ",PHASE,cool"
+      if (second == 3500) print start ",PHASE,done"
+      if (hour % 10 == 0 && second > 1500 && second < 1600) continue
+      print start ",TEMP," (second >= 600 && second < 3000 ? 121.4 : 60)
+    }
+  }
+}' > month
+
+code=0
+"$PROGRAM" --schedule plan --out month-review month > out || code=$?
+test "$code" = 1
+test "$(head -n 1 out)" = '5,760 batches, 5,184 passed. 1,152 baskets to examine. 0 bad lines in the log.'
+test "$(ls month-review | wc -l)" -eq 5762
+test "$(wc -l < month-review/examine.csv)" -eq 1153
+
+# Nothing may take time in proportion to the square of a batch's size.
+awk 'BEGIN {
+  for (basket = 0; basket < 50000; basket++) print "2027-01-01T00:00:00Z,R1,LOAD,B" basket ",peas,A2"
+  print "2027-01-01T00:00:00Z,R1,PHASE,cook"
+  for (at = 0; at < 200000; at++) {
+    start = sprintf("2027-01-%02dT%02d:%02d:%02dZ,R1", 1 + at / 86400, at / 3600 % 24, at / 60 % 60, at % 60)
+    print start ",TEMP,122\n" start ",MANUAL," (at % 2 ? 110 : 122) ",Ann\n" start ",TEMP,ERR"
+  }
+}' > endless
+
+code=0
+"$PROGRAM" --schedule plan --out endless-review endless > out || code=$?
+test "$code" = 1
+test "$(head -n 1 out)" = '1 batch, 0 passed. 50,000 baskets to examine. 200,000 bad lines in the log.'
