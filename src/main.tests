@@ -159,3 +159,21 @@ test "whatever fails, the review is saved whole or not at all" with scenarios {
 test "of two reviews into one folder at once, just one is saved" with scenarios {
   with_log(good_log, () => check_concurrent(command, "{command} --max-gap 2m", busy: ["busy"]))
 }
+
+const sample_schedule: [u8] = embed "../sample/schedule.csv"
+const sample_log: [u8] = embed "../sample/log.csv"
+
+test "the sample has a good batch, a gap, a mixed batch that's short and an unfinished cook"
+    with scenarios {
+  with_log("", () => {
+    write_file("plan", sample_schedule)
+    write_file("log", sample_log)
+    expect run_command(command).exit_code == 1
+    expect csv.rows(saved("examine.csv"), ',')[1..].map(row => "{row[3]}: {row[6]}") == [
+      "B21: held 121.1 C for 5 min, needs 8 min",
+      "B13: another product in the batch didn't pass",
+      "B14: held 121.1 C for 9 min, needs 12 min",
+      "B22: no completed cook; held 118 C for 3 min, needs 10 min",
+    ]
+  })
+}
