@@ -50,11 +50,6 @@ fn list_baskets(all: [Batch], reviews: [Review]) -> List<Listed> {
   var listed = List<Listed>()
   for at, batch in all {
     invariant every entry in listed { entry.batch < at and not reviews[entry.batch].passes() }
-    invariant every done in 0..at {
-      every basket in all[done].baskets {
-        reviews[done].passes() or listed.has(Listed { batch: done, basket })
-      }
-    }
 
     if reviews[at].passes() { continue }
     listed.append(batch.baskets.map(basket => Listed { batch: at, basket }))

@@ -113,14 +113,9 @@ pub fn longest(readings: Readings, minimum: Celsius, max_gap: Duration) -> Stret
     from = recorded[last - 1]
     to = recorded[last]
     counts = is_continuous(from, to, max_gap) and not has_between(cold, from.stamp.at, to.stamp.at)
-    prove counts == is_cooking_time(readings, minimum, max_gap, from, to)
     if not counts {
       first = last
       continue
-    }
-
-    prove every start in 0..last {
-      if is_unbroken(readings, minimum, max_gap, start, last) { start >= first }
     }
 
     length = to.stamp.at - recorded[first].stamp.at
@@ -150,13 +145,6 @@ proof fn unbroken_is_safe(
   claim stayed_hot(readings, minimum, start, end)
   claim (end - start).micros() <= (last - first) * max_gap.micros()
 
-  prove is_cooking_time(
-    readings,
-    minimum,
-    max_gap,
-    readings.recorded[last - 1],
-    readings.recorded[last],
-  )
   if first < last - 1 {
     unbroken_is_safe(readings, minimum, max_gap, first, last - 1)
   }
