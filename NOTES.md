@@ -17,6 +17,9 @@ manager should confirm them.
    reading still passes, and the sheet shows the two readings side by side.
 6. **When is a cook completed?** When a cook phase went straight on to cooling, and the batch was
    never aborted, or heated again after cooling. Going back from `cook` to `heat` only ends a stretch.
+7. **Should a very long gap list the batch by itself?** It doesn't: a long enough stretch after it
+   passes, and the sheet shows the gap. But if the logger was off from the middle of one cook to the
+   middle of the next, and lost the lines between, the two read as one batch with a gap.
 
 ## Rules that must always hold
 1. A gap in the readings never counts as cooking time.

@@ -52,6 +52,7 @@ A CSV file with a row for each product and can size. Other columns are ignored.
 
 ## The log
 Each line is a CSV row: an RFC 3339 time with its UTC offset, the cooker, the type, and its values.
+There's no header.
 
     2027-01-08T06:00:00-06:00,R1,LOAD,B11,green beans,300x407
     2027-01-08T06:04:00-06:00,R1,PHASE,cook
