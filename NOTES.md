@@ -47,3 +47,5 @@ manager should confirm them.
 - A cooker's record with a time before an earlier one's is a bad line, but is still used where it
   stands. So one time far in the future puts the rest of that cooker's log in doubt.
 - A manual reading that falls in no batch is listed as a bad line, but counts against no batch.
+- A schedule's `minutes` is used exactly as written. One that's too large for that, at about 36,000
+  years, refuses the schedule.

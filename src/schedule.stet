@@ -14,7 +14,8 @@ pub data InvalidSchedule { line: Int, message: Text }
 
 const columns: List<Text> = ["product", "can_size", "min_celsius", "minutes"]
 
-type Minutes = Decimal(2)
+type Hundredths = Decimal(2)
+type Minutes = Hundredths where it > 0
 
 // One mistake refuses the whole schedule, since every verdict rests on it.
 pub fn parse(text: Str) -> Schedule {
@@ -46,8 +47,9 @@ fn read_rows(text: Str) -> Schedule {
       rows,
       "min_celsius has to be a number from -50 to 200, with up to 3 decimals",
     )
-    hold = parse_minutes(cell(rows, "minutes"))
+    minutes = parse_minutes(cell(rows, "minutes"))
       else fail invalid(rows, "minutes has to be a number above 0, with up to 2 decimals")
+    hold = cook_time(minutes) else fail invalid(rows, "minutes is too large")
     requirements[product] = Requirement { minimum, hold }
   }
 
@@ -62,7 +64,14 @@ fn invalid(rows: csv.Reader, message: Str) -> InvalidSchedule {
   InvalidSchedule { line: rows.line, message }
 }
 
-fn parse_minutes(text: Str) -> CookTime? {
-  hundredths = (try Minutes.read(text)).units
-  CookTime.of(hundredths * 600ms)
+fn parse_minutes(text: Str) -> Minutes? { Minutes.of(try Hundredths.read(text)) }
+
+// Multiplying a Duration would clamp it, and the plant would be shown a time that it never wrote.
+fn cook_time(minutes: Minutes) -> CookTime? {
+  claim if result is some(hold) { hold.micros() * 100 == minutes.units * 60_000_000 }
+
+  // It's only refused if it's longer than a Duration can be, which is about 36,000 years.
+  claim (result is none) == (minutes.units * 600_000 > 1 << 60)
+
+  CookTime.of(try Duration.checked_from_micros(try minutes.units.checked_mul(600_000)))
 }

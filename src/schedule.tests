@@ -40,3 +40,17 @@ test "a cook has to take some time" {
   expect refusal(header + "peas,A2,121,{each("", "0", "-5", "0.001", "20 min")}\n")
     == "2: minutes has to be a number above 0, with up to 2 decimals"
 }
+
+test "a time that's too long to hold exactly is refused" {
+  minutes = each("19215358410.12", "99999999999999", "1e15", "92233720368547758.07")
+  expect refusal(header + "peas,A2,121,{minutes}\n") == "2: minutes is too large"
+  longest = parse(header + "peas,A2,121,19215358410.11\n").requirements.values()[0]
+  expect longest.hold == 19_215_358_410 * 1m + 6600ms
+}
+
+test "a row that's short, or a column that's named twice, is refused" {
+  expect refusal(header + "peas,A2,121\n")
+    == "2: a row has a different number of cells than the header"
+  expect refusal("{header.trim()}, minutes\npeas,A2,121,1,50\n")
+    == "1: two columns have the same name"
+}
