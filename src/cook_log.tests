@@ -117,3 +117,31 @@ test "a manual reading that falls in no batch is reported" {
   expect faults(log) == [(3, :in_no_batch)]
   expect doubts(log) == [[], [], []]
 }
+
+test "late bad lines each reach the batch of their own time, in whatever order they were entered" {
+  late: List<Text> = [
+    "06:10,R1,MANUAL,low,Ann", "06:45,R1,MANUAL,low,Ann", "07:20,R1,MANUAL,low,Ann",
+  ]
+  order = each([0, 1, 2], [0, 2, 1], [1, 0, 2], [1, 2, 0], [2, 0, 1], [2, 1, 0])
+  log = log_with(7, order.map(at => late[at]).join("\n"))
+  lines = [0, 2].map(at => 7 + (order.find(at) else panic("an order has all three")))
+  expect doubts(log) == [[lines[0]], [], [lines[1]]]
+}
+
+test "a late bad line counts from a batch's first moment to its last" {
+  expect doubts(log_with(7, "{each("06:00", "06:30")},R1,MANUAL,low,Ann")) == [[7], [], []]
+  expect doubts(log_with(7, "{each("05:59", "06:31")},R1,MANUAL,low,Ann")) == [[], [], []]
+}
+
+test "bad lines are listed in the log's order, whenever they were found to be bad" {
+  log = read_log("""
+    05:30,R1,MANUAL,110,Ann
+    05:10,R2,MANUAL,110,Bo
+    06:00,R1,LOAD,B1,peas,A2
+    #!?
+    05:20,R1,MANUAL,110,Ann
+    05:50,R1,TEMP,40
+    """)
+  expect faults(log)
+    == [(1, :in_no_batch), (2, :in_no_batch), (4, :bad_time), (5, :in_no_batch), (6, :out_of_order)]
+}
