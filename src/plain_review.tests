@@ -1,0 +1,231 @@
+// A slow model of the rules in README.md and NOTES.md. It takes any bytes as a log, and calls none
+// of the program's code.
+import csv
+import time
+
+pub const plan =
+  "product,can_size,min_celsius,minutes\npeas,A2,121,1\npeas,A10,121,2\ncorn,A2,118,1.5\n"
+
+type Degrees = Decimal(3)
+
+data Need { minimum: Degrees, hold: Duration }
+
+table need_of(product: Str, can_size: Str) -> Need? {
+  "peas" | "A2"  => Need { minimum: 121, hold: 60s }
+  "peas" | "A10" => Need { minimum: 121, hold: 120s }
+  "corn" | "A2"  => Need { minimum: 118, hold: 90s }
+  _      | _     => none
+}
+
+// A line that could be read.
+data Entry { line: Int, at: Moment, cooker: Text, kind: Text, values: List<Text> }
+
+// A bad line that puts batches in doubt, with as much as it reliably says.
+data Doubt { line: Int, at: Moment? = none, cooker: Text? = none }
+
+// A batch's LOAD, PHASE and TEMP lines. `until` is the line that ended it.
+data Run { entries: List<Entry>, is_loaded_mid_cook: Bool = false, until: Int? = none }
+
+pub data Listing { line: Int, basket: Text, product: Text, can_size: Text, reason: Text }
+
+pub data Verdict {
+  cooker: Text,
+  began: Int,
+  passes: Bool,
+  findings: List<Text>,
+  stretches: List<Text>,  // The longest for each product that's in the schedule.
+  bad_lines: List<Int>,
+  listed: List<Listing>,
+}
+
+pub data Answer { batches: List<Verdict>, bad_lines: List<Int> }
+
+fn temperature(text: Str) -> Degrees? {
+  celsius = try Degrees.read(text)
+  if -50 <= celsius <= 200 { celsius } else { none }
+}
+
+fn Entry.celsius(self) -> Degrees { temperature(@values[0]) else panic("it was read before") }
+fn Entry.is_phase(self, name: Str) -> Bool { @kind == "PHASE" and @values[0] == name }
+
+fn read_entry(line: Int, bytes: [u8]) -> Entry {
+  text = bytes.utf8() else fail Doubt { line }
+  rows = csv.rows(text, ',') catch _ { fail Doubt { line } }
+  if rows.size != 1 { fail Doubt { line } }
+  cells = rows[0].map(cell => Text(cell.trim()))
+  at = (time.Timestamp.parse(cells[0]) catch _ { fail Doubt { line } }).moment()
+  if cells.size < 3 or cells[1] == "" { fail Doubt { line, at } }
+  is_readable = match cells[2..] {
+    ["LOAD", basket, _, _] => basket != ""
+    ["PHASE", name] => name is "heat" | "cook" | "cool" | "abort" | "done"
+    ["TEMP", value] | ["MANUAL", value, _] => temperature(value) is not none
+    else => fail Doubt { line, at }
+  }
+
+  if not is_readable { fail Doubt { line, at, cooker: cells[1] } }
+  Entry { line, at, cooker: cells[1], kind: cells[2], values: copy cells[3..] }
+}
+
+fn Run.cooker(self) -> Text { @entries[0].cooker }
+fn Run.of_kind(self, kind: Str) -> List<Entry> { @entries.filter(entry => entry.kind == kind) }
+
+fn Run.changes(self) -> List<Entry> {
+  @of_kind("PHASE").chunks_by(entry => entry.values[0][..]).map(same => same[0])
+}
+
+fn Run.was_running(self, at: Moment) -> Bool {
+  @entries.any(entry => entry.at <= at) and @entries.any(entry => at <= entry.at)
+}
+
+fn split_into_runs(entries: [Entry]) -> List<Run> {
+  var runs = List<Run>()
+  for entry in entries {
+    at = runs.find_where(run => run.cooker() == entry.cooker and run.until is none) else {
+      if entry.kind != "TEMP" and not entry.is_phase("done") { runs.push(Run { entries: [entry] }) }
+      continue
+    }
+
+    if entry.kind == "LOAD" and runs[at].changes().last() is some(last) {
+      is_loaded_mid_cook = last.is_phase("heat") or last.is_phase("cook")
+      runs[at].until = entry.line
+      runs.push(Run { entries: [entry], is_loaded_mid_cook })
+    } else {
+      runs[at].entries.push(entry)
+      if entry.is_phase("done") { runs[at].until = entry.line }
+    }
+  }
+
+  runs
+}
+
+// Tries every pair of the recorder's readings as the two ends.
+fn longest(run: Run, by_hand: [Entry], minimum: Degrees) -> Duration? {
+  recorded = run.of_kind("TEMP")
+  low = (recorded + by_hand).filter(entry => entry.celsius() < minimum)
+  var lengths = List<Duration>()
+  for first, start in recorded {
+    phase = run.changes().last_where(change => change.line < start.line) else continue
+    if not phase.is_phase("cook") { continue }
+    for last in first + 1..recorded.size {
+      end = recorded[last]
+      if not (0s <= end.at - recorded[last - 1].at <= 60s) { break }
+      if run.changes().any(change => start.line < change.line < end.line) { break }
+      if not low.any(entry => start.at <= entry.at <= end.at) { lengths.push(end.at - start.at) }
+    }
+  }
+
+  lengths.max()
+}
+
+fn in_words(length: Duration) -> Text {
+  (minutes, seconds) = (length.seconds() / 60, length.seconds() % 60)
+  if seconds == 0 { return "{minutes} min" }
+  if minutes == 0 { "{seconds} s" } else { "{minutes} min {seconds} s" }
+}
+
+fn findings(run: Run, is_in_doubt: Bool) -> List<Text> {
+  phases = run.changes().map(change => change.values[0]).join(" ")
+  after_cooling = phases.cut_text("cool").1 else ""
+  is_reheated = after_cooling.contains("heat") or after_cooling.contains("cook")
+  possible: List<(Bool, Text)> = [
+    (run.of_kind("LOAD").is_empty(), "no baskets are recorded"),
+    (not phases.contains("cook cool"), "no completed cook"),
+    (phases.contains("abort"), "aborted"),
+    (is_reheated, "heated again after cooling"),
+    (run.is_loaded_mid_cook, "loaded while the batch before was still heating or cooking"),
+    (is_in_doubt, "the log has lines that can't be trusted"),
+  ]
+  possible.filter(pair => pair.0).map(pair => pair.1)
+}
+
+fn judge(run: Run, by_hand: [Entry], bad_lines: [Int]) -> Verdict {
+  found = findings(run, not bad_lines.is_empty())
+  var stretches = Map<List<Text>, Text>(), listed = List<Listing>(), passes = found.is_empty()
+  for load in run.of_kind("LOAD") {
+    [basket, product, can_size] = load.values else panic("it was read before")
+    var reasons = copy found
+    if need_of(product, can_size) is some(need) {
+      length = longest(run, by_hand, need.minimum)
+      stretches[[product, can_size]] = length.map(some_time => in_words(some_time)) else "none"
+      held = length else 0s
+      if held < need.hold {
+        minimum = need.minimum.text().without_trailing_zeros()
+        reasons.push("held {minimum} C for {in_words(held)}, needs {in_words(need.hold)}")
+      }
+    } else {
+      reasons.push("not in the schedule")
+    }
+
+    passes = passes and reasons.is_empty()
+    if reasons.is_empty() { reasons.push("another product in the batch didn't pass") }
+    listed.push(Listing { line: load.line, basket, product, can_size, reason: reasons.join("; ") })
+  }
+
+  Verdict {
+    cooker: run.cooker(),
+    began: run.entries[0].line,
+    passes,
+    findings: found,
+    stretches: stretches.values(),
+    bad_lines: copy bad_lines,
+    listed: if passes { [] } else { listed },
+  }
+}
+
+fn counts_against(doubt: Doubt, run: Run, earlier: [Run]) -> Bool {
+  if doubt.cooker is some(cooker) and cooker != run.cooker() { return false }
+  if doubt.at is some(at) and run.was_running(at) { return true }
+  if run.until is some(until) and doubt.line > until { return false }
+  earlier.all(other => {
+    other.cooker() != run.cooker() or other.changes().all(change => change.line < doubt.line)
+  })
+}
+
+pub fn answer(log: [u8]) -> Answer {
+  var own = List<Entry>(), by_hand = List<Entry>(), doubts = List<Doubt>(), line = 0
+  for bytes in log.split('\n') {
+    line += 1
+    if bytes.trim().is_empty() { continue }
+    entry = read_entry(line, bytes) catch doubt {
+      doubts.push(doubt)
+      continue
+    }
+
+    if entry.kind == "MANUAL" {
+      by_hand.push(entry)
+      continue
+    }
+
+    if own.any(earlier => earlier.cooker == entry.cooker and earlier.at > entry.at) {
+      doubts.push(Doubt { line, at: entry.at, cooker: entry.cooker })
+    }
+
+    own.push(entry)
+  }
+
+  runs = split_into_runs(own)
+  var batches = List<Verdict>(), strays = copy by_hand
+  for at, run in runs {
+    during = by_hand.filter(entry => entry.cooker == run.cooker() and run.was_running(entry.at))
+    strays.retain(entry => not during.has(entry))
+    against = doubts.filter(doubt => counts_against(doubt, run, runs[..at]))
+    batches.push(judge(run, during, against.map(doubt => doubt.line)))
+  }
+
+  bad_lines = doubts.map(doubt => doubt.line) + strays.map(entry => entry.line)
+  Answer { batches, bad_lines: bad_lines.sorted() }
+}
+
+test "the model finds a stretch, a shortfall and a bad line" {
+  result = answer("""
+    2027-01-08T06:00:00Z,R1,LOAD,B1,corn,A2
+    2027-01-08T06:01:00Z,R1,PHASE,cook
+    2027-01-08T06:01:00Z,R1,TEMP,121
+    2027-01-08T06:02:00Z,R1,TEMP,121
+    2027-01-08T06:02:00Z,R2,TEMP,ERR
+    2027-01-08T06:03:00Z,R1,PHASE,cool
+    """)
+  expect result.bad_lines == [5]
+  expect result.batches.flat_map(batch => batch.listed).map(entry => entry.reason)
+    == ["held 118 C for 1 min, needs 1 min 30 s"]
+}
