@@ -20,6 +20,10 @@ manager should confirm them.
 7. **Should a very long gap list the batch by itself?** It doesn't: a long enough stretch after it
    passes, and the sheet shows the gap. But if the logger was off from the middle of one cook to the
    middle of the next, and lost the lines between, the two read as one batch with a gap.
+8. **Should a reading with a mistyped cooker or time count against a batch?** It doesn't, so the batch
+   that it was meant for can pass without it. An operator's is listed as a bad line if it falls in no
+   batch. The recorder's is taken for an empty cooker's and ignored, since there's no list of the
+   plant's cookers to check its name against.
 
 ## Rules that must always hold
 1. A gap in the readings never counts as cooking time.
@@ -49,3 +53,5 @@ manager should confirm them.
 - A manual reading that falls in no batch is listed as a bad line, but counts against no batch.
 - A schedule's `minutes` is used exactly as written. One that's too large for that, at about 36,000
   years, refuses the schedule.
+- In examine.csv, a name that a spreadsheet would run or change, such as `=1+1` or `007`, has a `'`
+  put before it. On the sheets and in the summary, control characters are replaced.

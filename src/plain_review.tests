@@ -66,6 +66,11 @@ fn read_entry(line: Int, bytes: [u8]) -> Entry {
   Entry { line, at, cooker: cells[1], kind: cells[2], values: copy cells[3..] }
 }
 
+pub fn is_record(bytes: [u8]) -> Bool {
+  _ = read_entry(1, bytes) catch _ { return false }
+  true
+}
+
 fn Run.cooker(self) -> Text { @entries[0].cooker }
 fn Run.of_kind(self, kind: Str) -> List<Entry> { @entries.filter(entry => entry.kind == kind) }
 
@@ -183,7 +188,7 @@ fn counts_against(doubt: Doubt, run: Run, earlier: [Run]) -> Bool {
 
 pub fn answer(log: [u8]) -> Answer {
   var own = List<Entry>(), by_hand = List<Entry>(), doubts = List<Doubt>(), line = 0
-  for bytes in log.split('\n') {
+  for bytes in log.replace("\r\n", "\n").split('\n') {
     line += 1
     if bytes.trim().is_empty() { continue }
     entry = read_entry(line, bytes) catch doubt {

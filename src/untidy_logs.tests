@@ -1,6 +1,7 @@
 // Compares the whole command with the model in plain_review.tests, on logs in which things go
 // wrong.
 import csv
+import printf
 import random { Rng }
 import time
 import server/scenarios { read_file, run_command }
@@ -121,7 +122,7 @@ pub data Report {
 
 fn sheet_lines(batch: Verdict) -> List<Text> {
   var lines: List<Text> = [
-    "Cooker: {batch.cooker}",
+    "Cooker: {printf.replace_control_chars(batch.cooker)}",
     "Result: {if batch.passes { "passed" } else { "EXAMINE" }}",
   ]
   lines.append(batch.findings.map(finding => "  - {finding}"))
@@ -173,7 +174,11 @@ pub fn actual_report(log: [u8]) -> Report {
   scenarios.run(main.main, autostart: false, files: [("plan", plain_review.plan)], () => {
     result = run_command("--schedule plan --out review -", log)
     rows = csv.rows(read_file("review/examine.csv") else "missing", ',')
-    list = rows[1..].map(row => if row[1] == "" { copy row[..1] } else { row })
+    list = rows[1..].map(row => {
+      row.first_items(if row[1] == "" { 1 } else { row.size })
+        .map(cell => csv.unescape_formula(cell))
+    })
+
     var sheets = List<List<Text>>()
     while read_file("review/batch-{(sheets.size + 1).zero_pad(4)}.txt") is some(page) {
       sheets.push(read_sheet(page))

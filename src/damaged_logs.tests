@@ -1,0 +1,63 @@
+// Damages the log of an undercooked batch, and checks that its baskets stay on the list.
+import server/scenarios
+import ./plain_review
+import ./untidy_logs { actual_report, expected_report }
+
+// Without its large cans, or without either of its low readings, this batch would pass.
+const near_miss = """
+  2027-01-08T06:00:00Z,R1,LOAD,large,peas,A10
+  2027-01-08T06:00:00Z,R1,LOAD,small,peas,A2
+  2027-01-08T06:01:00Z,R1,PHASE,cook
+  2027-01-08T06:01:00Z,R1,TEMP,121
+  2027-01-08T06:02:00Z,R1,TEMP,121
+  2027-01-08T06:02:15Z,R1,TEMP,110
+  2027-01-08T06:02:30Z,R1,TEMP,121
+  2027-01-08T06:03:30Z,R1,TEMP,121
+  2027-01-08T06:03:45Z,R1,MANUAL,110,Ann
+  2027-01-08T06:04:30Z,R1,TEMP,121
+  2027-01-08T06:05:00Z,R1,PHASE,cool
+  """
+
+const low_readings = [6, 9]
+
+test "a line that's cut short never lets an undercooked basket off the list" with scenarios {
+  var lines = near_miss.lines()
+  at = each(0..lines.size)
+  lines[at] = lines[at].first_bytes(each(1, 20, 23, 26, 29, 31, 36, 40))
+  report = actual_report(lines.join("\n"))
+  expect report.exit_code == 1
+  for number, name in ["large", "small"] {
+    expect report.list.any(row => row[0] == "{number + 1}" and (row.get(3) == name or number == at))
+  }
+}
+
+fn check_damage(position: Int, new_byte: u8) {
+  var log = copy near_miss.bytes
+  log[position] = new_byte
+  report = actual_report(log)
+  expect report == expected_report(plain_review.answer(log))
+
+  // Damage can turn a low reading into another sound record, such as a reading of 130 or one from
+  // R2. The log then tells of a good cook, and only the model says what's right.
+  line = near_miss.bytes[..position].count(byte => byte == '\n') + 1
+  damaged = log.split('\n').list()[line - 1]
+  if low_readings.has(line) and plain_review.is_record(damaged) { return }
+
+  // If the large basket's own line is damaged, what's left of that line is listed in its place.
+  first_line = if log[0] == '\n' { "2" } else { "1" }
+  names = report.list.filter_map(row => row.get(3))
+  expect report.exit_code == 1
+  expect names.has("large") or (line == 1 and report.list.any(row => row[0] == first_line))
+  expect names.has("small") or line <= 2
+}
+
+test "a damaged byte never lets an undercooked basket off the list" (position: u16, new_byte: u8)
+    with scenarios {
+  check_damage(Int(position) % near_miss.size, new_byte)
+}
+
+test "nor does any kind of byte at any position" with scenarios {
+  set_time_limit(120s)
+  kinds: [u8] = ['0', '3', '9', 'X', ' ', ',', '"', '\n', '\r', 0xff]
+  check_damage(each(0..near_miss.size), kinds[each(0..kinds.size)])
+}
