@@ -1,6 +1,9 @@
 // Rebuilds each cooker's batches from records that are interleaved with the other cookers'.
+part proofs/batches
+
+import ./faithful { are_batches_of, is_faithful, is_next, is_numbered }
 import ./readings { Celsius, Reading, Readings, Stamp }
-import ./records { Phase }
+import ./records { Line, Phase, Record }
 import ./schedule { Product }
 
 pub data Basket { id: Text, product: Product, loaded: Stamp }
@@ -8,6 +11,7 @@ pub data PhaseChange { phase: Phase, stamp: Stamp }
 
 pub data Batch {
   cooker: Text,
+  began: Stamp,   // Its first basket, or its first phase if it has no baskets.
   start: Moment,  // The earliest and the latest time of its records.
   end: Moment,
   baskets: List<Basket> = [],
@@ -21,88 +25,89 @@ pub data Batch {
 // Returns none while the batch is still being loaded.
 pub fn Batch.phase(self) -> Phase? { @phases.last()?.phase }
 
-pub fn Batch.began(self) -> Stamp {
-  @baskets.first()?.loaded
-    else @phases.first()?.stamp
-    else panic("a basket or a phase begins a batch")
-}
+// `lines` is the log before this record.
+fn Batch.add(edit self, record: Record, lines: ProofOnly<List<Line>>) {
+  proved require is_next(record, lines), can_take(self, record, lines)
+  claim is_faithful(self, lines + [:record(record)])
+  claim @cooker == old @cooker and @began == old @began
+  claim @is_loaded_mid_cook == old @is_loaded_mid_cook
+  claim @ended_on == if record.event == :phase(:done) { record.stamp.line } else { none }
 
-fn Batch.cover(edit self, at: Moment) {
-  @start = min(@start, at)
-  @end = max(@end, at)
+  stamp = record.stamp
+  @start = min(@start, stamp.at)
+  @end = max(@end, stamp.at)
+  match record.event {
+    :load(id, product) => @baskets.push(Basket { id, product, loaded: stamp })
+    :phase(phase) => {
+      if @phase() != phase { @phases.push(PhaseChange { phase, stamp }) }
+      if phase == :done { @ended_on = stamp.line }
+    }
+    :temperature(celsius) => {
+      cook: Int? = if @phases.last() is some(change) and change.phase == :cook {
+        change.stamp.line
+      } else {
+        none
+      }
+
+      @readings.recorded.push(Reading { stamp, celsius, cook })
+    }
+    :manual(_, _) => panic("a manual reading is placed by its time, once the log has been read")
+  }
 }
 
 // `open` has the position in `batches` of the batch that's in each cooker now.
 pub type Rebuilder { pub readonly batches: List<Batch> = [], open: Map<Text, Size> = Map() }
   claim every cooker, at in @open { at < @batches.size and @batches[at].cooker == cooker }
+  claim every at, batch in @batches { (batch.ended_on is none) == (@open.get(batch.cooker) == at) }
 
-pub fn Rebuilder.new() -> Rebuilder { Rebuilder {} }
+pub fn Rebuilder.new() -> Rebuilder {
+  claim result.batches.is_empty()
 
-// Whether each basket that was in a batch is still in that batch.
-pub spec fn keeps_baskets(before: [Batch], after: [Batch]) -> Bool {
-  before.size <= after.size and every at in 0..before.size {
-    every basket in before[at].baskets { after[at].baskets.has(basket) }
-  }
+  Rebuilder {}
 }
 
-pub fn Rebuilder.load(edit self, cooker: Str, take basket: Basket) {
-  claim keeps_baskets(old @batches, @batches)
+// Takes a basket, a phase or a recorder's reading. `lines` is the log before it.
+pub fn Rebuilder.add(edit self, record: Record, lines: ProofOnly<List<Line>>) {
+  proved require record.event is not :manual(_, _)
+  proved require is_next(record, lines), are_batches_of(@batches, lines)
+  claim are_batches_of(@batches, lines + [:record(record)])
 
-  // The basket is in a batch of its own cooker's, and that batch hasn't begun to heat or cook, so
-  // the basket isn't credited with a cook that it missed.
-  claim any batch in @batches {
-    batch.cooker == cooker and batch.baskets.has(old basket) and batch.phases.is_empty()
+  spec before = @batches
+  at = match @open.get(record.cooker) {
+    some(current) if record.event is :load(_, _) and not @batches[current].phases.is_empty() => {
+      is_loaded_mid_cook = @batches[current].phase() is some(:heat | :cook)
+      @batches[current].ended_on = record.stamp.line
+      begin(edit @batches, edit @open, record, is_loaded_mid_cook)
+    }
+    some(current) => current
+    // An empty cooker's temperatures belong to no batch.
+    none if record.event is :temperature(_) | :phase(:done) => {
+      proof pass_over(@batches, lines, :record(record))
+      return
+    }
+    // A cooker that starts with no baskets still gets a batch, since their records may be missing.
+    none => begin(edit @batches, edit @open, record, is_loaded_mid_cook: false)
   }
 
-  current = @open.get(cooker)
-  at = if current is some(loading) and @batches[loading].phases.is_empty() {
-    loading
+  @batches[at].add(record, lines)
+  if record.event == :phase(:done) { _ = @open.swap_remove(record.cooker) }
+  proof if at < before.size {
+    joins(before, @batches, lines, record, at)
   } else {
-    is_loaded_mid_cook =
-      current is some(earlier) and @batches[earlier].phase() is some(:heat | :cook)
-    if current is some(earlier) { @batches[earlier].ended_on = basket.loaded.line }
-    @begin(cooker, basket.loaded, is_loaded_mid_cook)
-  }
-
-  @batches[at].cover(basket.loaded.at)
-  @batches[at].baskets.push(basket)
-}
-
-pub fn Rebuilder.change_phase(edit self, cooker: Str, change: PhaseChange) {
-  claim keeps_baskets(old @batches, @batches)
-
-  if change.phase == :done and not @open.has(cooker) { return }
-
-  // A cooker that starts with no baskets still gets a batch, since their records may be missing.
-  at = @open.get(cooker) else @begin(cooker, change.stamp, is_loaded_mid_cook: false)
-  @batches[at].cover(change.stamp.at)
-  if @batches[at].phase() != change.phase { @batches[at].phases.push(change) }
-  if change.phase == :done {
-    @batches[at].ended_on = change.stamp.line
-    _ = @open.swap_remove(cooker)
+    begins(before, @batches, lines, record)
   }
 }
 
-// An empty cooker's temperatures belong to no batch.
-pub fn Rebuilder.record_temperature(edit self, cooker: Str, stamp: Stamp, celsius: Celsius) {
-  claim keeps_baskets(old @batches, @batches)
-
-  at = @open.get(cooker) else return
-  edit batch = @batches[at]
-  cook: Int? = if batch.phases.last() is some(change) and change.phase == :cook {
-    change.stamp.line
-  } else {
-    none
-  }
-
-  batch.cover(stamp.at)
-  batch.readings.recorded.push(Reading { stamp, celsius, cook })
-}
-
-fn Rebuilder.begin(edit self, cooker: Str, stamp: Stamp, is_loaded_mid_cook: Bool) -> Size {
-  at = @batches.size
-  @batches.push(Batch { cooker, start: stamp.at, end: stamp.at, is_loaded_mid_cook })
-  @open[cooker] = at
+fn begin(
+  edit batches: List<Batch>,
+  edit open: Map<Text, Size>,
+  record: Record,
+  is_loaded_mid_cook: Bool,
+) -> Size {
+  Record { stamp, cooker, .. } = record
+  at = batches.size
+  batches.push(Batch { cooker, began: stamp, start: stamp.at, end: stamp.at, is_loaded_mid_cook })
+  open[cooker] = at
   at
 }
 

@@ -1,3 +1,5 @@
+import ./records { Event }
+
 type Step = load(Text) | phase(Phase) | temperature
 
 // Each step is on a line of its own, one second after the step before.
@@ -5,14 +7,13 @@ fn rebuild(steps: [(Text, Step)]) -> List<Batch> {
   var rebuilder = Rebuilder.new()
   for index, (cooker, step) in steps {
     stamp = Stamp { line: index + 1, at: Moment.epoch() + index * 1s }
-    match step {
-      :load(id) => {
-        product = Product { name: "peas", can_size: "A2" }
-        rebuilder.load(cooker, Basket { id, product, loaded: stamp })
-      }
-      :phase(phase) => rebuilder.change_phase(cooker, PhaseChange { phase, stamp })
-      :temperature => rebuilder.record_temperature(cooker, stamp, 121)
+    event: Event = match step {
+      :load(id) => :load(id, Product { name: "peas", can_size: "A2" })
+      :phase(phase) => :phase(phase)
+      :temperature => :temperature(121)
     }
+
+    rebuilder.add(Record { stamp, cooker, event }, proof_only([]))
   }
 
   rebuilder.finish()

@@ -1,8 +1,9 @@
 // Turns the lines of the cookers' log into batches, and works out which batches a bad line puts in
 // doubt.
 import ./batches { Basket, Batch, PhaseChange, Rebuilder }
+import ./faithful
 import ./readings { ManualReading }
-import ./records { BadLine, Fault, Record }
+import ./records { BadLine, Fault, Line, Record }
 
 // `bad_lines` is in the log's order.
 pub data CookLog { batches: List<Batch>, bad_lines: List<BadLine> }
@@ -10,48 +11,69 @@ pub data CookLog { batches: List<Batch>, bad_lines: List<BadLine> }
 data ManualEntry { reading: ManualReading, text: Text, is_placed: Bool = false }
 
 pub type LogReader {
+  pub readonly lines: ProofOnly<List<Line>> = proof_only([]),
   lines_read: Int = 0,
   rebuilder: Rebuilder,
   latest_times: Map<Text, Moment> = Map(),       // Of each cooker's own records.
   manual: Map<Text, List<ManualEntry>> = Map(),  // Held until the end, as they may be entered late.
   bad_lines: List<BadLine> = [],
 }
+  claim @lines_read == @lines.size and faithful.is_numbered(@lines)
+  claim faithful.are_batches_of(@rebuilder.batches, @lines)
 
-pub fn LogReader.new() -> LogReader { LogReader { rebuilder: Rebuilder.new() } }
+pub fn LogReader.new() -> LogReader {
+  claim result.lines.size == 0
+
+  LogReader { rebuilder: Rebuilder.new() }
+}
 
 pub fn LogReader.add_line(edit self, bytes: [u8]) {
+  spec number = (old @lines).size + 1
+  claim @lines.size == number and @lines[..number - 1] == old @lines
+  claim if bytes.trim().is_empty() {
+    @lines[number - 1] == :blank
+  } else {
+    (if records.parse(number, bytes) returns record { @lines[number - 1] == :record(record) })
+      and if records.parse(number, bytes) fails BadLine(bad) { @lines[number - 1] == :bad(bad) }
+  }
+
   @lines_read += 1
-  if bytes.trim().is_empty() { return }
+  if bytes.trim().is_empty() {
+    proof batches.pass_over(@rebuilder.batches, @lines, :blank)
+    @lines = proof_only(@lines + [:blank])
+    return
+  }
+
   record = records.parse(@lines_read, bytes) catch BadLine(bad) {
+    proof batches.pass_over(@rebuilder.batches, @lines, :bad(bad))
+    @lines = proof_only(@lines + [:bad(bad)])
     @bad_lines.push(bad)
     return
   }
 
-  if record.event is not :manual(_, _) { @check_order(record, bytes) }
-  Record { stamp, cooker, event } = record
-  match event {
-    :load(id, product) => @rebuilder.load(cooker, Basket { id, product, loaded: stamp })
-    :phase(phase) => @rebuilder.change_phase(cooker, PhaseChange { phase, stamp })
-    :temperature(celsius) => @rebuilder.record_temperature(cooker, stamp, celsius)
-    :manual(celsius, operator) => {
-      reading = ManualReading { stamp, celsius, operator }
-      @manual.get_or_insert(cooker, []).push(ManualEntry { reading, text: bytes.utf8_lossy() })
-    }
+  if record.event is :manual(celsius, operator) {
+    proof batches.pass_over(@rebuilder.batches, @lines, :record(record))
+    reading = ManualReading { stamp: record.stamp, celsius, operator }
+    @manual.get_or_insert(record.cooker, []).push(ManualEntry { reading, text: bytes.utf8_lossy() })
+  } else {
+    if check_order(edit @latest_times, record, bytes) is some(bad) { @bad_lines.push(bad) }
+    @rebuilder.add(record, @lines)
   }
+
+  @lines = proof_only(@lines + [:record(record)])
 }
 
 // Sorting a cooker's records would hide a clock that was set back, and could fill one batch's gap
 // with another's readings. So a late record is used where it stands, and reported.
-fn LogReader.check_order(edit self, record: Record, bytes: [u8]) {
+fn check_order(edit latest_times: Map<Text, Moment>, record: Record, bytes: [u8]) -> BadLine? {
   Record { stamp, cooker, .. } = record
-  edit latest = @latest_times.get_or_insert(cooker, stamp.at)
+  edit latest = latest_times.get_or_insert(cooker, stamp.at)
   if stamp.at >= latest {
     latest = stamp.at
-    return
+    return none
   }
 
-  text = bytes.utf8_lossy()
-  @bad_lines.push(BadLine { line: stamp.line, text, fault: :out_of_order, cooker, at: stamp.at })
+  BadLine { line: stamp.line, text: bytes.utf8_lossy(), fault: :out_of_order, cooker, at: stamp.at }
 }
 
 pub fn LogReader.finish(take self) -> CookLog {

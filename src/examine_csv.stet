@@ -25,7 +25,7 @@ pub fn text(result: Outcome) -> Text {
   for at, batch in result.log.batches {
     if not batch.baskets.is_empty() { continue }
     reason = result.reviews[at].findings.map(finding => finding.message).join("; ")
-    rows.write_row(["{batch.began().line}", "{at + 1}", batch.cooker, "", "", "", reason])
+    rows.write_row(["{batch.began.line}", "{at + 1}", batch.cooker, "", "", "", reason])
   }
 
   for bad in result.log.bad_lines {

@@ -29,7 +29,13 @@ pub table Fault   | message: Str {
 // A line that can't be trusted. `cooker` and `at` are none where the line doesn't reliably say.
 pub data BadLine { line: Int, text: Text, fault: Fault, cooker: Text? = none, at: Moment? = none }
 
+// What a line of the log was read as. Only claims keep these.
+pub type Line = blank | bad(BadLine) | record(Record)
+
 pub fn parse(line: Int, bytes: [u8]) -> Record {
+  claim if succeeds { result.stamp.line == line }
+  claim if fails BadLine(bad) { bad.line == line }
+
   cells = split_cells(bytes) else fail BadLine { line, text: bytes.utf8_lossy(), fault: :not_text }
   stamp = parse_stamp(line, cells[0])
     else fail BadLine { line, text: bytes.utf8_lossy(), fault: :bad_time }

@@ -26,6 +26,7 @@ fn batch_of(
 
   Batch {
     cooker: "R1",
+    began: stamp(0),
     start: stamp(0).at,
     end: stamp(temperatures.size).at,
     baskets: products.map(each_one => Basket { id: "B", product: each_one, loaded: stamp(0) }),

@@ -8,7 +8,7 @@ import ./wording { add_section, duration, temperature, time_of }
 pub fn text(number: Int, batch: Batch, verdict: Review, max_gap: Duration) -> Text {
   var page = "Cook review: batch {number}\n\n"
   page.add("Cooker: {printf.replace_control_chars(batch.cooker)}\n")
-  page.add("Began:  {time_of(batch.began())}\n")
+  page.add("Began:  {time_of(batch.began)}\n")
   page.add("Result: {wording.verdict(verdict)}\n")
   for finding in verdict.findings { page.add("  - {finding.message}\n") }
   if not batch.bad_lines.is_empty() {

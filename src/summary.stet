@@ -29,7 +29,7 @@ pub fn text(result: Outcome) -> Text {
 fn batch_rows(result: Outcome) -> List<List<Text>> {
   var rows = List<List<Text>>()
   for at, batch in result.log.batches {
-    began = wording.time_of(batch.began())
+    began = wording.time_of(batch.began)
     verdict = wording.verdict(result.reviews[at])
     rows.push(["{at + 1}", batch.cooker, began, "{batch.baskets.size}", verdict])
   }
