@@ -1,12 +1,19 @@
 // Turns the lines of the cookers' log into batches, and works out which batches a bad line puts in
 // doubt.
+part proofs/cook_log
+
 import ./batches { Basket, Batch, PhaseChange, Rebuilder }
 import ./faithful
 import ./readings { ManualReading }
 import ./records { BadLine, Fault, Line, Record }
 
 // `bad_lines` is in the log's order.
-pub data CookLog { batches: List<Batch>, bad_lines: List<BadLine> }
+pub type CookLog {
+  pub readonly lines: ProofOnly<List<Line>>,
+  pub readonly batches: List<Batch>,
+  pub readonly bad_lines: List<BadLine>,
+}
+  claim faithful.is_numbered(@lines) and faithful.are_batches_of(@batches, @lines)
 
 data ManualEntry { reading: ManualReading, text: Text, is_placed: Bool = false }
 
@@ -77,16 +84,26 @@ fn check_order(edit latest_times: Map<Text, Moment>, record: Record, bytes: [u8]
 }
 
 pub fn LogReader.finish(take self) -> CookLog {
+  claim result.lines == old @lines
+
+  lines = @lines
   var all = (take @rebuilder).finish(), bad_lines = take @bad_lines
+  spec rebuilt = all
   mark_doubtful(edit all, bad_lines)
   bad_lines.append(place_manual_readings(edit all, take @manual))
   bad_lines.sort_by(bad => bad.line)
-  CookLog { batches: all, bad_lines }
+  proof marks_change_nothing(rebuilt, all, lines)
+  CookLog { lines, batches: all, bad_lines }
 }
 
 // A bad line may have been a low reading or a basket, so it counts against each batch that it could
 // belong to, by its place in the log or by its time.
 fn mark_doubtful(edit all: List<Batch>, bad_lines: [BadLine]) {
+  claim all.size == (old all).size
+  claim every at, batch in all {
+    batch == Batch { ..(old all)[at], bad_lines: batch.bad_lines }
+  }
+
   var by_time = List<(Moment, Size)>()
   for position, bad in bad_lines {
     if bad.at is some(at) { by_time.push((at, position)) }
@@ -127,6 +144,9 @@ fn place_manual_readings(
   edit all: List<Batch>,
   take manual: Map<Text, List<ManualEntry>>,
 ) -> List<BadLine> {
+  claim all.size == (old all).size
+  claim every at, batch in all { is_same_cook(batch, (old all)[at]) }
+
   for _, edit entries in manual { entries.sort_by(entry => entry.reading.stamp.at) }
   for edit batch in all {
     edit entries = manual.get(batch.cooker) else continue

@@ -1,6 +1,11 @@
 // Reviews every batch in a log, and lists the baskets that a qualified person must examine.
+part proofs/outcome
+
 import ./batches { Basket, Batch }
 import ./cook_log { CookLog }
+import ./evidence
+import ./faithful
+import ./records { Line, Record }
 import ./review { Review }
 import ./schedule { Schedule }
 
@@ -10,8 +15,13 @@ pub data Listed { batch: Size, basket: Basket }
 // `reviews` has one review for each of the log's batches, in the same order.
 pub data Outcome { log: CookLog, max_gap: Duration, reviews: List<Review>, listed: List<Listed> }
 
+pub spec fn is_listed(listed: [Listed], load: Record) -> Bool {
+  load.event is :load(id, product)
+    and any entry in listed { entry.basket == Basket { id, product, loaded: load.stamp } }
+}
+
 pub fn assess(take log: CookLog, plan: Schedule, max_gap: Duration) -> Outcome {
-  claim result.log == old log and result.reviews.size == result.log.batches.size
+  claim identical(result.log, old log) and result.reviews.size == result.log.batches.size
   claim every at, batch in result.log.batches {
     result.reviews[at].passes() == review.should_pass(batch, plan, max_gap)
   }
@@ -34,8 +44,25 @@ pub fn assess(take log: CookLog, plan: Schedule, max_gap: Duration) -> Outcome {
     }
   }
 
+  // A LOAD line's basket is listed, unless the lines after it show a completed cook.
+  claim every line in result.log.lines {
+    if line is :record(load) and load.event is :load(_, _) {
+      is_listed(result.listed, load) or evidence.has_completed_cook(result.log.lines, load)
+    }
+  }
+
   reviews = log.batches.map(batch => review.review(batch, plan, max_gap))
   listed = list_baskets(log.batches, reviews)
+  prove every line in log.lines {
+    if line is :record(load) and load.event is :load(_, _) {
+      is_listed(listed, load) or evidence.has_completed_cook(log.lines, load)
+    }
+  } by {
+    if line is :record(load) {
+      listed_or_cooked(log.lines, log.batches, listed, load, plan, max_gap)
+    }
+  }
+
   Outcome { log, max_gap, reviews, listed }
 }
 
