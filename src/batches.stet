@@ -30,7 +30,7 @@ fn Batch.add(edit self, record: Record, lines: ProofOnly<List<Line>>) {
   proved require is_next(record, lines), can_take(self, record, lines)
   claim is_faithful(self, lines + [:record(record)])
   claim @cooker == old @cooker and @began == old @began
-  claim @is_loaded_mid_cook == old @is_loaded_mid_cook
+  claim @is_loaded_mid_cook == old @is_loaded_mid_cook and @readings.manual == old @readings.manual
   claim @ended_on == if record.event == :phase(:done) { record.stamp.line } else { none }
 
   stamp = record.stamp
@@ -59,6 +59,7 @@ fn Batch.add(edit self, record: Record, lines: ProofOnly<List<Line>>) {
 pub type Rebuilder { pub readonly batches: List<Batch> = [], open: Map<Text, Size> = Map() }
   claim every cooker, at in @open { at < @batches.size and @batches[at].cooker == cooker }
   claim every at, batch in @batches { (batch.ended_on is none) == (@open.get(batch.cooker) == at) }
+  claim every batch in @batches { batch.readings.manual.is_empty() }
 
 pub fn Rebuilder.new() -> Rebuilder {
   claim result.batches.is_empty()

@@ -14,6 +14,7 @@ pub type CookLog {
   pub readonly bad_lines: List<BadLine>,
 }
   claim faithful.is_numbered(@lines) and faithful.are_batches_of(@batches, @lines)
+  claim every batch in @batches { faithful.has_manual_readings(batch, @lines) }
 
 data ManualEntry { reading: ManualReading, text: Text, is_placed: Bool = false }
 
@@ -27,6 +28,10 @@ pub type LogReader {
 }
   claim @lines_read == @lines.size and faithful.is_numbered(@lines)
   claim faithful.are_batches_of(@rebuilder.batches, @lines)
+  claim are_entries_of(@manual, @lines)
+  claim every _, entries in @manual {
+    every entry in entries { not entry.is_placed }
+  }
 
 pub fn LogReader.new() -> LogReader {
   claim result.lines.size == 0
@@ -90,7 +95,7 @@ pub fn LogReader.finish(take self) -> CookLog {
   var all = (take @rebuilder).finish(), bad_lines = take @bad_lines
   spec rebuilt = all
   mark_doubtful(edit all, bad_lines)
-  bad_lines.append(place_manual_readings(edit all, take @manual))
+  bad_lines.append(place_manual_readings(edit all, take @manual, lines))
   bad_lines.sort_by(bad => bad.line)
   proof marks_change_nothing(rebuilt, all, lines)
   CookLog { lines, batches: all, bad_lines }
@@ -143,18 +148,24 @@ fn could_be_about(bad: BadLine, cooker: Str) -> Bool {
 fn place_manual_readings(
   edit all: List<Batch>,
   take manual: Map<Text, List<ManualEntry>>,
+  lines: ProofOnly<List<Line>>,
 ) -> List<BadLine> {
+  proved require are_entries_of(manual, lines)
+  proved require every batch in all { batch.readings.manual.is_empty() }
   claim all.size == (old all).size
   claim every at, batch in all { is_same_cook(batch, (old all)[at]) }
+  claim every batch in all { faithful.has_manual_readings(batch, lines) }
 
-  for _, edit entries in manual { entries.sort_by(entry => entry.reading.stamp.at) }
-  for edit batch in all {
+  sort_entries(edit manual, lines)
+  spec before = all
+  for at, edit batch in all {
+    invariant are_entries_of(manual, lines)
+    invariant every _, entries in manual { is_by_time(entries) }
+    invariant every i in 0..at { faithful.has_manual_readings(all[i], lines) }
+    invariant every i in at..all.size { all[i].readings.manual.is_empty() }
+
     edit entries = manual.get(batch.cooker) else continue
-    (first, end) = during(batch, entries, entry => entry.reading.stamp.at)
-    for edit entry in entries[first..end] {
-      batch.readings.manual.push(entry.reading)
-      entry.is_placed = true
-    }
+    place_entries(edit batch, edit entries)
   }
 
   var strays = List<BadLine>()
@@ -166,6 +177,36 @@ fn place_manual_readings(
   }
 
   strays
+}
+
+fn sort_entries(edit manual: Map<Text, List<ManualEntry>>, lines: ProofOnly<List<Line>>) {
+  proved require are_entries_of(manual, lines)
+  claim are_entries_of(manual, lines)
+  claim every _, entries in manual { is_by_time(entries) }
+
+  for _, edit entries in manual { entries.sort_by(entry => entry.reading.stamp.at) }
+}
+
+fn place_entries(edit batch: Batch, edit entries: List<ManualEntry>) {
+  proved require is_by_time(entries), batch.readings.manual.is_empty()
+  claim is_same_cook(batch, old batch) and batch.bad_lines == old batch.bad_lines
+  claim entries.size == (old entries).size
+  claim every at, entry in entries {
+    entry.reading == (old entries)[at].reading
+      and entry.is_placed
+        == ((old entries)[at].is_placed or batch.start <= entry.reading.stamp.at <= batch.end)
+  }
+
+  claim every reading: ManualReading {
+    batch.readings.manual.has(reading)
+      == (has_entry(entries, reading) and batch.start <= reading.stamp.at <= batch.end)
+  }
+
+  (first, end) = during(batch, entries, entry => entry.reading.stamp.at)
+  for edit entry in entries[first..end] {
+    batch.readings.manual.push(entry.reading)
+    entry.is_placed = true
+  }
 }
 
 // Returns the range of the items from the batch's start to its end inclusive. They have to be in

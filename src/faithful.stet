@@ -1,6 +1,6 @@
 // What it means for batches to be the ones that a log tells of. This is only used in claims.
 import ./batches { Basket, Batch, PhaseChange }
-import ./readings { Reading, Stamp }
+import ./readings { ManualReading, Reading, Stamp }
 import ./records { Event, Line, Record }
 
 // Whether each line knows its own number, counting from 1.
@@ -191,4 +191,22 @@ pub spec fn are_batches_of(batches: [Batch], lines: [Line]) -> Bool {
     and miss_nothing(batches, lines)
     and take_turns(batches)
     and mark_mid_cook_loads(batches)
+}
+
+pub spec fn was_running(batch: Batch, record: Record) -> Bool {
+  batch.cooker == record.cooker and batch.start <= record.stamp.at <= batch.end
+}
+
+pub spec fn manual_record(cooker: Text, reading: ManualReading) -> Record {
+  Record { stamp: reading.stamp, cooker, event: :manual(reading.celsius, reading.operator) }
+}
+
+// Whether the batch has just the manual readings of its own cooker and time, wherever they are in
+// the log.
+pub spec fn has_manual_readings(batch: Batch, lines: [Line]) -> Bool {
+  every reading: ManualReading {
+    batch.readings.manual.has(reading)
+      == (is_logged(lines, manual_record(batch.cooker, reading))
+        and batch.start <= reading.stamp.at <= batch.end)
+  }
 }

@@ -21,3 +21,21 @@ proof fn marks_change_nothing(before: [Batch], after: [Batch], lines: [Line]) {
     mark_changes_nothing(before[at], batch, lines)
   }
 }
+
+spec fn has_entry(entries: [ManualEntry], reading: ManualReading) -> Bool {
+  any entry in entries { entry.reading == reading }
+}
+
+// Whether each cooker's entries are its MANUAL lines.
+spec fn are_entries_of(manual: Map<Text, List<ManualEntry>>, lines: [Line]) -> Bool {
+  every cooker: Text, reading: ManualReading {
+    faithful.is_logged(lines, faithful.manual_record(cooker, reading))
+      == (manual.get(cooker) is some(entries) and has_entry(entries, reading))
+  }
+}
+
+spec fn is_by_time(entries: [ManualEntry]) -> Bool {
+  every at, entry in entries {
+    every earlier in 0..at { entries[earlier].reading.stamp.at <= entry.reading.stamp.at }
+  }
+}
