@@ -6,8 +6,8 @@ import ./batches { Basket, Batch, PhaseChange, Rebuilder }
 import ./faithful
 import ./readings { ManualReading }
 import ./records { BadLine, Fault, Line, Record }
+import ./untrusted
 
-// `bad_lines` is in the log's order.
 pub type CookLog {
   pub readonly lines: ProofOnly<List<Line>>,
   pub readonly batches: List<Batch>,
@@ -15,6 +15,7 @@ pub type CookLog {
 }
   claim faithful.is_numbered(@lines) and faithful.are_batches_of(@batches, @lines)
   claim every batch in @batches { faithful.has_manual_readings(batch, @lines) }
+  claim untrusted.are_bad_lines_of(@bad_lines, @lines, @batches) and is_by_line(@bad_lines)
 
 data ManualEntry { reading: ManualReading, text: Text, is_placed: Bool = false }
 
@@ -29,9 +30,9 @@ pub type LogReader {
   claim @lines_read == @lines.size and faithful.is_numbered(@lines)
   claim faithful.are_batches_of(@rebuilder.batches, @lines)
   claim are_entries_of(@manual, @lines)
-  claim every _, entries in @manual {
-    every entry in entries { not entry.is_placed }
-  }
+  claim is_none_placed(@manual)
+  claim are_latest_times(@latest_times, @lines)
+  claim are_found_so_far(@bad_lines, @lines) and is_by_line(@bad_lines)
 
 pub fn LogReader.new() -> LogReader {
   claim result.lines.size == 0
@@ -49,15 +50,18 @@ pub fn LogReader.add_line(edit self, bytes: [u8]) {
       and if records.parse(number, bytes) fails BadLine(bad) { @lines[number - 1] == :bad(bad) }
   }
 
+  spec found = @bad_lines
   @lines_read += 1
   if bytes.trim().is_empty() {
     proof batches.pass_over(@rebuilder.batches, @lines, :blank)
+    proof one_more_line(found, found, @lines, :blank)
     @lines = proof_only(@lines + [:blank])
     return
   }
 
   record = records.parse(@lines_read, bytes) catch BadLine(bad) {
     proof batches.pass_over(@rebuilder.batches, @lines, :bad(bad))
+    proof one_more_line(found, found + [bad], @lines, :bad(bad))
     @lines = proof_only(@lines + [:bad(bad)])
     @bad_lines.push(bad)
     return
@@ -68,16 +72,28 @@ pub fn LogReader.add_line(edit self, bytes: [u8]) {
     reading = ManualReading { stamp: record.stamp, celsius, operator }
     @manual.get_or_insert(record.cooker, []).push(ManualEntry { reading, text: bytes.utf8_lossy() })
   } else {
-    if check_order(edit @latest_times, record, bytes) is some(bad) { @bad_lines.push(bad) }
+    if check_order(edit @latest_times, record, bytes, @lines) is some(bad) { @bad_lines.push(bad) }
     @rebuilder.add(record, @lines)
   }
 
+  proof one_more_line(found, @bad_lines, @lines, :record(record))
   @lines = proof_only(@lines + [:record(record)])
 }
 
 // Sorting a cooker's records would hide a clock that was set back, and could fill one batch's gap
 // with another's readings. So a late record is used where it stands, and reported.
-fn check_order(edit latest_times: Map<Text, Moment>, record: Record, bytes: [u8]) -> BadLine? {
+fn check_order(
+  edit latest_times: Map<Text, Moment>,
+  record: Record,
+  bytes: [u8],
+  lines: ProofOnly<List<Line>>,
+) -> BadLine? {
+  proved require are_latest_times(latest_times, lines), faithful.is_next(record, lines)
+  proved require record.event is not :manual(_, _)
+  claim are_latest_times(latest_times, lines + [:record(record)])
+  claim (result is not none) == untrusted.is_late(record, lines)
+  claim if result is some(bad) { is_about(bad, :record(record)) }
+
   Record { stamp, cooker, .. } = record
   edit latest = latest_times.get_or_insert(cooker, stamp.at)
   if stamp.at >= latest {
@@ -95,7 +111,14 @@ pub fn LogReader.finish(take self) -> CookLog {
   var all = (take @rebuilder).finish(), bad_lines = take @bad_lines
   spec rebuilt = all
   mark_doubtful(edit all, bad_lines)
-  bad_lines.append(place_manual_readings(edit all, take @manual, lines))
+  spec found = bad_lines
+  strays = place_manual_readings(edit all, take @manual, lines)
+  spec stray_lines = strays
+  bad_lines.append(strays)
+  prove untrusted.are_bad_lines_of(bad_lines, lines, all) by {
+    all_are_found(found, stray_lines, lines, all)
+  }
+
   bad_lines.sort_by(bad => bad.line)
   proof marks_change_nothing(rebuilt, all, lines)
   CookLog { lines, batches: all, bad_lines }
@@ -150,17 +173,27 @@ fn place_manual_readings(
   take manual: Map<Text, List<ManualEntry>>,
   lines: ProofOnly<List<Line>>,
 ) -> List<BadLine> {
-  proved require are_entries_of(manual, lines)
+  proved require faithful.is_numbered(lines), are_entries_of(manual, lines)
+  proved require is_none_placed(manual)
   proved require every batch in all { batch.readings.manual.is_empty() }
   claim all.size == (old all).size
   claim every at, batch in all { is_same_cook(batch, (old all)[at]) }
   claim every batch in all { faithful.has_manual_readings(batch, lines) }
+  claim are_strays(result, lines, all)
 
   sort_entries(edit manual, lines)
   spec before = all
   for at, edit batch in all {
     invariant are_entries_of(manual, lines)
     invariant every _, entries in manual { is_by_time(entries) }
+    invariant every cooker, entries in manual {
+      every entry in entries {
+        entry.is_placed == any i in 0..at {
+          faithful.was_running(before[i], faithful.manual_record(cooker, entry.reading))
+        }
+      }
+    }
+
     invariant every i in 0..at { faithful.has_manual_readings(all[i], lines) }
     invariant every i in at..all.size { all[i].readings.manual.is_empty() }
 
@@ -168,20 +201,48 @@ fn place_manual_readings(
     place_entries(edit batch, edit entries)
   }
 
+  strays = list_strays(manual)
+  proof unplaced_are_strays(strays, manual, lines, all)
+  strays
+}
+
+fn list_strays(manual: Map<Text, List<ManualEntry>>) -> List<BadLine> {
+  claim lists_unplaced(result, manual)
+
   var strays = List<BadLine>()
   for _, entries in manual {
-    for entry in entries {
-      if entry.is_placed { continue }
-      strays.push(BadLine { line: entry.reading.stamp.line, text: entry.text, fault: :in_no_batch })
+    invariant every bad in strays {
+      any _, some_entries in manual { has_unplaced(some_entries, bad.line) }
     }
+
+    invariant every cooker, done in manual {
+      _rest.has(cooker) or every entry in done {
+        entry.is_placed or untrusted.reports(strays, entry.reading.stamp.line)
+      }
+    }
+
+    strays.append(unplaced(entries))
   }
 
   strays
 }
 
+fn unplaced(entries: [ManualEntry]) -> List<BadLine> {
+  claim every bad in result { has_unplaced(entries, bad.line) }
+  claim every entry in entries {
+    entry.is_placed or untrusted.reports(result, entry.reading.stamp.line)
+  }
+
+  entries.filter(entry => not entry.is_placed).map(entry => {
+    BadLine { line: entry.reading.stamp.line, text: entry.text, fault: :in_no_batch }
+  })
+}
+
 fn sort_entries(edit manual: Map<Text, List<ManualEntry>>, lines: ProofOnly<List<Line>>) {
   proved require are_entries_of(manual, lines)
+  proved require is_none_placed(manual)
   claim are_entries_of(manual, lines)
+  claim is_none_placed(manual)
   claim every _, entries in manual { is_by_time(entries) }
 
   for _, edit entries in manual { entries.sort_by(entry => entry.reading.stamp.at) }

@@ -39,3 +39,150 @@ spec fn is_by_time(entries: [ManualEntry]) -> Bool {
     every earlier in 0..at { entries[earlier].reading.stamp.at <= entry.reading.stamp.at }
   }
 }
+
+spec fn is_by_line(bad_lines: [BadLine]) -> Bool {
+  every at, bad in bad_lines {
+    every earlier in 0..at { bad_lines[earlier].line <= bad.line }
+  }
+}
+
+// Whether each cooker that has records of its own is mapped to the latest of their times.
+spec fn are_latest_times(latest_times: Map<Text, Moment>, lines: [Line]) -> Bool {
+  (every line in lines {
+    if line is :record(record) and record.event is not :manual(_, _) {
+      latest_times.get(record.cooker) is some(latest) and record.stamp.at <= latest
+    }
+  })
+    and every cooker, latest in latest_times {
+      any line in lines {
+        line is :record(record)
+          and record.event is not :manual(_, _)
+          and record.cooker == cooker
+          and record.stamp.at == latest
+      }
+    }
+}
+
+// Whether a line is known to be bad as soon as it's read.
+spec fn is_found_at_once(line: Line, lines: [Line]) -> Bool {
+  line is :bad(_) or (line is :record(record) and untrusted.is_late(record, lines))
+}
+
+spec fn is_about(bad: BadLine, line: Line) -> Bool {
+  match line {
+    :blank => false
+    :bad(unread) => bad == unread
+    :record(record) =>
+      bad.line == record.stamp.line and bad.cooker == record.cooker and bad.at == record.stamp.at
+  }
+}
+
+spec fn are_found_so_far(bad_lines: [BadLine], lines: [Line]) -> Bool {
+  opaque
+  (every bad in bad_lines {
+    1 <= bad.line <= lines.size and is_about(bad, lines[bad.line - 1])
+  })
+    and every at, line in lines {
+      untrusted.reports(bad_lines, at + 1) == is_found_at_once(line, lines)
+    }
+}
+
+proof fn one_more_line(before: [BadLine], after: [BadLine], lines: [Line], line: Line) {
+  require faithful.is_numbered(lines + [line]), are_found_so_far(before, lines), is_by_line(before)
+  require if is_found_at_once(line, lines) {
+    after.size == before.size + 1
+      and after[..before.size] == before
+      and is_about(after[before.size], line)
+  } else {
+    after == before
+  }
+
+  claim are_found_so_far(after, lines + [line]) and is_by_line(after)
+
+  prove every each in lines + [line] {
+    is_found_at_once(each, lines + [line]) == is_found_at_once(each, lines)
+  }
+}
+
+spec fn are_strays(bad_lines: [BadLine], lines: [Line], all: [Batch]) -> Bool {
+  (every bad in bad_lines { 1 <= bad.line <= lines.size }) and every at, line in lines {
+    untrusted.reports(bad_lines, at + 1)
+      == (line is :record(record) and untrusted.is_stray(record, all))
+  }
+}
+
+proof fn all_are_found(found: [BadLine], strays: [BadLine], lines: [Line], all: [Batch]) {
+  require are_found_so_far(found, lines), are_strays(strays, lines, all)
+  claim untrusted.are_bad_lines_of(found + strays, lines, all)
+}
+
+spec fn is_none_placed(manual: Map<Text, List<ManualEntry>>) -> Bool {
+  every _, entries in manual {
+    every entry in entries { not entry.is_placed }
+  }
+}
+
+spec fn has_unplaced(entries: [ManualEntry], line: Int) -> Bool {
+  any entry in entries { not entry.is_placed and entry.reading.stamp.line == line }
+}
+
+spec fn lists_unplaced(bad_lines: [BadLine], manual: Map<Text, List<ManualEntry>>) -> Bool {
+  (every bad in bad_lines {
+    any _, entries in manual { has_unplaced(entries, bad.line) }
+  })
+    and every _, entries in manual {
+      every entry in entries {
+        entry.is_placed or untrusted.reports(bad_lines, entry.reading.stamp.line)
+      }
+    }
+}
+
+proof fn unplaced_are_strays(
+  strays: [BadLine],
+  manual: Map<Text, List<ManualEntry>>,
+  lines: [Line],
+  all: [Batch],
+) {
+  require faithful.is_numbered(lines), are_entries_of(manual, lines), lists_unplaced(strays, manual)
+  require every cooker, entries in manual {
+    every entry in entries {
+      entry.is_placed == not untrusted.is_stray(faithful.manual_record(cooker, entry.reading), all)
+    }
+  }
+
+  claim are_strays(strays, lines, all)
+
+  prove every cooker, entries in manual {
+    every entry in entries {
+      faithful.is_logged(lines, faithful.manual_record(cooker, entry.reading))
+    }
+  }
+
+  prove every line in lines {
+    if line is :record(record) and record.event is :manual(celsius, operator) {
+      reading = ManualReading { stamp: record.stamp, celsius, operator }
+      faithful.is_logged(lines, faithful.manual_record(record.cooker, reading))
+        and manual.get(record.cooker) is some(entries)
+        and has_entry(entries, reading)
+    }
+  } by {
+    if line is :record(record) and record.event is :manual(celsius, operator) {
+      has_its_entry(manual, lines, record.cooker, ManualReading {
+        stamp: record.stamp,
+        celsius,
+        operator,
+      })
+    }
+  }
+}
+
+proof fn has_its_entry(
+  manual: Map<Text, List<ManualEntry>>,
+  lines: [Line],
+  cooker: Text,
+  reading: ManualReading,
+) {
+  require are_entries_of(manual, lines),
+    faithful.is_logged(lines, faithful.manual_record(cooker, reading))
+  claim manual.get(cooker) is some(entries) and has_entry(entries, reading)
+}
