@@ -16,6 +16,7 @@ pub type CookLog {
   claim faithful.is_numbered(@lines) and faithful.are_batches_of(@batches, @lines)
   claim every batch in @batches { faithful.has_manual_readings(batch, @lines) }
   claim untrusted.are_bad_lines_of(@bad_lines, @lines, @batches) and is_by_line(@bad_lines)
+  claim untrusted.are_doubts_of(@batches, @lines)
 
 data ManualEntry { reading: ManualReading, text: Text, is_placed: Bool = false }
 
@@ -121,45 +122,108 @@ pub fn LogReader.finish(take self) -> CookLog {
 
   bad_lines.sort_by(bad => bad.line)
   proof marks_change_nothing(rebuilt, all, lines)
+  proof doubts_are_right(found, rebuilt, all, lines)
   CookLog { lines, batches: all, bad_lines }
 }
 
 // A bad line may have been a low reading or a basket, so it counts against each batch that it could
 // belong to, by its place in the log or by its time.
 fn mark_doubtful(edit all: List<Batch>, bad_lines: [BadLine]) {
+  proved require is_by_line(bad_lines), every bad in bad_lines { bad.line >= 1 }
   claim all.size == (old all).size
   claim every at, batch in all {
     batch == Batch { ..(old all)[at], bad_lines: batch.bad_lines }
   }
 
+  claim every at, batch in all { are_doubts(batch.bad_lines, bad_lines, old all, at) }
+
+  by_time = index_by_time(bad_lines)
+
+  // Any line after the cooker's previous batch last changed phase could have loaded this one.
+  var last_change = Map<Text, Int>()
+  for at, edit batch in all {
+    invariant are_last_changes(last_change, old all, at)
+    invariant every done in 0..at { are_doubts(all[done].bad_lines, bad_lines, old all, done) }
+
+    after = last_change.get(batch.cooker) else 0
+    batch.bad_lines = doubts_about(batch, after, bad_lines, by_time)
+    proof one_batch_marked(batch.bad_lines, bad_lines, last_change, old all, at)
+    if batch.phases.last() is some(change) {
+      last_change[batch.cooker] = max(after, change.stamp.line)
+    }
+  }
+}
+
+// Returns the time and the position of each bad line that has a time, in order of time.
+fn index_by_time(bad_lines: [BadLine]) -> List<(Moment, Size)> {
+  claim is_index_of(result, bad_lines)
+
   var by_time = List<(Moment, Size)>()
   for position, bad in bad_lines {
+    invariant every pair in by_time { pair.1 < position and bad_lines[pair.1].at == pair.0 }
+    invariant every done in 0..position {
+      if bad_lines[done].at is not none {
+        any pair in by_time { pair.1 == done }
+      }
+    }
+
     if bad.at is some(at) { by_time.push((at, position)) }
   }
 
   by_time.sort()
+  by_time
+}
 
-  // Any line after the cooker's previous batch last changed phase could have loaded this one.
-  var last_change = Map<Text, Int>()
-  for edit batch in all {
-    after = last_change.get(batch.cooker) else 0
-    from = bad_lines.partition_point(bad => bad.line <= after)
-    to = bad_lines.partition_point(bad => bad.line <= (batch.ended_on else bad.line))
-    var lines = List<Int>()
-    for bad in bad_lines[from..to] {
-      if could_be_about(bad, batch.cooker) { lines.push(bad.line) }
-    }
-
-    (first, end) = during(batch, by_time, pair => pair.0)
-    for (_, position) in by_time[first..end] {
-      if could_be_about(bad_lines[position], batch.cooker) { lines.push(bad_lines[position].line) }
-    }
-
-    lines.sort()
-    lines.dedup()
-    batch.bad_lines = lines
-    if batch.phases.last() is some(change) { last_change[batch.cooker] = change.stamp.line }
+// Returns the bad lines from `after` to the batch's end, and those of the batch's own time.
+fn doubts_about(
+  batch: Batch,
+  after: Int,
+  bad_lines: [BadLine],
+  by_time: [(Moment, Size)],
+) -> List<Int> {
+  proved require is_by_line(bad_lines), is_index_of(by_time, bad_lines)
+  claim every line: Int {
+    result.has(line) == any bad in bad_lines { bad.line == line and is_near(bad, batch, after) }
   }
+
+  from = bad_lines.partition_point(bad => bad.line <= after)
+  to = bad_lines.partition_point(bad => bad.line <= (batch.ended_on else bad.line))
+  var lines = List<Int>()
+  for position in from..to {
+    invariant every line in lines {
+      any bad in bad_lines { bad.line == line and is_near(bad, batch, after) }
+    }
+
+    invariant every done in from..position {
+      if could_be_about(bad_lines[done], batch.cooker) { lines.has(bad_lines[done].line) }
+    }
+
+    if could_be_about(bad_lines[position], batch.cooker) { lines.push(bad_lines[position].line) }
+  }
+
+  (first, end) = during(batch, by_time, pair => pair.0)
+  for at in first..end {
+    invariant every line in lines {
+      any bad in bad_lines { bad.line == line and is_near(bad, batch, after) }
+    }
+
+    invariant every done in from..to {
+      if could_be_about(bad_lines[done], batch.cooker) { lines.has(bad_lines[done].line) }
+    }
+
+    invariant every done in first..at {
+      if could_be_about(bad_lines[by_time[done].1], batch.cooker) {
+        lines.has(bad_lines[by_time[done].1].line)
+      }
+    }
+
+    bad = bad_lines[by_time[at].1]
+    if could_be_about(bad, batch.cooker) { lines.push(bad.line) }
+  }
+
+  lines.sort()
+  lines.dedup()
+  lines
 }
 
 fn could_be_about(bad: BadLine, cooker: Str) -> Bool {
@@ -177,7 +241,10 @@ fn place_manual_readings(
   proved require is_none_placed(manual)
   proved require every batch in all { batch.readings.manual.is_empty() }
   claim all.size == (old all).size
-  claim every at, batch in all { is_same_cook(batch, (old all)[at]) }
+  claim every at, batch in all {
+    is_same_cook(batch, (old all)[at]) and batch.bad_lines == (old all)[at].bad_lines
+  }
+
   claim every batch in all { faithful.has_manual_readings(batch, lines) }
   claim are_strays(result, lines, all)
 

@@ -38,3 +38,48 @@ pub spec fn are_bad_lines_of(bad_lines: [BadLine], lines: [Line], batches: [Batc
     reports(bad_lines, at + 1) == is_untrusted(line, lines, batches)
   }
 }
+
+// Whether a line comes before the end of the batch at `at`, and after the cooker's earlier batches
+// last changed phase.
+pub spec fn lies_in(line: Int, batches: [Batch], at: Int) -> Bool {
+  0 <= at < batches.size
+    and (if batches[at].ended_on is some(end) { line <= end })
+    and every earlier in 0..at {
+      if batches[earlier].cooker == batches[at].cooker
+          and batches[earlier].phases.last() is some(change) {
+        change.stamp.line < line
+      }
+    }
+}
+
+// Whether a line could be about the batch at `at`, given what's known of its cooker and its time.
+pub spec fn could_belong(
+  line: Int,
+  cooker: Text?,
+  time: Moment?,
+  batches: [Batch],
+  at: Int,
+) -> Bool {
+  0 <= at < batches.size
+    and (cooker is none or cooker == batches[at].cooker)
+    and (lies_in(line, batches, at)
+      or (time is some(moment) and batches[at].start <= moment <= batches[at].end))
+}
+
+pub spec fn counts_against(line: Int, lines: [Line], batches: [Batch], at: Int) -> Bool {
+  1 <= line <= lines.size and match lines[line - 1] {
+    :blank => false
+    :bad(bad) => could_belong(line, bad.cooker, bad.at, batches, at)
+    :record(record) =>
+      is_late(record, lines) and could_belong(line, record.cooker, record.stamp.at, batches, at)
+  }
+}
+
+// Whether each batch is put in doubt by just the lines that count against it.
+pub spec fn are_doubts_of(batches: [Batch], lines: [Line]) -> Bool {
+  every at, batch in batches {
+    every line: Int {
+      batch.bad_lines.has(line) == counts_against(line, lines, batches, at)
+    }
+  }
+}

@@ -186,3 +186,105 @@ proof fn has_its_entry(
     faithful.is_logged(lines, faithful.manual_record(cooker, reading))
   claim manual.get(cooker) is some(entries) and has_entry(entries, reading)
 }
+
+spec fn is_index_of(by_time: [(Moment, Size)], bad_lines: [BadLine]) -> Bool {
+  (every at, pair in by_time {
+    every earlier in 0..at { by_time[earlier].0 <= pair.0 }
+  })
+    and (every pair in by_time { pair.1 < bad_lines.size and bad_lines[pair.1].at == pair.0 })
+    and every position, bad in bad_lines {
+      bad.at is none or any pair in by_time { pair.1 == position }
+    }
+}
+
+spec fn is_near(bad: BadLine, batch: Batch, after: Int) -> Bool {
+  (bad.cooker is none or bad.cooker == batch.cooker)
+    and (after < bad.line <= (batch.ended_on else bad.line)
+      or (bad.at is some(at) and batch.start <= at <= batch.end))
+}
+
+// Whether each cooker is mapped to the last change of phase in its batches before `end`.
+spec fn are_last_changes(last_change: Map<Text, Int>, all: [Batch], end: Int) -> Bool {
+  0 <= end <= all.size
+    and (every at in 0..end {
+      if all[at].phases.last() is some(change) {
+        change.stamp.line <= (last_change.get(all[at].cooker) else 0)
+      }
+    })
+    and every cooker, line in last_change {
+      line == 0 or any at in 0..end {
+        all[at].cooker == cooker
+          and all[at].phases.last() is some(change)
+          and change.stamp.line == line
+      }
+    }
+}
+
+spec fn are_doubts(doubts: [Int], bad_lines: [BadLine], all: [Batch], at: Int) -> Bool {
+  opaque
+  every line: Int {
+    doubts.has(line) == any bad in bad_lines {
+      bad.line == line and untrusted.could_belong(line, bad.cooker, bad.at, all, at)
+    }
+  }
+}
+
+proof fn one_batch_marked(
+  doubts: [Int],
+  bad_lines: [BadLine],
+  last_change: Map<Text, Int>,
+  all: [Batch],
+  at: Int,
+) {
+  require 0 <= at < all.size,
+    are_last_changes(last_change, all, at),
+    every bad in bad_lines { bad.line >= 1 }
+
+  spec after = last_change.get(all[at].cooker) else 0
+
+  require every line: Int {
+    doubts.has(line) == any bad in bad_lines { bad.line == line and is_near(bad, all[at], after) }
+  }
+
+  claim are_doubts(doubts, bad_lines, all, at)
+
+  prove every bad in bad_lines {
+    is_near(bad, all[at], after) == untrusted.could_belong(bad.line, bad.cooker, bad.at, all, at)
+  }
+}
+
+proof fn doubts_are_right(found: [BadLine], before: [Batch], after: [Batch], lines: [Line]) {
+  require faithful.is_numbered(lines), are_found_so_far(found, lines), after.size == before.size
+  require every at, batch in after {
+    is_same_cook(batch, before[at]) and are_doubts(batch.bad_lines, found, before, at)
+  }
+
+  claim untrusted.are_doubts_of(after, lines)
+
+  prove every at, batch in after {
+    every line: Int {
+      batch.bad_lines.has(line) == untrusted.counts_against(line, lines, after, at)
+    }
+  } by {
+    prove untrusted.lies_in(line, before, at) == untrusted.lies_in(line, after, at)
+    doubt_is_right(batch.bad_lines, found, before, at, lines, line)
+  }
+}
+
+proof fn doubt_is_right(
+  doubts: [Int],
+  found: [BadLine],
+  all: [Batch],
+  at: Int,
+  lines: [Line],
+  line: Int,
+) {
+  require faithful.is_numbered(lines),
+    are_found_so_far(found, lines),
+    are_doubts(doubts, found, all, at)
+  claim doubts.has(line) == untrusted.counts_against(line, lines, all, at)
+
+  prove if 1 <= line <= lines.size {
+    untrusted.reports(found, line) == is_found_at_once(lines[line - 1], lines)
+  }
+}
