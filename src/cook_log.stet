@@ -13,7 +13,8 @@ pub type CookLog {
   pub readonly batches: List<Batch>,
   pub readonly bad_lines: List<BadLine>,
 }
-  claim faithful.is_numbered(@lines) and faithful.are_batches_of(@batches, @lines)
+  claim faithful.is_numbered(@lines) and @lines.size <= Int.max_value()
+  claim faithful.are_batches_of(@batches, @lines)
   claim every batch in @batches { faithful.has_manual_readings(batch, @lines) }
   claim untrusted.are_bad_lines_of(@bad_lines, @lines, @batches) and is_by_line(@bad_lines)
   claim untrusted.are_doubts_of(@batches, @lines)

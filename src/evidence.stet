@@ -1,7 +1,9 @@
 // What the log itself has to show before a basket may be left off the list. It speaks only of
 // numbered lines, and not of batches, so a mistake in the rules for batches can't hide in it. This
 // is only used in claims.
+import ./readings { Celsius }
 import ./records { Event, Line, Record }
+import ./schedule { Requirement, Schedule }
 
 pub spec fn record_on(lines: [Line], line: Int, cooker: Text) -> Record? {
   if 1 <= line <= lines.size and lines[line - 1] is :record(record) and record.cooker == cooker {
@@ -49,4 +51,104 @@ pub spec fn has_completed_cook(lines: [Line], load: Record) -> Bool {
   any cook in 1..=lines.size {
     any cool in 1..=lines.size { is_completed_on(lines, load, cook, cool) }
   }
+}
+
+pub spec fn is_reading(lines: [Line], line: Int, cooker: Text) -> Bool {
+  record_on(lines, line, cooker)?.event is some(:temperature(_))
+}
+
+pub spec fn time_on(lines: [Line], line: Int, cooker: Text) -> Moment {
+  record_on(lines, line, cooker)?.stamp.at else Moment.epoch()
+}
+
+// Whether each of the recorder's readings follows the one before it without a gap.
+pub spec fn has_no_gap(
+  lines: [Line],
+  cooker: Text,
+  first: Int,
+  last: Int,
+  max_gap: Duration,
+) -> Bool {
+  every from in first..last {
+    every to in from + 1..=last {
+      if are_neighbors(lines, cooker, from, to) {
+        0s <= time_on(lines, to, cooker) - time_on(lines, from, cooker) <= max_gap
+      }
+    }
+  }
+}
+
+pub spec fn are_neighbors(lines: [Line], cooker: Text, from: Int, to: Int) -> Bool {
+  is_reading(lines, from, cooker)
+    and is_reading(lines, to, cooker)
+    and every line in from + 1..to { not is_reading(lines, line, cooker) }
+}
+
+// Whether the recorder read no less than `minimum` on these lines, and no operator did at their
+// times, wherever in the log that was entered.
+pub spec fn is_hot(lines: [Line], cooker: Text, first: Int, last: Int, minimum: Celsius) -> Bool {
+  every line in 1..=lines.size {
+    if record_on(lines, line, cooker) is some(record) {
+      match record.event {
+        :temperature(celsius) if first <= line <= last => celsius >= minimum
+        :manual(celsius, _)
+          if time_on(lines, first, cooker) <= record.stamp.at <= time_on(lines, last, cooker) =>
+            celsius >= minimum
+        else => true
+      }
+    }
+  }
+}
+
+// Whether each of these lines could be read, or else is known to be about another cooker.
+pub spec fn is_legible(lines: [Line], cooker: Text, first: Int, last: Int) -> Bool {
+  every at, line in lines {
+    if first <= at + 1 <= last and line is :bad(bad) {
+      bad.cooker is some(other) and other != cooker
+    }
+  }
+}
+
+pub spec fn is_cooked_on(
+  lines: [Line],
+  load: Record,
+  required: Requirement,
+  max_gap: Duration,
+  cook: Int,
+  first: Int,
+  last: Int,
+) -> Bool {
+  cooker = load.cooker
+  load.stamp.line < cook < first < last
+    and stays_in(lines, load, last)
+    and is_legible(lines, cooker, load.stamp.line, last)
+    and cooks(lines, cooker, cook, last)
+    and is_reading(lines, first, cooker)
+    and is_reading(lines, last, cooker)
+    and time_on(lines, last, cooker) - time_on(lines, first, cooker) >= required.hold
+    and has_no_gap(lines, cooker, first, last, max_gap)
+    and is_hot(lines, cooker, first, last, required.minimum)
+}
+
+// Whether the basket's product is in the schedule, and one stretch of readings shows all of its
+// cook.
+pub spec fn has_required_cook(
+  lines: [Line],
+  load: Record,
+  plan: Schedule,
+  max_gap: Duration,
+) -> Bool {
+  load.event is :load(_, product)
+    and plan.requirements.get(product) is some(required)
+    and any cook in 1..=lines.size {
+      any first in 1..=lines.size {
+        any last in 1..=lines.size {
+          is_cooked_on(lines, load, required, max_gap, cook, first, last)
+        }
+      }
+    }
+}
+
+pub spec fn vouches_for(lines: [Line], load: Record, plan: Schedule, max_gap: Duration) -> Bool {
+  has_completed_cook(lines, load) and has_required_cook(lines, load, plan, max_gap)
 }

@@ -5,9 +5,12 @@ import ./batches { Basket, Batch }
 import ./cook_log { CookLog }
 import ./evidence
 import ./faithful
+import ./readings { Celsius, ManualReading }
 import ./records { Line, Record }
 import ./review { Review }
-import ./schedule { Schedule }
+import ./schedule { Requirement, Schedule }
+import ./stretch
+import ./untrusted
 
 // `batch` is a position in the log's batches.
 pub data Listed { batch: Size, basket: Basket }
@@ -44,10 +47,10 @@ pub fn assess(take log: CookLog, plan: Schedule, max_gap: Duration) -> Outcome {
     }
   }
 
-  // A LOAD line's basket is listed, unless the lines after it show a completed cook.
+  // A LOAD line's basket is listed, unless the log shows a completed cook that was enough for it.
   claim every line in result.log.lines {
     if line is :record(load) and load.event is :load(_, _) {
-      is_listed(result.listed, load) or evidence.has_completed_cook(result.log.lines, load)
+      is_listed(result.listed, load) or evidence.vouches_for(result.log.lines, load, plan, max_gap)
     }
   }
 
@@ -55,12 +58,10 @@ pub fn assess(take log: CookLog, plan: Schedule, max_gap: Duration) -> Outcome {
   listed = list_baskets(log.batches, reviews)
   prove every line in log.lines {
     if line is :record(load) and load.event is :load(_, _) {
-      is_listed(listed, load) or evidence.has_completed_cook(log.lines, load)
+      is_listed(listed, load) or evidence.vouches_for(log.lines, load, plan, max_gap)
     }
   } by {
-    if line is :record(load) {
-      listed_or_cooked(log.lines, log.batches, listed, load, plan, max_gap)
-    }
+    if line is :record(load) { listed_or_cooked(log, listed, load, plan, max_gap) }
   }
 
   Outcome { log, max_gap, reviews, listed }

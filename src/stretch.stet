@@ -131,7 +131,7 @@ pub fn longest(readings: Readings, minimum: Celsius, max_gap: Duration) -> Stret
 }
 
 // What holds of each step of a stretch holds of the whole of it.
-proof fn unbroken_is_safe(
+pub proof fn unbroken_is_safe(
   readings: Readings,
   minimum: Celsius,
   max_gap: Duration,

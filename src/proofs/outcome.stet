@@ -2,28 +2,31 @@
 part of outcome
 
 proof fn listed_or_cooked(
-  lines: [Line],
-  all: [Batch],
+  log: CookLog,
   listed: [Listed],
   load: Record,
   plan: Schedule,
   max_gap: Duration,
 ) {
-  require faithful.is_numbered(lines), faithful.are_batches_of(all, lines)
-  require lines.has(:record(load)), load.event is :load(_, _)
-  require every at, batch in all {
+  require log.lines.has(:record(load)), load.event is :load(_, _)
+  require every at, batch in log.batches {
     every basket in batch.baskets {
       listed.has(Listed { batch: at, basket }) or review.should_pass(batch, plan, max_gap)
     }
   }
 
-  claim is_listed(listed, load) or evidence.has_completed_cook(lines, load)
+  claim is_listed(listed, load) or evidence.vouches_for(log.lines, load, plan, max_gap)
 
+  lines = log.lines
+  all = log.batches
   prove any batch in all { faithful.belongs(load, batch) }
-
   if all.find_where(batch => faithful.belongs(load, batch)) is some(at) {
     prove faithful.holds(all[at], load)
-    if review.should_pass(all[at], plan, max_gap) { completes(lines, all[at], load) }
+    if review.should_pass(all[at], plan, max_gap) {
+      completes(lines, all[at], load)
+      is_undoubted(lines, all, at)
+      cooks_enough(lines, all[at], load, plan, max_gap)
+    }
   }
 }
 
@@ -96,5 +99,251 @@ proof fn completes(lines: [Line], batch: Batch, load: Record) {
   } by {
     stays(lines, batch, load, phases[at].stamp.line)
     cooks_until(lines, batch, at - 1, phases[at].stamp.line)
+  }
+}
+
+spec fn is_all_legible(lines: [Line], batch: Batch) -> Bool {
+  evidence.is_legible(lines, batch.cooker, batch.began.line, batch.ended_on else lines.size)
+}
+
+proof fn changes_before_its_end(lines: [Line], batch: Batch) {
+  require faithful.is_faithful(batch, lines)
+  claim if batch.ended_on is some(end) and batch.phases.last() is some(change) {
+    change.stamp.line <= end
+  }
+
+  claim 1 <= batch.began.line <= lines.size and lines[batch.began.line - 1] is :record(_)
+}
+
+// A bad line among a batch's own lines would have put it in doubt.
+proof fn is_undoubted(lines: [Line], all: [Batch], at: Int) {
+  require faithful.are_batches_of(all, lines), untrusted.are_doubts_of(all, lines)
+  require 0 <= at < all.size, all[at].bad_lines.size == 0, lines.size <= Int.max_value()
+  claim is_all_legible(lines, all[at])
+
+  changes_before_its_end(lines, all[at])
+  prove every earlier in 0..at {
+    if all[earlier].cooker == all[at].cooker and all[earlier].phases.last() is some(change) {
+      change.stamp.line <= all[at].began.line
+    }
+  } by {
+    changes_before_its_end(lines, all[earlier])
+  }
+
+  prove every line in 1..=lines.size { not untrusted.counts_against(line, lines, all, at) } by {
+    prove not all[at].bad_lines.has(line)
+  }
+}
+
+// The cooker's TEMP lines between two of a batch's readings are the readings between them.
+proof fn readings_are_lines(lines: [Line], batch: Batch, first: Int, last: Int, line: Int) {
+  require faithful.is_numbered(lines), faithful.is_faithful(batch, lines)
+
+  spec recorded = batch.readings.recorded
+
+  require 0 <= first <= last < recorded.size,
+    recorded[first].stamp.line <= line <= recorded[last].stamp.line
+  require evidence.is_reading(lines, line, batch.cooker)
+
+  claim any at in first..=last { recorded[at].stamp.line == line }
+
+  reading_is_line(lines, batch, first)
+  reading_is_line(lines, batch, last)
+  is_held(lines, batch, line)
+  prove any reading in recorded { reading.stamp.line == line }
+}
+
+proof fn reading_is_line(lines: [Line], batch: Batch, at: Int) {
+  require faithful.is_numbered(lines),
+    faithful.is_faithful(batch, lines),
+    0 <= at < batch.readings.recorded.size
+
+  spec reading = batch.readings.recorded[at]
+  claim evidence.record_on(lines, reading.stamp.line, batch.cooker)
+    == Record { stamp: reading.stamp, cooker: batch.cooker, event: :temperature(reading.celsius) }
+  claim batch.began.line <= reading.stamp.line, batch.start <= reading.stamp.at <= batch.end
+  claim if batch.ended_on is some(end) { reading.stamp.line < end }
+  claim reading.cook == faithful.cook_on(batch.phases, reading.stamp.line)
+  claim every later in at + 1..batch.readings.recorded.size {
+    reading.stamp.line < batch.readings.recorded[later].stamp.line
+  }
+
+  prove faithful.holds(batch, Record {
+    stamp: reading.stamp,
+    cooker: batch.cooker,
+    event: :temperature(reading.celsius),
+  })
+}
+
+spec fn is_stretch_of(
+  lines: [Line],
+  batch: Batch,
+  minimum: Celsius,
+  max_gap: Duration,
+  first: Int,
+  last: Int,
+) -> Bool {
+  faithful.is_numbered(lines)
+    and faithful.is_faithful(batch, lines)
+    and stretch.is_unbroken(batch.readings, minimum, max_gap, first, last)
+}
+
+proof fn no_gap(
+  lines: [Line],
+  batch: Batch,
+  minimum: Celsius,
+  max_gap: Duration,
+  first: Int,
+  last: Int,
+) {
+  require is_stretch_of(lines, batch, minimum, max_gap, first, last)
+
+  spec recorded = batch.readings.recorded
+  spec cooker = batch.cooker
+  claim evidence.has_no_gap(
+    lines,
+    cooker,
+    recorded[first].stamp.line,
+    recorded[last].stamp.line,
+    max_gap,
+  )
+
+  prove every from in recorded[first].stamp.line..recorded[last].stamp.line {
+    every to in from + 1..=recorded[last].stamp.line {
+      if evidence.are_neighbors(lines, cooker, from, to) {
+        0s <= evidence.time_on(lines, to, cooker) - evidence.time_on(lines, from, cooker) <= max_gap
+      }
+    }
+  } by {
+    readings_are_lines(lines, batch, first, last, from)
+    readings_are_lines(lines, batch, first, last, to)
+    if recorded.find_where(reading => reading.stamp.line == from) is some(at) {
+      reading_is_line(lines, batch, at)
+      prove first <= at < last
+      reading_is_line(lines, batch, at + 1)
+      prove recorded[at + 1].stamp.line == to
+    }
+  }
+}
+
+proof fn hot(
+  lines: [Line],
+  batch: Batch,
+  minimum: Celsius,
+  max_gap: Duration,
+  first: Int,
+  last: Int,
+) {
+  require is_stretch_of(lines, batch, minimum, max_gap, first, last),
+    faithful.has_manual_readings(batch, lines)
+
+  spec recorded = batch.readings.recorded
+  spec start = recorded[first].stamp
+  spec end = recorded[last].stamp
+  claim evidence.is_hot(lines, batch.cooker, start.line, end.line, minimum)
+
+  stretch.unbroken_is_safe(batch.readings, minimum, max_gap, first, last)
+  reading_is_line(lines, batch, first)
+  reading_is_line(lines, batch, last)
+  prove every at in first..=last { recorded[at].celsius >= minimum } by {
+    prove stretch.is_cooking_time(
+      batch.readings,
+      minimum,
+      max_gap,
+      recorded[min(at, last - 1)],
+      recorded[min(at, last - 1) + 1],
+    )
+  }
+
+  prove every line in start.line..=end.line {
+    if evidence.record_on(lines, line, batch.cooker)?.event is some(:temperature(celsius)) {
+      celsius >= minimum
+    }
+  } by {
+    readings_are_lines(lines, batch, first, last, line)
+    prove every at in first..=last {
+      if recorded[at].stamp.line == line {
+        evidence.record_on(lines, line, batch.cooker)?.event == :temperature(recorded[at].celsius)
+      }
+    } by {
+      reading_is_line(lines, batch, at)
+    }
+  }
+
+  prove every line in 1..=lines.size {
+    if evidence.record_on(lines, line, batch.cooker) is some(record)
+        and record.event is :manual(celsius, operator)
+        and start.at <= record.stamp.at <= end.at {
+      batch.readings.manual.has(ManualReading { stamp: record.stamp, celsius, operator })
+    }
+  }
+}
+
+proof fn one_cook(
+  lines: [Line],
+  batch: Batch,
+  minimum: Celsius,
+  max_gap: Duration,
+  first: Int,
+  last: Int,
+) {
+  require is_stretch_of(lines, batch, minimum, max_gap, first, last)
+
+  spec recorded = batch.readings.recorded
+  claim recorded[first].cook is some(cook)
+    and (every basket in batch.baskets { basket.loaded.line < cook })
+    and cook < recorded[first].stamp.line
+    and evidence.cooks(lines, batch.cooker, cook, recorded[last].stamp.line)
+
+  prove every at in first..=last { recorded[at].cook == recorded[first].cook }
+  reading_is_line(lines, batch, first)
+  reading_is_line(lines, batch, last)
+  if batch.phases.find_last_where(change => change.stamp.line <= recorded[last].stamp.line)
+      is some(at) {
+    cooks_until(lines, batch, at, recorded[last].stamp.line)
+  }
+}
+
+proof fn cooks_enough(
+  lines: [Line],
+  batch: Batch,
+  load: Record,
+  plan: Schedule,
+  max_gap: Duration,
+) {
+  require is_loaded_into(lines, batch, load), review.should_pass(batch, plan, max_gap)
+  require faithful.has_manual_readings(batch, lines), is_all_legible(lines, batch)
+  claim evidence.has_required_cook(lines, load, plan, max_gap)
+
+  recorded = batch.readings.recorded
+  if load.event is :load(_, product) and plan.requirements.get(product) is some(required) {
+    prove review.had_cook(batch.readings, required, max_gap)
+    prove batch.began.line <= load.stamp.line
+    prove every first in 0..recorded.size {
+      every last in 0..recorded.size {
+        if stretch.is_unbroken(batch.readings, required.minimum, max_gap, first, last)
+            and recorded[last].stamp.at - recorded[first].stamp.at >= required.hold {
+          recorded[first].cook is some(cook)
+            and 1 <= cook
+            and recorded[last].stamp.line <= lines.size
+            and evidence.is_cooked_on(
+              lines,
+              load,
+              required,
+              max_gap,
+              cook,
+              recorded[first].stamp.line,
+              recorded[last].stamp.line,
+            )
+        }
+      }
+    } by {
+      reading_is_line(lines, batch, first)
+      reading_is_line(lines, batch, last)
+      stays(lines, batch, load, recorded[last].stamp.line)
+      one_cook(lines, batch, required.minimum, max_gap, first, last)
+      no_gap(lines, batch, required.minimum, max_gap, first, last)
+      hot(lines, batch, required.minimum, max_gap, first, last)
+    }
   }
 }
