@@ -10,6 +10,13 @@ import ./schedule { InvalidSchedule, Schedule }
 import ./sheet
 import ./summary
 
+// Files are only written by the call that saves a folder whole or not at all.
+claim never uses files except [
+  files.read,
+  file_trees.save_tree_with,
+  file_trees.TreeWriter.add_file,
+]
+
 // Checks each batch in a cannery's cooker log against the schedule, and lists the baskets that a
 // qualified person must examine. Exits with 0 if there's nothing to examine, 1 if there is, 2 if
 // the input was refused, and 3 if the review couldn't be written.
@@ -78,6 +85,9 @@ fn save_review(folder: cli.File, result: Outcome, summary_text: Str) {
 }
 
 fn run(options: Options) -> Outcome {
+  // A summary is never printed for a review that wasn't saved.
+  claim before io.write_stdout(_) { save_review returned _ }
+
   plan = read_schedule(options.schedule)
   result = outcome.assess(read_log(options.log), plan, options.max_gap)
   summary_text = summary.text(result)

@@ -37,6 +37,19 @@ pub fn assess(take log: CookLog, plan: Schedule, max_gap: Duration) -> Outcome {
     }
   }
 
+  // Nothing else is listed.
+  claim every entry in result.listed {
+    entry.batch < result.log.batches.size
+      and result.log.batches[entry.batch].baskets.has(entry.basket)
+  }
+
+  claim result.is_all_clear()
+    == (result.log.bad_lines.is_empty()
+      and every batch in result.log.batches { review.should_pass(batch, plan, max_gap) })
+
+  // Nobody is told that all is clear while there's a basket on the list.
+  claim if result.is_all_clear() { result.listed.is_empty() }
+
   // No basket escapes examination unless its cook was finished, and was enough for its own product.
   claim every at, batch in result.log.batches {
     every basket in batch.baskets {
@@ -73,6 +86,10 @@ fn list_baskets(all: [Batch], reviews: [Review]) -> List<Listed> {
     every basket in batch.baskets {
       result.has(Listed { batch: at, basket }) == not reviews[at].passes()
     }
+  }
+
+  claim every entry in result {
+    entry.batch < all.size and all[entry.batch].baskets.has(entry.basket)
   }
 
   var listed = List<Listed>()
