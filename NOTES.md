@@ -46,11 +46,15 @@ manager should confirm them.
 - A basket's name may be used again. Each LOAD line is a basket of its own, and a later good cook
   doesn't take an earlier failure off the list.
 - A bad line counts against its cooker's current batch, or the next if the cooker is empty, and against
-  any batch that was running at the line's time. It counts against every cooker unless its time, its
-  type and its number of values are all right.
+  any batch that was running at the line's time. If the current batch has no `done`, a bad line after
+  its last change of phase counts against the next batch too. It counts against every cooker unless
+  it names one, and its time, its type and its number of values are all right.
 - A cooker's record with a time before an earlier one's is a bad line, but is still used where it
   stands. So one time far in the future puts the rest of that cooker's log in doubt.
 - A manual reading that falls in no batch is listed as a bad line, but counts against no batch.
+- A manual reading belongs to each batch of its cooker's whose records' times span its own.
+- Times are kept to the microsecond, and any further digits are dropped.
+- A log with nothing but bad lines is reviewed and not refused, so that they're listed.
 - A schedule's `minutes` is used exactly as written. One that's too large for that, at about 36,000
   years, refuses the schedule.
 - In examine.csv, a name that a spreadsheet would run or change, such as `=1+1` or `007`, has a `'`

@@ -113,6 +113,34 @@ test "a summary that couldn't be printed doesn't count as a pass" with scenarios
 
 fn saved(name: Str) -> Text { read_file("review/{name}") else panic("{name} wasn't saved") }
 
+test "a sheet shows the gaps by the limit that was given" with scenarios {
+  with_log(good_log, () => {
+    expect run_command("{command} --max-gap 59s").exit_code == 1
+    expect saved("batch-0001.txt").contains("Gaps of more than 59 s in the cook\n  Line")
+  })
+}
+
+test "by default, the least time over a minute is a gap" with scenarios {
+  with_log(good_log.replace("06:02:00+", "06:02:00.000001+"), () => {
+    result = run_command(command)
+    expect result.exit_code == 1 and result.stdout.contains("held 121 C for 29.999999 s")
+  })
+}
+
+test "a log of nothing but bad lines is reviewed, so that they're listed" with scenarios {
+  with_log("#!?", () => {
+    expect run_command(command).exit_code == 1
+    expect saved("summary.txt").starts_with("0 batches, 0 passed. 0 baskets to examine. 1 bad line")
+  })
+}
+
+test "a cooker's name can't put control codes on a sheet" with scenarios {
+  with_log(good_log.replace("R1", "R\u{1b}[2J"), () => {
+    expect run_command(command).exit_code == 0
+    expect saved("batch-0001.txt").contains("Cooker: R\u{fffd}[2J\n")
+  })
+}
+
 test "the folder has a sheet for each batch, the summary and the list" with scenarios {
   with_log("{poor_log}2027-01-08T06:06:00+01:00,R3,PHASE,heat\n", () => {
     result = run_command(command)
@@ -169,6 +197,8 @@ test "the sample has a good batch, a gap, a mixed batch that's short and an unfi
     write_file("plan", sample_schedule)
     write_file("log", sample_log)
     expect run_command(command).exit_code == 1
+    expect saved("summary.txt").lines()[4..8].filter_map(row => row.words().last()).join(" ")
+      == "passed EXAMINE EXAMINE EXAMINE"
     expect csv.rows(saved("examine.csv"), ',')[1..].map(row => "{row[3]}: {row[6]}") == [
       "B21: held 121.1 C for 5 min, needs 8 min",
       "B13: another product in the batch didn't pass",

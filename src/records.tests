@@ -61,3 +61,13 @@ test "any bytes are either a record or a bad line" (bytes: List<u8>) {
     return
   }
 }
+
+test "a time is kept to the microsecond" {
+  at = parse(1, "2027-01-08T12:00:00.2500019Z,R1,TEMP,121").stamp.at
+  expect at - parse(2, "{noon},R1,TEMP,121").stamp.at == 250_001us
+}
+
+test "a temperature may be from -50 to 200" {
+  expect event_of("TEMP,-50") == :temperature(-50) and event_of("TEMP,200") == :temperature(200)
+  expect event_of("TEMP,{each("-50.001", "200.001")}") fails BadLine { fault: :bad_temperature, .. }
+}

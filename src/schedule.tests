@@ -26,6 +26,7 @@ test "a missing column, a blank name and a repeated product are refused" {
   expect refusal("") == "1: there's no column named product"
   expect refusal("product,can_size,minutes\n") == "1: there's no column named min_celsius"
   expect refusal(header + "peas, ,121,20\n") == "2: the product and the can size can't be blank"
+  expect refusal(header + ",A2,121,20\n") == "2: the product and the can size can't be blank"
   expect refusal(header + "peas,A2,121,20\npeas ,A2,115,5\n")
     == "3: this product and can size already have a row"
   expect refusal(header + "peas,A2,121,1,20\n").starts_with("2: ")

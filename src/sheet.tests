@@ -99,3 +99,30 @@ test "a batch with no baskets has a sheet too" {
   page = sheet_for("06:00,PHASE,cook")
   expect page.contains("  - no baskets are recorded\n") and page.contains("Baskets: none\n")
 }
+
+test "a sheet shows the lowest of the cook's low readings" {
+  page = sheet_for("""
+    06:00,LOAD,B1,peas,A2
+    06:00,TEMP,40
+    06:01,PHASE,cook
+    06:01,TEMP,120
+    06:02,TEMP,110
+    06:03,TEMP,115
+    """)
+  expect page.contains("3 readings, down to 110 C at 2027-01-08T06:02:00-05:00 (line 5)\n")
+}
+
+test "a manual reading is set beside the recorder's latest by time, unless there's a gap between" {
+  page = sheet_for("""
+    06:00,LOAD,B1,peas,A2
+    06:05,TEMP,105
+    06:01,TEMP,101
+    06:09,TEMP,109
+    06:02,MANUAL,99,Ann
+    06:03,MANUAL,99,Bo
+    06:05,MANUAL,99,Cy
+    """)
+  expect page.contains("Ann       99 C     101 C\n")
+  expect page.contains("Bo        99 C     none\n")
+  expect page.contains("Cy        99 C     105 C\n")
+}
