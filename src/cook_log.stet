@@ -55,15 +55,11 @@ pub fn LogReader.add_line(edit self, bytes: [u8]) {
   spec found = @bad_lines
   @lines_read += 1
   if bytes.trim().is_empty() {
-    proof batches.pass_over(@rebuilder.batches, @lines, :blank)
-    proof one_more_line(found, found, @lines, :blank)
     @lines = proof_only(@lines + [:blank])
     return
   }
 
   record = records.parse(@lines_read, bytes) catch BadLine(bad) {
-    proof batches.pass_over(@rebuilder.batches, @lines, :bad(bad))
-    proof one_more_line(found, found + [bad], @lines, :bad(bad))
     @lines = proof_only(@lines + [:bad(bad)])
     @bad_lines.push(bad)
     return
@@ -115,11 +111,7 @@ pub fn LogReader.finish(take self) -> CookLog {
   mark_doubtful(edit all, bad_lines)
   spec found = bad_lines
   strays = place_manual_readings(edit all, take @manual, lines)
-  spec stray_lines = strays
   bad_lines.append(strays)
-  prove untrusted.are_bad_lines_of(bad_lines, lines, all) by {
-    all_are_found(found, stray_lines, lines, all)
-  }
 
   bad_lines.sort_by(bad => bad.line)
   proof marks_change_nothing(rebuilt, all, lines)
@@ -143,6 +135,7 @@ fn mark_doubtful(edit all: List<Batch>, bad_lines: [BadLine]) {
   // Any line after the cooker's previous batch last changed phase could have loaded this one.
   var last_change = Map<Text, Int>()
   for at, edit batch in all {
+    // The batches before this one are marked, and `last_change` covers just those.
     invariant are_last_changes(last_change, old all, at)
     invariant every done in 0..at { are_doubts(all[done].bad_lines, bad_lines, old all, done) }
 
@@ -161,13 +154,6 @@ fn index_by_time(bad_lines: [BadLine]) -> List<(Moment, Size)> {
 
   var by_time = List<(Moment, Size)>()
   for position, bad in bad_lines {
-    invariant every pair in by_time { pair.1 < position and bad_lines[pair.1].at == pair.0 }
-    invariant every done in 0..position {
-      if bad_lines[done].at is not none {
-        any pair in by_time { pair.1 == done }
-      }
-    }
-
     if bad.at is some(at) { by_time.push((at, position)) }
   }
 
@@ -191,10 +177,6 @@ fn doubts_about(
   to = bad_lines.partition_point(bad => bad.line <= (batch.ended_on else bad.line))
   var lines = List<Int>()
   for position in from..to {
-    invariant every line in lines {
-      any bad in bad_lines { bad.line == line and is_near(bad, batch, after) }
-    }
-
     invariant every done in from..position {
       if could_be_about(bad_lines[done], batch.cooker) { lines.has(bad_lines[done].line) }
     }
@@ -278,19 +260,7 @@ fn list_strays(manual: Map<Text, List<ManualEntry>>) -> List<BadLine> {
   claim lists_unplaced(result, manual)
 
   var strays = List<BadLine>()
-  for _, entries in manual {
-    invariant every bad in strays {
-      any _, some_entries in manual { has_unplaced(some_entries, bad.line) }
-    }
-
-    invariant every cooker, done in manual {
-      _rest.has(cooker) or every entry in done {
-        entry.is_placed or untrusted.reports(strays, entry.reading.stamp.line)
-      }
-    }
-
-    strays.append(unplaced(entries))
-  }
+  for _, entries in manual { strays.append(unplaced(entries)) }
 
   strays
 }

@@ -30,10 +30,6 @@ pub proof fn pass_over(batches: [Batch], lines: [Line], line: Line) {
   }
 
   claim are_batches_of(batches, lines + [line])
-
-  prove every batch in batches { is_faithful(batch, lines + [line]) } by {
-    stays_faithful(batch, lines, line)
-  }
 }
 
 proof fn stays_faithful(batch: Batch, lines: [Line], line: Line) {
@@ -83,11 +79,6 @@ proof fn joins(before: [Batch], after: [Batch], lines: [Line], record: Record, a
   } by {
     stays_faithful(before[i], lines, :record(record))
   }
-
-  prove faithful.belongs(record, after[at])
-  prove faithful.miss_nothing(after, longer)
-  prove faithful.take_turns(after)
-  prove faithful.mark_mid_cook_loads(after)
 }
 
 proof fn ends(batch: Batch, lines: [Line], record: Record) {
@@ -124,20 +115,9 @@ proof fn begins(before: [Batch], after: [Batch], lines: [Line], record: Record) 
 
   prove every batch in before {
     1 <= batch.began.line <= lines.size and if batch.ended_on is some(end) { end <= lines.size }
-  } by {
-    lies_within(batch, lines)
   }
 
   prove every i in 0..before.size { is_faithful(after[i], longer) } by {
-    if is_open(before[i], record.cooker) {
-      ends(before[i], lines, record)
-    } else {
-      stays_faithful(before[i], lines, :record(record))
-    }
+    if is_open(before[i], record.cooker) { ends(before[i], lines, record) }
   }
-
-  prove faithful.belongs(record, newest)
-  prove faithful.miss_nothing(after, longer)
-  prove faithful.take_turns(after)
-  prove faithful.mark_mid_cook_loads(after)
 }

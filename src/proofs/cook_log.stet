@@ -98,10 +98,6 @@ proof fn one_more_line(before: [BadLine], after: [BadLine], lines: [Line], line:
   }
 
   claim are_found_so_far(after, lines + [line]) and is_by_line(after)
-
-  prove every each in lines + [line] {
-    is_found_at_once(each, lines + [line]) == is_found_at_once(each, lines)
-  }
 }
 
 spec fn are_strays(bad_lines: [BadLine], lines: [Line], all: [Batch]) -> Bool {
@@ -109,11 +105,6 @@ spec fn are_strays(bad_lines: [BadLine], lines: [Line], all: [Batch]) -> Bool {
     untrusted.reports(bad_lines, at + 1)
       == (line is :record(record) and untrusted.is_stray(record, all))
   }
-}
-
-proof fn all_are_found(found: [BadLine], strays: [BadLine], lines: [Line], all: [Batch]) {
-  require are_found_so_far(found, lines), are_strays(strays, lines, all)
-  claim untrusted.are_bad_lines_of(found + strays, lines, all)
 }
 
 spec fn is_none_placed(manual: Map<Text, List<ManualEntry>>) -> Bool {
@@ -247,10 +238,6 @@ proof fn one_batch_marked(
   }
 
   claim are_doubts(doubts, bad_lines, all, at)
-
-  prove every bad in bad_lines {
-    is_near(bad, all[at], after) == untrusted.could_belong(bad.line, bad.cooker, bad.at, all, at)
-  }
 }
 
 proof fn doubts_are_right(found: [BadLine], before: [Batch], after: [Batch], lines: [Line]) {
@@ -260,31 +247,4 @@ proof fn doubts_are_right(found: [BadLine], before: [Batch], after: [Batch], lin
   }
 
   claim untrusted.are_doubts_of(after, lines)
-
-  prove every at, batch in after {
-    every line: Int {
-      batch.bad_lines.has(line) == untrusted.counts_against(line, lines, after, at)
-    }
-  } by {
-    prove untrusted.lies_in(line, before, at) == untrusted.lies_in(line, after, at)
-    doubt_is_right(batch.bad_lines, found, before, at, lines, line)
-  }
-}
-
-proof fn doubt_is_right(
-  doubts: [Int],
-  found: [BadLine],
-  all: [Batch],
-  at: Int,
-  lines: [Line],
-  line: Int,
-) {
-  require faithful.is_numbered(lines),
-    are_found_so_far(found, lines),
-    are_doubts(doubts, found, all, at)
-  claim doubts.has(line) == untrusted.counts_against(line, lines, all, at)
-
-  prove if 1 <= line <= lines.size {
-    untrusted.reports(found, line) == is_found_at_once(lines[line - 1], lines)
-  }
 }

@@ -19,7 +19,6 @@ proof fn listed_or_cooked(
 
   lines = log.lines
   all = log.batches
-  prove any batch in all { faithful.belongs(load, batch) }
   if all.find_where(batch => faithful.belongs(load, batch)) is some(at) {
     prove faithful.holds(all[at], load)
     if review.should_pass(all[at], plan, max_gap) {
@@ -53,16 +52,6 @@ proof fn stays(lines: [Line], batch: Batch, load: Record, last: Int) {
     every change in batch.phases { change.phase != :abort }
   require if batch.ended_on is some(end) { last < end }
   claim evidence.stays_in(lines, load, last)
-
-  prove batch.began.line <= load.stamp.line
-  prove every line in load.stamp.line..=last {
-    if evidence.record_on(lines, line, batch.cooker) is some(record)
-        and record.event is not :manual(_, _) {
-      record.stamp.line == line and faithful.holds(batch, record)
-    }
-  } by {
-    is_held(lines, batch, line)
-  }
 }
 
 proof fn cooks_until(lines: [Line], batch: Batch, cook: Int, end: Int) {
@@ -73,16 +62,6 @@ proof fn cooks_until(lines: [Line], batch: Batch, cook: Int, end: Int) {
 
   spec first = batch.phases[cook].stamp.line
   claim evidence.cooks(lines, batch.cooker, first, end)
-
-  prove batch.began.line <= first
-  prove every line in first..end {
-    if evidence.record_on(lines, line, batch.cooker)?.event is some(:phase(phase)) {
-      phase == :cook
-    }
-  } by {
-    is_held(lines, batch, line)
-    prove faithful.change_on(batch.phases, line) == batch.phases[cook]
-  }
 }
 
 proof fn completes(lines: [Line], batch: Batch, load: Record) {
@@ -98,7 +77,6 @@ proof fn completes(lines: [Line], batch: Batch, load: Record) {
     }
   } by {
     stays(lines, batch, load, phases[at].stamp.line)
-    cooks_until(lines, batch, at - 1, phases[at].stamp.line)
   }
 }
 
@@ -121,17 +99,12 @@ proof fn is_undoubted(lines: [Line], all: [Batch], at: Int) {
   require 0 <= at < all.size, all[at].bad_lines.size == 0, lines.size <= Int.max_value()
   claim is_all_legible(lines, all[at])
 
-  changes_before_its_end(lines, all[at])
   prove every earlier in 0..at {
     if all[earlier].cooker == all[at].cooker and all[earlier].phases.last() is some(change) {
       change.stamp.line <= all[at].began.line
     }
   } by {
     changes_before_its_end(lines, all[earlier])
-  }
-
-  prove every line in 1..=lines.size { not untrusted.counts_against(line, lines, all, at) } by {
-    prove not all[at].bad_lines.has(line)
   }
 }
 
@@ -147,10 +120,7 @@ proof fn readings_are_lines(lines: [Line], batch: Batch, first: Int, last: Int, 
 
   claim any at in first..=last { recorded[at].stamp.line == line }
 
-  reading_is_line(lines, batch, first)
-  reading_is_line(lines, batch, last)
   is_held(lines, batch, line)
-  prove any reading in recorded { reading.stamp.line == line }
 }
 
 proof fn reading_is_line(lines: [Line], batch: Batch, at: Int) {
@@ -167,12 +137,6 @@ proof fn reading_is_line(lines: [Line], batch: Batch, at: Int) {
   claim every later in at + 1..batch.readings.recorded.size {
     reading.stamp.line < batch.readings.recorded[later].stamp.line
   }
-
-  prove faithful.holds(batch, Record {
-    stamp: reading.stamp,
-    cooker: batch.cooker,
-    event: :temperature(reading.celsius),
-  })
 }
 
 spec fn is_stretch_of(
@@ -219,9 +183,7 @@ proof fn no_gap(
     readings_are_lines(lines, batch, first, last, to)
     if recorded.find_where(reading => reading.stamp.line == from) is some(at) {
       reading_is_line(lines, batch, at)
-      prove first <= at < last
       reading_is_line(lines, batch, at + 1)
-      prove recorded[at + 1].stamp.line == to
     }
   }
 }
@@ -245,15 +207,6 @@ proof fn hot(
   stretch.unbroken_is_safe(batch.readings, minimum, max_gap, first, last)
   reading_is_line(lines, batch, first)
   reading_is_line(lines, batch, last)
-  prove every at in first..=last { recorded[at].celsius >= minimum } by {
-    prove stretch.is_cooking_time(
-      batch.readings,
-      minimum,
-      max_gap,
-      recorded[min(at, last - 1)],
-      recorded[min(at, last - 1) + 1],
-    )
-  }
 
   prove every line in start.line..=end.line {
     if evidence.record_on(lines, line, batch.cooker)?.event is some(:temperature(celsius)) {
@@ -295,8 +248,6 @@ proof fn one_cook(
     and cook < recorded[first].stamp.line
     and evidence.cooks(lines, batch.cooker, cook, recorded[last].stamp.line)
 
-  prove every at in first..=last { recorded[at].cook == recorded[first].cook }
-  reading_is_line(lines, batch, first)
   reading_is_line(lines, batch, last)
   if batch.phases.find_last_where(change => change.stamp.line <= recorded[last].stamp.line)
       is some(at) {
