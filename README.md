@@ -81,23 +81,52 @@ reading below the product's temperature from the recorder or an operator. A batc
 Otherwise all of its baskets are listed. NOTES.md has the choices that the plant should confirm.
 
 ## What's proved, and what's only tested
-Proved, for any batch once it has been rebuilt:
+The proofs start from what each line of the log was read as (a record, a bad line or a blank), and
+from the schedule once it has been read. They end at the verdicts and the list in memory. They're
+about runs that finish, and don't rule out a crash.
+
+Proved, for any log and any schedule:
+- **A LOAD line's basket is listed unless the log shows its cook.** That takes a `cook` after the
+  LOAD line that went straight on to `cool`, before any `done`, `abort` or new load of the started
+  cooker. It also takes one run of TEMP lines in one cook phase that's long enough for the basket's
+  own product, with no gap, no low reading on those lines, and no low manual reading at those times.
+  This is stated of the lines alone, in src/evidence.stet.
+- **The batches are the log's** (src/faithful.stet). Every basket, change of phase and recorder's
+  reading is in the batch that its cooker had at that line, and a batch has no others. Each reading
+  is marked with the right cook phase. A batch has just the manual readings of its cooker and its
+  time. Batches begin and end as NOTES.md says, and one is marked exactly if it was loaded in the
+  middle of a cook.
+- **No bad line is passed over** (src/untrusted.stet). A line is reported exactly if it couldn't be
+  read, is out of order, or is a manual reading in no batch. The report is in the log's order, and
+  each batch is put in doubt by just the lines that NOTES.md says count against it.
 - The stretch that's found is a single unbroken one, and no unbroken stretch is longer. It includes
   no gap, and no moment at which one of the batch's readings was too low.
 - A batch passes exactly when the conditions above hold, and its baskets are listed exactly when it
-  doesn't. So a basket with no completed cook is always listed.
+  doesn't. All is clear exactly when every batch passes and there are no bad lines.
 
-It's also proved that a basket that's loaded joins a batch of its own cooker's that has had no phase
-yet, and that no later basket, phase or recorder's reading takes it out.
+It's also proved that the schedule's minutes become a time without being rounded or clamped, and that
+the summary is only printed once saving has succeeded. The compiler checks that files are written
+only through the library's call for saving a whole folder.
 
 Only tested:
-- Reading the schedule and the log, and passing each record to the code that rebuilds the batches.
-- Which batch each phase, reading and bad line belongs to, which cook phase a reading is in, and
-  whether a batch was loaded in the middle of a cook. The whole command is compared with a simple
-  model on generated logs.
-- The sheets, the summary, examine.csv and the exit codes.
+- Cutting the input into lines and passing each one on, and reading the text of a line or of the
+  schedule. That includes which lines can't be read, and what cooker and time they're blamed on.
+- That the earlier of two equal stretches is shown, and which reasons and faults are given.
+- The sheets, the summary, examine.csv and the exit codes, and that they show what was worked out.
 - That a review is saved whole or not at all, through kills, power cuts and disk faults, and never
   replaces another.
+
+Three sets of tests run the whole command against models that share none of its code, though they
+use the same libraries for CSV, times and numbers:
+
+| Tests | Logs | Compared |
+|-|-|-|
+| model.tests | Well formed, with one cook phase in each batch. | The listed baskets' names, and the exit code. |
+| untidy_logs.tests | Two cookers, with several cook phases, reheating, aborts, loads in mid-cook, shared times, an unscheduled product, and lines that are bad, lost, repeated or moved. | The exit code, the totals, each listed basket with its reason, the bad lines' numbers, and each sheet's result, findings, bad lines and longest stretches. |
+| damaged_logs.tests | An undercooked batch, with one byte changed. | The same. Its undercooked basket, or what's left of that basket's line, also has to stay listed, unless the damage turned a low reading into another sound record. |
+
+Nothing can show that the log is true. A line that's lost without a trace, or damaged into another
+sound record, can let a batch pass (NOTES.md, questions 7 and 8).
 
 A month of eight cookers with a reading every 10 seconds (2 million lines) takes about a second and
 200 MB of memory. Both grow in proportion to the log.

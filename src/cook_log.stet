@@ -8,6 +8,8 @@ import ./readings { ManualReading }
 import ./records { BadLine, Fault, Line, Record }
 import ./untrusted
 
+// A log that has been read to its end. Its claims tie all that it holds to its lines, and only
+// `LogReader.finish` can make one.
 pub type CookLog {
   pub readonly lines: ProofOnly<List<Line>>,
   pub readonly batches: List<Batch>,
@@ -43,6 +45,7 @@ pub fn LogReader.new() -> LogReader {
 }
 
 pub fn LogReader.add_line(edit self, bytes: [u8]) {
+  // `lines`, which the other claims rest on, gains just what these bytes are read as.
   spec number = (old @lines).size + 1
   claim @lines.size == number and @lines[..number - 1] == old @lines
   claim if bytes.trim().is_empty() {
@@ -112,7 +115,6 @@ pub fn LogReader.finish(take self) -> CookLog {
   spec found = bad_lines
   strays = place_manual_readings(edit all, take @manual, lines)
   bad_lines.append(strays)
-
   bad_lines.sort_by(bad => bad.line)
   proof marks_change_nothing(rebuilt, all, lines)
   proof doubts_are_right(found, rebuilt, all, lines)
@@ -261,7 +263,6 @@ fn list_strays(manual: Map<Text, List<ManualEntry>>) -> List<BadLine> {
 
   var strays = List<BadLine>()
   for _, entries in manual { strays.append(unplaced(entries)) }
-
   strays
 }
 
@@ -286,6 +287,7 @@ fn sort_entries(edit manual: Map<Text, List<ManualEntry>>, lines: ProofOnly<List
   for _, edit entries in manual { entries.sort_by(entry => entry.reading.stamp.at) }
 }
 
+// Gives the batch those of its cooker's entries that are of its own time.
 fn place_entries(edit batch: Batch, edit entries: List<ManualEntry>) {
   proved require is_by_time(entries), batch.readings.manual.is_empty()
   claim is_same_cook(batch, old batch) and batch.bad_lines == old batch.bad_lines

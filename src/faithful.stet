@@ -46,6 +46,7 @@ pub spec fn cook_on(phases: [PhaseChange], line: Int) -> Int? {
   }
 }
 
+// Whether the batch has what a record says. A repeated phase is held by the change that it repeats.
 pub spec fn holds(batch: Batch, record: Record) -> Bool {
   stamp = record.stamp
   batch.start <= stamp.at <= batch.end and match record.event {
@@ -172,6 +173,7 @@ pub spec fn take_turns(batches: [Batch]) -> Bool {
   }
 }
 
+// Whether the batch's first basket ended an earlier batch that was still heating or cooking.
 pub spec fn cuts_short(batch: Batch, earlier: Batch) -> Bool {
   earlier.cooker == batch.cooker
     and earlier.ended_on == batch.began.line
