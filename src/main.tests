@@ -207,3 +207,19 @@ test "the sample has a good batch, a gap, a mixed batch that's short and an unfi
     ]
   })
 }
+
+test "a late low reading that can't be read still lists the batch of its own time" with scenarios {
+  done = "2027-01-08T06:04:00+01:00,R1,PHASE,done\n"
+  idle = "2027-01-08T09:00:00+01:00,R1,TEMP,20"
+  low = "2027-01-08T06:01:30+01:00,R1,MANUAL,110,"
+  ending = each(
+    concat([low, "Jos", [0xe9]]),  // José, in Latin-1.
+    concat([low, `Ann "Annie" Lee`]),
+    concat([idle, low, "Ann"]),  // The operators' file was added to one with no last line break.
+  )
+  with_log("", () => {
+    write_file("log", concat([good_log, "\n", done, ending]))
+    expect run_command(command).stdout.lines()[0]
+      == "1 batch, 0 passed. 1 basket to examine. 1 bad line in the log."
+  })
+}
