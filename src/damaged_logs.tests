@@ -61,3 +61,44 @@ test "nor does any kind of byte at any position" with scenarios {
   kinds: [u8] = ['0', '3', '9', 'X', ' ', ',', '"', '\n', '\r', 0xff]
   check_damage(each(0..near_miss.size), kinds[each(0..kinds.size)])
 }
+
+// This batch passes, and is over, before an operator's low reading of it is entered.
+const finished = """
+  2027-01-08T06:00:00Z,R1,LOAD,small,peas,A2
+  2027-01-08T06:01:00Z,R1,PHASE,cook
+  2027-01-08T06:01:00Z,R1,TEMP,121
+  2027-01-08T06:02:00Z,R1,TEMP,121
+  2027-01-08T06:02:00Z,R1,PHASE,cool
+  2027-01-08T06:03:00Z,R1,PHASE,done
+
+  """
+
+// Each is the same moment of that cook, to the second.
+const spellings: List<Str> = [
+  "2027-01-08T06:01:30Z",
+  "2027-01-08t06:01:30.25z",
+  "2027-01-08 11:31:30+05:30",
+  "2027-01-08T11:31:30.0000000000001+0530",
+  "2027-01-07T23:01:30-07",
+]
+
+fn check_late_reading(before: [u8], written_time: Str, after: [u8]) {
+  log = concat([finished, before, written_time, ",R1,MANUAL,110", after])
+  report = actual_report(log)
+  expect report == expected_report(plain_review.answer(log))
+  expect report.list.any(row => row.get(3) == "small")
+}
+
+test "a late low reading lists the batch of its time, whatever else is on its line" (
+  before: List<u8>,
+  spelling: u8,
+  after: List<u8>,
+) with scenarios {
+  check_late_reading(before, spellings[Int(spelling) % spellings.size], after)
+}
+
+test "so does one that runs on from any part of another line" with scenarios {
+  other = `2027-01-08T09:00:00+01:00,R2,MANUAL,20,"Lee, A."`
+  before = other[..each(0..=other.size)]
+  check_late_reading(before, spellings[each(0..spellings.size)], ",Ann")
+}

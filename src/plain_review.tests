@@ -21,7 +21,7 @@ table need_of(product: Str, can_size: Str) -> Need? {
 data Entry { line: Int, at: Moment, cooker: Text, kind: Text, values: List<Text> }
 
 // A bad line that puts batches in doubt, with as much as it reliably says.
-data Doubt { line: Int, at: Moment? = none, cooker: Text? = none }
+data Doubt { line: Int, times: List<Moment>, cooker: Text? = none }
 
 // A batch's LOAD, PHASE and TEMP lines. `until` is the line that ended it.
 data Run { entries: List<Entry>, is_loaded_mid_cook: Bool = false, until: Int? = none }
@@ -48,21 +48,42 @@ fn temperature(text: Str) -> Degrees? {
 fn Entry.celsius(self) -> Degrees { temperature(@values[0]) else panic("it was read before") }
 fn Entry.is_phase(self, name: Str) -> Bool { @kind == "PHASE" and @values[0] == name }
 
+fn read_time(bytes: [u8]) -> Moment? {
+  (time.Timestamp.parse(try bytes.utf8()) catch _ { return none }).moment()
+}
+
+// Tries every part of a line as a time, and keeps the longest from each start.
+fn every_time(bytes: [u8]) -> List<Moment> {
+  var times = List<Moment>()
+  for start in 0..bytes.size {
+    for end in reverse start..=bytes.size {
+      times.push(read_time(bytes[start..end]) else continue)
+      break
+    }
+  }
+
+  times
+}
+
+fn doubt_on(line: Int, bytes: [u8], cooker: Text? = none) -> Doubt {
+  Doubt { line, times: every_time(bytes), cooker }
+}
+
 fn read_entry(line: Int, bytes: [u8]) -> Entry {
-  text = bytes.utf8() else fail Doubt { line }
-  rows = csv.rows(text, ',') catch _ { fail Doubt { line } }
-  if rows.size != 1 { fail Doubt { line } }
+  text = bytes.utf8() else fail doubt_on(line, bytes)
+  rows = csv.rows(text, ',') catch _ { fail doubt_on(line, bytes) }
+  if rows.size != 1 { fail doubt_on(line, bytes) }
   cells = rows[0].map(cell => Text(cell.trim()))
-  at = (time.Timestamp.parse(cells[0]) catch _ { fail Doubt { line } }).moment()
-  if cells.size < 3 or cells[1] == "" { fail Doubt { line, at } }
+  at = read_time(cells[0]) else fail doubt_on(line, bytes)
+  if cells.size < 3 or cells[1] == "" { fail doubt_on(line, bytes) }
   is_readable = match cells[2..] {
     ["LOAD", basket, _, _] => basket != ""
     ["PHASE", name] => name is "heat" | "cook" | "cool" | "abort" | "done"
     ["TEMP", value] | ["MANUAL", value, _] => temperature(value) is not none
-    else => fail Doubt { line, at }
+    else => fail doubt_on(line, bytes)
   }
 
-  if not is_readable { fail Doubt { line, at, cooker: cells[1] } }
+  if not is_readable { fail doubt_on(line, bytes, cells[1]) }
   Entry { line, at, cooker: cells[1], kind: cells[2], values: copy cells[3..] }
 }
 
@@ -179,7 +200,7 @@ fn judge(run: Run, by_hand: [Entry], bad_lines: [Int]) -> Verdict {
 
 fn counts_against(doubt: Doubt, run: Run, earlier: [Run]) -> Bool {
   if doubt.cooker is some(cooker) and cooker != run.cooker() { return false }
-  if doubt.at is some(at) and run.was_running(at) { return true }
+  if doubt.times.any(at => run.was_running(at)) { return true }
   if run.until is some(until) and doubt.line > until { return false }
   earlier.all(other => {
     other.cooker() != run.cooker() or other.changes().all(change => change.line < doubt.line)
@@ -202,7 +223,7 @@ pub fn answer(log: [u8]) -> Answer {
     }
 
     if own.any(earlier => earlier.cooker == entry.cooker and earlier.at > entry.at) {
-      doubts.push(Doubt { line, at: entry.at, cooker: entry.cooker })
+      doubts.push(Doubt { line, times: [entry.at], cooker: entry.cooker })
     }
 
     own.push(entry)
