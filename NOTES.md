@@ -46,9 +46,10 @@ manager should confirm them.
 - A basket's name may be used again. Each LOAD line is a basket of its own, and a later good cook
   doesn't take an earlier failure off the list.
 - A bad line counts against its cooker's current batch, or the next if the cooker is empty, and against
-  any batch that was running at the line's time. If the current batch has no `done`, a bad line after
-  its last change of phase counts against the next batch too. It counts against every cooker unless
-  it names one, and its time, its type and its number of values are all right.
+  any batch that was running at a time that's written anywhere in the line. If the current batch has
+  no `done`, a bad line after its last change of phase counts against the next batch too. It counts
+  against every cooker unless it names one, and its time, its type and its number of values are all
+  right.
 - A cooker's record with a time before an earlier one's is a bad line, but is still used where it
   stands. So one time far in the future puts the rest of that cooker's log in doubt.
 - A manual reading that falls in no batch is listed as a bad line, but counts against no batch.

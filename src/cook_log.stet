@@ -102,7 +102,13 @@ fn check_order(
     return none
   }
 
-  BadLine { line: stamp.line, text: bytes.utf8_lossy(), fault: :out_of_order, cooker, at: stamp.at }
+  BadLine {
+    line: stamp.line,
+    text: bytes.utf8_lossy(),
+    fault: :out_of_order,
+    times: [stamp.at],
+    cooker,
+  }
 }
 
 pub fn LogReader.finish(take self) -> CookLog {
@@ -150,14 +156,12 @@ fn mark_doubtful(edit all: List<Batch>, bad_lines: [BadLine]) {
   }
 }
 
-// Returns the time and the position of each bad line that has a time, in order of time.
+// Returns each time of each bad line, with that line's position, in order of time.
 fn index_by_time(bad_lines: [BadLine]) -> List<(Moment, Size)> {
   claim is_index_of(result, bad_lines)
 
   var by_time = List<(Moment, Size)>()
-  for position, bad in bad_lines {
-    if bad.at is some(at) { by_time.push((at, position)) }
-  }
+  for position, bad in bad_lines { by_time.append(bad.times.map(at => (at, position))) }
 
   by_time.sort()
   by_time
@@ -273,7 +277,8 @@ fn unplaced(entries: [ManualEntry]) -> List<BadLine> {
   }
 
   entries.filter(entry => not entry.is_placed).map(entry => {
-    BadLine { line: entry.reading.stamp.line, text: entry.text, fault: :in_no_batch }
+    stamp = entry.reading.stamp
+    BadLine { line: stamp.line, text: entry.text, fault: :in_no_batch, times: [stamp.at] }
   })
 }
 

@@ -4,6 +4,8 @@ import time
 import ./readings { Celsius, Stamp }
 import ./schedule { Product }
 
+const digits = ascii_set("0123456789")
+
 pub type Phase = heat | cook | cool | abort | done
 
 pub type Event =
@@ -26,8 +28,14 @@ pub table Fault   | message: Str {
   in_no_batch     | "this manual reading falls in no batch"
 }
 
-// A line that can't be trusted. `cooker` and `at` are none where the line doesn't reliably say.
-pub data BadLine { line: Int, text: Text, fault: Fault, cooker: Text? = none, at: Moment? = none }
+// A line that can't be trusted.
+pub data BadLine {
+  line: Int,
+  text: Text,
+  fault: Fault,
+  times: List<Moment>,   // It may have none, or several if lines ran together.
+  cooker: Text? = none,  // This is none where the line doesn't reliably say.
+}
 
 // What a line of the log was read as. Only claims keep these.
 pub type Line = blank | bad(BadLine) | record(Record)
@@ -36,14 +44,41 @@ pub fn parse(line: Int, bytes: [u8]) -> Record {
   claim if succeeds { result.stamp.line == line }
   claim if fails BadLine(bad) { bad.line == line }
 
-  cells = split_cells(bytes) else fail BadLine { line, text: bytes.utf8_lossy(), fault: :not_text }
-  stamp = parse_stamp(line, cells[0])
-    else fail BadLine { line, text: bytes.utf8_lossy(), fault: :bad_time }
+  cells = split_cells(bytes) else fail unreadable(line, bytes, :not_text)
+  stamp = parse_stamp(line, cells[0]) else fail unreadable(line, bytes, :bad_time)
   parse_cells(stamp, cells[1..]) catch Fault(fault) {
     // A line of the wrong shape may be two that ran together, so it could be about any cooker.
     cooker: Text? = if fault is :no_cooker | :bad_shape { none } else { cells[1] }
-    fail BadLine { line, text: bytes.utf8_lossy(), fault, cooker, at: stamp.at }
+    fail unreadable(line, bytes, fault, cooker)
   }
+}
+
+fn unreadable(line: Int, bytes: [u8], fault: Fault, cooker: Text? = none) -> BadLine {
+  var times = List<Moment>()
+  for start in 0..bytes.size {
+    if leading_time(bytes[start..]) is some(at) { times.push(at) }
+  }
+
+  BadLine { line, text: bytes.utf8_lossy(), fault, times, cooker }
+}
+
+// Returns the longest time that the bytes begin with, whatever follows it.
+fn leading_time(bytes: [u8]) -> Moment? {
+  seconds_end = "2027-01-08T06:00:00".size
+  if bytes.size <= seconds_end or bytes[4] != '-' or bytes[7] != '-' { return none }
+
+  offset_start = if bytes[seconds_end] == '.' {
+    bytes.skip(seconds_end + 1, digits)
+  } else {
+    seconds_end
+  }
+
+  for end in reverse offset_start..=min(offset_start + "+01:00".size, bytes.size) {
+    text = bytes[..end].utf8() else continue
+    return (time.Timestamp.parse(text) catch _ { continue }).moment()
+  }
+
+  none
 }
 
 // Each line is read by itself, so that a stray quote can't swallow the lines after it.

@@ -25,7 +25,7 @@ test "a bad value is blamed on its own cooker" {
   expect event_of("MANUAL,{value},Ann") fails BadLine {
     fault: :bad_temperature,
     cooker: some("R1"),
-    at: some(_),
+    times: [_],
     ..,
   }
 
@@ -35,7 +35,7 @@ test "a bad value is blamed on its own cooker" {
 
 test "a line of the wrong shape could be about any cooker" {
   rest = each("", "TEMP", "TEMP,121,5", "LOAD,B1,pe", "DOOR,open", "TEMP,12{noon},R2,TEMP,99")
-  expect event_of(rest) fails BadLine { fault: :bad_shape, cooker: none, at: some(_), .. }
+  expect event_of(rest) fails BadLine { fault: :bad_shape, cooker: none, times: [_, ..], .. }
   expect parse(1, "{noon},,TEMP,121") fails BadLine { fault: :no_cooker, cooker: none, .. }
   expect parse(1, noon) fails BadLine { fault: :no_cooker, cooker: none, .. }
 }
@@ -46,13 +46,32 @@ test "a line needs a whole time, and has to be text" {
     line: 7,
     fault: :bad_time,
     cooker: none,
-    at: none,
     ..,
   }
 
   expect parse(1, [0xff, 'a']) fails BadLine { fault: :not_text, text: "\u{fffd}a", .. }
   expect event_of(`LOAD,"B1,peas,A2`) fails BadLine { fault: :not_text, .. }
   expect event_of("TEMP,121\r{noon},R1,TEMP,99") fails BadLine { fault: :not_text, .. }
+}
+
+test "a bad line has every whole time that's written in it, and no other" {
+  first = time.Timestamp.parse(noon).moment()
+  second = first - 11h - 30m
+  cases: List<(Text, List<Moment>)> = [
+    (",R1,TEMP,121", []),
+    ("2027-01-08T12:00:00,R1,TEMP,121", []),
+    ("2027-02-30T12:00:00Z,R1,TEMP,121", []),
+    ("2027-01-0{noon},R1,TEMP,121", [first]),
+    ("{noon};R1;TEMP;121", [first]),
+    ("{noon},R1,TEMP,122027-01-08T06:00:00+05:30,R2,TEMP,99", [first, second]),
+  ]
+  (line, times) = cases[each(0..cases.size)]
+  _ = parse(1, line) catch BadLine(bad) {
+    expect bad.times == times
+    return
+  }
+
+  panic("the line was read")
 }
 
 test "any bytes are either a record or a bad line" (bytes: List<u8>) {

@@ -52,26 +52,26 @@ pub spec fn lies_in(line: Int, batches: [Batch], at: Int) -> Bool {
     }
 }
 
-// Whether a line could be about the batch at `at`, given what's known of its cooker and its time.
+// Whether a line could be about the batch at `at`, given what's known of its cooker and its times.
 pub spec fn could_belong(
   line: Int,
   cooker: Text?,
-  time: Moment?,
+  times: [Moment],
   batches: [Batch],
   at: Int,
 ) -> Bool {
   0 <= at < batches.size
     and (cooker is none or cooker == batches[at].cooker)
     and (lies_in(line, batches, at)
-      or (time is some(moment) and batches[at].start <= moment <= batches[at].end))
+      or any moment in times { batches[at].start <= moment <= batches[at].end })
 }
 
 pub spec fn counts_against(line: Int, lines: [Line], batches: [Batch], at: Int) -> Bool {
   1 <= line <= lines.size and match lines[line - 1] {
     :blank => false
-    :bad(bad) => could_belong(line, bad.cooker, bad.at, batches, at)
+    :bad(bad) => could_belong(line, bad.cooker, bad.times, batches, at)
     :record(record) =>
-      is_late(record, lines) and could_belong(line, record.cooker, record.stamp.at, batches, at)
+      is_late(record, lines) and could_belong(line, record.cooker, [record.stamp.at], batches, at)
   }
 }
 

@@ -72,8 +72,9 @@ spec fn is_about(bad: BadLine, line: Line) -> Bool {
   match line {
     :blank => false
     :bad(unread) => bad == unread
-    :record(record) =>
-      bad.line == record.stamp.line and bad.cooker == record.cooker and bad.at == record.stamp.at
+    :record(record) => bad.line == record.stamp.line
+      and bad.cooker == record.cooker
+      and bad.times == [record.stamp.at]
   }
 }
 
@@ -182,16 +183,20 @@ spec fn is_index_of(by_time: [(Moment, Size)], bad_lines: [BadLine]) -> Bool {
   (every at, pair in by_time {
     every earlier in 0..at { by_time[earlier].0 <= pair.0 }
   })
-    and (every pair in by_time { pair.1 < bad_lines.size and bad_lines[pair.1].at == pair.0 })
+    and (every pair in by_time {
+      pair.1 < bad_lines.size and bad_lines[pair.1].times.has(pair.0)
+    })
     and every position, bad in bad_lines {
-      bad.at is none or any pair in by_time { pair.1 == position }
+      every at in bad.times {
+        any pair in by_time { pair.0 == at and pair.1 == position }
+      }
     }
 }
 
 spec fn is_near(bad: BadLine, batch: Batch, after: Int) -> Bool {
   (bad.cooker is none or bad.cooker == batch.cooker)
     and (after < bad.line <= (batch.ended_on else bad.line)
-      or (bad.at is some(at) and batch.start <= at <= batch.end))
+      or any at in bad.times { batch.start <= at <= batch.end })
 }
 
 // Whether each cooker is mapped to the last change of phase in its batches before `end`.
@@ -215,7 +220,7 @@ spec fn are_doubts(doubts: [Int], bad_lines: [BadLine], all: [Batch], at: Int) -
   opaque
   every line: Int {
     doubts.has(line) == any bad in bad_lines {
-      bad.line == line and untrusted.could_belong(line, bad.cooker, bad.at, all, at)
+      bad.line == line and untrusted.could_belong(line, bad.cooker, bad.times, all, at)
     }
   }
 }
