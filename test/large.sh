@@ -44,3 +44,13 @@ code=0
 "$PROGRAM" --schedule plan --out endless-review endless > out || code=$?
 test "$code" = 1
 test "$(head -n 1 out)" = '1 batch, 0 passed. 50,000 baskets to examine. 200,000 bad lines in the log.'
+
+# The loading station's clock is a year fast, so each batch seems to run until next year, and all of
+# its cooker's later lines are out of order. The review still has to be in proportion to the log.
+head -n 300000 month | sed '/,LOAD,/s/^2027/2028/' > misdated
+
+code=0
+"$PROGRAM" --schedule plan --out misdated-review misdated > out || code=$?
+test "$code" = 1
+test "$(head -n 1 out)" = '824 batches, 0 passed. 1,648 baskets to examine. 297,528 bad lines in the log.'
+test "$(cat misdated-review/batch-* | wc -c)" -lt "$(wc -c < misdated)"
