@@ -20,6 +20,8 @@ pub type CookLog {
   claim every batch in @batches { faithful.has_manual_readings(batch, @lines) }
   claim untrusted.are_bad_lines_of(@bad_lines, @lines, @batches) and is_by_line(@bad_lines)
   claim untrusted.are_doubts_of(@batches, @lines)
+  // However many batches a wrong clock makes overlap, they can't each hold the log's bad lines.
+  claim every batch in @batches { batch.bad_lines.size <= 100 }
 
 data ManualEntry { reading: ManualReading, text: Text, is_placed: Bool = false }
 
