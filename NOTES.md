@@ -50,6 +50,8 @@ manager should confirm them.
   no `done`, a bad line after its last change of phase counts against the next batch too. It counts
   against every cooker unless it names one, and its time, its type and its number of values are all
   right.
+- A sheet names at most 100 bad lines, and says so when it's full. Those that count by their place in
+  the log are chosen before those that count by their time. The summary has every one.
 - A cooker's record with a time before an earlier one's is a bad line, but is still used where it
   stands. So one time far in the future puts the rest of that cooker's log in doubt.
 - A manual reading that falls in no batch is listed as a bad line, but counts against no batch.

@@ -98,7 +98,8 @@ Proved, for any log and any schedule:
   middle of a cook.
 - **No bad line is passed over** (src/untrusted.stet). A line is reported exactly if it couldn't be
   read, is out of order, or is a manual reading in no batch. The report is in the log's order, and
-  each batch is put in doubt by just the lines that NOTES.md says count against it.
+  each batch is put in doubt by just the lines that NOTES.md says count against it, or by 100 of them
+  if there are more.
 - The stretch that's found is a single unbroken one, and no unbroken stretch is longer. It includes
   no gap, and no moment at which one of the batch's readings was too low.
 - A batch passes exactly when the conditions above hold, and its baskets are listed exactly when it

@@ -6,6 +6,10 @@ import ./readings { Celsius, Reading, Readings, Stamp }
 import ./records { Line, Phase, Record }
 import ./schedule { Product }
 
+// One bad line is enough to list a batch, and the summary has them all. Without a limit, a wrong
+// clock that made the batches overlap would give each of them most of the log.
+pub const max_bad_lines = 100
+
 pub data Basket { id: Text, product: Product, loaded: Stamp }
 pub data PhaseChange { phase: Phase, stamp: Stamp }
 
@@ -19,7 +23,7 @@ pub data Batch {
   readings: Readings = Readings {},
   is_loaded_mid_cook: Bool = false,  // The batch before it was still heating or cooking.
   ended_on: Int? = none,  // The line of its `done`, or else of the next batch's first basket.
-  bad_lines: List<Int> = [],  // The lines that put it in doubt.
+  bad_lines: List<Int> = [],  // The lines that put it in doubt, up to `max_bad_lines`.
 }
 
 // Returns none while the batch is still being loaded.

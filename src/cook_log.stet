@@ -2,7 +2,7 @@
 // doubt.
 part proofs/cook_log
 
-import ./batches { Basket, Batch, PhaseChange, Rebuilder }
+import ./batches { Basket, Batch, PhaseChange, Rebuilder, max_bad_lines }
 import ./faithful
 import ./readings { ManualReading }
 import ./records { BadLine, Fault, Line, Record }
@@ -169,7 +169,8 @@ fn index_by_time(bad_lines: [BadLine]) -> List<(Moment, Size)> {
   by_time
 }
 
-// Returns the bad lines from `after` to the batch's end, and those of the batch's own time.
+// Returns the bad lines from `after` to the batch's end, and then those of the batch's own time,
+// for as long as there's room.
 fn doubts_about(
   batch: Batch,
   after: Int,
@@ -177,23 +178,28 @@ fn doubts_about(
   by_time: [(Moment, Size)],
 ) -> List<Int> {
   proved require is_by_line(bad_lines), is_index_of(by_time, bad_lines)
-  claim every line: Int {
-    result.has(line) == any bad in bad_lines { bad.line == line and is_near(bad, batch, after) }
-  }
+  claim are_near(result, bad_lines, batch, after)
 
   from = bad_lines.partition_point(bad => bad.line <= after)
   to = bad_lines.partition_point(bad => bad.line <= (batch.ended_on else bad.line))
   var lines = List<Int>()
   for position in from..to {
+    invariant lines.size < max_bad_lines
+    invariant every line in lines {
+      any bad in bad_lines { bad.line == line and is_near(bad, batch, after) }
+    }
+
     invariant every done in from..position {
       if could_be_about(bad_lines[done], batch.cooker) { lines.has(bad_lines[done].line) }
     }
 
     if could_be_about(bad_lines[position], batch.cooker) { lines.push(bad_lines[position].line) }
+    if lines.size == max_bad_lines { return lines }
   }
 
   (first, end) = during(batch, by_time, pair => pair.0)
   for at in first..end {
+    invariant lines.size < max_bad_lines
     invariant every line in lines {
       any bad in bad_lines { bad.line == line and is_near(bad, batch, after) }
     }
@@ -209,11 +215,11 @@ fn doubts_about(
     }
 
     bad = bad_lines[by_time[at].1]
-    if could_be_about(bad, batch.cooker) { lines.push(bad.line) }
+    if could_be_about(bad, batch.cooker) { lines.push_unique(bad.line) }
+    if lines.size == max_bad_lines { break }
   }
 
   lines.sort()
-  lines.dedup()
   lines
 }
 

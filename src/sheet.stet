@@ -1,6 +1,6 @@
 // The review sheet for one batch, with the evidence for its result.
 import printf
-import ./batches { Batch }
+import ./batches { Batch, max_bad_lines }
 import ./readings { Stamp }
 import ./review { Check, Review }
 import ./wording { add_section, duration, temperature, time_of }
@@ -13,6 +13,9 @@ pub fn text(number: Int, batch: Batch, verdict: Review, max_gap: Duration) -> Te
   for finding in verdict.findings { page.add("  - {finding.message}\n") }
   if not batch.bad_lines.is_empty() {
     page.add("Bad lines (see summary.txt): {line_ranges(batch.bad_lines)}\n")
+    if batch.bad_lines.size == max_bad_lines {
+      page.add("There may be more, as a sheet names only {max_bad_lines}.\n")
+    }
   }
 
   for product, check in verdict.checks {

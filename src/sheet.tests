@@ -126,3 +126,14 @@ test "a manual reading is set beside the recorder's latest by time, unless there
   expect page.contains("Bo        99 C     none\n")
   expect page.contains("Cy        99 C     105 C\n")
 }
+
+test "a sheet names up to 100 bad lines, its own first, and says when it's full" {
+  (own, late, named) =
+    each((99, 0, "2-100"), (101, 5, "2-101"), (97, 2, "2-98, 100-101"), (98, 5, "2-99, 101-102"))
+  page = sheet_for(
+    "06:00,LOAD,B1,peas,A2\n{"06:05,TEMP,ERR\n".repeat(own)}06:09,PHASE,done\n"
+      + "06:01,MANUAL,low,Ann\n".repeat(late)
+  )
+  expect page.contains("Bad lines (see summary.txt): {named}\n")
+  expect page.contains("There may be more, as a sheet names only 100.\n") == (own + late >= 100)
+}

@@ -75,11 +75,12 @@ pub spec fn counts_against(line: Int, lines: [Line], batches: [Batch], at: Int) 
   }
 }
 
-// Whether each batch is put in doubt by just the lines that count against it.
+// Whether each batch is put in doubt by just the lines that count against it, or by 100 of them.
 pub spec fn are_doubts_of(batches: [Batch], lines: [Line]) -> Bool {
   every at, batch in batches {
-    every line: Int {
-      batch.bad_lines.has(line) == counts_against(line, lines, batches, at)
-    }
+    (every line in batch.bad_lines { counts_against(line, lines, batches, at) })
+      and (batch.bad_lines.size == 100 or every line: Int {
+        if counts_against(line, lines, batches, at) { batch.bad_lines.has(line) }
+      })
   }
 }

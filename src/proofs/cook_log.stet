@@ -199,6 +199,16 @@ spec fn is_near(bad: BadLine, batch: Batch, after: Int) -> Bool {
       or any at in bad.times { batch.start <= at <= batch.end })
 }
 
+spec fn are_near(doubts: [Int], bad_lines: [BadLine], batch: Batch, after: Int) -> Bool {
+  doubts.size <= max_bad_lines
+    and (every line in doubts {
+      any bad in bad_lines { bad.line == line and is_near(bad, batch, after) }
+    })
+    and (doubts.size == max_bad_lines or every bad in bad_lines {
+      if is_near(bad, batch, after) { doubts.has(bad.line) }
+    })
+}
+
 // Whether each cooker is mapped to the last change of phase in its batches before `end`.
 spec fn are_last_changes(last_change: Map<Text, Int>, all: [Batch], end: Int) -> Bool {
   0 <= end <= all.size
@@ -218,11 +228,15 @@ spec fn are_last_changes(last_change: Map<Text, Int>, all: [Batch], end: Int) ->
 
 spec fn are_doubts(doubts: [Int], bad_lines: [BadLine], all: [Batch], at: Int) -> Bool {
   opaque
-  every line: Int {
-    doubts.has(line) == any bad in bad_lines {
-      bad.line == line and untrusted.could_belong(line, bad.cooker, bad.times, all, at)
-    }
-  }
+  doubts.size <= max_bad_lines
+    and (every line in doubts {
+      any bad in bad_lines {
+        bad.line == line and untrusted.could_belong(line, bad.cooker, bad.times, all, at)
+      }
+    })
+    and (doubts.size == max_bad_lines or every bad in bad_lines {
+      if untrusted.could_belong(bad.line, bad.cooker, bad.times, all, at) { doubts.has(bad.line) }
+    })
 }
 
 proof fn one_batch_marked(
@@ -238,9 +252,7 @@ proof fn one_batch_marked(
 
   spec after = last_change.get(all[at].cooker) else 0
 
-  require every line: Int {
-    doubts.has(line) == any bad in bad_lines { bad.line == line and is_near(bad, all[at], after) }
-  }
+  require are_near(doubts, bad_lines, all[at], after)
 
   claim are_doubts(doubts, bad_lines, all, at)
 }
@@ -252,4 +264,5 @@ proof fn doubts_are_right(found: [BadLine], before: [Batch], after: [Batch], lin
   }
 
   claim untrusted.are_doubts_of(after, lines)
+  claim every batch in after { batch.bad_lines.size <= max_bad_lines }
 }
