@@ -223,3 +223,11 @@ test "a late low reading that can't be read still lists the batch of its own tim
       == "1 batch, 0 passed. 1 basket to examine. 1 bad line in the log."
   })
 }
+
+test "one very long name doesn't widen the other baskets' rows" with scenarios {
+  // A power cut can leave a run of zero bytes in the middle of a line.
+  load = "2027-01-08T06:00:00Z,R1,LOAD"
+  with_log("{load},B1,peas,A{"\u{0}".repeat(4096)}2\n{load},B2,peas,A2\n", () => {
+    expect run_command(command).stdout.contains("B2      peas     A2        no completed cook")
+  })
+}
