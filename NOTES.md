@@ -62,3 +62,4 @@ manager should confirm them.
   years, refuses the schedule.
 - In examine.csv, a name that a spreadsheet would run or change, such as `=1+1` or `007`, has a `'`
   put before it. On the sheets and in the summary, control characters are replaced.
+- A table's row with a name of more than 100 bytes is shown whole, but isn't lined up with the others.

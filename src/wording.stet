@@ -41,12 +41,25 @@ pub fn reason(batch_review: Review, product: Product) -> Text {
   if reasons.is_empty() { "another product in the batch didn't pass" } else { reasons.join("; ") }
 }
 
+// A row with a longer value isn't lined up with the others, as they'd all be padded to match it.
+const max_column_bytes = 100
+
 // Adds a heading and a table after a blank line, or "none" if there are no rows.
 pub fn add_section(edit page: Text, heading: Str, columns: [Str], take rows: List<List<Text>>) {
   if rows.is_empty() { return page.add("\n{heading}: none\n") }
   rows.insert(0, columns.map(name => Text(name)))
   page.add("\n{heading}\n")
-  for line in unicode.format_table(rows, []).lines() { page.add("  {line.trim_end()}\n") }
+
+  var wide = Map<Int, Text>()
+  for at, edit row in rows {
+    if row[..row.size - 1].any(cell => cell.size > max_column_bytes) {
+      wide[at] = unicode.format_table([replace(edit row, [])], [])
+    }
+  }
+
+  for at, line in unicode.format_table(rows, []).lines() {
+    page.add("  {(wide.get(at) else line).trim_end()}\n")
+  }
 }
 
 expect duration(0s) == "0 min"
