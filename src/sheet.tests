@@ -137,3 +137,8 @@ test "a sheet names up to 100 bad lines, its own first, and says when it's full"
   expect page.contains("Bad lines (see summary.txt): {named}\n")
   expect page.contains("There may be more, as a sheet names only 100.\n") == (own + late >= 100)
 }
+
+test "of two recorder's readings at one time, the colder is set beside a manual reading" {
+  page = sheet_for("06:00,LOAD,B1,peas,A2\n06:01,TEMP,110\n06:01,TEMP,121\n06:01,MANUAL,121,Ann")
+  expect page.contains("Ann       121 C    110 C\n")
+}
