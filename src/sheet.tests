@@ -142,3 +142,22 @@ test "of two recorder's readings at one time, the colder is set beside a manual 
   page = sheet_for("06:00,LOAD,B1,peas,A2\n06:01,TEMP,110\n06:01,TEMP,121\n06:01,MANUAL,121,Ann")
   expect page.contains("Ann       121 C    110 C\n")
 }
+
+// With so few choices, ties and gaps are common.
+type Minute = Int where 0 <= it <= 4
+type Heat = Int where 118 <= it <= 122
+
+test "beside a manual reading is the coldest of the recorder's latest, in whatever order they came" (
+  recorded: List<(Minute, Heat)>,
+  by_hand: Minute,
+) {
+  temperatures = recorded.map(((minute, heat)) => "06:0{minute},TEMP,{heat}\n").join("")
+  page =
+    sheet_for("06:00,LOAD,B1,peas,A2\n{temperatures}06:09,PHASE,done\n06:0{by_hand},MANUAL,99,Ann")
+  coldest_at = [by_hand, by_hand - 1].filter_map(minute => {
+    recorded.filter(pair => pair.0 == minute).map(pair => pair.1).min()
+  })
+
+  expected: Text = if coldest_at.first() is some(heat) { "{heat} C" } else { "none" }
+  expect page.contains("Ann       99 C     {expected}\n")
+}
