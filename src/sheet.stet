@@ -85,9 +85,10 @@ fn gap_rows(batch: Batch, max_gap: Duration) -> List<List<Text>> {
   rows
 }
 
-// Sets each manual reading beside the recorder's latest, if that's recent enough to compare.
+// Sets each manual reading beside the recorder's latest, if that's recent enough to compare. Of
+// those that share a time, the coldest comes last.
 fn manual_rows(batch: Batch, max_gap: Duration) -> List<List<Text>> {
-  recorded = batch.readings.recorded.sorted_by(reading => reading.stamp.at)
+  recorded = batch.readings.recorded.sorted_by(reading => (reading.stamp.at, -reading.celsius))
   batch.readings.manual.map(manual => {
     so_far = recorded[..recorded.partition_point(reading => reading.stamp.at <= manual.stamp.at)]
     recorder: Text = if so_far.last() is some(latest)
