@@ -268,3 +268,10 @@ test "a long value is shown whole, and takes room only where it's shown" with sc
   expect after.contains(longer)
   expect after.replace(longer, long) == before
 }
+
+test "a basket's name can't turn into a date in the list" with scenarios {
+  with_log(good_log.replace("B1,peas", "MAR12,kale"), () => {
+    expect run_command(command).exit_code == 1
+    expect csv.rows(saved("examine.csv"), ',')[1][3] == "'MAR12"
+  })
+}
