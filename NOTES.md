@@ -60,6 +60,7 @@ manager should confirm them.
 - A log with nothing but bad lines is reviewed and not refused, so that they're listed.
 - A schedule's `minutes` is used exactly as written. One that's too large for that, at about 36,000
   years, refuses the schedule.
-- In examine.csv, a name that a spreadsheet would run or change, such as `=1+1` or `007`, has a `'`
-  put before it. On the sheets and in the summary, control characters are replaced.
+- In examine.csv, a name that a spreadsheet would run or change, such as `=1+1`, `007` or `MAR12`,
+  has a `'` put before it. Only English months are known. On the sheets and in the summary, control
+  characters are replaced.
 - A table's row with a name of more than 100 bytes is shown whole, but isn't lined up with the others.
