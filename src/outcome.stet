@@ -29,6 +29,11 @@ pub fn assess(take log: CookLog, plan: Schedule, max_gap: Duration) -> Outcome {
     result.reviews[at].passes() == review.should_pass(batch, plan, max_gap)
   }
 
+  // What the sheets are given is each product's own requirement and longest stretch.
+  claim result.max_gap == max_gap and every at, batch in result.log.batches {
+    review.checks_each_product(result.reviews[at], batch, plan, max_gap)
+  }
+
   // A basket is listed exactly if its batch doesn't pass.
   claim every at, batch in result.log.batches {
     every basket in batch.baskets {

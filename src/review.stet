@@ -56,6 +56,31 @@ pub spec fn should_pass(batch: Batch, plan: Schedule, max_gap: Duration) -> Bool
     and every basket in batch.baskets { suits(batch, basket.product, plan, max_gap) }
 }
 
+// Whether a check holds the schedule's own requirement, and the longest stretch that met it.
+pub spec fn is_check_of(
+  check: Check,
+  batch: Batch,
+  product: Product,
+  plan: Schedule,
+  max_gap: Duration,
+) -> Bool {
+  match check {
+    :unscheduled => not plan.requirements.has(product)
+    :measured(requirement, longest) => plan.requirements.get(product) == requirement
+      and stretch.is_longest(longest, batch.readings, requirement.minimum, max_gap)
+  }
+}
+
+pub spec fn checks_each_product(
+  verdict: Review,
+  batch: Batch,
+  plan: Schedule,
+  max_gap: Duration,
+) -> Bool {
+  (every basket in batch.baskets { verdict.checks.has(basket.product) })
+    and every product, check in verdict.checks { is_check_of(check, batch, product, plan, max_gap) }
+}
+
 pub fn Check.is_met(self) -> Bool {
   self is :measured(requirement, some(longest)) and longest.length >= requirement.hold
 }
@@ -66,13 +91,14 @@ pub fn Review.passes(self) -> Bool {
 
 pub fn review(batch: Batch, plan: Schedule, max_gap: Duration) -> Review {
   claim result.passes() == should_pass(batch, plan, max_gap)
-  claim every basket in batch.baskets { result.checks.has(basket.product) }
+  claim checks_each_product(result, batch, plan, max_gap)
 
   var checks = Map<Product, Check>()
   for at, basket in batch.baskets {
     invariant every done in batch.baskets[..at] { checks.has(done.product) }
     invariant every product, check in checks {
       check.is_met() == suits(batch, product, plan, max_gap)
+        and is_check_of(check, batch, product, plan, max_gap)
         and any loaded in batch.baskets { loaded.product == product }
     }
 
@@ -85,6 +111,7 @@ pub fn review(batch: Batch, plan: Schedule, max_gap: Duration) -> Review {
 
 fn check_product(batch: Batch, product: Product, plan: Schedule, max_gap: Duration) -> Check {
   claim result.is_met() == suits(batch, product, plan, max_gap)
+  claim is_check_of(result, batch, product, plan, max_gap)
 
   requirement = plan.requirements.get(product) else return :unscheduled
   :measured(requirement, stretch.longest(batch.readings, requirement.minimum, max_gap))

@@ -41,24 +41,32 @@ pub spec fn is_unbroken(
   }
 }
 
-// Returns the earliest of the longest stretches, or none if there was no cooking time at all.
-pub fn longest(readings: Readings, minimum: Celsius, max_gap: Duration) -> Stretch? {
-  // The result is one unbroken stretch, measured from its first reading to its last.
-  claim if result is some(stretch) {
+// Whether it's one unbroken stretch, measured from its first reading to its last, and no other is
+// longer. It's none only if there's no stretch at all.
+pub spec fn is_longest(
+  found: Stretch?,
+  readings: Readings,
+  minimum: Celsius,
+  max_gap: Duration,
+) -> Bool {
+  recorded = readings.recorded
+  (if found is some(stretch) {
     is_unbroken(readings, minimum, max_gap, stretch.first, stretch.last)
-      and stretch.length
-        == readings.recorded[stretch.last].stamp.at - readings.recorded[stretch.first].stamp.at
-  }
-
-  // No unbroken stretch is longer.
-  claim every first in 0..readings.recorded.size {
-    every last in 0..readings.recorded.size {
-      if is_unbroken(readings, minimum, max_gap, first, last) {
-        result is some(stretch)
-          and readings.recorded[last].stamp.at - readings.recorded[first].stamp.at <= stretch.length
+      and stretch.length == recorded[stretch.last].stamp.at - recorded[stretch.first].stamp.at
+  })
+    and every first in 0..recorded.size {
+      every last in 0..recorded.size {
+        if is_unbroken(readings, minimum, max_gap, first, last) {
+          found is some(stretch)
+            and recorded[last].stamp.at - recorded[first].stamp.at <= stretch.length
+        }
       }
     }
-  }
+}
+
+// Returns the earliest of the longest stretches, or none if there was no cooking time at all.
+pub fn longest(readings: Readings, minimum: Celsius, max_gap: Duration) -> Stretch? {
+  claim is_longest(result, readings, minimum, max_gap)
 
   // The cans are never credited with a time at which anyone saw them too cold, even if the readings
   // are out of order or share a time.
