@@ -1,8 +1,8 @@
 # Notes
 
 ## Open questions
-SPEC.md is a brief, so these were decided here, each on the side of listing a basket. The quality
-manager should confirm them.
+SPEC.md is a brief, so these were decided here. The quality manager should confirm them, and first of
+all 5 and 7 to 11, where the choice leaves a basket off the list.
 
 1. **What do the plant's records look like?** SPEC.md gives no format, so README.md defines one for
    the log and one for the schedule. Temperatures are in degrees Celsius.
@@ -18,18 +18,31 @@ manager should confirm them.
 6. **When is a cook completed?** When a cook phase went straight on to cooling, and the batch was
    never aborted, or heated again after cooling. Going back from `cook` to `heat` only ends a stretch.
 7. **Should a very long gap list the batch by itself?** It doesn't: a long enough stretch after it
-   passes, and the sheet shows the gap. But if the logger was off from the middle of one cook to the
-   middle of the next, and lost the lines between, the two read as one batch with a gap.
+   passes. But if the logger was off from the middle of one batch to the middle of the next, and lost
+   the lines between, the two read as one, and the first's baskets pass on the second's cook, with
+   exit code 0. The sheet shows the gap only if it began in a cook phase. The alternative is to list
+   any batch whose cooker was silent for longer than a time that the plant chooses.
 8. **Should a reading with a mistyped cooker or time count against a batch?** It doesn't, so the batch
    that it was meant for can pass without it. An operator's is listed as a bad line if it falls in no
-   batch. The recorder's is taken for an empty cooker's and ignored, since there's no list of the
-   plant's cookers to check its name against.
+   batch. The recorder's is taken for an empty cooker's and ignored, with exit code 0. The alternative
+   is a list of the plant's cookers, with any other name counting against them all.
+9. **Should a bad line with no readable time count against earlier batches?** It counts only by its
+   place in the log. So if a low manual reading is entered late, and without its UTC offset, the line
+   is listed but its batch can pass. The alternative would list every batch in the log for one such line.
+10. **Should an empty cooker at cooking heat be reported?** It isn't, so a batch that lost all of its
+    LOAD and PHASE lines goes unnoticed. The alternative is to report such readings as bad lines.
+11. **Should a basket that's in two cookers at once be listed?** It isn't, as names may be used again.
+    If one LOAD line has the wrong name, both cooks can pass, and nothing records the other basket's.
+12. **What time does a batch with a misdated record span?** From its earliest time to its latest, so
+    that no low manual reading is missed. If every LOAD line has the wrong year, the batches overlap,
+    and their sheets repeat each other's manual readings. The alternative is a limit on a batch's length.
 
 ## Rules that must always hold
 1. A gap in the readings never counts as cooking time.
 2. Separate stretches are never added together: a batch is credited with its longest one, no more
    and no less.
-3. No stretch includes a moment at which the recorder or an operator read too low a temperature.
+3. No stretch includes a moment at which one of its batch's readings, the recorder's or an operator's,
+   was too low.
 4. A mixed batch is checked against every product in it, and a product that isn't in the schedule
    never passes.
 5. A loaded basket with no completed cook is always listed.
@@ -41,7 +54,7 @@ manager should confirm them.
   first. It ends with `done`, with a basket that's loaded after its first phase, or with the log.
 - A phase that repeats the current one is ignored, and so are an empty cooker's temperatures and
   `done`.
-- If two readings have the same time, the colder one is believed.
+- If two of a batch's readings have the same time, the colder one is believed.
 - Of two equally long stretches, the sheet shows the earlier.
 - A basket's name may be used again. Each LOAD line is a basket of its own, and a later good cook
   doesn't take an earlier failure off the list.

@@ -31,7 +31,8 @@ decide whether food is safe.
 Give `-` as the log to read standard input. `--max-gap 30s` sets the longest time between two
 readings that isn't a gap, which is 60 seconds by default.
 
-The folder after `--out` has to be new or empty, in a folder that exists. It gets:
+The folder after `--out` has to be new or empty, in a folder that exists, and can't be `.` or a link.
+It gets:
 - **batch-0001.txt** and so on: a sheet with each product's longest stretch, and the batch's baskets,
   phases, gaps and manual readings, with their lines in the log.
 - **examine.csv**: the baskets to examine and why, then any batch with no baskets and any bad line.
@@ -68,7 +69,7 @@ There's no header.
 
 A cooker's own lines have to be in order of time, but a MANUAL line may be anywhere. A line that
 can't be read or is out of order is a *bad line*. It's listed, and so are the baskets of the batches
-that it could belong to.
+that it could belong to, going by its place in the log and by any time that can be read in it.
 
 ## When a batch passes
 A *stretch* runs from one TEMP line to a later one in the same cook phase, with no gap, and with no
@@ -100,8 +101,9 @@ Proved, for any log and any schedule:
   read, is out of order, or is a manual reading in no batch. The report is in the log's order, and
   each batch is put in doubt by just the lines that NOTES.md says count against it, or by 100 of them
   if there are more.
-- The stretch that's found is a single unbroken one, and no unbroken stretch is longer. It includes
-  no gap, and no moment at which one of the batch's readings was too low.
+- Each product is checked against its own row of the schedule. The stretch that's found for it is a
+  single unbroken one, and no unbroken stretch is longer. It includes no gap, and no moment at which
+  one of the batch's readings was too low.
 - A batch passes exactly when the conditions above hold, and its baskets are listed exactly when it
   doesn't. All is clear exactly when every batch passes and there are no bad lines.
 
@@ -111,7 +113,7 @@ only through the library's call for saving a whole folder.
 
 Only tested:
 - Cutting the input into lines and passing each one on, and reading the text of a line or of the
-  schedule. That includes which lines can't be read, and what cooker and time they're blamed on.
+  schedule. That includes which lines can't be read, and what cooker and times they're blamed on.
 - That the earlier of two equal stretches is shown, and which reasons and faults are given.
 - The sheets, the summary, examine.csv and the exit codes, and that they show what was worked out.
 - That a review is saved whole or not at all, through kills, power cuts and disk faults, and never
@@ -124,10 +126,12 @@ use the same libraries for CSV, times and numbers:
 |-|-|-|
 | model.tests | Well formed, with one cook phase in each batch. | The listed baskets' names, and the exit code. |
 | untidy_logs.tests | Two cookers, with several cook phases, reheating, aborts, loads in mid-cook, shared times, an unscheduled product, and lines that are bad, lost, repeated or moved. | The exit code, the totals, each listed basket with its reason, the bad lines' numbers, and each sheet's result, findings, bad lines and longest stretches. |
-| damaged_logs.tests | An undercooked batch, with one byte changed. | The same. Its undercooked basket, or what's left of that basket's line, also has to stay listed, unless the damage turned a low reading into another sound record. |
+| damaged_logs.tests | An undercooked batch, with one byte changed, or with a late low reading that has any bytes around it. | The same. Its undercooked basket, or what's left of that basket's line, also has to stay listed, unless the damage turned a low reading into another sound record. |
 
 Nothing can show that the log is true. A line that's lost without a trace, or damaged into another
 sound record, can let a batch pass (NOTES.md, questions 7 and 8).
 
 A month of eight cookers with a reading every 10 seconds (2 million lines) takes about a second and
-200 MB of memory. Both grow in proportion to the log.
+200 MB of memory, or 5 seconds and 1.7 GB if nearly every line is bad. Both grow in proportion to the
+log, unless a wrong clock makes many of a cooker's batches overlap (NOTES.md, question 12). With the
+wrong year on every LOAD line, and 12 manual readings in each batch, that month takes 2.4 GB.
