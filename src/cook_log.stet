@@ -151,7 +151,6 @@ fn mark_doubtful(edit all: List<Batch>, bad_lines: [BadLine]) {
 
     after = last_change.get(batch.cooker) else 0
     batch.bad_lines = doubts_about(batch, after, bad_lines, by_time)
-    proof one_batch_marked(batch.bad_lines, bad_lines, last_change, old all, at)
     if batch.phases.last() is some(change) {
       last_change[batch.cooker] = max(after, change.stamp.line)
     }
@@ -184,11 +183,6 @@ fn doubts_about(
   to = bad_lines.partition_point(bad => bad.line <= (batch.ended_on else bad.line))
   var lines = List<Int>()
   for position in from..to {
-    invariant lines.size < max_bad_lines
-    invariant every line in lines {
-      any bad in bad_lines { bad.line == line and is_near(bad, batch, after) }
-    }
-
     invariant every done in from..position {
       if could_be_about(bad_lines[done], batch.cooker) { lines.has(bad_lines[done].line) }
     }

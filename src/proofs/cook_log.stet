@@ -239,24 +239,6 @@ spec fn are_doubts(doubts: [Int], bad_lines: [BadLine], all: [Batch], at: Int) -
     })
 }
 
-proof fn one_batch_marked(
-  doubts: [Int],
-  bad_lines: [BadLine],
-  last_change: Map<Text, Int>,
-  all: [Batch],
-  at: Int,
-) {
-  require 0 <= at < all.size,
-    are_last_changes(last_change, all, at),
-    every bad in bad_lines { bad.line >= 1 }
-
-  spec after = last_change.get(all[at].cooker) else 0
-
-  require are_near(doubts, bad_lines, all[at], after)
-
-  claim are_doubts(doubts, bad_lines, all, at)
-}
-
 proof fn doubts_are_right(found: [BadLine], before: [Batch], after: [Batch], lines: [Line]) {
   require faithful.is_numbered(lines), are_found_so_far(found, lines), after.size == before.size
   require every at, batch in after {

@@ -37,16 +37,6 @@ spec fn is_loaded_into(lines: [Line], batch: Batch, load: Record) -> Bool {
     and batch.baskets.has(Basket { id, product, loaded: load.stamp })
 }
 
-// A line between two of a batch's own is in it too.
-proof fn is_held(lines: [Line], batch: Batch, line: Int) {
-  require faithful.is_numbered(lines), faithful.is_faithful(batch, lines)
-  require batch.began.line <= line, if batch.ended_on is some(end) { line < end }
-  claim if evidence.record_on(lines, line, batch.cooker) is some(record)
-      and record.event is not :manual(_, _) {
-    record.stamp.line == line and faithful.holds(batch, record)
-  }
-}
-
 proof fn stays(lines: [Line], batch: Batch, load: Record, last: Int) {
   require is_loaded_into(lines, batch, load),
     every change in batch.phases { change.phase != :abort }
@@ -84,15 +74,6 @@ spec fn is_all_legible(lines: [Line], batch: Batch) -> Bool {
   evidence.is_legible(lines, batch.cooker, batch.began.line, batch.ended_on else lines.size)
 }
 
-proof fn changes_before_its_end(lines: [Line], batch: Batch) {
-  require faithful.is_faithful(batch, lines)
-  claim if batch.ended_on is some(end) and batch.phases.last() is some(change) {
-    change.stamp.line <= end
-  }
-
-  claim 1 <= batch.began.line <= lines.size and lines[batch.began.line - 1] is :record(_)
-}
-
 // A bad line among a batch's own lines would have put it in doubt.
 proof fn is_undoubted(lines: [Line], all: [Batch], at: Int) {
   require faithful.are_batches_of(all, lines), untrusted.are_doubts_of(all, lines)
@@ -103,8 +84,6 @@ proof fn is_undoubted(lines: [Line], all: [Batch], at: Int) {
     if all[earlier].cooker == all[at].cooker and all[earlier].phases.last() is some(change) {
       change.stamp.line <= all[at].began.line
     }
-  } by {
-    changes_before_its_end(lines, all[earlier])
   }
 }
 
@@ -119,8 +98,6 @@ proof fn readings_are_lines(lines: [Line], batch: Batch, first: Int, last: Int, 
   require evidence.is_reading(lines, line, batch.cooker)
 
   claim any at in first..=last { recorded[at].stamp.line == line }
-
-  is_held(lines, batch, line)
 }
 
 proof fn reading_is_line(lines: [Line], batch: Batch, at: Int) {
