@@ -94,6 +94,7 @@ test "a late low reading lists the batch of its time, whatever else is on its li
   spelling: u8,
   after: List<u8>,
 ) with scenarios {
+  set_time_limit(120s)
   check_late_reading(before, spellings[Int(spelling) % spellings.size], after)
 }
 
