@@ -1,0 +1,118 @@
+// Runs the whole command on logs that have lost the record of a cook.
+import server/scenarios { CommandResult, run_command }
+import ./main
+
+const plan = "product,can_size,min_celsius,minutes\nbeans,300x407,121.1,2\nbeans,603x700,121.1,3\n"
+
+const command = "--schedule plan --out review log"
+
+fn with_log(log: Str, scene: fn()) {
+  scenarios.run(main.main, autostart: false, files: [("plan", plan), ("log", log)], scene)
+}
+
+fn expect_to_examine(log: Str, stdout: Text) {
+  with_log(log, () => {
+    expect run_command(command) == CommandResult { exit_code: 1, stdout }
+  })
+}
+
+// B1 has one minute of its two, and the cook at 09:00 may be another batch's.
+const silent_in_cook = """
+  2027-01-08T06:00:00-06:00,R1,LOAD,B1,beans,300x407
+  2027-01-08T06:01:00-06:00,R1,PHASE,cook
+  2027-01-08T06:01:00-06:00,R1,TEMP,121.5
+  2027-01-08T06:02:00-06:00,R1,TEMP,121.5
+  2027-01-08T09:00:00-06:00,R1,TEMP,121.5
+  2027-01-08T09:01:00-06:00,R1,TEMP,121.5
+  2027-01-08T09:02:00-06:00,R1,TEMP,121.5
+  2027-01-08T09:02:00-06:00,R1,PHASE,cool
+  2027-01-08T09:10:00-06:00,R1,PHASE,done
+  """
+
+test "a basket doesn't pass on a cook that comes after a long silence" with scenarios {
+  stdout = """
+    1 batch, 0 passed. 1 basket to examine. 0 bad lines in the log.
+
+    Batches
+      Batch  Cooker  Began                      Baskets  Result
+      1      R1      2027-01-08T06:00:00-06:00  1        EXAMINE
+
+    Baskets to examine
+      Batch  Cooker  Basket  Product  Can size  Reason
+      1      R1      B1      beans    300x407   the log fell silent for too long
+
+    Bad lines: none
+
+    """
+  expect_to_examine(silent_in_cook, stdout)
+}
+
+test "a silence between two baskets lists both, ahead of a product's own shortfall" with scenarios {
+  log = """
+    2027-01-08T06:00:00-06:00,R1,LOAD,B1,beans,603x700
+    2027-01-08T09:00:00-06:00,R1,LOAD,B2,beans,300x407
+    2027-01-08T09:01:00-06:00,R1,PHASE,heat
+    2027-01-08T09:05:00-06:00,R1,PHASE,cook
+    2027-01-08T09:05:00-06:00,R1,TEMP,121.5
+    2027-01-08T09:06:00-06:00,R1,TEMP,121.5
+    2027-01-08T09:07:00-06:00,R1,TEMP,121.5
+    2027-01-08T09:07:00-06:00,R1,PHASE,cool
+    2027-01-08T09:10:00-06:00,R1,PHASE,done
+    """
+  stdout = """
+    1 batch, 0 passed. 2 baskets to examine. 0 bad lines in the log.
+
+    Batches
+      Batch  Cooker  Began                      Baskets  Result
+      1      R1      2027-01-08T06:00:00-06:00  2        EXAMINE
+
+    Baskets to examine
+      Batch  Cooker  Basket  Product  Can size  Reason
+      1      R1      B1      beans    603x700   the log fell silent for too long; held 121.1 C for 2 min, needs 3 min
+      1      R1      B2      beans    300x407   the log fell silent for too long
+
+    Bad lines: none
+
+    """
+  expect_to_examine(log, stdout)
+}
+
+test "a silence may last 15 minutes, and a manual reading or a repeated phase doesn't end it"
+    with scenarios {
+  log = """
+    2027-01-08T06:00:00-06:00,R1,LOAD,B1,beans,300x407
+    2027-01-08T06:00:00-06:00,R1,PHASE,heat
+    2027-01-08T06:00:00-06:00,R2,LOAD,B2,beans,300x407
+    2027-01-08T06:00:00-06:00,R2,PHASE,heat
+    2027-01-08T06:07:00-06:00,R2,MANUAL,110,A. Ortiz
+    2027-01-08T06:08:00-06:00,R2,PHASE,heat
+    2027-01-08T06:15:00-06:00,R1,PHASE,cook
+    2027-01-08T06:15:00-06:00,R1,TEMP,121.5
+    2027-01-08T06:15:01-06:00,R2,PHASE,cook
+    2027-01-08T06:15:01-06:00,R2,TEMP,121.5
+    2027-01-08T06:16:00-06:00,R1,TEMP,121.5
+    2027-01-08T06:16:01-06:00,R2,TEMP,121.5
+    2027-01-08T06:17:00-06:00,R1,TEMP,121.5
+    2027-01-08T06:17:00-06:00,R1,PHASE,cool
+    2027-01-08T06:17:01-06:00,R2,TEMP,121.5
+    2027-01-08T06:17:01-06:00,R2,PHASE,cool
+    2027-01-08T06:25:00-06:00,R2,PHASE,done
+    2027-01-08T08:00:00-06:00,R1,PHASE,done
+    """
+  stdout = """
+    2 batches, 1 passed. 1 basket to examine. 0 bad lines in the log.
+
+    Batches
+      Batch  Cooker  Began                      Baskets  Result
+      1      R1      2027-01-08T06:00:00-06:00  1        passed
+      2      R2      2027-01-08T06:00:00-06:00  1        EXAMINE
+
+    Baskets to examine
+      Batch  Cooker  Basket  Product  Can size  Reason
+      2      R2      B2      beans    300x407   the log fell silent for too long
+
+    Bad lines: none
+
+    """
+  expect_to_examine(log, stdout)
+}
