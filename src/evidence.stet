@@ -2,7 +2,7 @@
 // numbered lines, and not of batches, so a mistake in the rules for batches can't hide in it. This
 // is only used in claims.
 import ./readings { Celsius }
-import ./records { Event, Line, Record }
+import ./records { Event, Line, Phase, Record }
 import ./schedule { Requirement, Schedule }
 
 pub spec fn record_on(lines: [Line], line: Int, cooker: Text) -> Record? {
@@ -149,6 +149,64 @@ pub spec fn has_required_cook(
     }
 }
 
+// Whether a PHASE line only repeats the phase that its cooker has been in since its last basket.
+pub spec fn repeats(lines: [Line], line: Int, cooker: Text, phase: Phase) -> Bool {
+  any earlier in 1..line { is_in_phase(lines, cooker, phase, earlier, line) }
+}
+
+pub spec fn is_in_phase(lines: [Line], cooker: Text, phase: Phase, first: Int, end: Int) -> Bool {
+  record_on(lines, first, cooker)?.event == :phase(phase) and every line in first..end {
+    match record_on(lines, line, cooker)?.event {
+      some(:phase(other)) => other == phase
+      some(:load(_, _)) => false
+      else => true
+    }
+  }
+}
+
+pub spec fn ends_silence(lines: [Line], line: Int, cooker: Text) -> Bool {
+  match record_on(lines, line, cooker)?.event {
+    some(:load(_, _) | :temperature(_)) => true
+    some(:phase(phase)) => not repeats(lines, line, cooker, phase)
+    else => false
+  }
+}
+
+pub spec fn is_silence(lines: [Line], cooker: Text, from: Int, to: Int) -> Bool {
+  from < to
+    and ends_silence(lines, from, cooker)
+    and ends_silence(lines, to, cooker)
+    and every line in from + 1..to { not ends_silence(lines, line, cooker) }
+}
+
+// Whether the line `first` loads this basket, or an earlier one that's cooked along with it.
+pub spec fn is_loaded_with(lines: [Line], load: Record, first: Int) -> Bool {
+  first <= load.stamp.line
+    and record_on(lines, first, load.cooker)?.event is some(:load(_, _))
+    and every line in first..load.stamp.line { not is_phase(lines, line, load.cooker) }
+}
+
+// Whether these lines are from the time that the cooker was loaded until it began to cool.
+pub spec fn is_before_cooling(lines: [Line], load: Record, from: Int, to: Int) -> Bool {
+  (any first in 1..=from { is_loaded_with(lines, load, first) })
+    and every line in load.stamp.line..to {
+      record_on(lines, line, load.cooker)?.event != :phase(:cool)
+    }
+}
+
+// Whether the log follows a basket closely enough to say that the cook was its own.
+pub spec fn is_followed(lines: [Line], load: Record, max_silence: Duration) -> Bool {
+  every from in 1..=lines.size {
+    every to in 1..=lines.size {
+      if is_silence(lines, load.cooker, from, to) and is_before_cooling(lines, load, from, to) {
+        time_on(lines, to, load.cooker) - time_on(lines, from, load.cooker) <= max_silence
+      }
+    }
+  }
+}
+
 pub spec fn vouches_for(lines: [Line], load: Record, plan: Schedule, max_gap: Duration) -> Bool {
-  has_completed_cook(lines, load) and has_required_cook(lines, load, plan, max_gap)
+  has_completed_cook(lines, load)
+    and has_required_cook(lines, load, plan, max_gap)
+    and is_followed(lines, load, 15m)
 }

@@ -1,6 +1,9 @@
 // Runs the whole command on logs that have lost the record of a cook.
+import time
 import server/scenarios { CommandResult, run_command }
 import ./main
+import ./plain_review
+import ./untidy_logs { actual_report, expected_report }
 
 const plan = "product,can_size,min_celsius,minutes\nbeans,300x407,121.1,2\nbeans,603x700,121.1,3\n"
 
@@ -115,4 +118,51 @@ test "a silence may last 15 minutes, and a manual reading or a repeated phase do
 
     """
   expect_to_examine(log, stdout)
+}
+
+table Row    | text: Str {
+  load       | "R1,LOAD,B,peas,A2"
+  heat       | "R1,PHASE,heat"
+  cook       | "R1,PHASE,cook"
+  cool       | "R1,PHASE,cool"
+  abort      | "R1,PHASE,abort"
+  done       | "R1,PHASE,done"
+  hot        | "R1,TEMP,121"
+  by_hand    | "R1,MANUAL,20,Ann"
+  unreadable | "R1,TEMP,ERR"
+  other      | "R2,TEMP,20"
+}
+
+// Two waits can add up to the longest silence that's allowed, or to just more.
+table Wait | seconds: Int {
+  no_time  | 0
+  second   | 1
+  half     | 450
+  full     | 900
+  too_long | 901
+  set_back | -450
+}
+
+type Steps = List<(Wait, Row)> where it.size <= 20
+
+fn check_against_model(steps: [(Wait, Row)]) {
+  var now = Moment.epoch()
+  var log = "{time.format(now)},{Row.load.text}\n"
+  for (wait, row) in steps {
+    now += wait.seconds * 1s
+    log.add("{time.format(now)},{row.text}\n")
+  }
+
+  expect actual_report(log) == expected_report(plain_review.answer(log))
+}
+
+test "any lines, at any distance apart, get the model's review" (steps: Steps) with scenarios {
+  check_against_model(steps)
+}
+
+test "so does a silence in each phase, with each kind of line in it and at its end" with scenarios {
+  set_time_limit(120s)
+  phase = each(Row.load, Row.heat, Row.cook, Row.cool, Row.abort)
+  wait = each(Wait.no_time, Wait.second)
+  check_against_model([(:no_time, phase), (:full, each(Row.all)), (wait, each(Row.all))])
 }

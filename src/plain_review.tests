@@ -149,6 +149,16 @@ fn in_words(length: Duration) -> Text {
   if minutes == 0 { "{seconds} s" } else { "{minutes} min {seconds} s" }
 }
 
+fn has_long_silence(run: Run) -> Bool {
+  heard = run.entries.filter(entry => entry.kind != "PHASE" or run.changes().has(entry))
+  for at in 1..heard.size {
+    if heard[at - 1].is_phase("cool") { break }
+    if heard[at].at - heard[at - 1].at > 15m { return true }
+  }
+
+  false
+}
+
 fn findings(run: Run, is_in_doubt: Bool) -> List<Text> {
   phases = run.changes().map(change => change.values[0]).join(" ")
   after_cooling = phases.cut_text("cool").1 else ""
@@ -160,6 +170,7 @@ fn findings(run: Run, is_in_doubt: Bool) -> List<Text> {
     (is_reheated, "heated again after cooling"),
     (run.is_loaded_mid_cook, "loaded while the batch before was still heating or cooking"),
     (is_in_doubt, "the log has lines that can't be trusted"),
+    (has_long_silence(run), "the log fell silent for too long"),
   ]
   possible.filter(pair => pair.0).map(pair => pair.1)
 }

@@ -103,10 +103,18 @@ fn suffer(edit rng: Rng, edit log: List<Text>, lines: [Line]) {
   }
 }
 
-fn draw_log(seed: u64) -> Text {
+// Most pauses come to about as long as a silence may last.
+fn pause(edit rng: Rng, edit lines: List<Line>) {
+  seconds = [840, 841, 900, 901, 10_800][rng.below(5)]
+  from = rng.below(lines.size)
+  for edit line in lines[from..] { line.second += seconds }
+}
+
+fn draw_log(seed: u64, has_pause: Bool) -> Text {
   var rng = random.new(seed)
   var lines = cooker_lines(edit rng, "R1") + cooker_lines(edit rng, "R2")
   lines.sort_by(line => line.second)
+  if has_pause { pause(edit rng, edit lines) }
   var log = lines.map(line => line.text())
   for _ in 0..rng.below(5) { suffer(edit rng, edit log, lines) }
   log.join("\n")
@@ -192,23 +200,27 @@ pub fn actual_report(log: [u8]) -> Report {
 
 const fixed_seeds = 300
 
-test "an untidy log gets the model's review" (seed: u64) with scenarios {
-  log = draw_log(seed)
+test "an untidy log gets the model's review" (seed: u64, has_pause: Bool) with scenarios {
+  log = draw_log(seed, has_pause)
   expect actual_report(log) == expected_report(plain_review.answer(log))
 }
 
 test "so does each of a fixed set of them" with scenarios {
   set_time_limit(120s)
-  log = draw_log(u64(each(0..fixed_seeds)))
+  log = draw_log(u64(each(0..fixed_seeds)), each(false, true))
   expect actual_report(log) == expected_report(plain_review.answer(log))
+}
+
+fn fixed_batches(has_pause: Bool) -> List<Verdict> {
+  List
+    .filled_by(fixed_seeds, seed => u64(seed))
+    .flat_map(seed => plain_review.answer(draw_log(seed, has_pause)).batches)
 }
 
 // A rule that's never the only reason for a listing could be missing from the program unnoticed.
 test "in that set, batches pass, and each reason is at times the only one" {
   set_time_limit(120s)
-  batches = List
-    .filled_by(fixed_seeds, seed => u64(seed))
-    .flat_map(seed => plain_review.answer(draw_log(seed)).batches)
+  batches = fixed_batches(has_pause: false)
   expect batches.count(batch => batch.passes) >= 100
   reasons = batches.flat_map(batch => batch.listed).map(entry => entry.reason)
   for alone in [
@@ -225,4 +237,7 @@ test "in that set, batches pass, and each reason is at times the only one" {
   }
 
   expect batches.any(batch => batch.findings == ["no baskets are recorded"])
+  expect fixed_batches(has_pause: true)
+    .flat_map(batch => batch.listed)
+    .any(entry => entry.reason == "the log fell silent for too long")
 }
