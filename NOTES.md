@@ -2,7 +2,7 @@
 
 ## Open questions
 SPEC.md is a brief, so these were decided here. The quality manager should confirm them, and first of
-all 5 and 7 to 11, where the choice leaves a basket off the list.
+all 5 and 8 to 11, where the choice leaves a basket off the list.
 
 1. **What do the plant's records look like?** SPEC.md gives no format, so README.md defines one for
    the log and one for the schedule. Temperatures are in degrees Celsius.
@@ -17,11 +17,7 @@ all 5 and 7 to 11, where the choice leaves a basket off the list.
    reading still passes, and the sheet shows the two readings side by side.
 6. **When is a cook completed?** When a cook phase went straight on to cooling, and the batch was
    never aborted, or heated again after cooling. Going back from `cook` to `heat` only ends a stretch.
-7. **Should a very long gap list the batch by itself?** It doesn't: a long enough stretch after it
-   passes. But if the logger was off from the middle of one batch to the middle of the next, and lost
-   the lines between, the two read as one, and the first's baskets pass on the second's cook, with
-   exit code 0. The sheet shows the gap only if it began in a cook phase. The alternative is to list
-   any batch whose cooker was silent for longer than a time that the plant chooses.
+7. Settled: a long silence lists the batch (rule 8).
 8. **Should a reading with a mistyped cooker or time count against a batch?** It doesn't, so the batch
    that it was meant for can pass without it. An operator's is listed as a bad line if it falls in no
    batch. The recorder's is taken for an empty cooker's and ignored, with exit code 0. The alternative
@@ -48,6 +44,8 @@ all 5 and 7 to 11, where the choice leaves a basket off the list.
 5. A loaded basket with no completed cook is always listed.
 6. A line of the log that can't be trusted is never passed over in silence.
 7. A review is saved whole or not at all, and never replaces an earlier one.
+8. A basket never passes if its batch's records fell silent for longer than the limit before cooling
+   began. That rule only adds baskets to the list, and changes no longest stretch.
 
 ## Other rules
 - A batch begins with a cooker's first basket, or with a phase other than `done` if no basket came
@@ -66,7 +64,8 @@ all 5 and 7 to 11, where the choice leaves a basket off the list.
 - A sheet names at most 100 bad lines, and says so when it's full. Those that count by their place in
   the log are chosen before those that count by their time. The summary has every one.
 - A cooker's record with a time before an earlier one's is a bad line, but is still used where it
-  stands. So one time far in the future puts the rest of that cooker's log in doubt.
+  stands. So one time far in the future puts the rest of that cooker's log in doubt. It ends a
+  silence like any other record, and the next silence is measured from its own time.
 - A manual reading that falls in no batch is listed as a bad line, but counts against no batch.
 - A manual reading belongs to each batch of its cooker's whose records' times span its own.
 - Times are kept to the microsecond, and any further digits are dropped.

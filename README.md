@@ -77,9 +77,16 @@ reading below the product's temperature from the recorder or an operator. A batc
 - every product in it is in the schedule, and has one stretch that's at least as long as required;
 - its cook went straight on to cooling, and it wasn't aborted, or heated again after cooling;
 - it has baskets, and they weren't loaded while the batch before was still heating or cooking;
-- and no bad line puts it in doubt.
+- no bad line puts it in doubt;
+- and it has no silence of more than 15 minutes.
 
 Otherwise all of its baskets are listed. NOTES.md has the choices that the plant should confirm.
+
+A *silence* is the time from one of a batch's LOAD, PHASE and TEMP lines to the next, in the log's
+order, up to and including its first `cool`, or to its last line if it has none. Manual readings,
+other cookers' lines, unreadable lines and a phase that repeats the current one don't end a silence.
+After a long one, the log can't say whose cook it's recording. Lines that are lost in a shorter
+silence, or after cooling began, can still go unnoticed.
 
 ## What's proved, and what's only tested
 The proofs start from what each line of the log was read as (a record, a bad line or a blank), and
@@ -91,6 +98,7 @@ Proved, for any log and any schedule:
   LOAD line that went straight on to `cool`, before any `done`, `abort` or new load of the started
   cooker. It also takes one run of TEMP lines in one cook phase that's long enough for the basket's
   own product, with no gap, no low reading on those lines, and no low manual reading at those times.
+  And no silence may be too long, from the first basket that was loaded with it until the cooling.
   This is stated of the lines alone, in src/evidence.stet.
 - **The batches are the log's** (src/faithful.stet). Every basket, change of phase and recorder's
   reading is in the batch that its cooker had at that line, and a batch has no others. Each reading
@@ -125,11 +133,11 @@ use the same libraries for CSV, times and numbers:
 | Tests | Logs | Compared |
 |-|-|-|
 | model.tests | Well formed, with one cook phase in each batch. | The listed baskets' names, and the exit code. |
-| untidy_logs.tests | Two cookers, with several cook phases, reheating, aborts, loads in mid-cook, shared times, an unscheduled product, and lines that are bad, lost, repeated or moved. | The exit code, the totals, each listed basket with its reason, the bad lines' numbers, and each sheet's result, findings, bad lines and longest stretches. |
+| untidy_logs.tests | Two cookers, with several cook phases, reheating, aborts, loads in mid-cook, shared times, long pauses, an unscheduled product, and lines that are bad, lost, repeated or moved. | The exit code, the totals, each listed basket with its reason, the bad lines' numbers, and each sheet's result, findings, bad lines and longest stretches. |
 | damaged_logs.tests | An undercooked batch, with one byte changed, or with a late low reading that has any bytes around it. | The same. Its undercooked basket, or what's left of that basket's line, also has to stay listed, unless the damage turned a low reading into another sound record. |
 
 Nothing can show that the log is true. A line that's lost without a trace, or damaged into another
-sound record, can let a batch pass (NOTES.md, questions 7 and 8).
+sound record, can let a batch pass (NOTES.md, question 8).
 
 A month of eight cookers with a reading every 10 seconds (2 million lines) takes about a second and
 200 MB of memory, or 5 seconds and 1.7 GB if nearly every line is bad. Both grow in proportion to the

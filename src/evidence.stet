@@ -205,8 +205,14 @@ pub spec fn is_followed(lines: [Line], load: Record, max_silence: Duration) -> B
   }
 }
 
-pub spec fn vouches_for(lines: [Line], load: Record, plan: Schedule, max_gap: Duration) -> Bool {
+pub spec fn vouches_for(
+  lines: [Line],
+  load: Record,
+  plan: Schedule,
+  max_gap: Duration,
+  max_silence: Duration,
+) -> Bool {
   has_completed_cook(lines, load)
     and has_required_cook(lines, load, plan, max_gap)
-    and is_followed(lines, load, 15m)
+    and is_followed(lines, load, max_silence)
 }

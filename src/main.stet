@@ -6,6 +6,7 @@ import system
 import ./cook_log { CookLog, LogReader }
 import ./examine_csv
 import ./outcome { Outcome }
+import ./readings { TimeLimit }
 import ./schedule { InvalidSchedule, Schedule }
 import ./sheet
 import ./summary
@@ -21,13 +22,11 @@ claim never uses files except [
 // qualified person must examine. Exits with 0 if there's nothing to examine, 1 if there is, 2 if
 // the input was refused, and 3 if the review couldn't be written.
 data Options {
-  log: cli.FileOrDash,    // the cookers' log, or - for standard input
-  schedule: cli.File,     // a CSV file with the columns product, can_size, min_celsius and minutes
-  out: cli.File,          // a new folder for the review sheets and the list
-  max_gap: MaxGap = 60s,  // the longest time between two readings that isn't a gap
+  log: cli.FileOrDash,  // the cookers' log, or - for standard input
+  schedule: cli.File,  // a CSV file with the columns product, can_size, min_celsius and minutes
+  out: cli.File,  // a new folder for the review sheets and the list
+  max_gap: TimeLimit = 60s,  // the longest time between two readings that isn't a gap
 }
-
-type MaxGap = Duration where it > 0s, "has to be more than 0s"
 
 Options is cli.Cli {
   log as "LOG", schedule as "--schedule FILE", out as "--out FOLDER"
@@ -89,7 +88,7 @@ fn run(options: Options) -> Outcome {
   claim before io.write_stdout(_) { save_review returned _ }
 
   plan = read_schedule(options.schedule)
-  result = outcome.assess(read_log(options.log), plan, options.max_gap)
+  result = outcome.assess(read_log(options.log), plan, options.max_gap, max_silence: 15m)
   summary_text = summary.text(result)
   save_review(options.out, result, summary_text)
   io.write_stdout(summary_text) catch e {

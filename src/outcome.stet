@@ -5,10 +5,11 @@ import ./batches { Basket, Batch }
 import ./cook_log { CookLog }
 import ./evidence
 import ./faithful
-import ./readings { Celsius, ManualReading }
+import ./readings { Celsius, ManualReading, Stamp, TimeLimit }
 import ./records { Line, Record }
 import ./review { Review }
 import ./schedule { Requirement, Schedule }
+import ./silence { Silence }
 import ./stretch
 import ./untrusted
 
@@ -23,10 +24,15 @@ pub spec fn is_listed(listed: [Listed], load: Record) -> Bool {
     and any entry in listed { entry.basket == Basket { id, product, loaded: load.stamp } }
 }
 
-pub fn assess(take log: CookLog, plan: Schedule, max_gap: Duration) -> Outcome {
+pub fn assess(
+  take log: CookLog,
+  plan: Schedule,
+  max_gap: Duration,
+  max_silence: TimeLimit,
+) -> Outcome {
   claim identical(result.log, old log) and result.reviews.size == result.log.batches.size
   claim every at, batch in result.log.batches {
-    result.reviews[at].passes() == review.should_pass(batch, plan, max_gap)
+    result.reviews[at].passes() == review.should_pass(batch, plan, max_gap, max_silence)
   }
 
   // What the sheets are given is each product's own requirement and longest stretch.
@@ -38,7 +44,7 @@ pub fn assess(take log: CookLog, plan: Schedule, max_gap: Duration) -> Outcome {
   claim every at, batch in result.log.batches {
     every basket in batch.baskets {
       result.listed.has(Listed { batch: at, basket })
-        == not review.should_pass(batch, plan, max_gap)
+        == not review.should_pass(batch, plan, max_gap, max_silence)
     }
   }
 
@@ -49,8 +55,9 @@ pub fn assess(take log: CookLog, plan: Schedule, max_gap: Duration) -> Outcome {
   }
 
   claim result.is_all_clear()
-    == (result.log.bad_lines.is_empty()
-      and every batch in result.log.batches { review.should_pass(batch, plan, max_gap) })
+    == (result.log.bad_lines.is_empty() and every batch in result.log.batches {
+      review.should_pass(batch, plan, max_gap, max_silence)
+    })
 
   // Nobody is told that all is clear while there's a basket on the list.
   claim if result.is_all_clear() { result.listed.is_empty() }
@@ -65,21 +72,25 @@ pub fn assess(take log: CookLog, plan: Schedule, max_gap: Duration) -> Outcome {
     }
   }
 
-  // A LOAD line's basket is listed, unless the log shows a completed cook that was enough for it.
+  // A LOAD line's basket is listed, unless the log shows a completed cook that was enough for it,
+  // and didn't fall silent for too long on the way.
   claim every line in result.log.lines {
     if line is :record(load) and load.event is :load(_, _) {
-      is_listed(result.listed, load) or evidence.vouches_for(result.log.lines, load, plan, max_gap)
+      is_listed(result.listed, load)
+        or evidence.vouches_for(result.log.lines, load, plan, max_gap, max_silence)
     }
   }
 
-  reviews = log.batches.map(batch => review.review(batch, plan, max_gap))
+  reviews = log.batches.map(batch => review.review(batch, plan, max_gap, max_silence))
   listed = list_baskets(log.batches, reviews)
   prove every line in log.lines {
     if line is :record(load) and load.event is :load(_, _) {
-      is_listed(listed, load) or evidence.vouches_for(log.lines, load, plan, max_gap)
+      is_listed(listed, load) or evidence.vouches_for(log.lines, load, plan, max_gap, max_silence)
     }
   } by {
-    if line is :record(load) { listed_or_cooked(log, listed, load, plan, max_gap) }
+    if line is :record(load) {
+      listed_or_cooked(log, listed, load, plan, max_gap, max_silence)
+    }
   }
 
   Outcome { log, max_gap, reviews, listed }

@@ -14,7 +14,7 @@ const good_batch: List<Text> = [
 fn outcome_of(lines: [Text]) -> Outcome {
   var reader = LogReader.new()
   for line in lines { reader.add_line(line) }
-  assess(reader.finish(), plan, 1m)
+  assess(reader.finish(), plan, 1m, 15m)
 }
 
 fn listed_names(lines: [Text]) -> List<Text> {

@@ -11,6 +11,11 @@ pub type Celsius = Degrees where -50 <= it <= 200
 // written with, so that a sheet can show the plant's own time.
 pub data Stamp { line: Int, at: Moment, offset: time.Offset = 0 }
 
+Stamp is Ordered  // By its line.
+
+// The longest time that's allowed between two records.
+pub type TimeLimit = Duration where it > 0s, "has to be more than 0s"
+
 // A reading from the cooker's recorder. `cook` is the line on which the cook phase that it was
 // taken in began, or none if it was taken in another phase.
 pub data Reading { stamp: Stamp, celsius: Celsius, cook: Int? }

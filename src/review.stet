@@ -1,7 +1,8 @@
 // Decides whether a batch had the cook that the schedule requires.
 import ./batches { Batch, PhaseChange }
-import ./readings { Readings }
+import ./readings { Readings, TimeLimit }
 import ./schedule { Product, Requirement, Schedule }
+import ./silence { Silence }
 import ./stretch { Stretch }
 
 // What can be wrong with a batch, whatever its products are.
@@ -12,6 +13,7 @@ pub table Finding | message: Str {
   reheated        | "heated again after cooling"
   loaded_mid_cook | "loaded while the batch before was still heating or cooking"
   bad_lines       | "the log has lines that can't be trusted"
+  fell_silent     | "the log fell silent for too long"
 }
 
 pub type Check = unscheduled | measured(requirement: Requirement, longest: Stretch?)
@@ -44,15 +46,21 @@ pub spec fn is_completed(phases: [PhaseChange]) -> Bool {
     }
 }
 
-pub spec fn is_in_order(batch: Batch) -> Bool {
+pub spec fn is_in_order(batch: Batch, max_silence: Duration) -> Bool {
   batch.baskets.size > 0
     and is_completed(batch.phases)
     and not batch.is_loaded_mid_cook
     and batch.bad_lines.is_empty()
+    and every each_one: Silence { not silence.is_too_long(each_one, batch, max_silence) }
 }
 
-pub spec fn should_pass(batch: Batch, plan: Schedule, max_gap: Duration) -> Bool {
-  is_in_order(batch)
+pub spec fn should_pass(
+  batch: Batch,
+  plan: Schedule,
+  max_gap: Duration,
+  max_silence: Duration,
+) -> Bool {
+  is_in_order(batch, max_silence)
     and every basket in batch.baskets { suits(batch, basket.product, plan, max_gap) }
 }
 
@@ -89,8 +97,8 @@ pub fn Review.passes(self) -> Bool {
   @findings.is_empty() and @checks.all((_, check) => check.is_met())
 }
 
-pub fn review(batch: Batch, plan: Schedule, max_gap: Duration) -> Review {
-  claim result.passes() == should_pass(batch, plan, max_gap)
+pub fn review(batch: Batch, plan: Schedule, max_gap: Duration, max_silence: TimeLimit) -> Review {
+  claim result.passes() == should_pass(batch, plan, max_gap, max_silence)
   claim checks_each_product(result, batch, plan, max_gap)
 
   var checks = Map<Product, Check>()
@@ -106,7 +114,7 @@ pub fn review(batch: Batch, plan: Schedule, max_gap: Duration) -> Review {
     checks[basket.product] = check_product(batch, basket.product, plan, max_gap)
   }
 
-  Review { findings: findings(batch), checks }
+  Review { findings: findings(batch, max_silence), checks }
 }
 
 fn check_product(batch: Batch, product: Product, plan: Schedule, max_gap: Duration) -> Check {
@@ -117,8 +125,8 @@ fn check_product(batch: Batch, product: Product, plan: Schedule, max_gap: Durati
   :measured(requirement, stretch.longest(batch.readings, requirement.minimum, max_gap))
 }
 
-fn findings(batch: Batch) -> List<Finding> {
-  claim result.is_empty() == is_in_order(batch)
+fn findings(batch: Batch, max_silence: TimeLimit) -> List<Finding> {
+  claim result.is_empty() == is_in_order(batch, max_silence)
 
   var found = List<Finding>()
   if batch.baskets.is_empty() { found.push(:no_baskets) }
@@ -127,6 +135,7 @@ fn findings(batch: Batch) -> List<Finding> {
   if is_reheated(batch.phases) { found.push(:reheated) }
   if batch.is_loaded_mid_cook { found.push(:loaded_mid_cook) }
   if not batch.bad_lines.is_empty() { found.push(:bad_lines) }
+  if not silence.longer_than(max_silence, batch).is_empty() { found.push(:fell_silent) }
   found
 }
 

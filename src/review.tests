@@ -36,11 +36,11 @@ fn batch_of(
 }
 
 fn passes(products: [Product], temperatures: [Celsius]) -> Bool {
-  review(batch_of(products, temperatures), plan, 1m).passes()
+  review(batch_of(products, temperatures), plan, 1m, 15m).passes()
 }
 
 fn findings_for(phases: [Phase]) -> List<Finding> {
-  review(batch_of([product("peas")], [121, 121, 121], phases), plan, 1m).findings
+  review(batch_of([product("peas")], [121, 121, 121], phases), plan, 1m, 15m).findings
 }
 
 test "exactly the required cook passes, and anything less doesn't" {
@@ -61,7 +61,7 @@ test "a mixed batch has to meet each product's own temperature and time" {
 
 test "a product that isn't in the schedule never passes" {
   unknown = each(product("corn"), product("Peas"), product("beets", "large"), product("", ""))
-  result = review(batch_of([product("peas"), unknown], [130; 9]), plan, 1m)
+  result = review(batch_of([product("peas"), unknown], [130; 9]), plan, 1m, 15m)
   expect result.checks.get(unknown) == :unscheduled
   expect not result.passes()
 }
@@ -79,12 +79,12 @@ test "a cook is completed by cooling, and nothing else" {
 }
 
 test "a batch with no baskets, or one that was loaded in the middle of a cook, doesn't pass" {
-  expect review(batch_of([], [121, 121, 121]), plan, 1m).findings == [:no_baskets]
+  expect review(batch_of([], [121, 121, 121]), plan, 1m, 15m).findings == [:no_baskets]
   late = Batch { ..batch_of([product("peas")], [121, 121, 121]), is_loaded_mid_cook: true }
-  expect review(late, plan, 1m).findings == [:loaded_mid_cook]
+  expect review(late, plan, 1m, 15m).findings == [:loaded_mid_cook]
 }
 
 test "a good cook doesn't pass if a bad line puts it in doubt" {
   doubtful = Batch { ..batch_of([product("peas")], [121, 121, 121]), bad_lines: [4] }
-  expect review(doubtful, plan, 1m).findings == [:bad_lines]
+  expect review(doubtful, plan, 1m, 15m).findings == [:bad_lines]
 }

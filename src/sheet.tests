@@ -11,7 +11,7 @@ fn sheet_for(lines: Str) -> Text {
   }
 
   batch = reader.finish().batches[0]
-  text(7, batch, review.review(batch, plan, 1m), 1m)
+  text(7, batch, review.review(batch, plan, 1m, 15m), 1m)
 }
 
 test "a sheet shows the evidence for each product" {

@@ -7,24 +7,28 @@ proof fn listed_or_cooked(
   load: Record,
   plan: Schedule,
   max_gap: Duration,
+  max_silence: Duration,
 ) {
   require log.lines.has(:record(load)), load.event is :load(_, _)
   require every at, batch in log.batches {
     every basket in batch.baskets {
-      listed.has(Listed { batch: at, basket }) or review.should_pass(batch, plan, max_gap)
+      listed.has(Listed { batch: at, basket })
+        or review.should_pass(batch, plan, max_gap, max_silence)
     }
   }
 
-  claim is_listed(listed, load) or evidence.vouches_for(log.lines, load, plan, max_gap)
+  claim is_listed(listed, load) or evidence.vouches_for(log.lines, load, plan, max_gap, max_silence)
 
   lines = log.lines
   all = log.batches
   if all.find_where(batch => faithful.belongs(load, batch)) is some(at) {
     prove faithful.holds(all[at], load)
-    if review.should_pass(all[at], plan, max_gap) {
+    if review.should_pass(all[at], plan, max_gap, max_silence) {
       completes(lines, all[at], load)
       is_undoubted(lines, all, at)
-      cooks_enough(lines, all[at], load, plan, max_gap)
+      cooks_enough(lines, all[at], load, plan, max_gap, max_silence)
+      loaded_together(lines, all, at, load)
+      follows(lines, all[at], load, max_silence)
     }
   }
 }
@@ -238,8 +242,9 @@ proof fn cooks_enough(
   load: Record,
   plan: Schedule,
   max_gap: Duration,
+  max_silence: Duration,
 ) {
-  require is_loaded_into(lines, batch, load), review.should_pass(batch, plan, max_gap)
+  require is_loaded_into(lines, batch, load), review.should_pass(batch, plan, max_gap, max_silence)
   require faithful.has_manual_readings(batch, lines), is_all_legible(lines, batch)
   claim evidence.has_required_cook(lines, load, plan, max_gap)
 
@@ -272,6 +277,111 @@ proof fn cooks_enough(
       one_cook(lines, batch, required.minimum, max_gap, first, last)
       no_gap(lines, batch, required.minimum, max_gap, first, last)
       hot(lines, batch, required.minimum, max_gap, first, last)
+    }
+  }
+}
+
+// Whether a line is among the batch's own, and none of them before it began the cooling.
+spec fn is_watched(batch: Batch, line: Int) -> Bool {
+  batch.began.line <= line
+    and (if batch.ended_on is some(end) { line < end })
+    and every change in batch.phases {
+      if change.phase == :cool { line <= change.stamp.line }
+    }
+}
+
+proof fn change_is_new(lines: [Line], batch: Batch, at: Int) {
+  require faithful.is_numbered(lines), faithful.is_faithful(batch, lines)
+  require batch.baskets.size > 0, 0 <= at < batch.phases.size
+
+  spec change = batch.phases[at]
+  claim not evidence.repeats(lines, change.stamp.line, batch.cooker, change.phase)
+}
+
+proof fn heard_ends_silence(lines: [Line], batch: Batch, stamp: Stamp) {
+  require faithful.is_numbered(lines), faithful.is_faithful(batch, lines)
+  require batch.baskets.size > 0, silence.is_heard(batch, stamp)
+  claim evidence.record_on(lines, stamp.line, batch.cooker)?.stamp == stamp
+  claim evidence.ends_silence(lines, stamp.line, batch.cooker)
+
+  if batch.phases.find_where(change => change.stamp == stamp) is some(at) {
+    change_is_new(lines, batch, at)
+  }
+}
+
+proof fn is_heard_on(lines: [Line], batch: Batch, line: Int) {
+  require faithful.is_numbered(lines), faithful.is_faithful(batch, lines)
+  require is_watched(batch, line), evidence.ends_silence(lines, line, batch.cooker)
+  claim evidence.record_on(lines, line, batch.cooker) is some(record)
+    and record.stamp.line == line
+    and silence.is_heard(batch, record.stamp)
+}
+
+spec fn has_whole_load(lines: [Line], batch: Batch, load: Record) -> Bool {
+  every first in 1..=lines.size {
+    if evidence.is_loaded_with(lines, load, first) { batch.began.line <= first }
+  }
+}
+
+// A basket of an earlier batch would have a phase between it and this one.
+proof fn loaded_together(lines: [Line], all: [Batch], at: Int, load: Record) {
+  require faithful.are_batches_of(all, lines), 0 <= at < all.size
+  require is_loaded_into(lines, all[at], load)
+  claim has_whole_load(lines, all[at], load)
+
+  prove every first in 1..=lines.size {
+    if evidence.is_loaded_with(lines, load, first) { all[at].began.line <= first }
+  } by {
+    if evidence.record_on(lines, first, load.cooker) is some(other)
+        and all.find_where(batch => faithful.belongs(other, batch)) is some(own) {
+      prove faithful.holds(all[own], other)
+      if own < at {
+        prove all[own].ended_on is some(end) and end <= all[at].began.line
+        prove all[own].phases.size > 0
+        prove first < all[own].phases[0].stamp.line < load.stamp.line
+        prove evidence.is_phase(lines, all[own].phases[0].stamp.line, load.cooker)
+      }
+    }
+  }
+}
+
+proof fn watched_before_cooling(lines: [Line], batch: Batch, load: Record, from: Int, to: Int) {
+  require is_loaded_into(lines, batch, load), review.is_completed(batch.phases)
+  require has_whole_load(lines, batch, load)
+  require from < to, evidence.is_before_cooling(lines, load, from, to)
+  claim is_watched(batch, from) and is_watched(batch, to)
+}
+
+proof fn follows(lines: [Line], batch: Batch, load: Record, max_silence: Duration) {
+  require is_loaded_into(lines, batch, load), review.is_in_order(batch, max_silence)
+  require has_whole_load(lines, batch, load)
+  claim evidence.is_followed(lines, load, max_silence)
+
+  cooker = load.cooker
+  prove every from in 1..=lines.size {
+    every to in 1..=lines.size {
+      if evidence.is_silence(lines, cooker, from, to)
+          and evidence.is_before_cooling(lines, load, from, to) {
+        evidence.time_on(lines, to, cooker) - evidence.time_on(lines, from, cooker) <= max_silence
+      }
+    }
+  } by {
+    watched_before_cooling(lines, batch, load, from, to)
+    is_heard_on(lines, batch, from)
+    is_heard_on(lines, batch, to)
+    if evidence.record_on(lines, from, cooker) is some(first)
+        and evidence.record_on(lines, to, cooker) is some(last) {
+      prove every stamp: Stamp {
+        if silence.is_heard(batch, stamp) { not (first.stamp < stamp < last.stamp) }
+      } by {
+        heard_ends_silence(lines, batch, stamp)
+      }
+
+      prove not silence.is_too_long(
+        Silence { from: first.stamp, to: last.stamp },
+        batch,
+        max_silence,
+      )
     }
   }
 }
