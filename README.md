@@ -29,7 +29,8 @@ decide whether food is safe.
     Bad lines: none
 
 Give `-` as the log to read standard input. `--max-gap 30s` sets the longest time between two
-readings that isn't a gap, which is 60 seconds by default.
+readings that isn't a gap, which is 60 seconds by default. `--max-silence 30m` sets the longest
+silence that a batch may have, which is 15 minutes by default. Neither affects the other.
 
 The folder after `--out` has to be new or empty, in a folder that exists, and can't be `.` or a link.
 It gets:
@@ -78,7 +79,7 @@ reading below the product's temperature from the recorder or an operator. A batc
 - its cook went straight on to cooling, and it wasn't aborted, or heated again after cooling;
 - it has baskets, and they weren't loaded while the batch before was still heating or cooking;
 - no bad line puts it in doubt;
-- and it has no silence of more than 15 minutes.
+- and it has no silence of more than 15 minutes, or of more than `--max-silence` if that's given.
 
 Otherwise all of its baskets are listed. NOTES.md has the choices that the plant should confirm.
 

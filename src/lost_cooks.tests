@@ -120,6 +120,83 @@ test "a silence may last 15 minutes, and a manual reading or a repeated phase do
   expect_to_examine(log, stdout)
 }
 
+test "--max-silence can allow a longer silence" with scenarios {
+  stdout = """
+    1 batch, 1 passed. 0 baskets to examine. 0 bad lines in the log.
+
+    Batches
+      Batch  Cooker  Began                      Baskets  Result
+      1      R1      2027-01-08T06:00:00-06:00  1        passed
+
+    Baskets to examine: none
+
+    Bad lines: none
+
+    """
+  with_log(silent_in_cook, () => {
+    expect run_command("--max-silence 3h {command}") == CommandResult { stdout }
+  })
+}
+
+// The cook is enough, and six minutes pass before the cooling.
+const silent_before_cooling = """
+  2027-01-08T06:00:00-06:00,R1,LOAD,B1,beans,300x407
+  2027-01-08T06:01:00-06:00,R1,PHASE,cook
+  2027-01-08T06:01:00-06:00,R1,TEMP,121.5
+  2027-01-08T06:02:00-06:00,R1,TEMP,121.5
+  2027-01-08T06:03:00-06:00,R1,TEMP,121.5
+  2027-01-08T06:09:00-06:00,R1,PHASE,cool
+  2027-01-08T06:10:00-06:00,R1,PHASE,done
+  """
+
+test "or only a shorter one, up to the line that begins the cooling" with scenarios {
+  stdout = """
+    1 batch, 0 passed. 1 basket to examine. 0 bad lines in the log.
+
+    Batches
+      Batch  Cooker  Began                      Baskets  Result
+      1      R1      2027-01-08T06:00:00-06:00  1        EXAMINE
+
+    Baskets to examine
+      Batch  Cooker  Basket  Product  Can size  Reason
+      1      R1      B1      beans    300x407   the log fell silent for too long
+
+    Bad lines: none
+
+    """
+  with_log(silent_before_cooling, () => {
+    expect run_command("--max-silence 5m {command}") == CommandResult { exit_code: 1, stdout }
+  })
+}
+
+test "--max-silence is refused as --max-gap is" with scenarios {
+  limit = each("0s", "-1m", "15", "soon")
+  with_log(silent_before_cooling, () => {
+    stderr = run_command("--max-gap {limit} {command}").stderr.replace("max-gap", "max-silence")
+    expect stderr.contains("--max-silence")
+    expect run_command("--max-silence {limit} {command}") == CommandResult { exit_code: 2, stderr }
+  })
+}
+
+test "neither --max-silence nor --max-gap affects the other" with scenarios {
+  (options, reason) = each(
+    ("--max-gap 4h", "the log fell silent for too long"),
+    ("--max-silence 30s", "the log fell silent for too long"),
+    ("--max-silence 4h --max-gap 30s", "held 121.1 C for 0 min, needs 2 min"),
+  )
+  with_log(silent_in_cook, () => {
+    expect run_command("{options} {command}").stdout.contains("300x407   {reason}\n")
+  })
+}
+
+test "by default, the least time over 15 minutes is too long a silence" with scenarios {
+  (fraction, exit_code) = each(("", 0), (".000001", 1))
+  with_log(
+    silent_before_cooling.replace("06:09:00", "06:18:00{fraction}").replace("06:10", "06:20"),
+    () => { expect run_command(command).exit_code == exit_code },
+  )
+}
+
 table Row    | text: Str {
   load       | "R1,LOAD,B,peas,A2"
   heat       | "R1,PHASE,heat"

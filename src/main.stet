@@ -26,6 +26,7 @@ data Options {
   schedule: cli.File,  // a CSV file with the columns product, can_size, min_celsius and minutes
   out: cli.File,  // a new folder for the review sheets and the list
   max_gap: TimeLimit = 60s,  // the longest time between two readings that isn't a gap
+  max_silence: TimeLimit = 15m,  // the longest that a batch's records may stop before cooling
 }
 
 Options is cli.Cli {
@@ -88,7 +89,7 @@ fn run(options: Options) -> Outcome {
   claim before io.write_stdout(_) { save_review returned _ }
 
   plan = read_schedule(options.schedule)
-  result = outcome.assess(read_log(options.log), plan, options.max_gap, max_silence: 15m)
+  result = outcome.assess(read_log(options.log), plan, options.max_gap, options.max_silence)
   summary_text = summary.text(result)
   save_review(options.out, result, summary_text)
   io.write_stdout(summary_text) catch e {

@@ -37,6 +37,9 @@ expect_text out '1 batch, 1 passed.'
 expect_text finished/batch-0001.txt 'Result: passed'
 diff out finished/summary.txt
 
+expect_exit 1 "$PROGRAM" --schedule plan --out silent --max-silence 59s log
+expect_text silent/examine.csv 'the log fell silent for too long'
+
 expect_exit 3 "$PROGRAM" --schedule plan --out unfinished log
 expect_text unfinished/batch-0001.txt 'Result: EXAMINE'
 
