@@ -35,7 +35,8 @@ silence that a batch may have, which is 15 minutes by default. Neither affects t
 The folder after `--out` has to be new or empty, in a folder that exists, and can't be `.` or a link.
 It gets:
 - **batch-0001.txt** and so on: a sheet with each product's longest stretch, and the batch's baskets,
-  phases, gaps and manual readings, with their lines in the log.
+  phases, gaps and manual readings, with their lines in the log. If any silence was too long, it
+  shows each of those too.
 - **examine.csv**: the baskets to examine and why, then any batch with no baskets and any bad line.
 - **summary.txt**: what was printed.
 
@@ -113,6 +114,7 @@ Proved, for any log and any schedule:
 - Each product is checked against its own row of the schedule. The stretch that's found for it is a
   single unbroken one, and no unbroken stretch is longer. It includes no gap, and no moment at which
   one of the batch's readings was too low.
+- The silences that are found for a batch are just those that were too long.
 - A batch passes exactly when the conditions above hold, and its baskets are listed exactly when it
   doesn't. All is clear exactly when every batch passes and there are no bad lines.
 
@@ -134,7 +136,7 @@ use the same libraries for CSV, times and numbers:
 | Tests | Logs | Compared |
 |-|-|-|
 | model.tests | Well formed, with one cook phase in each batch. | The listed baskets' names, and the exit code. |
-| untidy_logs.tests | Two cookers, with several cook phases, reheating, aborts, loads in mid-cook, shared times, long pauses, an unscheduled product, and lines that are bad, lost, repeated or moved. | The exit code, the totals, each listed basket with its reason, the bad lines' numbers, and each sheet's result, findings, bad lines and longest stretches. |
+| untidy_logs.tests | Two cookers, with several cook phases, reheating, aborts, loads in mid-cook, shared times, long pauses, an unscheduled product, and lines that are bad, lost, repeated or moved. | The exit code, the totals, each listed basket with its reason, the bad lines' numbers, and each sheet's result, findings, bad lines, longest stretches and silences. |
 | damaged_logs.tests | An undercooked batch, with one byte changed, or with a late low reading that has any bytes around it. | The same. Its undercooked basket, or what's left of that basket's line, also has to stay listed, unless the damage turned a low reading into another sound record. |
 
 Nothing can show that the log is true. A line that's lost without a trace, or damaged into another

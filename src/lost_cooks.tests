@@ -1,6 +1,6 @@
 // Runs the whole command on logs that have lost the record of a cook.
 import time
-import server/scenarios { CommandResult, run_command }
+import server/scenarios { CommandResult, read_file, run_command }
 import ./main
 import ./plain_review
 import ./untidy_logs { actual_report, expected_report }
@@ -166,6 +166,8 @@ test "or only a shorter one, up to the line that begins the cooling" with scenar
     """
   with_log(silent_before_cooling, () => {
     expect run_command("--max-silence 5m {command}") == CommandResult { exit_code: 1, stdout }
+    expect read_file("review/batch-0001.txt") is some(page)
+      and page.contains("Silences of more than 5 min\n")
   })
 }
 

@@ -72,7 +72,7 @@ fn save_review(folder: cli.File, result: Outcome, summary_text: Str) {
     tree.add_file("summary.txt", add => add(summary_text))
     tree.add_file("examine.csv", add => add(examine_csv.text(result)))
     for at, batch in result.log.batches {
-      page = sheet.text(at + 1, batch, result.reviews[at], result.max_gap)
+      page = sheet.text(at + 1, batch, result.reviews[at], result.max_gap, result.max_silence)
       tree.add_file("batch-{(at + 1).zero_pad(4)}.txt", add => add(page))
     }
   }) catch e {

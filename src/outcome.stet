@@ -17,7 +17,13 @@ import ./untrusted
 pub data Listed { batch: Size, basket: Basket }
 
 // `reviews` has one review for each of the log's batches, in the same order.
-pub data Outcome { log: CookLog, max_gap: Duration, reviews: List<Review>, listed: List<Listed> }
+pub data Outcome {
+  log: CookLog,
+  max_gap: Duration,
+  max_silence: Duration,
+  reviews: List<Review>,
+  listed: List<Listed>,
+}
 
 pub spec fn is_listed(listed: [Listed], load: Record) -> Bool {
   load.event is :load(id, product)
@@ -38,6 +44,11 @@ pub fn assess(
   // What the sheets are given is each product's own requirement and longest stretch.
   claim result.max_gap == max_gap and every at, batch in result.log.batches {
     review.checks_each_product(result.reviews[at], batch, plan, max_gap)
+  }
+
+  // They're also given just the silences that were too long.
+  claim result.max_silence == max_silence and every at, batch in result.log.batches {
+    silence.are_too_long(result.reviews[at].long_silences, batch, max_silence)
   }
 
   // A basket is listed exactly if its batch doesn't pass.
@@ -93,7 +104,7 @@ pub fn assess(
     }
   }
 
-  Outcome { log, max_gap, reviews, listed }
+  Outcome { log, max_gap, max_silence, reviews, listed }
 }
 
 fn list_baskets(all: [Batch], reviews: [Review]) -> List<Listed> {

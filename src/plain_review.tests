@@ -34,6 +34,7 @@ pub data Verdict {
   passes: Bool,
   findings: List<Text>,
   stretches: List<Text>,  // The longest for each product that's in the schedule.
+  silences: List<Text>,
   bad_lines: List<Int>,
   listed: List<Listing>,
 }
@@ -149,14 +150,20 @@ fn in_words(length: Duration) -> Text {
   if minutes == 0 { "{seconds} s" } else { "{minutes} min {seconds} s" }
 }
 
-fn has_long_silence(run: Run) -> Bool {
+// Gives each as the line where it began, its two times and its length.
+fn long_silences(run: Run) -> List<Text> {
   heard = run.entries.filter(entry => entry.kind != "PHASE" or run.changes().has(entry))
+  var found = List<Text>()
   for at in 1..heard.size {
-    if heard[at - 1].is_phase("cool") { break }
-    if heard[at].at - heard[at - 1].at > 15m { return true }
+    (from, to) = (heard[at - 1], heard[at])
+    if from.is_phase("cool") { break }
+    length = to.at - from.at
+    if length > 15m {
+      found.push("{from.line} {from.at} {to.at} {in_words(length)}")
+    }
   }
 
-  false
+  found
 }
 
 fn findings(run: Run, is_in_doubt: Bool) -> List<Text> {
@@ -170,7 +177,7 @@ fn findings(run: Run, is_in_doubt: Bool) -> List<Text> {
     (is_reheated, "heated again after cooling"),
     (run.is_loaded_mid_cook, "loaded while the batch before was still heating or cooking"),
     (is_in_doubt, "the log has lines that can't be trusted"),
-    (has_long_silence(run), "the log fell silent for too long"),
+    (not long_silences(run).is_empty(), "the log fell silent for too long"),
   ]
   possible.filter(pair => pair.0).map(pair => pair.1)
 }
@@ -204,6 +211,7 @@ fn judge(run: Run, by_hand: [Entry], bad_lines: [Int]) -> Verdict {
     passes,
     findings: found,
     stretches: stretches.values(),
+    silences: long_silences(run),
     bad_lines: copy bad_lines,
     listed: if passes { [] } else { listed },
   }

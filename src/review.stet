@@ -18,7 +18,11 @@ pub table Finding | message: Str {
 
 pub type Check = unscheduled | measured(requirement: Requirement, longest: Stretch?)
 
-pub data Review { findings: List<Finding>, checks: Map<Product, Check> }
+pub data Review {
+  findings: List<Finding>,
+  checks: Map<Product, Check>,
+  long_silences: List<Silence>,
+}
 
 // Whether a single unbroken stretch is as hot and as long as required.
 pub spec fn had_cook(readings: Readings, requirement: Requirement, max_gap: Duration) -> Bool {
@@ -46,12 +50,11 @@ pub spec fn is_completed(phases: [PhaseChange]) -> Bool {
     }
 }
 
-pub spec fn is_in_order(batch: Batch, max_silence: Duration) -> Bool {
+pub spec fn is_in_order(batch: Batch) -> Bool {
   batch.baskets.size > 0
     and is_completed(batch.phases)
     and not batch.is_loaded_mid_cook
     and batch.bad_lines.is_empty()
-    and every each_one: Silence { not silence.is_too_long(each_one, batch, max_silence) }
 }
 
 pub spec fn should_pass(
@@ -60,7 +63,8 @@ pub spec fn should_pass(
   max_gap: Duration,
   max_silence: Duration,
 ) -> Bool {
-  is_in_order(batch, max_silence)
+  is_in_order(batch)
+    and silence.has_none_too_long(batch, max_silence)
     and every basket in batch.baskets { suits(batch, basket.product, plan, max_gap) }
 }
 
@@ -100,6 +104,7 @@ pub fn Review.passes(self) -> Bool {
 pub fn review(batch: Batch, plan: Schedule, max_gap: Duration, max_silence: TimeLimit) -> Review {
   claim result.passes() == should_pass(batch, plan, max_gap, max_silence)
   claim checks_each_product(result, batch, plan, max_gap)
+  claim silence.are_too_long(result.long_silences, batch, max_silence)
 
   var checks = Map<Product, Check>()
   for at, basket in batch.baskets {
@@ -114,7 +119,8 @@ pub fn review(batch: Batch, plan: Schedule, max_gap: Duration, max_silence: Time
     checks[basket.product] = check_product(batch, basket.product, plan, max_gap)
   }
 
-  Review { findings: findings(batch, max_silence), checks }
+  long_silences = silence.longer_than(max_silence, batch)
+  Review { findings: findings(batch, long_silences), checks, long_silences }
 }
 
 fn check_product(batch: Batch, product: Product, plan: Schedule, max_gap: Duration) -> Check {
@@ -125,8 +131,8 @@ fn check_product(batch: Batch, product: Product, plan: Schedule, max_gap: Durati
   :measured(requirement, stretch.longest(batch.readings, requirement.minimum, max_gap))
 }
 
-fn findings(batch: Batch, max_silence: TimeLimit) -> List<Finding> {
-  claim result.is_empty() == is_in_order(batch, max_silence)
+fn findings(batch: Batch, long_silences: [Silence]) -> List<Finding> {
+  claim result.is_empty() == (is_in_order(batch) and long_silences.is_empty())
 
   var found = List<Finding>()
   if batch.baskets.is_empty() { found.push(:no_baskets) }
@@ -135,7 +141,7 @@ fn findings(batch: Batch, max_silence: TimeLimit) -> List<Finding> {
   if is_reheated(batch.phases) { found.push(:reheated) }
   if batch.is_loaded_mid_cook { found.push(:loaded_mid_cook) }
   if not batch.bad_lines.is_empty() { found.push(:bad_lines) }
-  if not silence.longer_than(max_silence, batch).is_empty() { found.push(:fell_silent) }
+  if not long_silences.is_empty() { found.push(:fell_silent) }
   found
 }
 

@@ -5,7 +5,13 @@ import ./readings { Stamp }
 import ./review { Check, Review }
 import ./wording { add_section, duration, temperature, time_of }
 
-pub fn text(number: Int, batch: Batch, verdict: Review, max_gap: Duration) -> Text {
+pub fn text(
+  number: Int,
+  batch: Batch,
+  verdict: Review,
+  max_gap: Duration,
+  max_silence: Duration,
+) -> Text {
   var page = "Cook review: batch {number}\n\n"
   page.add("Cooker: {printf.replace_control_chars(batch.cooker)}\n")
   page.add("Began:  {time_of(batch.began)}\n")
@@ -32,8 +38,14 @@ pub fn text(number: Int, batch: Batch, verdict: Review, max_gap: Duration) -> Te
   phases = batch.phases.map(change => located(change.stamp, [change.phase.name]))
   add_section(edit page, "Phases", ["Line", "Time", "Phase"], phases)
 
+  span_columns = ["Line", "From", "To", "Length"]
   gaps_heading = "Gaps of more than {duration(max_gap)} in the cook"
-  add_section(edit page, gaps_heading, ["Line", "From", "To", "Length"], gap_rows(batch, max_gap))
+  add_section(edit page, gaps_heading, span_columns, gap_rows(batch, max_gap))
+
+  if not verdict.long_silences.is_empty() {
+    silences = verdict.long_silences.map(silence => span_row(silence.from, silence.to))
+    add_section(edit page, "Silences of more than {duration(max_silence)}", span_columns, silences)
+  }
 
   manual_columns = ["Line", "Time", "Operator", "Reading", "Recorder"]
   add_section(edit page, "Manual readings", manual_columns, manual_rows(batch, max_gap))
@@ -78,11 +90,14 @@ fn gap_rows(batch: Batch, max_gap: Duration) -> List<List<Text>> {
   for at in 1..marks.size {
     (from, is_in_cook) = marks[at - 1]
     (to, _) = marks[at]
-    length = to.at - from.at
-    if is_in_cook and length > max_gap { rows.push(located(from, [time_of(to), duration(length)])) }
+    if is_in_cook and to.at - from.at > max_gap { rows.push(span_row(from, to)) }
   }
 
   rows
+}
+
+fn span_row(from: Stamp, to: Stamp) -> List<Text> {
+  located(from, [time_of(to), duration(to.at - from.at)])
 }
 
 // Sets each manual reading beside the recorder's latest, if that's recent enough to compare. Of

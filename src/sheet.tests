@@ -11,7 +11,7 @@ fn sheet_for(lines: Str) -> Text {
   }
 
   batch = reader.finish().batches[0]
-  text(7, batch, review.review(batch, plan, 1m, 15m), 1m)
+  text(7, batch, review.review(batch, plan, 1m, 15m), 1m, 15m)
 }
 
 test "a sheet shows the evidence for each product" {
@@ -160,4 +160,32 @@ test "beside a manual reading is the coldest of the recorder's latest, in whatev
 
   expected: Text = if coldest_at.first() is some(heat) { "{heat} C" } else { "none" }
   expect page.contains("Ann       99 C     {expected}\n")
+}
+
+test "a sheet shows each silence that was too long, and gives the finding once" {
+  page = sheet_for("""
+    06:00,LOAD,B1,peas,A2
+    06:16,PHASE,heat
+    06:31,PHASE,cook
+    06:40,PHASE,cook
+    06:45,MANUAL,121,Ann
+    06:50,TEMP,ERR
+    08:00,TEMP,121
+    08:01,PHASE,cool
+    09:00,PHASE,done
+    """)
+  expect page.contains("""
+    Result: EXAMINE
+      - the log has lines that can't be trusted
+      - the log fell silent for too long
+    Bad lines (see summary.txt): 6
+    """)
+  expect page.contains("""
+    Silences of more than 15 min
+      Line  From                       To                         Length
+      1     2027-01-08T06:00:00-05:00  2027-01-08T06:16:00-05:00  16 min
+      3     2027-01-08T06:31:00-05:00  2027-01-08T08:00:00-05:00  89 min
+
+    Manual readings
+    """)
 }

@@ -29,11 +29,21 @@ pub spec fn is_too_long(silence: Silence, batch: Batch, max_silence: Duration) -
     and to.at - from.at > max_silence
 }
 
+pub spec fn has_none_too_long(batch: Batch, max_silence: Duration) -> Bool {
+  every silence: Silence { not is_too_long(silence, batch, max_silence) }
+}
+
+// Whether these are just the batch's silences that are too long.
+pub spec fn are_too_long(found: [Silence], batch: Batch, max_silence: Duration) -> Bool {
+  every silence: Silence {
+    found.has(silence) == is_too_long(silence, batch, max_silence)
+  }
+}
+
 // Returns them in the log's order.
 pub fn longer_than(max_silence: TimeLimit, batch: Batch) -> List<Silence> {
-  claim every silence: Silence {
-    result.has(silence) == is_too_long(silence, batch, max_silence)
-  }
+  claim are_too_long(result, batch, max_silence)
+  claim result.is_empty() == has_none_too_long(batch, max_silence)
 
   stamps = heard(batch)
   var found = List<Silence>()

@@ -125,7 +125,7 @@ pub data Report {
   exit_code: Int,
   totals: Text,
   list: List<List<Text>>,    // The rows of examine.csv. Of a bad line's, just its number.
-  sheets: List<List<Text>>,  // Each one's cooker, result, findings, bad lines and stretches.
+  sheets: List<List<Text>>,  // Cooker, result, findings, bad lines, stretches and silences.
 }
 
 fn sheet_lines(batch: Verdict) -> List<Text> {
@@ -135,7 +135,8 @@ fn sheet_lines(batch: Verdict) -> List<Text> {
   ]
   lines.append(batch.findings.map(finding => "  - {finding}"))
   lines.append(batch.bad_lines.map(line => "bad line {line}"))
-  lines + batch.stretches.map(length => "  Longest stretch: {length}")
+  lines.append(batch.stretches.map(length => "  Longest stretch: {length}"))
+  lines + batch.silences
 }
 
 pub fn expected_report(answer: Answer) -> Report {
@@ -172,6 +173,13 @@ fn read_sheet(page: Str) -> List<Text> {
     } else if ["Cooker:", "Result:", "  - ", "  Longest"].any(start => line.starts_with(start)) {
       lines.push(line)
     }
+  }
+
+  silences = page.cut_text("\nSilences of more than 15 min").1 else return lines
+  for row in silences.cut_text("\n\n").0.lines()[2..] {
+    cells = row.words().list()
+    times = cells[1..3].map(cell => time.parse(cell) else panic("a silence has two times"))
+    lines.push("{cells[0]} {times[0]} {times[1]} {cells[3..].join(" ")}")
   }
 
   lines

@@ -353,7 +353,8 @@ proof fn watched_before_cooling(lines: [Line], batch: Batch, load: Record, from:
 }
 
 proof fn follows(lines: [Line], batch: Batch, load: Record, max_silence: Duration) {
-  require is_loaded_into(lines, batch, load), review.is_in_order(batch, max_silence)
+  require is_loaded_into(lines, batch, load), review.is_completed(batch.phases)
+  require silence.has_none_too_long(batch, max_silence)
   require has_whole_load(lines, batch, load)
   claim evidence.is_followed(lines, load, max_silence)
 
