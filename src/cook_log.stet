@@ -20,6 +20,8 @@ pub type CookLog {
   claim every batch in @batches { faithful.has_manual_readings(batch, @lines) }
   claim untrusted.are_bad_lines_of(@bad_lines, @lines, @batches) and is_by_line(@bad_lines)
   claim untrusted.are_doubts_of(@batches, @lines)
+  // A load that was cooked with no record is never passed over.
+  claim untrusted.misses_no_heat(@bad_lines, @lines, @batches)
   // However many batches a wrong clock makes overlap, they can't each hold the log's bad lines.
   claim every batch in @batches { batch.bad_lines.size <= 100 }
 

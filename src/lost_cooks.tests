@@ -278,9 +278,12 @@ table Row    | text: Str {
   abort      | "R1,PHASE,abort"
   done       | "R1,PHASE,done"
   hot        | "R1,TEMP,121"
+  just_hot   | "R1,TEMP,100.001"
+  boiling    | "R1,TEMP,100"
   by_hand    | "R1,MANUAL,20,Ann"
   unreadable | "R1,TEMP,ERR"
   other      | "R2,TEMP,20"
+  other_hot  | "R2,TEMP,121"
 }
 
 // Two waits can add up to the longest silence that's allowed, or to just more.
@@ -315,4 +318,16 @@ test "so does a silence in each phase, with each kind of line in it and at its e
   phase = each(Row.load, Row.heat, Row.cook, Row.cool, Row.abort)
   wait = each(Wait.no_time, Wait.second)
   check_against_model([(:no_time, phase), (:full, each(Row.all)), (wait, each(Row.all))])
+}
+
+test "so does an empty cooker that's hot twice, with any two lines between" with scenarios {
+  set_time_limit(120s)
+  wait = each(Wait.second, Wait.set_back)
+  check_against_model([
+    (:full, :done),
+    (:second, :just_hot),
+    (wait, each(Row.all)),
+    (:full, each(Row.all)),
+    (:second, :hot),
+  ])
 }

@@ -36,7 +36,16 @@ type Ending = cooled_and_done | cooled | aborted | done_uncooled
 // An operator's reading, if there is one, is taken a second before the recorder's.
 data Sample { pause: Pause, heat: Heat, by_hand: Heat? }
 type Samples = List<Sample> where it.size <= 12
-data Run { is_second_cooker: Bool, can: Can, other_can: Can?, samples: Samples, ending: Ending }
+
+data Run {
+  is_second_cooker: Bool,
+  can: Can,
+  other_can: Can?,
+  samples: Samples,
+  ending: Ending,
+  is_left_hot: Bool,
+}
+
 type Runs = List<Run> where 1 <= it.size <= 6
 
 fn Run.cans(self) -> List<Can> {
@@ -57,6 +66,9 @@ fn is_enough(samples: [Sample], can: Can) -> Bool {
 
   false
 }
+
+// A cooker that's still above 100 C after `done` is a bad line.
+fn Run.is_hot_with_no_batch(self) -> Bool { @is_left_hot and @ending != :cooled }
 
 fn expected_baskets(runs: [Run]) -> List<Text> {
   var names = List<Text>()
@@ -101,7 +113,8 @@ fn write_log(runs: [Run], is_manual_late: Bool) -> Text {
     for phase in phases {
       lines.push((now, "R{cooker},PHASE,{phase}"))
       now += 30
-      lines.push((now, "R{cooker},TEMP,125"))
+      celsius = if phase == "done" and not run.is_left_hot { 100 } else { 125 }
+      lines.push((now, "R{cooker},TEMP,{celsius}"))
     }
   }
 
@@ -123,7 +136,8 @@ fn review_log(log: [u8]) -> (Int, List<List<Text>>) {
 
 test "the listed baskets are the model's" (runs: Runs, is_manual_late: Bool) with scenarios {
   (exit_code, rows) = review_log(write_log(runs, is_manual_late))
-  expected = expected_baskets(runs)
+  bad_lines = List.filled(runs.count(run => run.is_hot_with_no_batch()), Text(""))
+  expected = bad_lines + expected_baskets(runs)  // A bad line's row has no basket.
   expect rows.map(row => row[3]).sorted() == expected
   expect exit_code == if expected.is_empty() { 0 } else { 1 }
 }

@@ -226,6 +226,17 @@ fn counts_against(doubt: Doubt, run: Run, earlier: [Run]) -> Bool {
   })
 }
 
+// Returns the first line of each run of readings above 100 C from a cooker with no batch.
+fn hot_with_no_batch(own: [Entry], runs: [Run]) -> List<Int> {
+  outside = own.filter(entry => not runs.any(run => run.entries.has(entry)))
+  hot = outside.filter(entry => entry.kind == "TEMP" and entry.celsius() > 100)
+  telling = own.filter(entry => entry.kind == "TEMP" or not outside.has(entry))
+  hot.filter_map(entry => {
+    before = telling.last_where(other => other.cooker == entry.cooker and other.line < entry.line)
+    if before is some(previous) and hot.has(previous) { none } else { entry.line }
+  })
+}
+
 pub fn answer(log: [u8]) -> Answer {
   var own = List<Entry>(), by_hand = List<Entry>(), doubts = List<Doubt>(), line = 0
   for bytes in log.replace("\r\n", "\n").split('\n') {
@@ -257,7 +268,8 @@ pub fn answer(log: [u8]) -> Answer {
     batches.push(judge(run, during, against.map(doubt => doubt.line)))
   }
 
-  bad_lines = doubts.map(doubt => doubt.line) + strays.map(entry => entry.line)
+  var bad_lines = doubts.map(doubt => doubt.line) + strays.map(entry => entry.line)
+  for hot in hot_with_no_batch(own, runs) { bad_lines.push_unique(hot) }
   Answer { batches, bad_lines: bad_lines.sorted() }
 }
 

@@ -1,5 +1,6 @@
 // Which of a log's lines can't be trusted. This is only used in claims.
 import ./batches { Batch }
+import ./evidence { record_on }
 import ./faithful
 import ./records { BadLine, Line, Record }
 
@@ -20,11 +21,45 @@ pub spec fn is_stray(record: Record, batches: [Batch]) -> Bool {
     and every batch in batches { not faithful.was_running(batch, record) }
 }
 
+// Whether the cooker has a LOAD or PHASE line before the line `end`, and the last isn't `done`.
+pub spec fn has_batch(lines: [Line], cooker: Text, end: Int) -> Bool {
+  any last in 1..end {
+    record_on(lines, last, cooker) is some(record)
+      and faithful.needs_batch(record)
+      and every later in last + 1..end {
+        record_on(lines, later, cooker)?.event is not some(:load(_, _) | :phase(_))
+      }
+  }
+}
+
+// Whether an empty cooker reads above 100 C on the line `first`, and neither reads less nor begins
+// a batch before `end`.
+pub spec fn is_hot_run(lines: [Line], cooker: Text, first: Int, end: Int) -> Bool {
+  evidence.is_reading(lines, first, cooker)
+    and not has_batch(lines, cooker, first)
+    and every line in first..end {
+      if record_on(lines, line, cooker) is some(record) {
+        not faithful.needs_batch(record)
+          and if record.event is :temperature(celsius) { celsius > 100 }
+      }
+    }
+}
+
+pub spec fn is_in_hot_run(lines: [Line], cooker: Text, end: Int) -> Bool {
+  any first in 1..end { is_hot_run(lines, cooker, first, end) }
+}
+
+pub spec fn begins_hot_run(record: Record, lines: [Line]) -> Bool {
+  line = record.stamp.line
+  is_hot_run(lines, record.cooker, line, line + 1) and not is_in_hot_run(lines, record.cooker, line)
+}
+
 pub spec fn is_untrusted(line: Line, lines: [Line], batches: [Batch]) -> Bool {
   match line {
     :blank => false
     :bad(_) => true
-    :record(record) => is_late(record, lines) or is_stray(record, batches)
+    :record(record) =>
+      is_late(record, lines) or is_stray(record, batches) or begins_hot_run(record, lines)
   }
 }
 
@@ -36,6 +71,22 @@ pub spec fn reports(bad_lines: [BadLine], line: Int) -> Bool {
 pub spec fn are_bad_lines_of(bad_lines: [BadLine], lines: [Line], batches: [Batch]) -> Bool {
   (every bad in bad_lines { 1 <= bad.line <= lines.size }) and every at, line in lines {
     reports(bad_lines, at + 1) == is_untrusted(line, lines, batches)
+  }
+}
+
+// Whether each reading above 100 C is in a batch, or else in a run whose first line is reported.
+pub spec fn misses_no_heat(bad_lines: [BadLine], lines: [Line], batches: [Batch]) -> Bool {
+  every line in lines {
+    if line is :record(record) and record.event is :temperature(celsius) and celsius > 100 {
+      (any batch in batches { faithful.belongs(record, batch) })
+        or is_reported_run(bad_lines, lines, record.cooker, record.stamp.line)
+    }
+  }
+}
+
+pub spec fn is_reported_run(bad_lines: [BadLine], lines: [Line], cooker: Text, last: Int) -> Bool {
+  any first in 1..=last {
+    reports(bad_lines, first) and is_hot_run(lines, cooker, first, last + 1)
   }
 }
 
