@@ -2,7 +2,7 @@
 
 ## Open questions
 SPEC.md is a brief, so these were decided here. The quality manager should confirm them, and first of
-all 5 and 8 to 11, where the choice leaves a basket off the list.
+all 5, 8, 9 and 11, where the choice leaves a basket off the list.
 
 1. **What do the plant's records look like?** SPEC.md gives no format, so README.md defines one for
    the log and one for the schedule. Temperatures are in degrees Celsius.
@@ -20,13 +20,12 @@ all 5 and 8 to 11, where the choice leaves a basket off the list.
 7. Settled: a long silence lists the batch (rule 8).
 8. **Should a reading with a mistyped cooker or time count against a batch?** It doesn't, so the batch
    that it was meant for can pass without it. An operator's is listed as a bad line if it falls in no
-   batch. The recorder's is taken for an empty cooker's and ignored, with exit code 0. The alternative
+   batch. The recorder's is taken for an empty cooker's and ignored at 100 C or less. The alternative
    is a list of the plant's cookers, with any other name counting against them all.
 9. **Should a bad line with no readable time count against earlier batches?** It counts only by its
    place in the log. So if a low manual reading is entered late, and without its UTC offset, the line
    is listed but its batch can pass. The alternative would list every batch in the log for one such line.
-10. **Should an empty cooker at cooking heat be reported?** It isn't, so a batch that lost all of its
-    LOAD and PHASE lines goes unnoticed. The alternative is to report such readings as bad lines.
+10. Settled: an empty cooker above 100 C is reported (rule 9).
 11. **Should a basket that's in two cookers at once be listed?** It isn't, as names may be used again.
     If one LOAD line has the wrong name, both cooks can pass, and nothing records the other basket's.
 12. **What time does a batch with a misdated record span?** From its earliest time to its latest, so
@@ -46,21 +45,25 @@ all 5 and 8 to 11, where the choice leaves a basket off the list.
 7. A review is saved whole or not at all, and never replaces an earlier one.
 8. A basket never passes if its batch's records fell silent for longer than the limit before cooling
    began. That rule only adds baskets to the list, and changes no longest stretch.
+9. A cooker that reads above 100 C with no batch is never passed over in silence. That rule changes
+   no batch's result and no longest stretch.
 
 ## Other rules
 - A batch begins with a cooker's first basket, or with a phase other than `done` if no basket came
   first. It ends with `done`, with a basket that's loaded after its first phase, or with the log.
-- A phase that repeats the current one is ignored, and so are an empty cooker's temperatures and
-  `done`.
+- A phase that repeats the current one is ignored, and so are an empty cooker's `done` and its
+  readings of 100 C or less.
+- Only the recorder's readings begin or end an empty cooker's run of hot ones, in the log's order. A
+  manual reading, a `done` or a line that can't be read doesn't end it, and nor does time.
 - If two of a batch's readings have the same time, the colder one is believed.
 - Of two equally long stretches, the sheet shows the earlier.
 - A basket's name may be used again. Each LOAD line is a basket of its own, and a later good cook
   doesn't take an earlier failure off the list.
-- A bad line counts against its cooker's current batch, or the next if the cooker is empty, and against
-  any batch that was running at a time that's written anywhere in the line. If the current batch has
-  no `done`, a bad line after its last change of phase counts against the next batch too. It counts
-  against every cooker unless it names one, and its time, its type and its number of values are all
-  right.
+- A line that can't be read or is out of order counts against its cooker's current batch, or the next
+  if the cooker is empty, and against any batch that was running at a time that's written anywhere in
+  the line. If the current batch has no `done`, such a line after its last change of phase counts
+  against the next batch too. It counts against every cooker unless it names one, and its time, its
+  type and its number of values are all right.
 - A sheet names at most 100 bad lines, and says so when it's full. Those that count by their place in
   the log are chosen before those that count by their time. The summary has every one.
 - A cooker's record with a time before an earlier one's is a bad line, but is still used where it

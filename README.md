@@ -44,7 +44,7 @@ It gets:
 |-|-|
 | 0 | Every batch passed, and the log has no bad lines. |
 | 1 | There's something to examine. |
-| 2 | An option or the schedule is wrong, a file can't be read, or the log has no batches. Nothing is saved. |
+| 2 | An option or the schedule is wrong, a file can't be read, or the log has no batches and no bad lines. Nothing is saved. |
 | 3 | The review couldn't be saved, or couldn't be printed. |
 
 ## The schedule
@@ -72,6 +72,11 @@ There's no header.
 A cooker's own lines have to be in order of time, but a MANUAL line may be anywhere. A line that
 can't be read or is out of order is a *bad line*. It's listed, and so are the baskets of the batches
 that it could belong to, going by its place in the log and by any time that can be read in it.
+
+A TEMP line above 100 C from a cooker with no batch is a bad line too, since a load may have been
+cooked with no record. It counts against no batch. Only the first of a run of such readings is
+reported, and a run ends when the cooker reads 100 C or less, or begins a batch. One that's also out
+of order is reported and counted just as that, but still begins or continues its run.
 
 ## When a batch passes
 A *stretch* runs from one TEMP line to a later one in the same cook phase, with no gap, and with no
@@ -108,9 +113,11 @@ Proved, for any log and any schedule:
   time. Batches begin and end as NOTES.md says, and one is marked exactly if it was loaded in the
   middle of a cook.
 - **No bad line is passed over** (src/untrusted.stet). A line is reported exactly if it couldn't be
-  read, is out of order, or is a manual reading in no batch. The report is in the log's order, and
-  each batch is put in doubt by just the lines that NOTES.md says count against it, or by 100 of them
-  if there are more.
+  read, is out of order, is a manual reading in no batch, or begins an empty cooker's run above 100 C.
+  The report is in the log's order, and each batch is put in doubt by just the lines that NOTES.md
+  says count against it, or by 100 of them if there are more.
+- **No hot cooker goes unnoticed.** Every TEMP line above 100 C is in a batch, or in a run whose first
+  line is reported.
 - Each product is checked against its own row of the schedule. The stretch that's found for it is a
   single unbroken one, and no unbroken stretch is longer. It includes no gap, and no moment at which
   one of the batch's readings was too low.
@@ -125,18 +132,20 @@ only through the library's call for saving a whole folder.
 Only tested:
 - Cutting the input into lines and passing each one on, and reading the text of a line or of the
   schedule. That includes which lines can't be read, and what cooker and times they're blamed on.
-- That the earlier of two equal stretches is shown, and which reasons and faults are given.
+- That the earlier of two equal stretches is shown, which reasons and faults are given and in what
+  order, and that no line is reported twice.
 - The sheets, the summary, examine.csv and the exit codes, and that they show what was worked out.
 - That a review is saved whole or not at all, through kills, power cuts and disk faults, and never
   replaces another.
 
-Three sets of tests run the whole command against models that share none of its code, though they
+Four sets of tests run the whole command against models that share none of its code, though they
 use the same libraries for CSV, times and numbers:
 
 | Tests | Logs | Compared |
 |-|-|-|
-| model.tests | Well formed, with one cook phase in each batch. | The listed baskets' names, and the exit code. |
+| model.tests | Well formed, with one cook phase in each batch. | The listed baskets' names, the number of bad lines, and the exit code. |
 | untidy_logs.tests | Two cookers, with several cook phases, reheating, aborts, loads in mid-cook, shared times, long pauses, an unscheduled product, and lines that are bad, lost, repeated or moved. | The exit code, the totals, each listed basket with its reason, the bad lines' numbers, and each sheet's result, findings, bad lines, longest stretches and silences. |
+| lost_cooks.tests | Any lines in any order, with silences around the limit, and empty cookers around 100 C. | The same. |
 | damaged_logs.tests | An undercooked batch, with one byte changed, or with a late low reading that has any bytes around it. | The same. Its undercooked basket, or what's left of that basket's line, also has to stay listed, unless the damage turned a low reading into another sound record. |
 
 Nothing can show that the log is true. A line that's lost without a trace, or damaged into another

@@ -71,11 +71,21 @@ pub fn Rebuilder.new() -> Rebuilder {
   Rebuilder {}
 }
 
+pub fn Rebuilder.has_batch(self, cooker: Str) -> Bool { @open.has(cooker) }
+
 // Takes a basket, a phase or a recorder's reading. `lines` is the log before it.
 pub fn Rebuilder.add(edit self, record: Record, lines: ProofOnly<List<Line>>) {
   proved require record.event is not :manual(_, _)
   proved require is_next(record, lines), are_batches_of(@batches, lines)
   claim are_batches_of(@batches, lines + [:record(record)])
+  claim every cooker: Text {
+    @has_batch(cooker)
+      == if cooker == record.cooker and record.event is not :temperature(_) {
+        faithful.needs_batch(record)
+      } else {
+        (old self).has_batch(cooker)
+      }
+  }
 
   spec before = @batches
   at = match @open.get(record.cooker) {

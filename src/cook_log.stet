@@ -8,6 +8,9 @@ import ./readings { ManualReading }
 import ./records { BadLine, Fault, Line, Record }
 import ./untrusted
 
+// An empty cooker that's hotter than this may be cooking a load of which there's no record.
+const max_empty_celsius = 100
+
 // A log that has been read to its end. Its claims tie all that it holds to its lines, and only
 // `LogReader.finish` can make one.
 pub type CookLog {
@@ -34,6 +37,8 @@ pub type LogReader {
   latest_times: Map<Text, Moment> = Map(),       // Of each cooker's own records.
   manual: Map<Text, List<ManualEntry>> = Map(),  // Held until the end, as they may be entered late.
   bad_lines: List<BadLine> = [],
+  hot_cookers: Set<Text> = Set(),  // Those that are in a run of hot readings with no batch.
+  hot_lines: List<BadLine> = [],   // Kept apart, as they count against no batch.
 }
   claim @lines_read == @lines.size and faithful.is_numbered(@lines)
   claim faithful.are_batches_of(@rebuilder.batches, @lines)
@@ -41,6 +46,9 @@ pub type LogReader {
   claim is_none_placed(@manual)
   claim are_latest_times(@latest_times, @lines)
   claim are_found_so_far(@bad_lines, @lines) and is_by_line(@bad_lines)
+  claim knows_empty_cookers(@rebuilder, @lines)
+  claim are_hot_cookers(@hot_cookers, @lines)
+  claim are_hot_lines(@hot_lines, @lines)
 
 pub fn LogReader.new() -> LogReader {
   claim result.lines.size == 0
@@ -62,11 +70,13 @@ pub fn LogReader.add_line(edit self, bytes: [u8]) {
   spec found = @bad_lines
   @lines_read += 1
   if bytes.trim().is_empty() {
+    proof heat_is_unchanged(@rebuilder, @hot_cookers, @hot_lines, @lines, :blank)
     @lines = proof_only(@lines + [:blank])
     return
   }
 
   record = records.parse(@lines_read, bytes) catch BadLine(bad) {
+    proof heat_is_unchanged(@rebuilder, @hot_cookers, @hot_lines, @lines, :bad(bad))
     @lines = proof_only(@lines + [:bad(bad)])
     @bad_lines.push(bad)
     return
@@ -74,11 +84,21 @@ pub fn LogReader.add_line(edit self, bytes: [u8]) {
 
   if record.event is :manual(celsius, operator) {
     proof batches.pass_over(@rebuilder.batches, @lines, :record(record))
+    proof heat_is_unchanged(@rebuilder, @hot_cookers, @hot_lines, @lines, :record(record))
     reading = ManualReading { stamp: record.stamp, celsius, operator }
     @manual.get_or_insert(record.cooker, []).push(ManualEntry { reading, text: bytes.utf8_lossy() })
   } else {
-    if check_order(edit @latest_times, record, bytes, @lines) is some(bad) { @bad_lines.push(bad) }
+    spec hot_so_far = @hot_lines
+    begins_hot_run = track_heat(edit @hot_cookers, record, @rebuilder, @lines)
+    if check_order(edit @latest_times, record, bytes, @lines) is some(bad) {
+      @bad_lines.push(bad)
+    } else if begins_hot_run {
+      @hot_lines.push(bad_record(record, bytes, :hot_and_empty))
+    }
+
     @rebuilder.add(record, @lines)
+    proof cookers_fill(@lines, :record(record))
+    proof one_more_hot_line(hot_so_far, @hot_lines, @lines, :record(record))
   }
 
   proof one_more_line(found, @bad_lines, @lines, :record(record))
@@ -106,13 +126,34 @@ fn check_order(
     return none
   }
 
-  BadLine {
-    line: stamp.line,
-    text: bytes.utf8_lossy(),
-    fault: :out_of_order,
-    times: [stamp.at],
-    cooker,
+  bad_record(record, bytes, :out_of_order)
+}
+
+// Returns whether the record begins a run of hot readings from an empty cooker.
+fn track_heat(
+  edit hot_cookers: Set<Text>,
+  record: Record,
+  rebuilder: Rebuilder,
+  lines: ProofOnly<List<Line>>,
+) -> Bool {
+  proved require are_hot_cookers(hot_cookers, lines), knows_empty_cookers(rebuilder, lines)
+  proved require faithful.is_next(record, lines), record.event is not :manual(_, _)
+  claim are_hot_cookers(hot_cookers, lines + [:record(record)])
+  claim result == untrusted.begins_hot_run(record, lines + [:record(record)])
+
+  proof runs_go_on(lines, :record(record))
+  if record.event is :temperature(celsius) and celsius > max_empty_celsius {
+    return not rebuilder.has_batch(record.cooker) and hot_cookers.add(record.cooker)
   }
+
+  // Any other record ends a run, but for `done`, which begins no batch.
+  if record.event != :phase(:done) { _ = hot_cookers.swap_remove(record.cooker) }
+  false
+}
+
+fn bad_record(record: Record, bytes: [u8], fault: Fault) -> BadLine {
+  Record { stamp, cooker, .. } = record
+  BadLine { line: stamp.line, text: bytes.utf8_lossy(), fault, times: [stamp.at], cooker }
 }
 
 pub fn LogReader.finish(take self) -> CookLog {
@@ -125,9 +166,11 @@ pub fn LogReader.finish(take self) -> CookLog {
   spec found = bad_lines
   strays = place_manual_readings(edit all, take @manual, lines)
   bad_lines.append(strays)
+  bad_lines.append(take @hot_lines)
   bad_lines.sort_by(bad => bad.line)
   proof marks_change_nothing(rebuilt, all, lines)
   proof doubts_are_right(found, rebuilt, all, lines)
+  proof no_heat_is_missed(bad_lines, lines, all)
   CookLog { lines, batches: all, bad_lines }
 }
 

@@ -26,6 +26,7 @@ pub table Fault   | message: Str {
   bad_temperature | "the temperature isn't a number from -50 to 200, with up to 3 decimals"
   out_of_order    | "its time is before that of an earlier record from the same cooker"
   in_no_batch     | "this manual reading falls in no batch"
+  hot_and_empty   | "the cooker is above 100 C with no batch"
 }
 
 // A line that can't be trusted.
