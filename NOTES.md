@@ -1,36 +1,7 @@
 # Notes
 
 ## Open questions
-SPEC.md is a brief, so these were decided here. The quality manager should confirm them, and first of
-all 5, 8, 9 and 11, where the choice leaves a basket off the list.
-
-1. **What do the plant's records look like?** SPEC.md gives no format, so README.md defines one for
-   the log and one for the schedule. Temperatures are in degrees Celsius.
-2. **How long a silence is a gap?** More than 60 seconds between two of the recorder's readings,
-   unless `--max-gap` says otherwise.
-3. **If one product in a mixed batch falls short, are the other products' baskets listed?** Yes. The
-   batch passes or is listed as a whole.
-4. **Can a manual reading stand in for the recorder?** No. A low one breaks a stretch, but a good one
-   never bridges a gap or lengthens a stretch.
-5. **Should a disagreement between an operator and the recorder list the batch by itself?** It
-   doesn't, since SPEC.md gives no tolerance. A long enough stretch before or after a low manual
-   reading still passes, and the sheet shows the two readings side by side.
-6. **When is a cook completed?** When a cook phase went straight on to cooling, and the batch was
-   never aborted, or heated again after cooling. Going back from `cook` to `heat` only ends a stretch.
-7. Settled: a long silence lists the batch (rule 8).
-8. **Should a reading with a mistyped cooker or time count against a batch?** It doesn't, so the batch
-   that it was meant for can pass without it. An operator's is listed as a bad line if it falls in no
-   batch. The recorder's is taken for an empty cooker's and ignored at 100 C or less. The alternative
-   is a list of the plant's cookers, with any other name counting against them all.
-9. **Should a bad line with no readable time count against earlier batches?** It counts only by its
-   place in the log. So if a low manual reading is entered late, and without its UTC offset, the line
-   is listed but its batch can pass. The alternative would list every batch in the log for one such line.
-10. Settled: an empty cooker above 100 C is reported (rule 9).
-11. **Should a basket that's in two cookers at once be listed?** It isn't, as names may be used again.
-    If one LOAD line has the wrong name, both cooks can pass, and nothing records the other basket's.
-12. **What time does a batch with a misdated record span?** From its earliest time to its latest, so
-    that no low manual reading is missed. If every LOAD line has the wrong year, the batches overlap,
-    and their sheets repeat each other's manual readings. The alternative is a limit on a batch's length.
+None.
 
 ## Rules that must always hold
 1. A gap in the readings never counts as cooking time.
@@ -49,6 +20,26 @@ all 5, 8, 9 and 11, where the choice leaves a basket off the list.
    no batch's result and no longest stretch.
 
 ## Other rules
+The quality manager has settled these, with README.md's formats, its 60 seconds for a gap, its
+meaning of a completed cook, and its rule that a batch passes or is listed as a whole:
+- A low manual reading breaks a stretch, but a good one never bridges a gap or lengthens a stretch.
+- A disagreement between an operator and the recorder doesn't list a batch by itself. A long enough
+  stretch before or after a low manual reading still passes, and the sheet shows the two readings
+  side by side.
+- Going back from `cook` to `heat` only ends a stretch, and the cook can still be completed.
+- A reading with a mistyped cooker or time doesn't count against the batch that it was meant for,
+  which can pass without it. An operator's is listed as a bad line if it falls in no batch. The
+  recorder's under a mistyped cooker is taken for an empty cooker's.
+- A bad line with no readable time counts only by its place in the log. So if a low manual reading is
+  entered late, and without its UTC offset, the line is listed but its batch can pass.
+- A basket that's in two cookers at once isn't listed for that, as names may be used again.
+- A batch spans from its earliest time to its latest, even if a record is misdated, so that no low
+  manual reading is missed. If every LOAD line has the wrong year, the batches overlap, and their
+  sheets repeat each other's manual readings.
+- A sheet names at most 100 bad lines, and says so when it's full. Those that count by their place in
+  the log are chosen before those that count by their time. The summary has every one.
+
+These were decided here:
 - A batch begins with a cooker's first basket, or with a phase other than `done` if no basket came
   first. It ends with `done`, with a basket that's loaded after its first phase, or with the log.
 - A phase that repeats the current one is ignored, and so are an empty cooker's `done` and its
@@ -64,8 +55,6 @@ all 5, 8, 9 and 11, where the choice leaves a basket off the list.
   the line. If the current batch has no `done`, such a line after its last change of phase counts
   against the next batch too. It counts against every cooker unless it names one, and its time, its
   type and its number of values are all right.
-- A sheet names at most 100 bad lines, and says so when it's full. Those that count by their place in
-  the log are chosen before those that count by their time. The summary has every one.
 - A cooker's record with a time before an earlier one's is a bad line, but is still used where it
   stands. So one time far in the future puts the rest of that cooker's log in doubt. It ends a
   silence like any other record, and the next silence is measured from its own time.

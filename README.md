@@ -87,7 +87,7 @@ reading below the product's temperature from the recorder or an operator. A batc
 - no bad line puts it in doubt;
 - and it has no silence of more than 15 minutes, or of more than `--max-silence` if that's given.
 
-Otherwise all of its baskets are listed. NOTES.md has the choices that the plant should confirm.
+Otherwise all of its baskets are listed. NOTES.md has the finer rules.
 
 A *silence* is the time from one of a batch's LOAD, PHASE and TEMP lines to the next, in the log's
 order, up to and including its first `cool`, or to its last line if it has none. Manual readings,
@@ -149,9 +149,10 @@ use the same libraries for CSV, times and numbers:
 | damaged_logs.tests | An undercooked batch, with one byte changed, or with a late low reading that has any bytes around it. | The same. Its undercooked basket, or what's left of that basket's line, also has to stay listed, unless the damage turned a low reading into another sound record. |
 
 Nothing can show that the log is true. A line that's lost without a trace, or damaged into another
-sound record, can let a batch pass (NOTES.md, question 8).
+sound record, can let a batch pass. A low reading with a mistyped cooker is lost to its batch in
+that way. A `--max-gap` below twice the recorder's interval makes even one lost reading a gap.
 
 A month of eight cookers with a reading every 10 seconds (2 million lines) takes about a second and
 200 MB of memory, or 5 seconds and 1.7 GB if nearly every line is bad. Both grow in proportion to the
-log, unless a wrong clock makes many of a cooker's batches overlap (NOTES.md, question 12). With the
-wrong year on every LOAD line, and 12 manual readings in each batch, that month takes 2.4 GB.
+log, unless a wrong clock makes many of a cooker's batches overlap. With the wrong year on every LOAD
+line, and 12 manual readings in each batch, that month takes 2.4 GB.
