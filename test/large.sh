@@ -54,3 +54,18 @@ code=0
 test "$code" = 1
 test "$(head -n 1 out)" = '824 batches, 0 passed. 1,648 baskets to examine. 297,528 bad lines in the log.'
 test "$(cat misdated-review/batch-* | wc -c)" -lt "$(wc -c < misdated)"
+
+# One cooker's batch has nothing but long silences, and another is hot and cold by turns with none.
+awk 'BEGIN {
+  print "2027-01-01T00:00:00Z,R1,LOAD,B1,peas,A2"
+  for (at = 1; at <= 200000; at++) {
+    time = sprintf("2027-01-%02dT%02d:%02d:%02dZ", 1 + at / 43200, at / 1800 % 24, at / 30 % 60, at % 30 * 2)
+    print time ",R1,TEMP,60\n" time ",R2,TEMP," (at % 2 ? 101 : 100)
+  }
+}' > lost
+
+code=0
+"$PROGRAM" --schedule plan --out lost-review --max-silence 1s lost > out || code=$?
+test "$code" = 1
+test "$(head -n 1 out)" = '1 batch, 0 passed. 1 basket to examine. 100,000 bad lines in the log.'
+test "$(grep -c ' 2 s$' lost-review/batch-0001.txt)" -eq 200000
