@@ -293,32 +293,10 @@ spec fn is_hot_after(lines: [Line], line: Line, cooker: Text) -> Bool {
   }
 }
 
-proof fn run_goes_on(lines: [Line], line: Line, cooker: Text) {
-  spec longer = lines + [line]
-  claim untrusted.is_in_hot_run(longer, cooker, lines.size + 2) == is_hot_after(lines, line, cooker)
-
-  prove every first in 1..=lines.size + 1 {
-    untrusted.has_batch(longer, cooker, first) == untrusted.has_batch(lines, cooker, first)
-  }
-
-  prove every first in 1..=lines.size {
-    untrusted.is_hot_run(longer, cooker, first, lines.size + 1)
-      == untrusted.is_hot_run(lines, cooker, first, lines.size + 1)
-  }
-
-  prove untrusted.is_hot_run(longer, cooker, lines.size + 1, lines.size + 2)
-    == (line is :record(record)
-      and record.cooker == cooker
-      and is_hot_reading(record)
-      and not untrusted.has_batch(lines, cooker, lines.size + 1))
-}
-
 proof fn runs_go_on(lines: [Line], line: Line) {
   claim every cooker: Text {
     untrusted.is_in_hot_run(lines + [line], cooker, lines.size + 2)
       == is_hot_after(lines, line, cooker)
-  } by {
-    run_goes_on(lines, line, cooker)
   }
 }
 
@@ -345,13 +323,6 @@ proof fn stays_first(record: Record, lines: [Line], line: Line) {
   prove every first in 1..=lines.size {
     untrusted.has_batch(longer, record.cooker, first)
       == untrusted.has_batch(lines, record.cooker, first)
-  }
-
-  prove every first in 1..=lines.size {
-    every end in 1..=lines.size + 1 {
-      untrusted.is_hot_run(longer, record.cooker, first, end)
-        == untrusted.is_hot_run(lines, record.cooker, first, end)
-    }
   }
 }
 

@@ -199,8 +199,6 @@ proof fn hot(
       if recorded[at].stamp.line == line {
         evidence.record_on(lines, line, batch.cooker)?.event == :temperature(recorded[at].celsius)
       }
-    } by {
-      reading_is_line(lines, batch, at)
     }
   }
 
@@ -337,7 +335,6 @@ proof fn loaded_together(lines: [Line], all: [Batch], at: Int, load: Record) {
       prove faithful.holds(all[own], other)
       if own < at {
         prove all[own].ended_on is some(end) and end <= all[at].began.line
-        prove all[own].phases.size > 0
         prove first < all[own].phases[0].stamp.line < load.stamp.line
         prove evidence.is_phase(lines, all[own].phases[0].stamp.line, load.cooker)
       }
