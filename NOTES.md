@@ -18,14 +18,19 @@ None.
    began. That rule only adds baskets to the list, and changes no longest stretch.
 9. A cooker that reads above 100 C with no batch is never passed over in silence. That rule changes
    no batch's result and no longest stretch.
+10. With a tolerance, no basket passes unless the thermometer confirmed the recorder during its own
+    batch's cook, and never found it high there.
+11. No basket's pass depends on cooking time recorded between its batch's last agreeing check and a
+    next check that's high, leaving low ones aside.
+12. A tolerance never takes a basket off the list, or changes a longest stretch.
 
 ## Other rules
 The quality manager has settled these, with README.md's formats, its 60 seconds for a gap, its
 meaning of a completed cook, and its rule that a batch passes or is listed as a whole:
 - A low manual reading breaks a stretch, but a good one never bridges a gap or lengthens a stretch.
-- A disagreement between an operator and the recorder doesn't list a batch by itself. A long enough
-  stretch before or after a low manual reading still passes, and the sheet shows the two readings
-  side by side.
+- Without `--tolerance`, a disagreement between an operator and the recorder doesn't list a batch by
+  itself. A long enough stretch before or after a low manual reading still passes, and the sheet
+  shows the two readings side by side. With it, the same goes for any that isn't a high check.
 - Going back from `cook` to `heat` only ends a stretch, and the cook can still be completed.
 - A reading with a mistyped cooker or time doesn't count against the batch that it was meant for,
   which can pass without it. An operator's is listed as a bad line if it falls in no batch. The
@@ -60,6 +65,14 @@ These were decided here:
   silence like any other record, and the next silence is measured from its own time.
 - A manual reading that falls in no batch is listed as a bad line, but counts against no batch.
 - A manual reading belongs to each batch of its cooker's whose records' times span its own.
+- A manual reading is at most one check in each batch that it belongs to. If its time is within two
+  of the batch's cook phases, it's compared with the latest reading that either allows.
+- A cooker's next batch is the next to begin in the log, whatever its times are. Of high checks that
+  share the earliest time, a sheet names the first in the log.
+- A product that isn't in the schedule never had a long enough stretch, so it keeps its batch from
+  being spared. A misdated reading that's after the last agreeing check doesn't count toward sparing
+  a batch, but still separates the stretches on either side of it (rule 2).
+- `--tolerance` is read as a temperature in the log is, so `.5` and `0.5000` both mean 0.5.
 - Times are kept to the microsecond, and any further digits are dropped.
 - A log with nothing but bad lines is reviewed and not refused, so that they're listed.
 - A schedule's `minutes` is used exactly as written. One that's too large for that, at about 36,000
