@@ -10,6 +10,7 @@ import ./readings { TimeLimit }
 import ./schedule { InvalidSchedule, Schedule }
 import ./sheet
 import ./summary
+import ./thermometer { Tolerance }
 
 // Files are only written by the call that saves a folder whole or not at all.
 claim never uses files except [
@@ -27,10 +28,14 @@ data Options {
   out: cli.File,  // a new folder for the review sheets and the list
   max_gap: TimeLimit = 60s,  // the longest time between two readings that isn't a gap
   max_silence: TimeLimit = 15m,  // the longest that a batch's records may stop before cooling
+  tolerance: Tolerance?,  // check each recorder against the thermometer, to within this many C
 }
 
 Options is cli.Cli {
-  log as "LOG", schedule as "--schedule FILE", out as "--out FOLDER"
+  log as "LOG",
+  schedule as "--schedule FILE",
+  out as "--out FOLDER",
+  tolerance as "--tolerance DEGREES"
 }
 
 // Each case holds the message for the user.
@@ -89,7 +94,8 @@ fn run(options: Options) -> Outcome {
   claim before io.write_stdout(_) { save_review returned _ }
 
   plan = read_schedule(options.schedule)
-  result = outcome.assess(read_log(options.log), plan, options.max_gap, options.max_silence)
+  log = read_log(options.log)
+  result = outcome.assess(log, plan, options.max_gap, options.max_silence, options.tolerance)
   summary_text = summary.text(result)
   save_review(options.out, result, summary_text)
   io.write_stdout(summary_text) catch e {

@@ -3,6 +3,7 @@ part proofs/outcome
 
 import ./batches { Basket, Batch }
 import ./cook_log { CookLog }
+import ./drift
 import ./evidence
 import ./faithful
 import ./readings { Celsius, ManualReading, Stamp, TimeLimit }
@@ -11,6 +12,7 @@ import ./review { Review }
 import ./schedule { Requirement, Schedule }
 import ./silence { Silence }
 import ./stretch
+import ./thermometer { Tolerance }
 import ./untrusted
 
 // `batch` is a position in the log's batches.
@@ -35,6 +37,7 @@ pub fn assess(
   plan: Schedule,
   max_gap: Duration,
   max_silence: TimeLimit,
+  tolerance: Tolerance? = none,
 ) -> Outcome {
   claim identical(result.log, old log) and result.reviews.size == result.log.batches.size
   claim every at, batch in result.log.batches {
@@ -92,7 +95,7 @@ pub fn assess(
     }
   }
 
-  reviews = log.batches.map(batch => review.review(batch, plan, max_gap, max_silence))
+  reviews = review_all(log.batches, plan, max_gap, max_silence, tolerance)
   listed = list_baskets(log.batches, reviews)
   prove every line in log.lines {
     if line is :record(load) and load.event is :load(_, _) {
@@ -105,6 +108,21 @@ pub fn assess(
   }
 
   Outcome { log, max_gap, max_silence, reviews, listed }
+}
+
+fn review_all(
+  all: [Batch],
+  plan: Schedule,
+  max_gap: Duration,
+  max_silence: TimeLimit,
+  tolerance: Tolerance?,
+) -> List<Review> {
+  allowed = tolerance else return all.map(batch => review.review(batch, plan, max_gap, max_silence))
+  comparisons = drift.compare(all, max_gap, allowed)
+  List.filled_by(
+    all.size,
+    at => review.review(all[at], plan, max_gap, max_silence, comparisons[at]),
+  )
 }
 
 fn list_baskets(all: [Batch], reviews: [Review]) -> List<Listed> {

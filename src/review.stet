@@ -1,5 +1,6 @@
 // Decides whether a batch had the cook that the schedule requires.
 import ./batches { Batch, PhaseChange }
+import ./drift { Comparison }
 import ./readings { Readings, TimeLimit }
 import ./schedule { Product, Requirement, Schedule }
 import ./silence { Silence }
@@ -14,6 +15,8 @@ pub table Finding | message: Str {
   loaded_mid_cook | "loaded while the batch before was still heating or cooking"
   bad_lines       | "the log has lines that can't be trusted"
   fell_silent     | "the log fell silent for too long"
+  read_high       | "the recorder read above the thermometer"
+  unconfirmed     | "no thermometer reading confirms the recorder"
 }
 
 pub type Check = unscheduled | measured(requirement: Requirement, longest: Stretch?)
@@ -22,6 +25,7 @@ pub data Review {
   findings: List<Finding>,
   checks: Map<Product, Check>,
   long_silences: List<Silence>,
+  comparison: Comparison?,  // This is none if no tolerance was given.
 }
 
 // Whether a single unbroken stretch is as hot and as long as required.
@@ -101,7 +105,13 @@ pub fn Review.passes(self) -> Bool {
   @findings.is_empty() and @checks.all((_, check) => check.is_met())
 }
 
-pub fn review(batch: Batch, plan: Schedule, max_gap: Duration, max_silence: TimeLimit) -> Review {
+pub fn review(
+  batch: Batch,
+  plan: Schedule,
+  max_gap: Duration,
+  max_silence: TimeLimit,
+  take comparison: Comparison? = none,
+) -> Review {
   claim result.passes() == should_pass(batch, plan, max_gap, max_silence)
   claim checks_each_product(result, batch, plan, max_gap)
   claim silence.are_too_long(result.long_silences, batch, max_silence)
@@ -120,7 +130,12 @@ pub fn review(batch: Batch, plan: Schedule, max_gap: Duration, max_silence: Time
   }
 
   long_silences = silence.longer_than(max_silence, batch)
-  Review { findings: findings(batch, long_silences), checks, long_silences }
+  var found = findings(batch, long_silences)
+  if comparison is some(compared) and recorder_finding(compared) is some(finding) {
+    found.push(finding)
+  }
+
+  Review { findings: found, checks, long_silences, comparison }
 }
 
 fn check_product(batch: Batch, product: Product, plan: Schedule, max_gap: Duration) -> Check {
@@ -143,6 +158,12 @@ fn findings(batch: Batch, long_silences: [Silence]) -> List<Finding> {
   if not batch.bad_lines.is_empty() { found.push(:bad_lines) }
   if not long_silences.is_empty() { found.push(:fell_silent) }
   found
+}
+
+fn recorder_finding(comparison: Comparison) -> Finding? {
+  if comparison.has(:high) { return :read_high }
+  if not comparison.has(:agrees) { return :unconfirmed }
+  none
 }
 
 fn cools_after_cook(phases: [PhaseChange]) -> Bool {
