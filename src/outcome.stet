@@ -23,6 +23,7 @@ pub data Outcome {
   log: CookLog,
   max_gap: Duration,
   max_silence: Duration,
+  tolerance: Tolerance?,
   reviews: List<Review>,
   listed: List<Listed>,
 }
@@ -107,7 +108,7 @@ pub fn assess(
     }
   }
 
-  Outcome { log, max_gap, max_silence, reviews, listed }
+  Outcome { log, max_gap, max_silence, tolerance, reviews, listed }
 }
 
 fn review_all(

@@ -1,5 +1,6 @@
 // The summary of a whole log: each batch's result, and what a qualified person must examine.
 import ./outcome { Outcome }
+import ./thermometer { Agreement, Check, Tolerance }
 import ./wording
 
 pub fn text(result: Outcome) -> Text {
@@ -17,6 +18,15 @@ pub fn text(result: Outcome) -> Text {
     ["Batch", "Cooker", "Basket", "Product", "Can size", "Reason"],
     basket_rows(result),
   )
+  if result.tolerance is some(tolerance) {
+    wording.add_section(
+      edit page,
+      "Thermometer checks",
+      ["Cooker", "Agreed", "High", "Low", "Worst"],
+      cooker_rows(result, tolerance),
+    )
+  }
+
   wording.add_section(
     edit page,
     "Bad lines",
@@ -48,5 +58,24 @@ fn basket_rows(result: Outcome) -> List<List<Text>> {
       product.can_size,
       wording.reason(result.reviews[entry.batch], product),
     ]
+  })
+}
+
+fn cooker_rows(result: Outcome, tolerance: Tolerance) -> List<List<Text>> {
+  var by_cooker = Map<Text, List<Check>>()
+  for at, batch in result.log.batches {
+    comparison = result.reviews[at].comparison else panic("with a tolerance, every batch has one")
+    by_cooker.get_or_insert(batch.cooker, []).extend(comparison.checks)
+  }
+
+  by_cooker.map((cooker, checks) => {
+    var row: List<Text> = [cooker]
+    for agreement in [Agreement.agrees, Agreement.high, Agreement.low] {
+      row.push("{checks.count(check => check.agreement(tolerance) == agreement)}")
+    }
+
+    worst = checks.max_by(check => (check.difference().abs(), check.difference()))
+    row.push(worst.map(check => wording.difference(check.difference())) else "none")
+    row
   })
 }

@@ -1,7 +1,7 @@
 // How values and verdicts are put into words, on the sheets and in the lists alike.
 import time
 import unicode
-import ./readings { Celsius, Stamp }
+import ./readings { Degrees, Stamp }
 import ./review { Check, Review }
 import ./schedule { Product }
 
@@ -15,7 +15,11 @@ pub fn duration(length: Duration) -> Text {
   if minutes == 0 { "{seconds} s" } else { "{minutes} min {seconds} s" }
 }
 
-pub fn temperature(celsius: Celsius) -> Text { "{celsius.text().without_trailing_zeros()} C" }
+pub fn temperature(degrees: Degrees) -> Text { "{degrees.text().without_trailing_zeros()} C" }
+
+pub fn difference(degrees: Degrees) -> Text {
+  if degrees > 0 { "+{temperature(degrees)}" } else { temperature(degrees) }
+}
 
 pub fn time_of(stamp: Stamp) -> Text {
   time.Timestamp.of(stamp.at).format_with_offset(stamp.offset)
@@ -68,3 +72,7 @@ expect duration(30s) == "30 s"
 expect duration(25m - 1us) == "24 min 59.999999 s"
 expect temperature(120) == "120 C"
 expect temperature(121.099) == "121.099 C"
+expect difference(0.6) == "+0.6 C"
+expect difference(0) == "0 C"
+expect difference(-0.001) == "-0.001 C"
+expect difference(250) == "+250 C"
