@@ -1,4 +1,5 @@
 // Runs the whole command with a tolerance.
+import csv
 import server/scenarios { CommandResult, read_file, run_command }
 import ./main
 
@@ -306,4 +307,231 @@ test "with no batches, there are no thermometer checks" with scenarios {
     expect run_command("--tolerance 0.5 {command}").stdout
       .contains("\n\nThermometer checks: none\n\nBad lines\n")
   })
+}
+
+test "a high check lists the batch before, past any with only low checks, and no batch after"
+    with scenarios {
+  log = """
+    2027-01-08T06:00:00-06:00,R1,LOAD,B1,beans,300x407
+    2027-01-08T06:00:00-06:00,R2,LOAD,B2,beans,300x407
+    2027-01-08T06:01:00-06:00,R1,PHASE,cook
+    2027-01-08T06:01:00-06:00,R1,TEMP,121.8
+    2027-01-08T06:01:00-06:00,R2,PHASE,cook
+    2027-01-08T06:01:00-06:00,R2,TEMP,121.8
+    2027-01-08T06:01:00-06:00,R2,MANUAL,121.7,A. Ortiz
+    2027-01-08T06:02:00-06:00,R1,TEMP,121.8
+    2027-01-08T06:02:00-06:00,R2,TEMP,121.8
+    2027-01-08T06:02:59-06:00,R1,MANUAL,121.7,A. Ortiz
+    2027-01-08T06:03:00-06:00,R1,TEMP,121.8
+    2027-01-08T06:03:00-06:00,R2,TEMP,121.8
+    2027-01-08T06:03:00-06:00,R2,MANUAL,121.7,A. Ortiz
+    2027-01-08T06:04:00-06:00,R1,TEMP,121.8
+    2027-01-08T06:04:00-06:00,R1,PHASE,cool
+    2027-01-08T06:04:00-06:00,R2,TEMP,121.8
+    2027-01-08T06:04:00-06:00,R2,PHASE,cool
+    2027-01-08T06:06:00-06:00,R1,PHASE,done
+    2027-01-08T06:06:00-06:00,R2,PHASE,done
+    2027-01-08T06:10:00-06:00,R1,LOAD,B3,beans,300x407
+    2027-01-08T06:10:00-06:00,R2,LOAD,B4,beans,300x407
+    2027-01-08T06:11:00-06:00,R1,PHASE,cook
+    2027-01-08T06:11:00-06:00,R1,TEMP,121.8
+    2027-01-08T06:11:00-06:00,R2,PHASE,cook
+    2027-01-08T06:11:00-06:00,R2,TEMP,121.8
+    2027-01-08T06:12:00-06:00,R1,TEMP,121.8
+    2027-01-08T06:12:00-06:00,R1,MANUAL,123,A. Ortiz
+    2027-01-08T06:12:00-06:00,R2,TEMP,121.8
+    2027-01-08T06:12:00-06:00,R2,MANUAL,121.2,A. Ortiz
+    2027-01-08T06:13:00-06:00,R1,TEMP,121.8
+    2027-01-08T06:13:00-06:00,R1,PHASE,cool
+    2027-01-08T06:13:00-06:00,R2,TEMP,121.8
+    2027-01-08T06:13:00-06:00,R2,PHASE,cool
+    2027-01-08T06:15:00-06:00,R1,PHASE,done
+    2027-01-08T06:15:00-06:00,R2,PHASE,done
+    2027-01-08T06:20:00-06:00,R1,LOAD,B5,beans,300x407
+    2027-01-08T06:20:00-06:00,R2,LOAD,B6,beans,300x407
+    2027-01-08T06:21:00-06:00,R1,PHASE,cook
+    2027-01-08T06:21:00-06:00,R1,TEMP,121.8
+    2027-01-08T06:21:00-06:00,R2,PHASE,cook
+    2027-01-08T06:21:00-06:00,R2,TEMP,121.8
+    2027-01-08T06:22:00-06:00,R1,TEMP,121.8
+    2027-01-08T06:22:00-06:00,R1,MANUAL,121.2,A. Ortiz
+    2027-01-08T06:22:00-06:00,R2,TEMP,121.8
+    2027-01-08T06:22:00-06:00,R2,MANUAL,121.7,A. Ortiz
+    2027-01-08T06:23:00-06:00,R1,TEMP,121.8
+    2027-01-08T06:23:00-06:00,R1,PHASE,cool
+    2027-01-08T06:23:00-06:00,R2,TEMP,121.8
+    2027-01-08T06:23:00-06:00,R2,PHASE,cool
+    2027-01-08T06:25:00-06:00,R1,PHASE,done
+    2027-01-08T06:25:00-06:00,R2,PHASE,done
+    """
+  stdout = """
+    6 batches, 2 passed. 4 baskets to examine. 0 bad lines in the log.
+
+    Batches
+      Batch  Cooker  Began                      Baskets  Result
+      1      R1      2027-01-08T06:00:00-06:00  1        EXAMINE
+      2      R2      2027-01-08T06:00:00-06:00  1        passed
+      3      R1      2027-01-08T06:10:00-06:00  1        EXAMINE
+      4      R2      2027-01-08T06:10:00-06:00  1        EXAMINE
+      5      R1      2027-01-08T06:20:00-06:00  1        EXAMINE
+      6      R2      2027-01-08T06:20:00-06:00  1        passed
+
+    Baskets to examine
+      Batch  Cooker  Basket  Product  Can size  Reason
+      1      R1      B1      beans    300x407   the recorder read high at its next check
+      3      R1      B3      beans    300x407   no thermometer reading confirms the recorder
+      4      R2      B4      beans    300x407   the recorder read above the thermometer
+      5      R1      B5      beans    300x407   the recorder read above the thermometer
+
+    Thermometer checks
+      Cooker  Agreed  High  Low  Worst
+      R1      1       1     1    -1.2 C
+      R2      3       1     0    +0.6 C
+
+    Bad lines: none
+
+    """
+  expect_to_examine(log, "0.5", stdout)
+}
+
+test "a batch is spared only if every product had its cook by its last agreeing check"
+    with scenarios {
+  log = """
+    2027-01-08T06:00:00-06:00,R1,LOAD,B1,beans,300x407
+    2027-01-08T06:00:00-06:00,R1,LOAD,B2,beans,603x700
+    2027-01-08T06:00:00-06:00,R2,LOAD,B3,beans,300x407
+    2027-01-08T06:00:00-06:00,R3,LOAD,B4,beans,300x407
+    2027-01-08T06:01:00-06:00,R1,PHASE,cook
+    2027-01-08T06:01:00-06:00,R1,TEMP,121.8
+    2027-01-08T06:01:00-06:00,R2,PHASE,cook
+    2027-01-08T06:01:00-06:00,R2,TEMP,121.8
+    2027-01-08T06:01:00-06:00,R2,MANUAL,121.7,A. Ortiz
+    2027-01-08T06:01:00-06:00,R3,PHASE,cook
+    2027-01-08T06:01:00-06:00,R3,TEMP,121.8
+    2027-01-08T06:02:00-06:00,R1,TEMP,121.8
+    2027-01-08T06:02:00-06:00,R2,TEMP,121.8
+    2027-01-08T06:02:00-06:00,R3,TEMP,121.8
+    2027-01-08T06:03:00-06:00,R1,TEMP,121.8
+    2027-01-08T06:03:00-06:00,R1,MANUAL,121.7,A. Ortiz
+    2027-01-08T06:03:00-06:00,R2,TEMP,121.8
+    2027-01-08T06:03:00-06:00,R2,PHASE,cool
+    2027-01-08T06:04:00-06:00,R1,TEMP,121.8
+    2027-01-08T06:04:00-06:00,R1,PHASE,cool
+    2027-01-08T06:04:00-06:00,R3,TEMP,121.8
+    2027-01-08T06:05:00-06:00,R2,PHASE,done
+    2027-01-08T06:05:00-06:00,R3,TEMP,121.8
+    2027-01-08T06:05:00-06:00,R3,MANUAL,121.7,A. Ortiz
+    2027-01-08T06:06:00-06:00,R1,PHASE,done
+    2027-01-08T06:06:00-06:00,R3,TEMP,121.8
+    2027-01-08T06:06:00-06:00,R3,PHASE,cool
+    2027-01-08T06:08:00-06:00,R3,PHASE,done
+    2027-01-08T06:10:00-06:00,R1,LOAD,B5,beans,300x407
+    2027-01-08T06:10:00-06:00,R2,LOAD,B6,beans,300x407
+    2027-01-08T06:10:00-06:00,R3,LOAD,B7,beans,300x407
+    2027-01-08T06:11:00-06:00,R1,PHASE,cook
+    2027-01-08T06:11:00-06:00,R1,TEMP,121.8
+    2027-01-08T06:11:00-06:00,R2,PHASE,cook
+    2027-01-08T06:11:00-06:00,R2,TEMP,121.8
+    2027-01-08T06:11:00-06:00,R3,PHASE,cook
+    2027-01-08T06:11:00-06:00,R3,TEMP,121.8
+    2027-01-08T06:12:00-06:00,R1,TEMP,121.8
+    2027-01-08T06:12:00-06:00,R1,MANUAL,121.7,A. Ortiz
+    2027-01-08T06:12:00-06:00,R1,MANUAL,121.2,A. Ortiz
+    2027-01-08T06:12:00-06:00,R2,TEMP,121.8
+    2027-01-08T06:12:00-06:00,R3,TEMP,121.8
+    2027-01-08T06:12:00-06:00,R3,MANUAL,121.2,A. Ortiz
+    2027-01-08T06:13:00-06:00,R1,TEMP,121.8
+    2027-01-08T06:13:00-06:00,R1,PHASE,cool
+    2027-01-08T06:13:00-06:00,R2,TEMP,121.8
+    2027-01-08T06:13:00-06:00,R2,MANUAL,121.2,A. Ortiz
+    2027-01-08T06:13:00-06:00,R2,PHASE,cool
+    2027-01-08T06:13:00-06:00,R3,TEMP,121.8
+    2027-01-08T06:13:00-06:00,R3,PHASE,cool
+    2027-01-08T06:15:00-06:00,R1,PHASE,done
+    2027-01-08T06:15:00-06:00,R2,PHASE,done
+    2027-01-08T06:15:00-06:00,R3,PHASE,done
+    2027-01-08T06:11:00-06:00,R2,MANUAL,121.7,A. Ortiz
+    """
+  stdout = """
+    6 batches, 1 passed. 6 baskets to examine. 0 bad lines in the log.
+
+    Batches
+      Batch  Cooker  Began                      Baskets  Result
+      1      R1      2027-01-08T06:00:00-06:00  2        EXAMINE
+      2      R2      2027-01-08T06:00:00-06:00  1        passed
+      3      R3      2027-01-08T06:00:00-06:00  1        EXAMINE
+      4      R1      2027-01-08T06:10:00-06:00  1        EXAMINE
+      5      R2      2027-01-08T06:10:00-06:00  1        EXAMINE
+      6      R3      2027-01-08T06:10:00-06:00  1        EXAMINE
+
+    Baskets to examine
+      Batch  Cooker  Basket  Product  Can size  Reason
+      1      R1      B1      beans    300x407   the recorder read high at its next check
+      1      R1      B2      beans    603x700   the recorder read high at its next check
+      3      R3      B4      beans    300x407   the recorder read high at its next check
+      4      R1      B5      beans    300x407   the recorder read above the thermometer
+      5      R2      B6      beans    300x407   the recorder read above the thermometer
+      6      R3      B7      beans    300x407   the recorder read above the thermometer
+
+    Thermometer checks
+      Cooker  Agreed  High  Low  Worst
+      R1      2       1     0    +0.6 C
+      R2      2       1     0    +0.6 C
+      R3      1       1     0    +0.6 C
+
+    Bad lines: none
+
+    """
+  expect_to_examine(log, "0.5", stdout)
+}
+
+// Returns why a basket is listed, if the lines of its cook are followed by a batch with a high
+// check. Each line starts with a time such as 06:30.
+fn reason_before_high_check(lines: [Str]) -> Text? {
+  first: List<Str> = ["06:00,LOAD,B1,beans,300x407", "06:00,PHASE,cook"]
+  last: List<Str> = [
+    "06:10,PHASE,cool", "07:00,PHASE,done", "07:00,PHASE,cook", "07:01,TEMP,122",
+    "07:01,MANUAL,121,Bo",
+  ]
+  log = (first + lines + last).map(line => "2027-01-08T{line[..5]}:00Z,R1{line[5..]}\n")
+  var reason: Text? = none
+  with_log(log.join(""), () => {
+    expect run_command("--tolerance 0.5 {command}").exit_code == 1
+    rows = csv.rows(read_file("review/examine.csv") else "missing", ',')
+    reason = rows.first_where(row => row[3] == "B1").map(row => row[6])
+  })
+
+  reason
+}
+
+const read_high_next = "the recorder read high at its next check"
+
+test "it's the last agreeing check by time that spares a batch, and not a later low one"
+    with scenarios {
+  cook: List<Str> = ["06:00,TEMP,122", "06:01,TEMP,122", "06:02,TEMP,122"]
+  expect reason_before_high_check(cook + ["06:02,MANUAL,122,Ann", "06:01,MANUAL,122,Ann"]) is none
+  expect reason_before_high_check(cook + ["06:01,MANUAL,122,Ann", "06:02,MANUAL,123,Ann"])
+    == read_high_next
+}
+
+test "a cold manual reading still breaks the stretch that would spare a batch" with scenarios {
+  expect reason_before_high_check([
+    "06:00,TEMP,121.1",
+    "06:00,MANUAL,121,Ann",
+    "06:01,TEMP,122",
+    "06:02,TEMP,122",
+    "06:02,MANUAL,122,Ann",
+    "06:03,TEMP,122",
+  ]) == read_high_next
+}
+
+test "so does a misdated reading from after the check" with scenarios {
+  expect reason_before_high_check([
+    "06:00,TEMP,122",
+    "06:01,TEMP,122",
+    "06:05,TEMP,122",
+    "06:02,TEMP,122",
+    "06:02,MANUAL,122,Ann",
+  ])
+    == "the log has lines that can't be trusted; {read_high_next}; held 121.1 C for 1 min, needs 2 min"
 }

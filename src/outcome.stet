@@ -83,7 +83,7 @@ pub fn assess(
       result.listed.has(Listed { batch: at, basket })
         or (batch.phases.any(change => change.phase == :cook)
           and batch.phases.any(change => change.phase == :cool)
-          and review.suits(batch, basket.product, plan, max_gap))
+          and review.suits(batch.readings, basket.product, plan, max_gap))
     }
   }
 

@@ -1,7 +1,7 @@
 // Decides whether a batch had the cook that the schedule requires.
 import ./batches { Batch, PhaseChange }
 import ./drift { Comparison }
-import ./readings { Readings, TimeLimit }
+import ./readings { Reading, Readings, TimeLimit }
 import ./schedule { Product, Requirement, Schedule }
 import ./silence { Silence }
 import ./stretch { Stretch }
@@ -17,6 +17,7 @@ pub table Finding | message: Str {
   fell_silent     | "the log fell silent for too long"
   read_high       | "the recorder read above the thermometer"
   unconfirmed     | "no thermometer reading confirms the recorder"
+  read_high_next  | "the recorder read high at its next check"
 }
 
 pub type Check = unscheduled | measured(requirement: Requirement, longest: Stretch?)
@@ -38,9 +39,8 @@ pub spec fn had_cook(readings: Readings, requirement: Requirement, max_gap: Dura
   }
 }
 
-pub spec fn suits(batch: Batch, product: Product, plan: Schedule, max_gap: Duration) -> Bool {
-  plan.requirements.get(product) is some(requirement)
-    and had_cook(batch.readings, requirement, max_gap)
+pub spec fn suits(readings: Readings, product: Product, plan: Schedule, max_gap: Duration) -> Bool {
+  plan.requirements.get(product) is some(requirement) and had_cook(readings, requirement, max_gap)
 }
 
 // Whether a cook went straight on to cooling, with no abort, and no heating after any cooling.
@@ -69,13 +69,13 @@ pub spec fn should_pass(
 ) -> Bool {
   is_in_order(batch)
     and silence.has_none_too_long(batch, max_silence)
-    and every basket in batch.baskets { suits(batch, basket.product, plan, max_gap) }
+    and every basket in batch.baskets { suits(batch.readings, basket.product, plan, max_gap) }
 }
 
 // Whether a check holds the schedule's own requirement, and the longest stretch that met it.
 pub spec fn is_check_of(
   check: Check,
-  batch: Batch,
+  readings: Readings,
   product: Product,
   plan: Schedule,
   max_gap: Duration,
@@ -83,7 +83,7 @@ pub spec fn is_check_of(
   match check {
     :unscheduled => not plan.requirements.has(product)
     :measured(requirement, longest) => plan.requirements.get(product) == requirement
-      and stretch.is_longest(longest, batch.readings, requirement.minimum, max_gap)
+      and stretch.is_longest(longest, readings, requirement.minimum, max_gap)
   }
 }
 
@@ -94,7 +94,9 @@ pub spec fn checks_each_product(
   max_gap: Duration,
 ) -> Bool {
   (every basket in batch.baskets { verdict.checks.has(basket.product) })
-    and every product, check in verdict.checks { is_check_of(check, batch, product, plan, max_gap) }
+    and every product, check in verdict.checks {
+      is_check_of(check, batch.readings, product, plan, max_gap)
+    }
 }
 
 pub fn Check.is_met(self) -> Bool {
@@ -120,30 +122,31 @@ pub fn review(
   for at, basket in batch.baskets {
     invariant every done in batch.baskets[..at] { checks.has(done.product) }
     invariant every product, check in checks {
-      check.is_met() == suits(batch, product, plan, max_gap)
-        and is_check_of(check, batch, product, plan, max_gap)
+      check.is_met() == suits(batch.readings, product, plan, max_gap)
+        and is_check_of(check, batch.readings, product, plan, max_gap)
         and any loaded in batch.baskets { loaded.product == product }
     }
 
     if checks.has(basket.product) { continue }
-    checks[basket.product] = check_product(batch, basket.product, plan, max_gap)
+    checks[basket.product] = check_product(batch.readings, basket.product, plan, max_gap)
   }
 
   long_silences = silence.longer_than(max_silence, batch)
   var found = findings(batch, long_silences)
-  if comparison is some(compared) and recorder_finding(compared) is some(finding) {
+  if comparison is some(compared)
+      and recorder_finding(batch, compared, plan, max_gap) is some(finding) {
     found.push(finding)
   }
 
   Review { findings: found, checks, long_silences, comparison }
 }
 
-fn check_product(batch: Batch, product: Product, plan: Schedule, max_gap: Duration) -> Check {
-  claim result.is_met() == suits(batch, product, plan, max_gap)
-  claim is_check_of(result, batch, product, plan, max_gap)
+fn check_product(readings: Readings, product: Product, plan: Schedule, max_gap: Duration) -> Check {
+  claim result.is_met() == suits(readings, product, plan, max_gap)
+  claim is_check_of(result, readings, product, plan, max_gap)
 
   requirement = plan.requirements.get(product) else return :unscheduled
-  :measured(requirement, stretch.longest(batch.readings, requirement.minimum, max_gap))
+  :measured(requirement, stretch.longest(readings, requirement.minimum, max_gap))
 }
 
 fn findings(batch: Batch, long_silences: [Silence]) -> List<Finding> {
@@ -160,10 +163,34 @@ fn findings(batch: Batch, long_silences: [Silence]) -> List<Finding> {
   found
 }
 
-fn recorder_finding(comparison: Comparison) -> Finding? {
+fn recorder_finding(
+  batch: Batch,
+  comparison: Comparison,
+  plan: Schedule,
+  max_gap: Duration,
+) -> Finding? {
   if comparison.has(:high) { return :read_high }
-  if not comparison.has(:agrees) { return :unconfirmed }
-  none
+  confirmed = comparison.last_agreeing() else return :unconfirmed
+  next = try comparison.next
+  if next.check.agreement(comparison.tolerance) != :high { return none }
+  if is_cooked_by(confirmed.at(), batch, plan, max_gap) { none } else { :read_high_next }
+}
+
+// Whether every product had its cook by then.
+fn is_cooked_by(end: Moment, batch: Batch, plan: Schedule, max_gap: Duration) -> Bool {
+  so_far = cut_off(batch.readings, end)
+  products = Set.of(batch.baskets.map(basket => basket.product))
+  products.all(product => check_product(so_far, product, plan, max_gap).is_met())
+}
+
+// Takes the recorder's readings after `end` out of the cook. Dropping them would join the stretches
+// on either side of a misdated one.
+fn cut_off(readings: Readings, end: Moment) -> Readings {
+  recorded = readings.recorded.map(reading => {
+    if reading.stamp.at <= end { reading } else { Reading { ..reading, cook: none } }
+  })
+
+  Readings { recorded, manual: readings.manual }
 }
 
 fn cools_after_cook(phases: [PhaseChange]) -> Bool {

@@ -9,6 +9,7 @@ pub data Check { manual: ManualReading, recorder: Celsius }
 
 pub type Agreement = agrees | high | low
 
+pub fn Check.at(self) -> Moment { @manual.stamp.at }
 pub fn Check.difference(self) -> Degrees { @recorder - @manual.celsius }
 
 pub fn Check.agreement(self, tolerance: Tolerance) -> Agreement {
