@@ -11,6 +11,8 @@ fn with_log(log: Str, scene: fn()) {
   scenarios.run(main.main, autostart: false, files: [("plan", plan), ("log", log)], scene)
 }
 
+fn saved(name: Str) -> Text { read_file("review/{name}") else panic("{name} wasn't saved") }
+
 fn expect_to_examine(log: Str, tolerance: Str, stdout: Text) {
   with_log(log, () => {
     expect run_command("--tolerance {tolerance} {command}")
@@ -497,7 +499,7 @@ fn reason_before_high_check(lines: [Str]) -> Text? {
   var reason: Text? = none
   with_log(log.join(""), () => {
     expect run_command("--tolerance 0.5 {command}").exit_code == 1
-    rows = csv.rows(read_file("review/examine.csv") else "missing", ',')
+    rows = csv.rows(saved("examine.csv"), ',')
     reason = rows.first_where(row => row[3] == "B1").map(row => row[6])
   })
 
@@ -534,4 +536,51 @@ test "so does a misdated reading from after the check" with scenarios {
     "06:02,MANUAL,122,Ann",
   ])
     == "the log has lines that can't be trusted; {read_high_next}; held 121.1 C for 1 min, needs 2 min"
+}
+
+test "a sheet shows its checks, and the later one that listed it" with scenarios {
+  log = """
+    2027-01-08T06:00:00-06:00,R1,LOAD,B1,beans,300x407
+    2027-01-08T06:01:00-06:00,R1,PHASE,cook
+    2027-01-08T06:01:00-06:00,R1,TEMP,121.8
+    2027-01-08T06:02:00-06:00,R1,TEMP,121.8
+    2027-01-08T06:02:30-06:00,R1,MANUAL,121.7,Ann
+    2027-01-08T06:03:00-06:00,R1,TEMP,121.8
+    2027-01-08T06:03:00-06:00,R1,MANUAL,123,Bo
+    2027-01-08T06:03:00-06:00,R1,PHASE,cool
+    2027-01-08T06:10:00-06:00,R1,LOAD,B2,beans,300x407
+    2027-01-08T06:11:00-06:00,R1,PHASE,done
+    2027-01-08T06:20:00-06:00,R1,PHASE,cook
+    2027-01-08T06:20:00-06:00,R1,TEMP,121.8
+    2027-01-08T06:20:00-06:00,R1,MANUAL,121.8,Ann
+    2027-01-08T06:20:00-06:00,R1,MANUAL,121.2,Bo
+    2027-01-08T06:20:00-06:00,R1,MANUAL,120,Cy
+    2027-01-08T06:01:00-06:00,R1,MANUAL,121.8,Cy
+    """
+  with_log(log, () => {
+    expect run_command("--tolerance 0.25 {command}").exit_code == 1
+    (first, second, third) =
+      (saved("batch-0001.txt"), saved("batch-0002.txt"), saved("batch-0003.txt"))
+    expect first.contains("""
+      Result: EXAMINE
+        - the recorder read high at its next check
+      Last agreeing check: 2027-01-08T06:02:30-06:00 (line 5)
+      Next check, high:    2027-01-08T06:20:00-06:00 (line 14), in batch 3
+
+      """)
+    expect first.contains("""
+      Thermometer checks, with a tolerance of 0.25 C
+        Line  Time                       Operator  Reading  Recorder  Difference  Result
+        16    2027-01-08T06:01:00-06:00  Cy        121.8 C  121.8 C   0 C         agrees
+        5     2027-01-08T06:02:30-06:00  Ann       121.7 C  121.8 C   +0.1 C      agrees
+        7     2027-01-08T06:03:00-06:00  Bo        123 C    121.8 C   -1.2 C      low
+
+      Reviewed by:
+      """)
+    expect second.contains("\nThermometer checks, with a tolerance of 0.25 C: none\n")
+    expect not second.contains("Next check")
+    expect third.contains("Bo        121.2 C  121.8 C   +0.6 C      high\n")
+    expect saved("examine.csv")
+      .contains("no completed cook; the recorder read above the thermometer")
+  })
 }

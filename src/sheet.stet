@@ -1,6 +1,7 @@
 // The review sheet for one batch, with the evidence for its result.
 import printf
 import ./batches { Batch, max_bad_lines }
+import ./drift { Comparison }
 import ./readings { Stamp }
 import ./review { Check, Review }
 import ./wording { add_section, duration, temperature, time_of }
@@ -22,6 +23,10 @@ pub fn text(
     if batch.bad_lines.size == max_bad_lines {
       page.add("There may be more, as a sheet names only {max_bad_lines}.\n")
     }
+  }
+
+  if verdict.comparison is some(comparison) and verdict.findings.has(:read_high_next) {
+    page.add(describe_drift(comparison))
   }
 
   for product, check in verdict.checks {
@@ -50,8 +55,21 @@ pub fn text(
   manual_columns = ["Line", "Time", "Operator", "Reading", "Recorder"]
   add_section(edit page, "Manual readings", manual_columns, manual_rows(batch, max_gap))
 
+  if verdict.comparison is some(comparison) {
+    heading = "Thermometer checks, with a tolerance of {temperature(comparison.tolerance)}"
+    columns = ["Line", "Time", "Operator", "Reading", "Recorder", "Difference", "Result"]
+    add_section(edit page, heading, columns, thermometer_rows(comparison))
+  }
+
   page.add("\nReviewed by: ______________________  Date: ______________\n")
   page
+}
+
+fn describe_drift(comparison: Comparison) -> Text {
+  agreed = comparison.last_agreeing() else panic("the finding needs an agreeing check")
+  next = comparison.next else panic("the finding needs a later check")
+  "Last agreeing check: {time_and_line(agreed.manual.stamp)}\n"
+    + "Next check, high:    {time_and_line(next.check.manual.stamp)}, in batch {next.batch + 1}\n"
 }
 
 fn describe_check(batch: Batch, check: Check) -> Text {
@@ -114,6 +132,18 @@ fn manual_rows(batch: Batch, max_gap: Duration) -> List<List<Text>> {
     }
 
     located(manual.stamp, [manual.operator, temperature(manual.celsius), recorder])
+  })
+}
+
+fn thermometer_rows(comparison: Comparison) -> List<List<Text>> {
+  comparison.checks.map(check => {
+    located(check.manual.stamp, [
+      check.manual.operator,
+      temperature(check.manual.celsius),
+      temperature(check.recorder),
+      wording.difference(check.difference()),
+      check.agreement(comparison.tolerance).name,
+    ])
   })
 }
 
