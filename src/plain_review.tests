@@ -6,7 +6,7 @@ import time
 pub const plan =
   "product,can_size,min_celsius,minutes\npeas,A2,121,1\npeas,A10,121,2\ncorn,A2,118,1.5\n"
 
-type Degrees = Decimal(3)
+pub type Degrees = Decimal(3)
 
 data Need { minimum: Degrees, hold: Duration }
 
@@ -35,11 +35,13 @@ pub data Verdict {
   findings: List<Text>,
   stretches: List<Text>,  // The longest for each product that's in the schedule.
   silences: List<Text>,
+  thermometer: List<Text>,  // The two checks behind a finding about the next, and then its own.
   bad_lines: List<Int>,
   listed: List<Listing>,
 }
 
-pub data Answer { batches: List<Verdict>, bad_lines: List<Int> }
+// `cookers` has the rows of the summary's thermometer checks.
+pub data Answer { batches: List<Verdict>, bad_lines: List<Int>, cookers: List<Text> }
 
 fn temperature(text: Str) -> Degrees? {
   celsius = try Degrees.read(text)
@@ -126,7 +128,7 @@ fn split_into_runs(entries: [Entry]) -> List<Run> {
 }
 
 // Tries every pair of the recorder's readings as the two ends.
-fn longest(run: Run, by_hand: [Entry], minimum: Degrees) -> Duration? {
+fn longest(run: Run, by_hand: [Entry], minimum: Degrees, until: Moment? = none) -> Duration? {
   recorded = run.of_kind("TEMP")
   low = (recorded + by_hand).filter(entry => entry.celsius() < minimum)
   var lengths = List<Duration>()
@@ -135,6 +137,7 @@ fn longest(run: Run, by_hand: [Entry], minimum: Degrees) -> Duration? {
     if not phase.is_phase("cook") { continue }
     for last in first + 1..recorded.size {
       end = recorded[last]
+      if until is some(limit) and end.at > limit { break }
       if not (0s <= end.at - recorded[last - 1].at <= 60s) { break }
       if run.changes().any(change => start.line < change.line < end.line) { break }
       if not low.any(entry => start.at <= entry.at <= end.at) { lengths.push(end.at - start.at) }
@@ -182,8 +185,101 @@ fn findings(run: Run, is_in_doubt: Bool) -> List<Text> {
   possible.filter(pair => pair.0).map(pair => pair.1)
 }
 
-fn judge(run: Run, by_hand: [Entry], bad_lines: [Int]) -> Verdict {
-  found = findings(run, not bad_lines.is_empty())
+// `batch` is a position among the runs.
+data Check { batch: Int, manual: Entry, difference: Degrees, result: Text }
+
+// Tries every cook phase with every one of the recorder's readings.
+fn recorder_at(run: Run, at: Moment) -> Degrees? {
+  changes = run.changes()
+  var usable = List<Entry>()
+  for cook in changes.filter(change => change.is_phase("cook")) {
+    next = changes.first_where(change => change.line > cook.line)
+    if at < cook.at or at > (next?.at else at) { continue }
+    usable.append(run.of_kind("TEMP").filter(entry => {
+      cook.line < entry.line <= (next?.line else entry.line) and at - 60s <= entry.at <= at
+    }))
+  }
+
+  latest = try usable.map(entry => entry.at).max()
+  usable.filter(entry => entry.at == latest).map(entry => entry.celsius()).min()
+}
+
+fn Run.manual_readings(self, by_hand: [Entry]) -> List<Entry> {
+  by_hand.filter(entry => entry.cooker == @cooker() and @was_running(entry.at))
+}
+
+// Returns them by batch, then by time, and then by line.
+fn all_checks(runs: [Run], by_hand: [Entry], tolerance: Degrees) -> List<Check> {
+  var checks = List<Check>()
+  for batch, run in runs {
+    for manual in run.manual_readings(by_hand).sorted_by(entry => (entry.at, entry.line)) {
+      difference = (recorder_at(run, manual.at) else continue) - manual.celsius()
+      result = if difference.abs() <= tolerance {
+        "agrees"
+      } else if difference > 0 {
+        "high"
+      } else {
+        "low"
+      }
+
+      checks.push(Check { batch, manual, difference, result })
+    }
+  }
+
+  checks
+}
+
+fn signed(difference: Degrees) -> Text {
+  "{if difference > 0 { "+" } else { "" }}{difference.text().without_trailing_zeros()} C"
+}
+
+// What the thermometer adds to a batch's verdict.
+data Opinion { findings: List<Text> = [], lines: List<Text> = [] }
+
+fn opinion_of(batch: Int, run: Run, by_hand: [Entry], checks: [Check]) -> Opinion {
+  own = checks.filter(check => check.batch == batch)
+  lines = own.map(check => "{check.manual.line} {signed(check.difference)} {check.result}")
+  if own.any(check => check.result == "high") {
+    return Opinion { findings: ["the recorder read above the thermometer"], lines }
+  }
+
+  agreed = own.last_where(check => check.result == "agrees")?.manual.at
+    else return Opinion { findings: ["no thermometer reading confirms the recorder"], lines }
+  later = checks.filter(check => {
+    check.batch > batch and check.manual.cooker == run.cooker() and check.result != "low"
+  })
+
+  high = later.first_where(check => {
+    check.batch == later[0].batch
+      and check.manual.at == later[0].manual.at
+      and check.result == "high"
+  }) else return Opinion { lines }
+
+  is_spared = run.of_kind("LOAD").all(load => {
+    need_of(load.values[1], load.values[2]) is some(need)
+      and (longest(run, by_hand, need.minimum, agreed) else 0s) >= need.hold
+  })
+
+  if is_spared { return Opinion { lines } }
+  named: List<Text> = ["{agreed}", "{high.manual.line}), in batch {high.batch + 1}"]
+  Opinion { findings: ["the recorder read high at its next check"], lines: named + lines }
+}
+
+fn cooker_rows(runs: [Run], checks: [Check]) -> List<Text> {
+  Set.of(runs.map(run => run.cooker())).map(cooker => {
+    own = checks.filter(check => check.manual.cooker == cooker)
+    counts = ["agrees", "high", "low"].map(result => "{own.count(check => check.result == result)}")
+    var worst = "none"
+    if own.map(check => check.difference.abs()).max() is some(most) {
+      worst = signed(if own.any(check => check.difference == most) { most } else { -most })
+    }
+
+    "{cooker} {counts.join(" ")} {worst}"
+  })
+}
+
+fn judge(run: Run, by_hand: [Entry], bad_lines: [Int], opinion: Opinion) -> Verdict {
+  found = findings(run, not bad_lines.is_empty()) + opinion.findings
   var stretches = Map<List<Text>, Text>(), listed = List<Listing>(), passes = found.is_empty()
   for load in run.of_kind("LOAD") {
     [basket, product, can_size] = load.values else panic("it was read before")
@@ -212,6 +308,7 @@ fn judge(run: Run, by_hand: [Entry], bad_lines: [Int]) -> Verdict {
     findings: found,
     stretches: stretches.values(),
     silences: long_silences(run),
+    thermometer: opinion.lines,
     bad_lines: copy bad_lines,
     listed: if passes { [] } else { listed },
   }
@@ -237,7 +334,7 @@ fn hot_with_no_batch(own: [Entry], runs: [Run]) -> List<Int> {
   })
 }
 
-pub fn answer(log: [u8]) -> Answer {
+pub fn answer(log: [u8], tolerance: Degrees? = none) -> Answer {
   var own = List<Entry>(), by_hand = List<Entry>(), doubts = List<Doubt>(), line = 0
   for bytes in log.replace("\r\n", "\n").split('\n') {
     line += 1
@@ -260,17 +357,20 @@ pub fn answer(log: [u8]) -> Answer {
   }
 
   runs = split_into_runs(own)
+  checks = tolerance.map(allowed => all_checks(runs, by_hand, allowed))
   var batches = List<Verdict>(), strays = copy by_hand
   for at, run in runs {
-    during = by_hand.filter(entry => entry.cooker == run.cooker() and run.was_running(entry.at))
+    during = run.manual_readings(by_hand)
     strays.retain(entry => not during.has(entry))
     against = doubts.filter(doubt => counts_against(doubt, run, runs[..at]))
-    batches.push(judge(run, during, against.map(doubt => doubt.line)))
+    opinion = checks.map(all => opinion_of(at, run, during, all)) else Opinion {}
+    batches.push(judge(run, during, against.map(doubt => doubt.line), opinion))
   }
 
   var bad_lines = doubts.map(doubt => doubt.line) + strays.map(entry => entry.line)
   for hot in hot_with_no_batch(own, runs) { bad_lines.push_unique(hot) }
-  Answer { batches, bad_lines: bad_lines.sorted() }
+  cookers = checks.map(all => cooker_rows(runs, all)) else []
+  Answer { batches, bad_lines: bad_lines.sorted(), cookers }
 }
 
 test "the model finds a stretch, a shortfall and a bad line" {

@@ -6,7 +6,7 @@ import random { Rng }
 import time
 import server/scenarios { read_file, run_command }
 import ./main
-import ./plain_review { Answer, Verdict }
+import ./plain_review { Answer, Degrees, Verdict }
 
 fn pick(edit rng: Rng, items: [Str]) -> Text { items[rng.below(items.size)] }
 
@@ -110,9 +110,22 @@ fn pause(edit rng: Rng, edit lines: List<Line>) {
   for edit line in lines[from..] { line.second += seconds }
 }
 
-fn draw_log(seed: u64, has_pause: Bool) -> Text {
+// Most of the recorder's readings are checked to within half a degree, or to just more.
+fn add_checks(edit rng: Rng, edit lines: List<Line>) {
+  errors: List<Degrees> = [0, 0, 0, 0.5, 0.5, 0.501, 2, -0.001, -0.5, -0.501]
+  for line in copy lines {
+    recorded = Degrees.read(line.rest.strip_prefix("TEMP,") else continue) else continue
+    if rng.below(3) > 0 { continue }
+    second = line.second + [-1, 0, 0, 0, 0, 1, 60, 61][rng.below(8)]
+    rest = "MANUAL,{recorded + errors[rng.below(errors.size)]},Cy"
+    lines.push(Line { ..line, second, rest })
+  }
+}
+
+pub fn draw_log(seed: u64, has_pause: Bool, has_checks: Bool = false) -> Text {
   var rng = random.new(seed)
   var lines = cooker_lines(edit rng, "R1") + cooker_lines(edit rng, "R2")
+  if has_checks { add_checks(edit rng, edit lines) }
   lines.sort_by(line => line.second)
   if has_pause { pause(edit rng, edit lines) }
   var log = lines.map(line => line.text())
@@ -125,7 +138,8 @@ pub data Report {
   exit_code: Int,
   totals: Text,
   list: List<List<Text>>,    // The rows of examine.csv. Of a bad line's, just its number.
-  sheets: List<List<Text>>,  // Cooker, result, findings, bad lines, stretches and silences.
+  sheets: List<List<Text>>,  // Cooker, result, findings, bad lines, stretches, silences and checks.
+  cookers: List<Text>,       // The rows of the summary's thermometer checks.
 }
 
 fn sheet_lines(batch: Verdict) -> List<Text> {
@@ -136,7 +150,7 @@ fn sheet_lines(batch: Verdict) -> List<Text> {
   lines.append(batch.findings.map(finding => "  - {finding}"))
   lines.append(batch.bad_lines.map(line => "bad line {line}"))
   lines.append(batch.stretches.map(length => "  Longest stretch: {length}"))
-  lines + batch.silences
+  lines + batch.silences + batch.thermometer
 }
 
 pub fn expected_report(answer: Answer) -> Report {
@@ -159,7 +173,13 @@ pub fn expected_report(answer: Answer) -> Report {
     + "{baskets.size.with_noun("basket", "baskets")} to examine. "
     + "{answer.bad_lines.size.with_noun("bad line", "bad lines")} in the log."
   sheets = answer.batches.map(batch => sheet_lines(batch))
-  Report { exit_code: if list.is_empty() { 0 } else { 1 }, totals, list, sheets }
+  Report {
+    exit_code: if list.is_empty() { 0 } else { 1 },
+    totals,
+    list,
+    sheets,
+    cookers: answer.cookers,
+  }
 }
 
 fn read_sheet(page: Str) -> List<Text> {
@@ -175,20 +195,36 @@ fn read_sheet(page: Str) -> List<Text> {
     }
   }
 
-  silences = page.cut_text("\nSilences of more than 15 min").1 else return lines
-  for row in silences.cut_text("\n\n").0.lines()[2..] {
-    cells = row.words().list()
+  for cells in table_rows(page, "Silences of more than 15 min") {
     times = cells[1..3].map(cell => time.parse(cell) else panic("a silence has two times"))
     lines.push("{cells[0]} {times[0]} {times[1]} {cells[3..].join(" ")}")
   }
 
-  lines
+  for line in page.lines() {
+    if line.strip_prefix("Last agreeing check: ") is some(rest) {
+      lines.push("{time.parse(rest.cut(' ').0) else panic("a check has a time")}")
+    } else if line.starts_with("Next check") {
+      lines.push(line.cut_text("(line ").1 else panic("a check has a line"))
+    }
+  }
+
+  lines + table_rows(page, "Thermometer checks")
+    .map(cells => "{cells[0]} {cells.last_items(3).join(" ")}")
 }
 
-pub fn actual_report(log: [u8]) -> Report {
+// Returns the words of each row in the table under a heading.
+fn table_rows(page: Str, heading: Str) -> List<List<Text>> {
+  rest = page.cut_text("\n{heading}").1 else return []
+  lines = rest.cut_text("\n\n").0.lines()
+  if lines[0].ends_with(": none") { return [] }
+  lines[2..].map(row => row.words().map(word => Text(word)))
+}
+
+pub fn actual_report(log: [u8], tolerance: Degrees? = none) -> Report {
+  option = tolerance.map(allowed => "--tolerance {allowed} ") else ""
   var report: Report? = none
   scenarios.run(main.main, autostart: false, files: [("plan", plain_review.plan)], () => {
-    result = run_command("--schedule plan --out review -", log)
+    result = run_command("{option}--schedule plan --out review -", log)
     rows = csv.rows(read_file("review/examine.csv") else "missing", ',')
     list = rows[1..].map(row => {
       row.first_items(if row[1] == "" { 1 } else { row.size })
@@ -200,7 +236,9 @@ pub fn actual_report(log: [u8]) -> Report {
       sheets.push(read_sheet(page))
     }
 
-    report = Report { exit_code: result.exit_code, totals: result.stdout.cut('\n').0, list, sheets }
+    totals = result.stdout.cut('\n').0
+    cookers = table_rows(result.stdout, "Thermometer checks").map(cells => cells.join(" "))
+    report = Report { exit_code: result.exit_code, totals, list, sheets, cookers }
   })
 
   report else panic("the scenario ran")
