@@ -30,6 +30,16 @@ test "$(head -n 1 out)" = '5,760 batches, 5,184 passed. 1,152 baskets to examine
 test "$(ls month-review | wc -l)" -eq 5762
 test "$(wc -l < month-review/examine.csv)" -eq 1153
 
+# Each cooker's recorder reads high once a day, which lists that batch and the one before it.
+sed '/T12:.*,MANUAL,/s/121.3/121.2/' month > drifting
+
+code=0
+"$PROGRAM" --schedule plan --out drifting-review --tolerance 0.1 drifting > out || code=$?
+test "$code" = 1
+test "$(head -n 1 out)" = '5,760 batches, 4,752 passed. 2,016 baskets to examine. 0 bad lines in the log.'
+test "$(grep -c '^  R[1-8]  *690  *30  *0  *+0.2 C$' out)" -eq 8
+test "$(grep -c 'read high at its next check' out)" -eq 480
+
 # Nothing may take time in proportion to the square of a batch's size.
 awk 'BEGIN {
   for (basket = 0; basket < 50000; basket++) print "2027-01-01T00:00:00Z,R1,LOAD,B" basket ",peas,A2"
@@ -69,3 +79,24 @@ code=0
 test "$code" = 1
 test "$(head -n 1 out)" = '1 batch, 0 passed. 1 basket to examine. 100,000 bad lines in the log.'
 test "$(grep -c ' 2 s$' lost-review/batch-0001.txt)" -eq 200000
+
+# R1's clock is stuck, so each of its manual readings is within all of its cook phases. R2's first
+# batch has as many just after its cook, which are high checks in its second.
+awk 'BEGIN {
+  early = "2027-01-01T00:00:00Z"; late = "2027-01-01T00:00:01Z"
+  for (at = 0; at < 100000; at++) {
+    print early ",R1,PHASE,cook\n" early ",R1,TEMP,122\n" early ",R1,MANUAL,122,Ann\n" early ",R1,PHASE,heat"
+    print early ",R2,LOAD,B" at ",peas,A2"
+  }
+  print early ",R2,PHASE,cook\n" early ",R2,MANUAL,122,Ann"
+  for (at = 0; at < 100000; at++) print early ",R2,TEMP,122\n" late ",R2,MANUAL,122,Ann"
+  print early ",R2,PHASE,cool\n" late ",R2,PHASE,done"
+  print late ",R2,PHASE,cook\n" late ",R2,TEMP,123"
+}' > stuck
+
+code=0
+"$PROGRAM" --schedule plan --out stuck-review --tolerance 0.5 stuck > out || code=$?
+test "$code" = 1
+test "$(grep -c '^  R1  *100000  *0  *0  *0 C$' out)" -eq 1
+test "$(grep -c '^  R2  *1  *100000  *0  *+1 C$' out)" -eq 1
+test "$(grep -c 'read high at its next check' out)" -eq 100000
