@@ -1,10 +1,13 @@
 // Decides whether a batch had the cook that the schedule requires.
+part proofs/review
+
 import ./batches { Batch, PhaseChange }
 import ./drift { Comparison }
-import ./readings { Reading, Readings, TimeLimit }
+import ./readings { Celsius, Reading, Readings, TimeLimit }
 import ./schedule { Product, Requirement, Schedule }
 import ./silence { Silence }
 import ./stretch { Stretch }
+import ./thermometer { agrees, is_high }
 
 // What can be wrong with a batch, whatever its products are.
 pub table Finding | message: Str {
@@ -41,6 +44,45 @@ pub spec fn had_cook(readings: Readings, requirement: Requirement, max_gap: Dura
 
 pub spec fn suits(readings: Readings, product: Product, plan: Schedule, max_gap: Duration) -> Bool {
   plan.requirements.get(product) is some(requirement) and had_cook(readings, requirement, max_gap)
+}
+
+// Whether one such stretch had ended by then.
+pub spec fn had_cook_by(
+  end: Moment,
+  readings: Readings,
+  requirement: Requirement,
+  max_gap: Duration,
+) -> Bool {
+  any first in 0..readings.recorded.size {
+    any last in 0..readings.recorded.size {
+      stretch.is_unbroken(readings, requirement.minimum, max_gap, first, last)
+        and readings.recorded[last].stamp.at - readings.recorded[first].stamp.at >= requirement.hold
+        and readings.recorded[last].stamp.at <= end
+    }
+  }
+}
+
+pub spec fn suits_all_by(end: Moment, batch: Batch, plan: Schedule, max_gap: Duration) -> Bool {
+  every basket in batch.baskets {
+    plan.requirements.get(basket.product) is some(requirement)
+      and had_cook_by(end, batch.readings, requirement, max_gap)
+  }
+}
+
+// Whether none of the thermometer's findings applies, going by a batch's comparison.
+pub spec fn is_cleared(
+  comparison: Comparison,
+  batch: Batch,
+  plan: Schedule,
+  max_gap: Duration,
+) -> Bool {
+  Comparison { tolerance, checks, next } = comparison
+  (every check in checks { not is_high(check, tolerance) }) and any check in checks {
+    agrees(check, tolerance)
+      and if next is some(later) and is_high(later.check, tolerance) {
+        suits_all_by(check.at(), batch, plan, max_gap)
+      }
+  }
 }
 
 // Whether a cook went straight on to cooling, with no abort, and no heating after any cooling.
@@ -114,7 +156,10 @@ pub fn review(
   max_silence: TimeLimit,
   take comparison: Comparison? = none,
 ) -> Review {
-  claim result.passes() == should_pass(batch, plan, max_gap, max_silence)
+  claim result.passes()
+    == (should_pass(batch, plan, max_gap, max_silence)
+      and if old comparison is some(compared) { is_cleared(compared, batch, plan, max_gap) })
+  claim result.comparison == old comparison
   claim checks_each_product(result, batch, plan, max_gap)
   claim silence.are_too_long(result.long_silences, batch, max_silence)
 
@@ -169,6 +214,8 @@ fn recorder_finding(
   plan: Schedule,
   max_gap: Duration,
 ) -> Finding? {
+  claim (result is none) == is_cleared(comparison, batch, plan, max_gap)
+
   if comparison.has(:high) { return :read_high }
   confirmed = comparison.last_agreeing() else return :unconfirmed
   next = try comparison.next
@@ -178,6 +225,8 @@ fn recorder_finding(
 
 // Whether every product had its cook by then.
 fn is_cooked_by(end: Moment, batch: Batch, plan: Schedule, max_gap: Duration) -> Bool {
+  claim result == suits_all_by(end, batch, plan, max_gap)
+
   so_far = cut_off(batch.readings, end)
   products = Set.of(batch.baskets.map(basket => basket.product))
   products.all(product => check_product(so_far, product, plan, max_gap).is_met())
@@ -186,11 +235,24 @@ fn is_cooked_by(end: Moment, batch: Batch, plan: Schedule, max_gap: Duration) ->
 // Takes the recorder's readings after `end` out of the cook. Dropping them would join the stretches
 // on either side of a misdated one.
 fn cut_off(readings: Readings, end: Moment) -> Readings {
+  claim every requirement: Requirement, max_gap: Duration {
+    had_cook(result, requirement, max_gap) == had_cook_by(end, readings, requirement, max_gap)
+  }
+
   recorded = readings.recorded.map(reading => {
     if reading.stamp.at <= end { reading } else { Reading { ..reading, cook: none } }
   })
 
-  Readings { recorded, manual: readings.manual }
+  so_far = Readings { recorded, manual: readings.manual }
+  prove every minimum: Celsius, max_gap: Duration, first: Int, last: Int {
+    stretch.is_unbroken(so_far, minimum, max_gap, first, last)
+      == (stretch.is_unbroken(readings, minimum, max_gap, first, last)
+        and readings.recorded[last].stamp.at <= end)
+  } by {
+    cut_keeps_earlier(so_far, readings, end, minimum, max_gap, first, last)
+  }
+
+  so_far
 }
 
 fn cools_after_cook(phases: [PhaseChange]) -> Bool {
