@@ -3,7 +3,7 @@ part proofs/outcome
 
 import ./batches { Basket, Batch }
 import ./cook_log { CookLog }
-import ./drift
+import ./drift { Comparison }
 import ./evidence
 import ./faithful
 import ./readings { Celsius, ManualReading, Stamp, TimeLimit }
@@ -12,7 +12,7 @@ import ./review { Review }
 import ./schedule { Requirement, Schedule }
 import ./silence { Silence }
 import ./stretch
-import ./thermometer { Tolerance }
+import ./thermometer { Check, Tolerance, agrees, is_check, is_high }
 import ./untrusted
 
 // `batch` is a position in the log's batches.
@@ -33,6 +33,64 @@ pub spec fn is_listed(listed: [Listed], load: Record) -> Bool {
     and any entry in listed { entry.basket == Basket { id, product, loaded: load.stamp } }
 }
 
+// Whether every product had its cook by the time of one of the batch's agreeing checks.
+pub spec fn is_spared(
+  batch: Batch,
+  plan: Schedule,
+  max_gap: Duration,
+  tolerance: Tolerance,
+) -> Bool {
+  any check: Check {
+    is_check(check, batch, max_gap)
+      and agrees(check, tolerance)
+      and review.suits_all_by(check.at(), batch, plan, max_gap)
+  }
+}
+
+pub spec fn trusts_recorder(
+  all: [Batch],
+  at: Int,
+  plan: Schedule,
+  max_gap: Duration,
+  tolerance: Tolerance,
+) -> Bool {
+  opaque
+  0 <= at < all.size
+    and drift.is_confirmed(all[at], max_gap, tolerance)
+    and if drift.reads_high_next(all, at, max_gap, tolerance) {
+      is_spared(all[at], plan, max_gap, tolerance)
+    }
+}
+
+// A tolerance only adds to what a batch needs.
+pub spec fn should_pass(
+  all: [Batch],
+  at: Int,
+  plan: Schedule,
+  max_gap: Duration,
+  max_silence: Duration,
+  tolerance: Tolerance?,
+) -> Bool {
+  0 <= at < all.size
+    and review.should_pass(all[at], plan, max_gap, max_silence)
+    and if tolerance is some(allowed) { trusts_recorder(all, at, plan, max_gap, allowed) }
+}
+
+// Whether there's a comparison just if there's a tolerance, and it's that of the batch at `at`.
+pub spec fn is_compared(
+  verdict: Review,
+  all: [Batch],
+  at: Int,
+  max_gap: Duration,
+  tolerance: Tolerance?,
+) -> Bool {
+  match tolerance {
+    none => verdict.comparison is none
+    some(allowed) => verdict.comparison is some(comparison)
+      and drift.is_comparison_of(comparison, all, at, max_gap, allowed)
+  }
+}
+
 pub fn assess(
   take log: CookLog,
   plan: Schedule,
@@ -41,8 +99,8 @@ pub fn assess(
   tolerance: Tolerance? = none,
 ) -> Outcome {
   claim identical(result.log, old log) and result.reviews.size == result.log.batches.size
-  claim every at, batch in result.log.batches {
-    result.reviews[at].passes() == review.should_pass(batch, plan, max_gap, max_silence)
+  claim every at, verdict in result.reviews {
+    verdict.passes() == should_pass(result.log.batches, at, plan, max_gap, max_silence, tolerance)
   }
 
   // What the sheets are given is each product's own requirement and longest stretch.
@@ -55,11 +113,16 @@ pub fn assess(
     silence.are_too_long(result.reviews[at].long_silences, batch, max_silence)
   }
 
+  // With a tolerance, they're given just the batch's checks, and its cooker's next.
+  claim result.tolerance == tolerance and every at, verdict in result.reviews {
+    is_compared(verdict, result.log.batches, at, max_gap, tolerance)
+  }
+
   // A basket is listed exactly if its batch doesn't pass.
   claim every at, batch in result.log.batches {
     every basket in batch.baskets {
       result.listed.has(Listed { batch: at, basket })
-        == not review.should_pass(batch, plan, max_gap, max_silence)
+        == not should_pass(result.log.batches, at, plan, max_gap, max_silence, tolerance)
     }
   }
 
@@ -70,8 +133,8 @@ pub fn assess(
   }
 
   claim result.is_all_clear()
-    == (result.log.bad_lines.is_empty() and every batch in result.log.batches {
-      review.should_pass(batch, plan, max_gap, max_silence)
+    == (result.log.bad_lines.is_empty() and every at in 0..result.log.batches.size {
+      should_pass(result.log.batches, at, plan, max_gap, max_silence, tolerance)
     })
 
   // Nobody is told that all is clear while there's a basket on the list.
@@ -96,6 +159,10 @@ pub fn assess(
     }
   }
 
+  prove every batch in log.batches { thermometer.knows_its_cooks(batch) } by {
+    cooks_are_known(log.lines, batch)
+  }
+
   reviews = review_all(log.batches, plan, max_gap, max_silence, tolerance)
   listed = list_baskets(log.batches, reviews)
   prove every line in log.lines {
@@ -118,8 +185,24 @@ fn review_all(
   max_silence: TimeLimit,
   tolerance: Tolerance?,
 ) -> List<Review> {
+  proved require every batch in all { thermometer.knows_its_cooks(batch) }
+  claim result.size == all.size
+  claim every at, verdict in result {
+    verdict.passes() == should_pass(all, at, plan, max_gap, max_silence, tolerance)
+      and review.checks_each_product(verdict, all[at], plan, max_gap)
+      and silence.are_too_long(verdict.long_silences, all[at], max_silence)
+      and is_compared(verdict, all, at, max_gap, tolerance)
+  }
+
   allowed = tolerance else return all.map(batch => review.review(batch, plan, max_gap, max_silence))
   comparisons = drift.compare(all, max_gap, allowed)
+  prove every at, comparison in comparisons {
+    review.is_cleared(comparison, all[at], plan, max_gap)
+      == trusts_recorder(all, at, plan, max_gap, allowed)
+  } by {
+    cleared_is_trusted(comparison, all, at, plan, max_gap, allowed)
+  }
+
   List.filled_by(
     all.size,
     at => review.review(all[at], plan, max_gap, max_silence, comparisons[at]),
