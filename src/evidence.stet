@@ -1,7 +1,7 @@
 // What the log itself has to show before a basket may be left off the list. It speaks only of
 // numbered lines, and not of batches, so a mistake in the rules for batches can't hide in it. This
 // is only used in claims.
-import ./readings { Celsius }
+import ./readings { Celsius, Degrees }
 import ./records { Event, Line, Phase, Record }
 import ./schedule { Requirement, Schedule }
 
@@ -203,6 +203,85 @@ pub spec fn is_followed(lines: [Line], load: Record, max_silence: Duration) -> B
       }
     }
   }
+}
+
+// Whether one of the basket's cook phases begins on the line `cook`, and changes on the line `end`.
+pub spec fn is_cook_of(lines: [Line], load: Record, cook: Int, end: Int) -> Bool {
+  load.stamp.line < cook < end
+    and stays_in(lines, load, end)
+    and not repeats(lines, cook, load.cooker, :cook)
+    and cooks(lines, load.cooker, cook, end)
+    and record_on(lines, end, load.cooker)?.event is some(:phase(phase))
+    and phase != :cook
+}
+
+// Whether a line is a recent reading of the recorder's, from the basket's cook phase at that time.
+pub spec fn is_recent(
+  lines: [Line],
+  load: Record,
+  max_gap: Duration,
+  now: Moment,
+  line: Int,
+) -> Bool {
+  cooker = load.cooker
+  is_reading(lines, line, cooker)
+    and 0s <= now - time_on(lines, line, cooker) <= max_gap
+    and any cook in 1..line {
+      any end in line + 1..=lines.size {
+        is_cook_of(lines, load, cook, end)
+          and time_on(lines, cook, cooker) <= now <= time_on(lines, end, cooker)
+      }
+    }
+}
+
+// Whether the recorder's latest such reading is `celsius`, or the coldest is if they share a time.
+pub spec fn shows(
+  lines: [Line],
+  load: Record,
+  max_gap: Duration,
+  now: Moment,
+  celsius: Celsius,
+) -> Bool {
+  cooker = load.cooker
+  any latest in 1..=lines.size {
+    is_recent(lines, load, max_gap, now, latest)
+      and record_on(lines, latest, cooker)?.event == :temperature(celsius)
+      and every other in 1..=lines.size {
+        if is_recent(lines, load, max_gap, now, other)
+            and time_on(lines, other, cooker) >= time_on(lines, latest, cooker) {
+          time_on(lines, other, cooker) == time_on(lines, latest, cooker)
+            and record_on(lines, other, cooker)?.event is some(:temperature(tied))
+            and tied >= celsius
+        }
+      }
+  }
+}
+
+// Whether a MANUAL line, anywhere in the log, agrees with the recorder during the basket's cook,
+// and none finds it high there.
+pub spec fn is_confirmed(
+  lines: [Line],
+  load: Record,
+  max_gap: Duration,
+  tolerance: Degrees,
+) -> Bool {
+  (any line in 1..=lines.size {
+    record_on(lines, line, load.cooker) is some(record)
+      and record.event is :manual(by_hand, _)
+      and any celsius: Celsius {
+        shows(lines, load, max_gap, record.stamp.at, celsius) and celsius >= by_hand - tolerance
+      }
+  })
+    and every line in 1..=lines.size {
+      if record_on(lines, line, load.cooker) is some(record)
+          and record.event is :manual(by_hand, _) {
+        every celsius: Celsius {
+          if shows(lines, load, max_gap, record.stamp.at, celsius) {
+            celsius <= by_hand + tolerance
+          }
+        }
+      }
+    }
 }
 
 pub spec fn vouches_for(

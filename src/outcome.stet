@@ -1,12 +1,12 @@
 // Reviews every batch in a log, and lists the baskets that a qualified person must examine.
-part proofs/outcome
+part proofs/outcome, proofs/confirmed
 
 import ./batches { Basket, Batch }
 import ./cook_log { CookLog }
 import ./drift { Comparison }
 import ./evidence
 import ./faithful
-import ./readings { Celsius, ManualReading, Stamp, TimeLimit }
+import ./readings { Celsius, ManualReading, Reading, Stamp, TimeLimit }
 import ./records { Line, Record }
 import ./review { Review }
 import ./schedule { Requirement, Schedule }
@@ -159,6 +159,15 @@ pub fn assess(
     }
   }
 
+  // With a tolerance, the log also has to show that the thermometer confirmed the recorder during
+  // that cook, and never found it high there.
+  claim every line in result.log.lines {
+    if line is :record(load) and load.event is :load(_, _) and tolerance is some(allowed) {
+      is_listed(result.listed, load)
+        or evidence.is_confirmed(result.log.lines, load, max_gap, allowed)
+    }
+  }
+
   prove every batch in log.batches { thermometer.knows_its_cooks(batch) } by {
     cooks_are_known(log.lines, batch)
   }
@@ -172,6 +181,16 @@ pub fn assess(
   } by {
     if line is :record(load) {
       listed_or_cooked(log, listed, load, plan, max_gap, max_silence)
+    }
+  }
+
+  prove every line in log.lines {
+    if line is :record(load) and load.event is :load(_, _) and tolerance is some(allowed) {
+      is_listed(listed, load) or evidence.is_confirmed(log.lines, load, max_gap, allowed)
+    }
+  } by {
+    if line is :record(load) and tolerance is some(allowed) {
+      listed_or_confirmed(log, listed, load, max_gap, allowed)
     }
   }
 
