@@ -3,13 +3,13 @@ part proofs/outcome, proofs/confirmed
 
 import ./batches { Basket, Batch }
 import ./cook_log { CookLog }
-import ./drift { Comparison }
+import ./drift { Comparison, LaterCheck }
 import ./evidence
 import ./faithful
 import ./readings { Celsius, ManualReading, Reading, Stamp, TimeLimit }
 import ./records { Line, Record }
 import ./review { Review }
-import ./schedule { Requirement, Schedule }
+import ./schedule { Product, Requirement, Schedule }
 import ./silence { Silence }
 import ./stretch
 import ./thermometer { Check, Tolerance, agrees, is_check, is_high }
@@ -91,6 +91,29 @@ pub spec fn is_compared(
   }
 }
 
+// Whether a later batch of the same cooker's has a high check, and nothing agreed on the way to it.
+pub spec fn is_found_high(
+  all: [Batch],
+  at: Int,
+  later: LaterCheck,
+  max_gap: Duration,
+  tolerance: Tolerance,
+) -> Bool {
+  0 <= at < later.batch < all.size
+    and all[later.batch].cooker == all[at].cooker
+    and is_check(later.check, all[later.batch], max_gap)
+    and is_high(later.check, tolerance)
+    and every between in at + 1..=later.batch {
+      every check: Check {
+        if all[between].cooker == all[at].cooker
+            and is_check(check, all[between], max_gap)
+            and agrees(check, tolerance) {
+          between == later.batch and check.at() >= later.check.at()
+        }
+      }
+    }
+}
+
 pub fn assess(
   take log: CookLog,
   plan: Schedule,
@@ -168,6 +191,17 @@ pub fn assess(
     }
   }
 
+  // No pass rests on cooking time from after the last agreeing check, if the next one is high.
+  claim every at, verdict in result.reviews {
+    every later: LaterCheck {
+      if verdict.passes()
+          and tolerance is some(allowed)
+          and is_found_high(result.log.batches, at, later, max_gap, allowed) {
+        is_spared(result.log.batches[at], plan, max_gap, allowed)
+      }
+    }
+  }
+
   prove every batch in log.batches { thermometer.knows_its_cooks(batch) } by {
     cooks_are_known(log.lines, batch)
   }
@@ -195,6 +229,30 @@ pub fn assess(
   }
 
   Outcome { log, max_gap, max_silence, tolerance, reviews, listed }
+}
+
+pub spec fn time_held(verdict: Review, product: Product) -> Duration? {
+  if verdict.checks.get(product) is some(:measured(_, longest)) { longest?.length } else { none }
+}
+
+// A tolerance never takes a basket off the list, or changes a longest stretch.
+pub proof fn tolerance_only_adds(
+  log: CookLog,
+  plan: Schedule,
+  max_gap: Duration,
+  max_silence: TimeLimit,
+  tolerance: Tolerance,
+) {
+  spec before = assess(log, plan, max_gap, max_silence, none)
+  spec after = assess(log, plan, max_gap, max_silence, tolerance)
+  claim every entry in before.listed { after.listed.has(entry) }
+  claim every at, batch in log.batches {
+    every basket in batch.baskets {
+      time_held(after.reviews[at], basket.product) == time_held(before.reviews[at], basket.product)
+    }
+  } by {
+    held_as_long(after.reviews[at], before.reviews[at], batch, basket, plan, max_gap)
+  }
 }
 
 fn review_all(

@@ -405,3 +405,16 @@ proof fn cleared_is_trusted(
     == (comparison.next is some(later) and is_high(later.check, tolerance))
   prove every check in comparison.checks { is_check(check, all[at], max_gap) }
 }
+
+proof fn held_as_long(
+  one: Review,
+  other: Review,
+  batch: Batch,
+  basket: Basket,
+  plan: Schedule,
+  max_gap: Duration,
+) {
+  require review.checks_each_product(one, batch, plan, max_gap), batch.baskets.has(basket)
+  require review.checks_each_product(other, batch, plan, max_gap)
+  claim time_held(one, basket.product) == time_held(other, basket.product)
+}
