@@ -31,12 +31,13 @@ decide whether food is safe.
 Give `-` as the log to read standard input. `--max-gap 30s` sets the longest time between two
 readings that isn't a gap, which is 60 seconds by default. `--max-silence 30m` sets the longest
 silence that a batch may have, which is 15 minutes by default. Neither affects the other.
+`--tolerance 0.5` checks each recorder against the operators' thermometer, as described below.
 
 The folder after `--out` has to be new or empty, in a folder that exists, and can't be `.` or a link.
 It gets:
 - **batch-0001.txt** and so on: a sheet with each product's longest stretch, and the batch's baskets,
   phases, gaps and manual readings, with their lines in the log. If any silence was too long, it
-  shows each of those too.
+  shows each of those too. With `--tolerance`, it shows that and each thermometer check.
 - **examine.csv**: the baskets to examine and why, then any batch with no baskets and any bad line.
 - **summary.txt**: what was printed.
 
@@ -85,7 +86,8 @@ reading below the product's temperature from the recorder or an operator. A batc
 - its cook went straight on to cooling, and it wasn't aborted, or heated again after cooling;
 - it has baskets, and they weren't loaded while the batch before was still heating or cooking;
 - no bad line puts it in doubt;
-- and it has no silence of more than 15 minutes, or of more than `--max-silence` if that's given.
+- it has no silence of more than 15 minutes, or of more than `--max-silence` if that's given;
+- and, with `--tolerance`, it has none of the thermometer's findings.
 
 Otherwise all of its baskets are listed. NOTES.md has the finer rules.
 
@@ -94,6 +96,34 @@ order, up to and including its first `cool`, or to its last line if it has none.
 other cookers' lines, unreadable lines and a phase that repeats the current one don't end a silence.
 After a long one, the log can't say whose cook it's recording. Lines that are lost in a shorter
 silence, or after cooling began, can still go unnoticed.
+
+## Checking the recorders
+The thermometer is the reference, since recorders drift. `--tolerance` is in °C, from 0 to 5, with up
+to three decimals. Without it, nothing in this section applies.
+
+A *check* is a batch's manual reading whose time is within one of its cook phases, from that `cook` to
+any next change of phase, both included. The recorder has to have a reading from that same phase, at
+that time or at most `--max-gap` before. The check is compared with the latest such reading, or the
+colder if two share a time. Its *difference* is the recorder's minus the operator's. It's *high* if
+that's above the tolerance, *low* if it's below minus the tolerance, and otherwise it *agrees*.
+
+A low check errs on the safe side, so it neither lists a batch nor confirms a recorder. Any manual
+reading still breaks a stretch if it's below the product's temperature. A batch gets the first of
+these findings that applies:
+
+| Finding | When |
+|-|-|
+| the recorder read above the thermometer | It has a high check. |
+| no thermometer reading confirms the recorder | It has no agreeing check. |
+| the recorder read high at its next check | In the cooker's next batch that has an agreeing or high check, the earliest of those is high, or ties with one that is. But this batch is spared if every product already had a long enough stretch by the time of its own last agreeing check. |
+
+A sheet with the third finding names both of those checks, and the later batch. A high check counts
+against no later batch. The summary counts each cooker's checks, and gives the difference that's
+farthest from zero, or the positive one in a tie.
+
+**A check that isn't in the log yet can't list a cooker's last batch.** So that batch can pass today,
+and be listed in the review of a longer log. The same goes for an earlier batch, if no check after it
+has agreed or been high. A check at the end of each cook settles its batch at once.
 
 ## What's proved, and what's only tested
 The proofs start from what each line of the log was read as (a record, a bad line or a blank), and
@@ -106,7 +136,8 @@ Proved, for any log and any schedule:
   cooker. It also takes one run of TEMP lines in one cook phase that's long enough for the basket's
   own product, with no gap, no low reading on those lines, and no low manual reading at those times.
   And no silence may be too long, from the first basket that was loaded with it until the cooling.
-  This is stated of the lines alone, in src/evidence.stet.
+  With a tolerance, a MANUAL line also has to agree with the recorder during that basket's cook, and
+  none may find it high there. This is stated of the lines alone, in src/evidence.stet.
 - **The batches are the log's** (src/faithful.stet). Every basket, change of phase and recorder's
   reading is in the batch that its cooker had at that line, and a batch has no others. Each reading
   is marked with the right cook phase. A batch has just the manual readings of its cooker and its
@@ -118,6 +149,12 @@ Proved, for any log and any schedule:
   says count against it, or by 100 of them if there are more.
 - **No hot cooker goes unnoticed.** Every TEMP line above 100 C is in a batch, or in a run whose first
   line is reported.
+- **No pass rests on a recorder that may have gone wrong.** With a tolerance, if a later batch of the
+  cooker's has a high check, and none agreed between this batch and that check, this batch only passes
+  if every product had its stretch by the time of one of its own agreeing checks.
+- **A tolerance never takes a basket off the list,** or changes the length of a longest stretch.
+- The checks that are found for a batch are just those described above, each with the right reading
+  of the recorder's. So is whether each is high, low or agrees, and which check is the cooker's next.
 - Each product is checked against its own row of the schedule. The stretch that's found for it is a
   single unbroken one, and no unbroken stretch is longer. It includes no gap, and no moment at which
   one of the batch's readings was too low.
@@ -133,12 +170,13 @@ Only tested:
 - Cutting the input into lines and passing each one on, and reading the text of a line or of the
   schedule. That includes which lines can't be read, and what cooker and times they're blamed on.
 - That the earlier of two equal stretches is shown, which reasons and faults are given and in what
-  order, and that no line is reported twice.
-- The sheets, the summary, examine.csv and the exit codes, and that they show what was worked out.
+  order, and that no line is reported twice and no check is counted twice.
+- Reading the options. The sheets, the summary, examine.csv and the exit codes, and that they show
+  what was worked out. That includes each cooker's counts of checks and its worst difference.
 - That a review is saved whole or not at all, through kills, power cuts and disk faults, and never
   replaces another.
 
-Four sets of tests run the whole command against models that share none of its code, though they
+Five sets of tests run the whole command against models that share none of its code, though they
 use the same libraries for CSV, times and numbers:
 
 | Tests | Logs | Compared |
@@ -147,12 +185,13 @@ use the same libraries for CSV, times and numbers:
 | untidy_logs.tests | Two cookers, with several cook phases, reheating, aborts, loads in mid-cook, shared times, long pauses, an unscheduled product, and lines that are bad, lost, repeated or moved. | The exit code, the totals, each listed basket with its reason, the bad lines' numbers, and each sheet's result, findings, bad lines, longest stretches and silences. |
 | lost_cooks.tests | Any lines in any order, with silences around the limit, and empty cookers around 100 C. | The same. |
 | damaged_logs.tests | An undercooked batch, with one byte changed, or with a late low reading that has any bytes around it. | The same. Its undercooked basket, or what's left of that basket's line, also has to stay listed, unless the damage turned a low reading into another sound record. |
+| drifting_logs.tests | Untidy logs with checks around the tolerance, and any lines in any order. | The same as untidy_logs.tests, with each sheet's checks, the two that a third finding names, and the summary's table of them. |
 
 Nothing can show that the log is true. A line that's lost without a trace, or damaged into another
 sound record, can let a batch pass. A low reading with a mistyped cooker is lost to its batch in
 that way. A `--max-gap` below twice the recorder's interval makes even one lost reading a gap.
 
 A month of eight cookers with a reading every 10 seconds (2 million lines) takes about a second and
-200 MB of memory, or 5 seconds and 1.7 GB if nearly every line is bad. Both grow in proportion to the
-log, unless a wrong clock makes many of a cooker's batches overlap. With the wrong year on every LOAD
-line, and 12 manual readings in each batch, that month takes 2.4 GB.
+200 MB of memory, or 5 seconds and 1.7 GB if nearly every line is bad. A tolerance adds little to that.
+Both grow in proportion to the log, unless a wrong clock makes many of a cooker's batches overlap.
+With the wrong year on every LOAD line, and 12 manual readings in each batch, that month takes 2.4 GB.
