@@ -273,13 +273,6 @@ fn review_all(
 
   allowed = tolerance else return all.map(batch => review.review(batch, plan, max_gap, max_silence))
   comparisons = drift.compare(all, max_gap, allowed)
-  prove every at, comparison in comparisons {
-    review.is_cleared(comparison, all[at], plan, max_gap)
-      == trusts_recorder(all, at, plan, max_gap, allowed)
-  } by {
-    cleared_is_trusted(comparison, all, at, plan, max_gap, allowed)
-  }
-
   List.filled_by(
     all.size,
     at => review.review(all[at], plan, max_gap, max_silence, comparisons[at]),

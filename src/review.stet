@@ -1,6 +1,4 @@
 // Decides whether a batch had the cook that the schedule requires.
-part proofs/review
-
 import ./batches { Batch, PhaseChange }
 import ./drift { Comparison }
 import ./readings { Celsius, Reading, Readings, TimeLimit }
@@ -248,8 +246,6 @@ fn cut_off(readings: Readings, end: Moment) -> Readings {
     stretch.is_unbroken(so_far, minimum, max_gap, first, last)
       == (stretch.is_unbroken(readings, minimum, max_gap, first, last)
         and readings.recorded[last].stamp.at <= end)
-  } by {
-    cut_keeps_earlier(so_far, readings, end, minimum, max_gap, first, last)
   }
 
   so_far

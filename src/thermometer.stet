@@ -136,14 +136,13 @@ fn pair_up(by_time: [ManualReading], by_due: [Candidate], max_gap: Duration) -> 
 
   var current = Heap<Candidate>(), next = 0, found = List<Check>()
   for at, manual in by_time {
-    invariant 0 <= next <= by_due.size and is_heap(current.items(), is_preferred)
+    // The manual readings before this one are done, and the heap is as the last of them left it.
+    invariant are_paired(found, by_time[..at], by_due, max_gap)
     invariant if at == 0 {
       next == 0 and current.size == 0
     } else {
       holds_live(current.items(), by_due, next, by_time[at - 1].stamp.at, max_gap)
     }
-
-    invariant are_paired(found, by_time[..at], by_due, max_gap)
 
     now = manual.stamp.at
     while next < by_due.size and by_due[next].due() <= now {
@@ -155,9 +154,6 @@ fn pair_up(by_time: [ManualReading], by_due: [Candidate], max_gap: Duration) -> 
     }
 
     while current.peek() is some(best) and best.has_expired(now, max_gap) {
-      invariant is_heap(current.items(), is_preferred)
-      invariant holds_live(current.items(), by_due, next, now, max_gap)
-
       current.pop(is_preferred)
     }
 

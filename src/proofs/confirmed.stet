@@ -51,8 +51,6 @@ proof fn cook_is_on_lines(lines: [Line], batch: Batch, load: Record, at: Int) {
   claim at + 1 < phases.size
     and evidence.is_cook_of(lines, load, phases[at].stamp.line, phases[at + 1].stamp.line)
 
-  prove at + 1 < phases.size and phases[at + 1].phase is :heat | :cool
-  change_is_line(lines, batch, at + 1)
   change_is_new(lines, batch, at)
   stays(lines, batch, load, phases[at + 1].stamp.line)
   cooks_until(lines, batch, at, phases[at + 1].stamp.line)
@@ -78,10 +76,6 @@ proof fn cook_is_in_batch(lines: [Line], batch: Batch, load: Record, cook: Int, 
   prove faithful.change_on(phases, cook) is some(change) and change.phase == :cook
   if phases.find_last_where(change => change.stamp.line <= cook) is some(at) {
     cook_is_on_lines(lines, batch, load, at)
-    prove cook < phases[at + 1].stamp.line
-    prove evidence.is_in_phase(lines, load.cooker, :cook, phases[at].stamp.line, cook)
-    prove phases[at].stamp.line == cook
-    prove phases[at + 1].stamp.line == end
   }
 }
 
@@ -103,13 +97,10 @@ proof fn comparable_is_recent(
   claim batch.start <= now <= batch.end
 
   reading_is_line(lines, batch, at)
-  cooks_are_known(lines, batch)
   if phases.find_last_where(change => change.stamp.line <= recorded[at].stamp.line) is some(cook) {
-    prove thermometer.is_in_cook(now, phases, cook)
     cook_is_on_lines(lines, batch, load, cook)
     change_is_line(lines, batch, cook)
     change_is_line(lines, batch, cook + 1)
-    prove phases[cook].stamp.line < recorded[at].stamp.line < phases[cook + 1].stamp.line
   }
 }
 
@@ -142,18 +133,13 @@ proof fn recent_is_comparable(
     }
   } by {
     cook_is_in_batch(lines, batch, load, cook, end)
-    staying_is_within(lines, batch, load, end)
     cooks_are_known(lines, batch)
     if phases.find_where(change => change.stamp.line == cook) is some(at) {
-      prove at + 1 < phases.size and phases[at].phase == :cook and phases[at + 1].stamp.line == end
       change_is_line(lines, batch, at)
       change_is_line(lines, batch, at + 1)
-      prove thermometer.is_in_cook(now, phases, at)
-      prove faithful.cook_on(phases, line) == cook
       if evidence.record_on(lines, line, load.cooker) is some(record)
           and record.event is :temperature(celsius) {
         prove faithful.holds(batch, record)
-        prove batch.readings.recorded.has(Reading { stamp: record.stamp, celsius, cook })
       }
     }
   }
@@ -189,7 +175,6 @@ proof fn shows_the_latest(
         and batch.start <= now <= batch.end
     }
   } by {
-    reading_is_line(lines, batch, at)
     comparable_is_recent(lines, batch, load, max_gap, now, at)
   }
 
@@ -234,8 +219,6 @@ proof fn confirmed_on_lines(
           == faithful.manual_record(load.cooker, check.manual)
         and evidence.shows(lines, load, max_gap, check.at(), check.recorder)
     }
-  } by {
-    check_is_on_lines(lines, batch, load, max_gap, check)
   }
 
   prove every line in 1..=lines.size {

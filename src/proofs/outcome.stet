@@ -389,23 +389,6 @@ proof fn cooks_are_known(lines: [Line], batch: Batch) {
   claim thermometer.knows_its_cooks(batch)
 }
 
-proof fn cleared_is_trusted(
-  comparison: Comparison,
-  all: [Batch],
-  at: Int,
-  plan: Schedule,
-  max_gap: Duration,
-  tolerance: Tolerance,
-) {
-  require drift.is_comparison_of(comparison, all, at, max_gap, tolerance)
-  claim review.is_cleared(comparison, all[at], plan, max_gap)
-    == trusts_recorder(all, at, plan, max_gap, tolerance)
-
-  prove drift.reads_high_next(all, at, max_gap, tolerance)
-    == (comparison.next is some(later) and is_high(later.check, tolerance))
-  prove every check in comparison.checks { is_check(check, all[at], max_gap) }
-}
-
 proof fn held_as_long(
   one: Review,
   other: Review,

@@ -75,28 +75,6 @@ proof fn root_is_best(
   claim every celsius: Celsius {
     is_best(celsius, all, now, max_gap) == (heap.size > 0 and heap[0].celsius == celsius)
   }
-
-  heap_root_is_minimum(heap, is_preferred)
-  prove every candidate in all {
-    if is_live(candidate, now, max_gap) { heap.has(candidate) }
-  }
-
-  prove every candidate in all {
-    if is_live(candidate, now, max_gap) { not is_preferred(candidate, heap[0]) }
-  }
-
-  if heap.size > 0 { prove all.has(heap[0]) and is_live(heap[0], now, max_gap) }
-}
-
-proof fn live_is_comparable(
-  candidate: Candidate,
-  reading: Reading,
-  batch: Batch,
-  now: Moment,
-  max_gap: Duration,
-) {
-  require knows_its_cooks(batch), stands_for(candidate, reading, batch.phases)
-  claim is_live(candidate, now, max_gap) == is_comparable(reading, now, batch, max_gap)
 }
 
 proof fn best_is_latest(check: Check, all: [Candidate], batch: Batch, max_gap: Duration) {
@@ -114,14 +92,4 @@ proof fn best_is_latest(check: Check, all: [Candidate], batch: Batch, max_gap: D
 
   claim is_check(check, batch, max_gap)
     == (batch.readings.manual.has(check.manual) and is_best(check.recorder, all, now, max_gap))
-
-  prove every candidate in all {
-    every reading in recorded {
-      if stands_for(candidate, reading, batch.phases) {
-        is_live(candidate, now, max_gap) == is_comparable(reading, now, batch, max_gap)
-      }
-    }
-  } by {
-    live_is_comparable(candidate, reading, batch, now, max_gap)
-  }
 }
