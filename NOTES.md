@@ -69,6 +69,8 @@ These were decided here:
   of the batch's cook phases, it's compared with the latest reading that either allows.
 - A cooker's next batch is the next to begin in the log, whatever its times are. Of high checks that
   share the earliest time, a sheet names the first in the log.
+- A MANUAL line that can't be read, or falls in no batch, is a bad line and not a check. So it can't
+  list an earlier batch as a high check would.
 - A product that isn't in the schedule never had a long enough stretch, so it keeps its batch from
   being spared. A misdated reading that's after the last agreeing check doesn't count toward sparing
   a batch, but still separates the stretches on either side of it (rule 2).

@@ -123,7 +123,7 @@ farthest from zero, or the positive one in a tie.
 
 **A check that isn't in the log yet can't list a cooker's last batch.** So that batch can pass today,
 and be listed in the review of a longer log. The same goes for an earlier batch, if no check after it
-has agreed or been high. A check at the end of each cook settles its batch at once.
+has agreed or been high. An agreeing check at the end of each cook leaves nothing to a later one.
 
 ## What's proved, and what's only tested
 The proofs start from what each line of the log was read as (a record, a bad line or a blank), and
