@@ -1,7 +1,10 @@
 # Notes
 
 ## Open questions
-None.
+- Which day should have a bad line that doesn't start with a time and a UTC offset? The ticket for
+  `--day` gives it to none, which would break rule 6. Its place in the log doesn't date it, since a
+  MANUAL line may be anywhere. So it's in every day's review, and none of them exits with 0 or is
+  refused as empty while it's in the log, even if it's last week's.
 
 ## Rules that must always hold
 1. A gap in the readings never counts as cooking time.
@@ -12,7 +15,8 @@ None.
 4. A mixed batch is checked against every product in it, and a product that isn't in the schedule
    never passes.
 5. A loaded basket with no completed cook is always listed.
-6. A line of the log that can't be trusted is never passed over in silence.
+6. A line of the log that can't be trusted is never passed over in silence. With `--day`, it's in its
+   own day's review, or in every day's if it has no day.
 7. A review is saved whole or not at all, and never replaces an earlier one.
 8. A basket never passes if its batch's records fell silent for longer than the limit before cooling
    began. That rule only adds baskets to the list, and changes no longest stretch.
@@ -23,6 +27,8 @@ None.
 11. No basket's pass depends on cooking time recorded between its batch's last agreeing check and a
     next check that's high, leaving low ones aside.
 12. A tolerance never takes a basket off the list, or changes a longest stretch.
+13. A batch has the same result, reasons and sheet in its day's review as in the whole log's.
+14. A batch is never split between two days' reviews.
 
 ## Other rules
 The quality manager has settled these, with README.md's formats, its 60 seconds for a gap, its
@@ -42,7 +48,7 @@ meaning of a completed cook, and its rule that a batch passes or is listed as a 
   manual reading is missed. If every LOAD line has the wrong year, the batches overlap, and their
   sheets repeat each other's manual readings.
 - A sheet names at most 100 bad lines, and says so when it's full. Those that count by their place in
-  the log are chosen before those that count by their time. The summary has every one.
+  the log are chosen before those that count by their time. The whole log's summary has every one.
 
 These were decided here:
 - A batch begins with a cooker's first basket, or with a phase other than `done` if no basket came
@@ -75,7 +81,11 @@ These were decided here:
   being spared. A misdated reading that's after the last agreeing check doesn't count toward sparing
   a batch, but still separates the stretches on either side of it (rule 2).
 - `--tolerance` is read as a temperature in the log is, so `.5` and `0.5000` both mean 0.5.
-- Times are kept to the microsecond, and any further digits are dropped.
+- A bad line starts with a time if only spaces, quotes or a byte-order mark come before one, whatever
+  follows it. A time further on in the line doesn't give it a day.
+- A run of hot readings from an empty cooker is reported on the day of its first line alone.
+- Times are kept to the microsecond, and any further digits are dropped. A leap second is read as the
+  second after it, and has that second's date.
 - A log with nothing but bad lines is reviewed and not refused, so that they're listed.
 - A schedule's `minutes` is used exactly as written. One that's too large for that, at about 36,000
   years, refuses the schedule.
