@@ -13,6 +13,9 @@ pub data Stamp { line: Int, at: Moment, offset: time.Offset = 0 }
 
 Stamp is Ordered  // By its line.
 
+// The date as the log writes it, which needn't be the date in UTC.
+pub fn Stamp.date(self) -> time.Date { time.date(@at + @offset * 1m) }
+
 // The longest time that's allowed between two records.
 pub type TimeLimit = Duration where it > 0s, "has to be more than 0s"
 

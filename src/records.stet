@@ -5,6 +5,7 @@ import ./readings { Celsius, Stamp }
 import ./schedule { Product }
 
 const digits = ascii_set("0123456789")
+const padding = ascii_set_where(c => c.is_space() or c == '"')
 
 pub type Phase = heat | cook | cool | abort | done
 
@@ -38,6 +39,13 @@ pub data BadLine {
   cooker: Text? = none,  // This is none where the line doesn't reliably say.
 }
 
+// Returns the date of the time that the line starts with. Any other time in it may be another
+// line's.
+pub fn BadLine.date(self) -> time.Date? {
+  start = @text.trim_prefix("\u{feff}").trim_chars(padding)
+  (try leading_stamp(@line, start)).date()
+}
+
 // What a line of the log was read as. Only claims keep these.
 pub type Line = blank | bad(BadLine) | record(Record)
 
@@ -57,14 +65,14 @@ pub fn parse(line: Int, bytes: [u8]) -> Record {
 fn unreadable(line: Int, bytes: [u8], fault: Fault, cooker: Text? = none) -> BadLine {
   var times = List<Moment>()
   for start in 0..bytes.size {
-    if leading_time(bytes[start..]) is some(at) { times.push(at) }
+    if leading_stamp(line, bytes[start..]) is some(stamp) { times.push(stamp.at) }
   }
 
   BadLine { line, text: bytes.utf8_lossy(), fault, times, cooker }
 }
 
 // Returns the longest time that the bytes begin with, whatever follows it.
-fn leading_time(bytes: [u8]) -> Moment? {
+fn leading_stamp(line: Int, bytes: [u8]) -> Stamp? {
   seconds_end = "2027-01-08T06:00:00".size
   if bytes.size <= seconds_end or bytes[4] != '-' or bytes[7] != '-' { return none }
 
@@ -76,7 +84,7 @@ fn leading_time(bytes: [u8]) -> Moment? {
 
   for end in reverse offset_start..=min(offset_start + "+01:00".size, bytes.size) {
     text = bytes[..end].utf8() else continue
-    return (time.Timestamp.parse(text) catch _ { continue }).moment()
+    if parse_stamp(line, text) is some(stamp) { return stamp }
   }
 
   none

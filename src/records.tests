@@ -90,3 +90,34 @@ test "a temperature may be from -50 to 200" {
   expect event_of("TEMP,-50") == :temperature(-50) and event_of("TEMP,200") == :temperature(200)
   expect event_of("TEMP,{each("-50.001", "200.001")}") fails BadLine { fault: :bad_temperature, .. }
 }
+
+test "a record's date is the one that's written, in any UTC offset" {
+  date = each("1969-12-31", "2027-01-08", "2028-02-29")
+  clock = each("00:00:00", "12:00:00", "23:59:59.9999999")
+  offset = each("Z", "-06:00", "+05:30", "+23:59", "-23:59")
+  expect parse(1, "{date}T{clock}{offset},R1,TEMP,121").stamp.date().text() == date
+}
+
+fn date_of_bad(bytes: [u8]) -> Text? {
+  _ = parse(1, bytes) catch BadLine(bad) { return bad.date().map(date => date.text()) }
+  panic("the line was read")
+}
+
+test "a bad line has the date of the time that it starts with, whatever follows" {
+  before = each("", " \t", `"`, `" `, "\u{feff}")
+  start = each("2027-01-08T23:30:00-06:00", "2027-01-08 00:30:00.5+0200")
+  after = each(
+    concat([""]),
+    concat([",R1,TEMP,ERR"]),
+    concat([`",R1,TEMP,ERR`]),
+    concat([";R1;TEMP;121"]),
+    concat([",R1,MANUAL,110,Jos", [0xe9]]),
+    concat([",R1,TEMP,122027-01-09T06:00:00Z,R2,TEMP,99"]),
+  )
+  expect date_of_bad(concat([before, start, after])) == "2027-01-08"
+}
+
+test "a bad line that doesn't start with a whole time has no date" {
+  start = each("", "2027-01-08", "2027-01-08T12:00:00", "2027-02-30T12:00:00Z", "2027-01-0{noon}")
+  expect date_of_bad("{start},R1,TEMP,121") is none
+}
