@@ -1,15 +1,16 @@
 // The list of what a qualified person must examine, for a spreadsheet.
 import csv
 import ./outcome { Outcome }
+import ./selection { Selection }
 import ./wording
 
 // Besides the baskets, it has a row for each place where a basket may be missing from the records,
 // so that someone who works from this file alone misses nothing.
-pub fn text(result: Outcome) -> Text {
+pub fn text(result: Outcome, shown: Selection) -> Text {
   // Without a byte-order mark, Excel misreads letters outside ASCII.
   var file = "\u{feff}"
   add_row(edit file, ["line", "batch", "cooker", "basket", "product", "can_size", "reason"])
-  for entry in result.listed {
+  for entry in shown.listed {
     product = entry.basket.product
     add_row(edit file, [
       "{entry.basket.loaded.line}",
@@ -22,13 +23,15 @@ pub fn text(result: Outcome) -> Text {
     ])
   }
 
-  for at, batch in result.log.batches {
+  for at in shown.batches {
+    batch = result.log.batches[at]
     if not batch.baskets.is_empty() { continue }
     reason = result.reviews[at].findings.map(finding => finding.message).join("; ")
     add_row(edit file, ["{batch.began.line}", "{at + 1}", batch.cooker, "", "", "", reason])
   }
 
-  for bad in result.log.bad_lines {
+  for at in shown.bad_lines {
+    bad = result.log.bad_lines[at]
     add_row(edit file, [
       "{bad.line}",
       "",

@@ -3,11 +3,13 @@ import cli
 import file_trees
 import io
 import system
+import time
 import ./cook_log { CookLog, LogReader }
 import ./examine_csv
 import ./outcome { Outcome }
 import ./readings { TimeLimit }
 import ./schedule { InvalidSchedule, Schedule }
+import ./selection { Selection }
 import ./sheet
 import ./summary
 import ./thermometer { Tolerance }
@@ -29,13 +31,15 @@ data Options {
   max_gap: TimeLimit = 60s,  // the longest time between two readings that isn't a gap
   max_silence: TimeLimit = 15m,  // the longest that a batch's records may stop before cooling
   tolerance: Tolerance?,  // check each recorder against the thermometer, to within this many C
+  day: time.Date?,  // review only this day's batches and bad lines
 }
 
 Options is cli.Cli {
   log as "LOG",
   schedule as "--schedule FILE",
   out as "--out FOLDER",
-  tolerance as "--tolerance DEGREES"
+  tolerance as "--tolerance DEGREES",
+  day as "--day YYYY-MM-DD"
 }
 
 // Each case holds the message for the user.
@@ -65,7 +69,7 @@ fn read_log(file: cli.FileOrDash) -> CookLog {
 
 // The folder appears whole or not at all. It's never one that's in use, since an earlier review may
 // have been signed, and its leftover sheets would be taken for this one's.
-fn save_review(folder: cli.File, result: Outcome, summary_text: Str) {
+fn save_review(folder: cli.File, result: Outcome, shown: Selection, summary_text: Str) {
   options = system.TreeOptions {
     max_total_bytes: Size.largest(),
     max_entries: Size.largest(),
@@ -75,8 +79,9 @@ fn save_review(folder: cli.File, result: Outcome, summary_text: Str) {
 
   file_trees.save_tree_with(folder.path(), options, (edit tree) => {
     tree.add_file("summary.txt", add => add(summary_text))
-    tree.add_file("examine.csv", add => add(examine_csv.text(result)))
-    for at, batch in result.log.batches {
+    tree.add_file("examine.csv", add => add(examine_csv.text(result, shown)))
+    for at in shown.batches {
+      batch = result.log.batches[at]
       page = sheet.text(at + 1, batch, result.reviews[at], result.max_gap, result.max_silence)
       tree.add_file("batch-{(at + 1).zero_pad(4)}.txt", add => add(page))
     }
@@ -89,20 +94,26 @@ fn save_review(folder: cli.File, result: Outcome, summary_text: Str) {
   }
 }
 
-fn run(options: Options) -> Outcome {
+// Returns whether all is clear.
+fn run(options: Options) -> Bool {
   // A summary is never printed for a review that wasn't saved.
   claim before io.write_stdout(_) { save_review returned _ }
 
   plan = read_schedule(options.schedule)
   log = read_log(options.log)
   result = outcome.assess(log, plan, options.max_gap, options.max_silence, options.tolerance)
-  summary_text = summary.text(result)
-  save_review(options.out, result, summary_text)
+  shown = selection.select(result, options.day)
+  if options.day is some(day) and shown.is_empty() {
+    fail Failure.refused("{options.log.text()}: the log has no batches on {day}")
+  }
+
+  summary_text = summary.text(result, shown)
+  save_review(options.out, result, shown, summary_text)
   io.write_stdout(summary_text) catch e {
     fail Failure.not_written("the review was saved, but not printed: {e.unquoted()}")
   }
 
-  result
+  shown.is_all_clear(result)
 }
 
 fn report_error(exit_code: u8, message: Str) -> u8 {
@@ -111,12 +122,12 @@ fn report_error(exit_code: u8, message: Str) -> u8 {
 
 fn main() -> u8 {
   options = cli.read<Options>("cookreview") catch e { return cli.report(e) }
-  result = run(options) catch failure {
+  is_all_clear = run(options) catch failure {
     return match failure {
       :refused(message) => report_error(2, message)
       :not_written(message) => report_error(3, message)
     }
   }
 
-  if result.is_all_clear() { 0 } else { 1 }
+  if is_all_clear { 0 } else { 1 }
 }

@@ -1,0 +1,298 @@
+// Runs the whole command on one day of a log.
+import server/scenarios { CommandResult, read_file, run_command }
+import ./main
+
+const plan = "product,can_size,min_celsius,minutes\nbeans,300x407,121.1,2\nbeans,603x700,121.1,3\n"
+
+const command = "--schedule plan --out review log"
+
+fn with_log(log: Str, scene: fn()) {
+  scenarios.run(main.main, autostart: false, files: [("plan", plan), ("log", log)], scene)
+}
+
+fn saved(name: Str) -> Text { read_file("review/{name}") else panic("{name} wasn't saved") }
+
+fn expect_review(log: Str, options: Str, expected: CommandResult) {
+  with_log(log, () => { expect run_command("{options} {command}") == expected })
+}
+
+const three_days = """
+  2027-01-07T06:00:00-06:00,R1,LOAD,B1,beans,603x700
+  2027-01-07T06:01:00-06:00,R1,PHASE,cook
+  2027-01-07T06:01:00-06:00,R1,TEMP,121.5
+  2027-01-07T06:02:00-06:00,R1,TEMP,121.5
+  2027-01-07T06:03:00-06:00,R1,TEMP,121.5
+  2027-01-07T06:03:00-06:00,R1,PHASE,cool
+  2027-01-07T06:05:00-06:00,R1,PHASE,done
+  2027-01-08T06:00:00-06:00,R1,LOAD,B2,beans,300x407
+  2027-01-08T06:01:00-06:00,R1,PHASE,cook
+  2027-01-08T06:01:00-06:00,R1,TEMP,121.5
+  2027-01-08T06:02:00-06:00,R1,TEMP,121.5
+  2027-01-08T06:03:00-06:00,R1,TEMP,121.5
+  2027-01-08T06:03:00-06:00,R1,PHASE,cool
+  2027-01-08T06:05:00-06:00,R1,PHASE,done
+  2027-01-08T06:10:00-06:00,R2,LOAD,B3,beans,603x700
+  2027-01-08T06:11:00-06:00,R2,PHASE,cook
+  2027-01-08T06:11:00-06:00,R2,TEMP,121.5
+  2027-01-08T06:12:00-06:00,R2,TEMP,121.5
+  2027-01-08T06:13:00-06:00,R2,TEMP,121.5
+  2027-01-08T06:13:00-06:00,R2,PHASE,cool
+  2027-01-08T06:15:00-06:00,R2,PHASE,done
+  2027-01-09T06:00:00-06:00,R1,LOAD,B4,beans,300x407
+  2027-01-09T06:01:00-06:00,R1,PHASE,cook
+  2027-01-09T06:01:00-06:00,R1,TEMP,121.5
+  2027-01-09T06:02:00-06:00,R1,TEMP,121.5
+  2027-01-09T06:03:00-06:00,R1,TEMP,121.5
+  2027-01-09T06:03:00-06:00,R1,PHASE,cool
+  2027-01-09T06:05:00-06:00,R1,PHASE,done
+  """
+
+test "a day's review has just its own batches, with their numbers in the whole log" with scenarios {
+  stdout = """
+    2027-01-08: 2 batches, 1 passed. 1 basket to examine. 0 bad lines.
+
+    Batches
+      Batch  Cooker  Began                      Baskets  Result
+      2      R1      2027-01-08T06:00:00-06:00  1        passed
+      3      R2      2027-01-08T06:10:00-06:00  1        EXAMINE
+
+    Baskets to examine
+      Batch  Cooker  Basket  Product  Can size  Reason
+      3      R2      B3      beans    603x700   held 121.1 C for 2 min, needs 3 min
+
+    Bad lines: none
+
+    """
+  expect_review(three_days, "--day 2027-01-08", CommandResult { exit_code: 1, stdout })
+}
+
+test "a day with no batches and no bad lines is refused" with scenarios {
+  with_log(three_days, () => {
+    stderr = "cookreview: log: the log has no batches on 2027-01-10\n"
+    expect run_command("--day 2027-01-10 {command}") == CommandResult { exit_code: 2, stderr }
+    expect read_file("review/summary.txt") is none
+  })
+}
+
+test "so is anything but a real date, written as 2027-01-08" with scenarios {
+  day = each(
+    "2027-02-30",
+    "2027-02-29",
+    "2027-13-08",
+    "2027-1-8",
+    "27-01-08",
+    "20270108",
+    "2027/01/08",
+    "+2027-01-08",
+    "2027-01-08T06:00:00Z",
+    "2027-01",
+    "today",
+    "",
+  )
+  with_log(three_days, () => {
+    result = run_command("--day={day} {command}")
+    expect result.exit_code == 2 and result.stdout == "" and result.stderr.contains("--day")
+    expect read_file("review/summary.txt") is none
+  })
+}
+
+const over_midnight = """
+  2027-01-08T23:58:00-06:00,R1,LOAD,B1,beans,300x407
+  2027-01-08T23:59:00-06:00,R1,PHASE,cook
+  2027-01-08T23:59:00-06:00,R1,TEMP,121.5
+  2027-01-09T00:00:00-06:00,R1,TEMP,121.5
+  2027-01-09T00:00:00-06:00,R2,LOAD,B2,beans,603x700
+  2027-01-09T00:01:00-06:00,R1,TEMP,121.5
+  2027-01-09T00:01:00-06:00,R1,PHASE,cool
+  2027-01-09T00:01:00-06:00,R2,PHASE,cook
+  2027-01-09T00:01:00-06:00,R2,TEMP,121.5
+  2027-01-09T00:02:00-06:00,R2,TEMP,121.5
+  2027-01-09T00:03:00-06:00,R1,PHASE,done
+  2027-01-09T00:03:00-06:00,R2,TEMP,121.5
+  2027-01-09T00:03:00-06:00,R2,PHASE,cool
+  2027-01-09T00:05:00-06:00,R2,PHASE,done
+  """
+
+test "a batch that runs past midnight belongs wholly to the day that it began" with scenarios {
+  stdout = """
+    2027-01-08: 1 batch, 1 passed. 0 baskets to examine. 0 bad lines.
+
+    Batches
+      Batch  Cooker  Began                      Baskets  Result
+      1      R1      2027-01-08T23:58:00-06:00  1        passed
+
+    Baskets to examine: none
+
+    Bad lines: none
+
+    """
+  expect_review(over_midnight, "--day 2027-01-08", CommandResult { stdout })
+}
+
+test "the next day has none of it, but has a batch that began at midnight" with scenarios {
+  stdout = """
+    2027-01-09: 1 batch, 0 passed. 1 basket to examine. 0 bad lines.
+
+    Batches
+      Batch  Cooker  Began                      Baskets  Result
+      2      R2      2027-01-09T00:00:00-06:00  1        EXAMINE
+
+    Baskets to examine
+      Batch  Cooker  Basket  Product  Can size  Reason
+      2      R2      B2      beans    603x700   held 121.1 C for 2 min, needs 3 min
+
+    Bad lines: none
+
+    """
+  expect_review(over_midnight, "--day 2027-01-09", CommandResult { exit_code: 1, stdout })
+}
+
+test "each batch's date is read in its own UTC offset" with scenarios {
+  log = """
+    2027-01-08T00:30:00+02:00,R3,LOAD,B3,beans,300x407
+    2027-01-08T00:31:00+02:00,R3,PHASE,cook
+    2027-01-08T00:31:00+02:00,R3,TEMP,121.5
+    2027-01-08T00:32:00+02:00,R3,TEMP,121.5
+    2027-01-08T00:33:00+02:00,R3,TEMP,121.5
+    2027-01-08T00:33:00+02:00,R3,PHASE,cool
+    2027-01-08T00:35:00+02:00,R3,PHASE,done
+    2027-01-09T01:00:00Z,R2,LOAD,B1,beans,300x407
+    2027-01-09T01:01:00Z,R2,PHASE,cook
+    2027-01-09T01:01:00Z,R2,TEMP,121.5
+    2027-01-09T01:02:00Z,R2,TEMP,121.5
+    2027-01-09T01:03:00Z,R2,TEMP,121.5
+    2027-01-09T01:03:00Z,R2,PHASE,cool
+    2027-01-09T01:05:00Z,R2,PHASE,done
+    2027-01-08T23:30:00-06:00,R1,LOAD,B2,beans,300x407
+    2027-01-08T23:31:00-06:00,R1,PHASE,cook
+    2027-01-08T23:31:00-06:00,R1,TEMP,121.5
+    2027-01-08T23:32:00-06:00,R1,TEMP,121.5
+    2027-01-08T23:33:00-06:00,R1,TEMP,121.5
+    2027-01-08T23:33:00-06:00,R1,PHASE,cool
+    2027-01-08T23:35:00-06:00,R1,PHASE,done
+    """
+  stdout = """
+    2027-01-08: 2 batches, 2 passed. 0 baskets to examine. 0 bad lines.
+
+    Batches
+      Batch  Cooker  Began                      Baskets  Result
+      1      R3      2027-01-08T00:30:00+02:00  1        passed
+      3      R1      2027-01-08T23:30:00-06:00  1        passed
+
+    Baskets to examine: none
+
+    Bad lines: none
+
+    """
+  expect_review(log, "--day 2027-01-08", CommandResult { stdout })
+}
+
+test "a day's review has just its own bad lines" with scenarios {
+  log = """
+    2027-01-08T06:00:00-06:00,R1,LOAD,B1,beans,300x407
+    2027-01-08T06:01:00-06:00,R1,PHASE,cook
+    2027-01-08T06:01:00-06:00,R1,TEMP,121.5
+    2027-01-08T06:02:00-06:00,R1,TEMP,ERR
+    2027-01-08T06:03:00-06:00,R1,TEMP,121.5
+    2027-01-08T06:04:00-06:00,R1,TEMP,121.5
+    2027-01-08T06:05:00-06:00,R1,TEMP,121.5
+    2027-01-08T06:05:00-06:00,R1,PHASE,cool
+    2027-01-08T06:07:00-06:00,R1,PHASE,done
+    2027-01-09T06:00:00-06:00,R1,LOAD,B2,beans,300x407
+    2027-01-09T06:01:00-06:00,R1,PHASE,cook
+    2027-01-09T06:01:00-06:00,R1,TEMP,121.5
+    2027-01-09T06:02:00-06:00,R1,TEMP,121.5
+    2027-01-09T06:03:00-06:00,R1,TEMP,121.5
+    2027-01-09T06:03:00-06:00,R1,PHASE,cool
+    2027-01-09T06:05:00-06:00,R1,PHASE,done
+    2027-01-09T07:00:00-06:00,R2,TEMP,121.5
+    """
+  stdout = """
+    2027-01-09: 1 batch, 1 passed. 0 baskets to examine. 1 bad line.
+
+    Batches
+      Batch  Cooker  Began                      Baskets  Result
+      2      R1      2027-01-09T06:00:00-06:00  1        passed
+
+    Baskets to examine: none
+
+    Bad lines
+      Line  Fault                                    Text
+      17    the cooker is above 100 C with no batch  2027-01-09T07:00:00-06:00,R2,TEMP,121.5
+
+    """
+  expect_review(log, "--day 2027-01-09", CommandResult { exit_code: 1, stdout })
+}
+
+test "the next day's check can list a batch, but isn't counted in the table" with scenarios {
+  log = """
+    2027-01-08T22:00:00-06:00,R1,LOAD,B1,beans,300x407
+    2027-01-08T22:01:00-06:00,R1,PHASE,cook
+    2027-01-08T22:01:00-06:00,R1,TEMP,121.5
+    2027-01-08T22:01:00-06:00,R1,MANUAL,121.4,A. Ortiz
+    2027-01-08T22:02:00-06:00,R1,TEMP,121.5
+    2027-01-08T22:03:00-06:00,R1,TEMP,121.5
+    2027-01-08T22:03:00-06:00,R1,PHASE,cool
+    2027-01-08T22:05:00-06:00,R1,PHASE,done
+    2027-01-08T22:10:00-06:00,R2,LOAD,B2,beans,300x407
+    2027-01-08T22:11:00-06:00,R2,PHASE,cook
+    2027-01-08T22:11:00-06:00,R2,TEMP,121.5
+    2027-01-08T22:12:00-06:00,R2,TEMP,121.5
+    2027-01-08T22:13:00-06:00,R2,TEMP,121.5
+    2027-01-08T22:13:00-06:00,R2,MANUAL,121.7,A. Ortiz
+    2027-01-08T22:13:00-06:00,R2,PHASE,cool
+    2027-01-08T22:15:00-06:00,R2,PHASE,done
+    2027-01-09T06:00:00-06:00,R1,LOAD,B3,beans,300x407
+    2027-01-09T06:01:00-06:00,R1,PHASE,cook
+    2027-01-09T06:01:00-06:00,R1,TEMP,121.5
+    2027-01-09T06:01:00-06:00,R1,MANUAL,120.5,A. Ortiz
+    2027-01-09T06:02:00-06:00,R1,TEMP,121.5
+    2027-01-09T06:03:00-06:00,R1,TEMP,121.5
+    2027-01-09T06:03:00-06:00,R1,PHASE,cool
+    2027-01-09T06:05:00-06:00,R1,PHASE,done
+    2027-01-09T06:10:00-06:00,R3,LOAD,B4,beans,300x407
+    2027-01-09T06:11:00-06:00,R3,PHASE,cook
+    2027-01-09T06:11:00-06:00,R3,TEMP,121.5
+    2027-01-09T06:12:00-06:00,R3,TEMP,121.5
+    2027-01-09T06:13:00-06:00,R3,TEMP,121.5
+    2027-01-09T06:13:00-06:00,R3,MANUAL,121.5,A. Ortiz
+    2027-01-09T06:13:00-06:00,R3,PHASE,cool
+    2027-01-09T06:15:00-06:00,R3,PHASE,done
+    """
+  stdout = """
+    2027-01-08: 2 batches, 1 passed. 1 basket to examine. 0 bad lines.
+
+    Batches
+      Batch  Cooker  Began                      Baskets  Result
+      1      R1      2027-01-08T22:00:00-06:00  1        EXAMINE
+      2      R2      2027-01-08T22:10:00-06:00  1        passed
+
+    Baskets to examine
+      Batch  Cooker  Basket  Product  Can size  Reason
+      1      R1      B1      beans    300x407   the recorder read high at its next check
+
+    Thermometer checks
+      Cooker  Agreed  High  Low  Worst
+      R1      1       0     0    +0.1 C
+      R2      1       0     0    -0.2 C
+
+    Bad lines: none
+
+    """
+  expect_review(log, "--day 2027-01-08 --tolerance 0.5", CommandResult { exit_code: 1, stdout })
+}
+
+test "a bad line that doesn't start with a time is in every day's review" with scenarios {
+  line = each(
+    "#!?",
+    "2027-01-08T06:02:00,R1,MANUAL,110,Ann",
+    "??2027-01-01T06:02:00-06:00,R1,MANUAL,110,Ann",
+  )
+  log = each("{line}\n{three_days}", "{three_days}\n{line}", Text(line))
+  day = each("2027-01-07", "2027-01-08", "2027-01-09", "2027-01-10")
+  with_log(log, () => {
+    result = run_command("--day {day} {command}")
+    expect result.exit_code == 1 and result.stdout.lines()[0].ends_with(" 1 bad line.")
+    expect result.stdout.contains(line) and saved("examine.csv").contains(line)
+  })
+}
