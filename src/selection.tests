@@ -1,4 +1,5 @@
 // Runs the whole command on one day of a log.
+import csv
 import server/scenarios { CommandResult, read_file, run_command }
 import ./main
 
@@ -294,5 +295,66 @@ test "a bad line that doesn't start with a time is in every day's review" with s
     result = run_command("--day {day} {command}")
     expect result.exit_code == 1 and result.stdout.lines()[0].ends_with(" 1 bad line.")
     expect result.stdout.contains(line) and saved("examine.csv").contains(line)
+  })
+}
+
+test "a day's folder has just its own sheets and rows, as the whole log's has them" with scenarios {
+  // The 8th's last batch has no baskets, and a line from after midnight puts it in doubt.
+  log = """
+    {three_days}
+    2027-01-07T23:00:00-06:00,R3,PHASE,heat
+    2027-01-07T23:01:00-06:00,R3,TEMP,ERR
+    2027-01-08T23:58:00-06:00,R4,PHASE,heat
+    2027-01-08T23:59:00-06:00,R4,TEMP,ERR
+    2027-01-09T00:00:00-06:00,R4,TEMP,ERR
+    """
+  with_log(log, () => {
+    expect run_command(command.replace("review", "whole")).exit_code == 1
+    result = run_command("--day 2027-01-08 {command}")
+    expect result.exit_code == 1 and saved("summary.txt") == result.stdout
+    for number in 1..=6 {
+      name = "batch-000{number}.txt"
+      whole = read_file("whole/{name}") else panic("the whole log has six batches")
+      expect read_file("review/{name}") == if number is 2 | 3 | 6 { whole } else { none }
+    }
+
+    rows = csv.rows(saved("examine.csv"), ',')
+    expect rows.map(row => "{row[0]} {row[1]}") == ["line batch", "15 3", "31 6", "32 "]
+    expect rows.all(row => csv.rows(read_file("whole/examine.csv") else "", ',').has(row))
+  })
+}
+
+test "a day with nothing but a bad line is reviewed, whatever its fault" with scenarios {
+  rest = each("R9,TEMP,ERR", "R9,TEMP,121", "R9,MANUAL,110,Ann", "R1,TEMP,20", `R9,"TEMP`)
+  with_log("{three_days}\n2027-01-06T23:30:00-06:00,{rest}", () => {
+    result = run_command("--day 2027-01-06 {command}")
+    expect result.exit_code == 1
+    expect result.stdout.lines()[0]
+      == "2027-01-06: 0 batches, 0 passed. 0 baskets to examine. 1 bad line."
+  })
+}
+
+test "another day's bad line doesn't change the exit code" with scenarios {
+  with_log("{three_days}\n2027-01-08T23:30:00-06:00,R9,TEMP,ERR", () => {
+    expect run_command("--day 2027-01-09 {command}").exit_code == 0
+  })
+}
+
+test "a basket that's loaded after midnight goes with its batch" with scenarios {
+  log = """
+    2027-01-08T23:59:00-06:00,R1,LOAD,B1,beans,300x407
+    2027-01-09T00:01:00-06:00,R1,LOAD,B2,beans,300x407
+    """
+  with_log(log, () => {
+    expect run_command("--day 2027-01-09 {command}").exit_code == 2
+    expect run_command("--day 2027-01-08 {command}").exit_code == 1
+    expect csv.rows(saved("examine.csv"), ',')[1..].map(row => row[3]) == ["B1", "B2"]
+  })
+}
+
+test "a low reading that's entered the next day still lists its batch" with scenarios {
+  with_log("{over_midnight}\n2027-01-09T00:00:30-06:00,R1,MANUAL,110,Ann", () => {
+    expect run_command("--day 2027-01-08 {command}").stdout.lines()[0]
+      == "2027-01-08: 1 batch, 0 passed. 1 basket to examine. 0 bad lines."
   })
 }
