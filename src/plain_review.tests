@@ -29,6 +29,7 @@ data Run { entries: List<Entry>, is_loaded_mid_cook: Bool = false, until: Int? =
 pub data Listing { line: Int, basket: Text, product: Text, can_size: Text, reason: Text }
 
 pub data Verdict {
+  number: Int,
   cooker: Text,
   began: Int,
   passes: Bool,
@@ -41,7 +42,7 @@ pub data Verdict {
 }
 
 // `cookers` has the rows of the summary's thermometer checks.
-pub data Answer { batches: List<Verdict>, bad_lines: List<Int>, cookers: List<Text> }
+pub data Answer { batches: List<Verdict>, bad_lines: List<Int>, cookers: List<Text>, day: Text? }
 
 fn temperature(text: Str) -> Degrees? {
   celsius = try Degrees.read(text)
@@ -66,6 +67,18 @@ fn every_time(bytes: [u8]) -> List<Moment> {
   }
 
   times
+}
+
+// Copies the date from the text of the time that a line starts with.
+fn written_date(line: [u8]) -> Text? {
+  text = line.utf8_lossy()
+  unmarked = text.trim_prefix("\u{feff}").bytes
+  rest = unmarked[try unmarked.find_where(byte => byte != '"' and not byte.is_space())..]
+  for end in 0..=rest.size {
+    if read_time(rest[..end]) is not none { return rest[..10].utf8_lossy() }
+  }
+
+  none
 }
 
 fn doubt_on(line: Int, bytes: [u8], cooker: Text? = none) -> Doubt {
@@ -265,9 +278,10 @@ fn opinion_of(batch: Int, run: Run, by_hand: [Entry], checks: [Check]) -> Opinio
   Opinion { findings: ["the recorder read high at its next check"], lines: named + lines }
 }
 
-fn cooker_rows(runs: [Run], checks: [Check]) -> List<Text> {
-  Set.of(runs.map(run => run.cooker())).map(cooker => {
-    own = checks.filter(check => check.manual.cooker == cooker)
+fn cooker_rows(batches: [Verdict], checks: [Check]) -> List<Text> {
+  counted = checks.filter(check => batches.any(batch => batch.number == check.batch + 1))
+  Set.of(batches.map(batch => batch.cooker)).map(cooker => {
+    own = counted.filter(check => check.manual.cooker == cooker)
     counts = ["agrees", "high", "low"].map(result => "{own.count(check => check.result == result)}")
     var worst = "none"
     if own.map(check => check.difference.abs()).max() is some(most) {
@@ -278,7 +292,7 @@ fn cooker_rows(runs: [Run], checks: [Check]) -> List<Text> {
   })
 }
 
-fn judge(run: Run, by_hand: [Entry], bad_lines: [Int], opinion: Opinion) -> Verdict {
+fn judge(number: Int, run: Run, by_hand: [Entry], bad_lines: [Int], opinion: Opinion) -> Verdict {
   found = findings(run, not bad_lines.is_empty()) + opinion.findings
   var stretches = Map<List<Text>, Text>(), listed = List<Listing>(), passes = found.is_empty()
   for load in run.of_kind("LOAD") {
@@ -302,6 +316,7 @@ fn judge(run: Run, by_hand: [Entry], bad_lines: [Int], opinion: Opinion) -> Verd
   }
 
   Verdict {
+    number,
     cooker: run.cooker(),
     began: run.entries[0].line,
     passes,
@@ -334,9 +349,10 @@ fn hot_with_no_batch(own: [Entry], runs: [Run]) -> List<Int> {
   })
 }
 
-pub fn answer(log: [u8], tolerance: Degrees? = none) -> Answer {
+pub fn answer(log: [u8], tolerance: Degrees? = none, day: Text? = none) -> Answer {
+  lines = log.replace("\r\n", "\n").split('\n').map(bytes => copy bytes)
   var own = List<Entry>(), by_hand = List<Entry>(), doubts = List<Doubt>(), line = 0
-  for bytes in log.replace("\r\n", "\n").split('\n') {
+  for bytes in lines {
     line += 1
     if bytes.trim().is_empty() { continue }
     entry = read_entry(line, bytes) catch doubt {
@@ -364,13 +380,18 @@ pub fn answer(log: [u8], tolerance: Degrees? = none) -> Answer {
     strays.retain(entry => not during.has(entry))
     against = doubts.filter(doubt => counts_against(doubt, run, runs[..at]))
     opinion = checks.map(all => opinion_of(at, run, during, all)) else Opinion {}
-    batches.push(judge(run, during, against.map(doubt => doubt.line), opinion))
+    batches.push(judge(at + 1, run, during, against.map(doubt => doubt.line), opinion))
   }
 
   var bad_lines = doubts.map(doubt => doubt.line) + strays.map(entry => entry.line)
   for hot in hot_with_no_batch(own, runs) { bad_lines.push_unique(hot) }
-  cookers = checks.map(all => cooker_rows(runs, all)) else []
-  Answer { batches, bad_lines: bad_lines.sorted(), cookers }
+  if day is some(date) {
+    batches.retain(batch => written_date(lines[batch.began - 1]) == date)
+    bad_lines.retain(number => (written_date(lines[number - 1]) else date) == date)
+  }
+
+  cookers = checks.map(all => cooker_rows(batches, all)) else []
+  Answer { batches, bad_lines: bad_lines.sorted(), cookers, day }
 }
 
 test "the model finds a stretch, a shortfall and a bad line" {

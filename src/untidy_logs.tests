@@ -4,7 +4,7 @@ import csv
 import printf
 import random { Rng }
 import time
-import server/scenarios { read_file, run_command }
+import server/scenarios { count_files_containing, read_file, run_command }
 import ./main
 import ./plain_review { Answer, Degrees, Verdict }
 
@@ -138,12 +138,13 @@ pub data Report {
   exit_code: Int,
   totals: Text,
   list: List<List<Text>>,    // The rows of examine.csv. Of a bad line's, just its number.
-  sheets: List<List<Text>>,  // Cooker, result, findings, bad lines, stretches, silences and checks.
+  sheets: List<List<Text>>,  // Heading, result, findings, bad lines, stretches, silences, checks.
   cookers: List<Text>,       // The rows of the summary's thermometer checks.
 }
 
 fn sheet_lines(batch: Verdict) -> List<Text> {
   var lines: List<Text> = [
+    "Cook review: batch {batch.number}",
     "Cooker: {printf.replace_control_chars(batch.cooker)}",
     "Result: {if batch.passes { "passed" } else { "EXAMINE" }}",
   ]
@@ -154,16 +155,20 @@ fn sheet_lines(batch: Verdict) -> List<Text> {
 }
 
 pub fn expected_report(answer: Answer) -> Report {
+  if answer.day is not none and answer.batches.is_empty() and answer.bad_lines.is_empty() {
+    return Report { exit_code: 2, totals: "", list: [], sheets: [], cookers: [] }
+  }
+
   var baskets = List<List<Text>>(), empty_batches = List<List<Text>>()
-  for at, batch in answer.batches {
+  for batch in answer.batches {
     for entry in batch.listed {
-      place: List<Text> = ["{entry.line}", "{at + 1}", batch.cooker]
+      place: List<Text> = ["{entry.line}", "{batch.number}", batch.cooker]
       baskets.push(place + [entry.basket, entry.product, entry.can_size, entry.reason])
     }
 
     if not batch.passes and batch.listed.is_empty() {
       reason = batch.findings.join("; ")
-      empty_batches.push(["{batch.began}", "{at + 1}", batch.cooker, "", "", "", reason])
+      empty_batches.push(["{batch.began}", "{batch.number}", batch.cooker, "", "", "", reason])
     }
   }
 
@@ -171,11 +176,11 @@ pub fn expected_report(answer: Answer) -> Report {
   totals = "{answer.batches.size.with_noun("batch", "batches")}, "
     + "{answer.batches.count(batch => batch.passes)} passed. "
     + "{baskets.size.with_noun("basket", "baskets")} to examine. "
-    + "{answer.bad_lines.size.with_noun("bad line", "bad lines")} in the log."
+    + "{answer.bad_lines.size.with_noun("bad line", "bad lines")}"
   sheets = answer.batches.map(batch => sheet_lines(batch))
   Report {
     exit_code: if list.is_empty() { 0 } else { 1 },
-    totals,
+    totals: answer.day.map(day => "{day}: {totals}.") else "{totals} in the log.",
     list,
     sheets,
     cookers: answer.cookers,
@@ -190,7 +195,7 @@ fn read_sheet(page: Str) -> List<Text> {
         ends = range.trim().split('-').filter_map(end => end.to_int())
         for number in ends[0]..=ends[ends.size - 1] { lines.push("bad line {number}") }
       }
-    } else if ["Cooker:", "Result:", "  - ", "  Longest"].any(start => line.starts_with(start)) {
+    } else if ["Cook", "Result:", "  - ", "  Longest"].any(start => line.starts_with(start)) {
       lines.push(line)
     }
   }
@@ -220,19 +225,24 @@ fn table_rows(page: Str, heading: Str) -> List<List<Text>> {
   lines[2..].map(row => row.words().map(word => Text(word)))
 }
 
-pub fn actual_report(log: [u8], tolerance: Degrees? = none) -> Report {
-  option = tolerance.map(allowed => "--tolerance {allowed} ") else ""
+pub fn actual_report(log: [u8], tolerance: Degrees? = none, day: Text? = none) -> Report {
+  options = (tolerance.map(allowed => "--tolerance {allowed} ") else "")
+    + (day.map(date => "--day {date} ") else "")
   var report: Report? = none
   scenarios.run(main.main, autostart: false, files: [("plan", plain_review.plan)], () => {
-    result = run_command("{option}--schedule plan --out review -", log)
+    result = run_command("{options}--schedule plan --out review -", log)
     rows = csv.rows(read_file("review/examine.csv") else "missing", ',')
     list = rows[1..].map(row => {
       row.first_items(if row[1] == "" { 1 } else { row.size })
         .map(cell => csv.unescape_formula(cell))
     })
 
-    var sheets = List<List<Text>>()
-    while read_file("review/batch-{(sheets.size + 1).zero_pad(4)}.txt") is some(page) {
+    sheet_count = count_files_containing("Cook review: batch ")
+    var sheets = List<List<Text>>(), number = 0
+    while sheets.size < sheet_count {
+      number += 1
+      page = read_file("review/batch-{number.zero_pad(4)}.txt") else continue
+      expect page.starts_with("Cook review: batch {number}\n")
       sheets.push(read_sheet(page))
     }
 

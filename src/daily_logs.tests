@@ -1,0 +1,85 @@
+// Compares each day's review with the model in plain_review.tests, and with the whole log's review.
+import random
+import time
+import server/scenarios { read_file, run_command }
+import ./main
+import ./plain_review { Degrees }
+import ./untidy_logs { actual_report, draw_log, expected_report }
+
+// Rewrites an untidy log's times so that midnight falls a few minutes into it. They're the same
+// moments, and some lines have another offset than the rest.
+fn log_over_midnight(seed: u64) -> Text {
+  var rng = random.new(seed)
+  usual = -rng.between(1, 8)
+  draw_log(seed, has_pause: false, has_checks: true)
+    .lines()
+    .map(line => {
+      written = line.cut(',').0
+      at = time.parse(written) else return line
+      offset = if rng.below(8) == 0 { [-360, 0, 330][rng.below(3)] } else { usual }
+      "{time.Timestamp.of(at).format_with_offset(offset)}{line[written.size..]}"
+    })
+    .join("\n")
+}
+
+// All that such a log can have, with its wrong years.
+const days: List<Text> = [
+  "1968-12-31", "1969-01-01", "1969-12-31", "1970-01-01", "9969-12-31", "9970-01-01",
+]
+
+const fixed_seeds = 60
+
+fn check_against_model(seed: u64, tolerance: Degrees?) {
+  log = log_over_midnight(seed)
+  for day in days {
+    expect actual_report(log, tolerance, day)
+      == expected_report(plain_review.answer(log, tolerance, day))
+  }
+}
+
+test "each day of an untidy log gets the model's review" (seed: u64, has_tolerance: Bool)
+    with scenarios {
+  set_time_limit(120s)
+  check_against_model(seed, if has_tolerance { 0.5 } else { none })
+}
+
+test "so does each day of a fixed set of them" with scenarios {
+  set_time_limit(120s)
+  check_against_model(u64(each(0..fixed_seeds)), 0.5)
+}
+
+test "in that set, the days around midnight often both have batches, and differ in bad lines" {
+  set_time_limit(120s)
+  pairs = List.filled_by(fixed_seeds, seed => log_over_midnight(u64(seed))).map(log => {
+    (plain_review.answer(log, none, "1969-12-31"), plain_review.answer(log, none, "1970-01-01"))
+  })
+
+  expect pairs.count(((eve, next)) => eve.batches.size > 0 and next.batches.size > 0) >= 30
+  expect pairs.count(((eve, next)) => eve.bad_lines != next.bad_lines) >= 30
+  expect pairs.any(((eve, next)) => eve.bad_lines.any(line => next.bad_lines.has(line)))
+}
+
+fn list_in(folder: Str) -> List<Text> {
+  (read_file("{folder}/examine.csv") else "").lines().map(row => Text(row))
+}
+
+test "between them, the days have each sheet once, unchanged, and just the whole list" (seed: u64)
+    with scenarios {
+  set_time_limit(120s)
+  log = log_over_midnight(seed)
+  files: [(Str, [u8])] = [("plan", plain_review.plan), ("log", log)]
+  scenarios.run(main.main, autostart: false, files: files, () => {
+    command = "--schedule plan --tolerance 0.5 log"
+    whole = run_command("{command} --out whole")
+    codes = days.map(day => run_command("{command} --out {day} --day {day}").exit_code)
+    expect codes.has(1) == (whole.exit_code == 1)
+    expect Set.of(days.flat_map(day => list_in(day))) == Set.of(list_in("whole"))
+
+    batch_count = whole.stdout.cut(' ').0.to_int() else panic("the summary starts with a count")
+    for number in 1..=batch_count {
+      name = "batch-{number.zero_pad(4)}.txt"
+      sheet = read_file("whole/{name}") else panic("each batch has a sheet")
+      expect days.filter_map(day => read_file("{day}/{name}")) == [sheet]
+    }
+  })
+}
