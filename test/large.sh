@@ -40,6 +40,17 @@ test "$(head -n 1 out)" = '5,760 batches, 4,752 passed. 2,016 baskets to examine
 test "$(grep -c '^  R[1-8]  *690  *30  *0  *+0.2 C$' out)" -eq 8
 test "$(grep -c 'read high at its next check' out)" -eq 480
 
+# One day of that month has the same sheets, under the same numbers.
+code=0
+"$PROGRAM" --schedule plan --out day-review --tolerance 0.1 --day 2027-01-08 drifting > out || code=$?
+test "$code" = 1
+test "$(head -n 1 out)" = '2027-01-08: 192 batches, 160 passed. 64 baskets to examine. 0 bad lines.'
+test "$(grep -c '^  R[1-8]  *23  *1  *0  *+0.2 C$' out)" -eq 8
+test "$(ls day-review | wc -l)" -eq 194
+for number in $(seq 1345 1536); do
+  cmp "day-review/batch-$number.txt" "drifting-review/batch-$number.txt"
+done
+
 # Nothing may take time in proportion to the square of a batch's size.
 awk 'BEGIN {
   for (basket = 0; basket < 50000; basket++) print "2027-01-01T00:00:00Z,R1,LOAD,B" basket ",peas,A2"
@@ -54,6 +65,11 @@ code=0
 "$PROGRAM" --schedule plan --out endless-review endless > out || code=$?
 test "$code" = 1
 test "$(head -n 1 out)" = '1 batch, 0 passed. 50,000 baskets to examine. 200,000 bad lines in the log.'
+
+code=0
+"$PROGRAM" --schedule plan --out endless-day-review --day 2027-01-02 endless > out || code=$?
+test "$code" = 1
+test "$(head -n 1 out)" = '2027-01-02: 0 batches, 0 passed. 0 baskets to examine. 86,400 bad lines.'
 
 # The loading station's clock is a year fast, so each batch seems to run until next year, and all of
 # its cooker's later lines are out of order. The review still has to be in proportion to the log.
