@@ -155,14 +155,6 @@ pub fn assess(
       and result.log.batches[entry.batch].baskets.has(entry.basket)
   }
 
-  claim result.is_all_clear()
-    == (result.log.bad_lines.is_empty() and every at in 0..result.log.batches.size {
-      should_pass(result.log.batches, at, plan, max_gap, max_silence, tolerance)
-    })
-
-  // Nobody is told that all is clear while there's a basket on the list.
-  claim if result.is_all_clear() { result.listed.is_empty() }
-
   // No basket escapes examination unless its cook was finished, and was enough for its own product.
   claim every at, batch in result.log.batches {
     every basket in batch.baskets {
@@ -300,9 +292,4 @@ fn list_baskets(all: [Batch], reviews: [Review]) -> List<Listed> {
   }
 
   listed
-}
-
-// A batch with no baskets or a bad line needs a person too, though it puts no basket on the list.
-pub fn Outcome.is_all_clear(self) -> Bool {
-  @reviews.all(verdict => verdict.passes()) and @log.bad_lines.is_empty()
 }

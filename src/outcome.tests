@@ -1,4 +1,5 @@
 import ./cook_log { LogReader }
+import ./selection
 
 const plan = schedule.parse("product,can_size,min_celsius,minutes\npeas,A2,121,1\ncorn,A2,121,2\n")
 
@@ -21,15 +22,20 @@ fn listed_names(lines: [Text]) -> List<Text> {
   outcome_of(lines).listed.map(entry => entry.basket.id)
 }
 
+fn is_all_clear(lines: [Text]) -> Bool {
+  whole = outcome_of(lines)
+  selection.select(whole, none).is_all_clear(whole)
+}
+
 test "a completed cook lists nothing" {
   expect listed_names(good_batch) == []
-  expect outcome_of(good_batch).is_all_clear()
+  expect is_all_clear(good_batch)
 }
 
 test "wherever the log stops short of cooling, the baskets are listed" {
   lines = good_batch[..each(2..good_batch.size)]
   expect listed_names(lines) == ["B1", "B2"]
-  expect not outcome_of(lines).is_all_clear()
+  expect not is_all_clear(lines)
 }
 
 test "one product that falls short lists the whole batch" {
@@ -37,6 +43,6 @@ test "one product that falls short lists the whole batch" {
 }
 
 test "a batch with no baskets, or a bad line, isn't all clear" {
-  expect not outcome_of(good_batch[2..]).is_all_clear()
-  expect not outcome_of(["#!?"]).is_all_clear()
+  expect not is_all_clear(good_batch[2..])
+  expect not is_all_clear(["#!?"])
 }

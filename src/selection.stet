@@ -1,17 +1,51 @@
 // Chooses what a review holds: one day's batches and bad lines, or the whole log's. Each batch has
 // been judged by the whole log before that, so the choice can't change its result.
 import time { Date }
+import ./batches { Batch }
+import ./cook_log { CookLog }
 import ./outcome { Listed, Outcome }
+import ./readings { TimeLimit }
+import ./records { BadLine }
+import ./schedule { Schedule }
+import ./thermometer { Tolerance }
 
 // `batches` and `bad_lines` are positions in the whole log's, so that all keep their numbers.
 pub data Selection { day: Date?, batches: List<Size>, listed: List<Listed>, bad_lines: List<Size> }
 
+pub spec fn has_batch(day: Date?, batch: Batch) -> Bool { day is none or day == batch.began.date() }
+
+pub spec fn has_line(day: Date?, bad: BadLine) -> Bool {
+  day is none or bad.date() is none or day == bad.date()
+}
+
+// Whether they're in order, with none twice and none from `end` on.
+pub spec fn are_rising(positions: [Size], end: Int) -> Bool {
+  every later, position in positions {
+    position < end and every earlier in 0..later { positions[earlier] < position }
+  }
+}
+
 pub fn select(whole: Outcome, day: Date?) -> Selection {
+  claim result.day == day
+  claim are_rising(result.batches, whole.log.batches.size)
+  claim every at, batch in whole.log.batches { result.batches.has(at) == has_batch(day, batch) }
+  claim every at in result.batches { has_batch(day, whole.log.batches[at]) }
+
+  // A batch is never split: it comes with all of its listed baskets, and no others do.
+  claim every entry: Listed {
+    result.listed.has(entry) == (whole.listed.has(entry) and result.batches.has(entry.batch))
+  }
+
+  claim are_rising(result.bad_lines, whole.log.bad_lines.size)
+  claim every at, bad in whole.log.bad_lines { result.bad_lines.has(at) == has_line(day, bad) }
+  claim every at in result.bad_lines { has_line(day, whole.log.bad_lines[at]) }
+
   all = whole.log.batches
   Selection {
     day,
     batches: positions_where(all, batch => is_shown(batch.began.date(), day)),
     listed: whole.listed.filter(entry => is_shown(all[entry.batch].began.date(), day)),
+    // Without a day, no line's date is looked for.
     bad_lines: positions_where(
       whole.log.bad_lines,
       bad => day is none or is_shown(bad.date(), day),
@@ -23,6 +57,9 @@ pub fn select(whole: Outcome, day: Date?) -> Selection {
 fn is_shown(date: Date?, day: Date?) -> Bool { day is none or date is none or date == day }
 
 fn positions_where<T>(items: [T], is_wanted: fn(T) -> Bool) -> List<Size> {
+  claim are_rising(result, items.size)
+  claim every at, item in items { result.has(at) == is_wanted(item) }
+
   var positions = List<Size>()
   for at, item in items {
     if is_wanted(item) { positions.push(at) }
@@ -36,4 +73,61 @@ pub fn Selection.is_empty(self) -> Bool { @batches.is_empty() and @bad_lines.is_
 // A batch with no baskets or a bad line needs a person too, though it puts no basket on the list.
 pub fn Selection.is_all_clear(self, whole: Outcome) -> Bool {
   @batches.all(at => whole.reviews[at].passes()) and @bad_lines.is_empty()
+}
+
+// No batch is in two days' reviews.
+pub proof fn days_share_no_batch(whole: Outcome, day: Date, other: Date) {
+  claim if day != other and select(whole, day) returns one and select(whole, other) returns next {
+    every at in one.batches { not next.batches.has(at) }
+  }
+}
+
+// Each listed basket is in its batch's day's review, and each bad line is in its own day's, or in
+// any day's if it has no date. That review is neither refused as empty nor all clear.
+pub proof fn no_trouble_is_lost(
+  log: CookLog,
+  plan: Schedule,
+  max_gap: Duration,
+  max_silence: TimeLimit,
+  tolerance: Tolerance?,
+  day: Date,
+) {
+  claim if outcome.assess(log, plan, max_gap, max_silence, tolerance) returns whole
+      and select(whole, day) returns shown
+      and shown.is_all_clear(whole) returns is_clear {
+    (every entry in whole.listed {
+      if log.batches[entry.batch].began.date() == day {
+        shown.listed.has(entry) and not is_clear and not shown.is_empty()
+      }
+    })
+      and every at, bad in log.bad_lines {
+        if (bad.date() else day) == day {
+          shown.bad_lines.has(at) and not is_clear and not shown.is_empty()
+        }
+      }
+  }
+}
+
+// A review is all clear exactly if it has no bad lines, and the whole log passes all of its
+// batches. Nobody is told that while there's a basket on its list.
+pub proof fn all_clear_is_right(
+  log: CookLog,
+  plan: Schedule,
+  max_gap: Duration,
+  max_silence: TimeLimit,
+  tolerance: Tolerance?,
+  day: Date?,
+) {
+  claim if outcome.assess(log, plan, max_gap, max_silence, tolerance) returns whole
+      and select(whole, day) returns shown
+      and shown.is_all_clear(whole) returns is_clear {
+    (if is_clear { shown.listed.is_empty() })
+      and is_clear
+        == ((every bad in log.bad_lines { not has_line(day, bad) })
+          and every at, batch in log.batches {
+            if has_batch(day, batch) {
+              outcome.should_pass(log.batches, at, plan, max_gap, max_silence, tolerance)
+            }
+          })
+  }
 }
