@@ -31,7 +31,8 @@ decide whether food is safe.
 Give `-` as the log to read standard input. `--max-gap 30s` sets the longest time between two
 readings that isn't a gap, which is 60 seconds by default. `--max-silence 30m` sets the longest
 silence that a batch may have, which is 15 minutes by default. Neither affects the other.
-`--tolerance 0.5` checks each recorder against the operators' thermometer, as described below.
+`--tolerance 0.5` checks each recorder against the operators' thermometer, and
+`--day 2027-01-08` reviews one day of the log, both as described below.
 
 The folder after `--out` has to be new or empty, in a folder that exists, and can't be `.` or a link.
 It gets:
@@ -43,9 +44,9 @@ It gets:
 
 | Exit code | Meaning |
 |-|-|
-| 0 | Every batch passed, and the log has no bad lines. |
+| 0 | Every batch in the review passed, and it has no bad lines. |
 | 1 | There's something to examine. |
-| 2 | An option or the schedule is wrong, a file can't be read, or the log has no batches and no bad lines. Nothing is saved. |
+| 2 | An option or the schedule is wrong, a file can't be read, or the log, or the day, has no batches and no bad lines. Nothing is saved. |
 | 3 | The review couldn't be saved, or couldn't be printed. |
 
 ## The schedule
@@ -125,6 +126,27 @@ farthest from zero, or the positive one in a tie.
 and be listed in the review of a longer log. The same goes for an earlier batch, if no check after it
 has agreed or been high. An agreeing check at the end of each cook leaves nothing to a later one.
 
+## Reviewing one day
+`--day` takes a real date, written as `2027-01-08`. The whole log is still read, so each batch has
+the same result, reasons and sheet as in the whole log's review. But the review holds only:
+- the batches whose `Began` time has that date, as the log writes it, in its own UTC offset. One that
+  runs past midnight belongs wholly to the day that it began;
+- the bad lines that start with a time that has that date, read the same way;
+- and **any bad line that doesn't start with a time and a UTC offset.** Nothing says which day that's
+  from, so it's in every day's review, and none of them exits with 0.
+
+The rest is left out of the sheets, examine.csv, the summary's totals and tables, and the exit code.
+Batches, sheets and lines keep their numbers in the whole log, so a day's first sheet may be
+batch-0145.txt. The summary starts with the day:
+
+    2027-01-08: 2 batches, 1 passed. 1 basket to examine. 0 bad lines.
+
+A sheet can name a bad line or a next check from another day, which is then in that day's review.
+
+A review only knows the log so far. A late manual reading or a later high check can list a batch
+whose day has been signed, and that doesn't show in a later day's review. And a batch or a bad line
+with the wrong date is only in that date's review. A review without `--day` shows all of these.
+
 ## What's proved, and what's only tested
 The proofs start from what each line of the log was read as (a record, a bad line or a blank), and
 from the schedule once it has been read. They end at the verdicts and the list in memory. They're
@@ -153,6 +175,10 @@ Proved, for any log and any schedule:
   cooker's has a high check, and none agreed between this batch and that check, this batch only passes
   if every product had its stretch by the time of one of its own agreeing checks.
 - **A tolerance never takes a basket off the list,** or changes the length of a longest stretch.
+- **A day's review has just its own batches and bad lines,** and the bad lines with no date
+  (src/selection.stet). Each batch comes with all of the baskets that the whole log lists for it, and
+  no batch is in two days. So every listed basket and bad line is in some day's review, which isn't
+  all clear. Without a day, nothing is left out.
 - The checks that are found for a batch are just those described above, each with the right reading
   of the recorder's. So is whether each is high, low or agrees, and which check is the cooker's next.
 - Each product is checked against its own row of the schedule. The stretch that's found for it is a
@@ -160,7 +186,8 @@ Proved, for any log and any schedule:
   one of the batch's readings was too low.
 - The silences that are found for a batch are just those that were too long.
 - A batch passes exactly when the conditions above hold, and its baskets are listed exactly when it
-  doesn't. All is clear exactly when every batch passes and there are no bad lines.
+  doesn't. A review is all clear exactly when the whole log passes each of its batches, and it has no
+  bad lines.
 
 It's also proved that the schedule's minutes become a time without being rounded or clamped, and that
 the summary is only printed once saving has succeeded. The compiler checks that files are written
@@ -171,12 +198,14 @@ Only tested:
   schedule. That includes which lines can't be read, and what cooker and times they're blamed on.
 - That the earlier of two equal stretches is shown, which reasons and faults are given and in what
   order, and that no line is reported twice and no check is counted twice.
+- Which date a time has, and which time a bad line starts with.
 - Reading the options. The sheets, the summary, examine.csv and the exit codes, and that they show
-  what was worked out. That includes each cooker's counts of checks and its worst difference.
+  what was worked out. That includes each cooker's counts of checks and its worst difference, and
+  that a batch's sheet and reasons are the same in its day's review as in the whole log's.
 - That a review is saved whole or not at all, through kills, power cuts and disk faults, and never
   replaces another.
 
-Five sets of tests run the whole command against models that share none of its code, though they
+Six sets of tests run the whole command against models that share none of its code, though they
 use the same libraries for CSV, times and numbers:
 
 | Tests | Logs | Compared |
@@ -186,6 +215,7 @@ use the same libraries for CSV, times and numbers:
 | lost_cooks.tests | Any lines in any order, with silences around the limit, and empty cookers around 100 C. | The same. |
 | damaged_logs.tests | An undercooked batch, with one byte changed, or with a late low reading that has any bytes around it. | The same. Its undercooked basket, or what's left of that basket's line, also has to stay listed, unless the damage turned a low reading into another sound record. |
 | drifting_logs.tests | Untidy logs with checks around the tolerance, and any lines in any order. | The same as untidy_logs.tests, with each sheet's checks, the two that a third finding names, and the summary's table of them. |
+| daily_logs.tests | Untidy logs with checks that run over midnight, in several UTC offsets. | The same as drifting_logs.tests, for each day. The days' sheets and lists also have to add up to the whole log's. |
 
 Nothing can show that the log is true. A line that's lost without a trace, or damaged into another
 sound record, can let a batch pass. A low reading with a mistyped cooker is lost to its batch in
