@@ -1,0 +1,52 @@
+# Reviews
+
+## 2027-01-09, at ebd6bbf: no bug found
+Tried on the built program:
+- The edges of the temperature, the hold, a gap, a silence and the tolerance. A mixed batch, a change
+  of UTC offset in mid-cook, the years 0 to 9999, and odd options, schedules and names.
+- A log that's cut short, doubled, reversed, in UTF-16, or has CR endings or 100 MB of NULs. Links,
+  pipes, the program's own output as its log, six runs into one folder, and kills while it saves.
+- 700 random logs that cross midnight, most of them damaged. None crashed it, and the days' sheets
+  and lists always added up to the whole log's.
+- A month of 2 million lines, which took under 2 s, and ten rearranged or damaged copies of it. The
+  slowest, with every clock stuck, took 25 s.
+
+### For the owner to decide
+These follow the rules as they're written, but could hurt. The worst is first. In each, the schedule
+asks for 5 minutes at 121 C, and the dates are in January 2027.
+
+1. **An undercooked basket can pass on the next load's cook.** U1 is loaded into R1 at 05:00, and that
+   cook's PHASE lines are lost. The recorder goes on every minute: 122 C from 05:06 to 05:08, and
+   otherwise 30 C. B2 is loaded at 06:00 and gets a full cook. Both pass as one batch, with exit code
+   0, since a recorder that keeps running leaves no silence. U1 also passes if it's cooked for 2
+   minutes, its `cool` and `done` and the next LOAD are lost, and `heat` follows 7 minutes later.
+   *Should a batch be listed if it's above 100 C before its first phase, or if it's heated twice?*
+2. **A day can be all clear though a basket was undercooked on it.** A basket is loaded into R1 at
+   16:00 on the 7th, with no phase or `done` after it. U1 is loaded there at 07:00 on the 8th and
+   cooked for 2 minutes. R2 has a good batch. `--day 2027-01-08` says "1 batch, 1 passed" and exits
+   with 0. U1 is in the 7th's review, which may have been signed before U1 was loaded. The same
+   happens if U1 is alone and its LOAD line is dated the 7th, or 2026. And a MANUAL line of 110 C
+   that's dated 2026 by mistake leaves no trace on the 8th.
+   *Should a day's review name other days' listed batches that have records on it, and misdated lines?*
+3. **A signed pass can be overturned without a word.** With `--tolerance 0.5`, R1's batch on the 7th
+   has one agreeing check, early in its cook, and that day's review exits with 0. The first check on
+   the 8th is 1 C high, which lists the 7th's batch too. Neither the 8th's summary nor its sheet says
+   so. It only shows if the 7th, or the whole log, is reviewed again.
+   *Should the day of a high check name the earlier batches that it lists?*
+4. **A cook with no records can go unnoticed,** with exit code 0, in two ways. R1 reads 122 C with no
+   batch on the evening of the 7th, and again on the morning of the 8th, with no line between: that's
+   one run, so the 8th's review leaves it out. Or a good batch has no `done`, and its cooker reads
+   40 C and then 122 C again: that counts as its cooling, and not even its sheet shows it.
+   *Should a run be reported on each of its days, and so should heat that comes back after cooling?*
+5. **A schedule that's cut short can still be read.** With `peas,A2,121,1` as its last line, and no
+   line ending, a 2-minute cook passes, though the row may have said 12. Only the sheets show the
+   requirement that was used. *Should the summary show it, or should such a file be refused?*
+6. **A low reading under a mistyped cooker is lost.** `r1,TEMP,95` in the middle of R1's cook gives
+   exit code 0 and no bad line. *Should a cooker that never has a batch be reported?*
+7. **One old bad line keeps every day from being clear** (NOTES.md's open question). With
+   `2027-01-01T05:00:00,R1,MANUAL,121,Ann` in the log, which has no offset, the 8th's review has that
+   line and exits with 1. So does `--day 2031-05-05`, which would otherwise be refused. The ticket
+   wants last week's trouble left out. *Should such a line go by the date that it starts with?*
+
+Not confirmed, as there's no spreadsheet here: examine.csv puts no `'` before baskets named `1 A`,
+`12 P` or `1 PM`, which Excel may read as times.
