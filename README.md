@@ -148,60 +148,53 @@ whose day has been signed, and that doesn't show in a later day's review. And a 
 with the wrong date is only in that date's review. A review without `--day` shows all of these.
 
 ## What's proved, and what's only tested
-The proofs start from what each line of the log was read as (a record, a bad line or a blank), and
-from the schedule once it has been read. They end at the verdicts and the list in memory. They're
-about runs that finish, and don't rule out a crash.
+The proofs start once the schedule and each line of the log have been read, and end at the results
+in memory, before anything is written out. They're about runs that finish, and don't rule out a crash.
 
-Proved, for any log and any schedule:
-- **A LOAD line's basket is listed unless the log shows its cook.** That takes a `cook` after the
-  LOAD line that went straight on to `cool`, before any `done`, `abort` or new load of the started
-  cooker. It also takes one run of TEMP lines in one cook phase that's long enough for the basket's
-  own product, with no gap, no low reading on those lines, and no low manual reading at those times.
-  And no silence may be too long, from the first basket that was loaded with it until the cooling.
-  With a tolerance, a MANUAL line also has to agree with the recorder during that basket's cook, and
-  none may find it high there. This is stated of the lines alone, in src/evidence.stet.
-- **The batches are the log's** (src/faithful.stet). Every basket, change of phase and recorder's
-  reading is in the batch that its cooker had at that line, and a batch has no others. Each reading
-  is marked with the right cook phase. A batch has just the manual readings of its cooker and its
-  time. Batches begin and end as NOTES.md says, and one is marked exactly if it was loaded in the
-  middle of a cook.
-- **No bad line is passed over** (src/untrusted.stet). A line is reported exactly if it couldn't be
-  read, is out of order, is a manual reading in no batch, or begins an empty cooker's run above 100 C.
-  The report is in the log's order, and each batch is put in doubt by just the lines that NOTES.md
-  says count against it, or by 100 of them if there are more.
-- **No hot cooker goes unnoticed.** Every TEMP line above 100 C is in a batch, or in a run whose first
-  line is reported.
-- **No pass rests on a recorder that may have gone wrong.** With a tolerance, if a later batch of the
-  cooker's has a high check, and none agreed between this batch and that check, this batch only passes
-  if every product had its stretch by the time of one of its own agreeing checks.
+Proved, for any log and any schedule. All but the last two are about the whole log's review:
+- **A basket is listed unless the log shows its cook** (src/evidence.stet). To pass, it needs:
+  - a `cook` after its LOAD line that went straight on to `cool`, before the cooker was emptied,
+    aborted or reloaded;
+  - one stretch that's long enough for its own product, with no gap and no low reading;
+  - no silence that's too long, from its batch's first basket until the cooling;
+  - with a tolerance, a check that agrees during its cook, and none that's high.
+- **A batch passes exactly when it meets the conditions** in "When a batch passes". Otherwise all of
+  its baskets are listed, and no other basket is.
+- **Each product gets its longest unbroken stretch,** at the temperature in its own row of the
+  schedule. That stretch has no gap, and no moment at which one of the batch's readings was too low.
+- **The batches are the log's** (src/faithful.stet). They begin and end as NOTES.md says. Each has just
+  its cooker's baskets, phases and TEMP lines between those ends, and its manual readings of that time.
+- **Every bad line is reported, in the log's order** (src/untrusted.stet). Those are the lines that
+  can't be read, are out of order, are a manual reading in no batch, or begin an empty cooker's run
+  above 100 C. Each counts against just the batches that NOTES.md says, up to 100 for a batch.
+- **A TEMP line above 100 C is in a batch, or in a run whose first line is reported.** That doesn't
+  catch every unrecorded cook, since heat isn't reported while a batch is being loaded or cooled.
+- **The silences and the thermometer's checks are just those described above.** So is whether a check
+  is high, low or agrees, and which check is the cooker's next.
+- **A high check reaches back to the last agreeing one.** If the cooker's next check after a batch is
+  high, low ones aside, that batch only passes if every product had its stretch by the time of the
+  batch's last agreeing check. A recorder that went wrong after its last check in the log isn't caught.
 - **A tolerance never takes a basket off the list,** or changes the length of a longest stretch.
 - **A day's review has just its own batches and bad lines,** and the bad lines with no date
-  (src/selection.stet). Each batch comes with all of the baskets that the whole log lists for it, and
-  no batch is in two days. So every listed basket and bad line is in some day's review, which isn't
-  all clear. Without a day, nothing is left out.
-- The checks that are found for a batch are just those described above, each with the right reading
-  of the recorder's. So is whether each is high, low or agrees, and which check is the cooker's next.
-- Each product is checked against its own row of the schedule. The stretch that's found for it is a
-  single unbroken one, and no unbroken stretch is longer. It includes no gap, and no moment at which
-  one of the batch's readings was too low.
-- The silences that are found for a batch are just those that were too long.
-- A batch passes exactly when the conditions above hold, and its baskets are listed exactly when it
-  doesn't. A review is all clear exactly when the whole log passes each of its batches, and it has no
-  bad lines.
+  (src/selection.stet). A batch comes with all of its listed baskets, and is never in two days. So
+  every listed basket and bad line is in some day's review, but that may be a day that was signed
+  when the log was shorter. Without a day, nothing is left out.
+- **A review is all clear exactly when** all of its batches pass and it has no bad lines.
 
-It's also proved that the schedule's minutes become a time without being rounded or clamped, and that
-the summary is only printed once saving has succeeded. The compiler checks that files are written
+It's also proved that the schedule's minutes, once read as a number, become exactly that time, and
+that the summary is only printed once the review is saved. The compiler checks that files are written
 only through the library's call for saving a whole folder.
 
 Only tested:
-- Cutting the input into lines and passing each one on, and reading the text of a line or of the
-  schedule. That includes which lines can't be read, and what cooker and times they're blamed on.
-- That the earlier of two equal stretches is shown, which reasons and faults are given and in what
-  order, and that no line is reported twice and no check is counted twice.
-- Which date a time has, and which time a bad line starts with.
-- Reading the options. The sheets, the summary, examine.csv and the exit codes, and that they show
-  what was worked out. That includes each cooker's counts of checks and its worst difference, and
-  that a batch's sheet and reasons are the same in its day's review as in the whole log's.
+- Reading the options, the schedule and the log's lines. That includes reading numbers without
+  rounding them, which lines can't be read, and what cooker and times those are blamed on.
+- Which day a batch or a bad line is from.
+- Which reasons are given and in what order, and that a bad line comes with its own fault and text.
+- That the earlier of two equal stretches is shown, and that no line is reported twice and no check
+  is counted twice.
+- That the sheets, the summary, examine.csv and the exit codes show what was worked out. That includes
+  each cooker's counts of checks and its worst difference, and that a batch's sheet and reasons are
+  the same in its day's review as in the whole log's.
 - That a review is saved whole or not at all, through kills, power cuts and disk faults, and never
   replaces another.
 
@@ -219,7 +212,9 @@ use the same libraries for CSV, times and numbers:
 
 Nothing can show that the log is true. A line that's lost without a trace, or damaged into another
 sound record, can let a batch pass. A low reading with a mistyped cooker is lost to its batch in
-that way. A `--max-gap` below twice the recorder's interval makes even one lost reading a gap.
+that way. And if a cook's PHASE lines are lost while its TEMP lines go on, there's no silence, so its
+baskets can pass on the next load's cook. A `--max-gap` below twice the recorder's interval makes
+even one lost reading a gap.
 
 A month of eight cookers with a reading every 10 seconds (2 million lines) takes about a second and
 200 MB of memory, or 5 seconds and 1.7 GB if nearly every line is bad. A tolerance adds little to that.
