@@ -50,3 +50,53 @@ asks for 5 minutes at 121 C, and the dates are in January 2027.
 
 Not confirmed, as there's no spreadsheet here: examine.csv puts no `'` before baskets named `1 A`,
 `12 P` or `1 PM`, which Excel may read as times.
+
+## 2027-01-09, at 0bb6e5d: a second look, and no bug found
+Tried on the built program, where the first review didn't look:
+- The end of a month's log, mistakes that leave a line or a schedule readable, and the gaps in
+  NOTES.md that aren't listed above.
+- Unusual spellings of numbers and times, files that were joined or saved by a spreadsheet, and names
+  with control characters, other scripts or formulas.
+- 1,200 random sheets that cross a leap day's midnight in seven UTC offsets. Their times, gaps, low
+  readings and manual readings all matched a separate calculation, and examine.csv matched the summary.
+- Odd and prepared `--out` folders, output that's full or closed, and limits on file size and open files.
+- A month with 12 manual readings in each batch, then with wrong years, a stuck date, 999 products and
+  no phases, or a new cooker's name for each batch. The slowest took 20 s. With 2028 on every LOAD
+  line, it took 3.8 GB of memory and saved 1.9 GB. README.md's 2.4 GB is what 2026 takes.
+
+### For the owner to decide
+These also follow the rules as they're written. The worst is first, and the schedule is the same
+unless it's given. Of the gaps that NOTES.md calls settled, only 10 is raised again.
+
+8. **Nothing carries over from one month's log to the next.** With `--tolerance 0.5`, R1's last batch
+   on 31 January has one agreeing check, early in its cook, and its first check in February is 1 C
+   high. The January batch passes, and unlike in 3, reviewing either log again never lists it. A MANUAL
+   line of 110 C from that night's cook, entered after midnight into February's log, is missed too:
+   January's log and `--day 2027-02-01` both exit with 0. And a good cook that runs over that midnight
+   is cut in two and listed. Joining the two logs gives the right answer in all three cases.
+   *Should README.md say to join them, or should the command take several logs?*
+9. **A slip in the schedule can pass a cold cook,** with exit code 0. With `peas,A2,12.1,5`, six minutes
+   at 20 C pass. With the numbers swapped, as `peas,A2,5,121`, 125 minutes at 60 C pass. And if there's
+   a fifth column for notes, `peas,A2,121,1,12`, meant as 121.1 C for 12 minutes, passes a 2-minute
+   cook. As in 5, only the sheets show it. *Should a `min_celsius` below some floor be refused?*
+10. **A low reading with the wrong hour can raise no alarm.** B1 cooks from 06:04 to 06:10Z, and an
+    operator reads 110 C at 06:06, but writes the offset as `-01:00`. That falls in the cooling of R1's
+    next batch, so it isn't a bad line, and both pass with exit code 0. A busy cooker nearly always has
+    a batch for it to fall in. *Should a manual reading be reported if its offset isn't its batch's?*
+11. **An unreadable high check lets the batch before it pass.** As in 3, but the high check ends with
+    `121,Ortiz, A.`, with no quotes around the name. That line and its own batch are listed, and the
+    earlier batch passes. With `121,Ann`, both are listed.
+    *Should a bad MANUAL line count against a batch that's waiting on its next check?*
+12. **One misdated line lists a cooker's baskets for the rest of the month, and is never named.** On the
+    3rd, the empty R1 logs `2028-01-03T06:40:00Z,R1,TEMP,20`. That day exits with 0. From then on, all of
+    R1's lines are out of order and its good baskets are listed, but no day's review, nor the whole
+    log's, gives that line or its time. *Should an out-of-order line name the record that it's behind?*
+13. **A signed review doesn't show that `--max-silence` was loosened.** A batch that's silent for three
+    hours before its cook passes with `--max-silence 15h`, typed for `15m`, and no saved file gives the
+    limit. *Should the summary give the options that were used?*
+14. **A day's sheet can point to a bad line that its summary doesn't have.** The empty R1 logs `TEMP,ERR`
+    on the 1st, and next cooks on the 8th. That sheet says "Bad lines (see summary.txt): 13", and that
+    summary says "Bad lines: none". *Should the sheet say which day's review has the line?*
+15. **An empty `--out` folder loses its group.** One that was shared with a group, with mode 2770, comes
+    back as 750 in the user's own group, so the others can't open the review.
+    *Should it keep its group, or should README.md say to share the folder above it?*
