@@ -205,6 +205,24 @@ pub spec fn is_followed(lines: [Line], load: Record, max_silence: Duration) -> B
   }
 }
 
+// Whether the cooker has no PHASE line from the time that it was loaded until this line.
+pub spec fn is_waiting(lines: [Line], load: Record, line: Int) -> Bool {
+  any first in 1..=line {
+    is_loaded_with(lines, load, first)
+      and every between in first..line { not is_phase(lines, between, load.cooker) }
+  }
+}
+
+// Whether the log shows no cooking while the basket waited, which would make its cook a later load's.
+pub spec fn waits_unheated(lines: [Line], load: Record) -> Bool {
+  every line in 1..=lines.size {
+    if is_waiting(lines, load, line)
+        and record_on(lines, line, load.cooker)?.event is some(:temperature(celsius)) {
+      celsius <= 100
+    }
+  }
+}
+
 // Whether one of the basket's cook phases begins on the line `cook`, and changes on the line `end`.
 pub spec fn is_cook_of(lines: [Line], load: Record, cook: Int, end: Int) -> Bool {
   load.stamp.line < cook < end
@@ -294,4 +312,5 @@ pub spec fn vouches_for(
   has_completed_cook(lines, load)
     and has_required_cook(lines, load, plan, max_gap)
     and is_followed(lines, load, max_silence)
+    and waits_unheated(lines, load)
 }

@@ -290,6 +290,7 @@ table Row    | text: Str {
 table Wait | seconds: Int {
   no_time  | 0
   second   | 1
+  minute   | 60
   half     | 450
   full     | 900
   too_long | 901
@@ -330,4 +331,15 @@ test "so does an empty cooker that's hot twice, with any two lines between" with
     (:full, each(Row.all)),
     (:second, :hot),
   ])
+}
+
+test "so does a good cook, with any two lines between its basket and its first phase"
+    with scenarios {
+  set_time_limit(120s)
+  waiting: List<(Wait, Row)> = [
+    (each(Wait.no_time, Wait.half), each(Row.all)),
+    (:no_time, each(Row.all)),
+  ]
+  cook: List<(Wait, Row)> = [(:no_time, :cook), (:no_time, :hot), (:minute, :hot), (:second, :cool)]
+  check_against_model(waiting + cook)
 }

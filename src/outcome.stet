@@ -166,7 +166,7 @@ pub fn assess(
   }
 
   // A LOAD line's basket is listed, unless the log shows a completed cook that was enough for it,
-  // and didn't fall silent for too long on the way.
+  // with no heat before its first phase, and didn't fall silent for too long on the way.
   claim every line in result.log.lines {
     if line is :record(load) and load.event is :load(_, _) {
       is_listed(result.listed, load)

@@ -186,6 +186,8 @@ fn findings(run: Run, is_in_doubt: Bool) -> List<Text> {
   phases = run.changes().map(change => change.values[0]).join(" ")
   after_cooling = phases.cut_text("cool").1 else ""
   is_reheated = after_cooling.contains("heat") or after_cooling.contains("cook")
+  waiting = run.entries[..run.entries.find_where(entry => entry.kind == "PHASE") else run.entries.size]
+  is_hot_early = waiting.any(entry => entry.kind == "TEMP" and entry.celsius() > 100)
   possible: List<(Bool, Text)> = [
     (run.of_kind("LOAD").is_empty(), "no baskets are recorded"),
     (not phases.contains("cook cool"), "no completed cook"),
@@ -194,6 +196,7 @@ fn findings(run: Run, is_in_doubt: Bool) -> List<Text> {
     (run.is_loaded_mid_cook, "loaded while the batch before was still heating or cooking"),
     (is_in_doubt, "the log has lines that can't be trusted"),
     (not long_silences(run).is_empty(), "the log fell silent for too long"),
+    (is_hot_early, "the cooker was above 100 C before its first phase"),
   ]
   possible.filter(pair => pair.0).map(pair => pair.1)
 }
