@@ -38,7 +38,8 @@ The folder after `--out` has to be new or empty, in a folder that exists, and ca
 It gets:
 - **batch-0001.txt** and so on: a sheet with each product's longest stretch, and the batch's baskets,
   phases, gaps and manual readings, with their lines in the log. If any silence was too long, it
-  shows each of those too. With `--tolerance`, it shows that and each thermometer check.
+  shows each of those too, and likewise the first reading above 100 C before the first phase. With
+  `--tolerance`, it shows that and each thermometer check.
 - **examine.csv**: the baskets to examine and why, then any batch with no baskets and any bad line.
 - **summary.txt**: what was printed.
 
@@ -88,6 +89,8 @@ reading below the product's temperature from the recorder or an operator. A batc
 - it has baskets, and they weren't loaded while the batch before was still heating or cooking;
 - no bad line puts it in doubt;
 - it has no silence of more than 15 minutes, or of more than `--max-silence` if that's given;
+- none of its TEMP lines is above 100 C before its first phase, in the log's order, or while it has
+  none. Exactly 100 C and manual readings don't count;
 - and, with `--tolerance`, it has none of the thermometer's findings.
 
 Otherwise all of its baskets are listed. NOTES.md has the finer rules.
@@ -97,6 +100,9 @@ order, up to and including its first `cool`, or to its last line if it has none.
 other cookers' lines, unreadable lines and a phase that repeats the current one don't end a silence.
 After a long one, the log can't say whose cook it's recording. Lines that are lost in a shorter
 silence, or after cooling began, can still go unnoticed.
+
+Heat before the first phase may be a cook whose PHASE lines were lost, so that the cook on record is
+the next load's. A cooker that's brought above 100 C before its `heat` is logged is listed for it too.
 
 ## Checking the recorders
 The thermometer is the reference, since recorders drift. `--tolerance` is in °C, from 0 to 5, with up
@@ -156,6 +162,7 @@ Proved, for any log and any schedule. All but the last two are about the whole l
   - a `cook` after its LOAD line that went straight on to `cool`, before the cooker was emptied,
     aborted or reloaded;
   - one stretch that's long enough for its own product, with no gap and no low reading;
+  - no TEMP line above 100 C, from its batch's first basket until the first phase;
   - no silence that's too long, from its batch's first basket until the cooling;
   - with a tolerance, a check that agrees during its cook, and none that's high.
 - **A batch passes exactly when it meets the conditions** in "When a batch passes". Otherwise all of
@@ -168,7 +175,7 @@ Proved, for any log and any schedule. All but the last two are about the whole l
   can't be read, are out of order, are a manual reading in no batch, or begin an empty cooker's run
   above 100 C. Each counts against just the batches that NOTES.md says, up to 100 for a batch.
 - **A TEMP line above 100 C is in a batch, or in a run whose first line is reported.** That doesn't
-  catch every unrecorded cook, since heat isn't reported while a batch is being loaded or cooled.
+  catch every unrecorded cook, since heat isn't reported while a batch is being cooled.
 - **The silences and the thermometer's checks are just those described above.** So is whether a check
   is high, low or agrees, and which check is the cooker's next.
 - **A high check reaches back to the last agreeing one.** If the cooker's next check after a batch is
@@ -190,8 +197,8 @@ Only tested:
   rounding them, which lines can't be read, and what cooker and times those are blamed on.
 - Which day a batch or a bad line is from.
 - Which reasons are given and in what order, and that a bad line comes with its own fault and text.
-- That the earlier of two equal stretches is shown, and that no line is reported twice and no check
-  is counted twice.
+- That the earlier of two equal stretches is shown, and the first hot reading before a phase, and that
+  no line is reported twice and no check is counted twice.
 - That the sheets, the summary, examine.csv and the exit codes show what was worked out. That includes
   each cooker's counts of checks and its worst difference, and that a batch's sheet and reasons are
   the same in its day's review as in the whole log's.
@@ -205,16 +212,17 @@ use the same libraries for CSV, times and numbers:
 |-|-|-|
 | model.tests | Well formed, with one cook phase in each batch. | The listed baskets' names, the number of bad lines, and the exit code. |
 | untidy_logs.tests | Two cookers, with several cook phases, reheating, aborts, loads in mid-cook, shared times, long pauses, an unscheduled product, and lines that are bad, lost, repeated or moved. | The exit code, the totals, each listed basket with its reason, the bad lines' numbers, and each sheet's result, findings, bad lines, longest stretches and silences. |
-| lost_cooks.tests | Any lines in any order, with silences around the limit, and empty cookers around 100 C. | The same. |
+| lost_cooks.tests | Any lines in any order, with silences around the limit, and empty or waiting cookers around 100 C. | The same. |
 | damaged_logs.tests | An undercooked batch, with one byte changed, or with a late low reading that has any bytes around it. | The same. Its undercooked basket, or what's left of that basket's line, also has to stay listed, unless the damage turned a low reading into another sound record. |
 | drifting_logs.tests | Untidy logs with checks around the tolerance, and any lines in any order. | The same as untidy_logs.tests, with each sheet's checks, the two that a third finding names, and the summary's table of them. |
 | daily_logs.tests | Untidy logs with checks that run over midnight, in several UTC offsets. | The same as drifting_logs.tests, for each day. The days' sheets and lists also have to add up to the whole log's. |
 
 Nothing can show that the log is true. A line that's lost without a trace, or damaged into another
 sound record, can let a batch pass. A low reading with a mistyped cooker is lost to its batch in
-that way. And if a cook's PHASE lines are lost while its TEMP lines go on, there's no silence, so its
-baskets can pass on the next load's cook. A `--max-gap` below twice the recorder's interval makes
-even one lost reading a gap.
+that way. And a basket can still pass on the next load's cook, if there's no long silence: when its
+own PHASE lines are lost and the recorder never read above 100 C, or when its `cool`, its `done` and
+the next LOAD are all lost. A `--max-gap` below twice the recorder's interval makes even one lost
+reading a gap.
 
 A month of eight cookers with a reading every 10 seconds (2 million lines) takes about a second and
 200 MB of memory, or 5 seconds and 1.7 GB if nearly every line is bad. A tolerance adds little to that.

@@ -4,12 +4,9 @@ part proofs/cook_log
 
 import ./batches { Basket, Batch, PhaseChange, Rebuilder, max_bad_lines }
 import ./faithful
-import ./readings { ManualReading }
+import ./readings { ManualReading, boiling_point }
 import ./records { BadLine, Fault, Line, Record }
 import ./untrusted
-
-// An empty cooker that's hotter than this may be cooking a load of which there's no record.
-const max_empty_celsius = 100
 
 // A log that has been read to its end. Its claims tie all that it holds to its lines, and only
 // `LogReader.finish` can make one.
@@ -142,7 +139,7 @@ fn track_heat(
   claim result == untrusted.begins_hot_run(record, lines + [:record(record)])
 
   proof runs_go_on(lines, :record(record))
-  if record.event is :temperature(celsius) and celsius > max_empty_celsius {
+  if record.event is :temperature(celsius) and celsius > boiling_point {
     return not rebuilder.has_batch(record.cooker) and hot_cookers.add(record.cooker)
   }
 

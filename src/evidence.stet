@@ -213,7 +213,7 @@ pub spec fn is_waiting(lines: [Line], load: Record, line: Int) -> Bool {
   }
 }
 
-// Whether the log shows no cooking while the basket waited, which would make its cook a later load's.
+// Whether the log shows no cooking while the basket waited for its first phase.
 pub spec fn waits_unheated(lines: [Line], load: Record) -> Bool {
   every line in 1..=lines.size {
     if is_waiting(lines, load, line)

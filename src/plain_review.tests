@@ -186,7 +186,8 @@ fn findings(run: Run, is_in_doubt: Bool) -> List<Text> {
   phases = run.changes().map(change => change.values[0]).join(" ")
   after_cooling = phases.cut_text("cool").1 else ""
   is_reheated = after_cooling.contains("heat") or after_cooling.contains("cook")
-  waiting = run.entries[..run.entries.find_where(entry => entry.kind == "PHASE") else run.entries.size]
+  waiting =
+    run.entries[..run.entries.find_where(entry => entry.kind == "PHASE") else run.entries.size]
   is_hot_early = waiting.any(entry => entry.kind == "TEMP" and entry.celsius() > 100)
   possible: List<(Bool, Text)> = [
     (run.of_kind("LOAD").is_empty(), "no baskets are recorded"),

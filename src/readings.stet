@@ -7,6 +7,9 @@ pub type Degrees = Decimal(3)
 // Fahrenheit, from passing as a very hot reading.
 pub type Celsius = Degrees where -50 <= it <= 200
 
+// A cooker that's hotter than this may be cooking, whatever its other lines say.
+pub const boiling_point = 100
+
 // Where a record is in the log, and when it was made. `offset` is the UTC offset that it was
 // written with, so that a sheet can show the plant's own time.
 pub data Stamp { line: Int, at: Moment, offset: time.Offset = 0 }

@@ -1,7 +1,7 @@
 // Decides whether a batch had the cook that the schedule requires.
 import ./batches { Batch, PhaseChange }
 import ./drift { Comparison }
-import ./readings { Celsius, Reading, Readings, TimeLimit }
+import ./readings { Celsius, Reading, Readings, TimeLimit, boiling_point }
 import ./schedule { Product, Requirement, Schedule }
 import ./silence { Silence }
 import ./stretch { Stretch }
@@ -16,6 +16,7 @@ pub table Finding | message: Str {
   loaded_mid_cook | "loaded while the batch before was still heating or cooking"
   bad_lines       | "the log has lines that can't be trusted"
   fell_silent     | "the log fell silent for too long"
+  hot_early       | "the cooker was above 100 C before its first phase"
   read_high       | "the recorder read above the thermometer"
   unconfirmed     | "no thermometer reading confirms the recorder"
   read_high_next  | "the recorder read high at its next check"
@@ -94,8 +95,17 @@ pub spec fn is_completed(phases: [PhaseChange]) -> Bool {
     }
 }
 
+// Whether the recorder read no more than 100 C before the first phase, or at all if there's none.
+pub spec fn starts_unheated(batch: Batch) -> Bool {
+  every reading in batch.readings.recorded {
+    reading.celsius <= 100
+      or (batch.phases.size > 0 and batch.phases[0].stamp.line < reading.stamp.line)
+  }
+}
+
 pub spec fn is_in_order(batch: Batch) -> Bool {
   batch.baskets.size > 0
+    and starts_unheated(batch)
     and is_completed(batch.phases)
     and not batch.is_loaded_mid_cook
     and batch.bad_lines.is_empty()
@@ -203,7 +213,19 @@ fn findings(batch: Batch, long_silences: [Silence]) -> List<Finding> {
   if batch.is_loaded_mid_cook { found.push(:loaded_mid_cook) }
   if not batch.bad_lines.is_empty() { found.push(:bad_lines) }
   if not long_silences.is_empty() { found.push(:fell_silent) }
+  if early_heat(batch) is not none { found.push(:hot_early) }
   found
+}
+
+// Returns the recorder's first reading that's too hot for a batch that hasn't had a phase. It may
+// be from a cook whose PHASE lines were lost, and then the cook that follows is another load's.
+pub fn early_heat(batch: Batch) -> Reading? {
+  claim (result is none) == starts_unheated(batch)
+
+  started = batch.phases.first()?.stamp.line
+  batch.readings.recorded.first_where(reading => {
+    reading.celsius > boiling_point and reading.stamp.line <= (started else reading.stamp.line)
+  })
 }
 
 fn recorder_finding(

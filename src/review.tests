@@ -13,7 +13,7 @@ fn stamp(minute: Int) -> Stamp { Stamp { line: minute, at: Moment.epoch() + minu
 
 fn product(name: Str, can_size: Str = "small") -> Product { Product { name, can_size } }
 
-// Builds a batch whose cook has one reading a minute.
+// Builds a batch whose cook has one reading a minute, on the lines after its phases.
 fn batch_of(
   products: [Product],
   temperatures: [Celsius],
@@ -21,7 +21,7 @@ fn batch_of(
 ) -> Batch {
   var recorded = List<Reading>()
   for minute, celsius in temperatures {
-    recorded.push(Reading { stamp: stamp(minute), celsius, cook: 1 })
+    recorded.push(Reading { stamp: stamp(minute + 1), celsius, cook: 1 })
   }
 
   Batch {
@@ -69,7 +69,7 @@ test "a product that isn't in the schedule never passes" {
 test "a cook is completed by cooling, and nothing else" {
   expect findings_for([:heat, :cook, :cool, :done]) == []
   expect findings_for([:cook, :heat, :cook, :cool]) == []
-  expect findings_for([]) == [:not_completed]
+  expect findings_for([]) == [:not_completed, :hot_early]
   expect findings_for([:heat, :cook]) == [:not_completed]
   expect findings_for([:cook, :done]) == [:not_completed]
   expect findings_for([:cook, :heat, :cool]) == [:not_completed]

@@ -25,6 +25,12 @@ pub fn text(
     }
   }
 
+  if review.early_heat(batch) is some(reading) {
+    page.add(
+      "First hot reading: {temperature(reading.celsius)} at {time_and_line(reading.stamp)}\n"
+    )
+  }
+
   if verdict.comparison is some(comparison) and verdict.findings.has(:read_high_next) {
     page.add(describe_drift(comparison))
   }

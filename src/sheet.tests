@@ -189,3 +189,25 @@ test "a sheet shows each silence that was too long, and gives the finding once" 
     Manual readings
     """)
 }
+
+test "a sheet gives the first reading above 100 C before the first phase, in the log's order" {
+  page = sheet_for("""
+    06:00,LOAD,B1,peas,A2
+    06:01,TEMP,100
+    06:02,MANUAL,121,Ann
+    06:05,TEMP,100.001
+    06:03,TEMP,122
+    06:05,PHASE,heat
+    """)
+  expect page.contains("""
+      - the cooker was above 100 C before its first phase
+    Bad lines (see summary.txt): 5
+    First hot reading: 100.001 C at 2027-01-08T06:05:00-05:00 (line 4)
+
+    """)
+}
+
+test "a hot reading that's logged after the first phase isn't before it, whatever its time" {
+  page = sheet_for("06:00,LOAD,B1,peas,A2\n06:05,PHASE,heat\n{each("06:01", "06:05")},TEMP,122")
+  expect not page.contains("first phase") and not page.contains("First hot reading")
+}

@@ -29,6 +29,7 @@ proof fn listed_or_cooked(
       cooks_enough(lines, all[at], load, plan, max_gap, max_silence)
       loaded_together(lines, all, at, load)
       follows(lines, all[at], load, max_silence)
+      waits(lines, all[at], load)
     }
   }
 }
@@ -380,6 +381,20 @@ proof fn follows(lines: [Line], batch: Batch, load: Record, max_silence: Duratio
         batch,
         max_silence,
       )
+    }
+  }
+}
+
+// While a basket waits, its cooker's readings are its batch's, from before the first phase.
+proof fn waits(lines: [Line], batch: Batch, load: Record) {
+  require is_loaded_into(lines, batch, load), has_whole_load(lines, batch, load)
+  require review.starts_unheated(batch), batch.phases.size > 0
+  claim evidence.waits_unheated(lines, load)
+
+  prove evidence.is_phase(lines, batch.phases[0].stamp.line, load.cooker)
+  prove every line in 1..=lines.size {
+    if evidence.is_waiting(lines, load, line) {
+      batch.began.line <= line <= batch.phases[0].stamp.line
     }
   }
 }
