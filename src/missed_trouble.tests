@@ -91,3 +91,104 @@ test "heat with no phase at all is given after a silence, and before the thermom
     """
   expect_review(log, "--tolerance 0.5", CommandResult { exit_code: 1, stdout })
 }
+
+test "a day lists its undercooked basket, though the batch began the day before" with scenarios {
+  log = """
+    2027-01-07T06:00:00-06:00,R2,LOAD,B1,peas,A2
+    2027-01-07T06:01:00-06:00,R2,PHASE,heat
+    2027-01-07T06:04:00-06:00,R2,PHASE,cook
+    2027-01-07T06:04:00-06:00,R2,TEMP,122
+    2027-01-07T06:05:00-06:00,R2,TEMP,122
+    2027-01-07T06:06:00-06:00,R2,TEMP,122
+    2027-01-07T06:06:00-06:00,R2,PHASE,cool
+    2027-01-07T06:16:00-06:00,R2,PHASE,done
+    2027-01-07T16:00:00-06:00,R1,LOAD,B2,peas,A2
+    2027-01-07T23:55:00-06:00,R2,LOAD,B3,peas,A2
+    2027-01-07T23:56:00-06:00,R2,PHASE,heat
+    2027-01-07T23:59:00-06:00,R2,PHASE,cook
+    2027-01-07T23:59:00-06:00,R2,TEMP,122
+    2027-01-08T00:00:00-06:00,R2,TEMP,122
+    2027-01-08T00:01:00-06:00,R2,TEMP,122
+    2027-01-08T00:02:00-06:00,R2,TEMP,122
+    2027-01-08T00:03:00-06:00,R2,TEMP,122
+    2027-01-08T00:04:00-06:00,R2,TEMP,122
+    2027-01-08T00:04:00-06:00,R2,PHASE,cool
+    2027-01-08T00:14:00-06:00,R2,PHASE,done
+    2027-01-08T07:00:00-06:00,R1,LOAD,U1,peas,A2
+    2027-01-08T07:01:00-06:00,R1,PHASE,heat
+    2027-01-08T07:04:00-06:00,R1,PHASE,cook
+    2027-01-08T07:04:00-06:00,R1,TEMP,122
+    2027-01-08T07:05:00-06:00,R1,TEMP,122
+    2027-01-08T07:06:00-06:00,R1,TEMP,122
+    2027-01-08T07:06:00-06:00,R1,PHASE,cool
+    2027-01-08T07:16:00-06:00,R1,PHASE,done
+    2027-01-08T08:00:00-06:00,R2,LOAD,B4,peas,A2
+    2027-01-08T08:01:00-06:00,R2,PHASE,heat
+    2027-01-08T08:04:00-06:00,R2,PHASE,cook
+    2027-01-08T08:04:00-06:00,R2,TEMP,122
+    2027-01-08T08:05:00-06:00,R2,TEMP,122
+    2027-01-08T08:06:00-06:00,R2,TEMP,122
+    2027-01-08T08:07:00-06:00,R2,TEMP,122
+    2027-01-08T08:08:00-06:00,R2,TEMP,122
+    2027-01-08T08:09:00-06:00,R2,TEMP,122
+    2027-01-08T08:09:00-06:00,R2,PHASE,cool
+    2027-01-08T08:19:00-06:00,R2,PHASE,done
+    """
+  stdout = """
+    2027-01-08: 2 batches, 1 passed. 2 baskets to examine. 0 bad lines.
+
+    Batches
+      Batch  Cooker  Began                      Baskets  Result
+      2      R1      2027-01-07T16:00:00-06:00  2        EXAMINE
+      4      R2      2027-01-08T08:00:00-06:00  1        passed
+
+    Baskets to examine
+      Batch  Cooker  Basket  Product  Can size  Reason
+      2      R1      B2      peas     A2        the log fell silent for too long; held 121 C for 2 min, needs 5 min
+      2      R1      U1      peas     A2        the log fell silent for too long; held 121 C for 2 min, needs 5 min
+
+    Bad lines: none
+
+    """
+  expect_review(log, "--day 2027-01-08", CommandResult { exit_code: 1, stdout })
+}
+
+test "or though its LOAD line has the wrong year" with scenarios {
+  log = """
+    2026-01-08T07:00:00-06:00,R1,LOAD,U1,peas,A2
+    2027-01-08T07:01:00-06:00,R1,PHASE,heat
+    2027-01-08T07:04:00-06:00,R1,PHASE,cook
+    2027-01-08T07:04:00-06:00,R1,TEMP,122
+    2027-01-08T07:05:00-06:00,R1,TEMP,122
+    2027-01-08T07:06:00-06:00,R1,TEMP,122
+    2027-01-08T07:06:00-06:00,R1,PHASE,cool
+    2027-01-08T07:16:00-06:00,R1,PHASE,done
+    2027-01-08T08:00:00-06:00,R2,LOAD,B2,peas,A2
+    2027-01-08T08:01:00-06:00,R2,PHASE,heat
+    2027-01-08T08:04:00-06:00,R2,PHASE,cook
+    2027-01-08T08:04:00-06:00,R2,TEMP,122
+    2027-01-08T08:05:00-06:00,R2,TEMP,122
+    2027-01-08T08:06:00-06:00,R2,TEMP,122
+    2027-01-08T08:07:00-06:00,R2,TEMP,122
+    2027-01-08T08:08:00-06:00,R2,TEMP,122
+    2027-01-08T08:09:00-06:00,R2,TEMP,122
+    2027-01-08T08:09:00-06:00,R2,PHASE,cool
+    2027-01-08T08:19:00-06:00,R2,PHASE,done
+    """
+  stdout = """
+    2027-01-08: 2 batches, 1 passed. 1 basket to examine. 0 bad lines.
+
+    Batches
+      Batch  Cooker  Began                      Baskets  Result
+      1      R1      2026-01-08T07:00:00-06:00  1        EXAMINE
+      2      R2      2027-01-08T08:00:00-06:00  1        passed
+
+    Baskets to examine
+      Batch  Cooker  Basket  Product  Can size  Reason
+      1      R1      U1      peas     A2        the log fell silent for too long; held 121 C for 2 min, needs 5 min
+
+    Bad lines: none
+
+    """
+  expect_review(log, "--day 2027-01-08", CommandResult { exit_code: 1, stdout })
+}
