@@ -353,6 +353,12 @@ fn hot_with_no_batch(own: [Entry], runs: [Run]) -> List<Int> {
   })
 }
 
+// Returns the lines whose days' reviews have the batch.
+fn dating_lines(batch: Verdict, run: Run) -> List<Int> {
+  if batch.passes { return [batch.began] }
+  (run.of_kind("LOAD") + run.changes() + run.of_kind("TEMP")).map(entry => entry.line)
+}
+
 pub fn answer(log: [u8], tolerance: Degrees? = none, day: Text? = none) -> Answer {
   lines = log.replace("\r\n", "\n").split('\n').map(bytes => copy bytes)
   var own = List<Entry>(), by_hand = List<Entry>(), doubts = List<Doubt>(), line = 0
@@ -390,7 +396,10 @@ pub fn answer(log: [u8], tolerance: Degrees? = none, day: Text? = none) -> Answe
   var bad_lines = doubts.map(doubt => doubt.line) + strays.map(entry => entry.line)
   for hot in hot_with_no_batch(own, runs) { bad_lines.push_unique(hot) }
   if day is some(date) {
-    batches.retain(batch => written_date(lines[batch.began - 1]) == date)
+    batches.retain(batch => {
+      dating_lines(batch, runs[batch.number - 1]).any(number => written_date(lines[number - 1]) == date)
+    })
+
     bad_lines.retain(number => (written_date(lines[number - 1]) else date) == date)
   }
 

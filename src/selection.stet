@@ -3,9 +3,11 @@
 import time { Date }
 import ./batches { Batch }
 import ./cook_log { CookLog }
+import ./evidence
+import ./faithful
 import ./outcome { Listed, Outcome }
 import ./readings { TimeLimit }
-import ./records { BadLine }
+import ./records { BadLine, Line }
 import ./schedule { Schedule }
 import ./thermometer { Tolerance }
 
@@ -105,6 +107,36 @@ pub proof fn no_trouble_is_lost(
           shown.bad_lines.has(at) and not is_clear and not shown.is_empty()
         }
       }
+  }
+}
+
+// Whether the log has one of the batch's baskets, changes of phase or TEMP lines on that day.
+pub spec fn is_logged_on(day: Date, batch: Batch, lines: [Line]) -> Bool {
+  any line in 1..=lines.size {
+    evidence.record_on(lines, line, batch.cooker) is some(record)
+      and faithful.belongs(record, batch)
+      and evidence.ends_silence(lines, line, batch.cooker)
+      and record.stamp.date() == day
+  }
+}
+
+// A day's review has every batch that doesn't pass, and that the log tells of on that day.
+pub proof fn no_day_misses_a_batch(
+  log: CookLog,
+  plan: Schedule,
+  max_gap: Duration,
+  max_silence: TimeLimit,
+  tolerance: Tolerance?,
+  day: Date,
+) {
+  claim if outcome.assess(log, plan, max_gap, max_silence, tolerance) returns whole
+      and select(whole, day) returns shown {
+    every at, batch in log.batches {
+      if is_logged_on(day, batch, log.lines) {
+        shown.batches.has(at)
+          or outcome.should_pass(log.batches, at, plan, max_gap, max_silence, tolerance)
+      }
+    }
   }
 }
 
