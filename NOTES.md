@@ -28,9 +28,10 @@
     next check that's high, leaving low ones aside.
 12. A tolerance never takes a basket off the list, or changes a longest stretch.
 13. A batch has the same result, reasons and sheet in its day's review as in the whole log's.
-14. A batch is never split between two days' reviews.
+14. A batch is never split between two days' reviews: each that has it has all of it.
 15. A basket never passes if its batch's recorder read above 100 C before the first phase. That rule
     changes no longest stretch.
+16. A day's review has every listed batch that was loaded, changed phase or was recorded that day.
 
 ## Other rules
 The quality manager has settled these, with README.md's formats, its 60 seconds for a gap, its

@@ -136,10 +136,16 @@ has agreed or been high. An agreeing check at the end of each cook leaves nothin
 `--day` takes a real date, written as `2027-01-08`. The whole log is still read, so each batch has
 the same result, reasons and sheet as in the whole log's review. But the review holds only:
 - the batches whose `Began` time has that date, as the log writes it, in its own UTC offset. One that
-  runs past midnight belongs wholly to the day that it began;
+  passes is in that day alone, even if it runs past midnight;
+- any batch that doesn't pass, and has a basket, a change of phase or a TEMP line with that date. A
+  manual reading, a repeated phase and a line that can't be read don't count;
 - the bad lines that start with a time that has that date, read the same way;
 - and **any bad line that doesn't start with a time and a UTC offset.** Nothing says which day that's
   from, so it's in every day's review, and none of them exits with 0.
+
+A batch from another day is there whole, in order of number, and counts like the day's own. So the
+days' totals can add up to more than the log's. A listed batch with no `done` stays in each day's
+review for as long as its recorder runs, until the cooker is loaded again.
 
 The rest is left out of the sheets, examine.csv, the summary's totals and tables, and the exit code.
 Batches, sheets and lines keep their numbers in the whole log, so a day's first sheet may be
@@ -150,8 +156,8 @@ batch-0145.txt. The summary starts with the day:
 A sheet can name a bad line or a next check from another day, which is then in that day's review.
 
 A review only knows the log so far. A late manual reading or a later high check can list a batch
-whose day has been signed, and that doesn't show in a later day's review. And a batch or a bad line
-with the wrong date is only in that date's review. A review without `--day` shows all of these.
+whose day has been signed, and that doesn't show in a later day's review. And a bad line with the
+wrong date is only in that date's review, as is a batch that passes, or whose lines all have it. A review without `--day` shows all of these.
 
 ## What's proved, and what's only tested
 The proofs start once the schedule and each line of the log have been read, and end at the results
@@ -183,9 +189,10 @@ Proved, for any log and any schedule. All but the last two are about the whole l
   batch's last agreeing check. A recorder that went wrong after its last check in the log isn't caught.
 - **A tolerance never takes a basket off the list,** or changes the length of a longest stretch.
 - **A day's review has just its own batches and bad lines,** and the bad lines with no date
-  (src/selection.stet). A batch comes with all of its listed baskets, and is never in two days. So
-  every listed basket and bad line is in some day's review, but that may be a day that was signed
-  when the log was shorter. Without a day, nothing is left out.
+  (src/selection.stet). A batch that doesn't pass is in each day on which the log has one of its
+  baskets, changes of phase or TEMP lines, with all of its listed baskets. One that passes is never
+  in two days. So every listed basket and bad line is in some day's review, but that may be a day
+  that was signed when the log was shorter. Without a day, nothing is left out.
 - **A review is all clear exactly when** all of its batches pass and it has no bad lines.
 
 It's also proved that the schedule's minutes, once read as a number, become exactly that time, and

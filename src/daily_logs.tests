@@ -63,8 +63,9 @@ fn list_in(folder: Str) -> List<Text> {
   (read_file("{folder}/examine.csv") else "").lines().map(row => Text(row))
 }
 
-test "between them, the days have each sheet once, unchanged, and just the whole list" (seed: u64)
-    with scenarios {
+test "between them, the days have each sheet unchanged, a pass once, and just the whole list" (
+  seed: u64,
+) with scenarios {
   set_time_limit(120s)
   log = log_over_midnight(seed)
   files: [(Str, [u8])] = [("plan", plain_review.plan), ("log", log)]
@@ -79,7 +80,9 @@ test "between them, the days have each sheet once, unchanged, and just the whole
     for number in 1..=batch_count {
       name = "batch-{number.zero_pad(4)}.txt"
       sheet = read_file("whole/{name}") else panic("each batch has a sheet")
-      expect days.filter_map(day => read_file("{day}/{name}")) == [sheet]
+      copies = days.filter_map(day => read_file("{day}/{name}"))
+      expect Set.of(copies) == Set.of([sheet])
+      if sheet.contains("\nResult: passed\n") { expect copies.size == 1 }
     }
   })
 }

@@ -397,7 +397,8 @@ pub fn answer(log: [u8], tolerance: Degrees? = none, day: Text? = none) -> Answe
   for hot in hot_with_no_batch(own, runs) { bad_lines.push_unique(hot) }
   if day is some(date) {
     batches.retain(batch => {
-      dating_lines(batch, runs[batch.number - 1]).any(number => written_date(lines[number - 1]) == date)
+      dating_lines(batch, runs[batch.number - 1])
+        .any(number => written_date(lines[number - 1]) == date)
     })
 
     bad_lines.retain(number => (written_date(lines[number - 1]) else date) == date)

@@ -8,13 +8,22 @@ import ./faithful
 import ./outcome { Listed, Outcome }
 import ./readings { TimeLimit }
 import ./records { BadLine, Line }
+import ./review { Review }
 import ./schedule { Schedule }
 import ./thermometer { Tolerance }
 
 // `batches` and `bad_lines` are positions in the whole log's, so that all keep their numbers.
 pub data Selection { day: Date?, batches: List<Size>, listed: List<Listed>, bad_lines: List<Size> }
 
-pub spec fn has_batch(day: Date?, batch: Batch) -> Bool { day is none or day == batch.began.date() }
+pub spec fn is_active_on(day: Date?, batch: Batch) -> Bool {
+  (any basket in batch.baskets { day == basket.loaded.date() })
+    or (any change in batch.phases { day == change.stamp.date() })
+    or any reading in batch.readings.recorded { day == reading.stamp.date() }
+}
+
+pub spec fn has_batch(day: Date?, batch: Batch, verdict: Review) -> Bool {
+  day is none or day == batch.began.date() or (not verdict.passes() and is_active_on(day, batch))
+}
 
 pub spec fn has_line(day: Date?, bad: BadLine) -> Bool {
   day is none or bad.date() is none or day == bad.date()
@@ -28,10 +37,14 @@ pub spec fn are_rising(positions: [Size], end: Int) -> Bool {
 }
 
 pub fn select(whole: Outcome, day: Date?) -> Selection {
+  proved require whole.reviews.size == whole.log.batches.size
   claim result.day == day
   claim are_rising(result.batches, whole.log.batches.size)
-  claim every at, batch in whole.log.batches { result.batches.has(at) == has_batch(day, batch) }
-  claim every at in result.batches { has_batch(day, whole.log.batches[at]) }
+  claim every at, batch in whole.log.batches {
+    result.batches.has(at) == has_batch(day, batch, whole.reviews[at])
+  }
+
+  claim every at in result.batches { has_batch(day, whole.log.batches[at], whole.reviews[at]) }
 
   // A batch is never split: it comes with all of its listed baskets, and no others do.
   claim every entry: Listed {
@@ -42,17 +55,31 @@ pub fn select(whole: Outcome, day: Date?) -> Selection {
   claim every at, bad in whole.log.bad_lines { result.bad_lines.has(at) == has_line(day, bad) }
   claim every at in result.bad_lines { has_line(day, whole.log.bad_lines[at]) }
 
-  all = whole.log.batches
+  is_chosen = List.filled_by(whole.reviews.size, at => {
+    shows_batch(day, whole.log.batches[at], whole.reviews[at])
+  })
+
   Selection {
     day,
-    batches: positions_where(all, batch => is_shown(batch.began.date(), day)),
-    listed: whole.listed.filter(entry => is_shown(all[entry.batch].began.date(), day)),
+    batches: positions_where(is_chosen, chosen => chosen),
+    listed: whole.listed.filter(entry => is_chosen[entry.batch]),
     // Without a day, no line's date is looked for.
     bad_lines: positions_where(
       whole.log.bad_lines,
       bad => day is none or is_shown(bad.date(), day),
     ),
   }
+}
+
+// The day on which a batch began may have been signed before it went wrong, or may be a wrong date.
+fn shows_batch(day: Date?, batch: Batch, verdict: Review) -> Bool {
+  claim result == has_batch(day, batch, verdict)
+
+  if day is none or day == batch.began.date() { return true }
+  if verdict.passes() { return false }
+  batch.baskets.any(basket => day == basket.loaded.date())
+    or batch.phases.any(change => day == change.stamp.date())
+    or batch.readings.recorded.any(reading => day == reading.stamp.date())
 }
 
 // A bad line with no date is in every day's review, or it would be passed over by them all.
@@ -77,10 +104,13 @@ pub fn Selection.is_all_clear(self, whole: Outcome) -> Bool {
   @batches.all(at => whole.reviews[at].passes()) and @bad_lines.is_empty()
 }
 
-// No batch is in two days' reviews.
-pub proof fn days_share_no_batch(whole: Outcome, day: Date, other: Date) {
+// No batch that passes is in two days' reviews.
+pub proof fn days_share_no_pass(whole: Outcome, day: Date, other: Date) {
+  require whole.reviews.size == whole.log.batches.size
   claim if day != other and select(whole, day) returns one and select(whole, other) returns next {
-    every at in one.batches { not next.batches.has(at) }
+    every at in one.batches {
+      if whole.reviews[at].passes() { not next.batches.has(at) }
+    }
   }
 }
 
@@ -120,6 +150,11 @@ pub spec fn is_logged_on(day: Date, batch: Batch, lines: [Line]) -> Bool {
   }
 }
 
+proof fn logged_is_active(day: Date, batch: Batch, lines: [Line]) {
+  require faithful.is_numbered(lines), faithful.is_faithful(batch, lines)
+  claim if is_logged_on(day, batch, lines) { is_active_on(day, batch) }
+}
+
 // A day's review has every batch that doesn't pass, and that the log tells of on that day.
 pub proof fn no_day_misses_a_batch(
   log: CookLog,
@@ -137,6 +172,12 @@ pub proof fn no_day_misses_a_batch(
           or outcome.should_pass(log.batches, at, plan, max_gap, max_silence, tolerance)
       }
     }
+  }
+
+  prove every batch in log.batches {
+    if is_logged_on(day, batch, log.lines) { is_active_on(day, batch) }
+  } by {
+    logged_is_active(day, batch, log.lines)
   }
 }
 
@@ -157,7 +198,7 @@ pub proof fn all_clear_is_right(
       and is_clear
         == ((every bad in log.bad_lines { not has_line(day, bad) })
           and every at, batch in log.batches {
-            if has_batch(day, batch) {
+            if has_batch(day, batch, whole.reviews[at]) {
               outcome.should_pass(log.batches, at, plan, max_gap, max_silence, tolerance)
             }
           })

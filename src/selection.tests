@@ -114,7 +114,8 @@ const over_midnight = """
   2027-01-09T00:05:00-06:00,R2,PHASE,done
   """
 
-test "a batch that runs past midnight belongs wholly to the day that it began" with scenarios {
+test "a batch that passes, and runs past midnight, belongs to the day that it began"
+    with scenarios {
   stdout = """
     2027-01-08: 1 batch, 1 passed. 0 baskets to examine. 0 bad lines.
 
@@ -340,15 +341,36 @@ test "another day's bad line doesn't change the exit code" with scenarios {
   })
 }
 
-test "a basket that's loaded after midnight goes with its batch" with scenarios {
+test "a listed batch is whole in each day on which it was loaded" with scenarios {
   log = """
     2027-01-08T23:59:00-06:00,R1,LOAD,B1,beans,300x407
     2027-01-09T00:01:00-06:00,R1,LOAD,B2,beans,300x407
     """
+  day = each("2027-01-08", "2027-01-09")
   with_log(log, () => {
-    expect run_command("--day 2027-01-09 {command}").exit_code == 2
-    expect run_command("--day 2027-01-08 {command}").exit_code == 1
+    expect run_command("--day {day} {command}").exit_code == 1
     expect csv.rows(saved("examine.csv"), ',')[1..].map(row => row[3]) == ["B1", "B2"]
+  })
+}
+
+test "or changed phase or was recorded, but for no other line, and on no day between"
+    with scenarios {
+  (rest, exit_code) = each(
+    ("PHASE,cook", 1),
+    ("PHASE,done", 1),
+    ("TEMP,20", 1),
+    ("PHASE,heat", 2),
+    ("MANUAL,20,Ann", 2),
+  )
+  log = """
+    2027-01-06T06:00:00-06:00,R1,LOAD,B1,beans,300x407
+    2027-01-06T06:01:00-06:00,R1,PHASE,heat
+    2027-01-08T23:59:00-06:00,R1,{rest}
+    2027-01-09T06:00:00-06:00,R1,TEMP,20
+    """
+  with_log(log, () => {
+    expect run_command("--day 2027-01-07 {command}").exit_code == 2
+    expect run_command("--day 2027-01-08 {command}").exit_code == exit_code
   })
 }
 

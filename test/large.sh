@@ -69,7 +69,8 @@ test "$(head -n 1 out)" = '1 batch, 0 passed. 50,000 baskets to examine. 200,000
 code=0
 "$PROGRAM" --schedule plan --out endless-day-review --day 2027-01-02 endless > out || code=$?
 test "$code" = 1
-test "$(head -n 1 out)" = '2027-01-02: 0 batches, 0 passed. 0 baskets to examine. 86,400 bad lines.'
+test "$(head -n 1 out)" = '2027-01-02: 1 batch, 0 passed. 50,000 baskets to examine. 86,400 bad lines.'
+cmp endless-day-review/batch-0001.txt endless-review/batch-0001.txt
 
 # The loading station's clock is a year fast, so each batch seems to run until next year, and all of
 # its cooker's later lines are out of order. The review still has to be in proportion to the log.
