@@ -192,3 +192,81 @@ test "or though its LOAD line has the wrong year" with scenarios {
     """
   expect_review(log, "--day 2027-01-08", CommandResult { exit_code: 1, stdout })
 }
+
+test "a day's high check brings in the earlier batch that it overturns, and no other"
+    with scenarios {
+  log = """
+    2027-01-07T21:00:00-06:00,R1,LOAD,B1,peas,A2
+    2027-01-07T21:01:00-06:00,R1,PHASE,heat
+    2027-01-07T21:04:00-06:00,R1,PHASE,cook
+    2027-01-07T21:04:00-06:00,R1,TEMP,122
+    2027-01-07T21:05:00-06:00,R1,TEMP,122
+    2027-01-07T21:05:00-06:00,R1,MANUAL,122,Op
+    2027-01-07T21:06:00-06:00,R1,TEMP,122
+    2027-01-07T21:07:00-06:00,R1,TEMP,122
+    2027-01-07T21:08:00-06:00,R1,TEMP,122
+    2027-01-07T21:09:00-06:00,R1,TEMP,122
+    2027-01-07T21:09:00-06:00,R1,PHASE,cool
+    2027-01-07T21:19:00-06:00,R1,PHASE,done
+    2027-01-07T22:00:00-06:00,R2,LOAD,B2,peas,A2
+    2027-01-07T22:01:00-06:00,R2,PHASE,heat
+    2027-01-07T22:04:00-06:00,R2,PHASE,cook
+    2027-01-07T22:04:00-06:00,R2,TEMP,122
+    2027-01-07T22:05:00-06:00,R2,TEMP,122
+    2027-01-07T22:06:00-06:00,R2,TEMP,122
+    2027-01-07T22:07:00-06:00,R2,TEMP,122
+    2027-01-07T22:08:00-06:00,R2,TEMP,122
+    2027-01-07T22:09:00-06:00,R2,TEMP,122
+    2027-01-07T22:09:00-06:00,R2,MANUAL,122,Op
+    2027-01-07T22:09:00-06:00,R2,PHASE,cool
+    2027-01-07T22:19:00-06:00,R2,PHASE,done
+    2027-01-08T06:00:00-06:00,R1,LOAD,B3,peas,A2
+    2027-01-08T06:01:00-06:00,R1,PHASE,heat
+    2027-01-08T06:04:00-06:00,R1,PHASE,cook
+    2027-01-08T06:04:00-06:00,R1,TEMP,122
+    2027-01-08T06:05:00-06:00,R1,TEMP,122
+    2027-01-08T06:05:00-06:00,R1,MANUAL,121,Op
+    2027-01-08T06:06:00-06:00,R1,TEMP,122
+    2027-01-08T06:07:00-06:00,R1,TEMP,122
+    2027-01-08T06:08:00-06:00,R1,TEMP,122
+    2027-01-08T06:09:00-06:00,R1,TEMP,122
+    2027-01-08T06:09:00-06:00,R1,PHASE,cool
+    2027-01-08T06:19:00-06:00,R1,PHASE,done
+    2027-01-08T07:00:00-06:00,R2,LOAD,B4,peas,A2
+    2027-01-08T07:01:00-06:00,R2,PHASE,heat
+    2027-01-08T07:04:00-06:00,R2,PHASE,cook
+    2027-01-08T07:04:00-06:00,R2,TEMP,122
+    2027-01-08T07:05:00-06:00,R2,TEMP,122
+    2027-01-08T07:05:00-06:00,R2,MANUAL,121,Op
+    2027-01-08T07:06:00-06:00,R2,TEMP,122
+    2027-01-08T07:07:00-06:00,R2,TEMP,122
+    2027-01-08T07:08:00-06:00,R2,TEMP,122
+    2027-01-08T07:09:00-06:00,R2,TEMP,122
+    2027-01-08T07:09:00-06:00,R2,PHASE,cool
+    2027-01-08T07:19:00-06:00,R2,PHASE,done
+    """
+  stdout = """
+    2027-01-08: 3 batches, 0 passed. 3 baskets to examine. 0 bad lines.
+
+    Batches
+      Batch  Cooker  Began                      Baskets  Result
+      1      R1      2027-01-07T21:00:00-06:00  1        EXAMINE
+      3      R1      2027-01-08T06:00:00-06:00  1        EXAMINE
+      4      R2      2027-01-08T07:00:00-06:00  1        EXAMINE
+
+    Baskets to examine
+      Batch  Cooker  Basket  Product  Can size  Reason
+      1      R1      B1      peas     A2        the recorder read high at its next check
+      3      R1      B3      peas     A2        the recorder read above the thermometer
+      4      R2      B4      peas     A2        the recorder read above the thermometer
+
+    Thermometer checks
+      Cooker  Agreed  High  Low  Worst
+      R1      1       1     0    +1 C
+      R2      0       1     0    +1 C
+
+    Bad lines: none
+
+    """
+  expect_review(log, "--day 2027-01-08 --tolerance 0.5", CommandResult { exit_code: 1, stdout })
+}
