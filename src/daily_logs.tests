@@ -59,6 +59,31 @@ test "in that set, the days around midnight often both have batches, and differ 
   expect pairs.any(((eve, next)) => eve.bad_lines.any(line => next.bad_lines.has(line)))
 }
 
+// Each is a minute into the next batch's cook, but they aren't all written with the same date.
+const check_times: List<Str> = ["2027-01-08T23:02:00-06:00", "2027-01-09T05:02:00Z"]
+
+test "so does each day of a batch with any check of its own, and any two in its cooker's next"
+    with scenarios {
+  set_time_limit(120s)
+  own_check = each("01:00Z,R1,MANUAL,122", "02:00Z,R1,MANUAL,122", "01:00Z,R1,MANUAL,121")
+  log = """
+    2027-01-07T06:00:00Z,R1,LOAD,B1,peas,A2
+    2027-01-07T06:01:00Z,R1,PHASE,cook
+    2027-01-07T06:01:00Z,R1,TEMP,122
+    2027-01-07T06:02:00Z,R1,TEMP,122
+    2027-01-07T06:{own_check},Ann
+    2027-01-07T06:02:00Z,R1,PHASE,{each("cool", "abort")}
+    2027-01-08T23:00:00-06:00,R1,LOAD,B2,peas,A2
+    2027-01-08T23:01:00-06:00,R1,PHASE,cook
+    2027-01-08T23:02:00-06:00,R1,TEMP,122
+    {check_times[each(0..check_times.size)]},R1,MANUAL,{each(121, 122, 123)},Ann
+    {check_times[each(0..check_times.size)]},R1,MANUAL,{each(121, 122)},Bo
+    """
+  for day in ["2027-01-08", "2027-01-09"] {
+    expect actual_report(log, 0.5, day) == expected_report(plain_review.answer(log, 0.5, day))
+  }
+}
+
 fn list_in(folder: Str) -> List<Text> {
   (read_file("{folder}/examine.csv") else "").lines().map(row => Text(row))
 }

@@ -62,6 +62,19 @@ pub spec fn trusts_recorder(
     }
 }
 
+// Whether the batch's own checks confirm its recorder, and it's the next one that takes that away.
+pub spec fn is_overturned(
+  all: [Batch],
+  at: Int,
+  plan: Schedule,
+  max_gap: Duration,
+  tolerance: Tolerance,
+) -> Bool {
+  0 <= at < all.size
+    and drift.is_confirmed(all[at], max_gap, tolerance)
+    and not trusts_recorder(all, at, plan, max_gap, tolerance)
+}
+
 // A tolerance only adds to what a batch needs.
 pub spec fn should_pass(
   all: [Batch],

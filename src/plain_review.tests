@@ -37,6 +37,7 @@ pub data Verdict {
   stretches: List<Text>,  // The longest for each product that's in the schedule.
   silences: List<Text>,
   thermometer: List<Text>,  // The two checks behind a finding about the next, and then its own.
+  overturned_on: Int?,  // The line of the second of those two.
   bad_lines: List<Int>,
   listed: List<Listing>,
 }
@@ -251,7 +252,7 @@ fn signed(difference: Degrees) -> Text {
 }
 
 // What the thermometer adds to a batch's verdict.
-data Opinion { findings: List<Text> = [], lines: List<Text> = [] }
+data Opinion { findings: List<Text> = [], lines: List<Text> = [], overturned_on: Int? = none }
 
 fn opinion_of(batch: Int, run: Run, by_hand: [Entry], checks: [Check]) -> Opinion {
   own = checks.filter(check => check.batch == batch)
@@ -279,7 +280,7 @@ fn opinion_of(batch: Int, run: Run, by_hand: [Entry], checks: [Check]) -> Opinio
 
   if is_spared { return Opinion { lines } }
   named: List<Text> = ["{agreed}", "{high.manual.line}), in batch {high.batch + 1}"]
-  Opinion { findings: ["the recorder read high at its next check"], lines: named + lines }
+  Opinion { findings: ["the recorder read high at its next check"], lines: named + lines, overturned_on: high.manual.line }
 }
 
 fn cooker_rows(batches: [Verdict], checks: [Check]) -> List<Text> {
@@ -328,6 +329,7 @@ fn judge(number: Int, run: Run, by_hand: [Entry], bad_lines: [Int], opinion: Opi
     stretches: stretches.values(),
     silences: long_silences(run),
     thermometer: opinion.lines,
+    overturned_on: opinion.overturned_on,
     bad_lines: copy bad_lines,
     listed: if passes { [] } else { listed },
   }
@@ -356,7 +358,8 @@ fn hot_with_no_batch(own: [Entry], runs: [Run]) -> List<Int> {
 // Returns the lines whose days' reviews have the batch.
 fn dating_lines(batch: Verdict, run: Run) -> List<Int> {
   if batch.passes { return [batch.began] }
-  (run.of_kind("LOAD") + run.changes() + run.of_kind("TEMP")).map(entry => entry.line)
+  own = (run.of_kind("LOAD") + run.changes() + run.of_kind("TEMP")).map(entry => entry.line)
+  if batch.overturned_on is some(check) { own + [check] } else { own }
 }
 
 pub fn answer(log: [u8], tolerance: Degrees? = none, day: Text? = none) -> Answer {

@@ -181,6 +181,27 @@ pub proof fn no_day_misses_a_batch(
   }
 }
 
+// A batch that's overturned by its cooker's next check is in the review of that check's day.
+pub proof fn no_day_misses_an_overturn(
+  log: CookLog,
+  plan: Schedule,
+  max_gap: Duration,
+  max_silence: TimeLimit,
+  tolerance: Tolerance,
+  day: Date,
+) {
+  claim if outcome.assess(log, plan, max_gap, max_silence, tolerance) returns whole
+      and select(whole, day) returns shown {
+    every at, verdict in whole.reviews {
+      if outcome.is_overturned(log.batches, at, plan, max_gap, tolerance) {
+        verdict.comparison is some(comparison)
+          and comparison.next is some(later)
+          and if later.check.manual.stamp.date() == day { shown.batches.has(at) }
+      }
+    }
+  }
+}
+
 // A review is all clear exactly if it has no bad lines, and the whole log passes all of its
 // batches. Nobody is told that while there's a basket on its list.
 pub proof fn all_clear_is_right(
