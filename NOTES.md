@@ -31,7 +31,8 @@
 14. A batch is never split between two days' reviews: each that has it has all of it.
 15. A basket never passes if its batch's recorder read above 100 C before the first phase. That rule
     changes no longest stretch.
-16. A day's review has every listed batch that was loaded, changed phase or was recorded that day.
+16. A day's review has every listed batch that was loaded, changed phase, was recorded or was
+    overturned by a high check that day.
 
 ## Other rules
 The quality manager has settled these, with README.md's formats, its 60 seconds for a gap, its

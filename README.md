@@ -139,6 +139,8 @@ the same result, reasons and sheet as in the whole log's review. But the review 
   passes is in that day alone, even if it runs past midnight;
 - any batch that doesn't pass, and has a basket, a change of phase or a TEMP line with that date. A
   manual reading, a repeated phase and a line that can't be read don't count;
+- any batch with `the recorder read high at its next check`, if the check that its sheet names has
+  that date;
 - the bad lines that start with a time that has that date, read the same way;
 - and **any bad line that doesn't start with a time and a UTC offset.** Nothing says which day that's
   from, so it's in every day's review, and none of them exits with 0.
@@ -155,9 +157,11 @@ batch-0145.txt. The summary starts with the day:
 
 A sheet can name a bad line or a next check from another day, which is then in that day's review.
 
-A review only knows the log so far. A late manual reading or a later high check can list a batch
-whose day has been signed, and that doesn't show in a later day's review. And a bad line with the
-wrong date is only in that date's review, as is a batch that passes, or whose lines all have it. A review without `--day` shows all of these.
+A review only knows the log so far. A line that's entered late, such as a low manual reading, can
+list a batch whose day has been signed, and that batch isn't in a later day's review. A high check
+that's entered late counts on the date that it gives. And a bad line with the wrong date is only in
+that date's review, as is a batch that passes, or whose lines all have it. A review without `--day`
+shows all of these.
 
 ## What's proved, and what's only tested
 The proofs start once the schedule and each line of the log have been read, and end at the results
@@ -190,9 +194,10 @@ Proved, for any log and any schedule. All but the last two are about the whole l
 - **A tolerance never takes a basket off the list,** or changes the length of a longest stretch.
 - **A day's review has just its own batches and bad lines,** and the bad lines with no date
   (src/selection.stet). A batch that doesn't pass is in each day on which the log has one of its
-  baskets, changes of phase or TEMP lines, with all of its listed baskets. One that passes is never
-  in two days. So every listed basket and bad line is in some day's review, but that may be a day
-  that was signed when the log was shorter. Without a day, nothing is left out.
+  baskets, changes of phase or TEMP lines, and in the day of a next check that overturns it, with
+  all of its listed baskets. One that passes is never in two days. So every listed basket and bad
+  line is in some day's review, but that may be a day that was signed when the log was shorter.
+  Without a day, nothing is left out.
 - **A review is all clear exactly when** all of its batches pass and it has no bad lines.
 
 It's also proved that the schedule's minutes, once read as a number, become exactly that time, and

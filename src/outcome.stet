@@ -154,6 +154,13 @@ pub fn assess(
     is_compared(verdict, result.log.batches, at, max_gap, tolerance)
   }
 
+  // A batch is said to have read high at its next check exactly if that check overturns it.
+  claim every at, verdict in result.reviews {
+    verdict.findings.has(:read_high_next)
+      == (tolerance is some(allowed)
+        and is_overturned(result.log.batches, at, plan, max_gap, allowed))
+  }
+
   // A basket is listed exactly if its batch doesn't pass.
   claim every at, batch in result.log.batches {
     every basket in batch.baskets {
@@ -274,6 +281,11 @@ fn review_all(
       and review.checks_each_product(verdict, all[at], plan, max_gap)
       and silence.are_too_long(verdict.long_silences, all[at], max_silence)
       and is_compared(verdict, all, at, max_gap, tolerance)
+  }
+
+  claim every at, verdict in result {
+    verdict.findings.has(:read_high_next)
+      == (tolerance is some(allowed) and is_overturned(all, at, plan, max_gap, allowed))
   }
 
   allowed = tolerance else return all.map(batch => review.review(batch, plan, max_gap, max_silence))

@@ -37,7 +37,7 @@ pub data Verdict {
   stretches: List<Text>,  // The longest for each product that's in the schedule.
   silences: List<Text>,
   thermometer: List<Text>,  // The two checks behind a finding about the next, and then its own.
-  overturned_on: Int?,  // The line of the second of those two.
+  overturned_on: Int?,      // The line of the second of those two.
   bad_lines: List<Int>,
   listed: List<Listing>,
 }
@@ -280,7 +280,11 @@ fn opinion_of(batch: Int, run: Run, by_hand: [Entry], checks: [Check]) -> Opinio
 
   if is_spared { return Opinion { lines } }
   named: List<Text> = ["{agreed}", "{high.manual.line}), in batch {high.batch + 1}"]
-  Opinion { findings: ["the recorder read high at its next check"], lines: named + lines, overturned_on: high.manual.line }
+  Opinion {
+    findings: ["the recorder read high at its next check"],
+    lines: named + lines,
+    overturned_on: high.manual.line,
+  }
 }
 
 fn cooker_rows(batches: [Verdict], checks: [Check]) -> List<Text> {

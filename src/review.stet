@@ -1,6 +1,6 @@
 // Decides whether a batch had the cook that the schedule requires.
 import ./batches { Batch, PhaseChange }
-import ./drift { Comparison }
+import ./drift { Comparison, LaterCheck }
 import ./readings { Celsius, Reading, Readings, TimeLimit, boiling_point }
 import ./schedule { Product, Requirement, Schedule }
 import ./silence { Silence }
@@ -84,6 +84,17 @@ pub spec fn is_cleared(
   }
 }
 
+// Whether it's only the cooker's next check that keeps it from being cleared.
+pub spec fn is_overturned(
+  comparison: Comparison,
+  batch: Batch,
+  plan: Schedule,
+  max_gap: Duration,
+) -> Bool {
+  is_cleared(Comparison { ..comparison, next: none }, batch, plan, max_gap)
+    and not is_cleared(comparison, batch, plan, max_gap)
+}
+
 // Whether a cook went straight on to cooling, with no abort, and no heating after any cooling.
 pub spec fn is_completed(phases: [PhaseChange]) -> Bool {
   (any at in 1..phases.size { phases[at - 1].phase == :cook and phases[at].phase == :cool })
@@ -157,6 +168,11 @@ pub fn Review.passes(self) -> Bool {
   @findings.is_empty() and @checks.all((_, check) => check.is_met())
 }
 
+// Returns the later check that lists the batch, if there is one.
+pub fn Review.overturned_by(self) -> LaterCheck? {
+  if @findings.has(:read_high_next) { (try @comparison).next } else { none }
+}
+
 pub fn review(
   batch: Batch,
   plan: Schedule,
@@ -167,6 +183,8 @@ pub fn review(
   claim result.passes()
     == (should_pass(batch, plan, max_gap, max_silence)
       and if old comparison is some(compared) { is_cleared(compared, batch, plan, max_gap) })
+  claim result.findings.has(:read_high_next)
+    == (old comparison is some(compared) and is_overturned(compared, batch, plan, max_gap))
   claim result.comparison == old comparison
   claim checks_each_product(result, batch, plan, max_gap)
   claim silence.are_too_long(result.long_silences, batch, max_silence)
@@ -204,6 +222,7 @@ fn check_product(readings: Readings, product: Product, plan: Schedule, max_gap: 
 
 fn findings(batch: Batch, long_silences: [Silence]) -> List<Finding> {
   claim result.is_empty() == (is_in_order(batch) and long_silences.is_empty())
+  claim not result.has(:read_high_next)
 
   var found = List<Finding>()
   if batch.baskets.is_empty() { found.push(:no_baskets) }
@@ -235,6 +254,7 @@ fn recorder_finding(
   max_gap: Duration,
 ) -> Finding? {
   claim (result is none) == is_cleared(comparison, batch, plan, max_gap)
+  claim (result == :read_high_next) == is_overturned(comparison, batch, plan, max_gap)
 
   if comparison.has(:high) { return :read_high }
   confirmed = comparison.last_agreeing() else return :unconfirmed

@@ -22,7 +22,10 @@ pub spec fn is_active_on(day: Date?, batch: Batch) -> Bool {
 }
 
 pub spec fn has_batch(day: Date?, batch: Batch, verdict: Review) -> Bool {
-  day is none or day == batch.began.date() or (not verdict.passes() and is_active_on(day, batch))
+  day is none
+    or day == batch.began.date()
+    or (not verdict.passes() and is_active_on(day, batch))
+    or (verdict.overturned_by() is some(later) and day == later.check.manual.stamp.date())
 }
 
 pub spec fn has_line(day: Date?, bad: BadLine) -> Bool {
@@ -77,6 +80,10 @@ fn shows_batch(day: Date?, batch: Batch, verdict: Review) -> Bool {
 
   if day is none or day == batch.began.date() { return true }
   if verdict.passes() { return false }
+  if verdict.overturned_by() is some(later) and day == later.check.manual.stamp.date() {
+    return true
+  }
+
   batch.baskets.any(basket => day == basket.loaded.date())
     or batch.phases.any(change => day == change.stamp.date())
     or batch.readings.recorded.any(reading => day == reading.stamp.date())

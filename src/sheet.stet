@@ -1,7 +1,7 @@
 // The review sheet for one batch, with the evidence for its result.
 import printf
 import ./batches { Batch, max_bad_lines }
-import ./drift { Comparison }
+import ./drift { Comparison, LaterCheck }
 import ./readings { Stamp }
 import ./review { Check, Review }
 import ./wording { add_section, duration, temperature, time_of }
@@ -31,8 +31,8 @@ pub fn text(
     )
   }
 
-  if verdict.comparison is some(comparison) and verdict.findings.has(:read_high_next) {
-    page.add(describe_drift(comparison))
+  if verdict.comparison is some(comparison) and verdict.overturned_by() is some(next) {
+    page.add(describe_drift(comparison, next))
   }
 
   for product, check in verdict.checks {
@@ -71,9 +71,8 @@ pub fn text(
   page
 }
 
-fn describe_drift(comparison: Comparison) -> Text {
+fn describe_drift(comparison: Comparison, next: LaterCheck) -> Text {
   agreed = comparison.last_agreeing() else panic("the finding needs an agreeing check")
-  next = comparison.next else panic("the finding needs a later check")
   "Last agreeing check: {time_and_line(agreed.manual.stamp)}\n"
     + "Next check, high:    {time_and_line(next.check.manual.stamp)}, in batch {next.batch + 1}\n"
 }
