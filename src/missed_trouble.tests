@@ -270,3 +270,22 @@ test "a day's high check brings in the earlier batch that it overturns, and no o
     """
   expect_review(log, "--day 2027-01-08 --tolerance 0.5", CommandResult { exit_code: 1, stdout })
 }
+
+test "a schedule with 12.1 for 121 is refused, so a cold cook can't pass" with scenarios {
+  log = """
+    2027-01-08T06:00:00-06:00,R1,LOAD,U1,peas,A2
+    2027-01-08T06:01:00-06:00,R1,PHASE,heat
+    2027-01-08T06:04:00-06:00,R1,PHASE,cook
+    2027-01-08T06:04:00-06:00,R1,TEMP,20
+    2027-01-08T06:05:00-06:00,R1,TEMP,20
+    2027-01-08T06:06:00-06:00,R1,TEMP,20
+    2027-01-08T06:07:00-06:00,R1,TEMP,20
+    2027-01-08T06:08:00-06:00,R1,TEMP,20
+    2027-01-08T06:09:00-06:00,R1,TEMP,20
+    2027-01-08T06:09:00-06:00,R1,PHASE,cool
+    2027-01-08T06:19:00-06:00,R1,PHASE,done
+    """
+  stderr = "cookreview: plan: line 2: min_celsius has to be a number from 100 to 200, "
+    + "with up to 3 decimals\n"
+  expect_review(log, "", CommandResult { exit_code: 2, stderr }, peas.replace("121", "12.1"))
+}
