@@ -1,13 +1,17 @@
 // The quality manager's schedule: the cook that's required for each product and can size.
 import csv
-import ./readings { Celsius, Degrees }
+import ./readings { Celsius, Degrees, boiling_point }
 
 pub data Product { name: Text, can_size: Text }
 
 // A cook of no length would pass any batch.
 pub type CookTime = Duration where it > 0s
 
-pub data Requirement { minimum: Celsius, hold: CookTime }
+// A pressure cooker doesn't cook below boiling, so a lower number is a slip that would pass a cold
+// batch.
+pub type CookTemperature = Celsius where it >= boiling_point
+
+pub data Requirement { minimum: CookTemperature, hold: CookTime }
 pub data Schedule { requirements: Map<Product, Requirement> }
 
 pub data InvalidSchedule { line: Int, message: Text }
