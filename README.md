@@ -56,6 +56,9 @@ A CSV file with a row for each product and can size. Other columns are ignored.
     product,can_size,min_celsius,minutes
     green beans,300x407,121.1,8
 
+`min_celsius` is from 100 to 200, and one row outside that refuses the whole schedule. That catches
+12.1 for 121, but not a slip that stays in the range, such as 112, or a wrong number of minutes.
+
 ## The log
 Each line is a CSV row: an RFC 3339 time with its UTC offset, the cooker, the type, and its values.
 There's no header.

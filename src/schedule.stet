@@ -47,9 +47,9 @@ fn read_rows(text: Str) -> Schedule {
       fail invalid(rows, "this product and can size already have a row")
     }
 
-    minimum = readings.parse_celsius(cell(rows, "min_celsius")) else fail invalid(
+    minimum = parse_minimum(cell(rows, "min_celsius")) else fail invalid(
       rows,
-      "min_celsius has to be a number from -50 to 200, with up to 3 decimals",
+      "min_celsius has to be a number from 100 to 200, with up to 3 decimals",
     )
     minutes = parse_minutes(cell(rows, "minutes"))
       else fail invalid(rows, "minutes has to be a number above 0, with up to 2 decimals")
@@ -66,6 +66,10 @@ fn cell(rows: csv.Reader, column: Str) -> Text {
 
 fn invalid(rows: csv.Reader, message: Str) -> InvalidSchedule {
   InvalidSchedule { line: rows.line, message }
+}
+
+fn parse_minimum(text: Str) -> CookTemperature? {
+  CookTemperature.of(try readings.parse_celsius(text))
 }
 
 fn parse_minutes(text: Str) -> Minutes? { Minutes.of(try Hundredths.read(text)) }

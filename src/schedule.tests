@@ -34,7 +34,13 @@ test "a missing column, a blank name and a repeated product are refused" {
 
 test "a temperature that can't be in Celsius is refused" {
   expect refusal(header + "peas,A2,{each("", "hot", "250", "121.0001")},20\n")
-    == "2: min_celsius has to be a number from -50 to 200, with up to 3 decimals"
+    == "2: min_celsius has to be a number from 100 to 200, with up to 3 decimals"
+}
+
+test "so is one below 100, in any row, but 100 itself is allowed" {
+  expect refusal(header + "peas,A2,100,20\ncorn,A2,{each("99.999", "12.1", "0", "-121")},20\n")
+    == "3: min_celsius has to be a number from 100 to 200, with up to 3 decimals"
+  expect refusal(header + "peas,A2,100,20\ncorn,A2,200,20\n") == "accepted"
 }
 
 test "a cook has to take some time" {
