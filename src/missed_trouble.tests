@@ -289,3 +289,104 @@ test "a schedule with 12.1 for 121 is refused, so a cold cook can't pass" with s
     + "with up to 3 decimals\n"
   expect_review(log, "", CommandResult { exit_code: 2, stderr }, peas.replace("121", "12.1"))
 }
+
+test "a bad line with a wrong date, or none, is in the day of the lines around it" with scenarios {
+  log = """
+    2027-01-07T06:00:00-06:00,R1,LOAD,B1,peas,A2
+    2027-01-07T06:01:00-06:00,R1,PHASE,heat
+    2027-01-07T06:04:00-06:00,R1,PHASE,cook
+    2027-01-07T06:04:00-06:00,R1,TEMP,122
+    2027-01-07T06:05:00-06:00,R1,TEMP,122
+    2027-01-07T06:06:00-06:00,R1,TEMP,122
+    2027-01-07T06:07:00-06:00,R1,TEMP,122
+    2027-01-07T06:08:00-06:00,R1,TEMP,122
+    2027-01-07T06:09:00-06:00,R1,TEMP,122
+    2027-01-07T06:09:00-06:00,R1,PHASE,cool
+    2027-01-07T06:19:00-06:00,R1,PHASE,done
+    2027-01-07T07:00:00-06:00,R2,TEMP,ERR
+    2027-01-08T06:00:00-06:00,R1,LOAD,B2,peas,A2
+    2027-01-08T06:01:00-06:00,R1,PHASE,heat
+    2027-01-08T06:04:00-06:00,R1,PHASE,cook
+    2027-01-08T06:04:00-06:00,R1,TEMP,122
+    2027-01-08T06:05:00-06:00,R1,TEMP,122
+    2027-01-08T06:06:00-06:00,R1,TEMP,122
+    2026-01-08T06:06:00-06:00,R1,MANUAL,110,Op
+    2027-01-08T06:07:00-06:00,R1,TEMP,122
+    2027-01-08T06:08:00-06:00,R1,TEMP,122
+    2027-01-08T06:09:00-06:00,R1,TEMP,122
+    2027-01-08T06:09:00-06:00,R1,PHASE,cool
+    2027-01-08T06:19:00-06:00,R1,PHASE,done
+    garbled
+    2027-01-09T06:00:00-06:00,R1,LOAD,B3,peas,A2
+    2027-01-09T06:01:00-06:00,R1,PHASE,heat
+    2027-01-09T06:04:00-06:00,R1,PHASE,cook
+    2027-01-09T06:04:00-06:00,R1,TEMP,122
+    2027-01-09T06:05:00-06:00,R1,TEMP,122
+    2027-01-09T06:06:00-06:00,R1,TEMP,122
+    2027-01-08T09:00:00,R1,MANUAL,110,Op
+    2027-01-09T06:07:00-06:00,R1,TEMP,122
+    2027-01-09T06:08:00-06:00,R1,TEMP,122
+    2027-01-09T06:09:00-06:00,R1,TEMP,122
+    2027-01-09T06:09:00-06:00,R1,PHASE,cool
+    2027-01-09T06:19:00-06:00,R1,PHASE,done
+    """
+  stdout = """
+    2027-01-08: 1 batch, 1 passed. 0 baskets to examine. 3 bad lines.
+
+    Batches
+      Batch  Cooker  Began                      Baskets  Result
+      2      R1      2027-01-08T06:00:00-06:00  1        passed
+
+    Baskets to examine: none
+
+    Bad lines
+      Line  Fault                                          Text
+      19    this manual reading falls in no batch          2026-01-08T06:06:00-06:00,R1,MANUAL,110,Op
+      25    it doesn't start with a time and a UTC offset  garbled
+      32    it doesn't start with a time and a UTC offset  2027-01-08T09:00:00,R1,MANUAL,110,Op
+
+    """
+  expect_review(log, "--day 2027-01-08", CommandResult { exit_code: 1, stdout })
+}
+
+test "last week's garbled lines don't keep a day from being clear" with scenarios {
+  log = """
+    2027-01-01T06:00:00-06:00,R1,LOAD,B1,peas,A2
+    2027-01-01T06:01:00-06:00,R1,PHASE,heat
+    2027-01-01T06:04:00-06:00,R1,PHASE,cook
+    2027-01-01T06:04:00-06:00,R1,TEMP,122
+    garbled
+    2027-01-01T06:05:00-06:00,R1,TEMP,122
+    2027-01-01T06:05:00,R1,MANUAL,121,Op
+    2027-01-01T06:06:00-06:00,R1,TEMP,122
+    2027-01-01T06:07:00-06:00,R1,TEMP,122
+    2027-01-01T06:08:00-06:00,R1,TEMP,122
+    2027-01-01T06:09:00-06:00,R1,TEMP,122
+    2027-01-01T06:09:00-06:00,R1,PHASE,cool
+    2027-01-01T06:19:00-06:00,R1,PHASE,done
+    2027-01-08T06:00:00-06:00,R1,LOAD,B2,beets,A2
+    2027-01-08T06:01:00-06:00,R1,PHASE,heat
+    2027-01-08T06:04:00-06:00,R1,PHASE,cook
+    2027-01-08T06:04:00-06:00,R1,TEMP,100
+    2027-01-08T06:05:00-06:00,R1,TEMP,100
+    2027-01-08T06:06:00-06:00,R1,TEMP,100
+    2027-01-08T06:07:00-06:00,R1,TEMP,100
+    2027-01-08T06:08:00-06:00,R1,TEMP,100
+    2027-01-08T06:09:00-06:00,R1,TEMP,100
+    2027-01-08T06:09:00-06:00,R1,PHASE,cool
+    2027-01-08T06:19:00-06:00,R1,PHASE,done
+    """
+  stdout = """
+    2027-01-08: 1 batch, 1 passed. 0 baskets to examine. 0 bad lines.
+
+    Batches
+      Batch  Cooker  Began                      Baskets  Result
+      2      R1      2027-01-08T06:00:00-06:00  1        passed
+
+    Baskets to examine: none
+
+    Bad lines: none
+
+    """
+  expect_review(log, "--day 2027-01-08", CommandResult { stdout }, peas + "beets,A2,100,5\n")
+}
