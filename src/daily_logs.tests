@@ -111,3 +111,49 @@ test "between them, the days have each sheet unchanged, a pass once, and just th
     }
   })
 }
+
+table Row    | text: Str {
+  load       | "T06:00:00Z,R1,LOAD,B,peas,A2"
+  heat       | "T06:00:00Z,R1,PHASE,heat"
+  done       | "T06:00:00Z,R2,PHASE,done"
+  cold       | "T23:00:00-06:00,R2,TEMP,20"
+  hot        | "T23:00:00-06:00,R2,TEMP,121"
+  by_hand    | "T06:00:00Z,R1,MANUAL,110,Ann"
+  unreadable | "T06:00:00Z,R1,TEMP,ERR"
+  no_offset  | "T06:00:00,R1,MANUAL,110,Ann"
+  bare       | ""
+}
+
+table Start | text: Str {
+  seventh   | "2027-01-07"
+  eighth    | "2027-01-08"
+  ninth     | "2027-01-09"
+  unreal    | "2027-02-30"
+  nothing   | ""
+}
+
+type Rows = List<(Start, Row)> where it.size <= 12
+
+fn check_rows(rows: [(Start, Row)]) {
+  log = rows.map(((start, row)) => "{start.text}{row.text}\n").join("")
+  for day in ["2027-01-07", "2027-01-08", "2027-01-09"] {
+    expect actual_report(log, none, day) == expected_report(plain_review.answer(log, none, day))
+  }
+}
+
+test "any lines, with any dates or none, get the model's review of each day" (rows: Rows)
+    with scenarios {
+  set_time_limit(120s)
+  check_rows(rows)
+}
+
+test "so does a bad line with any date or none, and any line between it and the day before"
+    with scenarios {
+  set_time_limit(120s)
+  check_rows([
+    (:seventh, each(Row.cold, Row.hot)),
+    (:eighth, each(Row.all)),
+    (each(Start.all), :no_offset),
+    (:ninth, each(Row.load, Row.unreadable)),
+  ])
+}

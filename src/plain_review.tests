@@ -70,16 +70,20 @@ fn every_time(bytes: [u8]) -> List<Moment> {
   times
 }
 
-// Copies the date from the text of the time that a line starts with.
+// Copies the real date that a line starts with.
 fn written_date(line: [u8]) -> Text? {
-  text = line.utf8_lossy()
-  unmarked = text.trim_prefix("\u{feff}").bytes
-  rest = unmarked[try unmarked.find_where(byte => byte != '"' and not byte.is_space())..]
-  for end in 0..=rest.size {
-    if read_time(rest[..end]) is not none { return rest[..10].utf8_lossy() }
-  }
+  chars = line.utf8_lossy().char_list()
+  start = try chars.find_where(c => c != '"' and c != '\u{feff}' and not c.is_space())
+  date = chars[start..].first_items(10).map(c => "{c}").join("")
+  if read_time("{date}T00:00:00Z") is none { none } else { date }
+}
 
-  none
+// `sound` has the numbers of the LOAD, PHASE and TEMP lines that aren't bad.
+fn is_reported_on(day: Text, bad: Int, sound: [Int], lines: [List<u8>]) -> Bool {
+  neighbours = [sound.last_where(line => line < bad), sound.first_where(line => line > bad)]
+  beside = neighbours.filter_map(line => written_date(lines[(try line) - 1]))
+  date = written_date(lines[bad - 1]) else return beside.is_empty() or beside.has(day)
+  day == date or (beside.has(day) and not beside.has(date))
 }
 
 fn doubt_on(line: Int, bytes: [u8], cooker: Text? = none) -> Doubt {
@@ -408,7 +412,8 @@ pub fn answer(log: [u8], tolerance: Degrees? = none, day: Text? = none) -> Answe
         .any(number => written_date(lines[number - 1]) == date)
     })
 
-    bad_lines.retain(number => (written_date(lines[number - 1]) else date) == date)
+    sound = own.map(entry => entry.line).filter(number => not bad_lines.has(number))
+    bad_lines.retain(number => is_reported_on(date, number, sound, lines))
   }
 
   cookers = checks.map(all => cooker_rows(batches, all)) else []

@@ -11,6 +11,7 @@ import ./records { BadLine, Line }
 import ./review { Review }
 import ./schedule { Schedule }
 import ./thermometer { Tolerance }
+import ./untrusted
 
 // `batches` and `bad_lines` are positions in the whole log's, so that all keep their numbers.
 pub data Selection { day: Date?, batches: List<Size>, listed: List<Listed>, bad_lines: List<Size> }
@@ -28,8 +29,13 @@ pub spec fn has_batch(day: Date?, batch: Batch, verdict: Review) -> Bool {
     or (verdict.overturned_by() is some(later) and day == later.check.manual.stamp.date())
 }
 
-pub spec fn has_line(day: Date?, bad: BadLine) -> Bool {
-  day is none or bad.date() is none or day == bad.date()
+pub spec fn has_line(day: Date?, bad: BadLine, lines: [Line]) -> Bool {
+  chosen = day else return true
+  is_beside = untrusted.has_neighbour_on(chosen, lines, bad.line)
+  match bad.date() {
+    some(date) => chosen == date or (is_beside and not untrusted.has_neighbour_on(date, lines, bad.line))
+    none => is_beside or not untrusted.has_neighbours(lines, bad.line)
+  }
 }
 
 // Whether they're in order, with none twice and none from `end` on.
@@ -55,8 +61,8 @@ pub fn select(whole: Outcome, day: Date?) -> Selection {
   }
 
   claim are_rising(result.bad_lines, whole.log.bad_lines.size)
-  claim every at, bad in whole.log.bad_lines { result.bad_lines.has(at) == has_line(day, bad) }
-  claim every at in result.bad_lines { has_line(day, whole.log.bad_lines[at]) }
+  claim every at, bad in whole.log.bad_lines { result.bad_lines.has(at) == has_line(day, bad, whole.log.lines) }
+  claim every at in result.bad_lines { has_line(day, whole.log.bad_lines[at], whole.log.lines) }
 
   is_chosen = List.filled_by(whole.reviews.size, at => {
     shows_batch(day, whole.log.batches[at], whole.reviews[at])
@@ -121,8 +127,13 @@ pub proof fn days_share_no_pass(whole: Outcome, day: Date, other: Date) {
   }
 }
 
-// Each listed basket is in its batch's day's review, and each bad line is in its own day's, or in
-// any day's if it has no date. That review is neither refused as empty nor all clear.
+// Every bad line has a day, wherever it is in the log and whatever it starts with.
+pub proof fn each_line_has_a_day(bad: BadLine, lines: [Line]) {
+  claim any day: Date { has_line(day, bad, lines) }
+}
+
+// Each listed basket is in its batch's day's review, and each bad line is in each of its days'.
+// That review is neither refused as empty nor all clear.
 pub proof fn no_trouble_is_lost(
   log: CookLog,
   plan: Schedule,
@@ -140,7 +151,7 @@ pub proof fn no_trouble_is_lost(
       }
     })
       and every at, bad in log.bad_lines {
-        if (bad.date() else day) == day {
+        if has_line(day, bad, log.lines) {
           shown.bad_lines.has(at) and not is_clear and not shown.is_empty()
         }
       }
@@ -224,7 +235,7 @@ pub proof fn all_clear_is_right(
       and shown.is_all_clear(whole) returns is_clear {
     (if is_clear { shown.listed.is_empty() })
       and is_clear
-        == ((every bad in log.bad_lines { not has_line(day, bad) })
+        == ((every bad in log.bad_lines { not has_line(day, bad, log.lines) })
           and every at, batch in log.batches {
             if has_batch(day, batch, whole.reviews[at]) {
               outcome.should_pass(log.batches, at, plan, max_gap, max_silence, tolerance)

@@ -1,4 +1,5 @@
 // Which of a log's lines can't be trusted. This is only used in claims.
+import time { Date }
 import ./batches { Batch }
 import ./evidence { record_on }
 import ./faithful
@@ -61,6 +62,34 @@ pub spec fn is_untrusted(line: Line, lines: [Line], batches: [Batch]) -> Bool {
     :record(record) =>
       is_late(record, lines) or is_stray(record, batches) or begins_hot_run(record, lines)
   }
+}
+
+// Whether it's a LOAD, PHASE or TEMP line that isn't bad.
+pub spec fn is_sound(lines: [Line], line: Int) -> Bool {
+  1 <= line <= lines.size
+    and lines[line - 1] is :record(record)
+    and record.event is not :manual(_, _)
+    and not is_late(record, lines)
+    and not begins_hot_run(record, lines)
+}
+
+// Whether `other` is the nearest sound line before `line`, or the nearest after it.
+pub spec fn is_neighbour(lines: [Line], line: Int, other: Int) -> Bool {
+  is_sound(lines, other) and every between in 1..=lines.size {
+    if other < between < line or line < between < other { not is_sound(lines, between) }
+  }
+}
+
+pub spec fn date_on(lines: [Line], line: Int) -> Date? {
+  if 1 <= line <= lines.size and lines[line - 1] is :record(record) { record.stamp.date() } else { none }
+}
+
+pub spec fn has_neighbour_on(date: Date, lines: [Line], line: Int) -> Bool {
+  any other in 1..=lines.size { is_neighbour(lines, line, other) and date_on(lines, other) == date }
+}
+
+pub spec fn has_neighbours(lines: [Line], line: Int) -> Bool {
+  any other in 1..=lines.size { is_neighbour(lines, line, other) }
 }
 
 pub spec fn reports(bad_lines: [BadLine], line: Int) -> Bool {
