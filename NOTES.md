@@ -1,10 +1,10 @@
 # Notes
 
 ## Open questions
-- Which day should have a bad line that doesn't start with a time and a UTC offset? The ticket for
-  `--day` gives it to none, which would break rule 6. Its place in the log doesn't date it, since a
-  MANUAL line may be anywhere. So it's in every day's review, and none of them exits with 0 or is
-  refused as empty while it's in the log, even if it's last week's.
+- Should a day's review also have a signed batch that something other than a high check overturns? A
+  low manual reading that's entered the next day can list it, and so can a later bad line. Rule 16
+  takes "overturned" to mean a high check, since the ticket gives a day for nothing else. So the later
+  day's review doesn't have that batch, though it does have such a bad line.
 
 ## Rules that must always hold
 1. A gap in the readings never counts as cooking time.
@@ -15,8 +15,8 @@
 4. A mixed batch is checked against every product in it, and a product that isn't in the schedule
    never passes.
 5. A loaded basket with no completed cook is always listed.
-6. A line of the log that can't be trusted is never passed over in silence. With `--day`, it's in its
-   own day's review, or in every day's if it has no day.
+6. A line of the log that can't be trusted is never passed over in silence. With `--day`, every bad
+   line is in some day's review.
 7. A review is saved whole or not at all, and never replaces an earlier one.
 8. A basket never passes if its batch's records fell silent for longer than the limit before cooling
    began. That rule only adds baskets to the list, and changes no longest stretch.
@@ -85,11 +85,13 @@ These were decided here:
   being spared. A misdated reading that's after the last agreeing check doesn't count toward sparing
   a batch, but still separates the stretches on either side of it (rule 2).
 - `--tolerance` is read as a temperature in the log is, so `.5` and `0.5000` both mean 0.5.
-- A bad line starts with a time if only spaces, quotes or a byte-order mark come before one, whatever
-  follows it. A time further on in the line doesn't give it a day.
-- A run of hot readings from an empty cooker is reported on the day of its first line alone.
+- Spaces, double quotes and byte-order marks may come before a bad line's date in any order. The date
+  is the ten characters after them, even if more digits follow. One further on in the line isn't used.
+- Only the first line of an empty cooker's run of hot readings is a bad line, so the run is reported
+  on that line's days alone. Its other lines can be a bad line's neighbours, as can an empty cooker's
+  other records and a repeated phase.
 - Times are kept to the microsecond, and any further digits are dropped. A leap second is read as the
-  second after it, and has that second's date.
+  second after it, and has that second's date unless it's on a bad line.
 - A log with nothing but bad lines is reviewed and not refused, so that they're listed.
 - A schedule's `minutes` is used exactly as written. One that's too large for that, at about 36,000
   years, refuses the schedule.

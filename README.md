@@ -144,9 +144,7 @@ the same result, reasons and sheet as in the whole log's review. But the review 
   manual reading, a repeated phase and a line that can't be read don't count;
 - any batch with `the recorder read high at its next check`, if the check that its sheet names has
   that date;
-- the bad lines that start with a time that has that date, read the same way;
-- and **any bad line that doesn't start with a time and a UTC offset.** Nothing says which day that's
-  from, so it's in every day's review, and none of them exits with 0.
+- and the bad lines of that day, as described below.
 
 A batch from another day is there whole, in order of number, and counts like the day's own. So the
 days' totals can add up to more than the log's. A listed batch with no `done` stays in each day's
@@ -158,13 +156,25 @@ batch-0145.txt. The summary starts with the day:
 
     2027-01-08: 2 batches, 1 passed. 1 basket to examine. 0 bad lines.
 
-A sheet can name a bad line or a next check from another day, which is then in that day's review.
+A bad line's *date* is the real date that it starts with, whatever follows, even with no time or
+offset. Spaces, quotes and a byte-order mark may come first. Its *neighbours* are the nearest line
+before it and the nearest after it, from any cooker, that are LOAD, PHASE or TEMP lines and aren't bad.
 
-A review only knows the log so far. A line that's entered late, such as a low manual reading, can
-list a batch whose day has been signed, and that batch isn't in a later day's review. A high check
-that's entered late counts on the date that it gives. And a bad line with the wrong date is only in
-that date's review, as is a batch that passes, or whose lines all have it. A review without `--day`
-shows all of these.
+| The bad line has | It's in the review of |
+|-|-|
+| a date that a neighbour has too | that date |
+| a date that no neighbour has | that date, and each neighbour's |
+| no date | each neighbour's date |
+| no date and no neighbours | every day |
+
+That doesn't change which batches it counts against. A sheet can name a bad line or a next check from
+another day, which is then in that day's review.
+
+A review only knows the log so far. A low manual reading that's entered late, or a later bad line, can
+list a batch whose day has been signed, and that batch isn't in the later day's review. A high check
+that's entered late counts on the date that it gives. A batch whose lines all have the wrong date is
+only in that date's review, and so is a bad line whose neighbour has the same wrong date. A review
+without `--day` shows all of these.
 
 ## What's proved, and what's only tested
 The proofs start once the schedule and each line of the log have been read, and end at the results
@@ -195,12 +205,14 @@ Proved, for any log and any schedule. All but the last two are about the whole l
   high, low ones aside, that batch only passes if every product had its stretch by the time of the
   batch's last agreeing check. A recorder that went wrong after its last check in the log isn't caught.
 - **A tolerance never takes a basket off the list,** or changes the length of a longest stretch.
-- **A day's review has just its own batches and bad lines,** and the bad lines with no date
-  (src/selection.stet). A batch that doesn't pass is in each day on which the log has one of its
-  baskets, changes of phase or TEMP lines, and in the day of a next check that overturns it, with
-  all of its listed baskets. One that passes is never in two days. So every listed basket and bad
-  line is in some day's review, but that may be a day that was signed when the log was shorter.
-  Without a day, nothing is left out.
+- **A day's review has just the batches and bad lines that "Reviewing one day" says**
+  (src/selection.stet). Without a day, nothing is left out.
+  - A batch that doesn't pass is in each day on which the log has one of its baskets, changes of phase
+    or TEMP lines, and in the day of a next check that overturns it. It comes with all of its listed
+    baskets. A batch that passes is never in two days.
+  - A bad line goes by its date and its neighbours, and those are the nearest in the log.
+  - So every listed basket and bad line is in some day's review, but that may be a day that was signed
+    when the log was shorter.
 - **A review is all clear exactly when** all of its batches pass and it has no bad lines.
 
 It's also proved that the schedule's minutes, once read as a number, become exactly that time, and
@@ -210,8 +222,9 @@ only through the library's call for saving a whole folder.
 Only tested:
 - Reading the options, the schedule and the log's lines. That includes reading numbers without
   rounding them, which lines can't be read, and what cooker and times those are blamed on.
-- Which day a batch or a bad line is from.
+- Reading the date of a record, and the one that a bad line starts with.
 - Which reasons are given and in what order, and that a bad line comes with its own fault and text.
+- Which of several high checks that share a time is the one that a sheet names, and that gives a day.
 - That the earlier of two equal stretches is shown, and the first hot reading before a phase, and that
   no line is reported twice and no check is counted twice.
 - That the sheets, the summary, examine.csv and the exit codes show what was worked out. That includes
@@ -230,7 +243,7 @@ use the same libraries for CSV, times and numbers:
 | lost_cooks.tests | Any lines in any order, with silences around the limit, and empty or waiting cookers around 100 C. | The same. |
 | damaged_logs.tests | An undercooked batch, with one byte changed, or with a late low reading that has any bytes around it. | The same. Its undercooked basket, or what's left of that basket's line, also has to stay listed, unless the damage turned a low reading into another sound record. |
 | drifting_logs.tests | Untidy logs with checks around the tolerance, and any lines in any order. | The same as untidy_logs.tests, with each sheet's checks, the two that a third finding names, and the summary's table of them. |
-| daily_logs.tests | Untidy logs with checks that run over midnight, in several UTC offsets. | The same as drifting_logs.tests, for each day. The days' sheets and lists also have to add up to the whole log's. |
+| daily_logs.tests | Untidy logs with checks that run over midnight, in several UTC offsets, and any lines with any dates or none. | The same as drifting_logs.tests, for each day. Between them, the days also have to have just the whole log's sheets and list. |
 
 Nothing can show that the log is true. A line that's lost without a trace, or damaged into another
 sound record, can let a batch pass. A low reading with a mistyped cooker is lost to its batch in

@@ -4,6 +4,7 @@ part proofs/cook_log
 
 import ./batches { Basket, Batch, PhaseChange, Rebuilder, max_bad_lines }
 import ./faithful
+import ./neighbours { Span }
 import ./readings { ManualReading, boiling_point }
 import ./records { BadLine, Fault, Line, Record }
 import ./untrusted
@@ -14,12 +15,14 @@ pub type CookLog {
   pub readonly lines: ProofOnly<List<Line>>,
   pub readonly batches: List<Batch>,
   pub readonly bad_lines: List<BadLine>,
+  pub readonly spans: List<Span>,
 }
   claim faithful.is_numbered(@lines) and @lines.size <= Int.max_value()
   claim faithful.are_batches_of(@batches, @lines)
   claim every batch in @batches { faithful.has_manual_readings(batch, @lines) }
   claim untrusted.are_bad_lines_of(@bad_lines, @lines, @batches) and is_by_line(@bad_lines)
   claim untrusted.are_doubts_of(@batches, @lines)
+  claim neighbours.are_spans_of(@spans, @lines)
   // A load that was cooked with no record is never passed over.
   claim untrusted.misses_no_heat(@bad_lines, @lines, @batches)
   // However many batches a wrong clock makes overlap, they can't each hold the log's bad lines.
@@ -36,6 +39,7 @@ pub type LogReader {
   bad_lines: List<BadLine> = [],
   hot_cookers: Set<Text> = Set(),  // Those that are in a run of hot readings with no batch.
   hot_lines: List<BadLine> = [],   // Kept apart, as they count against no batch.
+  spans: List<Span> = [],
 }
   claim @lines_read == @lines.size and faithful.is_numbered(@lines)
   claim faithful.are_batches_of(@rebuilder.batches, @lines)
@@ -46,6 +50,7 @@ pub type LogReader {
   claim knows_empty_cookers(@rebuilder, @lines)
   claim are_hot_cookers(@hot_cookers, @lines)
   claim are_hot_lines(@hot_lines, @lines)
+  claim neighbours.are_spans_of(@spans, @lines)
 
 pub fn LogReader.new() -> LogReader {
   claim result.lines.size == 0
@@ -68,17 +73,20 @@ pub fn LogReader.add_line(edit self, bytes: [u8]) {
   @lines_read += 1
   if bytes.trim().is_empty() {
     proof heat_is_unchanged(@rebuilder, @hot_cookers, @hot_lines, @lines, :blank)
+    proof spans_stay(@spans, @lines, :blank)
     @lines = proof_only(@lines + [:blank])
     return
   }
 
   record = records.parse(@lines_read, bytes) catch BadLine(bad) {
     proof heat_is_unchanged(@rebuilder, @hot_cookers, @hot_lines, @lines, :bad(bad))
+    proof spans_stay(@spans, @lines, :bad(bad))
     @lines = proof_only(@lines + [:bad(bad)])
     @bad_lines.push(bad)
     return
   }
 
+  proof spans_stay(@spans, @lines, :record(record))
   if record.event is :manual(celsius, operator) {
     proof batches.pass_over(@rebuilder.batches, @lines, :record(record))
     proof heat_is_unchanged(@rebuilder, @hot_cookers, @hot_lines, @lines, :record(record))
@@ -91,6 +99,8 @@ pub fn LogReader.add_line(edit self, bytes: [u8]) {
       @bad_lines.push(bad)
     } else if begins_hot_run {
       @hot_lines.push(bad_record(record, bytes, :hot_and_empty))
+    } else {
+      neighbours.add(edit @spans, record, @lines)
     }
 
     @rebuilder.add(record, @lines)
@@ -168,7 +178,7 @@ pub fn LogReader.finish(take self) -> CookLog {
   proof marks_change_nothing(rebuilt, all, lines)
   proof doubts_are_right(found, rebuilt, all, lines)
   proof no_heat_is_missed(bad_lines, lines, all)
-  CookLog { lines, batches: all, bad_lines }
+  CookLog { lines, batches: all, bad_lines, spans: take @spans }
 }
 
 // A bad line may have been a low reading or a basket, so it counts against each batch that it could

@@ -39,11 +39,11 @@ pub data BadLine {
   cooker: Text? = none,  // This is none where the line doesn't reliably say.
 }
 
-// Returns the date of the time that the line starts with. Any other time in it may be another
-// line's.
+// Returns the real date that the line starts with, whatever follows. Any other date in it may be
+// another line's.
 pub fn BadLine.date(self) -> time.Date? {
-  start = @text.trim_prefix("\u{feff}").trim_chars(padding)
-  (try leading_stamp(@line, start)).date()
+  unmarked = @text.replace("\u{feff}", " ")
+  time.Date.parse(unmarked.bytes.trim_chars(padding).first_items("2027-01-08".size))
 }
 
 // What a line of the log was read as. Only claims keep these.

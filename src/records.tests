@@ -103,9 +103,15 @@ fn date_of_bad(bytes: [u8]) -> Text? {
   panic("the line was read")
 }
 
-test "a bad line has the date of the time that it starts with, whatever follows" {
-  before = each("", " \t", `"`, `" `, "\u{feff}")
-  start = each("2027-01-08T23:30:00-06:00", "2027-01-08 00:30:00.5+0200")
+test "a bad line has the date that it starts with, whatever follows" {
+  before = each("", " \t", `"`, `" `, "\u{feff}", "\u{feff} \"", "\" \u{feff}")
+  start = each(
+    "2027-01-08T23:30:00-06:00",
+    "2027-01-08 00:30:00.5+0200",
+    "2027-01-08T12:00:00",
+    "2027-01-08",
+    "2027-01-08{noon}",
+  )
   after = each(
     concat([""]),
     concat([",R1,TEMP,ERR"]),
@@ -117,7 +123,8 @@ test "a bad line has the date of the time that it starts with, whatever follows"
   expect date_of_bad(concat([before, start, after])) == "2027-01-08"
 }
 
-test "a bad line that doesn't start with a whole time has no date" {
-  start = each("", "2027-01-08", "2027-01-08T12:00:00", "2027-02-30T12:00:00Z", "2027-01-0{noon}")
+test "a bad line that doesn't start with a real date has none" {
+  start =
+    each("", "2027-01-8", "2027-02-30T12:00:00Z", "2027-01-0é", "2027-\u{feff}01-08", "?{noon}")
   expect date_of_bad("{start},R1,TEMP,121") is none
 }

@@ -5,6 +5,7 @@ import ./batches { Batch }
 import ./cook_log { CookLog }
 import ./evidence
 import ./faithful
+import ./neighbours
 import ./outcome { Listed, Outcome }
 import ./readings { TimeLimit }
 import ./records { BadLine, Line }
@@ -33,7 +34,8 @@ pub spec fn has_line(day: Date?, bad: BadLine, lines: [Line]) -> Bool {
   chosen = day else return true
   is_beside = untrusted.has_neighbour_on(chosen, lines, bad.line)
   match bad.date() {
-    some(date) => chosen == date or (is_beside and not untrusted.has_neighbour_on(date, lines, bad.line))
+    some(date) =>
+      chosen == date or (is_beside and not untrusted.has_neighbour_on(date, lines, bad.line))
     none => is_beside or not untrusted.has_neighbours(lines, bad.line)
   }
 }
@@ -61,7 +63,10 @@ pub fn select(whole: Outcome, day: Date?) -> Selection {
   }
 
   claim are_rising(result.bad_lines, whole.log.bad_lines.size)
-  claim every at, bad in whole.log.bad_lines { result.bad_lines.has(at) == has_line(day, bad, whole.log.lines) }
+  claim every at, bad in whole.log.bad_lines {
+    result.bad_lines.has(at) == has_line(day, bad, whole.log.lines)
+  }
+
   claim every at in result.bad_lines { has_line(day, whole.log.bad_lines[at], whole.log.lines) }
 
   is_chosen = List.filled_by(whole.reviews.size, at => {
@@ -72,11 +77,7 @@ pub fn select(whole: Outcome, day: Date?) -> Selection {
     day,
     batches: positions_where(is_chosen, chosen => chosen),
     listed: whole.listed.filter(entry => is_chosen[entry.batch]),
-    // Without a day, no line's date is looked for.
-    bad_lines: positions_where(
-      whole.log.bad_lines,
-      bad => day is none or is_shown(bad.date(), day),
-    ),
+    bad_lines: positions_where(whole.log.bad_lines, bad => shows_line(day, bad, whole.log)),
   }
 }
 
@@ -95,8 +96,16 @@ fn shows_batch(day: Date?, batch: Batch, verdict: Review) -> Bool {
     or batch.readings.recorded.any(reading => day == reading.stamp.date())
 }
 
-// A bad line with no date is in every day's review, or it would be passed over by them all.
-fn is_shown(date: Date?, day: Date?) -> Bool { day is none or date is none or date == day }
+// A line's own date is only trusted alone if a neighbour bears it out. With nothing to date it by,
+// it's in every day's review, or it would be passed over by them all.
+fn shows_line(day: Date?, bad: BadLine, log: CookLog) -> Bool {
+  claim result == has_line(day, bad, log.lines)
+
+  chosen = day else return true
+  beside = neighbours.dates(bad.line, log.spans, log.lines)
+  date = bad.date() else return beside.is_empty() or beside.has(chosen)
+  if date == chosen { true } else { beside.has(chosen) and not beside.has(date) }
+}
 
 fn positions_where<T>(items: [T], is_wanted: fn(T) -> Bool) -> List<Size> {
   claim are_rising(result, items.size)
@@ -130,6 +139,18 @@ pub proof fn days_share_no_pass(whole: Outcome, day: Date, other: Date) {
 // Every bad line has a day, wherever it is in the log and whatever it starts with.
 pub proof fn each_line_has_a_day(bad: BadLine, lines: [Line]) {
   claim any day: Date { has_line(day, bad, lines) }
+
+  if bad.date() is some(date) {
+    prove has_line(date, bad, lines)
+  } else {
+    prove has_line(time.date(Moment.epoch()), bad, lines)
+      or untrusted.has_neighbours(lines, bad.line)
+    prove every other in 1..=lines.size {
+      if untrusted.is_neighbour(lines, bad.line, other) {
+        untrusted.date_on(lines, other) is some(date) and has_line(date, bad, lines)
+      }
+    }
+  }
 }
 
 // Each listed basket is in its batch's day's review, and each bad line is in each of its days'.

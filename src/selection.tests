@@ -284,19 +284,46 @@ test "the next day's check can list a batch, but isn't counted in the table" wit
   expect_review(log, "--day 2027-01-08 --tolerance 0.5", CommandResult { exit_code: 1, stdout })
 }
 
-test "a bad line that doesn't start with a time is in every day's review" with scenarios {
+// Returns the days, from the 6th to the 10th, whose reviews have the line as their only bad one.
+fn days_with(line: Str, log: Str) -> List<Int> {
+  var days = List<Int>()
+  for day in 6..=10 {
+    with_log(log, () => {
+      result = run_command("--day 2027-01-{day.zero_pad(2)} {command}")
+      if not result.stdout.contains(line) { return }
+      expect result.exit_code == 1 and result.stdout.lines()[0].ends_with(" 1 bad line.")
+      expect saved("examine.csv").contains(line)
+      days.push(day)
+    })
+  }
+
+  days
+}
+
+fn before_the_8th(line: Str) -> Text {
+  first = "2027-01-08T06:00:00-06:00,R1,LOAD"
+  three_days.replace(first, "{line}\n{first}")
+}
+
+test "a bad line with no date is in its neighbours' days, or in every day's if it has none"
+    with scenarios {
   line = each(
     "#!?",
-    "2027-01-08T06:02:00,R1,MANUAL,110,Ann",
-    "??2027-01-01T06:02:00-06:00,R1,MANUAL,110,Ann",
+    "2027-02-30T06:02:00Z,R1,MANUAL,110,Ann",
+    "??2027-01-06T06:02:00-06:00,R1,MANUAL,110,Ann",
   )
-  log = each("{line}\n{three_days}", "{three_days}\n{line}", Text(line))
-  day = each("2027-01-07", "2027-01-08", "2027-01-09", "2027-01-10")
-  with_log(log, () => {
-    result = run_command("--day {day} {command}")
-    expect result.exit_code == 1 and result.stdout.lines()[0].ends_with(" 1 bad line.")
-    expect result.stdout.contains(line) and saved("examine.csv").contains(line)
-  })
+  expect days_with(line, "{line}\n{three_days}") == [7]
+  expect days_with(line, before_the_8th(line)) == [7, 8]
+  expect days_with(line, "{three_days}\n{line}") == [9]
+  expect days_with(line, line) == [6, 7, 8, 9, 10]
+}
+
+test "one with a date is in that day's, and in its neighbours' too if neither has that date"
+    with scenarios {
+  (day, days) = each((7, "7"), (8, "8"), (9, "7 8 9"), (6, "6 7 8"))
+  line = "2027-01-0{day}{each("?", "T12:00:00,R1,MANUAL,110,Ann", "T15:00:00Z,R1,MANUAL,110,Ann")}"
+  expect days_with(line, before_the_8th(line)).map(found => "{found}").join(" ") == days
+  expect days_with(line, line) == [day]
 }
 
 test "a day's folder has just its own sheets and rows, as the whole log's has them" with scenarios {
@@ -320,7 +347,7 @@ test "a day's folder has just its own sheets and rows, as the whole log's has th
     }
 
     rows = csv.rows(saved("examine.csv"), ',')
-    expect rows.map(row => "{row[0]} {row[1]}") == ["line batch", "15 3", "31 6", "32 "]
+    expect rows.map(row => "{row[0]} {row[1]}") == ["line batch", "15 3", "31 6", "32 ", "33 "]
     expect rows.all(row => csv.rows(read_file("whole/examine.csv") else "", ',').has(row))
   })
 }
@@ -335,9 +362,11 @@ test "a day with nothing but a bad line is reviewed, whatever its fault" with sc
   })
 }
 
-test "another day's bad line doesn't change the exit code" with scenarios {
-  with_log("{three_days}\n2027-01-08T23:30:00-06:00,R9,TEMP,ERR", () => {
-    expect run_command("--day 2027-01-09 {command}").exit_code == 0
+test "another day's bad line only changes the exit code if it's out of place" with scenarios {
+  line = "2027-01-08T23:30:00-06:00,R9,TEMP,ERR"
+  (log, exit_code) = each((before_the_8th(line), 0), ("{three_days}\n{line}", 1))
+  with_log(log, () => {
+    expect run_command("--day 2027-01-09 {command}").exit_code == exit_code
   })
 }
 

@@ -75,17 +75,23 @@ pub spec fn is_sound(lines: [Line], line: Int) -> Bool {
 
 // Whether `other` is the nearest sound line before `line`, or the nearest after it.
 pub spec fn is_neighbour(lines: [Line], line: Int, other: Int) -> Bool {
-  is_sound(lines, other) and every between in 1..=lines.size {
+  other != line and is_sound(lines, other) and every between in 1..=lines.size {
     if other < between < line or line < between < other { not is_sound(lines, between) }
   }
 }
 
 pub spec fn date_on(lines: [Line], line: Int) -> Date? {
-  if 1 <= line <= lines.size and lines[line - 1] is :record(record) { record.stamp.date() } else { none }
+  if 1 <= line <= lines.size and lines[line - 1] is :record(record) {
+    record.stamp.date()
+  } else {
+    none
+  }
 }
 
 pub spec fn has_neighbour_on(date: Date, lines: [Line], line: Int) -> Bool {
-  any other in 1..=lines.size { is_neighbour(lines, line, other) and date_on(lines, other) == date }
+  any other in 1..=lines.size {
+    is_neighbour(lines, line, other) and date_on(lines, other) == date
+  }
 }
 
 pub spec fn has_neighbours(lines: [Line], line: Int) -> Bool {

@@ -367,6 +367,30 @@ proof fn heat_is_unchanged(
   one_more_hot_line(hot_lines, hot_lines, lines, line)
 }
 
+// One more line makes no difference to which are sound before it, or to the spans unless it's
+// sound.
+proof fn spans_stay(spans: [Span], lines: [Line], line: Line) {
+  spec longer = lines + [line]
+
+  require faithful.is_numbered(longer), neighbours.are_spans_of(spans, lines)
+
+  claim neighbours.goes_on(lines, longer)
+  claim untrusted.is_sound(longer, longer.size)
+    == (line is :record(record)
+      and record.event is not :manual(_, _)
+      and not untrusted.is_late(record, lines)
+      and not untrusted.begins_hot_run(record, longer))
+  claim untrusted.is_sound(longer, longer.size) or neighbours.are_spans_of(spans, longer)
+
+  prove every earlier in 1..=lines.size {
+    untrusted.is_sound(longer, earlier) == untrusted.is_sound(lines, earlier)
+  } by {
+    if lines[earlier - 1] is :record(record) { stays_first(record, lines, line) }
+  }
+
+  if not untrusted.is_sound(longer, longer.size) { neighbours.pass_over(spans, lines, longer) }
+}
+
 // A reading is in a batch if the lines before it say that its cooker has one.
 proof fn is_in_batch(lines: [Line], all: [Batch], record: Record) {
   require faithful.is_numbered(lines), faithful.are_batches_of(all, lines)

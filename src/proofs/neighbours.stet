@@ -1,0 +1,38 @@
+// Why the spans give the dates of a line's neighbours.
+part of neighbours
+
+// Whether `longer` is the log with one more line, which makes no difference to those before it.
+pub spec fn goes_on(lines: [Line], longer: [Line]) -> Bool {
+  longer.size == lines.size + 1 and every line in 1..=lines.size {
+    is_sound(longer, line) == is_sound(lines, line)
+      and date_on(longer, line) == date_on(lines, line)
+  }
+}
+
+pub proof fn pass_over(spans: [Span], lines: [Line], longer: [Line]) {
+  require are_spans_of(spans, lines), goes_on(lines, longer), not is_sound(longer, longer.size)
+  claim are_spans_of(spans, longer)
+}
+
+// Going from any sound line toward `line` leads to a neighbour.
+proof fn reaches_neighbour(lines: [Line], line: Int, from: Int) {
+  require is_sound(lines, from), from != line
+  claim has_neighbour_from(lines, line, from)
+  decreases (line - from).abs()
+
+  prove every closer in 1..=lines.size {
+    if is_sound(lines, closer) and (from < closer < line or line < closer < from) {
+      has_neighbour_from(lines, line, from)
+    }
+  } by {
+    reaches_neighbour(lines, line, closer)
+  }
+
+  prove is_neighbour(lines, line, from) or has_neighbour_from(lines, line, from)
+}
+
+spec fn has_neighbour_from(lines: [Line], line: Int, from: Int) -> Bool {
+  any other in 1..=lines.size {
+    is_neighbour(lines, line, other) and (from <= other < line or line < other <= from)
+  }
+}
