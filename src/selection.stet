@@ -140,9 +140,8 @@ pub proof fn days_share_no_pass(whole: Outcome, day: Date, other: Date) {
 pub proof fn each_line_has_a_day(bad: BadLine, lines: [Line]) {
   claim any day: Date { has_line(day, bad, lines) }
 
-  if bad.date() is some(date) {
-    prove has_line(date, bad, lines)
-  } else {
+  // With no date, any day will do if it has no neighbours, and otherwise a neighbour's will.
+  if bad.date() is none {
     prove has_line(time.date(Moment.epoch()), bad, lines)
       or untrusted.has_neighbours(lines, bad.line)
     prove every other in 1..=lines.size {

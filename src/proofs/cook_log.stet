@@ -387,8 +387,6 @@ proof fn spans_stay(spans: [Span], lines: [Line], line: Line) {
   } by {
     if lines[earlier - 1] is :record(record) { stays_first(record, lines, line) }
   }
-
-  if not untrusted.is_sound(longer, longer.size) { neighbours.pass_over(spans, lines, longer) }
 }
 
 // A reading is in a batch if the lines before it say that its cooker has one.

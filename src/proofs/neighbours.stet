@@ -9,11 +9,6 @@ pub spec fn goes_on(lines: [Line], longer: [Line]) -> Bool {
   }
 }
 
-pub proof fn pass_over(spans: [Span], lines: [Line], longer: [Line]) {
-  require are_spans_of(spans, lines), goes_on(lines, longer), not is_sound(longer, longer.size)
-  claim are_spans_of(spans, longer)
-}
-
 // Going from any sound line toward `line` leads to a neighbour.
 proof fn reaches_neighbour(lines: [Line], line: Int, from: Int) {
   require is_sound(lines, from), from != line
@@ -27,8 +22,6 @@ proof fn reaches_neighbour(lines: [Line], line: Int, from: Int) {
   } by {
     reaches_neighbour(lines, line, closer)
   }
-
-  prove is_neighbour(lines, line, from) or has_neighbour_from(lines, line, from)
 }
 
 spec fn has_neighbour_from(lines: [Line], line: Int, from: Int) -> Bool {

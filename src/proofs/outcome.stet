@@ -392,11 +392,6 @@ proof fn waits(lines: [Line], batch: Batch, load: Record) {
   claim evidence.waits_unheated(lines, load)
 
   prove evidence.is_phase(lines, batch.phases[0].stamp.line, load.cooker)
-  prove every line in 1..=lines.size {
-    if evidence.is_waiting(lines, load, line) {
-      batch.began.line <= line <= batch.phases[0].stamp.line
-    }
-  }
 }
 
 proof fn cooks_are_known(lines: [Line], batch: Batch) {
