@@ -219,7 +219,8 @@ pub proof fn no_day_misses_a_batch(
   }
 }
 
-// A batch that's overturned by its cooker's next check is in the review of that check's day.
+// A batch that's overturned by its cooker's next check is in the review of that check's day. No
+// other batch is taken for overturned.
 pub proof fn no_day_misses_an_overturn(
   log: CookLog,
   plan: Schedule,
@@ -235,6 +236,8 @@ pub proof fn no_day_misses_an_overturn(
         verdict.comparison is some(comparison)
           and comparison.next is some(later)
           and if later.check.manual.stamp.date() == day { shown.batches.has(at) }
+      } else {
+        verdict.overturned_by() is none
       }
     }
   }
@@ -261,5 +264,10 @@ pub proof fn all_clear_is_right(
               outcome.should_pass(log.batches, at, plan, max_gap, max_silence, tolerance)
             }
           })
+  }
+
+  // A listed basket's batch doesn't pass.
+  if outcome.assess(log, plan, max_gap, max_silence, tolerance) returns whole {
+    prove every entry in whole.listed { not whole.reviews[entry.batch].passes() }
   }
 }
