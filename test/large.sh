@@ -72,6 +72,20 @@ test "$code" = 1
 test "$(head -n 1 out)" = '2027-01-02: 1 batch, 0 passed. 50,000 baskets to examine. 86,400 bad lines.'
 cmp endless-day-review/batch-0001.txt endless-review/batch-0001.txt
 
+# A long run of garbled lines lies between the 7th and the 8th. After it, the date changes with each
+# sound line, and a garbled one follows each. Finding their neighbours mustn't take a search of them all.
+awk 'BEGIN {
+  eve = "2027-01-07T18:00:00-06:00,R1,TEMP,20"; next_day = "2027-01-08T00:00:00Z,R1,TEMP,20"
+  print eve
+  for (at = 0; at < 200000; at++) print "garbled"
+  for (at = 0; at < 100000; at++) print next_day "\ngarbled\n" eve "\ngarbled"
+}' > garbled
+
+code=0
+"$PROGRAM" --schedule plan --out garbled-review --day 2027-01-08 garbled > out || code=$?
+test "$code" = 1
+test "$(head -n 1 out)" = '2027-01-08: 0 batches, 0 passed. 0 baskets to examine. 399,999 bad lines.'
+
 # The loading station's clock is a year fast, so each batch seems to run until next year, and all of
 # its cooker's later lines are out of order. The review still has to be in proportion to the log.
 head -n 300000 month | sed '/,LOAD,/s/^2027/2028/' > misdated
