@@ -1,4 +1,6 @@
 # Reviews
+The owner has since settled gaps 2, 3 and 7, heat before the first phase in 1, and a `min_celsius`
+below 100 in 9. README.md has those rules. The other gaps stand, as does the rest of 1 and 9.
 
 ## 2027-01-09, at ebd6bbf: no bug found
 Tried on the built program:
