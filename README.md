@@ -79,10 +79,10 @@ A cooker's own lines have to be in order of time, but a MANUAL line may be anywh
 can't be read or is out of order is a *bad line*. It's listed, and so are the baskets of the batches
 that it could belong to, going by its place in the log and by any time that can be read in it.
 
-A TEMP line above 100 C from a cooker with no batch is a bad line too, since a load may have been
-cooked with no record. It counts against no batch. Only the first of a run of such readings is
-reported, and a run ends when the cooker reads 100 C or less, or begins a batch. One that's also out
-of order is reported and counted just as that, but still begins or continues its run.
+The first of a run of TEMP lines above 100 C from a cooker with no batch is a bad line too, since a
+load may have been cooked with no record. It counts against no batch. A run ends when the cooker reads
+100 C or less, or begins a batch. A reading that's also out of order is reported and counted just as
+that, but still begins or continues its run.
 
 ## When a batch passes
 A *stretch* runs from one TEMP line to a later one in the same cook phase, with no gap, and with no

@@ -73,7 +73,7 @@ test "$(head -n 1 out)" = '2027-01-02: 1 batch, 0 passed. 50,000 baskets to exam
 cmp endless-day-review/batch-0001.txt endless-review/batch-0001.txt
 
 # A long run of garbled lines lies between the 7th and the 8th. After it, the date changes with each
-# sound line, and a garbled one follows each. Finding their neighbours mustn't take a search of them all.
+# sound line, and a garbled one follows each. No line's neighbours may take a long search.
 awk 'BEGIN {
   eve = "2027-01-07T18:00:00-06:00,R1,TEMP,20"; next_day = "2027-01-08T00:00:00Z,R1,TEMP,20"
   print eve
