@@ -2,7 +2,7 @@
 import random
 import time
 import server/scenarios { read_file, run_command }
-import ./main
+import ./test_helpers/whole_command { with_files }
 import ./plain_review { Degrees }
 import ./untidy_logs { actual_report, draw_log, expected_report }
 
@@ -93,8 +93,7 @@ test "between them, the days have each sheet unchanged, a pass once, and just th
 ) with scenarios {
   set_time_limit(120s)
   log = log_over_midnight(seed)
-  files: [(Str, [u8])] = [("plan", plain_review.plan), ("log", log)]
-  scenarios.run(main.main, autostart: false, files: files, () => {
+  with_files(plain_review.plan, log, () => {
     command = "--schedule plan --tolerance 0.5 log"
     whole = run_command("{command} --out whole")
     codes = days.map(day => run_command("{command} --out {day} --day {day}").exit_code)

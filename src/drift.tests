@@ -1,24 +1,7 @@
 // Runs the whole command with a tolerance.
 import csv
 import server/scenarios { CommandResult, read_file, run_command }
-import ./main
-
-const plan = "product,can_size,min_celsius,minutes\nbeans,300x407,121.1,2\nbeans,603x700,121.1,3\n"
-
-const command = "--schedule plan --out review log"
-
-fn with_log(log: Str, scene: fn()) {
-  scenarios.run(main.main, autostart: false, files: [("plan", plan), ("log", log)], scene)
-}
-
-fn saved(name: Str) -> Text { read_file("review/{name}") else panic("{name} wasn't saved") }
-
-fn expect_to_examine(log: Str, tolerance: Str, stdout: Text) {
-  with_log(log, () => {
-    expect run_command("--tolerance {tolerance} {command}")
-      == CommandResult { exit_code: 1, stdout }
-  })
-}
+import ./test_helpers/whole_command { beans_plan, command, expect_review, saved, with_files }
 
 // The thermometer reads far below R1's recorder, agrees with R2's, and isn't read for R3.
 const three_cookers = """
@@ -74,7 +57,10 @@ test "a batch is listed if its recorder read high, or was never confirmed" with 
     Bad lines: none
 
     """
-  expect_to_examine(three_cookers, "0.5", stdout)
+  expect_review(beans_plan, three_cookers, "--tolerance 0.5", CommandResult {
+    exit_code: 1,
+    stdout,
+  })
 }
 
 test "without a tolerance, the recorder isn't checked" with scenarios {
@@ -92,11 +78,11 @@ test "without a tolerance, the recorder isn't checked" with scenarios {
     Bad lines: none
 
     """
-  with_log(three_cookers, () => { expect run_command(command) == CommandResult { stdout } })
+  expect_review(beans_plan, three_cookers, "", CommandResult { stdout })
 }
 
 test "a tolerance is from 0 to 5, with up to three decimals" with scenarios {
-  with_log(three_cookers, () => {
+  with_files(beans_plan, three_cookers, () => {
     tolerance = each("5.001", "-0.001", "0.0001", "0.5C", "0,5", "NaN", "", "9".repeat(30))
     result = run_command("--tolerance={tolerance} {command}")
     expect result.exit_code == 2 and result.stdout == "" and result.stderr.contains("--tolerance")
@@ -105,7 +91,7 @@ test "a tolerance is from 0 to 5, with up to three decimals" with scenarios {
 }
 
 test "both of those ends are allowed" with scenarios {
-  with_log(three_cookers, () => {
+  with_files(beans_plan, three_cookers, () => {
     result = run_command("--tolerance {each("0", "0.001", ".5", "0.5000", "5")} {command}")
     expect result.exit_code == 1 and result.stdout.starts_with("3 batches, 1 passed.")
   })
@@ -175,7 +161,7 @@ test "a difference of just the tolerance agrees, and a low check neither lists n
     Bad lines: none
 
     """
-  expect_to_examine(log, "0.5", stdout)
+  expect_review(beans_plan, log, "--tolerance 0.5", CommandResult { exit_code: 1, stdout })
 }
 
 test "only a manual reading in a cook, with a recent reading from that cook, is a check"
@@ -235,7 +221,7 @@ test "only a manual reading in a cook, with a recent reading from that cook, is 
     Bad lines: none
 
     """
-  expect_to_examine(log, "0.5", stdout)
+  expect_review(beans_plan, log, "--tolerance 0.5", CommandResult { exit_code: 1, stdout })
 }
 
 test "the finding comes after a batch's others, and an agreeing check can still break a stretch"
@@ -277,7 +263,7 @@ test "the finding comes after a batch's others, and an agreeing check can still 
     Bad lines: none
 
     """
-  expect_to_examine(log, "0.2", stdout)
+  expect_review(beans_plan, log, "--tolerance 0.2", CommandResult { exit_code: 1, stdout })
 }
 
 test "the worst difference is the positive one of two that are as far from zero" with scenarios {
@@ -293,7 +279,7 @@ test "the worst difference is the positive one of two that are as far from zero"
     2027-01-08T06:02:00Z,R2,TEMP,121.5
     2027-01-08T06:02:00Z,R2,MANUAL,{second},Ann
     """
-  with_log(log, () => {
+  with_files(beans_plan, log, () => {
     expect run_command("--tolerance 0.5 {command}").stdout.contains("""
       Thermometer checks
         Cooker  Agreed  High  Low  Worst
@@ -305,7 +291,7 @@ test "the worst difference is the positive one of two that are as far from zero"
 }
 
 test "with no batches, there are no thermometer checks" with scenarios {
-  with_log("2027-01-08T06:00:00Z,R1,MANUAL,121,Ann", () => {
+  with_files(beans_plan, "2027-01-08T06:00:00Z,R1,MANUAL,121,Ann", () => {
     expect run_command("--tolerance 0.5 {command}").stdout
       .contains("\n\nThermometer checks: none\n\nBad lines\n")
   })
@@ -393,7 +379,7 @@ test "a high check lists the batch before, past any with only low checks, and no
     Bad lines: none
 
     """
-  expect_to_examine(log, "0.5", stdout)
+  expect_review(beans_plan, log, "--tolerance 0.5", CommandResult { exit_code: 1, stdout })
 }
 
 test "a batch is spared only if every product had its cook by its last agreeing check"
@@ -484,7 +470,7 @@ test "a batch is spared only if every product had its cook by its last agreeing 
     Bad lines: none
 
     """
-  expect_to_examine(log, "0.5", stdout)
+  expect_review(beans_plan, log, "--tolerance 0.5", CommandResult { exit_code: 1, stdout })
 }
 
 // Returns why a basket is listed, if the lines of its cook are followed by a batch with a high
@@ -497,7 +483,7 @@ fn reason_before_high_check(lines: [Str]) -> Text? {
   ]
   log = (first + lines + last).map(line => "2027-01-08T{line[..5]}:00Z,R1{line[5..]}\n")
   var reason: Text? = none
-  with_log(log.join(""), () => {
+  with_files(beans_plan, log.join(""), () => {
     expect run_command("--tolerance 0.5 {command}").exit_code == 1
     rows = csv.rows(saved("examine.csv"), ',')
     reason = rows.first_where(row => row[3] == "B1").map(row => row[6])
@@ -557,7 +543,7 @@ test "a sheet shows its checks, and the later one that listed it" with scenarios
     2027-01-08T06:20:00-06:00,R1,MANUAL,120,Cy
     2027-01-08T06:01:00-06:00,R1,MANUAL,121.8,Cy
     """
-  with_log(log, () => {
+  with_files(beans_plan, log, () => {
     expect run_command("--tolerance 0.25 {command}").exit_code == 1
     (first, second, third) =
       (saved("batch-0001.txt"), saved("batch-0002.txt"), saved("batch-0003.txt"))

@@ -1,23 +1,9 @@
 // Runs the whole command on logs that have lost the record of a cook.
 import time
 import server/scenarios { CommandResult, read_file, run_command }
-import ./main
+import ./test_helpers/whole_command { beans_plan, command, expect_review, with_files }
 import ./plain_review
 import ./untidy_logs { actual_report, expected_report }
-
-const plan = "product,can_size,min_celsius,minutes\nbeans,300x407,121.1,2\nbeans,603x700,121.1,3\n"
-
-const command = "--schedule plan --out review log"
-
-fn with_log(log: Str, scene: fn()) {
-  scenarios.run(main.main, autostart: false, files: [("plan", plan), ("log", log)], scene)
-}
-
-fn expect_to_examine(log: Str, stdout: Text) {
-  with_log(log, () => {
-    expect run_command(command) == CommandResult { exit_code: 1, stdout }
-  })
-}
 
 // B1 has one minute of its two, and the cook at 09:00 may be another batch's.
 const silent_in_cook = """
@@ -47,7 +33,7 @@ test "a basket doesn't pass on a cook that comes after a long silence" with scen
     Bad lines: none
 
     """
-  expect_to_examine(silent_in_cook, stdout)
+  expect_review(beans_plan, silent_in_cook, "", CommandResult { exit_code: 1, stdout })
 }
 
 test "a silence between two baskets lists both, ahead of a product's own shortfall" with scenarios {
@@ -77,7 +63,7 @@ test "a silence between two baskets lists both, ahead of a product's own shortfa
     Bad lines: none
 
     """
-  expect_to_examine(log, stdout)
+  expect_review(beans_plan, log, "", CommandResult { exit_code: 1, stdout })
 }
 
 test "a silence may last 15 minutes, and a manual reading or a repeated phase doesn't end it"
@@ -117,7 +103,7 @@ test "a silence may last 15 minutes, and a manual reading or a repeated phase do
     Bad lines: none
 
     """
-  expect_to_examine(log, stdout)
+  expect_review(beans_plan, log, "", CommandResult { exit_code: 1, stdout })
 }
 
 test "--max-silence can allow a longer silence" with scenarios {
@@ -133,9 +119,7 @@ test "--max-silence can allow a longer silence" with scenarios {
     Bad lines: none
 
     """
-  with_log(silent_in_cook, () => {
-    expect run_command("--max-silence 3h {command}") == CommandResult { stdout }
-  })
+  expect_review(beans_plan, silent_in_cook, "--max-silence 3h", CommandResult { stdout })
 }
 
 // The cook is enough, and six minutes pass before the cooling.
@@ -164,7 +148,7 @@ test "or only a shorter one, up to the line that begins the cooling" with scenar
     Bad lines: none
 
     """
-  with_log(silent_before_cooling, () => {
+  with_files(beans_plan, silent_before_cooling, () => {
     expect run_command("--max-silence 5m {command}") == CommandResult { exit_code: 1, stdout }
     expect read_file("review/batch-0001.txt") is some(page)
       and page.contains("Silences of more than 5 min\n")
@@ -173,7 +157,7 @@ test "or only a shorter one, up to the line that begins the cooling" with scenar
 
 test "--max-silence is refused as --max-gap is" with scenarios {
   limit = each("0s", "-1m", "15", "soon")
-  with_log(silent_before_cooling, () => {
+  with_files(beans_plan, silent_before_cooling, () => {
     stderr = run_command("--max-gap {limit} {command}").stderr.replace("max-gap", "max-silence")
     expect stderr.contains("--max-silence")
     expect run_command("--max-silence {limit} {command}") == CommandResult { exit_code: 2, stderr }
@@ -186,14 +170,15 @@ test "neither --max-silence nor --max-gap affects the other" with scenarios {
     ("--max-silence 30s", "the log fell silent for too long"),
     ("--max-silence 4h --max-gap 30s", "held 121.1 C for 0 min, needs 2 min"),
   )
-  with_log(silent_in_cook, () => {
+  with_files(beans_plan, silent_in_cook, () => {
     expect run_command("{options} {command}").stdout.contains("300x407   {reason}\n")
   })
 }
 
 test "by default, the least time over 15 minutes is too long a silence" with scenarios {
   (fraction, exit_code) = each(("", 0), (".000001", 1))
-  with_log(
+  with_files(
+    beans_plan,
     silent_before_cooling.replace("06:09:00", "06:18:00{fraction}").replace("06:10", "06:20"),
     () => { expect run_command(command).exit_code == exit_code },
   )
@@ -242,7 +227,7 @@ test "an empty cooker above 100 C is reported once for each run, and against no 
       22    the cooker is above 100 C with no batch  2027-01-08T07:20:00-06:00,R1,TEMP,119
 
     """
-  expect_to_examine(log, stdout)
+  expect_review(beans_plan, log, "", CommandResult { exit_code: 1, stdout })
 }
 
 test "a hot reading that's out of order is reported just as that, and a log needs no batch for it"
@@ -267,7 +252,7 @@ test "a hot reading that's out of order is reported just as that, and a log need
       4     its time is before that of an earlier record from the same cooker  2027-01-08T05:59:00-06:00,R2,TEMP,118
 
     """
-  expect_to_examine(log, stdout)
+  expect_review(beans_plan, log, "", CommandResult { exit_code: 1, stdout })
 }
 
 table Row    | text: Str {

@@ -4,8 +4,7 @@ import server/scenarios {
   CommandResult, check_all_or_nothing, check_concurrent, read_file, run_command, start_command,
   write_file,
 }
-
-const plan = "product,can_size,min_celsius,minutes\npeas,A2,121,1.5\ncorn,A2,118,3\n"
+import ./test_helpers/whole_command { command, peas_and_corn_plan, saved, with_files }
 
 const good_log = """
   2027-01-08T06:00:00+01:00,R1,LOAD,B1,peas,A2
@@ -19,12 +18,6 @@ const good_log = """
 // R1's mixed batch is too short for the corn, and R2's never starts.
 const poor_log = "2027-01-08T06:00:00+01:00,R1,LOAD,B0,corn,A2\n{good_log}\n"
   + "2027-01-08T06:04:00+01:00,R2,LOAD,B2,kale,A2\n2027-01-08T06:05:00+01:00,R2,TEMP,ERR\n"
-
-const command = "--schedule plan --out review log"
-
-fn with_log(log: Str, scene: fn()) {
-  scenarios.run(main, autostart: false, files: [("plan", plan), ("log", log)], scene)
-}
 
 fn refused(message: Str) -> CommandResult {
   CommandResult { exit_code: 2, stderr: "cookreview: {message}\n" }
@@ -45,7 +38,7 @@ test "a good cook passes, from a file or from standard input" with scenarios {
     """
   arguments = each(command, command.replace("log", "-"))
   input = "\u{feff}{good_log.replace("\n", "\r\n")}"
-  with_log(good_log, () => {
+  with_files(peas_and_corn_plan, good_log, () => {
     expect run_command(arguments, input) == CommandResult { stdout }
   })
 }
@@ -70,13 +63,13 @@ test "each listed basket has its reason" with scenarios {
       9     the temperature isn't a number from -50 to 200, with up to 3 decimals  2027-01-08T06:05:00+01:00,R2,TEMP,ERR
 
     """
-  with_log(poor_log, () => {
+  with_files(peas_and_corn_plan, poor_log, () => {
     expect run_command(command) == CommandResult { exit_code: 1, stdout }
   })
 }
 
 test "--max-gap says how long a silence is a gap" with scenarios {
-  with_log(good_log, () => {
+  with_files(peas_and_corn_plan, good_log, () => {
     expect run_command("{command} --max-gap 0s").exit_code == 2
     result = run_command("{command} --max-gap 59s")
     expect result.exit_code == 1 and result.stdout.contains("held 121 C for 30 s, needs 1 min 30 s")
@@ -84,11 +77,11 @@ test "--max-gap says how long a silence is a gap" with scenarios {
 }
 
 test "input that can't be reviewed is refused" with scenarios {
-  with_log("\n", () => {
+  with_files(peas_and_corn_plan, "\n", () => {
     expect run_command(command) == refused("log: the log has no batches")
     expect run_command(command.replace("log", "x")) == refused("x: no such file or folder")
     expect run_command(command.replace("plan", "x")) == refused("x: no such file or folder")
-    write_file("plan", "{plan}peas,A2,100,1\n")
+    write_file("plan", "{peas_and_corn_plan}peas,A2,100,1\n")
     expect run_command(command)
       == refused("plan: line 4: this product and can size already have a row")
     expect run_command("log").exit_code == 2
@@ -97,52 +90,54 @@ test "input that can't be reviewed is refused" with scenarios {
 }
 
 test "the log can't send control codes to the terminal" with scenarios {
-  with_log("{good_log.replace("B1,peas", "B\u{1b}[2J,kale")}\n\u{1b}[2J", () => {
-    result = run_command(command)
-    expect result.exit_code == 1 and not result.stdout.contains("\u{1b}")
-  })
+  with_files(
+    peas_and_corn_plan,
+    "{good_log.replace("B1,peas", "B\u{1b}[2J,kale")}\n\u{1b}[2J",
+    () => {
+      result = run_command(command)
+      expect result.exit_code == 1 and not result.stdout.contains("\u{1b}")
+    },
+  )
 }
 
 test "a summary that couldn't be printed doesn't count as a pass" with scenarios {
-  with_log(good_log, () => {
+  with_files(peas_and_corn_plan, good_log, () => {
     process = start_command(command)
     process.close_output()
     expect process.wait_for_exit(1m) == 3
   })
 }
 
-fn saved(name: Str) -> Text { read_file("review/{name}") else panic("{name} wasn't saved") }
-
 test "a sheet shows the gaps by the limit that was given" with scenarios {
-  with_log(good_log, () => {
+  with_files(peas_and_corn_plan, good_log, () => {
     expect run_command("{command} --max-gap 59s").exit_code == 1
     expect saved("batch-0001.txt").contains("Gaps of more than 59 s in the cook\n  Line")
   })
 }
 
 test "by default, the least time over a minute is a gap" with scenarios {
-  with_log(good_log.replace("06:02:00+", "06:02:00.000001+"), () => {
+  with_files(peas_and_corn_plan, good_log.replace("06:02:00+", "06:02:00.000001+"), () => {
     result = run_command(command)
     expect result.exit_code == 1 and result.stdout.contains("held 121 C for 29.999999 s")
   })
 }
 
 test "a log of nothing but bad lines is reviewed, so that they're listed" with scenarios {
-  with_log("#!?", () => {
+  with_files(peas_and_corn_plan, "#!?", () => {
     expect run_command(command).exit_code == 1
     expect saved("summary.txt").starts_with("0 batches, 0 passed. 0 baskets to examine. 1 bad line")
   })
 }
 
 test "a cooker's name can't put control codes on a sheet" with scenarios {
-  with_log(good_log.replace("R1", "R\u{1b}[2J"), () => {
+  with_files(peas_and_corn_plan, good_log.replace("R1", "R\u{1b}[2J"), () => {
     expect run_command(command).exit_code == 0
     expect saved("batch-0001.txt").contains("Cooker: R\u{fffd}[2J\n")
   })
 }
 
 test "the folder has a sheet for each batch, the summary and the list" with scenarios {
-  with_log("{poor_log}2027-01-08T06:06:00+01:00,R3,PHASE,heat\n", () => {
+  with_files(peas_and_corn_plan, "{poor_log}2027-01-08T06:06:00+01:00,R3,PHASE,heat\n", () => {
     result = run_command(command)
     expect result.exit_code == 1 and saved("summary.txt") == result.stdout
     number = each(1..=3)
@@ -164,14 +159,14 @@ test "the folder has a sheet for each batch, the summary and the list" with scen
 }
 
 test "a name in the log can't run as a formula in the list" with scenarios {
-  with_log(good_log.replace("B1,peas", "=1+1,kale"), () => {
+  with_files(peas_and_corn_plan, good_log.replace("B1,peas", "=1+1,kale"), () => {
     expect run_command(command).exit_code == 1
     expect saved("examine.csv").contains("'=1+1")
   })
 }
 
 test "an earlier review is never replaced" with scenarios {
-  with_log(poor_log, () => {
+  with_files(peas_and_corn_plan, poor_log, () => {
     first = run_command(command)
     write_file("log", good_log)
     stderr = "cookreview: review: it's already there, so name a new folder\n"
@@ -181,11 +176,15 @@ test "an earlier review is never replaced" with scenarios {
 }
 
 test "whatever fails, the review is saved whole or not at all" with scenarios {
-  with_log(good_log, () => check_all_or_nothing(command))
+  with_files(peas_and_corn_plan, good_log, () => check_all_or_nothing(command))
 }
 
 test "of two reviews into one folder at once, just one is saved" with scenarios {
-  with_log(good_log, () => check_concurrent(command, "{command} --max-gap 2m", busy: ["busy"]))
+  with_files(
+    peas_and_corn_plan,
+    good_log,
+    () => check_concurrent(command, "{command} --max-gap 2m", busy: ["busy"]),
+  )
 }
 
 const sample_schedule: [u8] = embed "../sample/schedule.csv"
@@ -193,7 +192,7 @@ const sample_log: [u8] = embed "../sample/log.csv"
 
 test "the sample has a good batch, a gap, a mixed batch that's short and an unfinished cook"
     with scenarios {
-  with_log("", () => {
+  with_files(peas_and_corn_plan, "", () => {
     write_file("plan", sample_schedule)
     write_file("log", sample_log)
     expect run_command(command).exit_code == 1
@@ -217,7 +216,7 @@ test "a late low reading that can't be read still lists the batch of its own tim
     concat([low, `Ann "Annie" Lee`]),
     concat([idle, low, "Ann"]),  // The operators' file was added to one with no last line break.
   )
-  with_log("", () => {
+  with_files(peas_and_corn_plan, "", () => {
     write_file("log", concat([good_log, "\n", done, ending]))
     expect run_command(command).stdout.lines()[0]
       == "1 batch, 0 passed. 1 basket to examine. 1 bad line in the log."
@@ -227,9 +226,13 @@ test "a late low reading that can't be read still lists the batch of its own tim
 test "one very long name doesn't widen the other baskets' rows" with scenarios {
   // A power cut can leave a run of zero bytes in the middle of a line.
   load = "2027-01-08T06:00:00Z,R1,LOAD"
-  with_log("{load},B1,peas,A{"\u{0}".repeat(4096)}2\n{load},B2,peas,A2\n", () => {
-    expect run_command(command).stdout.contains("B2      peas     A2        no completed cook")
-  })
+  with_files(
+    peas_and_corn_plan,
+    "{load},B1,peas,A{"\u{0}".repeat(4096)}2\n{load},B2,peas,A2\n",
+    () => {
+      expect run_command(command).stdout.contains("B2      peas     A2        no completed cook")
+    },
+  )
 }
 
 // Returns all that's saved for a log with 50 rows in each table, after one more line at its start.
@@ -241,7 +244,7 @@ fn crowded_review(first_line: Str) -> Text {
     }
   }
 
-  with_log(log, () => {
+  with_files(peas_and_corn_plan, log, () => {
     expect run_command(command).exit_code == 1
     all = saved("summary.txt") + saved("examine.csv")
     for number in 1..=52 {
@@ -270,7 +273,7 @@ test "a long value is shown whole, and takes room only where it's shown" with sc
 }
 
 test "a basket's name can't turn into a date in the list" with scenarios {
-  with_log(good_log.replace("B1,peas", "MAR12,kale"), () => {
+  with_files(peas_and_corn_plan, good_log.replace("B1,peas", "MAR12,kale"), () => {
     expect run_command(command).exit_code == 1
     expect csv.rows(saved("examine.csv"), ',')[1][3] == "'MAR12"
   })
@@ -291,7 +294,7 @@ test "a name that's written like a date is marked, in any column of the list" wi
     "{start},LOAD,{name},{name},{name}\n{start},PHASE,done\n{start},PHASE,heat\n"
   })
 
-  with_log(log.join(""), () => {
+  with_files(peas_and_corn_plan, log.join(""), () => {
     expect run_command(command).exit_code == 1
     rows = csv.rows(saved("examine.csv"), ',')[1..]
     for at, name in names {

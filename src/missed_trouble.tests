@@ -1,14 +1,6 @@
 // Runs the whole command on trouble that a review could easily miss.
-import server/scenarios { CommandResult, run_command }
-import ./main
-
-const peas = "product,can_size,min_celsius,minutes\npeas,A2,121,5\n"
-
-fn expect_review(log: Str, options: Str, expected: CommandResult, plan: Str = peas) {
-  scenarios.run(main.main, autostart: false, files: [("plan", plan), ("log", log)], () => {
-    expect run_command("{options} --schedule plan --out review log") == expected
-  })
-}
+import server/scenarios { CommandResult }
+import ./test_helpers/whole_command { expect_review, peas_plan }
 
 test "a basket that was heated with no phase doesn't pass on the next load's cook" with scenarios {
   log = """
@@ -62,7 +54,7 @@ test "a basket that was heated with no phase doesn't pass on the next load's coo
     Bad lines: none
 
     """
-  expect_review(log, "", CommandResult { exit_code: 1, stdout })
+  expect_review(peas_plan, log, "", CommandResult { exit_code: 1, stdout })
 }
 
 test "heat with no phase at all is given after a silence, and before the thermometer"
@@ -89,7 +81,7 @@ test "heat with no phase at all is given after a silence, and before the thermom
     Bad lines: none
 
     """
-  expect_review(log, "--tolerance 0.5", CommandResult { exit_code: 1, stdout })
+  expect_review(peas_plan, log, "--tolerance 0.5", CommandResult { exit_code: 1, stdout })
 }
 
 test "a day lists its undercooked basket, though the batch began the day before" with scenarios {
@@ -150,7 +142,7 @@ test "a day lists its undercooked basket, though the batch began the day before"
     Bad lines: none
 
     """
-  expect_review(log, "--day 2027-01-08", CommandResult { exit_code: 1, stdout })
+  expect_review(peas_plan, log, "--day 2027-01-08", CommandResult { exit_code: 1, stdout })
 }
 
 test "or though its LOAD line has the wrong year" with scenarios {
@@ -190,7 +182,7 @@ test "or though its LOAD line has the wrong year" with scenarios {
     Bad lines: none
 
     """
-  expect_review(log, "--day 2027-01-08", CommandResult { exit_code: 1, stdout })
+  expect_review(peas_plan, log, "--day 2027-01-08", CommandResult { exit_code: 1, stdout })
 }
 
 test "a day's high check brings in the earlier batch that it overturns, and no other"
@@ -268,7 +260,10 @@ test "a day's high check brings in the earlier batch that it overturns, and no o
     Bad lines: none
 
     """
-  expect_review(log, "--day 2027-01-08 --tolerance 0.5", CommandResult { exit_code: 1, stdout })
+  expect_review(peas_plan, log, "--day 2027-01-08 --tolerance 0.5", CommandResult {
+    exit_code: 1,
+    stdout,
+  })
 }
 
 test "a schedule with 12.1 for 121 is refused, so a cold cook can't pass" with scenarios {
@@ -287,7 +282,7 @@ test "a schedule with 12.1 for 121 is refused, so a cold cook can't pass" with s
     """
   stderr = "cookreview: plan: line 2: min_celsius has to be a number from 100 to 200, "
     + "with up to 3 decimals\n"
-  expect_review(log, "", CommandResult { exit_code: 2, stderr }, peas.replace("121", "12.1"))
+  expect_review(peas_plan.replace("121", "12.1"), log, "", CommandResult { exit_code: 2, stderr })
 }
 
 test "a bad line with a wrong date, or none, is in the day of the lines around it" with scenarios {
@@ -346,7 +341,7 @@ test "a bad line with a wrong date, or none, is in the day of the lines around i
       32    it doesn't start with a time and a UTC offset  2027-01-08T09:00:00,R1,MANUAL,110,Op
 
     """
-  expect_review(log, "--day 2027-01-08", CommandResult { exit_code: 1, stdout })
+  expect_review(peas_plan, log, "--day 2027-01-08", CommandResult { exit_code: 1, stdout })
 }
 
 test "last week's garbled lines don't keep a day from being clear" with scenarios {
@@ -388,5 +383,5 @@ test "last week's garbled lines don't keep a day from being clear" with scenario
     Bad lines: none
 
     """
-  expect_review(log, "--day 2027-01-08", CommandResult { stdout }, peas + "beets,A2,100,5\n")
+  expect_review(peas_plan + "beets,A2,100,5\n", log, "--day 2027-01-08", CommandResult { stdout })
 }

@@ -3,7 +3,7 @@
 import csv
 import time
 import server/scenarios { read_file, run_command }
-import ./main
+import ./test_helpers/whole_command { with_plan }
 
 const plan =
   "product,can_size,min_celsius,minutes\npeas,A2,121,1\npeas,A10,121,2\ncorn,A2,118,1.5\n"
@@ -125,7 +125,7 @@ fn write_log(runs: [Run], is_manual_late: Bool) -> Text {
 // Returns the exit code and the rows of examine.csv, without its header.
 fn review_log(log: [u8]) -> (Int, List<List<Text>>) {
   var answer = (0, List<List<Text>>())
-  scenarios.run(main.main, autostart: false, files: [("plan", plan)], () => {
+  with_plan(plan, () => {
     exit_code = run_command("--schedule plan --out review -", log).exit_code
     rows = csv.rows(read_file("review/examine.csv") else "missing", ',')
     answer = (exit_code, copy rows[1..])

@@ -1,21 +1,7 @@
 // Runs the whole command on one day of a log.
 import csv
 import server/scenarios { CommandResult, read_file, run_command }
-import ./main
-
-const plan = "product,can_size,min_celsius,minutes\nbeans,300x407,121.1,2\nbeans,603x700,121.1,3\n"
-
-const command = "--schedule plan --out review log"
-
-fn with_log(log: Str, scene: fn()) {
-  scenarios.run(main.main, autostart: false, files: [("plan", plan), ("log", log)], scene)
-}
-
-fn saved(name: Str) -> Text { read_file("review/{name}") else panic("{name} wasn't saved") }
-
-fn expect_review(log: Str, options: Str, expected: CommandResult) {
-  with_log(log, () => { expect run_command("{options} {command}") == expected })
-}
+import ./test_helpers/whole_command { beans_plan, command, expect_review, saved, with_files }
 
 const three_days = """
   2027-01-07T06:00:00-06:00,R1,LOAD,B1,beans,603x700
@@ -64,11 +50,11 @@ test "a day's review has just its own batches, with their numbers in the whole l
     Bad lines: none
 
     """
-  expect_review(three_days, "--day 2027-01-08", CommandResult { exit_code: 1, stdout })
+  expect_review(beans_plan, three_days, "--day 2027-01-08", CommandResult { exit_code: 1, stdout })
 }
 
 test "a day with no batches and no bad lines is refused" with scenarios {
-  with_log(three_days, () => {
+  with_files(beans_plan, three_days, () => {
     stderr = "cookreview: log: the log has no batches on 2027-01-10\n"
     expect run_command("--day 2027-01-10 {command}") == CommandResult { exit_code: 2, stderr }
     expect read_file("review/summary.txt") is none
@@ -90,7 +76,7 @@ test "so is anything but a real date, written as 2027-01-08" with scenarios {
     "today",
     "",
   )
-  with_log(three_days, () => {
+  with_files(beans_plan, three_days, () => {
     result = run_command("--day={day} {command}")
     expect result.exit_code == 2 and result.stdout == "" and result.stderr.contains("--day")
     expect read_file("review/summary.txt") is none
@@ -128,7 +114,7 @@ test "a batch that passes, and runs past midnight, belongs to the day that it be
     Bad lines: none
 
     """
-  expect_review(over_midnight, "--day 2027-01-08", CommandResult { stdout })
+  expect_review(beans_plan, over_midnight, "--day 2027-01-08", CommandResult { stdout })
 }
 
 test "the next day has none of it, but has a batch that began at midnight" with scenarios {
@@ -146,7 +132,10 @@ test "the next day has none of it, but has a batch that began at midnight" with 
     Bad lines: none
 
     """
-  expect_review(over_midnight, "--day 2027-01-09", CommandResult { exit_code: 1, stdout })
+  expect_review(beans_plan, over_midnight, "--day 2027-01-09", CommandResult {
+    exit_code: 1,
+    stdout,
+  })
 }
 
 test "each batch's date is read in its own UTC offset" with scenarios {
@@ -186,7 +175,7 @@ test "each batch's date is read in its own UTC offset" with scenarios {
     Bad lines: none
 
     """
-  expect_review(log, "--day 2027-01-08", CommandResult { stdout })
+  expect_review(beans_plan, log, "--day 2027-01-08", CommandResult { stdout })
 }
 
 test "a day's review has just its own bad lines" with scenarios {
@@ -223,7 +212,7 @@ test "a day's review has just its own bad lines" with scenarios {
       17    the cooker is above 100 C with no batch  2027-01-09T07:00:00-06:00,R2,TEMP,121.5
 
     """
-  expect_review(log, "--day 2027-01-09", CommandResult { exit_code: 1, stdout })
+  expect_review(beans_plan, log, "--day 2027-01-09", CommandResult { exit_code: 1, stdout })
 }
 
 test "the next day's check can list a batch, but isn't counted in the table" with scenarios {
@@ -281,14 +270,17 @@ test "the next day's check can list a batch, but isn't counted in the table" wit
     Bad lines: none
 
     """
-  expect_review(log, "--day 2027-01-08 --tolerance 0.5", CommandResult { exit_code: 1, stdout })
+  expect_review(beans_plan, log, "--day 2027-01-08 --tolerance 0.5", CommandResult {
+    exit_code: 1,
+    stdout,
+  })
 }
 
 // Returns the days, from the 6th to the 10th, whose reviews have the line as their only bad one.
 fn days_with(line: Str, log: Str) -> List<Int> {
   var days = List<Int>()
   for day in 6..=10 {
-    with_log(log, () => {
+    with_files(beans_plan, log, () => {
       result = run_command("--day 2027-01-{day.zero_pad(2)} {command}")
       if not result.stdout.contains(line) { return }
       expect result.exit_code == 1 and result.stdout.lines()[0].ends_with(" 1 bad line.")
@@ -336,7 +328,7 @@ test "a day's folder has just its own sheets and rows, as the whole log's has th
     2027-01-08T23:59:00-06:00,R4,TEMP,ERR
     2027-01-09T00:00:00-06:00,R4,TEMP,ERR
     """
-  with_log(log, () => {
+  with_files(beans_plan, log, () => {
     expect run_command(command.replace("review", "whole")).exit_code == 1
     result = run_command("--day 2027-01-08 {command}")
     expect result.exit_code == 1 and saved("summary.txt") == result.stdout
@@ -354,7 +346,7 @@ test "a day's folder has just its own sheets and rows, as the whole log's has th
 
 test "a day with nothing but a bad line is reviewed, whatever its fault" with scenarios {
   rest = each("R9,TEMP,ERR", "R9,TEMP,121", "R9,MANUAL,110,Ann", "R1,TEMP,20", `R9,"TEMP`)
-  with_log("{three_days}\n2027-01-06T23:30:00-06:00,{rest}", () => {
+  with_files(beans_plan, "{three_days}\n2027-01-06T23:30:00-06:00,{rest}", () => {
     result = run_command("--day 2027-01-06 {command}")
     expect result.exit_code == 1
     expect result.stdout.lines()[0]
@@ -365,7 +357,7 @@ test "a day with nothing but a bad line is reviewed, whatever its fault" with sc
 test "another day's bad line only changes the exit code if it's out of place" with scenarios {
   line = "2027-01-08T23:30:00-06:00,R9,TEMP,ERR"
   (log, exit_code) = each((before_the_8th(line), 0), ("{three_days}\n{line}", 1))
-  with_log(log, () => {
+  with_files(beans_plan, log, () => {
     expect run_command("--day 2027-01-09 {command}").exit_code == exit_code
   })
 }
@@ -376,7 +368,7 @@ test "a listed batch is whole in each day on which it was loaded" with scenarios
     2027-01-09T00:01:00-06:00,R1,LOAD,B2,beans,300x407
     """
   day = each("2027-01-08", "2027-01-09")
-  with_log(log, () => {
+  with_files(beans_plan, log, () => {
     expect run_command("--day {day} {command}").exit_code == 1
     expect csv.rows(saved("examine.csv"), ',')[1..].map(row => row[3]) == ["B1", "B2"]
   })
@@ -397,14 +389,14 @@ test "or changed phase or was recorded, but for no other line, and on no day bet
     2027-01-08T23:59:00-06:00,R1,{rest}
     2027-01-09T06:00:00-06:00,R1,TEMP,20
     """
-  with_log(log, () => {
+  with_files(beans_plan, log, () => {
     expect run_command("--day 2027-01-07 {command}").exit_code == 2
     expect run_command("--day 2027-01-08 {command}").exit_code == exit_code
   })
 }
 
 test "a low reading that's entered the next day still lists its batch" with scenarios {
-  with_log("{over_midnight}\n2027-01-09T00:00:30-06:00,R1,MANUAL,110,Ann", () => {
+  with_files(beans_plan, "{over_midnight}\n2027-01-09T00:00:30-06:00,R1,MANUAL,110,Ann", () => {
     expect run_command("--day 2027-01-08 {command}").stdout.lines()[0]
       == "2027-01-08: 1 batch, 0 passed. 1 basket to examine. 0 bad lines."
   })

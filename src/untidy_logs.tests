@@ -5,7 +5,7 @@ import printf
 import random { Rng }
 import time
 import server/scenarios { count_files_containing, read_file, run_command }
-import ./main
+import ./test_helpers/whole_command { with_plan }
 import ./plain_review { Answer, Degrees, Verdict }
 
 fn pick(edit rng: Rng, items: [Str]) -> Text { items[rng.below(items.size)] }
@@ -229,7 +229,7 @@ pub fn actual_report(log: [u8], tolerance: Degrees? = none, day: Text? = none) -
   options = (tolerance.map(allowed => "--tolerance {allowed} ") else "")
     + (day.map(date => "--day {date} ") else "")
   var report: Report? = none
-  scenarios.run(main.main, autostart: false, files: [("plan", plain_review.plan)], () => {
+  with_plan(plain_review.plan, () => {
     result = run_command("{options}--schedule plan --out review -", log)
     rows = csv.rows(read_file("review/examine.csv") else "missing", ',')
     list = rows[1..].map(row => {
