@@ -1,12 +1,10 @@
+import ./test_helpers/logs { read_lines }
+
 // A line that starts with a time such as 06:30 is given a date and an offset.
 fn read_log(text: Str) -> CookLog {
-  var reader = LogReader.new()
-  for line in text.lines() {
-    full: Text = if line.get(2) == ':' { "2027-01-08T{line[..5]}:00Z{line[5..]}" } else { line }
-    reader.add_line(full)
-  }
-
-  reader.finish()
+  read_lines(text.lines().map(line => {
+    if line.get(2) == ':' { "2027-01-08T{line[..5]}:00Z{line[5..]}" } else { Text(line) }
+  }))
 }
 
 fn manual_lines(log: CookLog) -> List<List<Int>> {

@@ -1,5 +1,5 @@
-import ./cook_log { LogReader }
 import ./selection
+import ./test_helpers/logs { read_lines }
 
 const plan = schedule.parse("product,can_size,min_celsius,minutes\npeas,A2,121,1\ncorn,A2,121,2\n")
 
@@ -12,11 +12,7 @@ const good_batch: List<Text> = [
   "2027-01-08T06:02:00Z,R1,PHASE,cool",
 ]
 
-fn outcome_of(lines: [Text]) -> Outcome {
-  var reader = LogReader.new()
-  for line in lines { reader.add_line(line) }
-  assess(reader.finish(), plan, 1m, 15m)
-}
+fn outcome_of(lines: [Text]) -> Outcome { assess(read_lines(lines), plan, 1m, 15m) }
 
 fn listed_names(lines: [Text]) -> List<Text> {
   outcome_of(lines).listed.map(entry => entry.basket.id)

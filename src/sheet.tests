@@ -1,16 +1,12 @@
-import ./cook_log { LogReader }
 import ./schedule
+import ./test_helpers/logs { read_lines }
 
 const plan = schedule.parse("product,can_size,min_celsius,minutes\npeas,A2,121,2\ncorn,A2,118,3\n")
 
 // Each line starts with a time such as 06:30, and is about the cooker R1.
 fn sheet_for(lines: Str) -> Text {
-  var reader = LogReader.new()
-  for line in lines.lines() {
-    reader.add_line("2027-01-08T{line[..5]}:00-05:00,R1{line[5..]}")
-  }
-
-  batch = reader.finish().batches[0]
+  log = read_lines(lines.lines().map(line => "2027-01-08T{line[..5]}:00-05:00,R1{line[5..]}"))
+  batch = log.batches[0]
   text(7, batch, review.review(batch, plan, 1m, 15m), 1m, 15m)
 }
 

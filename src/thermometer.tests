@@ -1,20 +1,18 @@
 import time
-import ./cook_log { LogReader }
 import ./readings { Stamp }
+import ./test_helpers/logs { read_lines }
 
 // Each line starts with a number of seconds, and is about the cooker R1, which is loaded at 0.
 // Returns each check's second, with the recorder's reading.
 fn compared(lines: [Str], max_gap: Duration = 60s) -> List<(Int, Celsius)> {
-  var reader = LogReader.new()
-  reader.add_line("{time.format(Moment.epoch())},R1,LOAD,B1,peas,A2")
-  for line in lines {
+  loaded: List<Str> = ["0 LOAD,B1,peas,A2"]
+  log = read_lines((loaded + lines).map(line => {
     (second, some(rest)) = line.cut(' ') else panic("a line has two parts")
     at = Moment.from_seconds(second.to_int() else panic("a line starts with a number"))
-    reader.add_line("{time.format(at)},R1,{rest}")
-  }
+    "{time.format(at)},R1,{rest}"
+  }))
 
-  checks(reader.finish().batches[0], max_gap)
-    .map(check => { (check.manual.stamp.at.seconds(), check.recorder) })
+  checks(log.batches[0], max_gap).map(check => (check.manual.stamp.at.seconds(), check.recorder))
 }
 
 fn agreement_of(recorder: Celsius, celsius: Celsius, tolerance: Tolerance) -> Agreement {

@@ -1,0 +1,8 @@
+// Reads a log as the command does, for tests that look at what's made of it.
+import /src/cook_log { CookLog, LogReader }
+
+pub fn read_lines(lines: [Text]) -> CookLog {
+  var reader = LogReader.new()
+  for line in lines { reader.add_line(line) }
+  reader.finish()
+}
