@@ -4,7 +4,8 @@ import time
 import server/scenarios { read_file, run_command }
 import ./test_helpers/whole_command { with_files }
 import ./plain_review { Degrees }
-import ./untidy_logs { actual_report, draw_log, expected_report }
+import ./test_helpers/random_logs { draw_log }
+import ./test_helpers/reports { expect_model_review }
 
 // Rewrites an untidy log's times so that midnight falls a few minutes into it. They're the same
 // moments, and some lines have another offset than the rest.
@@ -31,10 +32,7 @@ const fixed_seeds = 60
 
 fn check_against_model(seed: u64, tolerance: Degrees?) {
   log = log_over_midnight(seed)
-  for day in days {
-    expect actual_report(log, tolerance, day)
-      == expected_report(plain_review.answer(log, tolerance, day))
-  }
+  for day in days { expect_model_review(log, tolerance, day) }
 }
 
 test "each day of an untidy log gets the model's review" (seed: u64, has_tolerance: Bool)
@@ -79,9 +77,7 @@ test "so does each day of a batch with any check of its own, and any two in its 
     {check_times[each(0..check_times.size)]},R1,MANUAL,{each(121, 122, 123)},Ann
     {check_times[each(0..check_times.size)]},R1,MANUAL,{each(121, 122)},Bo
     """
-  for day in ["2027-01-08", "2027-01-09"] {
-    expect actual_report(log, 0.5, day) == expected_report(plain_review.answer(log, 0.5, day))
-  }
+  for day in ["2027-01-08", "2027-01-09"] { expect_model_review(log, 0.5, day) }
 }
 
 fn list_in(folder: Str) -> List<Text> {
@@ -135,9 +131,7 @@ type Rows = List<(Start, Row)> where it.size <= 12
 
 fn check_rows(rows: [(Start, Row)]) {
   log = rows.map(((start, row)) => "{start.text}{row.text}\n").join("")
-  for day in ["2027-01-07", "2027-01-08", "2027-01-09"] {
-    expect actual_report(log, none, day) == expected_report(plain_review.answer(log, none, day))
-  }
+  for day in ["2027-01-07", "2027-01-08", "2027-01-09"] { expect_model_review(log, none, day) }
 }
 
 test "any lines, with any dates or none, get the model's review of each day" (rows: Rows)

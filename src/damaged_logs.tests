@@ -1,7 +1,7 @@
 // Damages the log of an undercooked batch, and checks that its baskets stay on the list.
 import server/scenarios
 import ./plain_review
-import ./untidy_logs { actual_report, expected_report }
+import ./test_helpers/reports { actual_report, expected_report }
 
 // Without its large cans, or without either of its low readings, this batch would pass.
 const near_miss = """

@@ -2,18 +2,15 @@
 import time
 import server/scenarios
 import ./plain_review { Degrees }
-import ./untidy_logs { Report, actual_report, draw_log, expected_report }
-
-fn check_against_model(log: Str, tolerance: Degrees) {
-  expect actual_report(log, tolerance) == expected_report(plain_review.answer(log, tolerance))
-}
+import ./test_helpers/random_logs { draw_log }
+import ./test_helpers/reports { Report, actual_report, expect_model_review }
 
 const tolerances: List<Degrees> = [0, 0.5, 1, 5]
 const fixed_seeds = 300
 
 test "an untidy log with checks gets the model's review" (seed: u64, has_pause: Bool, choice: u8)
     with scenarios {
-  check_against_model(
+  expect_model_review(
     draw_log(seed, has_pause, has_checks: true),
     tolerances[Int(choice) % tolerances.size],
   )
@@ -23,7 +20,7 @@ fn fixed_log(seed: Int) -> Text { draw_log(u64(seed), has_pause: false, has_chec
 
 test "so does each of a fixed set of them" with scenarios {
   set_time_limit(120s)
-  check_against_model(fixed_log(each(0..fixed_seeds)), 0.5)
+  expect_model_review(fixed_log(each(0..fixed_seeds)), 0.5)
 }
 
 test "in that set, batches pass, and each of the thermometer's findings is at times the only one" {
@@ -91,7 +88,7 @@ fn check_steps(steps: [(Wait, Row)]) {
     log.add("{time.format(now)},R1,{row.text}\n")
   }
 
-  check_against_model(log, 0.5)
+  expect_model_review(log, 0.5)
 }
 
 test "any lines, at any distance apart, get the model's checks" (steps: Steps) with scenarios {

@@ -2,8 +2,7 @@
 import time
 import server/scenarios { CommandResult, read_file, run_command }
 import ./test_helpers/whole_command { beans_plan, command, expect_review, with_files }
-import ./plain_review
-import ./untidy_logs { actual_report, expected_report }
+import ./test_helpers/reports { expect_model_review }
 
 // B1 has one minute of its two, and the cook at 09:00 may be another batch's.
 const silent_in_cook = """
@@ -292,7 +291,7 @@ fn check_against_model(steps: [(Wait, Row)]) {
     log.add("{time.format(now)},{row.text}\n")
   }
 
-  expect actual_report(log) == expected_report(plain_review.answer(log))
+  expect_model_review(log)
 }
 
 test "any lines, at any distance apart, get the model's review" (steps: Steps) with scenarios {
