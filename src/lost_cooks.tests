@@ -1,8 +1,8 @@
 // Runs the whole command on logs that have lost the record of a cook.
 import time
 import server/scenarios { CommandResult, read_file, run_command }
-import ./test_helpers/whole_command { beans_plan, command, expect_review, with_files }
 import ./test_helpers/reports { expect_model_review }
+import ./test_helpers/whole_command { beans_plan, command, expect_review, with_files }
 
 // B1 has one minute of its two, and the cook at 09:00 may be another batch's.
 const silent_in_cook = """

@@ -1,5 +1,5 @@
 // Reads a log as the command does, for tests that look at what's made of it.
-import /src/cook_log { CookLog, LogReader }
+import ../cook_log { CookLog, LogReader }
 
 pub fn read_lines(lines: [Text]) -> CookLog {
   var reader = LogReader.new()

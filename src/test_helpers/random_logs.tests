@@ -1,7 +1,7 @@
 // Draws the logs of two cookers in which things go wrong.
 import random { Rng }
 import time
-import ../plain_review { Degrees }
+import ../models/any_log_model { Degrees }
 
 fn pick(edit rng: Rng, items: [Str]) -> Text { items[rng.below(items.size)] }
 

@@ -3,7 +3,7 @@ import csv
 import printf
 import time
 import server/scenarios { count_files_containing, read_file, run_command }
-import ../plain_review { Answer, Degrees, Verdict }
+import ../models/any_log_model { Answer, Degrees, Verdict }
 import ./whole_command { with_plan }
 
 // What a review says, as far as the model speaks of it.
@@ -102,7 +102,7 @@ pub fn actual_report(log: [u8], tolerance: Degrees? = none, day: Text? = none) -
   options = (tolerance.map(allowed => "--tolerance {allowed} ") else "")
     + (day.map(date => "--day {date} ") else "")
   var report: Report? = none
-  with_plan(plain_review.plan, () => {
+  with_plan(any_log_model.plan, () => {
     result = run_command("{options}--schedule plan --out review -", log)
     rows = csv.rows(read_file("review/examine.csv") else "missing", ',')
     list = rows[1..].map(row => {
@@ -129,5 +129,5 @@ pub fn actual_report(log: [u8], tolerance: Degrees? = none, day: Text? = none) -
 
 pub fn expect_model_review(log: [u8], tolerance: Degrees? = none, day: Text? = none) {
   expect actual_report(log, tolerance, day)
-    == expected_report(plain_review.answer(log, tolerance, day))
+    == expected_report(any_log_model.answer(log, tolerance, day))
 }

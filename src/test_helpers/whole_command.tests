@@ -1,6 +1,6 @@
 // Runs the real main on a simulated machine.
 import server/scenarios { CommandResult, read_file, run_command }
-import /src/main
+import ../main
 
 const columns = "product,can_size,min_celsius,minutes\n"
 

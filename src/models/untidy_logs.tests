@@ -1,9 +1,8 @@
-// Compares the whole command with the model in plain_review.tests, on logs in which things go
-// wrong.
+// Compares the whole command with any_log_model.tests, on logs in which things go wrong.
 import server/scenarios
-import ./plain_review { Verdict }
-import ./test_helpers/random_logs { draw_log }
-import ./test_helpers/reports { expect_model_review }
+import ../test_helpers/random_logs { draw_log }
+import ../test_helpers/reports { expect_model_review }
+import ./any_log_model { Verdict }
 
 const fixed_seeds = 300
 
@@ -19,7 +18,7 @@ test "so does each of a fixed set of them" with scenarios {
 fn fixed_batches(has_pause: Bool) -> List<Verdict> {
   List
     .filled_by(fixed_seeds, seed => u64(seed))
-    .flat_map(seed => plain_review.answer(draw_log(seed, has_pause)).batches)
+    .flat_map(seed => any_log_model.answer(draw_log(seed, has_pause)).batches)
 }
 
 // A rule that's never the only reason for a listing could be missing from the program unnoticed.

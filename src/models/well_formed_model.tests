@@ -1,9 +1,10 @@
 // Compares the whole command with a slow model of SPEC.md, which calls none of the program's code.
-// These logs are well formed, and the model knows each batch without having to rebuild it.
+// Unlike any_log_model.tests, it reads no log. It writes a well-formed one from batches that it
+// already knows, so it can't share a mistake in how batches are rebuilt.
 import csv
 import time
 import server/scenarios { read_file, run_command }
-import ./test_helpers/whole_command { with_plan }
+import ../test_helpers/whole_command { with_plan }
 
 const plan =
   "product,can_size,min_celsius,minutes\npeas,A2,121,1\npeas,A10,121,2\ncorn,A2,118,1.5\n"

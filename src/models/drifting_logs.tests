@@ -1,9 +1,9 @@
-// Compares the whole command with the model in plain_review.tests, when it's given a tolerance.
+// Compares the whole command with any_log_model.tests, when it's given a tolerance.
 import time
 import server/scenarios
-import ./plain_review { Degrees }
-import ./test_helpers/random_logs { draw_log }
-import ./test_helpers/reports { Report, actual_report, expect_model_review }
+import ../test_helpers/random_logs { draw_log }
+import ../test_helpers/reports { Report, actual_report, expect_model_review }
+import ./any_log_model { Degrees }
 
 const tolerances: List<Degrees> = [0, 0.5, 1, 5]
 const fixed_seeds = 300
@@ -26,7 +26,7 @@ test "so does each of a fixed set of them" with scenarios {
 test "in that set, batches pass, and each of the thermometer's findings is at times the only one" {
   set_time_limit(120s)
   batches =
-    List.filled_by(fixed_seeds, fixed_log).flat_map(log => plain_review.answer(log, 0.5).batches)
+    List.filled_by(fixed_seeds, fixed_log).flat_map(log => any_log_model.answer(log, 0.5).batches)
   expect batches.count(batch => batch.passes) >= 30
   reasons = batches.flat_map(batch => batch.listed).map(entry => entry.reason)
   for alone in [

@@ -1,7 +1,7 @@
 // Damages the log of an undercooked batch, and checks that its baskets stay on the list.
 import server/scenarios
-import ./plain_review
-import ./test_helpers/reports { actual_report, expected_report }
+import ../test_helpers/reports { actual_report, expected_report }
+import ./any_log_model
 
 // Without its large cans, or without either of its low readings, this batch would pass.
 const near_miss = """
@@ -35,13 +35,13 @@ fn check_damage(position: Int, new_byte: u8) {
   var log = copy near_miss.bytes
   log[position] = new_byte
   report = actual_report(log)
-  expect report == expected_report(plain_review.answer(log))
+  expect report == expected_report(any_log_model.answer(log))
 
   // Damage can turn a low reading into another sound record, such as a reading of 130 or one from
   // R2. The log then tells of a good cook, and only the model says what's right.
   line = near_miss.bytes[..position].count(byte => byte == '\n') + 1
   damaged = log.split('\n').list()[line - 1]
-  if low_readings.has(line) and plain_review.is_record(damaged) { return }
+  if low_readings.has(line) and any_log_model.is_record(damaged) { return }
 
   // If the large basket's own line is damaged, what's left of that line is listed in its place.
   first_line = if log[0] == '\n' { "2" } else { "1" }
@@ -85,7 +85,7 @@ const spellings: List<Str> = [
 fn check_late_reading(before: [u8], written_time: Str, after: [u8]) {
   log = concat([finished, before, written_time, ",R1,MANUAL,110", after])
   report = actual_report(log)
-  expect report == expected_report(plain_review.answer(log))
+  expect report == expected_report(any_log_model.answer(log))
   expect report.list.any(row => row.get(3) == "small")
 }
 

@@ -1,11 +1,11 @@
-// Compares each day's review with the model in plain_review.tests, and with the whole log's review.
+// Compares each day's review with any_log_model.tests, and with the whole log's review.
 import random
 import time
 import server/scenarios { read_file, run_command }
-import ./test_helpers/whole_command { with_files }
-import ./plain_review { Degrees }
-import ./test_helpers/random_logs { draw_log }
-import ./test_helpers/reports { expect_model_review }
+import ../test_helpers/random_logs { draw_log }
+import ../test_helpers/reports { expect_model_review }
+import ../test_helpers/whole_command { with_files }
+import ./any_log_model { Degrees }
 
 // Rewrites an untidy log's times so that midnight falls a few minutes into it. They're the same
 // moments, and some lines have another offset than the rest.
@@ -49,7 +49,7 @@ test "so does each day of a fixed set of them" with scenarios {
 test "in that set, the days around midnight often both have batches, and differ in bad lines" {
   set_time_limit(120s)
   pairs = List.filled_by(fixed_seeds, seed => log_over_midnight(u64(seed))).map(log => {
-    (plain_review.answer(log, none, "1969-12-31"), plain_review.answer(log, none, "1970-01-01"))
+    (any_log_model.answer(log, none, "1969-12-31"), any_log_model.answer(log, none, "1970-01-01"))
   })
 
   expect pairs.count(((eve, next)) => eve.batches.size > 0 and next.batches.size > 0) >= 30
@@ -89,7 +89,7 @@ test "between them, the days have each sheet unchanged, a pass once, and just th
 ) with scenarios {
   set_time_limit(120s)
   log = log_over_midnight(seed)
-  with_files(plain_review.plan, log, () => {
+  with_files(any_log_model.plan, log, () => {
     command = "--schedule plan --tolerance 0.5 log"
     whole = run_command("{command} --out whole")
     codes = days.map(day => run_command("{command} --out {day} --day {day}").exit_code)

@@ -1,5 +1,5 @@
-// A slow model of the rules in README.md and NOTES.md. It takes any bytes as a log, and calls none
-// of the program's code.
+// A slow model of the rules in README.md and NOTES.md, which calls none of the program's code.
+// Unlike well_formed_model.tests, it takes any bytes as a log, and rebuilds the batches from them.
 import csv
 import time
 
