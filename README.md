@@ -240,7 +240,7 @@ use the same libraries for CSV, times and numbers:
 |-|-|-|
 | well_formed_model.tests | Well formed, with one cook phase in each batch. | The listed baskets' names, the number of bad lines, and the exit code. |
 | untidy_logs.tests | Two cookers, with several cook phases, reheating, aborts, loads in mid-cook, shared times, long pauses, an unscheduled product, and lines that are bad, lost, repeated or moved. | The exit code, the totals, each listed basket with its reason, the bad lines' numbers, and each sheet's result, findings, bad lines, longest stretches and silences. |
-| lost_cooks.tests | Any lines in any order, with silences around the limit, and empty or waiting cookers around 100 C. | The same. |
+| paced_logs.tests | Any lines in any order, with silences around the limit, and empty or waiting cookers around 100 C. | The same. |
 | damaged_logs.tests | An undercooked batch, with one byte changed, or with a late low reading that has any bytes around it. | The same. Its undercooked basket, or what's left of that basket's line, also has to stay listed, unless the damage turned a low reading into another sound record. |
 | drifting_logs.tests | Untidy logs with checks around the tolerance, and any lines in any order. | The same as untidy_logs.tests, with each sheet's checks, the two that a third finding names, and the summary's table of them. |
 | daily_logs.tests | Untidy logs with checks that run over midnight, in several UTC offsets, and any lines with any dates or none. | The same as drifting_logs.tests, for each day. Between them, the days also have to have just the whole log's sheets and list. |
