@@ -1,3 +1,6 @@
+import server/scenarios { CommandResult }
+import ./test_helpers/whole_command { expect_review, peas_plan }
+
 const header = "product,can_size,min_celsius,minutes\n"
 
 fn refusal(text: Str) -> Text {
@@ -60,4 +63,23 @@ test "a row that's short, or a column that's named twice, is refused" {
     == "2: a row has a different number of cells than the header"
   expect refusal("{header.trim()}, minutes\npeas,A2,121,1,50\n")
     == "1: two columns have the same name"
+}
+
+test "a schedule with 12.1 for 121 is refused, so a cold cook can't pass" with scenarios {
+  log = """
+    2027-01-08T06:00:00-06:00,R1,LOAD,U1,peas,A2
+    2027-01-08T06:01:00-06:00,R1,PHASE,heat
+    2027-01-08T06:04:00-06:00,R1,PHASE,cook
+    2027-01-08T06:04:00-06:00,R1,TEMP,20
+    2027-01-08T06:05:00-06:00,R1,TEMP,20
+    2027-01-08T06:06:00-06:00,R1,TEMP,20
+    2027-01-08T06:07:00-06:00,R1,TEMP,20
+    2027-01-08T06:08:00-06:00,R1,TEMP,20
+    2027-01-08T06:09:00-06:00,R1,TEMP,20
+    2027-01-08T06:09:00-06:00,R1,PHASE,cool
+    2027-01-08T06:19:00-06:00,R1,PHASE,done
+    """
+  stderr = "cookreview: plan: line 2: min_celsius has to be a number from 100 to 200, "
+    + "with up to 3 decimals\n"
+  expect_review(peas_plan.replace("121", "12.1"), log, "", CommandResult { exit_code: 2, stderr })
 }

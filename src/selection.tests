@@ -1,38 +1,10 @@
-// Runs the whole command on one day of a log.
+// Runs the whole command on one day of a log. neighbours.tests has which bad lines a day gets.
 import csv
 import server/scenarios { CommandResult, read_file, run_command }
-import ./test_helpers/whole_command { beans_plan, command, expect_review, saved, with_files }
-
-const three_days = """
-  2027-01-07T06:00:00-06:00,R1,LOAD,B1,beans,603x700
-  2027-01-07T06:01:00-06:00,R1,PHASE,cook
-  2027-01-07T06:01:00-06:00,R1,TEMP,121.5
-  2027-01-07T06:02:00-06:00,R1,TEMP,121.5
-  2027-01-07T06:03:00-06:00,R1,TEMP,121.5
-  2027-01-07T06:03:00-06:00,R1,PHASE,cool
-  2027-01-07T06:05:00-06:00,R1,PHASE,done
-  2027-01-08T06:00:00-06:00,R1,LOAD,B2,beans,300x407
-  2027-01-08T06:01:00-06:00,R1,PHASE,cook
-  2027-01-08T06:01:00-06:00,R1,TEMP,121.5
-  2027-01-08T06:02:00-06:00,R1,TEMP,121.5
-  2027-01-08T06:03:00-06:00,R1,TEMP,121.5
-  2027-01-08T06:03:00-06:00,R1,PHASE,cool
-  2027-01-08T06:05:00-06:00,R1,PHASE,done
-  2027-01-08T06:10:00-06:00,R2,LOAD,B3,beans,603x700
-  2027-01-08T06:11:00-06:00,R2,PHASE,cook
-  2027-01-08T06:11:00-06:00,R2,TEMP,121.5
-  2027-01-08T06:12:00-06:00,R2,TEMP,121.5
-  2027-01-08T06:13:00-06:00,R2,TEMP,121.5
-  2027-01-08T06:13:00-06:00,R2,PHASE,cool
-  2027-01-08T06:15:00-06:00,R2,PHASE,done
-  2027-01-09T06:00:00-06:00,R1,LOAD,B4,beans,300x407
-  2027-01-09T06:01:00-06:00,R1,PHASE,cook
-  2027-01-09T06:01:00-06:00,R1,TEMP,121.5
-  2027-01-09T06:02:00-06:00,R1,TEMP,121.5
-  2027-01-09T06:03:00-06:00,R1,TEMP,121.5
-  2027-01-09T06:03:00-06:00,R1,PHASE,cool
-  2027-01-09T06:05:00-06:00,R1,PHASE,done
-  """
+import ./test_helpers/logs { three_days }
+import ./test_helpers/whole_command {
+  beans_plan, command, expect_review, peas_plan, saved, with_files,
+}
 
 test "a day's review has just its own batches, with their numbers in the whole log" with scenarios {
   stdout = """
@@ -178,43 +150,6 @@ test "each batch's date is read in its own UTC offset" with scenarios {
   expect_review(beans_plan, log, "--day 2027-01-08", CommandResult { stdout })
 }
 
-test "a day's review has just its own bad lines" with scenarios {
-  log = """
-    2027-01-08T06:00:00-06:00,R1,LOAD,B1,beans,300x407
-    2027-01-08T06:01:00-06:00,R1,PHASE,cook
-    2027-01-08T06:01:00-06:00,R1,TEMP,121.5
-    2027-01-08T06:02:00-06:00,R1,TEMP,ERR
-    2027-01-08T06:03:00-06:00,R1,TEMP,121.5
-    2027-01-08T06:04:00-06:00,R1,TEMP,121.5
-    2027-01-08T06:05:00-06:00,R1,TEMP,121.5
-    2027-01-08T06:05:00-06:00,R1,PHASE,cool
-    2027-01-08T06:07:00-06:00,R1,PHASE,done
-    2027-01-09T06:00:00-06:00,R1,LOAD,B2,beans,300x407
-    2027-01-09T06:01:00-06:00,R1,PHASE,cook
-    2027-01-09T06:01:00-06:00,R1,TEMP,121.5
-    2027-01-09T06:02:00-06:00,R1,TEMP,121.5
-    2027-01-09T06:03:00-06:00,R1,TEMP,121.5
-    2027-01-09T06:03:00-06:00,R1,PHASE,cool
-    2027-01-09T06:05:00-06:00,R1,PHASE,done
-    2027-01-09T07:00:00-06:00,R2,TEMP,121.5
-    """
-  stdout = """
-    2027-01-09: 1 batch, 1 passed. 0 baskets to examine. 1 bad line.
-
-    Batches
-      Batch  Cooker  Began                      Baskets  Result
-      2      R1      2027-01-09T06:00:00-06:00  1        passed
-
-    Baskets to examine: none
-
-    Bad lines
-      Line  Fault                                    Text
-      17    the cooker is above 100 C with no batch  2027-01-09T07:00:00-06:00,R2,TEMP,121.5
-
-    """
-  expect_review(beans_plan, log, "--day 2027-01-09", CommandResult { exit_code: 1, stdout })
-}
-
 test "the next day's check can list a batch, but isn't counted in the table" with scenarios {
   log = """
     2027-01-08T22:00:00-06:00,R1,LOAD,B1,beans,300x407
@@ -276,48 +211,6 @@ test "the next day's check can list a batch, but isn't counted in the table" wit
   })
 }
 
-// Returns the days, from the 6th to the 10th, whose reviews have the line as their only bad one.
-fn days_with(line: Str, log: Str) -> List<Int> {
-  var days = List<Int>()
-  for day in 6..=10 {
-    with_files(beans_plan, log, () => {
-      result = run_command("--day 2027-01-{day.zero_pad(2)} {command}")
-      if not result.stdout.contains(line) { return }
-      expect result.exit_code == 1 and result.stdout.lines()[0].ends_with(" 1 bad line.")
-      expect saved("examine.csv").contains(line)
-      days.push(day)
-    })
-  }
-
-  days
-}
-
-fn before_the_8th(line: Str) -> Text {
-  first = "2027-01-08T06:00:00-06:00,R1,LOAD"
-  three_days.replace(first, "{line}\n{first}")
-}
-
-test "a bad line with no date is in its neighbours' days, or in every day's if it has none"
-    with scenarios {
-  line = each(
-    "#!?",
-    "2027-02-30T06:02:00Z,R1,MANUAL,110,Ann",
-    "??2027-01-06T06:02:00-06:00,R1,MANUAL,110,Ann",
-  )
-  expect days_with(line, "{line}\n{three_days}") == [7]
-  expect days_with(line, before_the_8th(line)) == [7, 8]
-  expect days_with(line, "{three_days}\n{line}") == [9]
-  expect days_with(line, line) == [6, 7, 8, 9, 10]
-}
-
-test "one with a date is in that day's, and in its neighbours' too if neither has that date"
-    with scenarios {
-  (day, days) = each((7, "7"), (8, "8"), (9, "7 8 9"), (6, "6 7 8"))
-  line = "2027-01-0{day}{each("?", "T12:00:00,R1,MANUAL,110,Ann", "T15:00:00Z,R1,MANUAL,110,Ann")}"
-  expect days_with(line, before_the_8th(line)).map(found => "{found}").join(" ") == days
-  expect days_with(line, line) == [day]
-}
-
 test "a day's folder has just its own sheets and rows, as the whole log's has them" with scenarios {
   // The 8th's last batch has no baskets, and a line from after midnight puts it in doubt.
   log = """
@@ -341,24 +234,6 @@ test "a day's folder has just its own sheets and rows, as the whole log's has th
     rows = csv.rows(saved("examine.csv"), ',')
     expect rows.map(row => "{row[0]} {row[1]}") == ["line batch", "15 3", "31 6", "32 ", "33 "]
     expect rows.all(row => csv.rows(read_file("whole/examine.csv") else "", ',').has(row))
-  })
-}
-
-test "a day with nothing but a bad line is reviewed, whatever its fault" with scenarios {
-  rest = each("R9,TEMP,ERR", "R9,TEMP,121", "R9,MANUAL,110,Ann", "R1,TEMP,20", `R9,"TEMP`)
-  with_files(beans_plan, "{three_days}\n2027-01-06T23:30:00-06:00,{rest}", () => {
-    result = run_command("--day 2027-01-06 {command}")
-    expect result.exit_code == 1
-    expect result.stdout.lines()[0]
-      == "2027-01-06: 0 batches, 0 passed. 0 baskets to examine. 1 bad line."
-  })
-}
-
-test "another day's bad line only changes the exit code if it's out of place" with scenarios {
-  line = "2027-01-08T23:30:00-06:00,R9,TEMP,ERR"
-  (log, exit_code) = each((before_the_8th(line), 0), ("{three_days}\n{line}", 1))
-  with_files(beans_plan, log, () => {
-    expect run_command("--day 2027-01-09 {command}").exit_code == exit_code
   })
 }
 
@@ -399,5 +274,187 @@ test "a low reading that's entered the next day still lists its batch" with scen
   with_files(beans_plan, "{over_midnight}\n2027-01-09T00:00:30-06:00,R1,MANUAL,110,Ann", () => {
     expect run_command("--day 2027-01-08 {command}").stdout.lines()[0]
       == "2027-01-08: 1 batch, 0 passed. 1 basket to examine. 0 bad lines."
+  })
+}
+
+test "a day lists its undercooked basket, though the batch began the day before" with scenarios {
+  log = """
+    2027-01-07T06:00:00-06:00,R2,LOAD,B1,peas,A2
+    2027-01-07T06:01:00-06:00,R2,PHASE,heat
+    2027-01-07T06:04:00-06:00,R2,PHASE,cook
+    2027-01-07T06:04:00-06:00,R2,TEMP,122
+    2027-01-07T06:05:00-06:00,R2,TEMP,122
+    2027-01-07T06:06:00-06:00,R2,TEMP,122
+    2027-01-07T06:06:00-06:00,R2,PHASE,cool
+    2027-01-07T06:16:00-06:00,R2,PHASE,done
+    2027-01-07T16:00:00-06:00,R1,LOAD,B2,peas,A2
+    2027-01-07T23:55:00-06:00,R2,LOAD,B3,peas,A2
+    2027-01-07T23:56:00-06:00,R2,PHASE,heat
+    2027-01-07T23:59:00-06:00,R2,PHASE,cook
+    2027-01-07T23:59:00-06:00,R2,TEMP,122
+    2027-01-08T00:00:00-06:00,R2,TEMP,122
+    2027-01-08T00:01:00-06:00,R2,TEMP,122
+    2027-01-08T00:02:00-06:00,R2,TEMP,122
+    2027-01-08T00:03:00-06:00,R2,TEMP,122
+    2027-01-08T00:04:00-06:00,R2,TEMP,122
+    2027-01-08T00:04:00-06:00,R2,PHASE,cool
+    2027-01-08T00:14:00-06:00,R2,PHASE,done
+    2027-01-08T07:00:00-06:00,R1,LOAD,U1,peas,A2
+    2027-01-08T07:01:00-06:00,R1,PHASE,heat
+    2027-01-08T07:04:00-06:00,R1,PHASE,cook
+    2027-01-08T07:04:00-06:00,R1,TEMP,122
+    2027-01-08T07:05:00-06:00,R1,TEMP,122
+    2027-01-08T07:06:00-06:00,R1,TEMP,122
+    2027-01-08T07:06:00-06:00,R1,PHASE,cool
+    2027-01-08T07:16:00-06:00,R1,PHASE,done
+    2027-01-08T08:00:00-06:00,R2,LOAD,B4,peas,A2
+    2027-01-08T08:01:00-06:00,R2,PHASE,heat
+    2027-01-08T08:04:00-06:00,R2,PHASE,cook
+    2027-01-08T08:04:00-06:00,R2,TEMP,122
+    2027-01-08T08:05:00-06:00,R2,TEMP,122
+    2027-01-08T08:06:00-06:00,R2,TEMP,122
+    2027-01-08T08:07:00-06:00,R2,TEMP,122
+    2027-01-08T08:08:00-06:00,R2,TEMP,122
+    2027-01-08T08:09:00-06:00,R2,TEMP,122
+    2027-01-08T08:09:00-06:00,R2,PHASE,cool
+    2027-01-08T08:19:00-06:00,R2,PHASE,done
+    """
+  stdout = """
+    2027-01-08: 2 batches, 1 passed. 2 baskets to examine. 0 bad lines.
+
+    Batches
+      Batch  Cooker  Began                      Baskets  Result
+      2      R1      2027-01-07T16:00:00-06:00  2        EXAMINE
+      4      R2      2027-01-08T08:00:00-06:00  1        passed
+
+    Baskets to examine
+      Batch  Cooker  Basket  Product  Can size  Reason
+      2      R1      B2      peas     A2        the log fell silent for too long; held 121 C for 2 min, needs 5 min
+      2      R1      U1      peas     A2        the log fell silent for too long; held 121 C for 2 min, needs 5 min
+
+    Bad lines: none
+
+    """
+  expect_review(peas_plan, log, "--day 2027-01-08", CommandResult { exit_code: 1, stdout })
+}
+
+test "or though its LOAD line has the wrong year" with scenarios {
+  log = """
+    2026-01-08T07:00:00-06:00,R1,LOAD,U1,peas,A2
+    2027-01-08T07:01:00-06:00,R1,PHASE,heat
+    2027-01-08T07:04:00-06:00,R1,PHASE,cook
+    2027-01-08T07:04:00-06:00,R1,TEMP,122
+    2027-01-08T07:05:00-06:00,R1,TEMP,122
+    2027-01-08T07:06:00-06:00,R1,TEMP,122
+    2027-01-08T07:06:00-06:00,R1,PHASE,cool
+    2027-01-08T07:16:00-06:00,R1,PHASE,done
+    2027-01-08T08:00:00-06:00,R2,LOAD,B2,peas,A2
+    2027-01-08T08:01:00-06:00,R2,PHASE,heat
+    2027-01-08T08:04:00-06:00,R2,PHASE,cook
+    2027-01-08T08:04:00-06:00,R2,TEMP,122
+    2027-01-08T08:05:00-06:00,R2,TEMP,122
+    2027-01-08T08:06:00-06:00,R2,TEMP,122
+    2027-01-08T08:07:00-06:00,R2,TEMP,122
+    2027-01-08T08:08:00-06:00,R2,TEMP,122
+    2027-01-08T08:09:00-06:00,R2,TEMP,122
+    2027-01-08T08:09:00-06:00,R2,PHASE,cool
+    2027-01-08T08:19:00-06:00,R2,PHASE,done
+    """
+  stdout = """
+    2027-01-08: 2 batches, 1 passed. 1 basket to examine. 0 bad lines.
+
+    Batches
+      Batch  Cooker  Began                      Baskets  Result
+      1      R1      2026-01-08T07:00:00-06:00  1        EXAMINE
+      2      R2      2027-01-08T08:00:00-06:00  1        passed
+
+    Baskets to examine
+      Batch  Cooker  Basket  Product  Can size  Reason
+      1      R1      U1      peas     A2        the log fell silent for too long; held 121 C for 2 min, needs 5 min
+
+    Bad lines: none
+
+    """
+  expect_review(peas_plan, log, "--day 2027-01-08", CommandResult { exit_code: 1, stdout })
+}
+
+test "a day's high check brings in the earlier batch that it overturns, and no other"
+    with scenarios {
+  log = """
+    2027-01-07T21:00:00-06:00,R1,LOAD,B1,peas,A2
+    2027-01-07T21:01:00-06:00,R1,PHASE,heat
+    2027-01-07T21:04:00-06:00,R1,PHASE,cook
+    2027-01-07T21:04:00-06:00,R1,TEMP,122
+    2027-01-07T21:05:00-06:00,R1,TEMP,122
+    2027-01-07T21:05:00-06:00,R1,MANUAL,122,Op
+    2027-01-07T21:06:00-06:00,R1,TEMP,122
+    2027-01-07T21:07:00-06:00,R1,TEMP,122
+    2027-01-07T21:08:00-06:00,R1,TEMP,122
+    2027-01-07T21:09:00-06:00,R1,TEMP,122
+    2027-01-07T21:09:00-06:00,R1,PHASE,cool
+    2027-01-07T21:19:00-06:00,R1,PHASE,done
+    2027-01-07T22:00:00-06:00,R2,LOAD,B2,peas,A2
+    2027-01-07T22:01:00-06:00,R2,PHASE,heat
+    2027-01-07T22:04:00-06:00,R2,PHASE,cook
+    2027-01-07T22:04:00-06:00,R2,TEMP,122
+    2027-01-07T22:05:00-06:00,R2,TEMP,122
+    2027-01-07T22:06:00-06:00,R2,TEMP,122
+    2027-01-07T22:07:00-06:00,R2,TEMP,122
+    2027-01-07T22:08:00-06:00,R2,TEMP,122
+    2027-01-07T22:09:00-06:00,R2,TEMP,122
+    2027-01-07T22:09:00-06:00,R2,MANUAL,122,Op
+    2027-01-07T22:09:00-06:00,R2,PHASE,cool
+    2027-01-07T22:19:00-06:00,R2,PHASE,done
+    2027-01-08T06:00:00-06:00,R1,LOAD,B3,peas,A2
+    2027-01-08T06:01:00-06:00,R1,PHASE,heat
+    2027-01-08T06:04:00-06:00,R1,PHASE,cook
+    2027-01-08T06:04:00-06:00,R1,TEMP,122
+    2027-01-08T06:05:00-06:00,R1,TEMP,122
+    2027-01-08T06:05:00-06:00,R1,MANUAL,121,Op
+    2027-01-08T06:06:00-06:00,R1,TEMP,122
+    2027-01-08T06:07:00-06:00,R1,TEMP,122
+    2027-01-08T06:08:00-06:00,R1,TEMP,122
+    2027-01-08T06:09:00-06:00,R1,TEMP,122
+    2027-01-08T06:09:00-06:00,R1,PHASE,cool
+    2027-01-08T06:19:00-06:00,R1,PHASE,done
+    2027-01-08T07:00:00-06:00,R2,LOAD,B4,peas,A2
+    2027-01-08T07:01:00-06:00,R2,PHASE,heat
+    2027-01-08T07:04:00-06:00,R2,PHASE,cook
+    2027-01-08T07:04:00-06:00,R2,TEMP,122
+    2027-01-08T07:05:00-06:00,R2,TEMP,122
+    2027-01-08T07:05:00-06:00,R2,MANUAL,121,Op
+    2027-01-08T07:06:00-06:00,R2,TEMP,122
+    2027-01-08T07:07:00-06:00,R2,TEMP,122
+    2027-01-08T07:08:00-06:00,R2,TEMP,122
+    2027-01-08T07:09:00-06:00,R2,TEMP,122
+    2027-01-08T07:09:00-06:00,R2,PHASE,cool
+    2027-01-08T07:19:00-06:00,R2,PHASE,done
+    """
+  stdout = """
+    2027-01-08: 3 batches, 0 passed. 3 baskets to examine. 0 bad lines.
+
+    Batches
+      Batch  Cooker  Began                      Baskets  Result
+      1      R1      2027-01-07T21:00:00-06:00  1        EXAMINE
+      3      R1      2027-01-08T06:00:00-06:00  1        EXAMINE
+      4      R2      2027-01-08T07:00:00-06:00  1        EXAMINE
+
+    Baskets to examine
+      Batch  Cooker  Basket  Product  Can size  Reason
+      1      R1      B1      peas     A2        the recorder read high at its next check
+      3      R1      B3      peas     A2        the recorder read above the thermometer
+      4      R2      B4      peas     A2        the recorder read above the thermometer
+
+    Thermometer checks
+      Cooker  Agreed  High  Low  Worst
+      R1      1       1     0    +1 C
+      R2      0       1     0    +1 C
+
+    Bad lines: none
+
+    """
+  expect_review(peas_plan, log, "--day 2027-01-08 --tolerance 0.5", CommandResult {
+    exit_code: 1,
+    stdout,
   })
 }
