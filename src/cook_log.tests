@@ -1,4 +1,6 @@
-import ./test_helpers/logs { read_lines }
+import server/scenarios { run_command, write_file }
+import ./test_helpers/logs { good_log, read_lines }
+import ./test_helpers/whole_command { command, peas_and_corn_plan, with_files }
 
 // A line that starts with a time such as 06:30 is given a date and an offset.
 fn read_log(text: Str) -> CookLog {
@@ -155,4 +157,20 @@ test "an empty cooker's hot reading counts against a batch only if it's out of o
   expect faults(log_with(4, "06:30,R1,TEMP,121")) == [(4, :hot_and_empty)]
   expect doubts(log_with(4, "06:29,R1,TEMP,121")) == [[4], [], [4]]
   expect faults(log_with(4, "06:29,R1,TEMP,121")) == [(4, :out_of_order)]
+}
+
+test "a late low reading that can't be read still lists the batch of its own time" with scenarios {
+  done = "2027-01-08T06:04:00+01:00,R1,PHASE,done\n"
+  idle = "2027-01-08T09:00:00+01:00,R1,TEMP,20"
+  low = "2027-01-08T06:01:30+01:00,R1,MANUAL,110,"
+  ending = each(
+    concat([low, "Jos", [0xe9]]),  // José, in Latin-1.
+    concat([low, `Ann "Annie" Lee`]),
+    concat([idle, low, "Ann"]),  // The operators' file was added to one with no last line break.
+  )
+  with_files(peas_and_corn_plan, "", () => {
+    write_file("log", concat([good_log, "\n", done, ending]))
+    expect run_command(command).stdout.lines()[0]
+      == "1 batch, 0 passed. 1 basket to examine. 1 bad line in the log."
+  })
 }

@@ -1,19 +1,12 @@
-// These tests run the real main on a simulated machine.
+// Tests the command's input, output, exit codes and saved folder. Each rule's tests are in the file
+// that's named for it.
 import csv
 import server/scenarios {
   CommandResult, check_all_or_nothing, check_concurrent, read_file, run_command, start_command,
   write_file,
 }
+import ./test_helpers/logs { good_log }
 import ./test_helpers/whole_command { command, peas_and_corn_plan, saved, with_files }
-
-const good_log = """
-  2027-01-08T06:00:00+01:00,R1,LOAD,B1,peas,A2
-  2027-01-08T06:01:00+01:00,R1,PHASE,cook
-  2027-01-08T06:01:00+01:00,R1,TEMP,121
-  2027-01-08T06:02:00+01:00,R1,TEMP,121.5
-  2027-01-08T06:02:30+01:00,R1,TEMP,121.2
-  2027-01-08T06:03:00+01:00,R1,PHASE,cool
-  """
 
 // R1's mixed batch is too short for the corn, and R2's never starts.
 const poor_log = "2027-01-08T06:00:00+01:00,R1,LOAD,B0,corn,A2\n{good_log}\n"
@@ -68,14 +61,6 @@ test "each listed basket has its reason" with scenarios {
   })
 }
 
-test "--max-gap says how long a silence is a gap" with scenarios {
-  with_files(peas_and_corn_plan, good_log, () => {
-    expect run_command("{command} --max-gap 0s").exit_code == 2
-    result = run_command("{command} --max-gap 59s")
-    expect result.exit_code == 1 and result.stdout.contains("held 121 C for 30 s, needs 1 min 30 s")
-  })
-}
-
 test "input that can't be reviewed is refused" with scenarios {
   with_files(peas_and_corn_plan, "\n", () => {
     expect run_command(command) == refused("log: the log has no batches")
@@ -115,13 +100,6 @@ test "a sheet shows the gaps by the limit that was given" with scenarios {
   })
 }
 
-test "by default, the least time over a minute is a gap" with scenarios {
-  with_files(peas_and_corn_plan, good_log.replace("06:02:00+", "06:02:00.000001+"), () => {
-    result = run_command(command)
-    expect result.exit_code == 1 and result.stdout.contains("held 121 C for 29.999999 s")
-  })
-}
-
 test "a log of nothing but bad lines is reviewed, so that they're listed" with scenarios {
   with_files(peas_and_corn_plan, "#!?", () => {
     expect run_command(command).exit_code == 1
@@ -155,13 +133,6 @@ test "the folder has a sheet for each batch, the summary and the list" with scen
         + `2027-01-08T06:05:00+01:00,R2,TEMP,ERR"`,
     ]
     expect csv.rows(saved("examine.csv"), ',') == csv.rows(expected.join("\n"), ',')
-  })
-}
-
-test "a name in the log can't run as a formula in the list" with scenarios {
-  with_files(peas_and_corn_plan, good_log.replace("B1,peas", "=1+1,kale"), () => {
-    expect run_command(command).exit_code == 1
-    expect saved("examine.csv").contains("'=1+1")
   })
 }
 
@@ -204,102 +175,5 @@ test "the sample has a good batch, a gap, a mixed batch that's short and an unfi
       "B14: held 121.1 C for 9 min, needs 12 min",
       "B22: no completed cook; held 118 C for 3 min, needs 10 min",
     ]
-  })
-}
-
-test "a late low reading that can't be read still lists the batch of its own time" with scenarios {
-  done = "2027-01-08T06:04:00+01:00,R1,PHASE,done\n"
-  idle = "2027-01-08T09:00:00+01:00,R1,TEMP,20"
-  low = "2027-01-08T06:01:30+01:00,R1,MANUAL,110,"
-  ending = each(
-    concat([low, "Jos", [0xe9]]),  // José, in Latin-1.
-    concat([low, `Ann "Annie" Lee`]),
-    concat([idle, low, "Ann"]),  // The operators' file was added to one with no last line break.
-  )
-  with_files(peas_and_corn_plan, "", () => {
-    write_file("log", concat([good_log, "\n", done, ending]))
-    expect run_command(command).stdout.lines()[0]
-      == "1 batch, 0 passed. 1 basket to examine. 1 bad line in the log."
-  })
-}
-
-test "one very long name doesn't widen the other baskets' rows" with scenarios {
-  // A power cut can leave a run of zero bytes in the middle of a line.
-  load = "2027-01-08T06:00:00Z,R1,LOAD"
-  with_files(
-    peas_and_corn_plan,
-    "{load},B1,peas,A{"\u{0}".repeat(4096)}2\n{load},B2,peas,A2\n",
-    () => {
-      expect run_command(command).stdout.contains("B2      peas     A2        no completed cook")
-    },
-  )
-}
-
-// Returns all that's saved for a log with 50 rows in each table, after one more line at its start.
-fn crowded_review(first_line: Str) -> Text {
-  var log = "2027-01-08T06:00:00Z,{first_line}\n", all = ""
-  for n in 0..50 {
-    for rest in ["R1,LOAD,B{n},peas,A2", "R1,MANUAL,121,Ann", "R1,TEMP,ERR", "S{n},PHASE,heat"] {
-      log.add("2027-01-08T06:00:00Z,{rest}\n")
-    }
-  }
-
-  with_files(peas_and_corn_plan, log, () => {
-    expect run_command(command).exit_code == 1
-    all = saved("summary.txt") + saved("examine.csv")
-    for number in 1..=52 {
-      all.add(read_file("review/batch-{number.zero_pad(4)}.txt") else "")
-    }
-  })
-
-  all
-}
-
-test "a long value is shown whole, and takes room only where it's shown" with scenarios {
-  line = each(
-    "#,LOAD,B,peas,A2",
-    "R1,LOAD,#,peas,A2",
-    "R1,LOAD,B,#,A2",
-    "R1,LOAD,B,peas,#",
-    "R1,MANUAL,121,#",
-    "R1,TEMP,#",
-  )
-  letter = each("x", "豆")
-  (long, longer) = (letter.repeat(1000), letter.repeat(2000))
-  before = crowded_review(line.replace("#", long))
-  after = crowded_review(line.replace("#", longer))
-  expect after.contains(longer)
-  expect after.replace(longer, long) == before
-}
-
-test "a basket's name can't turn into a date in the list" with scenarios {
-  with_files(peas_and_corn_plan, good_log.replace("B1,peas", "MAR12,kale"), () => {
-    expect run_command(command).exit_code == 1
-    expect csv.rows(saved("examine.csv"), ',')[1][3] == "'MAR12"
-  })
-}
-
-test "a name that's written like a date is marked, in any column of the list" with scenarios {
-  months = "January February March April May June July August September October November December"
-  var names: List<Text> = ["3-14", "1/2", "2027-01-08", "Sept 3"]
-  for month in months.words() {
-    for word in [Text(month), month[..3].upper_ascii(), month[..3].lower_ascii()] {
-      names.append(["{word}12", "{word}-3", "12{word}", "3 {word} 27"])
-    }
-  }
-
-  // Each name gets a row as a basket's, and another as a cooker that started with no baskets.
-  log = names.map(name => {
-    start = "2027-01-08T06:00:00Z,{name}"
-    "{start},LOAD,{name},{name},{name}\n{start},PHASE,done\n{start},PHASE,heat\n"
-  })
-
-  with_files(peas_and_corn_plan, log.join(""), () => {
-    expect run_command(command).exit_code == 1
-    rows = csv.rows(saved("examine.csv"), ',')[1..]
-    for at, name in names {
-      expect rows[at][2..6] == List.filled(4, "'{name}") and rows[names.size + at][2] == "'{name}"
-      expect csv.unescape_formula(rows[at][3]) == name
-    }
   })
 }

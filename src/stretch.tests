@@ -1,4 +1,7 @@
+import server/scenarios { run_command }
 import ./readings { ManualReading, Stamp }
+import ./test_helpers/logs { good_log }
+import ./test_helpers/whole_command { command, peas_and_corn_plan, with_files }
 
 fn stamp(second: Int) -> Stamp { Stamp { line: 1, at: Moment.epoch() + second * 1s } }
 
@@ -53,4 +56,19 @@ test "of two readings at the same time, the colder one is believed" {
 test "time that's logged twice isn't counted twice" {
   expect credited([hot(0), hot(60), hot(0), hot(60)]) == 60s
   expect credited([hot(0), hot(60), hot(60), hot(120)]) == 120s
+}
+
+test "--max-gap says how long a wait between readings is a gap" with scenarios {
+  with_files(peas_and_corn_plan, good_log, () => {
+    expect run_command("{command} --max-gap 0s").exit_code == 2
+    result = run_command("{command} --max-gap 59s")
+    expect result.exit_code == 1 and result.stdout.contains("held 121 C for 30 s, needs 1 min 30 s")
+  })
+}
+
+test "by default, the least time over a minute is a gap" with scenarios {
+  with_files(peas_and_corn_plan, good_log.replace("06:02:00+", "06:02:00.000001+"), () => {
+    result = run_command(command)
+    expect result.exit_code == 1 and result.stdout.contains("held 121 C for 29.999999 s")
+  })
 }

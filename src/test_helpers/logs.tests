@@ -38,3 +38,13 @@ pub const three_days = """
   2027-01-09T06:03:00-06:00,R1,PHASE,cool
   2027-01-09T06:05:00-06:00,R1,PHASE,done
   """
+
+// For `peas_and_corn_plan`. B1 has just the cook that it needs.
+pub const good_log = """
+  2027-01-08T06:00:00+01:00,R1,LOAD,B1,peas,A2
+  2027-01-08T06:01:00+01:00,R1,PHASE,cook
+  2027-01-08T06:01:00+01:00,R1,TEMP,121
+  2027-01-08T06:02:00+01:00,R1,TEMP,121.5
+  2027-01-08T06:02:30+01:00,R1,TEMP,121.2
+  2027-01-08T06:03:00+01:00,R1,PHASE,cool
+  """
