@@ -1,6 +1,8 @@
-import server/scenarios { run_command, write_file }
+import server/scenarios { CommandResult, run_command, write_file }
 import ./test_helpers/logs { good_log, read_lines }
-import ./test_helpers/whole_command { command, peas_and_corn_plan, with_files }
+import ./test_helpers/whole_command {
+  command, expect_review, peas_and_corn_plan, two_sizes_plan, with_files,
+}
 
 // A line that starts with a time such as 06:30 is given a date and an offset.
 fn read_log(text: Str) -> CookLog {
@@ -173,4 +175,60 @@ test "a late low reading that can't be read still lists the batch of its own tim
     expect run_command(command).stdout.lines()[0]
       == "1 batch, 0 passed. 1 basket to examine. 1 bad line in the log."
   })
+}
+
+test "each bad line is shown with its fault, and lists the batches that it could be about"
+    with scenarios {
+  log = """
+    2027-01-08T06:00:00-06:00,R1,LOAD,B1,peas,A2
+    2027-01-08T06:01:00-06:00,R1,PHASE,cook
+    2027-01-08T06:01:00-06:00,R1,TEMP,121.5
+    2027-01-08T06:01:00-06:00,R2,TEMP,ERR
+    2027-01-08T06:01:00-06:00,R2,PHASE,boil
+    2027-01-08T06:01:00-06:00,R2,LOAD,,peas,A2
+    2027-01-08T06:02:00-06:00,R1,TEMP,121.5
+    2027-01-08T06:03:00-06:00,R1,TEMP,121.5
+    2027-01-08T06:04:00-06:00,R1,PHASE,cool
+    2027-01-08T06:05:00-06:00,R1,PHASE,done
+    2027-01-08T07:00:00-06:00,R2,LOAD,B2,peas,A2
+    2027-01-08T07:01:00-06:00,R2,PHASE,cook
+    2027-01-08T07:01:00-06:00,R2,TEMP,121.5
+    2027-01-08T07:02:00-06:00,R2,TEMP,121.5
+    2027-01-08T07:03:00-06:00,R2,TEMP,121.5
+    2027-01-08T07:04:00-06:00,R2,PHASE,cool
+    2027-01-08T07:05:00-06:00,R2,PHASE,done
+    2027-01-08T08:00:00-06:00,,TEMP,20
+    2027-01-08T08:01:00-06:00,R2,TEMP
+    2027-01-08T09:00:00-06:00,R3,LOAD,B3,peas,A2
+    2027-01-08T09:01:00-06:00,R3,PHASE,cook
+    2027-01-08T09:01:00-06:00,R3,TEMP,121.5
+    2027-01-08T09:02:00-06:00,R3,TEMP,121.5
+    2027-01-08T09:03:00-06:00,R3,TEMP,121.5
+    2027-01-08T09:04:00-06:00,R3,PHASE,cool
+    2027-01-08T09:05:00-06:00,R3,PHASE,done
+    """
+  stdout = """
+    3 batches, 1 passed. 2 baskets to examine. 5 bad lines in the log.
+
+    Batches
+      Batch  Cooker  Began                      Baskets  Result
+      1      R1      2027-01-08T06:00:00-06:00  1        passed
+      2      R2      2027-01-08T07:00:00-06:00  1        EXAMINE
+      3      R3      2027-01-08T09:00:00-06:00  1        EXAMINE
+
+    Baskets to examine
+      Batch  Cooker  Basket  Product  Can size  Reason
+      2      R2      B2      peas     A2        the log has lines that can't be trusted
+      3      R3      B3      peas     A2        the log has lines that can't be trusted
+
+    Bad lines
+      Line  Fault                                                                          Text
+      4     the temperature isn't a number from -50 to 200, with up to 3 decimals          2027-01-08T06:01:00-06:00,R2,TEMP,ERR
+      5     the phase isn't heat, cook, cool, abort or done                                2027-01-08T06:01:00-06:00,R2,PHASE,boil
+      6     it names no basket                                                             2027-01-08T06:01:00-06:00,R2,LOAD,,peas,A2
+      18    it names no cooker                                                             2027-01-08T08:00:00-06:00,,TEMP,20
+      19    it isn't a LOAD, PHASE, TEMP or MANUAL record with the right number of values  2027-01-08T08:01:00-06:00,R2,TEMP
+
+    """
+  expect_review(two_sizes_plan, log, "", CommandResult { exit_code: 1, stdout })
 }

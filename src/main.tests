@@ -6,7 +6,9 @@ import server/scenarios {
   write_file,
 }
 import ./test_helpers/logs { good_log }
-import ./test_helpers/whole_command { command, peas_and_corn_plan, saved, with_files }
+import ./test_helpers/whole_command {
+  command, peas_and_corn_plan, saved, two_sizes_plan, with_files,
+}
 
 // R1's mixed batch is too short for the corn, and R2's never starts.
 const poor_log = "2027-01-08T06:00:00+01:00,R1,LOAD,B0,corn,A2\n{good_log}\n"
@@ -71,6 +73,16 @@ test "input that can't be reviewed is refused" with scenarios {
       == refused("plan: line 4: this product and can size already have a row")
     expect run_command("log").exit_code == 2
     expect read_file("review/summary.txt") is none
+  })
+}
+
+test "so is a log in which no cooker ever has a batch" with scenarios {
+  log = """
+    2027-01-08T06:00:00-06:00,R1,TEMP,20
+    2027-01-08T06:01:00-06:00,R1,PHASE,done
+    """
+  with_files(two_sizes_plan, log, () => {
+    expect run_command(command) == refused("log: the log has no batches")
   })
 }
 
@@ -143,6 +155,24 @@ test "an earlier review is never replaced" with scenarios {
     stderr = "cookreview: review: it's already there, so name a new folder\n"
     expect run_command(command) == CommandResult { exit_code: 3, stderr }
     expect saved("summary.txt") == first.stdout
+  })
+}
+
+test "nor is a folder that has just a signed summary" with scenarios {
+  log = """
+    2027-01-08T06:00:00-06:00,R1,LOAD,B1,peas,A2
+    2027-01-08T06:01:00-06:00,R1,PHASE,cook
+    2027-01-08T06:01:00-06:00,R1,TEMP,121.5
+    2027-01-08T06:02:00-06:00,R1,TEMP,121.5
+    2027-01-08T06:03:00-06:00,R1,TEMP,121.5
+    2027-01-08T06:04:00-06:00,R1,PHASE,cool
+    2027-01-08T06:05:00-06:00,R1,PHASE,done
+    """
+  with_files(two_sizes_plan, log, () => {
+    write_file("review/summary.txt", "signed\n")
+    stderr = "cookreview: review: it's already there, so name a new folder\n"
+    expect run_command(command) == CommandResult { exit_code: 3, stderr }
+    expect saved("summary.txt") == "signed\n" and read_file("review/examine.csv") is none
   })
 }
 

@@ -1,6 +1,8 @@
+import server/scenarios { CommandResult }
 import ./batches { Basket }
 import ./readings { Celsius, Reading, Stamp }
 import ./records { Phase }
+import ./test_helpers/whole_command { expect_review, two_sizes_plan }
 
 const plan = schedule.parse("""
   product,can_size,min_celsius,minutes
@@ -87,4 +89,65 @@ test "a batch with no baskets, or one that was loaded in the middle of a cook, d
 test "a good cook doesn't pass if a bad line puts it in doubt" {
   doubtful = Batch { ..batch_of([product("peas")], [121, 121, 121]), bad_lines: [4] }
   expect review(doubtful, plan, 1m, 15m).findings == [:bad_lines]
+}
+
+test "a batch that wasn't run properly is listed, though its stretch was enough" with scenarios {
+  log = """
+    2027-01-08T06:00:00-06:00,R1,LOAD,B1,peas,A2
+    2027-01-08T06:01:00-06:00,R1,PHASE,cook
+    2027-01-08T06:01:00-06:00,R1,TEMP,121.5
+    2027-01-08T06:02:00-06:00,R1,TEMP,121.5
+    2027-01-08T06:03:00-06:00,R1,TEMP,121.5
+    2027-01-08T06:04:00-06:00,R1,PHASE,abort
+    2027-01-08T06:05:00-06:00,R1,PHASE,cool
+    2027-01-08T06:06:00-06:00,R1,PHASE,done
+    2027-01-08T06:00:00-06:00,R2,LOAD,B2,peas,A2
+    2027-01-08T06:01:00-06:00,R2,PHASE,cook
+    2027-01-08T06:01:00-06:00,R2,TEMP,121.5
+    2027-01-08T06:02:00-06:00,R2,TEMP,121.5
+    2027-01-08T06:03:00-06:00,R2,TEMP,121.5
+    2027-01-08T06:04:00-06:00,R2,PHASE,cool
+    2027-01-08T06:05:00-06:00,R2,PHASE,heat
+    2027-01-08T06:06:00-06:00,R2,PHASE,done
+    2027-01-08T06:00:00-06:00,R3,LOAD,B3,peas,A2
+    2027-01-08T06:01:00-06:00,R3,PHASE,cook
+    2027-01-08T06:01:00-06:00,R3,TEMP,121.5
+    2027-01-08T06:02:00-06:00,R3,TEMP,121.5
+    2027-01-08T06:03:00-06:00,R3,TEMP,121.5
+    2027-01-08T07:00:00-06:00,R3,LOAD,B4,peas,A2
+    2027-01-08T07:01:00-06:00,R3,PHASE,cook
+    2027-01-08T07:01:00-06:00,R3,TEMP,121.5
+    2027-01-08T07:02:00-06:00,R3,TEMP,121.5
+    2027-01-08T07:03:00-06:00,R3,TEMP,121.5
+    2027-01-08T07:04:00-06:00,R3,PHASE,cool
+    2027-01-08T07:05:00-06:00,R3,PHASE,done
+    2027-01-08T08:01:00-06:00,R4,PHASE,cook
+    2027-01-08T08:01:00-06:00,R4,TEMP,121.5
+    2027-01-08T08:02:00-06:00,R4,TEMP,121.5
+    2027-01-08T08:03:00-06:00,R4,TEMP,121.5
+    2027-01-08T08:04:00-06:00,R4,PHASE,cool
+    2027-01-08T08:05:00-06:00,R4,PHASE,done
+    """
+  stdout = """
+    5 batches, 0 passed. 4 baskets to examine. 0 bad lines in the log.
+
+    Batches
+      Batch  Cooker  Began                      Baskets  Result
+      1      R1      2027-01-08T06:00:00-06:00  1        EXAMINE
+      2      R2      2027-01-08T06:00:00-06:00  1        EXAMINE
+      3      R3      2027-01-08T06:00:00-06:00  1        EXAMINE
+      4      R3      2027-01-08T07:00:00-06:00  1        EXAMINE
+      5      R4      2027-01-08T08:01:00-06:00  0        EXAMINE
+
+    Baskets to examine
+      Batch  Cooker  Basket  Product  Can size  Reason
+      1      R1      B1      peas     A2        no completed cook; aborted
+      2      R2      B2      peas     A2        heated again after cooling
+      3      R3      B3      peas     A2        no completed cook
+      4      R3      B4      peas     A2        loaded while the batch before was still heating or cooking
+
+    Bad lines: none
+
+    """
+  expect_review(two_sizes_plan, log, "", CommandResult { exit_code: 1, stdout })
 }

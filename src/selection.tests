@@ -3,7 +3,7 @@ import csv
 import server/scenarios { CommandResult, read_file, run_command }
 import ./test_helpers/logs { three_days }
 import ./test_helpers/whole_command {
-  beans_plan, command, expect_review, peas_plan, saved, with_files,
+  beans_plan, command, expect_review, peas_plan, saved, two_sizes_plan, with_files,
 }
 
 test "a day's review has just its own batches, with their numbers in the whole log" with scenarios {
@@ -275,6 +275,39 @@ test "a low reading that's entered the next day still lists its batch" with scen
     expect run_command("--day 2027-01-08 {command}").stdout.lines()[0]
       == "2027-01-08: 1 batch, 0 passed. 1 basket to examine. 0 bad lines."
   })
+}
+
+test "but it doesn't bring that batch into the next day's review" with scenarios {
+  log = """
+    2027-01-07T06:00:00-06:00,R1,LOAD,B1,peas,A2
+    2027-01-07T06:01:00-06:00,R1,PHASE,cook
+    2027-01-07T06:01:00-06:00,R1,TEMP,121.5
+    2027-01-07T06:02:00-06:00,R1,TEMP,121.5
+    2027-01-07T06:03:00-06:00,R1,TEMP,121.5
+    2027-01-07T06:04:00-06:00,R1,PHASE,cool
+    2027-01-07T06:05:00-06:00,R1,PHASE,done
+    2027-01-08T06:00:00-06:00,R1,LOAD,B2,peas,A2
+    2027-01-08T06:01:00-06:00,R1,PHASE,cook
+    2027-01-08T06:01:00-06:00,R1,TEMP,121.5
+    2027-01-08T06:02:00-06:00,R1,TEMP,121.5
+    2027-01-08T06:03:00-06:00,R1,TEMP,121.5
+    2027-01-08T06:04:00-06:00,R1,PHASE,cool
+    2027-01-08T06:05:00-06:00,R1,PHASE,done
+    2027-01-07T06:02:00-06:00,R1,MANUAL,110,Op
+    """
+  stdout = """
+    2027-01-08: 1 batch, 1 passed. 0 baskets to examine. 0 bad lines.
+
+    Batches
+      Batch  Cooker  Began                      Baskets  Result
+      2      R1      2027-01-08T06:00:00-06:00  1        passed
+
+    Baskets to examine: none
+
+    Bad lines: none
+
+    """
+  expect_review(two_sizes_plan, log, "--day 2027-01-08", CommandResult { stdout })
 }
 
 test "a day lists its undercooked basket, though the batch began the day before" with scenarios {

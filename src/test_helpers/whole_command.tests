@@ -6,6 +6,7 @@ const columns = "product,can_size,min_celsius,minutes\n"
 
 pub const beans_plan = "{columns}beans,300x407,121.1,2\nbeans,603x700,121.1,3\n"
 pub const peas_plan = "{columns}peas,A2,121,5\n"
+pub const two_sizes_plan = "{columns}peas,A2,121,2\npeas,A10,121,3\n"
 pub const peas_and_corn_plan = "{columns}peas,A2,121,1.5\ncorn,A2,118,3\n"
 
 pub const command = "--schedule plan --out review log"
