@@ -141,7 +141,7 @@ pub fn assess(
 
   // What the sheets are given is each product's own requirement and longest stretch.
   claim result.max_gap == max_gap and every at, batch in result.log.batches {
-    review.checks_each_product(result.reviews[at], batch, plan, max_gap)
+    review.covers_each_product(result.reviews[at], batch, plan, max_gap)
   }
 
   // They're also given just the silences that were too long.
@@ -244,7 +244,7 @@ pub fn assess(
 }
 
 pub spec fn time_held(verdict: Review, product: Product) -> Duration? {
-  if verdict.checks.get(product) is some(:measured(_, longest)) { longest?.length } else { none }
+  if verdict.products.get(product) is some(:measured(_, longest)) { longest?.length } else { none }
 }
 
 // A tolerance never takes a basket off the list, or changes a longest stretch.
@@ -278,7 +278,7 @@ fn review_all(
   claim result.size == all.size
   claim every at, verdict in result {
     verdict.passes() == should_pass(all, at, plan, max_gap, max_silence, tolerance)
-      and review.checks_each_product(verdict, all[at], plan, max_gap)
+      and review.covers_each_product(verdict, all[at], plan, max_gap)
       and silence.are_too_long(verdict.long_silences, all[at], max_silence)
       and is_compared(verdict, all, at, max_gap, tolerance)
   }

@@ -22,11 +22,11 @@ pub table Finding | message: Str {
   read_high_next  | "the recorder read high at its next check"
 }
 
-pub type Check = unscheduled | measured(requirement: Requirement, longest: Stretch?)
+pub type ProductResult = unscheduled | measured(requirement: Requirement, longest: Stretch?)
 
 pub data Review {
   findings: List<Finding>,
-  checks: Map<Product, Check>,
+  products: Map<Product, ProductResult>,
   long_silences: List<Silence>,
   comparison: Comparison?,  // This is none if no tolerance was given.
 }
@@ -133,39 +133,39 @@ pub spec fn should_pass(
     and every basket in batch.baskets { suits(batch.readings, basket.product, plan, max_gap) }
 }
 
-// Whether a check holds the schedule's own requirement, and the longest stretch that met it.
-pub spec fn is_check_of(
-  check: Check,
+// Whether it holds the schedule's own requirement, and the longest stretch that met it.
+pub spec fn is_result_of(
+  judged: ProductResult,
   readings: Readings,
   product: Product,
   plan: Schedule,
   max_gap: Duration,
 ) -> Bool {
-  match check {
+  match judged {
     :unscheduled => not plan.requirements.has(product)
     :measured(requirement, longest) => plan.requirements.get(product) == requirement
       and stretch.is_longest(longest, readings, requirement.minimum, max_gap)
   }
 }
 
-pub spec fn checks_each_product(
+pub spec fn covers_each_product(
   verdict: Review,
   batch: Batch,
   plan: Schedule,
   max_gap: Duration,
 ) -> Bool {
-  (every basket in batch.baskets { verdict.checks.has(basket.product) })
-    and every product, check in verdict.checks {
-      is_check_of(check, batch.readings, product, plan, max_gap)
+  (every basket in batch.baskets { verdict.products.has(basket.product) })
+    and every product, judged in verdict.products {
+      is_result_of(judged, batch.readings, product, plan, max_gap)
     }
 }
 
-pub fn Check.is_met(self) -> Bool {
+pub fn ProductResult.is_met(self) -> Bool {
   self is :measured(requirement, some(longest)) and longest.length >= requirement.hold
 }
 
 pub fn Review.passes(self) -> Bool {
-  @findings.is_empty() and @checks.all((_, check) => check.is_met())
+  @findings.is_empty() and @products.all((_, judged) => judged.is_met())
 }
 
 // Returns the later check that lists the batch, if there is one.
@@ -186,20 +186,20 @@ pub fn review(
   claim result.findings.has(:read_high_next)
     == (old comparison is some(compared) and is_overturned(compared, batch, plan, max_gap))
   claim result.comparison == old comparison
-  claim checks_each_product(result, batch, plan, max_gap)
+  claim covers_each_product(result, batch, plan, max_gap)
   claim silence.are_too_long(result.long_silences, batch, max_silence)
 
-  var checks = Map<Product, Check>()
+  var products = Map<Product, ProductResult>()
   for at, basket in batch.baskets {
-    invariant every done in batch.baskets[..at] { checks.has(done.product) }
-    invariant every product, check in checks {
-      check.is_met() == suits(batch.readings, product, plan, max_gap)
-        and is_check_of(check, batch.readings, product, plan, max_gap)
+    invariant every done in batch.baskets[..at] { products.has(done.product) }
+    invariant every product, judged in products {
+      judged.is_met() == suits(batch.readings, product, plan, max_gap)
+        and is_result_of(judged, batch.readings, product, plan, max_gap)
         and any loaded in batch.baskets { loaded.product == product }
     }
 
-    if checks.has(basket.product) { continue }
-    checks[basket.product] = check_product(batch.readings, basket.product, plan, max_gap)
+    if products.has(basket.product) { continue }
+    products[basket.product] = judge_product(batch.readings, basket.product, plan, max_gap)
   }
 
   long_silences = silence.longer_than(max_silence, batch)
@@ -209,12 +209,17 @@ pub fn review(
     found.push(finding)
   }
 
-  Review { findings: found, checks, long_silences, comparison }
+  Review { findings: found, products, long_silences, comparison }
 }
 
-fn check_product(readings: Readings, product: Product, plan: Schedule, max_gap: Duration) -> Check {
+fn judge_product(
+  readings: Readings,
+  product: Product,
+  plan: Schedule,
+  max_gap: Duration,
+) -> ProductResult {
   claim result.is_met() == suits(readings, product, plan, max_gap)
-  claim is_check_of(result, readings, product, plan, max_gap)
+  claim is_result_of(result, readings, product, plan, max_gap)
 
   requirement = plan.requirements.get(product) else return :unscheduled
   :measured(requirement, stretch.longest(readings, requirement.minimum, max_gap))
@@ -269,7 +274,7 @@ fn is_cooked_by(end: Moment, batch: Batch, plan: Schedule, max_gap: Duration) ->
 
   so_far = cut_off(batch.readings, end)
   products = Set.of(batch.baskets.map(basket => basket.product))
-  products.all(product => check_product(so_far, product, plan, max_gap).is_met())
+  products.all(product => judge_product(so_far, product, plan, max_gap).is_met())
 }
 
 // Takes the recorder's readings after `end` out of the cook. Dropping them would join the stretches

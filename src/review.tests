@@ -64,7 +64,7 @@ test "a mixed batch has to meet each product's own temperature and time" {
 test "a product that isn't in the schedule never passes" {
   unknown = each(product("corn"), product("Peas"), product("beets", "large"), product("", ""))
   result = review(batch_of([product("peas"), unknown], [130; 9]), plan, 1m, 15m)
-  expect result.checks.get(unknown) == :unscheduled
+  expect result.products.get(unknown) == :unscheduled
   expect not result.passes()
 }
 

@@ -3,7 +3,7 @@ import printf
 import ./batches { Batch, max_bad_lines }
 import ./drift { Comparison, LaterCheck }
 import ./readings { Stamp }
-import ./review { Check, Review }
+import ./review { ProductResult, Review }
 import ./wording { add_section, duration, temperature, time_of }
 
 pub fn text(
@@ -35,9 +35,9 @@ pub fn text(
     page.add(describe_drift(comparison, next))
   }
 
-  for product, check in verdict.checks {
+  for product, judged in verdict.products {
     name = printf.replace_control_chars("{product.name}, can size {product.can_size}")
-    page.add("\nProduct: {name}\n{describe_check(batch, check)}")
+    page.add("\nProduct: {name}\n{describe_product(batch, judged)}")
   }
 
   baskets: List<List<Text>> = batch.baskets.map(basket => {
@@ -77,8 +77,8 @@ fn describe_drift(comparison: Comparison, next: LaterCheck) -> Text {
     + "Next check, high:    {time_and_line(next.check.manual.stamp)}, in batch {next.batch + 1}\n"
 }
 
-fn describe_check(batch: Batch, check: Check) -> Text {
-  :measured(requirement, longest) = check else return "  NOT MET: it isn't in the schedule\n"
+fn describe_product(batch: Batch, judged: ProductResult) -> Text {
+  :measured(requirement, longest) = judged else return "  NOT MET: it isn't in the schedule\n"
   minimum = temperature(requirement.minimum)
   var lines = "  Required:        {duration(requirement.hold)} at {minimum} or above\n"
   if longest is some(stretch) {
@@ -98,7 +98,7 @@ fn describe_check(batch: Batch, check: Check) -> Text {
     lines.add("{temperature(lowest.celsius)} at {time_and_line(lowest.stamp)}\n")
   }
 
-  lines.add(if check.is_met() { "  Met\n" } else { "  NOT MET\n" })
+  lines.add(if judged.is_met() { "  Met\n" } else { "  NOT MET\n" })
   lines
 }
 

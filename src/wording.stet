@@ -2,7 +2,7 @@
 import time
 import unicode
 import ./readings { Degrees, Stamp }
-import ./review { Check, Review }
+import ./review { ProductResult, Review }
 import ./schedule { Product }
 
 type Seconds = Decimal(6)
@@ -30,9 +30,9 @@ pub fn verdict(batch_review: Review) -> Str {
 }
 
 // Returns none if the product had its cook.
-pub fn shortfall(check: Check) -> Text? {
-  if check.is_met() { return none }
-  :measured(requirement, longest) = check else return "not in the schedule"
+pub fn shortfall(judged: ProductResult) -> Text? {
+  if judged.is_met() { return none }
+  :measured(requirement, longest) = judged else return "not in the schedule"
   held = duration(longest?.length else 0s)
   "held {temperature(requirement.minimum)} for {held}, needs {duration(requirement.hold)}"
 }
@@ -40,8 +40,8 @@ pub fn shortfall(check: Check) -> Text? {
 // Why the baskets of `product` are listed, in a batch that didn't pass.
 pub fn reason(batch_review: Review, product: Product) -> Text {
   var reasons = batch_review.findings.map(finding => Text(finding.message))
-  check = batch_review.checks.get(product) else panic("every product in a batch is checked")
-  if shortfall(check) is some(own) { reasons.push(own) }
+  judged = batch_review.products.get(product) else panic("every product in a batch is checked")
+  if shortfall(judged) is some(own) { reasons.push(own) }
   if reasons.is_empty() { "another product in the batch didn't pass" } else { reasons.join("; ") }
 }
 

@@ -407,7 +407,7 @@ proof fn held_as_long(
   plan: Schedule,
   max_gap: Duration,
 ) {
-  require review.checks_each_product(one, batch, plan, max_gap), batch.baskets.has(basket)
-  require review.checks_each_product(other, batch, plan, max_gap)
+  require review.covers_each_product(one, batch, plan, max_gap), batch.baskets.has(basket)
+  require review.covers_each_product(other, batch, plan, max_gap)
   claim time_held(one, basket.product) == time_held(other, basket.product)
 }
