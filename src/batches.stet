@@ -1,7 +1,7 @@
 // Rebuilds each cooker's batches from records that are interleaved with the other cookers'.
 part proofs/batches
 
-import ./faithful { are_batches_of, is_faithful, is_next, is_numbered }
+import ./faithful { are_batches_of, is_faithful, is_next_line, is_numbered }
 import ./readings { Celsius, Reading, Readings, Stamp }
 import ./records { Line, Phase, Record }
 import ./schedule { Product }
@@ -31,7 +31,7 @@ pub fn Batch.phase(self) -> Phase? { @phases.last()?.phase }
 
 // `lines` is the log before this record.
 fn Batch.add(edit self, record: Record, lines: ProofOnly<List<Line>>) {
-  proved require is_next(record, lines), can_take(self, record, lines)
+  proved require is_next_line(record, lines), can_take(self, record, lines)
   claim is_faithful(self, lines + [:record(record)])
   claim @cooker == old @cooker and @began == old @began
   claim @is_loaded_mid_cook == old @is_loaded_mid_cook and @readings.manual == old @readings.manual
@@ -71,19 +71,19 @@ pub fn Rebuilder.new() -> Rebuilder {
   Rebuilder {}
 }
 
-pub fn Rebuilder.has_batch(self, cooker: Str) -> Bool { @open.has(cooker) }
+pub fn Rebuilder.has_open_batch(self, cooker: Str) -> Bool { @open.has(cooker) }
 
 // Takes a basket, a phase or a recorder's reading. `lines` is the log before it.
 pub fn Rebuilder.add(edit self, record: Record, lines: ProofOnly<List<Line>>) {
   proved require record.event is not :manual(_, _)
-  proved require is_next(record, lines), are_batches_of(@batches, lines)
+  proved require is_next_line(record, lines), are_batches_of(@batches, lines)
   claim are_batches_of(@batches, lines + [:record(record)])
   claim every cooker: Text {
-    @has_batch(cooker)
+    @has_open_batch(cooker)
       == if cooker == record.cooker and record.event is not :temperature(_) {
         faithful.needs_batch(record)
       } else {
-        (old self).has_batch(cooker)
+        (old self).has_open_batch(cooker)
       }
   }
 

@@ -120,7 +120,7 @@ fn check_order(
   bytes: [u8],
   lines: ProofOnly<List<Line>>,
 ) -> BadLine? {
-  proved require are_latest_times(latest_times, lines), faithful.is_next(record, lines)
+  proved require are_latest_times(latest_times, lines), faithful.is_next_line(record, lines)
   proved require record.event is not :manual(_, _)
   claim are_latest_times(latest_times, lines + [:record(record)])
   claim (result is not none) == untrusted.is_late(record, lines)
@@ -144,13 +144,13 @@ fn track_heat(
   lines: ProofOnly<List<Line>>,
 ) -> Bool {
   proved require are_hot_cookers(hot_cookers, lines), knows_empty_cookers(rebuilder, lines)
-  proved require faithful.is_next(record, lines), record.event is not :manual(_, _)
+  proved require faithful.is_next_line(record, lines), record.event is not :manual(_, _)
   claim are_hot_cookers(hot_cookers, lines + [:record(record)])
   claim result == untrusted.begins_hot_run(record, lines + [:record(record)])
 
   proof runs_go_on(lines, :record(record))
   if record.event is :temperature(celsius) and celsius > boiling_point {
-    return not rebuilder.has_batch(record.cooker) and hot_cookers.add(record.cooker)
+    return not rebuilder.has_open_batch(record.cooker) and hot_cookers.add(record.cooker)
   }
 
   // Any other record ends a run, but for `done`, which begins no batch.

@@ -29,7 +29,7 @@ pub spec fn is_first(check: Check, batch: Batch, max_gap: Duration, tolerance: T
 }
 
 // Whether it's the cooker's first check that isn't low, in the batches from `from` on.
-pub spec fn is_next(
+pub spec fn is_next_check(
   next: LaterCheck?,
   cooker: Text,
   all: [Batch],
@@ -59,7 +59,7 @@ pub spec fn is_comparison_of(
   0 <= at < all.size
     and comparison.tolerance == tolerance
     and thermometer.are_checks(comparison.checks, all[at], max_gap)
-    and is_next(comparison.next, all[at].cooker, all, at + 1, max_gap, tolerance)
+    and is_next_check(comparison.next, all[at].cooker, all, at + 1, max_gap, tolerance)
 }
 
 // Whether the batch has a check that agrees, and none that's high.
@@ -77,7 +77,7 @@ pub spec fn reads_high_next(
   tolerance: Tolerance,
 ) -> Bool {
   0 <= at < all.size and any later: LaterCheck {
-    is_next(later, all[at].cooker, all, at + 1, max_gap, tolerance)
+    is_next_check(later, all[at].cooker, all, at + 1, max_gap, tolerance)
       and is_high(later.check, tolerance)
   }
 }
@@ -130,11 +130,11 @@ pub fn compare(all: [Batch], max_gap: Duration, tolerance: Tolerance) -> List<Co
     }
 
     invariant every cooker: Text {
-      is_next(upcoming.get(cooker), cooker, all, at, max_gap, tolerance)
+      is_next_check(upcoming.get(cooker), cooker, all, at, max_gap, tolerance)
     }
 
     invariant every done in at..all.size {
-      is_next(comparisons[done].next, all[done].cooker, all, done + 1, max_gap, tolerance)
+      is_next_check(comparisons[done].next, all[done].cooker, all, done + 1, max_gap, tolerance)
     }
 
     comparisons[at].next = upcoming.get(batch.cooker)

@@ -71,14 +71,15 @@ pub spec fn has_no_gap(
 ) -> Bool {
   every from in first..last {
     every to in from + 1..=last {
-      if are_neighbors(lines, cooker, from, to) {
+      if are_consecutive_readings(lines, cooker, from, to) {
         0s <= time_on(lines, to, cooker) - time_on(lines, from, cooker) <= max_gap
       }
     }
   }
 }
 
-pub spec fn are_neighbors(lines: [Line], cooker: Text, from: Int, to: Int) -> Bool {
+// Whether both are the recorder's readings, and it has none between them.
+pub spec fn are_consecutive_readings(lines: [Line], cooker: Text, from: Int, to: Int) -> Bool {
   is_reading(lines, from, cooker)
     and is_reading(lines, to, cooker)
     and every line in from + 1..to { not is_reading(lines, line, cooker) }
@@ -164,7 +165,8 @@ pub spec fn is_in_phase(lines: [Line], cooker: Text, phase: Phase, first: Int, e
   }
 }
 
-pub spec fn ends_silence(lines: [Line], line: Int, cooker: Text) -> Bool {
+// Whether the line is one of the cooker's baskets, changes of phase or recorder's readings.
+pub spec fn shows_activity(lines: [Line], line: Int, cooker: Text) -> Bool {
   match record_on(lines, line, cooker)?.event {
     some(:load(_, _) | :temperature(_)) => true
     some(:phase(phase)) => not repeats(lines, line, cooker, phase)
@@ -174,9 +176,9 @@ pub spec fn ends_silence(lines: [Line], line: Int, cooker: Text) -> Bool {
 
 pub spec fn is_silence(lines: [Line], cooker: Text, from: Int, to: Int) -> Bool {
   from < to
-    and ends_silence(lines, from, cooker)
-    and ends_silence(lines, to, cooker)
-    and every line in from + 1..to { not ends_silence(lines, line, cooker) }
+    and shows_activity(lines, from, cooker)
+    and shows_activity(lines, to, cooker)
+    and every line in from + 1..to { not shows_activity(lines, line, cooker) }
 }
 
 // Whether the line `first` loads this basket, or an earlier one that's cooked along with it.
@@ -277,7 +279,7 @@ pub spec fn shows(
 
 // Whether a MANUAL line, anywhere in the log, agrees with the recorder during the basket's cook,
 // and none finds it high there.
-pub spec fn is_confirmed(
+pub spec fn has_confirmed_cook(
   lines: [Line],
   load: Record,
   max_gap: Duration,

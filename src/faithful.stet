@@ -142,7 +142,8 @@ pub spec fn is_faithful(batch: Batch, lines: [Line]) -> Bool {
     and has_right_ends(batch, lines)
 }
 
-pub spec fn is_next(record: Record, lines: [Line]) -> Bool {
+// Whether the record is on the line that follows these.
+pub spec fn is_next_line(record: Record, lines: [Line]) -> Bool {
   is_numbered(lines) and record.stamp.line == lines.size + 1
 }
 

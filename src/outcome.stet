@@ -85,7 +85,7 @@ pub spec fn should_pass(
   tolerance: Tolerance?,
 ) -> Bool {
   0 <= at < all.size
-    and review.should_pass(all[at], plan, max_gap, max_silence)
+    and review.passes_without_thermometer(all[at], plan, max_gap, max_silence)
     and if tolerance is some(allowed) { trusts_recorder(all, at, plan, max_gap, allowed) }
 }
 
@@ -199,7 +199,7 @@ pub fn assess(
   claim every line in result.log.lines {
     if line is :record(load) and load.event is :load(_, _) and tolerance is some(allowed) {
       is_listed(result.listed, load)
-        or evidence.is_confirmed(result.log.lines, load, max_gap, allowed)
+        or evidence.has_confirmed_cook(result.log.lines, load, max_gap, allowed)
     }
   }
 
@@ -232,7 +232,7 @@ pub fn assess(
 
   prove every line in log.lines {
     if line is :record(load) and load.event is :load(_, _) and tolerance is some(allowed) {
-      is_listed(listed, load) or evidence.is_confirmed(log.lines, load, max_gap, allowed)
+      is_listed(listed, load) or evidence.has_confirmed_cook(log.lines, load, max_gap, allowed)
     }
   } by {
     if line is :record(load) and tolerance is some(allowed) {

@@ -85,7 +85,7 @@ pub spec fn is_cleared(
 }
 
 // Whether it's only the cooker's next check that keeps it from being cleared.
-pub spec fn is_overturned(
+pub spec fn is_cleared_but_for_next(
   comparison: Comparison,
   batch: Batch,
   plan: Schedule,
@@ -114,7 +114,8 @@ pub spec fn starts_unheated(batch: Batch) -> Bool {
   }
 }
 
-pub spec fn is_in_order(batch: Batch) -> Bool {
+// Whether nothing is wrong with its baskets, its phases or its lines, whatever its cook came to.
+pub spec fn was_run_properly(batch: Batch) -> Bool {
   batch.baskets.size > 0
     and starts_unheated(batch)
     and is_completed(batch.phases)
@@ -122,13 +123,13 @@ pub spec fn is_in_order(batch: Batch) -> Bool {
     and batch.bad_lines.is_empty()
 }
 
-pub spec fn should_pass(
+pub spec fn passes_without_thermometer(
   batch: Batch,
   plan: Schedule,
   max_gap: Duration,
   max_silence: Duration,
 ) -> Bool {
-  is_in_order(batch)
+  was_run_properly(batch)
     and silence.has_none_too_long(batch, max_silence)
     and every basket in batch.baskets { suits(batch.readings, basket.product, plan, max_gap) }
 }
@@ -181,10 +182,11 @@ pub fn review(
   take comparison: Comparison? = none,
 ) -> Review {
   claim result.passes()
-    == (should_pass(batch, plan, max_gap, max_silence)
+    == (passes_without_thermometer(batch, plan, max_gap, max_silence)
       and if old comparison is some(compared) { is_cleared(compared, batch, plan, max_gap) })
   claim result.findings.has(:read_high_next)
-    == (old comparison is some(compared) and is_overturned(compared, batch, plan, max_gap))
+    == (old comparison is some(compared)
+      and is_cleared_but_for_next(compared, batch, plan, max_gap))
   claim result.comparison == old comparison
   claim covers_each_product(result, batch, plan, max_gap)
   claim silence.are_too_long(result.long_silences, batch, max_silence)
@@ -226,7 +228,7 @@ fn judge_product(
 }
 
 fn findings(batch: Batch, long_silences: [Silence]) -> List<Finding> {
-  claim result.is_empty() == (is_in_order(batch) and long_silences.is_empty())
+  claim result.is_empty() == (was_run_properly(batch) and long_silences.is_empty())
   claim not result.has(:read_high_next)
 
   var found = List<Finding>()
@@ -259,7 +261,7 @@ fn recorder_finding(
   max_gap: Duration,
 ) -> Finding? {
   claim (result is none) == is_cleared(comparison, batch, plan, max_gap)
-  claim (result == :read_high_next) == is_overturned(comparison, batch, plan, max_gap)
+  claim (result == :read_high_next) == is_cleared_but_for_next(comparison, batch, plan, max_gap)
 
   if comparison.has(:high) { return :read_high }
   confirmed = comparison.last_agreeing() else return :unconfirmed

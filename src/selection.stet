@@ -23,14 +23,16 @@ pub spec fn is_active_on(day: Date?, batch: Batch) -> Bool {
     or any reading in batch.readings.recorded { day == reading.stamp.date() }
 }
 
-pub spec fn has_batch(day: Date?, batch: Batch, verdict: Review) -> Bool {
+// Whether the day's review should have the batch. With no day, it has them all.
+pub spec fn is_due_batch(day: Date?, batch: Batch, verdict: Review) -> Bool {
   day is none
     or day == batch.began.date()
     or (not verdict.passes() and is_active_on(day, batch))
     or (verdict.overturned_by() is some(later) and day == later.check.manual.stamp.date())
 }
 
-pub spec fn has_line(day: Date?, bad: BadLine, lines: [Line]) -> Bool {
+// The same, for a bad line.
+pub spec fn is_due_line(day: Date?, bad: BadLine, lines: [Line]) -> Bool {
   chosen = day else return true
   is_beside = untrusted.has_neighbour_on(chosen, lines, bad.line)
   match bad.date() {
@@ -52,10 +54,10 @@ pub fn select(whole: Outcome, day: Date?) -> Selection {
   claim result.day == day
   claim are_rising(result.batches, whole.log.batches.size)
   claim every at, batch in whole.log.batches {
-    result.batches.has(at) == has_batch(day, batch, whole.reviews[at])
+    result.batches.has(at) == is_due_batch(day, batch, whole.reviews[at])
   }
 
-  claim every at in result.batches { has_batch(day, whole.log.batches[at], whole.reviews[at]) }
+  claim every at in result.batches { is_due_batch(day, whole.log.batches[at], whole.reviews[at]) }
 
   // A batch is never split: it comes with all of its listed baskets, and no others do.
   claim every entry: Listed {
@@ -64,10 +66,10 @@ pub fn select(whole: Outcome, day: Date?) -> Selection {
 
   claim are_rising(result.bad_lines, whole.log.bad_lines.size)
   claim every at, bad in whole.log.bad_lines {
-    result.bad_lines.has(at) == has_line(day, bad, whole.log.lines)
+    result.bad_lines.has(at) == is_due_line(day, bad, whole.log.lines)
   }
 
-  claim every at in result.bad_lines { has_line(day, whole.log.bad_lines[at], whole.log.lines) }
+  claim every at in result.bad_lines { is_due_line(day, whole.log.bad_lines[at], whole.log.lines) }
 
   is_chosen = List.filled_by(whole.reviews.size, at => {
     shows_batch(day, whole.log.batches[at], whole.reviews[at])
@@ -83,7 +85,7 @@ pub fn select(whole: Outcome, day: Date?) -> Selection {
 
 // The day on which a batch began may have been signed before it went wrong, or may be a wrong date.
 fn shows_batch(day: Date?, batch: Batch, verdict: Review) -> Bool {
-  claim result == has_batch(day, batch, verdict)
+  claim result == is_due_batch(day, batch, verdict)
 
   if day is none or day == batch.began.date() { return true }
   if verdict.passes() { return false }
@@ -99,7 +101,7 @@ fn shows_batch(day: Date?, batch: Batch, verdict: Review) -> Bool {
 // A line's own date is only trusted alone if a neighbour bears it out. With nothing to date it by,
 // it's in every day's review, or it would be passed over by them all.
 fn shows_line(day: Date?, bad: BadLine, log: CookLog) -> Bool {
-  claim result == has_line(day, bad, log.lines)
+  claim result == is_due_line(day, bad, log.lines)
 
   chosen = day else return true
   beside = neighbours.dates(bad.line, log.spans, log.lines)
@@ -138,15 +140,15 @@ pub proof fn days_share_no_pass(whole: Outcome, day: Date, other: Date) {
 
 // Every bad line has a day, wherever it is in the log and whatever it starts with.
 pub proof fn each_line_has_a_day(bad: BadLine, lines: [Line]) {
-  claim any day: Date { has_line(day, bad, lines) }
+  claim any day: Date { is_due_line(day, bad, lines) }
 
   // With no date, any day will do if it has no neighbours, and otherwise a neighbour's will.
   if bad.date() is none {
-    prove has_line(time.date(Moment.epoch()), bad, lines)
+    prove is_due_line(time.date(Moment.epoch()), bad, lines)
       or untrusted.has_neighbours(lines, bad.line)
     prove every other in 1..=lines.size {
       if untrusted.is_neighbour(lines, bad.line, other) {
-        untrusted.date_on(lines, other) is some(date) and has_line(date, bad, lines)
+        untrusted.date_on(lines, other) is some(date) and is_due_line(date, bad, lines)
       }
     }
   }
@@ -171,7 +173,7 @@ pub proof fn no_trouble_is_lost(
       }
     })
       and every at, bad in log.bad_lines {
-        if has_line(day, bad, log.lines) {
+        if is_due_line(day, bad, log.lines) {
           shown.bad_lines.has(at) and not is_clear and not shown.is_empty()
         }
       }
@@ -183,7 +185,7 @@ pub spec fn is_logged_on(day: Date, batch: Batch, lines: [Line]) -> Bool {
   any line in 1..=lines.size {
     evidence.record_on(lines, line, batch.cooker) is some(record)
       and faithful.belongs(record, batch)
-      and evidence.ends_silence(lines, line, batch.cooker)
+      and evidence.shows_activity(lines, line, batch.cooker)
       and record.stamp.date() == day
   }
 }
@@ -258,9 +260,9 @@ pub proof fn all_clear_is_right(
       and shown.is_all_clear(whole) returns is_clear {
     (if is_clear { shown.listed.is_empty() })
       and is_clear
-        == ((every bad in log.bad_lines { not has_line(day, bad, log.lines) })
+        == ((every bad in log.bad_lines { not is_due_line(day, bad, log.lines) })
           and every at, batch in log.batches {
-            if has_batch(day, batch, whole.reviews[at]) {
+            if is_due_batch(day, batch, whole.reviews[at]) {
               outcome.should_pass(log.batches, at, plan, max_gap, max_silence, tolerance)
             }
           })

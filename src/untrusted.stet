@@ -23,7 +23,7 @@ pub spec fn is_stray(record: Record, batches: [Batch]) -> Bool {
 }
 
 // Whether the cooker has a LOAD or PHASE line before the line `end`, and the last isn't `done`.
-pub spec fn has_batch(lines: [Line], cooker: Text, end: Int) -> Bool {
+pub spec fn is_occupied(lines: [Line], cooker: Text, end: Int) -> Bool {
   any last in 1..end {
     record_on(lines, last, cooker) is some(record)
       and faithful.needs_batch(record)
@@ -37,7 +37,7 @@ pub spec fn has_batch(lines: [Line], cooker: Text, end: Int) -> Bool {
 // a batch before `end`.
 pub spec fn is_hot_run(lines: [Line], cooker: Text, first: Int, end: Int) -> Bool {
   evidence.is_reading(lines, first, cooker)
-    and not has_batch(lines, cooker, first)
+    and not is_occupied(lines, cooker, first)
     and every line in first..end {
       if record_on(lines, line, cooker) is some(record) {
         not faithful.needs_batch(record)

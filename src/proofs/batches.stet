@@ -58,7 +58,7 @@ proof fn lies_within(batch: Batch, lines: [Line]) {
 
 // The record goes into the batch that's in its cooker.
 proof fn joins(before: [Batch], after: [Batch], lines: [Line], record: Record, at: Int) {
-  require is_next(record, lines), are_batches_of(before, lines)
+  require is_next_line(record, lines), are_batches_of(before, lines)
   require 0 <= at < before.size == after.size
   require every i in 0..before.size { is_open(before[i], record.cooker) == (i == at) }
   require every i in 0..before.size { i == at or after[i] == before[i] }
@@ -82,14 +82,14 @@ proof fn joins(before: [Batch], after: [Batch], lines: [Line], record: Record, a
 }
 
 proof fn ends(batch: Batch, lines: [Line], record: Record) {
-  require is_next(record, lines), is_faithful(batch, lines), is_open(batch, record.cooker)
+  require is_next_line(record, lines), is_faithful(batch, lines), is_open(batch, record.cooker)
   require record.event is :load(_, _), batch.phases.size > 0
   claim is_faithful(Batch { ..batch, ended_on: record.stamp.line }, lines + [:record(record)])
 }
 
 // The record begins a new batch, and ends any that was in its cooker.
 proof fn begins(before: [Batch], after: [Batch], lines: [Line], record: Record) {
-  require is_next(record, lines), are_batches_of(before, lines)
+  require is_next_line(record, lines), are_batches_of(before, lines)
   require after.size == before.size + 1
   require every i, batch in before {
     if is_open(batch, record.cooker) {

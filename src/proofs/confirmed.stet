@@ -16,7 +16,7 @@ proof fn listed_or_confirmed(
     }
   }
 
-  claim is_listed(listed, load) or evidence.is_confirmed(log.lines, load, max_gap, tolerance)
+  claim is_listed(listed, load) or evidence.has_confirmed_cook(log.lines, load, max_gap, tolerance)
 
   all = log.batches
   if all.find_where(batch => faithful.belongs(load, batch)) is some(at) {
@@ -211,7 +211,7 @@ proof fn confirmed_on_lines(
 ) {
   require is_cooked_in(lines, batch, load), faithful.has_manual_readings(batch, lines)
   require drift.is_confirmed(batch, max_gap, tolerance)
-  claim evidence.is_confirmed(lines, load, max_gap, tolerance)
+  claim evidence.has_confirmed_cook(lines, load, max_gap, tolerance)
 
   prove every check: Check {
     if is_check(check, batch, max_gap) {

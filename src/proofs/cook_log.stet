@@ -251,7 +251,7 @@ proof fn doubts_are_right(found: [BadLine], before: [Batch], after: [Batch], lin
 
 spec fn knows_empty_cookers(rebuilder: Rebuilder, lines: [Line]) -> Bool {
   every cooker: Text {
-    rebuilder.has_batch(cooker) == untrusted.has_batch(lines, cooker, lines.size + 1)
+    rebuilder.has_open_batch(cooker) == untrusted.is_occupied(lines, cooker, lines.size + 1)
   }
 }
 
@@ -284,7 +284,7 @@ spec fn is_hot_after(lines: [Line], line: Line, cooker: Text) -> Bool {
   was_hot = untrusted.is_in_hot_run(lines, cooker, lines.size + 1)
   if line is :record(record) and record.cooker == cooker {
     if is_hot_reading(record) {
-      was_hot or not untrusted.has_batch(lines, cooker, lines.size + 1)
+      was_hot or not untrusted.is_occupied(lines, cooker, lines.size + 1)
     } else {
       was_hot and record.event is :manual(_, _) | :phase(:done)
     }
@@ -302,13 +302,13 @@ proof fn runs_go_on(lines: [Line], line: Line) {
 
 proof fn cookers_fill(lines: [Line], line: Line) {
   claim every cooker: Text {
-    untrusted.has_batch(lines + [line], cooker, lines.size + 2)
+    untrusted.is_occupied(lines + [line], cooker, lines.size + 2)
       == if line is :record(record)
           and record.cooker == cooker
           and record.event is :load(_, _) | :phase(_) {
             faithful.needs_batch(record)
           } else {
-            untrusted.has_batch(lines, cooker, lines.size + 1)
+            untrusted.is_occupied(lines, cooker, lines.size + 1)
           }
   }
 }
@@ -321,8 +321,8 @@ proof fn stays_first(record: Record, lines: [Line], line: Line) {
   claim untrusted.begins_hot_run(record, longer) == untrusted.begins_hot_run(record, lines)
 
   prove every first in 1..=lines.size {
-    untrusted.has_batch(longer, record.cooker, first)
-      == untrusted.has_batch(lines, record.cooker, first)
+    untrusted.is_occupied(longer, record.cooker, first)
+      == untrusted.is_occupied(lines, record.cooker, first)
   }
 }
 
@@ -393,7 +393,7 @@ proof fn spans_stay(spans: [Span], lines: [Line], line: Line) {
 proof fn is_in_batch(lines: [Line], all: [Batch], record: Record) {
   require faithful.is_numbered(lines), faithful.are_batches_of(all, lines)
   require faithful.is_logged(lines, record), record.event is :temperature(_)
-  require untrusted.has_batch(lines, record.cooker, record.stamp.line)
+  require untrusted.is_occupied(lines, record.cooker, record.stamp.line)
   claim any batch in all { faithful.belongs(record, batch) }
 }
 
@@ -433,7 +433,7 @@ proof fn no_heat_is_missed(bad_lines: [BadLine], lines: [Line], all: [Batch]) {
   } by {
     if line is :record(record) {
       number = record.stamp.line
-      if untrusted.has_batch(lines, record.cooker, number) {
+      if untrusted.is_occupied(lines, record.cooker, number) {
         is_in_batch(lines, all, record)
       } else {
         run_is_reported(bad_lines, lines, all, record.cooker, number, number)

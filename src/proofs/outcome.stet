@@ -13,7 +13,7 @@ proof fn listed_or_cooked(
   require every at, batch in log.batches {
     every basket in batch.baskets {
       listed.has(Listed { batch: at, basket })
-        or review.should_pass(batch, plan, max_gap, max_silence)
+        or review.passes_without_thermometer(batch, plan, max_gap, max_silence)
     }
   }
 
@@ -23,7 +23,7 @@ proof fn listed_or_cooked(
   all = log.batches
   if all.find_where(batch => faithful.belongs(load, batch)) is some(at) {
     prove faithful.holds(all[at], load)
-    if review.should_pass(all[at], plan, max_gap, max_silence) {
+    if review.passes_without_thermometer(all[at], plan, max_gap, max_silence) {
       completes(lines, all[at], load)
       is_undoubted(lines, all, at)
       cooks_enough(lines, all[at], load, plan, max_gap, max_silence)
@@ -156,7 +156,7 @@ proof fn no_gap(
 
   prove every from in recorded[first].stamp.line..recorded[last].stamp.line {
     every to in from + 1..=recorded[last].stamp.line {
-      if evidence.are_neighbors(lines, cooker, from, to) {
+      if evidence.are_consecutive_readings(lines, cooker, from, to) {
         0s <= evidence.time_on(lines, to, cooker) - evidence.time_on(lines, from, cooker) <= max_gap
       }
     }
@@ -243,7 +243,8 @@ proof fn cooks_enough(
   max_gap: Duration,
   max_silence: Duration,
 ) {
-  require is_loaded_into(lines, batch, load), review.should_pass(batch, plan, max_gap, max_silence)
+  require is_loaded_into(lines, batch, load),
+    review.passes_without_thermometer(batch, plan, max_gap, max_silence)
   require faithful.has_manual_readings(batch, lines), is_all_legible(lines, batch)
   claim evidence.has_required_cook(lines, load, plan, max_gap)
 
@@ -297,11 +298,11 @@ proof fn change_is_new(lines: [Line], batch: Batch, at: Int) {
   claim not evidence.repeats(lines, change.stamp.line, batch.cooker, change.phase)
 }
 
-proof fn heard_ends_silence(lines: [Line], batch: Batch, stamp: Stamp) {
+proof fn heard_is_activity(lines: [Line], batch: Batch, stamp: Stamp) {
   require faithful.is_numbered(lines), faithful.is_faithful(batch, lines)
   require batch.baskets.size > 0, silence.is_heard(batch, stamp)
   claim evidence.record_on(lines, stamp.line, batch.cooker)?.stamp == stamp
-  claim evidence.ends_silence(lines, stamp.line, batch.cooker)
+  claim evidence.shows_activity(lines, stamp.line, batch.cooker)
 
   if batch.phases.find_where(change => change.stamp == stamp) is some(at) {
     change_is_new(lines, batch, at)
@@ -310,7 +311,7 @@ proof fn heard_ends_silence(lines: [Line], batch: Batch, stamp: Stamp) {
 
 proof fn is_heard_on(lines: [Line], batch: Batch, line: Int) {
   require faithful.is_numbered(lines), faithful.is_faithful(batch, lines)
-  require is_watched(batch, line), evidence.ends_silence(lines, line, batch.cooker)
+  require is_watched(batch, line), evidence.shows_activity(lines, line, batch.cooker)
   claim evidence.record_on(lines, line, batch.cooker) is some(record)
     and record.stamp.line == line
     and silence.is_heard(batch, record.stamp)
@@ -373,7 +374,7 @@ proof fn follows(lines: [Line], batch: Batch, load: Record, max_silence: Duratio
       prove every stamp: Stamp {
         if silence.is_heard(batch, stamp) { not (first.stamp < stamp < last.stamp) }
       } by {
-        heard_ends_silence(lines, batch, stamp)
+        heard_is_activity(lines, batch, stamp)
       }
 
       prove not silence.is_too_long(
