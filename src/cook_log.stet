@@ -7,6 +7,7 @@ import ./faithful
 import ./neighbours { Span }
 import ./readings { ManualReading, boiling_point }
 import ./records { BadLine, Fault, Line, Record }
+import ./stated
 import ./untrusted
 
 // A log that has been read to its end. Its claims tie all that it holds to its lines, and only
@@ -26,7 +27,7 @@ pub type CookLog {
   // A load that was cooked with no record is never passed over.
   claim untrusted.misses_no_heat(@bad_lines, @lines, @batches)
   // However many batches a wrong clock makes overlap, they can't each hold the log's bad lines.
-  claim every batch in @batches { batch.bad_lines.size <= 100 }
+  claim every batch in @batches { batch.bad_lines.size <= stated.bad_lines_per_batch }
 
 data ManualEntry { reading: ManualReading, text: Text, is_placed: Bool = false }
 

@@ -4,6 +4,7 @@
 import ./readings { Celsius, Degrees }
 import ./records { Event, Line, Phase, Record }
 import ./schedule { Requirement, Schedule }
+import ./stated
 
 pub spec fn record_on(lines: [Line], line: Int, cooker: Text) -> Record? {
   if 1 <= line <= lines.size and lines[line - 1] is :record(record) and record.cooker == cooker {
@@ -220,7 +221,7 @@ pub spec fn waits_unheated(lines: [Line], load: Record) -> Bool {
   every line in 1..=lines.size {
     if is_waiting(lines, load, line)
         and record_on(lines, line, load.cooker)?.event is some(:temperature(celsius)) {
-      celsius <= 100
+      celsius <= stated.hot_celsius
     }
   }
 }

@@ -4,6 +4,7 @@ import ./drift { Comparison, LaterCheck }
 import ./readings { Celsius, Reading, Readings, TimeLimit, boiling_point }
 import ./schedule { Product, Requirement, Schedule }
 import ./silence { Silence }
+import ./stated
 import ./stretch { Stretch }
 import ./thermometer { agrees, is_high }
 
@@ -109,7 +110,7 @@ pub spec fn is_completed(phases: [PhaseChange]) -> Bool {
 // Whether the recorder read no more than 100 C before the first phase, or at all if there's none.
 pub spec fn starts_unheated(batch: Batch) -> Bool {
   every reading in batch.readings.recorded {
-    reading.celsius <= 100
+    reading.celsius <= stated.hot_celsius
       or (batch.phases.size > 0 and batch.phases[0].stamp.line < reading.stamp.line)
   }
 }

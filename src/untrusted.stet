@@ -4,6 +4,7 @@ import ./batches { Batch }
 import ./evidence { record_on }
 import ./faithful
 import ./records { BadLine, Line, Record }
+import ./stated
 
 // Whether one of the cooker's own records, on an earlier line, has a later time.
 pub spec fn is_late(record: Record, lines: [Line]) -> Bool {
@@ -41,7 +42,7 @@ pub spec fn is_hot_run(lines: [Line], cooker: Text, first: Int, end: Int) -> Boo
     and every line in first..end {
       if record_on(lines, line, cooker) is some(record) {
         not faithful.needs_batch(record)
-          and if record.event is :temperature(celsius) { celsius > 100 }
+          and if record.event is :temperature(celsius) { celsius > stated.hot_celsius }
       }
     }
 }
@@ -112,7 +113,9 @@ pub spec fn are_bad_lines_of(bad_lines: [BadLine], lines: [Line], batches: [Batc
 // Whether each reading above 100 C is in a batch, or else in a run whose first line is reported.
 pub spec fn misses_no_heat(bad_lines: [BadLine], lines: [Line], batches: [Batch]) -> Bool {
   every line in lines {
-    if line is :record(record) and record.event is :temperature(celsius) and celsius > 100 {
+    if line is :record(record)
+        and record.event is :temperature(celsius)
+        and celsius > stated.hot_celsius {
       (any batch in batches { faithful.belongs(record, batch) })
         or is_reported_run(bad_lines, lines, record.cooker, record.stamp.line)
     }
@@ -165,7 +168,7 @@ pub spec fn counts_against(line: Int, lines: [Line], batches: [Batch], at: Int) 
 pub spec fn are_doubts_of(batches: [Batch], lines: [Line]) -> Bool {
   every at, batch in batches {
     (every line in batch.bad_lines { counts_against(line, lines, batches, at) })
-      and (batch.bad_lines.size == 100 or every line: Int {
+      and (batch.bad_lines.size == stated.bad_lines_per_batch or every line: Int {
         if counts_against(line, lines, batches, at) { batch.bad_lines.has(line) }
       })
   }

@@ -276,7 +276,7 @@ spec fn are_hot_lines(hot_lines: [BadLine], lines: [Line]) -> Bool {
 }
 
 spec fn is_hot_reading(record: Record) -> Bool {
-  record.event is :temperature(celsius) and celsius > 100
+  record.event is :temperature(celsius) and celsius > stated.hot_celsius
 }
 
 // What one more line does to a cooker's run of hot readings.
