@@ -1,5 +1,6 @@
 // Works out what the thermometer says of the recorder, during each batch and after it.
 import ./batches { Batch }
+import ./readings { TimeLimit }
 import ./thermometer { Agreement, Check, Tolerance, agrees, is_check, is_high }
 
 // `batch` is a position in the log's batches.
@@ -12,14 +13,14 @@ pub spec fn is_low(check: Check, tolerance: Tolerance) -> Bool {
   not agrees(check, tolerance) and not is_high(check, tolerance)
 }
 
-pub spec fn has_only_low(batch: Batch, max_gap: Duration, tolerance: Tolerance) -> Bool {
+pub spec fn has_only_low(batch: Batch, max_gap: TimeLimit, tolerance: Tolerance) -> Bool {
   every check: Check {
     if is_check(check, batch, max_gap) { is_low(check, tolerance) }
   }
 }
 
 // Whether it's the earliest of the batch's checks that aren't low, and is high if any that ties is.
-pub spec fn is_first(check: Check, batch: Batch, max_gap: Duration, tolerance: Tolerance) -> Bool {
+pub spec fn is_first(check: Check, batch: Batch, max_gap: TimeLimit, tolerance: Tolerance) -> Bool {
   is_check(check, batch, max_gap) and not is_low(check, tolerance) and every other: Check {
     if is_check(other, batch, max_gap) and not is_low(other, tolerance) {
       check.at() <= other.at()
@@ -34,7 +35,7 @@ pub spec fn is_next_check(
   cooker: Text,
   all: [Batch],
   from: Int,
-  max_gap: Duration,
+  max_gap: TimeLimit,
   tolerance: Tolerance,
 ) -> Bool {
   (if next is some(later) {
@@ -53,7 +54,7 @@ pub spec fn is_comparison_of(
   comparison: Comparison,
   all: [Batch],
   at: Int,
-  max_gap: Duration,
+  max_gap: TimeLimit,
   tolerance: Tolerance,
 ) -> Bool {
   0 <= at < all.size
@@ -63,7 +64,7 @@ pub spec fn is_comparison_of(
 }
 
 // Whether the batch has a check that agrees, and none that's high.
-pub spec fn is_confirmed(batch: Batch, max_gap: Duration, tolerance: Tolerance) -> Bool {
+pub spec fn is_confirmed(batch: Batch, max_gap: TimeLimit, tolerance: Tolerance) -> Bool {
   (any check: Check { is_check(check, batch, max_gap) and agrees(check, tolerance) })
     and every check: Check {
       if is_check(check, batch, max_gap) { not is_high(check, tolerance) }
@@ -73,7 +74,7 @@ pub spec fn is_confirmed(batch: Batch, max_gap: Duration, tolerance: Tolerance) 
 pub spec fn reads_high_next(
   all: [Batch],
   at: Int,
-  max_gap: Duration,
+  max_gap: TimeLimit,
   tolerance: Tolerance,
 ) -> Bool {
   0 <= at < all.size and any later: LaterCheck {
@@ -113,7 +114,7 @@ fn Comparison.first_not_low(self) -> Check? {
 }
 
 // Returns a comparison for each batch, in the same order.
-pub fn compare(all: [Batch], max_gap: Duration, tolerance: Tolerance) -> List<Comparison> {
+pub fn compare(all: [Batch], max_gap: TimeLimit, tolerance: Tolerance) -> List<Comparison> {
   proved require every batch in all { thermometer.knows_its_cooks(batch) }
   claim result.size == all.size
   claim every at, comparison in result { is_comparison_of(comparison, all, at, max_gap, tolerance) }

@@ -1,7 +1,7 @@
 // What the log itself has to show before a basket may be left off the list. It speaks only of
 // numbered lines, and not of batches, so a mistake in the rules for batches can't hide in it. This
 // is only used in claims.
-import ./readings { Celsius, Degrees }
+import ./readings { Celsius, Degrees, TimeLimit }
 import ./records { Event, Line, Phase, Record }
 import ./schedule { Requirement, Schedule }
 import ./stated
@@ -68,7 +68,7 @@ pub spec fn has_no_gap(
   cooker: Text,
   first: Int,
   last: Int,
-  max_gap: Duration,
+  max_gap: TimeLimit,
 ) -> Bool {
   every from in first..last {
     every to in from + 1..=last {
@@ -115,7 +115,7 @@ pub spec fn is_cooked_on(
   lines: [Line],
   load: Record,
   required: Requirement,
-  max_gap: Duration,
+  max_gap: TimeLimit,
   cook: Int,
   first: Int,
   last: Int,
@@ -138,7 +138,7 @@ pub spec fn has_required_cook(
   lines: [Line],
   load: Record,
   plan: Schedule,
-  max_gap: Duration,
+  max_gap: TimeLimit,
 ) -> Bool {
   load.event is :load(_, product)
     and plan.requirements.get(product) is some(required)
@@ -198,7 +198,7 @@ pub spec fn is_before_cooling(lines: [Line], load: Record, from: Int, to: Int) -
 }
 
 // Whether the log follows a basket closely enough to say that the cook was its own.
-pub spec fn is_followed(lines: [Line], load: Record, max_silence: Duration) -> Bool {
+pub spec fn is_followed(lines: [Line], load: Record, max_silence: TimeLimit) -> Bool {
   every from in 1..=lines.size {
     every to in 1..=lines.size {
       if is_silence(lines, load.cooker, from, to) and is_before_cooling(lines, load, from, to) {
@@ -240,7 +240,7 @@ pub spec fn is_cook_of(lines: [Line], load: Record, cook: Int, end: Int) -> Bool
 pub spec fn is_recent(
   lines: [Line],
   load: Record,
-  max_gap: Duration,
+  max_gap: TimeLimit,
   now: Moment,
   line: Int,
 ) -> Bool {
@@ -259,7 +259,7 @@ pub spec fn is_recent(
 pub spec fn shows(
   lines: [Line],
   load: Record,
-  max_gap: Duration,
+  max_gap: TimeLimit,
   now: Moment,
   celsius: Celsius,
 ) -> Bool {
@@ -283,7 +283,7 @@ pub spec fn shows(
 pub spec fn has_confirmed_cook(
   lines: [Line],
   load: Record,
-  max_gap: Duration,
+  max_gap: TimeLimit,
   tolerance: Degrees,
 ) -> Bool {
   (any line in 1..=lines.size {
@@ -309,8 +309,8 @@ pub spec fn vouches_for(
   lines: [Line],
   load: Record,
   plan: Schedule,
-  max_gap: Duration,
-  max_silence: Duration,
+  max_gap: TimeLimit,
+  max_silence: TimeLimit,
 ) -> Bool {
   has_completed_cook(lines, load)
     and has_required_cook(lines, load, plan, max_gap)

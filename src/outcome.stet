@@ -21,8 +21,8 @@ pub data Listed { batch: Size, basket: Basket }
 // `reviews` has one review for each of the log's batches, in the same order.
 pub data Outcome {
   log: CookLog,
-  max_gap: Duration,
-  max_silence: Duration,
+  max_gap: TimeLimit,
+  max_silence: TimeLimit,
   tolerance: Tolerance?,
   reviews: List<Review>,
   listed: List<Listed>,
@@ -37,7 +37,7 @@ pub spec fn is_listed(listed: [Listed], load: Record) -> Bool {
 pub spec fn is_spared(
   batch: Batch,
   plan: Schedule,
-  max_gap: Duration,
+  max_gap: TimeLimit,
   tolerance: Tolerance,
 ) -> Bool {
   any check: Check {
@@ -51,7 +51,7 @@ pub spec fn trusts_recorder(
   all: [Batch],
   at: Int,
   plan: Schedule,
-  max_gap: Duration,
+  max_gap: TimeLimit,
   tolerance: Tolerance,
 ) -> Bool {
   opaque
@@ -67,7 +67,7 @@ pub spec fn is_overturned(
   all: [Batch],
   at: Int,
   plan: Schedule,
-  max_gap: Duration,
+  max_gap: TimeLimit,
   tolerance: Tolerance,
 ) -> Bool {
   0 <= at < all.size
@@ -80,8 +80,8 @@ pub spec fn should_pass(
   all: [Batch],
   at: Int,
   plan: Schedule,
-  max_gap: Duration,
-  max_silence: Duration,
+  max_gap: TimeLimit,
+  max_silence: TimeLimit,
   tolerance: Tolerance?,
 ) -> Bool {
   0 <= at < all.size
@@ -94,7 +94,7 @@ pub spec fn is_compared(
   verdict: Review,
   all: [Batch],
   at: Int,
-  max_gap: Duration,
+  max_gap: TimeLimit,
   tolerance: Tolerance?,
 ) -> Bool {
   match tolerance {
@@ -109,7 +109,7 @@ pub spec fn is_found_high(
   all: [Batch],
   at: Int,
   later: LaterCheck,
-  max_gap: Duration,
+  max_gap: TimeLimit,
   tolerance: Tolerance,
 ) -> Bool {
   0 <= at < later.batch < all.size
@@ -130,7 +130,7 @@ pub spec fn is_found_high(
 pub fn assess(
   take log: CookLog,
   plan: Schedule,
-  max_gap: Duration,
+  max_gap: TimeLimit,
   max_silence: TimeLimit,
   tolerance: Tolerance? = none,
 ) -> Outcome {
@@ -251,7 +251,7 @@ pub spec fn time_held(verdict: Review, product: Product) -> Duration? {
 pub proof fn tolerance_only_adds(
   log: CookLog,
   plan: Schedule,
-  max_gap: Duration,
+  max_gap: TimeLimit,
   max_silence: TimeLimit,
   tolerance: Tolerance,
 ) {
@@ -270,7 +270,7 @@ pub proof fn tolerance_only_adds(
 fn review_all(
   all: [Batch],
   plan: Schedule,
-  max_gap: Duration,
+  max_gap: TimeLimit,
   max_silence: TimeLimit,
   tolerance: Tolerance?,
 ) -> List<Review> {

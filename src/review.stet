@@ -33,7 +33,7 @@ pub data Review {
 }
 
 // Whether a single unbroken stretch is as hot and as long as required.
-pub spec fn had_cook(readings: Readings, requirement: Requirement, max_gap: Duration) -> Bool {
+pub spec fn had_cook(readings: Readings, requirement: Requirement, max_gap: TimeLimit) -> Bool {
   any first in 0..readings.recorded.size {
     any last in 0..readings.recorded.size {
       stretch.is_unbroken(readings, requirement.minimum, max_gap, first, last)
@@ -42,7 +42,12 @@ pub spec fn had_cook(readings: Readings, requirement: Requirement, max_gap: Dura
   }
 }
 
-pub spec fn suits(readings: Readings, product: Product, plan: Schedule, max_gap: Duration) -> Bool {
+pub spec fn suits(
+  readings: Readings,
+  product: Product,
+  plan: Schedule,
+  max_gap: TimeLimit,
+) -> Bool {
   plan.requirements.get(product) is some(requirement) and had_cook(readings, requirement, max_gap)
 }
 
@@ -51,7 +56,7 @@ pub spec fn had_cook_by(
   end: Moment,
   readings: Readings,
   requirement: Requirement,
-  max_gap: Duration,
+  max_gap: TimeLimit,
 ) -> Bool {
   any first in 0..readings.recorded.size {
     any last in 0..readings.recorded.size {
@@ -62,7 +67,7 @@ pub spec fn had_cook_by(
   }
 }
 
-pub spec fn suits_all_by(end: Moment, batch: Batch, plan: Schedule, max_gap: Duration) -> Bool {
+pub spec fn suits_all_by(end: Moment, batch: Batch, plan: Schedule, max_gap: TimeLimit) -> Bool {
   every basket in batch.baskets {
     plan.requirements.get(basket.product) is some(requirement)
       and had_cook_by(end, batch.readings, requirement, max_gap)
@@ -74,7 +79,7 @@ pub spec fn is_cleared(
   comparison: Comparison,
   batch: Batch,
   plan: Schedule,
-  max_gap: Duration,
+  max_gap: TimeLimit,
 ) -> Bool {
   Comparison { tolerance, checks, next } = comparison
   (every check in checks { not is_high(check, tolerance) }) and any check in checks {
@@ -90,7 +95,7 @@ pub spec fn is_cleared_but_for_next(
   comparison: Comparison,
   batch: Batch,
   plan: Schedule,
-  max_gap: Duration,
+  max_gap: TimeLimit,
 ) -> Bool {
   is_cleared(Comparison { ..comparison, next: none }, batch, plan, max_gap)
     and not is_cleared(comparison, batch, plan, max_gap)
@@ -127,8 +132,8 @@ pub spec fn was_run_properly(batch: Batch) -> Bool {
 pub spec fn passes_without_thermometer(
   batch: Batch,
   plan: Schedule,
-  max_gap: Duration,
-  max_silence: Duration,
+  max_gap: TimeLimit,
+  max_silence: TimeLimit,
 ) -> Bool {
   was_run_properly(batch)
     and silence.has_none_too_long(batch, max_silence)
@@ -141,7 +146,7 @@ pub spec fn is_result_of(
   readings: Readings,
   product: Product,
   plan: Schedule,
-  max_gap: Duration,
+  max_gap: TimeLimit,
 ) -> Bool {
   match judged {
     :unscheduled => not plan.requirements.has(product)
@@ -154,7 +159,7 @@ pub spec fn covers_each_product(
   verdict: Review,
   batch: Batch,
   plan: Schedule,
-  max_gap: Duration,
+  max_gap: TimeLimit,
 ) -> Bool {
   (every basket in batch.baskets { verdict.products.has(basket.product) })
     and every product, judged in verdict.products {
@@ -178,7 +183,7 @@ pub fn Review.overturned_by(self) -> LaterCheck? {
 pub fn review(
   batch: Batch,
   plan: Schedule,
-  max_gap: Duration,
+  max_gap: TimeLimit,
   max_silence: TimeLimit,
   take comparison: Comparison? = none,
 ) -> Review {
@@ -219,7 +224,7 @@ fn judge_product(
   readings: Readings,
   product: Product,
   plan: Schedule,
-  max_gap: Duration,
+  max_gap: TimeLimit,
 ) -> ProductResult {
   claim result.is_met() == suits(readings, product, plan, max_gap)
   claim is_result_of(result, readings, product, plan, max_gap)
@@ -259,7 +264,7 @@ fn recorder_finding(
   batch: Batch,
   comparison: Comparison,
   plan: Schedule,
-  max_gap: Duration,
+  max_gap: TimeLimit,
 ) -> Finding? {
   claim (result is none) == is_cleared(comparison, batch, plan, max_gap)
   claim (result == :read_high_next) == is_cleared_but_for_next(comparison, batch, plan, max_gap)
@@ -272,7 +277,7 @@ fn recorder_finding(
 }
 
 // Whether every product had its cook by then.
-fn is_cooked_by(end: Moment, batch: Batch, plan: Schedule, max_gap: Duration) -> Bool {
+fn is_cooked_by(end: Moment, batch: Batch, plan: Schedule, max_gap: TimeLimit) -> Bool {
   claim result == suits_all_by(end, batch, plan, max_gap)
 
   so_far = cut_off(batch.readings, end)
@@ -283,7 +288,7 @@ fn is_cooked_by(end: Moment, batch: Batch, plan: Schedule, max_gap: Duration) ->
 // Takes the recorder's readings after `end` out of the cook. Dropping them would join the stretches
 // on either side of a misdated one.
 fn cut_off(readings: Readings, end: Moment) -> Readings {
-  claim every requirement: Requirement, max_gap: Duration {
+  claim every requirement: Requirement, max_gap: TimeLimit {
     had_cook(result, requirement, max_gap) == had_cook_by(end, readings, requirement, max_gap)
   }
 
@@ -292,7 +297,7 @@ fn cut_off(readings: Readings, end: Moment) -> Readings {
   })
 
   so_far = Readings { recorded, manual: readings.manual }
-  prove every minimum: Celsius, max_gap: Duration, first: Int, last: Int {
+  prove every minimum: Celsius, max_gap: TimeLimit, first: Int, last: Int {
     stretch.is_unbroken(so_far, minimum, max_gap, first, last)
       == (stretch.is_unbroken(readings, minimum, max_gap, first, last)
         and readings.recorded[last].stamp.at <= end)

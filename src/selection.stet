@@ -159,7 +159,7 @@ pub proof fn each_line_has_a_day(bad: BadLine, lines: [Line]) {
 pub proof fn no_trouble_is_lost(
   log: CookLog,
   plan: Schedule,
-  max_gap: Duration,
+  max_gap: TimeLimit,
   max_silence: TimeLimit,
   tolerance: Tolerance?,
   day: Date,
@@ -199,7 +199,7 @@ proof fn logged_is_active(day: Date, batch: Batch, lines: [Line]) {
 pub proof fn no_day_misses_a_batch(
   log: CookLog,
   plan: Schedule,
-  max_gap: Duration,
+  max_gap: TimeLimit,
   max_silence: TimeLimit,
   tolerance: Tolerance?,
   day: Date,
@@ -226,7 +226,7 @@ pub proof fn no_day_misses_a_batch(
 pub proof fn no_day_misses_an_overturn(
   log: CookLog,
   plan: Schedule,
-  max_gap: Duration,
+  max_gap: TimeLimit,
   max_silence: TimeLimit,
   tolerance: Tolerance,
   day: Date,
@@ -250,7 +250,7 @@ pub proof fn no_day_misses_an_overturn(
 pub proof fn all_clear_is_right(
   log: CookLog,
   plan: Schedule,
-  max_gap: Duration,
+  max_gap: TimeLimit,
   max_silence: TimeLimit,
   tolerance: Tolerance?,
   day: Date?,

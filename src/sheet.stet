@@ -2,7 +2,7 @@
 import printf
 import ./batches { Batch, max_bad_lines }
 import ./drift { Comparison, LaterCheck }
-import ./readings { Stamp }
+import ./readings { Stamp, TimeLimit }
 import ./review { ProductResult, Review }
 import ./wording { add_section, duration, temperature, time_of }
 
@@ -10,8 +10,8 @@ pub fn text(
   number: Int,
   batch: Batch,
   verdict: Review,
-  max_gap: Duration,
-  max_silence: Duration,
+  max_gap: TimeLimit,
+  max_silence: TimeLimit,
 ) -> Text {
   var page = "Cook review: batch {number}\n\n"
   page.add("Cooker: {printf.replace_control_chars(batch.cooker)}\n")
@@ -104,7 +104,7 @@ fn describe_product(batch: Batch, judged: ProductResult) -> Text {
 
 // A phase change counts as an edge, so that a recorder that started late or stopped early shows
 // too.
-fn gap_rows(batch: Batch, max_gap: Duration) -> List<List<Text>> {
+fn gap_rows(batch: Batch, max_gap: TimeLimit) -> List<List<Text>> {
   var marks = batch.readings.recorded.map(reading => (reading.stamp, reading.cook is not none))
   marks.append(batch.phases.map(change => (change.stamp, change.phase == :cook)))
   marks.sort_by(mark => mark.0.line)
@@ -125,7 +125,7 @@ fn span_row(from: Stamp, to: Stamp) -> List<Text> {
 
 // Sets each manual reading beside the recorder's latest, if that's recent enough to compare. Of
 // those that share a time, the coldest comes last.
-fn manual_rows(batch: Batch, max_gap: Duration) -> List<List<Text>> {
+fn manual_rows(batch: Batch, max_gap: TimeLimit) -> List<List<Text>> {
   recorded = batch.readings.recorded.sorted_by(reading => (reading.stamp.at, -reading.celsius))
   batch.readings.manual.map(manual => {
     so_far = recorded[..recorded.partition_point(reading => reading.stamp.at <= manual.stamp.at)]

@@ -18,7 +18,7 @@ pub spec fn is_heard(batch: Batch, stamp: Stamp) -> Bool {
     }
 }
 
-pub spec fn is_too_long(silence: Silence, batch: Batch, max_silence: Duration) -> Bool {
+pub spec fn is_too_long(silence: Silence, batch: Batch, max_silence: TimeLimit) -> Bool {
   Silence { from, to } = silence
   is_heard(batch, from)
     and is_heard(batch, to)
@@ -29,12 +29,12 @@ pub spec fn is_too_long(silence: Silence, batch: Batch, max_silence: Duration) -
     and to.at - from.at > max_silence
 }
 
-pub spec fn has_none_too_long(batch: Batch, max_silence: Duration) -> Bool {
+pub spec fn has_none_too_long(batch: Batch, max_silence: TimeLimit) -> Bool {
   every silence: Silence { not is_too_long(silence, batch, max_silence) }
 }
 
 // Whether these are just the batch's silences that are too long.
-pub spec fn are_too_long(found: [Silence], batch: Batch, max_silence: Duration) -> Bool {
+pub spec fn are_too_long(found: [Silence], batch: Batch, max_silence: TimeLimit) -> Bool {
   every silence: Silence {
     found.has(silence) == is_too_long(silence, batch, max_silence)
   }

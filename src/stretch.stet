@@ -1,5 +1,5 @@
 // Finds the longest unbroken stretch of cooking in a batch's readings.
-import ./readings { Celsius, Reading, Readings }
+import ./readings { Celsius, Reading, Readings, TimeLimit }
 
 // `first` and `last` are positions among the recorder's readings.
 pub data Stretch { first: Size, last: Size, length: Duration }
@@ -18,7 +18,7 @@ pub spec fn stayed_hot(readings: Readings, minimum: Celsius, start: Moment, end:
 pub spec fn is_cooking_time(
   readings: Readings,
   minimum: Celsius,
-  max_gap: Duration,
+  max_gap: TimeLimit,
   from: Reading,
   to: Reading,
 ) -> Bool {
@@ -32,7 +32,7 @@ pub spec fn is_cooking_time(
 pub spec fn is_unbroken(
   readings: Readings,
   minimum: Celsius,
-  max_gap: Duration,
+  max_gap: TimeLimit,
   first: Int,
   last: Int,
 ) -> Bool {
@@ -47,7 +47,7 @@ pub spec fn is_longest(
   found: Stretch?,
   readings: Readings,
   minimum: Celsius,
-  max_gap: Duration,
+  max_gap: TimeLimit,
 ) -> Bool {
   recorded = readings.recorded
   (if found is some(stretch) {
@@ -65,7 +65,7 @@ pub spec fn is_longest(
 }
 
 // Returns the earliest of the longest stretches, or none if there was no cooking time at all.
-pub fn longest(readings: Readings, minimum: Celsius, max_gap: Duration) -> Stretch? {
+pub fn longest(readings: Readings, minimum: Celsius, max_gap: TimeLimit) -> Stretch? {
   claim is_longest(result, readings, minimum, max_gap)
 
   // The cans are never credited with a time at which anyone saw them too cold, even if the readings
@@ -142,7 +142,7 @@ pub fn longest(readings: Readings, minimum: Celsius, max_gap: Duration) -> Stret
 pub proof fn unbroken_is_safe(
   readings: Readings,
   minimum: Celsius,
-  max_gap: Duration,
+  max_gap: TimeLimit,
   first: Int,
   last: Int,
 ) {
@@ -158,7 +158,7 @@ pub proof fn unbroken_is_safe(
   }
 }
 
-fn is_continuous(from: Reading, to: Reading, max_gap: Duration) -> Bool {
+fn is_continuous(from: Reading, to: Reading, max_gap: TimeLimit) -> Bool {
   from.cook is not none and from.cook == to.cook and 0s <= to.stamp.at - from.stamp.at <= max_gap
 }
 

@@ -2,7 +2,7 @@
 part proofs/thermometer
 
 import ./batches { Batch, PhaseChange }
-import ./readings { Celsius, Degrees, ManualReading, Reading }
+import ./readings { Celsius, Degrees, ManualReading, Reading, TimeLimit }
 
 pub type Tolerance = Degrees where 0 <= it <= 5, "has to be from 0 to 5"
 
@@ -20,14 +20,14 @@ pub spec fn is_in_cook(now: Moment, phases: [PhaseChange], cook: Int) -> Bool {
 }
 
 // Whether a reading is recent enough, and is from a cook phase that the time is within.
-pub spec fn is_comparable(reading: Reading, now: Moment, batch: Batch, max_gap: Duration) -> Bool {
+pub spec fn is_comparable(reading: Reading, now: Moment, batch: Batch, max_gap: TimeLimit) -> Bool {
   0s <= now - reading.stamp.at <= max_gap and any cook, change in batch.phases {
     reading.cook == change.stamp.line and is_in_cook(now, batch.phases, cook)
   }
 }
 
 // Whether it's the latest of those, and the coldest of any that share its time.
-pub spec fn is_latest(reading: Reading, now: Moment, batch: Batch, max_gap: Duration) -> Bool {
+pub spec fn is_latest(reading: Reading, now: Moment, batch: Batch, max_gap: TimeLimit) -> Bool {
   is_comparable(reading, now, batch, max_gap) and every other in batch.readings.recorded {
     if is_comparable(other, now, batch, max_gap) {
       other.stamp.at <= reading.stamp.at
@@ -36,7 +36,7 @@ pub spec fn is_latest(reading: Reading, now: Moment, batch: Batch, max_gap: Dura
   }
 }
 
-pub spec fn is_check(check: Check, batch: Batch, max_gap: Duration) -> Bool {
+pub spec fn is_check(check: Check, batch: Batch, max_gap: TimeLimit) -> Bool {
   opaque
   batch.readings.manual.has(check.manual) and any reading in batch.readings.recorded {
     reading.celsius == check.recorder and is_latest(reading, check.manual.stamp.at, batch, max_gap)
@@ -44,7 +44,7 @@ pub spec fn is_check(check: Check, batch: Batch, max_gap: Duration) -> Bool {
 }
 
 // Whether these are just the batch's checks.
-pub spec fn are_checks(found: [Check], batch: Batch, max_gap: Duration) -> Bool {
+pub spec fn are_checks(found: [Check], batch: Batch, max_gap: TimeLimit) -> Bool {
   every check: Check { found.has(check) == is_check(check, batch, max_gap) }
 }
 
@@ -85,7 +85,7 @@ data Candidate { at: Moment, celsius: Celsius, cook_start: Moment, cook_end: Mom
 // The first time at which it can be compared. A misdated reading may be older than its own phase.
 fn Candidate.due(self) -> Moment { max(@at, @cook_start) }
 
-fn Candidate.has_expired(self, now: Moment, max_gap: Duration) -> Bool {
+fn Candidate.has_expired(self, now: Moment, max_gap: TimeLimit) -> Bool {
   now - @at > max_gap or (@cook_end is some(end) and now > end)
 }
 
@@ -94,7 +94,7 @@ fn is_preferred(one: Candidate, other: Candidate) -> Bool {
 }
 
 // Returns the batch's checks in order of time, and in the log's order where they share one.
-pub fn checks(batch: Batch, max_gap: Duration) -> List<Check> {
+pub fn checks(batch: Batch, max_gap: TimeLimit) -> List<Check> {
   proved require knows_its_cooks(batch)
   claim are_checks(result, batch, max_gap)
 
@@ -130,7 +130,7 @@ fn candidate_for(reading: Reading, batch: Batch) -> Candidate? {
 
 // A wrong clock can make any number of cook phases overlap. With a heap, that doesn't take a
 // search of them all for each manual reading.
-fn pair_up(by_time: [ManualReading], by_due: [Candidate], max_gap: Duration) -> List<Check> {
+fn pair_up(by_time: [ManualReading], by_due: [Candidate], max_gap: TimeLimit) -> List<Check> {
   proved require is_by_time(by_time), is_by_due(by_due)
   claim are_paired(result, by_time, by_due, max_gap)
 

@@ -4,7 +4,7 @@ import ./test_helpers/logs { read_lines }
 
 // Each line starts with a number of seconds, and is about the cooker R1, which is loaded at 0.
 // Returns each check's second, with the recorder's reading.
-fn compared(lines: [Str], max_gap: Duration = 60s) -> List<(Int, Celsius)> {
+fn compared(lines: [Str], max_gap: TimeLimit = 60s) -> List<(Int, Celsius)> {
   loaded: List<Str> = ["0 LOAD,B1,peas,A2"]
   log = read_lines((loaded + lines).map(line => {
     (second, some(rest)) = line.cut(' ') else panic("a line has two parts")

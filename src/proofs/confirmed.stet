@@ -5,7 +5,7 @@ proof fn listed_or_confirmed(
   log: CookLog,
   listed: [Listed],
   load: Record,
-  max_gap: Duration,
+  max_gap: TimeLimit,
   tolerance: Tolerance,
 ) {
   require log.lines.has(:record(load)), load.event is :load(_, _)
@@ -83,7 +83,7 @@ proof fn comparable_is_recent(
   lines: [Line],
   batch: Batch,
   load: Record,
-  max_gap: Duration,
+  max_gap: TimeLimit,
   now: Moment,
   at: Int,
 ) {
@@ -104,7 +104,7 @@ proof fn comparable_is_recent(
   }
 }
 
-spec fn has_comparable(batch: Batch, max_gap: Duration, now: Moment, line: Int) -> Bool {
+spec fn has_comparable(batch: Batch, max_gap: TimeLimit, now: Moment, line: Int) -> Bool {
   any reading in batch.readings.recorded {
     reading.stamp.line == line and thermometer.is_comparable(reading, now, batch, max_gap)
   }
@@ -114,7 +114,7 @@ proof fn recent_is_comparable(
   lines: [Line],
   batch: Batch,
   load: Record,
-  max_gap: Duration,
+  max_gap: TimeLimit,
   now: Moment,
   line: Int,
 ) {
@@ -145,7 +145,7 @@ proof fn recent_is_comparable(
   }
 }
 
-spec fn is_compared_with(batch: Batch, max_gap: Duration, now: Moment, celsius: Celsius) -> Bool {
+spec fn is_compared_with(batch: Batch, max_gap: TimeLimit, now: Moment, celsius: Celsius) -> Bool {
   any reading in batch.readings.recorded {
     reading.celsius == celsius and thermometer.is_latest(reading, now, batch, max_gap)
   }
@@ -155,7 +155,7 @@ proof fn shows_the_latest(
   lines: [Line],
   batch: Batch,
   load: Record,
-  max_gap: Duration,
+  max_gap: TimeLimit,
   now: Moment,
   celsius: Celsius,
 ) {
@@ -191,7 +191,7 @@ proof fn check_is_on_lines(
   lines: [Line],
   batch: Batch,
   load: Record,
-  max_gap: Duration,
+  max_gap: TimeLimit,
   check: Check,
 ) {
   require is_cooked_in(lines, batch, load), faithful.has_manual_readings(batch, lines)
@@ -206,7 +206,7 @@ proof fn confirmed_on_lines(
   lines: [Line],
   batch: Batch,
   load: Record,
-  max_gap: Duration,
+  max_gap: TimeLimit,
   tolerance: Tolerance,
 ) {
   require is_cooked_in(lines, batch, load), faithful.has_manual_readings(batch, lines)

@@ -6,8 +6,8 @@ proof fn listed_or_cooked(
   listed: [Listed],
   load: Record,
   plan: Schedule,
-  max_gap: Duration,
-  max_silence: Duration,
+  max_gap: TimeLimit,
+  max_silence: TimeLimit,
 ) {
   require log.lines.has(:record(load)), load.event is :load(_, _)
   require every at, batch in log.batches {
@@ -125,7 +125,7 @@ spec fn is_stretch_of(
   lines: [Line],
   batch: Batch,
   minimum: Celsius,
-  max_gap: Duration,
+  max_gap: TimeLimit,
   first: Int,
   last: Int,
 ) -> Bool {
@@ -138,7 +138,7 @@ proof fn no_gap(
   lines: [Line],
   batch: Batch,
   minimum: Celsius,
-  max_gap: Duration,
+  max_gap: TimeLimit,
   first: Int,
   last: Int,
 ) {
@@ -174,7 +174,7 @@ proof fn hot(
   lines: [Line],
   batch: Batch,
   minimum: Celsius,
-  max_gap: Duration,
+  max_gap: TimeLimit,
   first: Int,
   last: Int,
 ) {
@@ -216,7 +216,7 @@ proof fn one_cook(
   lines: [Line],
   batch: Batch,
   minimum: Celsius,
-  max_gap: Duration,
+  max_gap: TimeLimit,
   first: Int,
   last: Int,
 ) {
@@ -240,8 +240,8 @@ proof fn cooks_enough(
   batch: Batch,
   load: Record,
   plan: Schedule,
-  max_gap: Duration,
-  max_silence: Duration,
+  max_gap: TimeLimit,
+  max_silence: TimeLimit,
 ) {
   require is_loaded_into(lines, batch, load),
     review.passes_without_thermometer(batch, plan, max_gap, max_silence)
@@ -351,7 +351,7 @@ proof fn watched_before_cooling(lines: [Line], batch: Batch, load: Record, from:
   claim is_watched(batch, from) and is_watched(batch, to)
 }
 
-proof fn follows(lines: [Line], batch: Batch, load: Record, max_silence: Duration) {
+proof fn follows(lines: [Line], batch: Batch, load: Record, max_silence: TimeLimit) {
   require is_loaded_into(lines, batch, load), review.is_completed(batch.phases)
   require silence.has_none_too_long(batch, max_silence)
   require has_whole_load(lines, batch, load)
@@ -406,7 +406,7 @@ proof fn held_as_long(
   batch: Batch,
   basket: Basket,
   plan: Schedule,
-  max_gap: Duration,
+  max_gap: TimeLimit,
 ) {
   require review.covers_each_product(one, batch, plan, max_gap), batch.baskets.has(basket)
   require review.covers_each_product(other, batch, plan, max_gap)

@@ -24,11 +24,11 @@ spec fn stands_for(candidate: Candidate, reading: Reading, phases: [PhaseChange]
     }
 }
 
-spec fn is_live(candidate: Candidate, now: Moment, max_gap: Duration) -> Bool {
+spec fn is_live(candidate: Candidate, now: Moment, max_gap: TimeLimit) -> Bool {
   candidate.due() <= now and not candidate.has_expired(now, max_gap)
 }
 
-spec fn is_best(celsius: Celsius, all: [Candidate], now: Moment, max_gap: Duration) -> Bool {
+spec fn is_best(celsius: Celsius, all: [Candidate], now: Moment, max_gap: TimeLimit) -> Bool {
   opaque
   any best in all {
     best.celsius == celsius and is_live(best, now, max_gap) and every other in all {
@@ -41,7 +41,7 @@ spec fn are_paired(
   found: [Check],
   manual: [ManualReading],
   all: [Candidate],
-  max_gap: Duration,
+  max_gap: TimeLimit,
 ) -> Bool {
   every check: Check {
     found.has(check)
@@ -55,7 +55,7 @@ spec fn holds_live(
   all: [Candidate],
   next: Int,
   now: Moment,
-  max_gap: Duration,
+  max_gap: TimeLimit,
 ) -> Bool {
   0 <= next <= all.size
     and (every candidate in heap { all.has(candidate) and candidate.due() <= now })
@@ -67,7 +67,7 @@ proof fn root_is_best(
   all: [Candidate],
   next: Int,
   now: Moment,
-  max_gap: Duration,
+  max_gap: TimeLimit,
 ) {
   require is_by_due(all), is_heap(heap, is_preferred), holds_live(heap, all, next, now, max_gap)
   require next == all.size or all[next].due() > now
@@ -77,7 +77,7 @@ proof fn root_is_best(
   }
 }
 
-proof fn best_is_latest(check: Check, all: [Candidate], batch: Batch, max_gap: Duration) {
+proof fn best_is_latest(check: Check, all: [Candidate], batch: Batch, max_gap: TimeLimit) {
   spec recorded = batch.readings.recorded
   spec now = check.manual.stamp.at
 
