@@ -4,6 +4,7 @@
 import ./readings { Celsius, Degrees, TimeLimit }
 import ./records { Event, Line, Phase, Record }
 import ./schedule { Requirement, Schedule }
+import ./settings { Settings }
 import ./stated
 
 pub spec fn record_on(lines: [Line], line: Int, cooker: Text) -> Record? {
@@ -305,15 +306,9 @@ pub spec fn has_confirmed_cook(
     }
 }
 
-pub spec fn vouches_for(
-  lines: [Line],
-  load: Record,
-  plan: Schedule,
-  max_gap: TimeLimit,
-  max_silence: TimeLimit,
-) -> Bool {
+pub spec fn vouches_for(lines: [Line], load: Record, plan: Schedule, settings: Settings) -> Bool {
   has_completed_cook(lines, load)
-    and has_required_cook(lines, load, plan, max_gap)
-    and is_followed(lines, load, max_silence)
+    and has_required_cook(lines, load, plan, settings.max_gap)
+    and is_followed(lines, load, settings.max_silence)
     and waits_unheated(lines, load)
 }

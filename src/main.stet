@@ -10,6 +10,7 @@ import ./outcome { Outcome }
 import ./readings { TimeLimit }
 import ./schedule { InvalidSchedule, Schedule }
 import ./selection { Selection }
+import ./settings { Settings }
 import ./sheet
 import ./summary
 import ./thermometer { Tolerance }
@@ -40,6 +41,10 @@ Options is cli.Cli {
   out as "--out FOLDER",
   tolerance as "--tolerance DEGREES",
   day as "--day YYYY-MM-DD"
+}
+
+fn Options.settings(self) -> Settings {
+  Settings { max_gap: @max_gap, max_silence: @max_silence, tolerance: @tolerance }
 }
 
 // Each case holds the message for the user.
@@ -82,7 +87,7 @@ fn save_review(folder: cli.File, result: Outcome, shown: Selection, summary_text
     tree.add_file("examine.csv", add => add(examine_csv.text(result, shown)))
     for at in shown.batches {
       batch = result.log.batches[at]
-      page = sheet.text(at + 1, batch, result.reviews[at], result.max_gap, result.max_silence)
+      page = sheet.text(at + 1, batch, result.reviews[at], result.settings)
       tree.add_file("batch-{(at + 1).zero_pad(4)}.txt", add => add(page))
     }
   }) catch e {
@@ -101,7 +106,7 @@ fn run(options: Options) -> Bool {
 
   plan = read_schedule(options.schedule)
   log = read_log(options.log)
-  result = outcome.assess(log, plan, options.max_gap, options.max_silence, options.tolerance)
+  result = outcome.assess(log, plan, options.settings())
   shown = selection.select(result, options.day)
   if options.day is some(day) and shown.is_empty() {
     fail Failure.refused("{options.log.text()}: the log has no batches on {day}")

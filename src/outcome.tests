@@ -1,6 +1,6 @@
 import server/scenarios { CommandResult, run_command }
 import ./selection
-import ./test_helpers/logs { read_lines }
+import ./test_helpers/logs { read_lines, usual_settings }
 import ./test_helpers/whole_command { two_sizes_plan, with_plan }
 
 const plan = schedule.parse("product,can_size,min_celsius,minutes\npeas,A2,121,1\ncorn,A2,121,2\n")
@@ -14,7 +14,7 @@ const good_batch: List<Text> = [
   "2027-01-08T06:02:00Z,R1,PHASE,cool",
 ]
 
-fn outcome_of(lines: [Text]) -> Outcome { assess(read_lines(lines), plan, 1m, 15m) }
+fn outcome_of(lines: [Text]) -> Outcome { assess(read_lines(lines), plan, usual_settings) }
 
 fn listed_names(lines: [Text]) -> List<Text> {
   outcome_of(lines).listed.map(entry => entry.basket.id)

@@ -3,6 +3,7 @@ import ./batches { Batch, PhaseChange }
 import ./drift { Comparison, LaterCheck }
 import ./readings { Celsius, Reading, Readings, TimeLimit, boiling_point }
 import ./schedule { Product, Requirement, Schedule }
+import ./settings { Settings }
 import ./silence { Silence }
 import ./stated
 import ./stretch { Stretch }
@@ -129,15 +130,12 @@ pub spec fn was_run_properly(batch: Batch) -> Bool {
     and batch.bad_lines.is_empty()
 }
 
-pub spec fn passes_without_thermometer(
-  batch: Batch,
-  plan: Schedule,
-  max_gap: TimeLimit,
-  max_silence: TimeLimit,
-) -> Bool {
+pub spec fn passes_without_thermometer(batch: Batch, plan: Schedule, settings: Settings) -> Bool {
   was_run_properly(batch)
-    and silence.has_none_too_long(batch, max_silence)
-    and every basket in batch.baskets { suits(batch.readings, basket.product, plan, max_gap) }
+    and silence.has_none_too_long(batch, settings.max_silence)
+    and every basket in batch.baskets {
+      suits(batch.readings, basket.product, plan, settings.max_gap)
+    }
 }
 
 // Whether it holds the schedule's own requirement, and the longest stretch that met it.
@@ -183,37 +181,39 @@ pub fn Review.overturned_by(self) -> LaterCheck? {
 pub fn review(
   batch: Batch,
   plan: Schedule,
-  max_gap: TimeLimit,
-  max_silence: TimeLimit,
+  settings: Settings,
   take comparison: Comparison? = none,
 ) -> Review {
   claim result.passes()
-    == (passes_without_thermometer(batch, plan, max_gap, max_silence)
-      and if old comparison is some(compared) { is_cleared(compared, batch, plan, max_gap) })
+    == (passes_without_thermometer(batch, plan, settings)
+      and if old comparison is some(compared) {
+        is_cleared(compared, batch, plan, settings.max_gap)
+      })
+
   claim result.findings.has(:read_high_next)
     == (old comparison is some(compared)
-      and is_cleared_but_for_next(compared, batch, plan, max_gap))
+      and is_cleared_but_for_next(compared, batch, plan, settings.max_gap))
   claim result.comparison == old comparison
-  claim covers_each_product(result, batch, plan, max_gap)
-  claim silence.are_too_long(result.long_silences, batch, max_silence)
+  claim covers_each_product(result, batch, plan, settings.max_gap)
+  claim silence.are_too_long(result.long_silences, batch, settings.max_silence)
 
   var products = Map<Product, ProductResult>()
   for at, basket in batch.baskets {
     invariant every done in batch.baskets[..at] { products.has(done.product) }
     invariant every product, judged in products {
-      judged.is_met() == suits(batch.readings, product, plan, max_gap)
-        and is_result_of(judged, batch.readings, product, plan, max_gap)
+      judged.is_met() == suits(batch.readings, product, plan, settings.max_gap)
+        and is_result_of(judged, batch.readings, product, plan, settings.max_gap)
         and any loaded in batch.baskets { loaded.product == product }
     }
 
     if products.has(basket.product) { continue }
-    products[basket.product] = judge_product(batch.readings, basket.product, plan, max_gap)
+    products[basket.product] = judge_product(batch.readings, basket.product, plan, settings.max_gap)
   }
 
-  long_silences = silence.longer_than(max_silence, batch)
+  long_silences = silence.longer_than(settings.max_silence, batch)
   var found = findings(batch, long_silences)
   if comparison is some(compared)
-      and recorder_finding(batch, compared, plan, max_gap) is some(finding) {
+      and recorder_finding(batch, compared, plan, settings.max_gap) is some(finding) {
     found.push(finding)
   }
 

@@ -2,6 +2,7 @@ import server/scenarios { CommandResult }
 import ./batches { Basket }
 import ./readings { Celsius, Reading, Stamp }
 import ./records { Phase }
+import ./test_helpers/logs { usual_settings }
 import ./test_helpers/whole_command { expect_review, two_sizes_plan }
 
 const plan = schedule.parse("""
@@ -38,11 +39,11 @@ fn batch_of(
 }
 
 fn passes(products: [Product], temperatures: [Celsius]) -> Bool {
-  review(batch_of(products, temperatures), plan, 1m, 15m).passes()
+  review(batch_of(products, temperatures), plan, usual_settings).passes()
 }
 
 fn findings_for(phases: [Phase]) -> List<Finding> {
-  review(batch_of([product("peas")], [121, 121, 121], phases), plan, 1m, 15m).findings
+  review(batch_of([product("peas")], [121, 121, 121], phases), plan, usual_settings).findings
 }
 
 test "exactly the required cook passes, and anything less doesn't" {
@@ -63,7 +64,7 @@ test "a mixed batch has to meet each product's own temperature and time" {
 
 test "a product that isn't in the schedule never passes" {
   unknown = each(product("corn"), product("Peas"), product("beets", "large"), product("", ""))
-  result = review(batch_of([product("peas"), unknown], [130; 9]), plan, 1m, 15m)
+  result = review(batch_of([product("peas"), unknown], [130; 9]), plan, usual_settings)
   expect result.products.get(unknown) == :unscheduled
   expect not result.passes()
 }
@@ -81,14 +82,14 @@ test "a cook is completed by cooling, and nothing else" {
 }
 
 test "a batch with no baskets, or one that was loaded in the middle of a cook, doesn't pass" {
-  expect review(batch_of([], [121, 121, 121]), plan, 1m, 15m).findings == [:no_baskets]
+  expect review(batch_of([], [121, 121, 121]), plan, usual_settings).findings == [:no_baskets]
   late = Batch { ..batch_of([product("peas")], [121, 121, 121]), is_loaded_mid_cook: true }
-  expect review(late, plan, 1m, 15m).findings == [:loaded_mid_cook]
+  expect review(late, plan, usual_settings).findings == [:loaded_mid_cook]
 }
 
 test "a good cook doesn't pass if a bad line puts it in doubt" {
   doubtful = Batch { ..batch_of([product("peas")], [121, 121, 121]), bad_lines: [4] }
-  expect review(doubtful, plan, 1m, 15m).findings == [:bad_lines]
+  expect review(doubtful, plan, usual_settings).findings == [:bad_lines]
 }
 
 test "a batch that wasn't run properly is listed, though its stretch was enough" with scenarios {

@@ -7,11 +7,10 @@ import ./evidence
 import ./faithful
 import ./neighbours
 import ./outcome { Listed, Outcome }
-import ./readings { TimeLimit }
 import ./records { BadLine, Line }
 import ./review { Review }
 import ./schedule { Schedule }
-import ./thermometer { Tolerance }
+import ./settings { Settings }
 import ./untrusted
 
 // `batches` and `bad_lines` are positions in the whole log's, so that all keep their numbers.
@@ -156,15 +155,8 @@ pub proof fn each_line_has_a_day(bad: BadLine, lines: [Line]) {
 
 // Each listed basket is in its batch's day's review, and each bad line is in each of its days'.
 // That review is neither refused as empty nor all clear.
-pub proof fn no_trouble_is_lost(
-  log: CookLog,
-  plan: Schedule,
-  max_gap: TimeLimit,
-  max_silence: TimeLimit,
-  tolerance: Tolerance?,
-  day: Date,
-) {
-  claim if outcome.assess(log, plan, max_gap, max_silence, tolerance) returns whole
+pub proof fn no_trouble_is_lost(log: CookLog, plan: Schedule, settings: Settings, day: Date) {
+  claim if outcome.assess(log, plan, settings) returns whole
       and select(whole, day) returns shown
       and shown.is_all_clear(whole) returns is_clear {
     (every entry in whole.listed {
@@ -196,20 +188,11 @@ proof fn logged_is_active(day: Date, batch: Batch, lines: [Line]) {
 }
 
 // A day's review has every batch that doesn't pass, and that the log tells of on that day.
-pub proof fn no_day_misses_a_batch(
-  log: CookLog,
-  plan: Schedule,
-  max_gap: TimeLimit,
-  max_silence: TimeLimit,
-  tolerance: Tolerance?,
-  day: Date,
-) {
-  claim if outcome.assess(log, plan, max_gap, max_silence, tolerance) returns whole
-      and select(whole, day) returns shown {
+pub proof fn no_day_misses_a_batch(log: CookLog, plan: Schedule, settings: Settings, day: Date) {
+  claim if outcome.assess(log, plan, settings) returns whole and select(whole, day) returns shown {
     every at, batch in log.batches {
       if is_logged_on(day, batch, log.lines) {
-        shown.batches.has(at)
-          or outcome.should_pass(log.batches, at, plan, max_gap, max_silence, tolerance)
+        shown.batches.has(at) or outcome.should_pass(log.batches, at, plan, settings)
       }
     }
   }
@@ -226,15 +209,12 @@ pub proof fn no_day_misses_a_batch(
 pub proof fn no_day_misses_an_overturn(
   log: CookLog,
   plan: Schedule,
-  max_gap: TimeLimit,
-  max_silence: TimeLimit,
-  tolerance: Tolerance,
+  settings: Settings,
   day: Date,
 ) {
-  claim if outcome.assess(log, plan, max_gap, max_silence, tolerance) returns whole
-      and select(whole, day) returns shown {
+  claim if outcome.assess(log, plan, settings) returns whole and select(whole, day) returns shown {
     every at, verdict in whole.reviews {
-      if outcome.is_overturned(log.batches, at, plan, max_gap, tolerance) {
+      if outcome.is_overturned(log.batches, at, plan, settings) {
         verdict.comparison is some(comparison)
           and comparison.next is some(later)
           and if later.check.manual.stamp.date() == day { shown.batches.has(at) }
@@ -247,15 +227,8 @@ pub proof fn no_day_misses_an_overturn(
 
 // A review is all clear exactly if it has no bad lines, and the whole log passes all of its
 // batches. Nobody is told that while there's a basket on its list.
-pub proof fn all_clear_is_right(
-  log: CookLog,
-  plan: Schedule,
-  max_gap: TimeLimit,
-  max_silence: TimeLimit,
-  tolerance: Tolerance?,
-  day: Date?,
-) {
-  claim if outcome.assess(log, plan, max_gap, max_silence, tolerance) returns whole
+pub proof fn all_clear_is_right(log: CookLog, plan: Schedule, settings: Settings, day: Date?) {
+  claim if outcome.assess(log, plan, settings) returns whole
       and select(whole, day) returns shown
       and shown.is_all_clear(whole) returns is_clear {
     (if is_clear { shown.listed.is_empty() })
@@ -263,13 +236,13 @@ pub proof fn all_clear_is_right(
         == ((every bad in log.bad_lines { not is_due_line(day, bad, log.lines) })
           and every at, batch in log.batches {
             if is_due_batch(day, batch, whole.reviews[at]) {
-              outcome.should_pass(log.batches, at, plan, max_gap, max_silence, tolerance)
+              outcome.should_pass(log.batches, at, plan, settings)
             }
           })
   }
 
   // A listed basket's batch doesn't pass.
-  if outcome.assess(log, plan, max_gap, max_silence, tolerance) returns whole {
+  if outcome.assess(log, plan, settings) returns whole {
     prove every entry in whole.listed { not whole.reviews[entry.batch].passes() }
   }
 }

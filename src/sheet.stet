@@ -4,15 +4,10 @@ import ./batches { Batch, max_bad_lines }
 import ./drift { Comparison, LaterCheck }
 import ./readings { Stamp, TimeLimit }
 import ./review { ProductResult, Review }
+import ./settings { Settings }
 import ./wording { add_section, duration, temperature, time_of }
 
-pub fn text(
-  number: Int,
-  batch: Batch,
-  verdict: Review,
-  max_gap: TimeLimit,
-  max_silence: TimeLimit,
-) -> Text {
+pub fn text(number: Int, batch: Batch, verdict: Review, settings: Settings) -> Text {
   var page = "Cook review: batch {number}\n\n"
   page.add("Cooker: {printf.replace_control_chars(batch.cooker)}\n")
   page.add("Began:  {time_of(batch.began)}\n")
@@ -50,16 +45,21 @@ pub fn text(
   add_section(edit page, "Phases", ["Line", "Time", "Phase"], phases)
 
   span_columns = ["Line", "From", "To", "Length"]
-  gaps_heading = "Gaps of more than {duration(max_gap)} in the cook"
-  add_section(edit page, gaps_heading, span_columns, gap_rows(batch, max_gap))
+  gaps_heading = "Gaps of more than {duration(settings.max_gap)} in the cook"
+  add_section(edit page, gaps_heading, span_columns, gap_rows(batch, settings.max_gap))
 
   if not verdict.long_silences.is_empty() {
     silences = verdict.long_silences.map(silence => span_row(silence.from, silence.to))
-    add_section(edit page, "Silences of more than {duration(max_silence)}", span_columns, silences)
+    add_section(
+      edit page,
+      "Silences of more than {duration(settings.max_silence)}",
+      span_columns,
+      silences,
+    )
   }
 
   manual_columns = ["Line", "Time", "Operator", "Reading", "Recorder"]
-  add_section(edit page, "Manual readings", manual_columns, manual_rows(batch, max_gap))
+  add_section(edit page, "Manual readings", manual_columns, manual_rows(batch, settings.max_gap))
 
   if verdict.comparison is some(comparison) {
     heading = "Thermometer checks, with a tolerance of {temperature(comparison.tolerance)}"

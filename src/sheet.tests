@@ -1,5 +1,5 @@
 import ./schedule
-import ./test_helpers/logs { read_lines }
+import ./test_helpers/logs { read_lines, usual_settings }
 
 const plan = schedule.parse("product,can_size,min_celsius,minutes\npeas,A2,121,2\ncorn,A2,118,3\n")
 
@@ -7,7 +7,7 @@ const plan = schedule.parse("product,can_size,min_celsius,minutes\npeas,A2,121,2
 fn sheet_for(lines: Str) -> Text {
   log = read_lines(lines.lines().map(line => "2027-01-08T{line[..5]}:00-05:00,R1{line[5..]}"))
   batch = log.batches[0]
-  text(7, batch, review.review(batch, plan, 1m, 15m), 1m, 15m)
+  text(7, batch, review.review(batch, plan, usual_settings), usual_settings)
 }
 
 test "a sheet shows the evidence for each product" {

@@ -20,7 +20,7 @@ pub fn text(result: Outcome, shown: Selection) -> Text {
     ["Batch", "Cooker", "Basket", "Product", "Can size", "Reason"],
     basket_rows(result, shown),
   )
-  if result.tolerance is some(tolerance) {
+  if result.settings.tolerance is some(tolerance) {
     wording.add_section(
       edit page,
       "Thermometer checks",

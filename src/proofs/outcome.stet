@@ -6,29 +6,28 @@ proof fn listed_or_cooked(
   listed: [Listed],
   load: Record,
   plan: Schedule,
-  max_gap: TimeLimit,
-  max_silence: TimeLimit,
+  settings: Settings,
 ) {
   require log.lines.has(:record(load)), load.event is :load(_, _)
   require every at, batch in log.batches {
     every basket in batch.baskets {
       listed.has(Listed { batch: at, basket })
-        or review.passes_without_thermometer(batch, plan, max_gap, max_silence)
+        or review.passes_without_thermometer(batch, plan, settings)
     }
   }
 
-  claim is_listed(listed, load) or evidence.vouches_for(log.lines, load, plan, max_gap, max_silence)
+  claim is_listed(listed, load) or evidence.vouches_for(log.lines, load, plan, settings)
 
   lines = log.lines
   all = log.batches
   if all.find_where(batch => faithful.belongs(load, batch)) is some(at) {
     prove faithful.holds(all[at], load)
-    if review.passes_without_thermometer(all[at], plan, max_gap, max_silence) {
+    if review.passes_without_thermometer(all[at], plan, settings) {
       completes(lines, all[at], load)
       is_undoubted(lines, all, at)
-      cooks_enough(lines, all[at], load, plan, max_gap, max_silence)
+      cooks_enough(lines, all[at], load, plan, settings)
       loaded_together(lines, all, at, load)
-      follows(lines, all[at], load, max_silence)
+      follows(lines, all[at], load, settings.max_silence)
       waits(lines, all[at], load)
     }
   }
@@ -240,21 +239,20 @@ proof fn cooks_enough(
   batch: Batch,
   load: Record,
   plan: Schedule,
-  max_gap: TimeLimit,
-  max_silence: TimeLimit,
+  settings: Settings,
 ) {
   require is_loaded_into(lines, batch, load),
-    review.passes_without_thermometer(batch, plan, max_gap, max_silence)
+    review.passes_without_thermometer(batch, plan, settings)
   require faithful.has_manual_readings(batch, lines), is_all_legible(lines, batch)
-  claim evidence.has_required_cook(lines, load, plan, max_gap)
+  claim evidence.has_required_cook(lines, load, plan, settings.max_gap)
 
   recorded = batch.readings.recorded
   if load.event is :load(_, product) and plan.requirements.get(product) is some(required) {
-    prove review.had_cook(batch.readings, required, max_gap)
+    prove review.had_cook(batch.readings, required, settings.max_gap)
     prove batch.began.line <= load.stamp.line
     prove every first in 0..recorded.size {
       every last in 0..recorded.size {
-        if stretch.is_unbroken(batch.readings, required.minimum, max_gap, first, last)
+        if stretch.is_unbroken(batch.readings, required.minimum, settings.max_gap, first, last)
             and recorded[last].stamp.at - recorded[first].stamp.at >= required.hold {
           recorded[first].cook is some(cook)
             and 1 <= cook
@@ -263,7 +261,7 @@ proof fn cooks_enough(
               lines,
               load,
               required,
-              max_gap,
+              settings.max_gap,
               cook,
               recorded[first].stamp.line,
               recorded[last].stamp.line,
@@ -274,9 +272,9 @@ proof fn cooks_enough(
       reading_is_line(lines, batch, first)
       reading_is_line(lines, batch, last)
       stays(lines, batch, load, recorded[last].stamp.line)
-      one_cook(lines, batch, required.minimum, max_gap, first, last)
-      no_gap(lines, batch, required.minimum, max_gap, first, last)
-      hot(lines, batch, required.minimum, max_gap, first, last)
+      one_cook(lines, batch, required.minimum, settings.max_gap, first, last)
+      no_gap(lines, batch, required.minimum, settings.max_gap, first, last)
+      hot(lines, batch, required.minimum, settings.max_gap, first, last)
     }
   }
 }

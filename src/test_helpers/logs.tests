@@ -1,5 +1,6 @@
 // Logs that several files' tests use, and ways to read one without running the command.
 import ../cook_log { CookLog, LogReader }
+import ../settings { Settings }
 
 pub fn read_lines(lines: [Text]) -> CookLog {
   var reader = LogReader.new()
@@ -48,3 +49,5 @@ pub const good_log = """
   2027-01-08T06:02:30+01:00,R1,TEMP,121.2
   2027-01-08T06:03:00+01:00,R1,PHASE,cool
   """
+
+pub const usual_settings = Settings { max_gap: 1m, max_silence: 15m }
