@@ -132,3 +132,11 @@ pub fn Rebuilder.finish(take self) -> List<Batch> {
 
   take @batches
 }
+
+// Returns the range of the items from the batch's start to its end inclusive. They have to be in
+// order of time.
+pub fn Batch.range_during<T>(self, items: [T], time_of: fn(T) -> Moment) -> (Int, Int) {
+  first = items.partition_point(item => time_of(item) < @start)
+  end = items.partition_point(item => time_of(item) <= @end)
+  (first, end)
+}

@@ -2,7 +2,8 @@
 // doubt.
 part proofs/cook_log
 
-import ./batches { Basket, Batch, PhaseChange, Rebuilder, max_bad_lines }
+import ./batches { Batch, Rebuilder }
+import ./doubts
 import ./faithful
 import ./neighbours { Span }
 import ./readings { ManualReading, boiling_point }
@@ -21,7 +22,8 @@ pub type CookLog {
   claim faithful.is_numbered(@lines) and @lines.size <= Int.max_value()
   claim faithful.are_batches_of(@batches, @lines)
   claim every batch in @batches { faithful.has_manual_readings(batch, @lines) }
-  claim untrusted.are_bad_lines_of(@bad_lines, @lines, @batches) and is_by_line(@bad_lines)
+  claim untrusted.are_bad_lines_of(@bad_lines, @lines, @batches)
+    and untrusted.is_by_line(@bad_lines)
   claim untrusted.are_doubts_of(@batches, @lines)
   claim neighbours.are_spans_of(@spans, @lines)
   // A load that was cooked with no record is never passed over.
@@ -47,7 +49,7 @@ pub type LogReader {
   claim are_entries_of(@manual, @lines)
   claim is_none_placed(@manual)
   claim are_latest_times(@latest_times, @lines)
-  claim are_found_so_far(@bad_lines, @lines) and is_by_line(@bad_lines)
+  claim doubts.are_found_so_far(@bad_lines, @lines) and untrusted.is_by_line(@bad_lines)
   claim knows_empty_cookers(@rebuilder, @lines)
   claim are_hot_cookers(@hot_cookers, @lines)
   claim are_hot_lines(@hot_lines, @lines)
@@ -109,7 +111,7 @@ pub fn LogReader.add_line(edit self, bytes: [u8]) {
     proof one_more_hot_line(hot_so_far, @hot_lines, @lines, :record(record))
   }
 
-  proof one_more_line(found, @bad_lines, @lines, :record(record))
+  proof doubts.one_more_line(found, @bad_lines, @lines, :record(record))
   @lines = proof_only(@lines + [:record(record)])
 }
 
@@ -125,7 +127,7 @@ fn check_order(
   proved require record.event is not :manual(_, _)
   claim are_latest_times(latest_times, lines + [:record(record)])
   claim (result is not none) == untrusted.is_late(record, lines)
-  claim if result is some(bad) { is_about(bad, :record(record)) }
+  claim if result is some(bad) { doubts.is_about(bad, :record(record)) }
 
   Record { stamp, cooker, .. } = record
   edit latest = latest_times.get_or_insert(cooker, stamp.at)
@@ -170,109 +172,16 @@ pub fn LogReader.finish(take self) -> CookLog {
   lines = @lines
   var all = (take @rebuilder).finish(), bad_lines = take @bad_lines
   spec rebuilt = all
-  mark_doubtful(edit all, bad_lines)
+  doubts.mark(edit all, bad_lines)
   spec found = bad_lines
   strays = place_manual_readings(edit all, take @manual, lines)
   bad_lines.append(strays)
   bad_lines.append(take @hot_lines)
   bad_lines.sort_by(bad => bad.line)
   proof marks_change_nothing(rebuilt, all, lines)
-  proof doubts_are_right(found, rebuilt, all, lines)
+  proof doubts.marks_are_right(found, rebuilt, all, lines)
   proof no_heat_is_missed(bad_lines, lines, all)
   CookLog { lines, batches: all, bad_lines, spans: take @spans }
-}
-
-// A bad line may have been a low reading or a basket, so it counts against each batch that it could
-// belong to, by its place in the log or by its time.
-fn mark_doubtful(edit all: List<Batch>, bad_lines: [BadLine]) {
-  proved require is_by_line(bad_lines), every bad in bad_lines { bad.line >= 1 }
-  claim all.size == (old all).size
-  claim every at, batch in all {
-    batch == Batch { ..(old all)[at], bad_lines: batch.bad_lines }
-  }
-
-  claim every at, batch in all { are_doubts(batch.bad_lines, bad_lines, old all, at) }
-
-  by_time = index_by_time(bad_lines)
-
-  // Any line after the cooker's previous batch last changed phase could have loaded this one.
-  var last_change = Map<Text, Int>()
-  for at, edit batch in all {
-    // The batches before this one are marked, and `last_change` covers just those.
-    invariant are_last_changes(last_change, old all, at)
-    invariant every done in 0..at { are_doubts(all[done].bad_lines, bad_lines, old all, done) }
-
-    after = last_change.get(batch.cooker) else 0
-    batch.bad_lines = doubts_about(batch, after, bad_lines, by_time)
-    if batch.phases.last() is some(change) {
-      last_change[batch.cooker] = max(after, change.stamp.line)
-    }
-  }
-}
-
-// Returns each time of each bad line, with that line's position, in order of time.
-fn index_by_time(bad_lines: [BadLine]) -> List<(Moment, Size)> {
-  claim is_index_of(result, bad_lines)
-
-  var by_time = List<(Moment, Size)>()
-  for position, bad in bad_lines { by_time.append(bad.times.map(at => (at, position))) }
-
-  by_time.sort()
-  by_time
-}
-
-// Returns the bad lines from `after` to the batch's end, and then those of the batch's own time,
-// for as long as there's room.
-fn doubts_about(
-  batch: Batch,
-  after: Int,
-  bad_lines: [BadLine],
-  by_time: [(Moment, Size)],
-) -> List<Int> {
-  proved require is_by_line(bad_lines), is_index_of(by_time, bad_lines)
-  claim are_near(result, bad_lines, batch, after)
-
-  from = bad_lines.partition_point(bad => bad.line <= after)
-  to = bad_lines.partition_point(bad => bad.line <= (batch.ended_on else bad.line))
-  var lines = List<Int>()
-  for position in from..to {
-    invariant every done in from..position {
-      if could_be_about(bad_lines[done], batch.cooker) { lines.has(bad_lines[done].line) }
-    }
-
-    if could_be_about(bad_lines[position], batch.cooker) { lines.push(bad_lines[position].line) }
-    if lines.size == max_bad_lines { return lines }
-  }
-
-  (first, end) = during(batch, by_time, pair => pair.0)
-  for at in first..end {
-    invariant lines.size < max_bad_lines
-    invariant every line in lines {
-      any bad in bad_lines { bad.line == line and is_near(bad, batch, after) }
-    }
-
-    invariant every done in from..to {
-      if could_be_about(bad_lines[done], batch.cooker) { lines.has(bad_lines[done].line) }
-    }
-
-    invariant every done in first..at {
-      if could_be_about(bad_lines[by_time[done].1], batch.cooker) {
-        lines.has(bad_lines[by_time[done].1].line)
-      }
-    }
-
-    bad = bad_lines[by_time[at].1]
-    if could_be_about(bad, batch.cooker) { lines.push_unique(bad.line) }
-    if lines.size == max_bad_lines { break }
-  }
-
-  lines.sort()
-  lines
-}
-
-fn could_be_about(bad: BadLine, cooker: Str) -> Bool {
-  named = bad.cooker else return true
-  named == cooker
 }
 
 // Returns the readings that fall in no batch, since a mistyped cooker or date could hide a low one.
@@ -286,7 +195,7 @@ fn place_manual_readings(
   proved require every batch in all { batch.readings.manual.is_empty() }
   claim all.size == (old all).size
   claim every at, batch in all {
-    is_same_cook(batch, (old all)[at]) and batch.bad_lines == (old all)[at].bad_lines
+    faithful.is_same_cook(batch, (old all)[at]) and batch.bad_lines == (old all)[at].bad_lines
   }
 
   claim every batch in all { faithful.has_manual_readings(batch, lines) }
@@ -350,7 +259,7 @@ fn sort_entries(edit manual: Map<Text, List<ManualEntry>>, lines: ProofOnly<List
 // Gives the batch those of its cooker's entries that are of its own time.
 fn place_entries(edit batch: Batch, edit entries: List<ManualEntry>) {
   proved require is_by_time(entries), batch.readings.manual.is_empty()
-  claim is_same_cook(batch, old batch) and batch.bad_lines == old batch.bad_lines
+  claim faithful.is_same_cook(batch, old batch) and batch.bad_lines == old batch.bad_lines
   claim entries.size == (old entries).size
   claim every at, entry in entries {
     entry.reading == (old entries)[at].reading
@@ -363,17 +272,9 @@ fn place_entries(edit batch: Batch, edit entries: List<ManualEntry>) {
       == (has_entry(entries, reading) and batch.start <= reading.stamp.at <= batch.end)
   }
 
-  (first, end) = during(batch, entries, entry => entry.reading.stamp.at)
+  (first, end) = batch.range_during(entries, entry => entry.reading.stamp.at)
   for edit entry in entries[first..end] {
     batch.readings.manual.push(entry.reading)
     entry.is_placed = true
   }
-}
-
-// Returns the range of the items from the batch's start to its end inclusive. They have to be in
-// order of time.
-fn during<T>(batch: Batch, items: [T], time_of: fn(T) -> Moment) -> (Int, Int) {
-  first = items.partition_point(item => time_of(item) < batch.start)
-  end = items.partition_point(item => time_of(item) <= batch.end)
-  (first, end)
 }

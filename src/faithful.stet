@@ -213,3 +213,9 @@ pub spec fn has_manual_readings(batch: Batch, lines: [Line]) -> Bool {
         and batch.start <= reading.stamp.at <= batch.end)
   }
 }
+
+// Whether two batches differ only in their manual readings and bad lines.
+pub spec fn is_same_cook(a: Batch, b: Batch) -> Bool {
+  a.readings.recorded == b.readings.recorded
+    and a == Batch { ..b, readings: a.readings, bad_lines: a.bad_lines }
+}

@@ -173,3 +173,10 @@ pub spec fn are_doubts_of(batches: [Batch], lines: [Line]) -> Bool {
       })
   }
 }
+
+// Whether they're in the log's order.
+pub spec fn is_by_line(bad_lines: [BadLine]) -> Bool {
+  every at, bad in bad_lines {
+    every earlier in 0..at { bad_lines[earlier].line <= bad.line }
+  }
+}

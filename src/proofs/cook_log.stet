@@ -1,20 +1,14 @@
 // Why a log that has been read to its end is still faithful to its lines.
 part of cook_log
 
-// Whether two batches differ only in their manual readings and bad lines.
-spec fn is_same_cook(a: Batch, b: Batch) -> Bool {
-  a.readings.recorded == b.readings.recorded
-    and a == Batch { ..b, readings: a.readings, bad_lines: a.bad_lines }
-}
-
 proof fn mark_changes_nothing(before: Batch, after: Batch, lines: [Line]) {
-  require faithful.is_faithful(before, lines), is_same_cook(after, before)
+  require faithful.is_faithful(before, lines), faithful.is_same_cook(after, before)
   claim faithful.is_faithful(after, lines)
 }
 
 proof fn marks_change_nothing(before: [Batch], after: [Batch], lines: [Line]) {
   require faithful.are_batches_of(before, lines), after.size == before.size
-  require every at, batch in after { is_same_cook(batch, before[at]) }
+  require every at, batch in after { faithful.is_same_cook(batch, before[at]) }
   claim faithful.are_batches_of(after, lines)
 
   prove every at, batch in after { faithful.is_faithful(batch, lines) } by {
@@ -40,12 +34,6 @@ spec fn is_by_time(entries: [ManualEntry]) -> Bool {
   }
 }
 
-spec fn is_by_line(bad_lines: [BadLine]) -> Bool {
-  every at, bad in bad_lines {
-    every earlier in 0..at { bad_lines[earlier].line <= bad.line }
-  }
-}
-
 // Whether each cooker that has records of its own is mapped to the latest of their times.
 spec fn are_latest_times(latest_times: Map<Text, Moment>, lines: [Line]) -> Bool {
   (every line in lines {
@@ -61,44 +49,6 @@ spec fn are_latest_times(latest_times: Map<Text, Moment>, lines: [Line]) -> Bool
           and record.stamp.at == latest
       }
     }
-}
-
-// Whether a line is known to be bad as soon as it's read.
-spec fn is_found_at_once(line: Line, lines: [Line]) -> Bool {
-  line is :bad(_) or (line is :record(record) and untrusted.is_late(record, lines))
-}
-
-spec fn is_about(bad: BadLine, line: Line) -> Bool {
-  match line {
-    :blank => false
-    :bad(unread) => bad == unread
-    :record(record) => bad.line == record.stamp.line
-      and bad.cooker == record.cooker
-      and bad.times == [record.stamp.at]
-  }
-}
-
-spec fn are_found_so_far(bad_lines: [BadLine], lines: [Line]) -> Bool {
-  opaque
-  (every bad in bad_lines {
-    1 <= bad.line <= lines.size and is_about(bad, lines[bad.line - 1])
-  })
-    and every at, line in lines {
-      untrusted.reports(bad_lines, at + 1) == is_found_at_once(line, lines)
-    }
-}
-
-proof fn one_more_line(before: [BadLine], after: [BadLine], lines: [Line], line: Line) {
-  require faithful.is_numbered(lines + [line]), are_found_so_far(before, lines), is_by_line(before)
-  require if is_found_at_once(line, lines) {
-    after.size == before.size + 1
-      and after[..before.size] == before
-      and is_about(after[before.size], line)
-  } else {
-    after == before
-  }
-
-  claim are_found_so_far(after, lines + [line]) and is_by_line(after)
 }
 
 spec fn are_strays(bad_lines: [BadLine], lines: [Line], all: [Batch]) -> Bool {
@@ -177,76 +127,6 @@ proof fn has_its_entry(
   require are_entries_of(manual, lines),
     faithful.is_logged(lines, faithful.manual_record(cooker, reading))
   claim manual.get(cooker) is some(entries) and has_entry(entries, reading)
-}
-
-spec fn is_index_of(by_time: [(Moment, Size)], bad_lines: [BadLine]) -> Bool {
-  (every at, pair in by_time {
-    every earlier in 0..at { by_time[earlier].0 <= pair.0 }
-  })
-    and (every pair in by_time {
-      pair.1 < bad_lines.size and bad_lines[pair.1].times.has(pair.0)
-    })
-    and every position, bad in bad_lines {
-      every at in bad.times {
-        any pair in by_time { pair.0 == at and pair.1 == position }
-      }
-    }
-}
-
-spec fn is_near(bad: BadLine, batch: Batch, after: Int) -> Bool {
-  (bad.cooker is none or bad.cooker == batch.cooker)
-    and (after < bad.line <= (batch.ended_on else bad.line)
-      or any at in bad.times { batch.start <= at <= batch.end })
-}
-
-spec fn are_near(doubts: [Int], bad_lines: [BadLine], batch: Batch, after: Int) -> Bool {
-  doubts.size <= max_bad_lines
-    and (every line in doubts {
-      any bad in bad_lines { bad.line == line and is_near(bad, batch, after) }
-    })
-    and (doubts.size == max_bad_lines or every bad in bad_lines {
-      if is_near(bad, batch, after) { doubts.has(bad.line) }
-    })
-}
-
-// Whether each cooker is mapped to the last change of phase in its batches before `end`.
-spec fn are_last_changes(last_change: Map<Text, Int>, all: [Batch], end: Int) -> Bool {
-  0 <= end <= all.size
-    and (every at in 0..end {
-      if all[at].phases.last() is some(change) {
-        change.stamp.line <= (last_change.get(all[at].cooker) else 0)
-      }
-    })
-    and every cooker, line in last_change {
-      line == 0 or any at in 0..end {
-        all[at].cooker == cooker
-          and all[at].phases.last() is some(change)
-          and change.stamp.line == line
-      }
-    }
-}
-
-spec fn are_doubts(doubts: [Int], bad_lines: [BadLine], all: [Batch], at: Int) -> Bool {
-  opaque
-  doubts.size <= max_bad_lines
-    and (every line in doubts {
-      any bad in bad_lines {
-        bad.line == line and untrusted.could_belong(line, bad.cooker, bad.times, all, at)
-      }
-    })
-    and (doubts.size == max_bad_lines or every bad in bad_lines {
-      if untrusted.could_belong(bad.line, bad.cooker, bad.times, all, at) { doubts.has(bad.line) }
-    })
-}
-
-proof fn doubts_are_right(found: [BadLine], before: [Batch], after: [Batch], lines: [Line]) {
-  require faithful.is_numbered(lines), are_found_so_far(found, lines), after.size == before.size
-  require every at, batch in after {
-    is_same_cook(batch, before[at]) and are_doubts(batch.bad_lines, found, before, at)
-  }
-
-  claim untrusted.are_doubts_of(after, lines)
-  claim every batch in after { batch.bad_lines.size <= max_bad_lines }
 }
 
 spec fn knows_empty_cookers(rebuilder: Rebuilder, lines: [Line]) -> Bool {
