@@ -5,6 +5,7 @@ part proofs/cook_log
 import ./batches { Batch, Rebuilder }
 import ./doubts
 import ./faithful
+import ./manual_readings { ManualEntry }
 import ./neighbours { Span }
 import ./readings { ManualReading, boiling_point }
 import ./records { BadLine, Fault, Line, Record }
@@ -31,14 +32,12 @@ pub type CookLog {
   // However many batches a wrong clock makes overlap, they can't each hold the log's bad lines.
   claim every batch in @batches { batch.bad_lines.size <= stated.bad_lines_per_batch }
 
-data ManualEntry { reading: ManualReading, text: Text, is_placed: Bool = false }
-
 pub type LogReader {
   pub readonly lines: ProofOnly<List<Line>> = proof_only([]),
   lines_read: Int = 0,
   rebuilder: Rebuilder,
-  latest_times: Map<Text, Moment> = Map(),       // Of each cooker's own records.
-  manual: Map<Text, List<ManualEntry>> = Map(),  // Held until the end, as they may be entered late.
+  latest_times: Map<Text, Moment> = Map(),  // Of each cooker's own records.
+  manual: Map<Text, List<ManualEntry>> = Map(),
   bad_lines: List<BadLine> = [],
   hot_cookers: Set<Text> = Set(),  // Those that are in a run of hot readings with no batch.
   hot_lines: List<BadLine> = [],   // Kept apart, as they count against no batch.
@@ -46,8 +45,8 @@ pub type LogReader {
 }
   claim @lines_read == @lines.size and faithful.is_numbered(@lines)
   claim faithful.are_batches_of(@rebuilder.batches, @lines)
-  claim are_entries_of(@manual, @lines)
-  claim is_none_placed(@manual)
+  claim manual_readings.are_entries_of(@manual, @lines)
+  claim manual_readings.is_none_placed(@manual)
   claim are_latest_times(@latest_times, @lines)
   claim doubts.are_found_so_far(@bad_lines, @lines) and untrusted.is_by_line(@bad_lines)
   claim knows_empty_cookers(@rebuilder, @lines)
@@ -174,7 +173,7 @@ pub fn LogReader.finish(take self) -> CookLog {
   spec rebuilt = all
   doubts.mark(edit all, bad_lines)
   spec found = bad_lines
-  strays = place_manual_readings(edit all, take @manual, lines)
+  strays = manual_readings.place(edit all, take @manual, lines)
   bad_lines.append(strays)
   bad_lines.append(take @hot_lines)
   bad_lines.sort_by(bad => bad.line)
@@ -182,99 +181,4 @@ pub fn LogReader.finish(take self) -> CookLog {
   proof doubts.marks_are_right(found, rebuilt, all, lines)
   proof no_heat_is_missed(bad_lines, lines, all)
   CookLog { lines, batches: all, bad_lines, spans: take @spans }
-}
-
-// Returns the readings that fall in no batch, since a mistyped cooker or date could hide a low one.
-fn place_manual_readings(
-  edit all: List<Batch>,
-  take manual: Map<Text, List<ManualEntry>>,
-  lines: ProofOnly<List<Line>>,
-) -> List<BadLine> {
-  proved require faithful.is_numbered(lines), are_entries_of(manual, lines)
-  proved require is_none_placed(manual)
-  proved require every batch in all { batch.readings.manual.is_empty() }
-  claim all.size == (old all).size
-  claim every at, batch in all {
-    faithful.is_same_cook(batch, (old all)[at]) and batch.bad_lines == (old all)[at].bad_lines
-  }
-
-  claim every batch in all { faithful.has_manual_readings(batch, lines) }
-  claim are_strays(result, lines, all)
-
-  sort_entries(edit manual, lines)
-  spec before = all
-  for at, edit batch in all {
-    invariant are_entries_of(manual, lines)
-    invariant every _, entries in manual { is_by_time(entries) }
-    invariant every cooker, entries in manual {
-      every entry in entries {
-        entry.is_placed == any i in 0..at {
-          faithful.was_running(before[i], faithful.manual_record(cooker, entry.reading))
-        }
-      }
-    }
-
-    invariant every i in 0..at { faithful.has_manual_readings(all[i], lines) }
-    invariant every i in at..all.size { all[i].readings.manual.is_empty() }
-
-    edit entries = manual.get(batch.cooker) else continue
-    place_entries(edit batch, edit entries)
-  }
-
-  strays = list_strays(manual)
-  proof unplaced_are_strays(strays, manual, lines, all)
-  strays
-}
-
-fn list_strays(manual: Map<Text, List<ManualEntry>>) -> List<BadLine> {
-  claim lists_unplaced(result, manual)
-
-  var strays = List<BadLine>()
-  for _, entries in manual { strays.append(unplaced(entries)) }
-  strays
-}
-
-fn unplaced(entries: [ManualEntry]) -> List<BadLine> {
-  claim every bad in result { has_unplaced(entries, bad.line) }
-  claim every entry in entries {
-    entry.is_placed or untrusted.reports(result, entry.reading.stamp.line)
-  }
-
-  entries.filter(entry => not entry.is_placed).map(entry => {
-    stamp = entry.reading.stamp
-    BadLine { line: stamp.line, text: entry.text, fault: :in_no_batch, times: [stamp.at] }
-  })
-}
-
-fn sort_entries(edit manual: Map<Text, List<ManualEntry>>, lines: ProofOnly<List<Line>>) {
-  proved require are_entries_of(manual, lines)
-  proved require is_none_placed(manual)
-  claim are_entries_of(manual, lines)
-  claim is_none_placed(manual)
-  claim every _, entries in manual { is_by_time(entries) }
-
-  for _, edit entries in manual { entries.sort_by(entry => entry.reading.stamp.at) }
-}
-
-// Gives the batch those of its cooker's entries that are of its own time.
-fn place_entries(edit batch: Batch, edit entries: List<ManualEntry>) {
-  proved require is_by_time(entries), batch.readings.manual.is_empty()
-  claim faithful.is_same_cook(batch, old batch) and batch.bad_lines == old batch.bad_lines
-  claim entries.size == (old entries).size
-  claim every at, entry in entries {
-    entry.reading == (old entries)[at].reading
-      and entry.is_placed
-        == ((old entries)[at].is_placed or batch.start <= entry.reading.stamp.at <= batch.end)
-  }
-
-  claim every reading: ManualReading {
-    batch.readings.manual.has(reading)
-      == (has_entry(entries, reading) and batch.start <= reading.stamp.at <= batch.end)
-  }
-
-  (first, end) = batch.range_during(entries, entry => entry.reading.stamp.at)
-  for edit entry in entries[first..end] {
-    batch.readings.manual.push(entry.reading)
-    entry.is_placed = true
-  }
 }
