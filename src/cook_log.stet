@@ -5,9 +5,10 @@ part proofs/cook_log
 import ./batches { Batch, Rebuilder }
 import ./doubts
 import ./faithful
+import ./hot_runs
 import ./manual_readings { ManualEntry }
 import ./neighbours { Span }
-import ./readings { ManualReading, boiling_point }
+import ./readings { ManualReading }
 import ./records { BadLine, Fault, Line, Record }
 import ./stated
 import ./untrusted
@@ -49,9 +50,9 @@ pub type LogReader {
   claim manual_readings.is_none_placed(@manual)
   claim are_latest_times(@latest_times, @lines)
   claim doubts.are_found_so_far(@bad_lines, @lines) and untrusted.is_by_line(@bad_lines)
-  claim knows_empty_cookers(@rebuilder, @lines)
-  claim are_hot_cookers(@hot_cookers, @lines)
-  claim are_hot_lines(@hot_lines, @lines)
+  claim hot_runs.knows_empty_cookers(@rebuilder, @lines)
+  claim hot_runs.are_hot_cookers(@hot_cookers, @lines)
+  claim hot_runs.are_hot_lines(@hot_lines, @lines)
   claim neighbours.are_spans_of(@spans, @lines)
 
 pub fn LogReader.new() -> LogReader {
@@ -74,29 +75,29 @@ pub fn LogReader.add_line(edit self, bytes: [u8]) {
   spec found = @bad_lines
   @lines_read += 1
   if bytes.trim().is_empty() {
-    proof heat_is_unchanged(@rebuilder, @hot_cookers, @hot_lines, @lines, :blank)
-    proof spans_stay(@spans, @lines, :blank)
+    proof hot_runs.heat_is_unchanged(@rebuilder, @hot_cookers, @hot_lines, @lines, :blank)
+    proof neighbours.spans_stay(@spans, @lines, :blank)
     @lines = proof_only(@lines + [:blank])
     return
   }
 
   record = records.parse(@lines_read, bytes) catch BadLine(bad) {
-    proof heat_is_unchanged(@rebuilder, @hot_cookers, @hot_lines, @lines, :bad(bad))
-    proof spans_stay(@spans, @lines, :bad(bad))
+    proof hot_runs.heat_is_unchanged(@rebuilder, @hot_cookers, @hot_lines, @lines, :bad(bad))
+    proof neighbours.spans_stay(@spans, @lines, :bad(bad))
     @lines = proof_only(@lines + [:bad(bad)])
     @bad_lines.push(bad)
     return
   }
 
-  proof spans_stay(@spans, @lines, :record(record))
+  proof neighbours.spans_stay(@spans, @lines, :record(record))
   if record.event is :manual(celsius, operator) {
     proof batches.pass_over(@rebuilder.batches, @lines, :record(record))
-    proof heat_is_unchanged(@rebuilder, @hot_cookers, @hot_lines, @lines, :record(record))
+    proof hot_runs.heat_is_unchanged(@rebuilder, @hot_cookers, @hot_lines, @lines, :record(record))
     reading = ManualReading { stamp: record.stamp, celsius, operator }
     @manual.get_or_insert(record.cooker, []).push(ManualEntry { reading, text: bytes.utf8_lossy() })
   } else {
     spec hot_so_far = @hot_lines
-    begins_hot_run = track_heat(edit @hot_cookers, record, @rebuilder, @lines)
+    begins_hot_run = hot_runs.track(edit @hot_cookers, record, @rebuilder, @lines)
     if check_order(edit @latest_times, record, bytes, @lines) is some(bad) {
       @bad_lines.push(bad)
     } else if begins_hot_run {
@@ -106,8 +107,8 @@ pub fn LogReader.add_line(edit self, bytes: [u8]) {
     }
 
     @rebuilder.add(record, @lines)
-    proof cookers_fill(@lines, :record(record))
-    proof one_more_hot_line(hot_so_far, @hot_lines, @lines, :record(record))
+    proof hot_runs.cookers_fill(@lines, :record(record))
+    proof hot_runs.one_more_hot_line(hot_so_far, @hot_lines, @lines, :record(record))
   }
 
   proof doubts.one_more_line(found, @bad_lines, @lines, :record(record))
@@ -138,28 +139,6 @@ fn check_order(
   bad_record(record, bytes, :out_of_order)
 }
 
-// Returns whether the record begins a run of hot readings from an empty cooker.
-fn track_heat(
-  edit hot_cookers: Set<Text>,
-  record: Record,
-  rebuilder: Rebuilder,
-  lines: ProofOnly<List<Line>>,
-) -> Bool {
-  proved require are_hot_cookers(hot_cookers, lines), knows_empty_cookers(rebuilder, lines)
-  proved require faithful.is_next_line(record, lines), record.event is not :manual(_, _)
-  claim are_hot_cookers(hot_cookers, lines + [:record(record)])
-  claim result == untrusted.begins_hot_run(record, lines + [:record(record)])
-
-  proof runs_go_on(lines, :record(record))
-  if record.event is :temperature(celsius) and celsius > boiling_point {
-    return not rebuilder.has_open_batch(record.cooker) and hot_cookers.add(record.cooker)
-  }
-
-  // Any other record ends a run, but for `done`, which begins no batch.
-  if record.event != :phase(:done) { _ = hot_cookers.swap_remove(record.cooker) }
-  false
-}
-
 fn bad_record(record: Record, bytes: [u8], fault: Fault) -> BadLine {
   Record { stamp, cooker, .. } = record
   BadLine { line: stamp.line, text: bytes.utf8_lossy(), fault, times: [stamp.at], cooker }
@@ -179,6 +158,6 @@ pub fn LogReader.finish(take self) -> CookLog {
   bad_lines.sort_by(bad => bad.line)
   proof marks_change_nothing(rebuilt, all, lines)
   proof doubts.marks_are_right(found, rebuilt, all, lines)
-  proof no_heat_is_missed(bad_lines, lines, all)
+  proof hot_runs.no_heat_is_missed(bad_lines, lines, all)
   CookLog { lines, batches: all, bad_lines, spans: take @spans }
 }

@@ -45,16 +45,3 @@ test "bad lines are listed in the log's order, whenever they were found to be ba
   expect faults(log)
     == [(1, :in_no_batch), (2, :in_no_batch), (4, :bad_time), (5, :in_no_batch), (6, :out_of_order)]
 }
-
-test "a run of hot readings outlasts a manual reading, a done and a line that can't be read" {
-  between = each("06:01,R1,MANUAL,20,Ann", "06:01,R1,PHASE,done", "06:01,R1,TEMP,ERR")
-  log = read_log("06:00,R1,TEMP,121\n{between}\n06:02,R1,TEMP,121")
-  expect faults(log).filter(pair => pair.0 != 2) == [(1, :hot_and_empty)]
-}
-
-test "an empty cooker's hot reading counts against a batch only if it's out of order" {
-  expect doubts_by_batch(log_with(4, "06:30,R1,TEMP,121")) == [[], [], []]
-  expect faults(log_with(4, "06:30,R1,TEMP,121")) == [(4, :hot_and_empty)]
-  expect doubts_by_batch(log_with(4, "06:29,R1,TEMP,121")) == [[4], [], [4]]
-  expect faults(log_with(4, "06:29,R1,TEMP,121")) == [(4, :out_of_order)]
-}

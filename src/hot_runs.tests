@@ -1,7 +1,21 @@
 // Tests the reports of a cooker that's above 100 C with no batch.
 import server/scenarios { CommandResult }
 import ./models/paced_logs { Row, Wait, check_paced_log }
+import ./test_helpers/logs { doubts_by_batch, faults, log_with, read_log }
 import ./test_helpers/whole_command { beans_plan, expect_review }
+
+test "a run of hot readings outlasts a manual reading, a done and a line that can't be read" {
+  between = each("06:01,R1,MANUAL,20,Ann", "06:01,R1,PHASE,done", "06:01,R1,TEMP,ERR")
+  log = read_log("06:00,R1,TEMP,121\n{between}\n06:02,R1,TEMP,121")
+  expect faults(log).filter(pair => pair.0 != 2) == [(1, :hot_and_empty)]
+}
+
+test "an empty cooker's hot reading counts against a batch only if it's out of order" {
+  expect doubts_by_batch(log_with(4, "06:30,R1,TEMP,121")) == [[], [], []]
+  expect faults(log_with(4, "06:30,R1,TEMP,121")) == [(4, :hot_and_empty)]
+  expect doubts_by_batch(log_with(4, "06:29,R1,TEMP,121")) == [[4], [], [4]]
+  expect faults(log_with(4, "06:29,R1,TEMP,121")) == [(4, :out_of_order)]
+}
 
 test "an empty cooker above 100 C is reported once for each run, and against no batch"
     with scenarios {

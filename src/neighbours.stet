@@ -3,6 +3,8 @@
 part proofs/neighbours
 
 import time { Date }
+import ./faithful
+import ./hot_runs
 import ./records { Line, Record }
 import ./untrusted { date_on, has_neighbour_on, has_neighbours, is_neighbour, is_sound }
 

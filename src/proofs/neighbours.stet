@@ -29,3 +29,25 @@ spec fn has_neighbour_from(lines: [Line], line: Int, from: Int) -> Bool {
     is_neighbour(lines, line, other) and (from <= other < line or line < other <= from)
   }
 }
+
+// One more line makes no difference to which are sound before it, or to the spans unless it's
+// sound.
+pub proof fn spans_stay(spans: [Span], lines: [Line], line: Line) {
+  spec longer = lines + [line]
+
+  require faithful.is_numbered(longer), are_spans_of(spans, lines)
+
+  claim goes_on(lines, longer)
+  claim is_sound(longer, longer.size)
+    == (line is :record(record)
+      and record.event is not :manual(_, _)
+      and not untrusted.is_late(record, lines)
+      and not untrusted.begins_hot_run(record, longer))
+  claim is_sound(longer, longer.size) or are_spans_of(spans, longer)
+
+  prove every earlier in 1..=lines.size {
+    is_sound(longer, earlier) == is_sound(lines, earlier)
+  } by {
+    if lines[earlier - 1] is :record(record) { hot_runs.stays_first(record, lines, line) }
+  }
+}
