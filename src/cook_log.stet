@@ -11,6 +11,7 @@ import ./neighbours { Span }
 import ./readings { ManualReading }
 import ./records { BadLine, Fault, Line, Record }
 import ./stated
+import ./time_order
 import ./untrusted
 
 // A log that has been read to its end. Its claims tie all that it holds to its lines, and only
@@ -48,7 +49,7 @@ pub type LogReader {
   claim faithful.are_batches_of(@rebuilder.batches, @lines)
   claim manual_readings.are_entries_of(@manual, @lines)
   claim manual_readings.is_none_placed(@manual)
-  claim are_latest_times(@latest_times, @lines)
+  claim time_order.are_latest_times(@latest_times, @lines)
   claim doubts.are_found_so_far(@bad_lines, @lines) and untrusted.is_by_line(@bad_lines)
   claim hot_runs.knows_empty_cookers(@rebuilder, @lines)
   claim hot_runs.are_hot_cookers(@hot_cookers, @lines)
@@ -98,8 +99,8 @@ pub fn LogReader.add_line(edit self, bytes: [u8]) {
   } else {
     spec hot_so_far = @hot_lines
     begins_hot_run = hot_runs.track(edit @hot_cookers, record, @rebuilder, @lines)
-    if check_order(edit @latest_times, record, bytes, @lines) is some(bad) {
-      @bad_lines.push(bad)
+    if time_order.track(edit @latest_times, record, @lines) {
+      @bad_lines.push(bad_record(record, bytes, :out_of_order))
     } else if begins_hot_run {
       @hot_lines.push(bad_record(record, bytes, :hot_and_empty))
     } else {
@@ -113,30 +114,6 @@ pub fn LogReader.add_line(edit self, bytes: [u8]) {
 
   proof doubts.one_more_line(found, @bad_lines, @lines, :record(record))
   @lines = proof_only(@lines + [:record(record)])
-}
-
-// Sorting a cooker's records would hide a clock that was set back, and could fill one batch's gap
-// with another's readings. So a late record is used where it stands, and reported.
-fn check_order(
-  edit latest_times: Map<Text, Moment>,
-  record: Record,
-  bytes: [u8],
-  lines: ProofOnly<List<Line>>,
-) -> BadLine? {
-  proved require are_latest_times(latest_times, lines), faithful.is_next_line(record, lines)
-  proved require record.event is not :manual(_, _)
-  claim are_latest_times(latest_times, lines + [:record(record)])
-  claim (result is not none) == untrusted.is_late(record, lines)
-  claim if result is some(bad) { doubts.is_about(bad, :record(record)) }
-
-  Record { stamp, cooker, .. } = record
-  edit latest = latest_times.get_or_insert(cooker, stamp.at)
-  if stamp.at >= latest {
-    latest = stamp.at
-    return none
-  }
-
-  bad_record(record, bytes, :out_of_order)
 }
 
 fn bad_record(record: Record, bytes: [u8], fault: Fault) -> BadLine {

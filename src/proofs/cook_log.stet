@@ -15,20 +15,3 @@ proof fn marks_change_nothing(before: [Batch], after: [Batch], lines: [Line]) {
     mark_changes_nothing(before[at], batch, lines)
   }
 }
-
-// Whether each cooker that has records of its own is mapped to the latest of their times.
-spec fn are_latest_times(latest_times: Map<Text, Moment>, lines: [Line]) -> Bool {
-  (every line in lines {
-    if line is :record(record) and record.event is not :manual(_, _) {
-      latest_times.get(record.cooker) is some(latest) and record.stamp.at <= latest
-    }
-  })
-    and every cooker, latest in latest_times {
-      any line in lines {
-        line is :record(record)
-          and record.event is not :manual(_, _)
-          and record.cooker == cooker
-          and record.stamp.at == latest
-      }
-    }
-}
