@@ -1,5 +1,4 @@
-// Turns the lines of the cookers' log into batches, and works out which batches a bad line puts in
-// doubt.
+// Reads the cookers' log a line at a time, and hands each record to the modules that follow it.
 part proofs/cook_log
 
 import ./batches { Batch, Rebuilder }
@@ -73,47 +72,49 @@ pub fn LogReader.add_line(edit self, bytes: [u8]) {
       and if records.parse(number, bytes) fails BadLine(bad) { @lines[number - 1] == :bad(bad) }
   }
 
-  spec found = @bad_lines
   @lines_read += 1
-  if bytes.trim().is_empty() {
-    proof hot_runs.heat_is_unchanged(@rebuilder, @hot_cookers, @hot_lines, @lines, :blank)
-    proof neighbours.spans_stay(@spans, @lines, :blank)
-    @lines = proof_only(@lines + [:blank])
-    return
+  line = read_line(@lines_read, bytes)
+  match line {
+    :blank => {}
+    :bad(bad) => @bad_lines.push(bad)
+    :record(record) if record.event is :manual(celsius, operator) => {
+      reading = ManualReading { stamp: record.stamp, celsius, operator }
+      manual_readings.hold(edit @manual, record.cooker, reading, bytes)
+    }
+    :record(record) => {
+      is_late = time_order.track(edit @latest_times, record, @lines)
+      begins_hot_run = hot_runs.track(edit @hot_cookers, record, @rebuilder, @lines)
+      if is_late {
+        @bad_lines.push(bad_record(record, bytes, :out_of_order))
+      } else if begins_hot_run {
+        @hot_lines.push(bad_record(record, bytes, :hot_and_empty))
+      } else {
+        neighbours.add(edit @spans, record, @lines)
+      }
+
+      @rebuilder.add(record, @lines)
+    }
   }
 
-  record = records.parse(@lines_read, bytes) catch BadLine(bad) {
-    proof hot_runs.heat_is_unchanged(@rebuilder, @hot_cookers, @hot_lines, @lines, :bad(bad))
-    proof neighbours.spans_stay(@spans, @lines, :bad(bad))
-    @lines = proof_only(@lines + [:bad(bad)])
-    @bad_lines.push(bad)
-    return
-  }
-
-  proof neighbours.spans_stay(@spans, @lines, :record(record))
-  if record.event is :manual(celsius, operator) {
-    proof batches.pass_over(@rebuilder.batches, @lines, :record(record))
-    proof hot_runs.heat_is_unchanged(@rebuilder, @hot_cookers, @hot_lines, @lines, :record(record))
-    reading = ManualReading { stamp: record.stamp, celsius, operator }
-    @manual.get_or_insert(record.cooker, []).push(ManualEntry { reading, text: bytes.utf8_lossy() })
-  } else {
-    spec hot_so_far = @hot_lines
-    begins_hot_run = hot_runs.track(edit @hot_cookers, record, @rebuilder, @lines)
-    if time_order.track(edit @latest_times, record, @lines) {
-      @bad_lines.push(bad_record(record, bytes, :out_of_order))
-    } else if begins_hot_run {
-      @hot_lines.push(bad_record(record, bytes, :hot_and_empty))
-    } else {
-      neighbours.add(edit @spans, record, @lines)
+  // Each part is still right about the log, whether or not the line reached it.
+  proof {
+    if line is :record(record) and record.event is :manual(_, _) {
+      batches.pass_over(@rebuilder.batches, @lines, line)
     }
 
-    @rebuilder.add(record, @lines)
-    proof hot_runs.cookers_fill(@lines, :record(record))
-    proof hot_runs.one_more_hot_line(hot_so_far, @hot_lines, @lines, :record(record))
+    doubts.one_more_line(old @bad_lines, @bad_lines, @lines, line)
+    hot_runs.one_more_hot_line(old @hot_lines, @hot_lines, @lines, line)
+    hot_runs.cookers_fill(@lines, line)
+    hot_runs.runs_go_on(@lines, line)
+    neighbours.spans_stay(old @spans, @lines, line)
   }
 
-  proof doubts.one_more_line(found, @bad_lines, @lines, :record(record))
-  @lines = proof_only(@lines + [:record(record)])
+  @lines = proof_only(@lines + [line])
+}
+
+fn read_line(number: Int, bytes: [u8]) -> Line {
+  if bytes.trim().is_empty() { return :blank }
+  :record(records.parse(number, bytes) catch BadLine(bad) { return :bad(bad) })
 }
 
 fn bad_record(record: Record, bytes: [u8], fault: Fault) -> BadLine {

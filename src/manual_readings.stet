@@ -37,6 +37,15 @@ pub spec fn are_strays(bad_lines: [BadLine], lines: [Line], all: [Batch]) -> Boo
   }
 }
 
+pub fn hold(
+  edit manual: Map<Text, List<ManualEntry>>,
+  cooker: Str,
+  take reading: ManualReading,
+  bytes: [u8],
+) {
+  manual.get_or_insert(cooker, []).push(ManualEntry { reading, text: bytes.utf8_lossy() })
+}
+
 // Returns the readings that fall in no batch, since a mistyped cooker or date could hide a low one.
 pub fn place(
   edit all: List<Batch>,

@@ -32,10 +32,12 @@ pub spec fn are_spans_of(spans: [Span], lines: [Line]) -> Bool {
 // Takes a sound line. `lines` is the log before it.
 pub fn add(edit spans: List<Span>, record: Record, lines: ProofOnly<List<Line>>) {
   spec longer = lines + [:record(record)]
-  proved require are_spans_of(spans, lines), goes_on(lines, longer)
-  proved require record.stamp.line == longer.size, is_sound(longer, longer.size)
+  proved require are_spans_of(spans, lines), faithful.is_next_line(record, lines)
+  proved require record.event is not :manual(_, _), not untrusted.is_late(record, lines)
+  proved require not untrusted.begins_hot_run(record, longer)
   claim are_spans_of(spans, longer)
 
+  proof spans_stay(spans, lines, :record(record))
   stamp = record.stamp
   date = stamp.date()
   if edit spans.last() is some(span) and span.date == date {

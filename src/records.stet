@@ -46,7 +46,7 @@ pub fn BadLine.date(self) -> time.Date? {
   time.Date.parse(unmarked.bytes.trim_chars(padding).first_items("2027-01-08".size))
 }
 
-// What a line of the log was read as. Only claims keep these.
+// What a line of the log was read as. Only claims keep a list of these.
 pub type Line = blank | bad(BadLine) | record(Record)
 
 pub fn parse(line: Int, bytes: [u8]) -> Record {

@@ -19,7 +19,7 @@ spec fn is_hot_after(lines: [Line], line: Line, cooker: Text) -> Bool {
   }
 }
 
-proof fn runs_go_on(lines: [Line], line: Line) {
+pub proof fn runs_go_on(lines: [Line], line: Line) {
   claim every cooker: Text {
     untrusted.is_in_hot_run(lines + [line], cooker, lines.size + 2)
       == is_hot_after(lines, line, cooker)
@@ -69,28 +69,6 @@ pub proof fn one_more_hot_line(before: [BadLine], after: [BadLine], lines: [Line
   prove every earlier in lines { is_hot_line(earlier, longer) == is_hot_line(earlier, lines) } by {
     if earlier is :record(record) { stays_first(record, lines, line) }
   }
-}
-
-// Only a cooker's own records bear on whether it's empty or hot.
-pub proof fn heat_is_unchanged(
-  rebuilder: Rebuilder,
-  hot_cookers: Set<Text>,
-  hot_lines: [BadLine],
-  lines: [Line],
-  line: Line,
-) {
-  spec longer = lines + [line]
-
-  require faithful.is_numbered(longer), knows_empty_cookers(rebuilder, lines)
-  require are_hot_cookers(hot_cookers, lines), are_hot_lines(hot_lines, lines)
-  require if line is :record(record) { record.event is :manual(_, _) }
-
-  claim knows_empty_cookers(rebuilder, longer)
-  claim are_hot_cookers(hot_cookers, longer) and are_hot_lines(hot_lines, longer)
-
-  cookers_fill(lines, line)
-  runs_go_on(lines, line)
-  one_more_hot_line(hot_lines, hot_lines, lines, line)
 }
 
 // A reading is in a batch if the lines before it say that its cooker has one.

@@ -2,7 +2,7 @@
 part of neighbours
 
 // Whether `longer` is the log with one more line, which makes no difference to those before it.
-pub spec fn goes_on(lines: [Line], longer: [Line]) -> Bool {
+spec fn goes_on(lines: [Line], longer: [Line]) -> Bool {
   longer.size == lines.size + 1 and every line in 1..=lines.size {
     is_sound(longer, line) == is_sound(lines, line)
       and date_on(longer, line) == date_on(lines, line)
