@@ -30,6 +30,7 @@ pub data Review {
   findings: List<Finding>,
   products: Map<Product, ProductResult>,
   long_silences: List<Silence>,
+  early_heat: Reading?,
   comparison: Comparison?,  // This is none if no tolerance was given.
 }
 
@@ -196,6 +197,7 @@ pub fn review(
   claim result.comparison == old comparison
   claim covers_each_product(result, batch, plan, settings.max_gap)
   claim silence.are_too_long(result.long_silences, batch, settings.max_silence)
+  claim (result.early_heat is none) == starts_unheated(batch)
 
   var products = Map<Product, ProductResult>()
   for at, basket in batch.baskets {
@@ -211,13 +213,14 @@ pub fn review(
   }
 
   long_silences = silence.longer_than(settings.max_silence, batch)
-  var found = findings(batch, long_silences)
+  early_heat = first_early_heat(batch)
+  var found = findings(batch, long_silences, early_heat)
   if comparison is some(compared)
       and recorder_finding(batch, compared, plan, settings.max_gap) is some(finding) {
     found.push(finding)
   }
 
-  Review { findings: found, products, long_silences, comparison }
+  Review { findings: found, products, long_silences, early_heat, comparison }
 }
 
 fn judge_product(
@@ -233,7 +236,8 @@ fn judge_product(
   :measured(requirement, stretch.longest(readings, requirement.minimum, max_gap))
 }
 
-fn findings(batch: Batch, long_silences: [Silence]) -> List<Finding> {
+fn findings(batch: Batch, long_silences: [Silence], early_heat: Reading?) -> List<Finding> {
+  proved require (early_heat is none) == starts_unheated(batch)
   claim result.is_empty() == (was_run_properly(batch) and long_silences.is_empty())
   claim not result.has(:read_high_next)
 
@@ -245,13 +249,13 @@ fn findings(batch: Batch, long_silences: [Silence]) -> List<Finding> {
   if batch.is_loaded_mid_cook { found.push(:loaded_mid_cook) }
   if not batch.bad_lines.is_empty() { found.push(:bad_lines) }
   if not long_silences.is_empty() { found.push(:fell_silent) }
-  if early_heat(batch) is not none { found.push(:hot_early) }
+  if early_heat is not none { found.push(:hot_early) }
   found
 }
 
 // Returns the recorder's first reading that's too hot for a batch that hasn't had a phase. It may
 // be from a cook whose PHASE lines were lost, and then the cook that follows is another load's.
-pub fn early_heat(batch: Batch) -> Reading? {
+fn first_early_heat(batch: Batch) -> Reading? {
   claim (result is none) == starts_unheated(batch)
 
   started = batch.phases.first()?.stamp.line

@@ -20,7 +20,7 @@ pub fn text(number: Int, batch: Batch, verdict: Review, settings: Settings) -> T
     }
   }
 
-  if review.early_heat(batch) is some(reading) {
+  if verdict.early_heat is some(reading) {
     page.add(
       "First hot reading: {temperature(reading.celsius)} at {time_and_line(reading.stamp)}\n"
     )
@@ -50,12 +50,8 @@ pub fn text(number: Int, batch: Batch, verdict: Review, settings: Settings) -> T
 
   if not verdict.long_silences.is_empty() {
     silences = verdict.long_silences.map(silence => span_row(silence.from, silence.to))
-    add_section(
-      edit page,
-      "Silences of more than {duration(settings.max_silence)}",
-      span_columns,
-      silences,
-    )
+    heading = "Silences of more than {duration(settings.max_silence)}"
+    add_section(edit page, heading, span_columns, silences)
   }
 
   manual_columns = ["Line", "Time", "Operator", "Reading", "Recorder"]
