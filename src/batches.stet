@@ -26,6 +26,9 @@ pub data Batch {
   bad_lines: List<Int> = [],  // The lines that put it in doubt, up to `max_bad_lines`.
 }
 
+// The number that people know a batch by, from its position among the whole log's.
+pub fn number_at(position: Size) -> Int { position + 1 }
+
 // Returns none while the batch is still being loaded.
 pub fn Batch.phase(self) -> Phase? { @phases.last()?.phase }
 

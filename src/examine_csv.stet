@@ -1,37 +1,28 @@
 // The list of what a qualified person must examine, for a spreadsheet.
 import csv
-import ./outcome { Outcome }
-import ./selection { Selection }
+import ./selection { ReviewedBatch, Selection }
 import ./wording
 
 // Besides the baskets, it has a row for each place where a basket may be missing from the records,
 // so that someone who works from this file alone misses nothing.
-pub fn text(result: Outcome, shown: Selection) -> Text {
+pub fn text(shown: Selection) -> Text {
   // Without a byte-order mark, Excel misreads letters outside ASCII.
   var file = "\u{feff}"
   add_row(edit file, ["line", "batch", "cooker", "basket", "product", "can_size", "reason"])
   for entry in shown.listed {
-    product = entry.basket.product
-    add_row(edit file, [
-      "{entry.basket.loaded.line}",
-      "{entry.batch + 1}",
-      result.log.batches[entry.batch].cooker,
-      entry.basket.id,
-      product.name,
-      product.can_size,
-      wording.reason(result.reviews[entry.batch], product),
-    ])
+    var cells = wording.basket_cells(entry)
+    cells.insert(0, "{entry.basket.loaded.line}")
+    add_row(edit file, cells)
   }
 
-  for at in shown.batches {
-    batch = result.log.batches[at]
+  for entry in shown.batches {
+    ReviewedBatch { number, batch, verdict } = entry
     if not batch.baskets.is_empty() { continue }
-    reason = result.reviews[at].findings.map(finding => finding.message).join("; ")
-    add_row(edit file, ["{batch.began.line}", "{at + 1}", batch.cooker, "", "", "", reason])
+    reason = verdict.findings.map(finding => finding.message).join("; ")
+    add_row(edit file, ["{batch.began.line}", "{number}", batch.cooker, "", "", "", reason])
   }
 
-  for at in shown.bad_lines {
-    bad = result.log.bad_lines[at]
+  for bad in shown.bad_lines {
     add_row(edit file, [
       "{bad.line}",
       "",
@@ -46,7 +37,9 @@ pub fn text(result: Outcome, shown: Selection) -> Text {
   file
 }
 
-fn add_row(edit file: Text, cells: [Text; 7]) {
+fn add_row(edit file: Text, cells: [Text]) {
+  proved require cells.size == 7
+
   var formats: List<csv.ColumnFormat> = [:general, :general]
   for name in cells[2..6] { formats.push(format_of(name)) }
   formats.push(:words)

@@ -6,7 +6,7 @@ import system
 import time
 import ./cook_log { CookLog, LogReader }
 import ./examine_csv
-import ./outcome { Outcome }
+import ./outcome
 import ./readings { TimeLimit }
 import ./schedule { InvalidSchedule, Schedule }
 import ./selection { Selection }
@@ -74,7 +74,7 @@ fn read_log(file: cli.FileOrDash) -> CookLog {
 
 // The folder appears whole or not at all. It's never one that's in use, since an earlier review may
 // have been signed, and its leftover sheets would be taken for this one's.
-fn save_review(folder: cli.File, result: Outcome, shown: Selection, summary_text: Str) {
+fn save_review(folder: cli.File, shown: Selection, summary_text: Str) {
   options = system.TreeOptions {
     max_total_bytes: Size.largest(),
     max_entries: Size.largest(),
@@ -84,11 +84,10 @@ fn save_review(folder: cli.File, result: Outcome, shown: Selection, summary_text
 
   file_trees.save_tree_with(folder.path(), options, (edit tree) => {
     tree.add_file("summary.txt", add => add(summary_text))
-    tree.add_file("examine.csv", add => add(examine_csv.text(result, shown)))
-    for at in shown.batches {
-      batch = result.log.batches[at]
-      page = sheet.text(at + 1, batch, result.reviews[at], result.settings)
-      tree.add_file("batch-{(at + 1).zero_pad(4)}.txt", add => add(page))
+    tree.add_file("examine.csv", add => add(examine_csv.text(shown)))
+    for entry in shown.batches {
+      page = sheet.text(entry, shown.settings)
+      tree.add_file("batch-{entry.number.zero_pad(4)}.txt", add => add(page))
     }
   }) catch e {
     if e.code == "exists" {
@@ -106,19 +105,19 @@ fn run(options: Options) -> Bool {
 
   plan = read_schedule(options.schedule)
   log = read_log(options.log)
-  result = outcome.assess(log, plan, options.settings())
-  shown = selection.select(result, options.day)
+  whole = outcome.assess(log, plan, options.settings())
+  shown = selection.select(whole, options.day)
   if options.day is some(day) and shown.is_empty() {
     fail Failure.refused("{options.log.text()}: the log has no batches on {day}")
   }
 
-  summary_text = summary.text(result, shown)
-  save_review(options.out, result, shown, summary_text)
+  summary_text = summary.text(shown)
+  save_review(options.out, shown, summary_text)
   io.write_stdout(summary_text) catch e {
     fail Failure.not_written("the review was saved, but not printed: {e.unquoted()}")
   }
 
-  shown.is_all_clear(result)
+  shown.is_all_clear()
 }
 
 fn report_error(exit_code: u8, message: Str) -> u8 {

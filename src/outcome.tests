@@ -22,7 +22,7 @@ fn listed_names(lines: [Text]) -> List<Text> {
 
 fn is_all_clear(lines: [Text]) -> Bool {
   whole = outcome_of(lines)
-  selection.select(whole, none).is_all_clear(whole)
+  selection.select(whole, none).is_all_clear()
 }
 
 test "a completed cook lists nothing" {

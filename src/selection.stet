@@ -1,7 +1,7 @@
 // Chooses what a review holds: one day's batches and bad lines, or the whole log's. Each batch has
 // been judged by the whole log before that, so the choice can't change its result.
 import time { Date }
-import ./batches { Batch }
+import ./batches { Basket, Batch }
 import ./cook_log { CookLog }
 import ./evidence
 import ./faithful
@@ -13,8 +13,20 @@ import ./schedule { Schedule }
 import ./settings { Settings }
 import ./untrusted
 
-// `batches` and `bad_lines` are positions in the whole log's, so that all keep their numbers.
-pub data Selection { day: Date?, batches: List<Size>, listed: List<Listed>, bad_lines: List<Size> }
+// `number` is the batch's number in the whole log, whichever day is shown.
+pub data ReviewedBatch { number: Int, batch: read Batch, verdict: read Review }
+
+pub data ListedBasket { basket: read Basket, owner: ReviewedBatch }
+
+// All that the sheets, the summary and the list are written from. It borrows from an Outcome, since
+// a copy of a month's readings or bad lines would double the memory that's used.
+pub data Selection {
+  day: Date?,
+  settings: Settings,
+  batches: List<ReviewedBatch>,
+  listed: List<ListedBasket>,
+  bad_lines: List<read BadLine>,
+}
 
 pub spec fn is_active_on(day: Date?, batch: Batch) -> Bool {
   (any basket in batch.baskets { day == basket.loaded.date() })
@@ -41,44 +53,78 @@ pub spec fn is_due_line(day: Date?, bad: BadLine, lines: [Line]) -> Bool {
   }
 }
 
-// Whether they're in order, with none twice and none from `end` on.
-pub spec fn are_rising(positions: [Size], end: Int) -> Bool {
-  every later, position in positions {
-    position < end and every earlier in 0..later { positions[earlier] < position }
+// Whether it's one of the whole log's batches, with its own number and its own review.
+pub spec fn is_from(whole: Outcome, entry: ReviewedBatch) -> Bool {
+  1 <= entry.number <= whole.log.batches.size == whole.reviews.size
+    and identical(entry.batch, whole.log.batches[entry.number - 1])
+    and identical(entry.verdict, whole.reviews[entry.number - 1])
+}
+
+// Whether the review has the batch that's at this position in the whole log.
+pub spec fn Selection.includes(self, at: Int) -> Bool {
+  any entry in @batches { entry.number == at + 1 }
+}
+
+pub spec fn Selection.lists(self, wanted: Listed) -> Bool {
+  any entry in @listed {
+    entry.owner.number == wanted.batch + 1 and entry.basket == wanted.basket
   }
 }
 
 pub fn select(whole: Outcome, day: Date?) -> Selection {
   proved require whole.reviews.size == whole.log.batches.size
-  claim result.day == day
-  claim are_rising(result.batches, whole.log.batches.size)
+  claim result.day == day and result.settings == whole.settings
+
+  // It has just the batches that are due, in order and with none twice.
   claim every at, batch in whole.log.batches {
-    result.batches.has(at) == is_due_batch(day, batch, whole.reviews[at])
+    result.includes(at) == is_due_batch(day, batch, whole.reviews[at])
   }
 
-  claim every at in result.batches { is_due_batch(day, whole.log.batches[at], whole.reviews[at]) }
+  claim every later, entry in result.batches {
+    is_from(whole, entry)
+      and every earlier in 0..later { result.batches[earlier].number < entry.number }
+  }
 
   // A batch is never split: it comes with all of its listed baskets, and no others do.
   claim every entry: Listed {
-    result.listed.has(entry) == (whole.listed.has(entry) and result.batches.has(entry.batch))
+    result.lists(entry) == (whole.listed.has(entry) and result.includes(entry.batch))
   }
 
-  claim are_rising(result.bad_lines, whole.log.bad_lines.size)
-  claim every at, bad in whole.log.bad_lines {
-    result.bad_lines.has(at) == is_due_line(day, bad, whole.log.lines)
+  claim every entry in result.listed { is_from(whole, entry.owner) }
+
+  // It has just the bad lines that are due, in the log's order.
+  claim result.bad_lines
+    == whole.log.bad_lines.filter(bad => is_due_line(day, bad, whole.log.lines))
+
+  log = whole.log
+  is_chosen =
+    List.filled_by(whole.reviews.size, at => shows_batch(day, log.batches[at], whole.reviews[at]))
+
+  var chosen = List<ReviewedBatch>()
+  for at in 0..is_chosen.size {
+    if is_chosen[at] { chosen.push(reviewed_batch(whole, at)) }
   }
 
-  claim every at in result.bad_lines { is_due_line(day, whole.log.bad_lines[at], whole.log.lines) }
+  var listed = List<ListedBasket>()
+  for entry in whole.listed {
+    if is_chosen[entry.batch] {
+      listed.push(ListedBasket { basket: entry.basket, owner: reviewed_batch(whole, entry.batch) })
+    }
+  }
 
-  is_chosen = List.filled_by(whole.reviews.size, at => {
-    shows_batch(day, whole.log.batches[at], whole.reviews[at])
-  })
+  var bad_lines = List<read BadLine>()
+  for bad in log.bad_lines {
+    if shows_line(day, bad, log) { bad_lines.push(bad) }
+  }
 
-  Selection {
-    day,
-    batches: positions_where(is_chosen, chosen => chosen),
-    listed: whole.listed.filter(entry => is_chosen[entry.batch]),
-    bad_lines: positions_where(whole.log.bad_lines, bad => shows_line(day, bad, whole.log)),
+  Selection { day, settings: whole.settings, batches: chosen, listed, bad_lines }
+}
+
+fn reviewed_batch(whole: Outcome, at: Size) -> ReviewedBatch {
+  ReviewedBatch {
+    number: batches.number_at(at),
+    batch: whole.log.batches[at],
+    verdict: whole.reviews[at],
   }
 }
 
@@ -108,31 +154,19 @@ fn shows_line(day: Date?, bad: BadLine, log: CookLog) -> Bool {
   if date == chosen { true } else { beside.has(chosen) and not beside.has(date) }
 }
 
-fn positions_where<T>(items: [T], is_wanted: fn(T) -> Bool) -> List<Size> {
-  claim are_rising(result, items.size)
-  claim every at, item in items { result.has(at) == is_wanted(item) }
-
-  var positions = List<Size>()
-  for at, item in items {
-    if is_wanted(item) { positions.push(at) }
-  }
-
-  positions
-}
-
 pub fn Selection.is_empty(self) -> Bool { @batches.is_empty() and @bad_lines.is_empty() }
 
 // A batch with no baskets or a bad line needs a person too, though it puts no basket on the list.
-pub fn Selection.is_all_clear(self, whole: Outcome) -> Bool {
-  @batches.all(at => whole.reviews[at].passes()) and @bad_lines.is_empty()
+pub fn Selection.is_all_clear(self) -> Bool {
+  @batches.all(entry => entry.verdict.passes()) and @bad_lines.is_empty()
 }
 
 // No batch that passes is in two days' reviews.
 pub proof fn days_share_no_pass(whole: Outcome, day: Date, other: Date) {
   require whole.reviews.size == whole.log.batches.size
   claim if day != other and select(whole, day) returns one and select(whole, other) returns next {
-    every at in one.batches {
-      if whole.reviews[at].passes() { not next.batches.has(at) }
+    every entry in one.batches {
+      if entry.verdict.passes() { not next.includes(entry.number - 1) }
     }
   }
 }
@@ -158,15 +192,15 @@ pub proof fn each_line_has_a_day(bad: BadLine, lines: [Line]) {
 pub proof fn no_trouble_is_lost(log: CookLog, plan: Schedule, settings: Settings, day: Date) {
   claim if outcome.assess(log, plan, settings) returns whole
       and select(whole, day) returns shown
-      and shown.is_all_clear(whole) returns is_clear {
+      and shown.is_all_clear() returns is_clear {
     (every entry in whole.listed {
       if log.batches[entry.batch].began.date() == day {
-        shown.listed.has(entry) and not is_clear and not shown.is_empty()
+        shown.lists(entry) and not is_clear and not shown.is_empty()
       }
     })
-      and every at, bad in log.bad_lines {
+      and every bad in log.bad_lines {
         if is_due_line(day, bad, log.lines) {
-          shown.bad_lines.has(at) and not is_clear and not shown.is_empty()
+          shown.bad_lines.has(bad) and not is_clear and not shown.is_empty()
         }
       }
   }
@@ -192,7 +226,7 @@ pub proof fn no_day_misses_a_batch(log: CookLog, plan: Schedule, settings: Setti
   claim if outcome.assess(log, plan, settings) returns whole and select(whole, day) returns shown {
     every at, batch in log.batches {
       if is_logged_on(day, batch, log.lines) {
-        shown.batches.has(at) or outcome.should_pass(log.batches, at, plan, settings)
+        shown.includes(at) or outcome.should_pass(log.batches, at, plan, settings)
       }
     }
   }
@@ -217,7 +251,7 @@ pub proof fn no_day_misses_an_overturn(
       if outcome.is_overturned(log.batches, at, plan, settings) {
         verdict.comparison is some(comparison)
           and comparison.next is some(later)
-          and if later.check.manual.stamp.date() == day { shown.batches.has(at) }
+          and if later.check.manual.stamp.date() == day { shown.includes(at) }
       } else {
         verdict.overturned_by() is none
       }
@@ -230,7 +264,7 @@ pub proof fn no_day_misses_an_overturn(
 pub proof fn all_clear_is_right(log: CookLog, plan: Schedule, settings: Settings, day: Date?) {
   claim if outcome.assess(log, plan, settings) returns whole
       and select(whole, day) returns shown
-      and shown.is_all_clear(whole) returns is_clear {
+      and shown.is_all_clear() returns is_clear {
     (if is_clear { shown.listed.is_empty() })
       and is_clear
         == ((every bad in log.bad_lines { not is_due_line(day, bad, log.lines) })
@@ -242,7 +276,13 @@ pub proof fn all_clear_is_right(log: CookLog, plan: Schedule, settings: Settings
   }
 
   // A listed basket's batch doesn't pass.
-  if outcome.assess(log, plan, settings) returns whole {
+  if outcome.assess(log, plan, settings) returns whole and select(whole, day) returns shown {
     prove every entry in whole.listed { not whole.reviews[entry.batch].passes() }
+    if shown.listed.first() is some(entry) {
+      at = entry.owner.number - 1
+      prove shown.lists(Listed { batch: at, basket: entry.basket })
+      prove shown.includes(at) and not whole.reviews[at].passes()
+      prove any other in shown.batches { not other.verdict.passes() }
+    }
   }
 }

@@ -3,11 +3,13 @@ import printf
 import ./batches { Batch, max_bad_lines }
 import ./drift { Comparison, LaterCheck }
 import ./readings { Stamp, TimeLimit }
-import ./review { ProductResult, Review }
+import ./review { ProductResult }
+import ./selection { ReviewedBatch }
 import ./settings { Settings }
 import ./wording { add_section, duration, temperature, time_of }
 
-pub fn text(number: Int, batch: Batch, verdict: Review, settings: Settings) -> Text {
+pub fn text(entry: ReviewedBatch, settings: Settings) -> Text {
+  ReviewedBatch { number, batch, verdict } = entry
   var page = "Cook review: batch {number}\n\n"
   page.add("Cooker: {printf.replace_control_chars(batch.cooker)}\n")
   page.add("Began:  {time_of(batch.began)}\n")
@@ -69,8 +71,9 @@ pub fn text(number: Int, batch: Batch, verdict: Review, settings: Settings) -> T
 
 fn describe_drift(comparison: Comparison, next: LaterCheck) -> Text {
   agreed = comparison.last_agreeing() else panic("the finding needs an agreeing check")
+  number = batches.number_at(next.batch)
   "Last agreeing check: {time_and_line(agreed.manual.stamp)}\n"
-    + "Next check, high:    {time_and_line(next.check.manual.stamp)}, in batch {next.batch + 1}\n"
+    + "Next check, high:    {time_and_line(next.check.manual.stamp)}, in batch {number}\n"
 }
 
 fn describe_product(batch: Batch, judged: ProductResult) -> Text {

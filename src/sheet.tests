@@ -7,7 +7,8 @@ const plan = schedule.parse("product,can_size,min_celsius,minutes\npeas,A2,121,2
 fn sheet_for(lines: Str) -> Text {
   log = read_lines(lines.lines().map(line => "2027-01-08T{line[..5]}:00-05:00,R1{line[5..]}"))
   batch = log.batches[0]
-  text(7, batch, review.review(batch, plan, usual_settings), usual_settings)
+  verdict = review.review(batch, plan, usual_settings)
+  text(ReviewedBatch { number: 7, batch, verdict }, usual_settings)
 }
 
 test "a sheet shows the evidence for each product" {

@@ -4,6 +4,7 @@ import unicode
 import ./readings { Degrees, Stamp }
 import ./review { ProductResult, Review }
 import ./schedule { Product }
+import ./selection { ListedBasket }
 
 type Seconds = Decimal(6)
 
@@ -30,7 +31,7 @@ pub fn verdict(batch_review: Review) -> Str {
 }
 
 // Returns none if the product had its cook.
-pub fn shortfall(judged: ProductResult) -> Text? {
+fn shortfall(judged: ProductResult) -> Text? {
   if judged.is_met() { return none }
   :measured(requirement, longest) = judged else return "not in the schedule"
   held = duration(longest?.length else 0s)
@@ -38,11 +39,25 @@ pub fn shortfall(judged: ProductResult) -> Text? {
 }
 
 // Why the baskets of `product` are listed, in a batch that didn't pass.
-pub fn reason(batch_review: Review, product: Product) -> Text {
+fn reason(batch_review: Review, product: Product) -> Text {
   var reasons = batch_review.findings.map(finding => Text(finding.message))
   judged = batch_review.products.get(product) else panic("every product in a batch is checked")
   if shortfall(judged) is some(own) { reasons.push(own) }
   if reasons.is_empty() { "another product in the batch didn't pass" } else { reasons.join("; ") }
+}
+
+// A listed basket's batch, cooker, name, product, can size and reason.
+pub fn basket_cells(entry: ListedBasket) -> List<Text> {
+  ListedBasket { basket, owner } = entry
+  product = basket.product
+  [
+    "{owner.number}",
+    owner.batch.cooker,
+    basket.id,
+    product.name,
+    product.can_size,
+    reason(owner.verdict, product),
+  ]
 }
 
 // A row with a longer value isn't lined up with the others, as they'd all be padded to match it.
