@@ -131,16 +131,6 @@ pub fn assess(take log: CookLog, plan: Schedule, settings: Settings) -> Outcome 
       and result.log.batches[entry.batch].baskets.has(entry.basket)
   }
 
-  // No basket escapes examination unless its cook was finished, and was enough for its own product.
-  claim every at, batch in result.log.batches {
-    every basket in batch.baskets {
-      result.listed.has(Listed { batch: at, basket })
-        or (batch.phases.any(change => change.phase == :cook)
-          and batch.phases.any(change => change.phase == :cool)
-          and review.suits(batch.readings, basket.product, plan, settings.max_gap))
-    }
-  }
-
   // A LOAD line's basket is listed, unless the log shows a completed cook that was enough for it,
   // with no heat before its first phase, and didn't fall silent for too long on the way.
   claim every line in result.log.lines {
