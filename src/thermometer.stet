@@ -2,7 +2,9 @@
 part proofs/thermometer
 
 import ./batches { Batch, PhaseChange }
+import ./faithful
 import ./readings { Celsius, Degrees, ManualReading, Reading, TimeLimit }
+import ./records { Line }
 
 pub type Tolerance = Degrees where 0 <= it <= 5, "has to be from 0 to 5"
 

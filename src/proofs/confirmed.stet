@@ -1,5 +1,5 @@
 // Why a completed batch's checks are those that the log's own lines show.
-part of outcome
+part of promises
 
 proof fn listed_or_confirmed(
   log: CookLog,
@@ -133,7 +133,7 @@ proof fn recent_is_comparable(
     }
   } by {
     cook_is_in_batch(lines, batch, load, cook, end)
-    cooks_are_known(lines, batch)
+    thermometer.cooks_are_known(lines, batch)
     if phases.find_where(change => change.stamp.line == cook) is some(at) {
       change_is_line(lines, batch, at)
       change_is_line(lines, batch, at + 1)

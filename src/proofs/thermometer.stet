@@ -93,3 +93,8 @@ proof fn best_is_latest(check: Check, all: [Candidate], batch: Batch, max_gap: T
   claim is_check(check, batch, max_gap)
     == (batch.readings.manual.has(check.manual) and is_best(check.recorder, all, now, max_gap))
 }
+
+pub proof fn cooks_are_known(lines: [Line], batch: Batch) {
+  require faithful.is_faithful(batch, lines)
+  claim knows_its_cooks(batch)
+}

@@ -1,5 +1,5 @@
 // Why the log's own lines vouch for each basket that isn't listed.
-part of outcome
+part of promises
 
 proof fn listed_or_cooked(
   log: CookLog,
@@ -391,11 +391,6 @@ proof fn waits(lines: [Line], batch: Batch, load: Record) {
   claim evidence.waits_unheated(lines, load)
 
   prove evidence.is_phase(lines, batch.phases[0].stamp.line, load.cooker)
-}
-
-proof fn cooks_are_known(lines: [Line], batch: Batch) {
-  require faithful.is_faithful(batch, lines)
-  claim thermometer.knows_its_cooks(batch)
 }
 
 proof fn held_as_long(
