@@ -187,25 +187,6 @@ pub proof fn each_line_has_a_day(bad: BadLine, lines: [Line]) {
   }
 }
 
-// Each listed basket is in its batch's day's review, and each bad line is in each of its days'.
-// That review is neither refused as empty nor all clear.
-pub proof fn no_trouble_is_lost(log: CookLog, plan: Schedule, settings: Settings, day: Date) {
-  claim if outcome.assess(log, plan, settings) returns whole
-      and select(whole, day) returns shown
-      and shown.is_all_clear() returns is_clear {
-    (every entry in whole.listed {
-      if log.batches[entry.batch].began.date() == day {
-        shown.lists(entry) and not is_clear and not shown.is_empty()
-      }
-    })
-      and every bad in log.bad_lines {
-        if is_due_line(day, bad, log.lines) {
-          shown.bad_lines.has(bad) and not is_clear and not shown.is_empty()
-        }
-      }
-  }
-}
-
 // Whether the log has one of the batch's baskets, changes of phase or TEMP lines on that day.
 pub spec fn is_logged_on(day: Date, batch: Batch, lines: [Line]) -> Bool {
   any line in 1..=lines.size {
@@ -221,12 +202,15 @@ proof fn logged_is_active(day: Date, batch: Batch, lines: [Line]) {
   claim if is_logged_on(day, batch, lines) { is_active_on(day, batch) }
 }
 
-// A day's review has every batch that doesn't pass, and that the log tells of on that day.
+// A batch that doesn't pass is in the review of the day that it began, and of each day on which the
+// log tells of it. All of its baskets are listed there.
 pub proof fn no_day_misses_a_batch(log: CookLog, plan: Schedule, settings: Settings, day: Date) {
   claim if outcome.assess(log, plan, settings) returns whole and select(whole, day) returns shown {
     every at, batch in log.batches {
-      if is_logged_on(day, batch, log.lines) {
-        shown.includes(at) or outcome.should_pass(log.batches, at, plan, settings)
+      if (batch.began.date() == day or is_logged_on(day, batch, log.lines))
+          and not outcome.should_pass(log.batches, at, plan, settings) {
+        shown.includes(at)
+          and every basket in batch.baskets { shown.lists(Listed { batch: at, basket }) }
       }
     }
   }
@@ -260,12 +244,14 @@ pub proof fn no_day_misses_an_overturn(
 }
 
 // A review is all clear exactly if it has no bad lines, and the whole log passes all of its
-// batches. Nobody is told that while there's a basket on its list.
+// batches. Nobody is told that while there's a basket on its list, and a review with anything to
+// examine is never refused as empty.
 pub proof fn all_clear_is_right(log: CookLog, plan: Schedule, settings: Settings, day: Date?) {
   claim if outcome.assess(log, plan, settings) returns whole
       and select(whole, day) returns shown
       and shown.is_all_clear() returns is_clear {
     (if is_clear { shown.listed.is_empty() })
+      and (if shown.is_empty() { is_clear })
       and is_clear
         == ((every bad in log.bad_lines { not is_due_line(day, bad, log.lines) })
           and every at, batch in log.batches {
