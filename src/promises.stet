@@ -176,8 +176,6 @@ pub proof fn no_day_misses_an_overturn(
       if outcome.is_overturned(log.batches, at, plan, settings) {
         verdict.comparison is some(comparison) and comparison.next is not none
       }
-    } by {
-      unfold outcome.trusts_recorder(log.batches, at, plan, settings)
     }
   }
 }

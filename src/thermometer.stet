@@ -148,7 +148,6 @@ fn pair_up(by_time: [ManualReading], by_due: [Candidate], max_gap: TimeLimit) ->
 
     now = manual.stamp.at
     while next < by_due.size and by_due[next].due() <= now {
-      invariant 0 <= next <= by_due.size and is_heap(current.items(), is_preferred)
       invariant holds_live(current.items(), by_due, next, now, max_gap)
 
       if not by_due[next].has_expired(now, max_gap) { current.push(by_due[next], is_preferred) }

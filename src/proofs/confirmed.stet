@@ -53,7 +53,6 @@ proof fn cook_is_on_lines(lines: [Line], batch: Batch, load: Record, at: Int) {
 
   change_is_new(lines, batch, at)
   stays(lines, batch, load, phases[at + 1].stamp.line)
-  cooks_until(lines, batch, at, phases[at + 1].stamp.line)
 }
 
 proof fn staying_is_within(lines: [Line], batch: Batch, load: Record, last: Int) {
