@@ -2,7 +2,7 @@
 part proofs/batches
 
 import ./faithful { are_batches_of, is_faithful, is_next_line, is_numbered }
-import ./readings { Celsius, Reading, Readings, Stamp }
+import ./readings { Reading, Readings, Stamp }
 import ./records { Line, Phase, Record }
 import ./schedule { Product }
 

@@ -2,7 +2,7 @@
 // numbered lines, and not of batches, so a mistake in the rules for batches can't hide in it. This
 // is only used in claims.
 import ./readings { Celsius, Degrees, TimeLimit }
-import ./records { Event, Line, Phase, Record }
+import ./records { Line, Phase, Record }
 import ./schedule { Requirement, Schedule }
 import ./settings { Settings }
 import ./stated

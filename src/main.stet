@@ -7,6 +7,7 @@ import time
 import ./cook_log { CookLog, LogReader }
 import ./examine_csv
 import ./outcome
+import ./promises  // Nothing calls it, but this makes its claims part of the program.
 import ./readings { TimeLimit }
 import ./schedule { InvalidSchedule, Schedule }
 import ./selection { Selection }

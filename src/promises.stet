@@ -9,7 +9,7 @@ import ./drift { LaterCheck }
 import ./evidence
 import ./faithful
 import ./outcome { Listed, Outcome, assess, is_spared, should_pass }
-import ./readings { Celsius, ManualReading, Reading, Stamp, TimeLimit }
+import ./readings { Celsius, ManualReading, Stamp, TimeLimit }
 import ./records { BadLine, Line, Record }
 import ./review { Review }
 import ./schedule { Product, Schedule }

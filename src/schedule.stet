@@ -1,6 +1,6 @@
 // The quality manager's schedule: the cook that's required for each product and can size.
 import csv
-import ./readings { Celsius, Degrees, boiling_point }
+import ./readings { Celsius, boiling_point }
 
 pub data Product { name: Text, can_size: Text }
 
