@@ -43,7 +43,7 @@ README.md gives the main ones, and these are the rest.
 ### Manual readings and checks
 - A manual reading belongs to each batch of its cooker's whose records' times span its own. A batch
   spans from its earliest time to its latest, even if a record is misdated, so that no low manual
-  reading is missed. A reading that falls in no batch is a bad line, but counts against no batch.
+  reading is missed.
 - A good manual reading never bridges a gap or lengthens a stretch.
 - A disagreement between an operator and the recorder doesn't list a batch by itself, unless it's a
   high check. A long enough stretch before or after a low manual reading still passes, and the sheet
@@ -52,8 +52,6 @@ README.md gives the main ones, and these are the rest.
   of the batch's cook phases, it's compared with the latest reading that either allows.
 - A cooker's next batch is the next to begin in the log, whatever its times are. Of high checks that
   share the earliest time, a sheet names the first in the log.
-- A MANUAL line that can't be read, or falls in no batch, is a bad line and not a check. So it can't
-  list an earlier batch as a high check would.
 - A product that isn't in the schedule never had a long enough stretch, so it keeps its batch from
   being spared. A misdated reading that's after the last agreeing check doesn't count toward sparing
   a batch, but still separates the stretches on either side of it.
@@ -64,21 +62,14 @@ README.md gives the main ones, and these are the rest.
   the line. If the current batch has no `done`, such a line after its last change of phase counts
   against the next batch too. It counts against every cooker unless it names one, and its time, its
   type and its number of values are all right.
-- A bad line with no readable time counts only by its place in the log. So if a low manual reading is
-  entered late, and without its UTC offset, the line is listed but its batch can pass.
-- A reading with a mistyped cooker or time doesn't count against the batch that it was meant for,
-  which can pass without it. The recorder's under a mistyped cooker is taken for an empty cooker's.
 - A cooker's record with a time before an earlier one's is a bad line, but is still used where it
   stands. It ends a silence like any other record, and the next silence is measured from its own time.
-  One time far in the future puts the rest of that cooker's log in doubt.
 - Only the recorder's readings begin an empty cooker's run of hot ones, in the log's order. A manual
   reading, a `done` or a line that can't be read doesn't end it, and nor does time.
-- Only the first line of such a run is a bad line, so the run is reported on that line's days alone.
-  Its other lines can be a bad line's neighbours, as can an empty cooker's other records and a
-  repeated phase.
+- The later lines of such a run can be a bad line's neighbours, as can an empty cooker's other records
+  and a repeated phase.
 - Spaces, double quotes and byte-order marks may come before a bad line's date in any order. The date
   is the ten characters after them, even if more digits follow. One further on in the line isn't used.
-- A log with nothing but bad lines is reviewed and not refused, so that they're listed.
 
 ### Numbers and times
 - `--tolerance` is read as a temperature in the log is, so `.5` and `0.5000` both mean 0.5.
@@ -90,8 +81,6 @@ README.md gives the main ones, and these are the rest.
 ### What's shown
 - A sheet names at most 100 bad lines, and says so when it's full. Those that count by their place in
   the log are chosen before those that count by their time. The whole log's summary has every one.
-- If every LOAD line has the wrong year, the batches overlap, and their sheets repeat each other's
-  manual readings.
 - In examine.csv, a name that a spreadsheet would run or change, such as `=1+1`, `007` or `MAR12`,
   has a `'` put before it. Only English months are known. On the sheets and in the summary, control
   characters are replaced.
