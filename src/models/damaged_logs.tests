@@ -103,3 +103,9 @@ test "so does one that runs on from any part of another line" with scenarios {
   before = other[..each(0..=other.size)]
   check_late_reading(before, spellings[each(0..spellings.size)], ",Ann")
 }
+
+test "so does one that starts with a sheet's own words" with scenarios {
+  before = each("Cook review: batch ", "Reviewed by: ")
+  after = "Basketscit isn't a LOAD, PHASE, TEMP or MANUAL record with the right number of values"
+  check_late_reading(before, spellings[0], after)
+}

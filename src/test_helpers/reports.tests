@@ -110,7 +110,8 @@ pub fn actual_report(log: [u8], tolerance: Degrees? = none, day: Text? = none) -
         .map(cell => csv.unescape_formula(cell))
     })
 
-    sheet_count = count_files_containing("Cook review: batch ")
+    // A bad line can put any words in the other files, but not at the start of a line.
+    sheet_count = count_files_containing("\nReviewed by: ")
     var sheets = List<List<Text>>(), number = 0
     while sheets.size < sheet_count {
       number += 1
